@@ -1,0 +1,135 @@
+// A junction is all that the engineer enters. It may have clashes and gaps, since she has to be
+// able to pass through those on the way to a good plan.
+import json { Json }
+import ./movement { Movement, MovementId, max_movements }
+
+pub const max_stages = 8
+pub const min_cycle = 20
+pub const max_cycle = 180
+
+pub type StageId = Int where 0 <= it < max_stages
+pub type ClearingTime = Int where 0 <= it <= 60, "Enter 0 to 60 whole seconds."
+pub type CycleTime = Int where min_cycle <= it <= max_cycle, "Enter 20 to 180 whole seconds."
+
+pub data Stage { key id: StageId, members: Set<MovementId> }
+
+// A stage keeps its letter when it's moved, so that two orders can be told apart.
+pub fn Stage.letter(self) -> Text { "ABCDEFGH"[@id..@id + 1] }
+
+pub type Junction {
+  pub name: Text,
+  pub cycle: CycleTime,
+  pub readonly movements: Map<MovementId, Movement>,
+  // The key is (ending, starting), and the time runs from the end of one green to the next's start.
+  pub readonly clearing_times: Map<(MovementId, MovementId), ClearingTime>,
+  pub readonly stages: List<Stage>,
+}
+  claim every id, movement in @movements { movement.id == id }
+  // Nothing refers to a movement that has gone, so a new one that gets its id inherits nothing.
+  claim every pair, _ in @clearing_times {
+    pair.0 != pair.1 and @movements.has(pair.0) and @movements.has(pair.1)
+  }
+  claim every stage in @stages {
+    every id in stage.members { @movements.has(id) }
+  }
+  // allow(slow-guard): There are only eight ids, so a longer list fails by its ninth stage.
+  claim every later in 0..@stages.size {
+    every earlier in 0..later { @stages[earlier].id != @stages[later].id }
+  }
+
+pub Stage is Json
+pub Junction is Json
+
+pub fn Junction.new(name: Str) -> Junction {
+  Junction { name, cycle: 90, movements: Map(), clearing_times: Map(), stages: [] }
+}
+
+// Lists the movements by mode and then by label, with K2 before K10.
+pub fn Junction.listed(self) -> List<Movement> {
+  @movements.values().sorted_by(it => (Int(it.mode), it.label.size, it.label[..]))
+}
+
+pub fn Junction.free_movement_id(self) -> MovementId? {
+  claim if result is some(id) { not @movements.has(id) }
+
+  for id in 1..=max_movements {
+    if not @movements.has(id) { return id }
+  }
+
+  none
+}
+
+// Adds a movement, or replaces the one that has its id.
+pub fn Junction.put_movement(edit self, movement: Movement) { @movements[movement.id] = movement }
+
+pub fn Junction.remove_movement(edit self, id: MovementId) {
+  claim not @movements.has(id)
+  claim every pair, seconds in old @clearing_times {
+    pair.0 == id or pair.1 == id or @clearing_times.get(pair) == seconds
+  }
+
+  for edit stage in @stages { _ = stage.members.swap_remove(id) }
+  @clearing_times.retain((pair, _) => pair.0 != id and pair.1 != id)
+  _ = @movements.swap_remove(id)
+}
+
+pub fn Junction.clearing(self, ending: MovementId, starting: MovementId) -> ClearingTime? {
+  @clearing_times.get((ending, starting))
+}
+
+// A time in either direction makes a conflict, even if it's 0 seconds.
+pub fn Junction.conflict(self, one: MovementId, other: MovementId) -> Bool {
+  @clearing_times.has((one, other)) or @clearing_times.has((other, one))
+}
+
+pub fn Junction.set_clearing(
+  edit self,
+  ending: MovementId,
+  starting: MovementId,
+  seconds: ClearingTime?,
+) {
+  claim if ending != starting and @movements.has(ending) and @movements.has(starting) {
+    @clearing(ending, starting) == seconds
+  }
+
+  claim @clearing(starting, ending) == old @clearing(starting, ending)
+
+  if ending == starting or not @movements.has(ending) or not @movements.has(starting) { return }
+  if seconds is some(time) {
+    @clearing_times[(ending, starting)] = time
+  } else {
+    _ = @clearing_times.swap_remove((ending, starting))
+  }
+}
+
+// Adds an empty stage with the first free letter, if there is one.
+pub fn Junction.add_stage(edit self) {
+  for id in 0..max_stages {
+    if @stages.all(stage => stage.id != id) { return @stages.push(Stage { id, members: Set() }) }
+  }
+}
+
+pub fn Junction.remove_stage(edit self, id: StageId) {
+  position = @position_of(id) else return
+  _ = @stages.remove(position)
+}
+
+pub fn Junction.move_stage(edit self, id: StageId, to: Size) {
+  claim is_permutation(@stages, old @stages)
+
+  from = @position_of(id) else return
+  stage = @stages.remove(from)
+  @stages.insert(min(to, @stages.size), stage)
+}
+
+pub fn Junction.place(edit self, movement: MovementId, stage: StageId) {
+  position = @position_of(stage) else return
+  if @movements.has(movement) { @stages[position].members.add(movement) }
+}
+
+pub fn Junction.take_out(edit self, movement: MovementId, stage: StageId) {
+  position = @position_of(stage) else return
+  _ = @stages[position].members.swap_remove(movement)
+}
+
+fn Junction.position_of(self, id: StageId) -> Size? { @stages.find_where(stage => stage.id == id) }

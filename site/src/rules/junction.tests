@@ -1,0 +1,39 @@
+import ./helpers { car, junction_of, letters }
+
+test "a clearing time has a direction, and a conflict has none" {
+  junction = junction_of([[3]], [(1, 2, 0)])
+  expect junction.clearing(1, 2) == 0 and junction.clearing(2, 1) is none
+  expect junction.conflict(1, 2) and junction.conflict(2, 1)
+  expect not junction.conflict(1, 3)
+}
+
+test "a new movement inherits nothing from a removed one" {
+  var junction = junction_of([[1], [2]], [(1, 2, 4), (2, 1, 6)])
+  junction.remove_movement(1)
+  expect junction.free_movement_id() == 1
+  junction.put_movement(car(1))
+  expect not junction.conflict(1, 2) and junction.stages[0].members.is_empty()
+}
+
+test "stages keep their letters, and there are at most eight" {
+  var junction = junction_of([[1], [2], [3]], [])
+  junction.move_stage(0, 2)
+  expect letters(junction) == "BCA"
+  junction.remove_stage(1)
+  for _ in 0..10 { junction.add_stage() }
+  expect letters(junction) == "CABDEFGH"
+}
+
+test "movements are listed by mode and then by number" {
+  var junction = junction_of([[10, 2]], [])
+  junction.put_movement(Movement { ..car(1), label: "F1", mode: :walking })
+  expect junction.listed().map(it => it.label).join(" ") == "K2 K10 F1"
+}
+
+test "a junction reads back from JSON, unless it names a movement that it lacks" {
+  junction = junction_of([[1], [2]], [(1, 2, 4)])
+  text = json.encode(junction)
+  expect json.try_decode<Junction>(text) == junction
+  expect json.try_decode<Junction>(text.replace(`"members":[2]`, `"members":[9]`)) is none
+  expect json.try_decode<Junction>(text.replace("[1,2]", "[1,1]")) is none
+}

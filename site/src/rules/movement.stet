@@ -1,0 +1,69 @@
+// A movement is a stream of traffic that has a signal of its own.
+import json { Json }
+
+pub const max_movements = 32
+
+pub type MovementId = Int where 1 <= it <= max_movements
+pub type Label = Text where not it.is_blank() and it.char_count() <= 6, "Use 1 to 6 characters."
+
+// Demand is counted per hour, and flow per hour of green.
+pub type Demand = Int where 0 <= it <= 20_000, "Enter a whole number from 0 to 20000."
+pub type Flow = Int where 1 <= it <= 20_000, "Enter a whole number from 1 to 20000."
+
+// An Austrian green ends by flashing for four seconds, so none can be shorter than five.
+pub const shortest_green = 5
+pub type MinimumGreen = Int where shortest_green <= it <= 60, "Enter 5 to 60 whole seconds."
+
+// The prefixes are from the German: Kraftfahrzeug, Tram, Rad and Fußgänger.
+pub table Mode | title: Str | prefix: Str | usual_flow: Flow | usual_green: MinimumGreen {
+  car          | "Car"      | "K"         | 1800             | 8
+  tram         | "Tram"     | "T"         | 240              | 6
+  bicycle      | "Bicycle"  | "R"         | 2000             | 6
+  walking      | "Walking"  | "F"         | 4000             | 10
+}
+
+// The arms are in clockwise order.
+pub table Arm | title: Str {
+  north       | "North"
+  east        | "East"
+  south       | "South"
+  west        | "West"
+}
+
+pub type Turn = left | ahead | right
+
+pub table Heading | title: Str        | turns: List<Turn> {
+  ahead           | "ahead"           | [:ahead]
+  left            | "left"            | [:left]
+  right           | "right"           | [:right]
+  ahead_left      | "ahead and left"  | [:left, :ahead]
+  ahead_right     | "ahead and right" | [:ahead, :right]
+  left_right      | "left and right"  | [:left, :right]
+  every_way       | "all directions"  | [:left, :ahead, :right]
+}
+
+// Vehicles come from `arm`. People on foot cross it, and their `heading` is ignored.
+pub data Movement {
+  key id: MovementId,
+  label: Label,
+  mode: Mode,
+  arm: Arm,
+  heading: Heading,
+  demand: Demand,
+  flow: Flow,
+  minimum_green: MinimumGreen,
+}
+
+pub Mode is Json
+pub Arm is Json
+pub Heading is Json
+pub Movement is Json
+
+pub fn Arm.exit(self, turn: Turn) -> Arm { Arm.all[(Int(self) + 1 + Int(turn)) % 4] }
+
+expect Turn.all.map(turn => Arm.south.exit(turn)) == [:west, :north, :east]
+
+pub fn Movement.route(self) -> Text {
+  if @mode == :walking { return "Across the {@arm.name} arm" }
+  "From the {@arm.name}, {@heading.title}"
+}
