@@ -10,8 +10,13 @@ pub type Label = Text where not it.is_blank() and it.char_count() <= 6, "Use 1 t
 pub type Demand = Int where 0 <= it <= 20_000, "Enter a whole number from 0 to 20000."
 pub type Flow = Int where 1 <= it <= 20_000, "Enter a whole number from 1 to 20000."
 
-// An Austrian green ends by flashing for four seconds, so none can be shorter than five.
-pub const shortest_green = 5
+// In Austria a green ends by flashing. Vehicles get amber after it, and red with amber before it.
+pub const flashing_seconds = 4
+pub const amber_seconds = 3
+pub const red_amber_seconds = 2
+
+// A green has at least one steady second before it flashes.
+pub const shortest_green = flashing_seconds + 1
 pub type MinimumGreen = Int where shortest_green <= it <= 60, "Enter 5 to 60 whole seconds."
 
 // The prefixes are from the German: Kraftfahrzeug, Tram, Rad and Fußgänger.

@@ -1,0 +1,64 @@
+// A warning is a likely oversight. It doesn't stop a draft, since the engineer may know better.
+import ./junction { Junction }
+import ./movement { Movement, Turn, amber_seconds }
+
+// Lists the movements that are in no stage, and so never get green.
+pub fn unserved(junction: Junction) -> List<Movement> {
+  claim every id, movement in junction.movements {
+    result.has(movement) == (every stage in junction.stages { not stage.members.has(id) })
+  }
+
+  junction.listed().filter(it => junction.stages.all(stage => not stage.members.has(it.id)))
+}
+
+// Lists the pairs whose paths meet on the map, but which have no clearing time either way.
+pub fn undeclared_conflicts(junction: Junction) -> List<(Movement, Movement)> {
+  pairs_where(junction, (one, other) => {
+    one.id < other.id and paths_meet(one, other) and not junction.conflict(one.id, other.id)
+  })
+}
+
+// Lists the (ending, starting) pairs where the second may get green during the first's amber.
+pub fn shorter_than_amber(junction: Junction) -> List<(Movement, Movement)> {
+  pairs_where(junction, (ending, starting) => {
+    ending.mode != :walking
+      and junction.clearing(ending.id, starting.id) is some(seconds)
+      and seconds < amber_seconds
+  })
+}
+
+fn pairs_where(
+  junction: Junction,
+  is_wanted: fn(Movement, Movement) -> Bool,
+) -> List<(Movement, Movement)> {
+  listed = junction.listed()
+  listed.flat_map(one => listed.filter(other => is_wanted(one, other)).map(other => (one, other)))
+}
+
+// Turning traffic may give way to oncoming traffic and to the crossing that it turns over. Whether
+// to allow that is the engineer's choice, so those paths don't count as meeting.
+fn paths_meet(one: Movement, other: Movement) -> Bool {
+  match (one.mode, other.mode) {
+    (:walking, :walking) => false
+    (:walking, _) => runs_through(other, one)
+    (_, :walking) => runs_through(one, other)
+    else => meets_from_right(one, other) or meets_from_right(other, one)
+  }
+}
+
+fn runs_through(vehicle: Movement, crossing: Movement) -> Bool {
+  crossing.arm == vehicle.arm
+    or (vehicle.heading.turns.has(:ahead) and crossing.arm == vehicle.arm.exit(:ahead))
+}
+
+fn meets_from_right(one: Movement, other: Movement) -> Bool {
+  other.arm == one.arm.exit(:right)
+    and one.heading.turns.any(turn => other.heading.turns.any(theirs => turns_meet(turn, theirs)))
+}
+
+// Whether a path crosses or joins that of traffic from the arm on its right.
+table turns_meet(own: Turn, from_right: Turn) -> Bool {
+  :right | _      => false
+  :left  | :right => false
+  _      | _      => true
+}
