@@ -1,0 +1,55 @@
+// A changeover is the time lost between two stages.
+import ./junction { ClearingTime, Junction, Stage }
+import ./movement { MovementId }
+
+pub data Clearing { ending: MovementId, starting: MovementId, seconds: ClearingTime }
+
+// Returns the longest clearing time from a movement of one stage to a movement of another.
+pub fn deciding_clearing(junction: Junction, from: Stage, to: Stage) -> Clearing? {
+  claim every pair, seconds in junction.clearing_times {
+    if from.members.has(pair.0) and to.members.has(pair.1) {
+      result is some(longest) and longest.seconds >= seconds
+    }
+  }
+
+  claim if result is some(longest) {
+    from.members.has(longest.ending)
+      and to.members.has(longest.starting)
+      and junction.clearing(longest.ending, longest.starting) == longest.seconds
+  }
+
+  var found: Clearing? = none
+  for pair, seconds in junction.clearing_times {
+    (ending, starting) = pair
+    if from.members.has(ending)
+        and to.members.has(starting)
+        and seconds >= (found?.seconds else 0) {
+      found = Clearing { ending, starting, seconds }
+    }
+  }
+
+  found
+}
+
+pub fn seconds_between(junction: Junction, from: Stage, to: Stage) -> ClearingTime {
+  deciding_clearing(junction, from, to)?.seconds else 0
+}
+
+pub fn next(position: Size, count: Size) -> Size {
+  if position + 1 < count { position + 1 } else { 0 }
+}
+
+pub fn previous(position: Size, count: Size) -> Size {
+  require count > 0
+
+  if position > 0 { position - 1 } else { count - 1 }
+}
+
+// Returns the changeover after each stage. The last one leads back to the first stage.
+pub fn changeovers(junction: Junction) -> List<Size> {
+  stages = junction.stages
+  List.filled_by(
+    stages.size,
+    at => seconds_between(junction, stages[at], stages[next(at, stages.size)]),
+  )
+}
