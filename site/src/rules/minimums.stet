@@ -1,0 +1,80 @@
+// A changeover covers only the clearing times between neighboring stages. This file works out how
+// long stages have to last to cover the others, and to give each movement its minimum green.
+import ./changeovers { next, previous, seconds_between }
+import ./junction { Junction, Stage }
+import ./movement { MovementId }
+import ./timeline { Run }
+
+pub data Minimum { run: Run, seconds: Int }
+
+// Lists the least duration of every run of stages, with the shortest runs first.
+pub fn minimums(junction: Junction) -> List<Minimum> {
+  spec size = junction.stages.size
+  claim every minimum in result { minimum.run.first < size and minimum.run.last < size }
+  claim every run: Run {
+    if run.first < size and run.last < size {
+      result.has(Minimum { run, seconds: least_duration(junction, run) })
+    }
+  }
+
+  all_runs(junction.stages.size).map(run => Minimum { run, seconds: least_duration(junction, run) })
+}
+
+fn all_runs(count: Size) -> List<Run> {
+  claim every run: Run { result.has(run) == (run.first < count and run.last < count) }
+
+  var runs = List<Run>()
+  for first in 0..count {
+    invariant every run: Run { runs.has(run) == (run.first < first and run.last < count) }
+
+    for last in 0..count {
+      invariant every run: Run {
+        runs.has(run)
+          == (run.first < first and run.last < count or run.first == first and run.last < last)
+      }
+
+      runs.push(Run { first, last })
+    }
+  }
+
+  runs.sorted_by(run => (Int(run.last) - run.first).floor_mod(count))
+}
+
+pub fn least_duration(junction: Junction, run: Run) -> Int {
+  require run.first < junction.stages.size and run.last < junction.stages.size
+
+  max(clearing_across(junction, run), longest_minimum_green(junction, run))
+}
+
+// A clearing time from the stage before a run to the one after it is served by the changeover at
+// each end of the run. This returns the seconds that are left for the run itself.
+fn clearing_across(junction: Junction, run: Run) -> Int {
+  stages = junction.stages
+  before = stages[previous(run.first, stages.size)]
+  after = stages[next(run.last, stages.size)]
+  entering = seconds_between(junction, before, stages[run.first])
+  leaving = seconds_between(junction, stages[run.last], after)
+  seconds_between(junction, before, after) - entering - leaving
+}
+
+fn longest_minimum_green(junction: Junction, run: Run) -> Int {
+  claim every id, movement in junction.movements {
+    if is_whole_green(junction.stages, id, run) { result >= movement.minimum_green }
+  }
+
+  var longest = 0
+  for id, movement in junction.movements {
+    if is_whole_green(junction.stages, id, run) { longest = max(longest, movement.minimum_green) }
+  }
+
+  longest
+}
+
+// Whether a movement turns green with this run of stages, and stays green until just its end.
+pub fn is_whole_green(stages: [Stage], id: MovementId, run: Run) -> Bool {
+  require run.first < stages.size and run.last < stages.size
+
+  not stages[previous(run.first, stages.size)].members.has(id)
+    and not stages[next(run.last, stages.size)].members.has(id)
+    and every at in 0..stages.size { not run.has(at) or stages[at].members.has(id) }
+}

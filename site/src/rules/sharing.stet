@@ -1,0 +1,56 @@
+// Green is handed out a second at a time, and this file chooses the stage that gets each one. No
+// safety rule depends on that choice.
+import ./changeovers { next }
+import ./junction { Junction, Stage }
+import ./minimums { Minimum }
+import ./movement { MovementId }
+import ./timeline { Run, Timeline }
+
+// Returns a movement's green in one cycle. It stays green through a changeover if it's in the
+// stages on both sides.
+pub fn green_seconds(stages: [Stage], timeline: Timeline, id: MovementId) -> Int {
+  var seconds = 0
+  for at, slot in timeline.slots {
+    if not stages[at].members.has(id) { continue }
+    seconds += slot.green
+    if stages[next(at, stages.size)].members.has(id) { seconds += slot.changeover }
+  }
+
+  seconds
+}
+
+// Returns the position of the stage in a run that needs a second most. That's the one that does
+// most for the minimums that aren't met yet, then the busiest, and then the shortest.
+pub fn neediest(junction: Junction, timeline: Timeline, among: Run, minimums: [Minimum]) -> Size {
+  positions = List.filled_by(timeline.slots.size, at => Size(at)).filter(at => among.has(at))
+  chosen = positions.max_by(
+    at => (
+      shortfall(timeline, minimums, at),
+      pressures(junction, timeline, junction.stages[at]),
+      -Int(timeline.slots[at].green),
+      -Int(at),
+    )
+  )
+  chosen else panic("a run has at least one stage")
+}
+
+fn shortfall(timeline: Timeline, minimums: [Minimum], position: Size) -> Int {
+  minimums.sum(it => if it.run.has(position) {
+    max(0, it.seconds - timeline.duration(it.run))
+  } else {
+    0
+  })
+}
+
+// Lists how hard each movement of a stage presses on its green, from the hardest down. If two
+// stages share their busiest movement, comparing these lists lets the next one decide.
+fn pressures(junction: Junction, timeline: Timeline, stage: Stage) -> List<Int> {
+  var found = List<Int>()
+  for id, movement in junction.movements {
+    if not stage.members.has(id) or movement.demand == 0 { continue }
+    green = green_seconds(junction.stages, timeline, id)
+    found.push(movement.demand * 1_000_000_000 / (movement.flow * green))
+  }
+
+  found.sorted().reversed()
+}
