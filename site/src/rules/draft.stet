@@ -1,0 +1,168 @@
+// A draft is a junction with its timing. The chart is drawn from a Draft and nothing else, and only
+// this file can make or change one, so the claims below hold for every chart.
+import ./changeovers { changeovers, next, previous, seconds_between }
+import ./faults { can_be_timed, is_faultless }
+import ./junction { Junction }
+import ./minimums { is_whole_green, least_duration, minimums }
+import ./movement { MovementId, shortest_green }
+import ./sharing
+import ./timeline { Run, Timeline }
+
+pub type Draft { pub readonly junction: Junction, pub readonly timeline: Timeline }
+  claim @timeline.slots.size == @junction.stages.size
+  // No conflicting movements share a stage, and each conflict has a time in both directions.
+  claim is_faultless(@junction)
+  claim honors_clearing_times(@junction, @timeline)
+  claim honors_minimum_greens(@junction, @timeline)
+
+// This covers any two stages, whether or not they're neighbors, and wraps round the cycle's end.
+spec fn honors_clearing_times(junction: Junction, timeline: Timeline) -> Bool {
+  require timeline.slots.size == junction.stages.size
+
+  every from in 0..junction.stages.size {
+    every to in 0..junction.stages.size { has_time_to_clear(junction, timeline, from, to) }
+  }
+}
+
+spec fn has_time_to_clear(junction: Junction, timeline: Timeline, from: Size, to: Size) -> Bool {
+  require timeline.slots.size == junction.stages.size and max(from, to) < junction.stages.size
+
+  next_start = Int(timeline.slots[to].start) + (if from < to { 0 } else { timeline.length })
+  every pair, seconds in junction.clearing_times {
+    if junction.stages[from].members.has(pair.0) and junction.stages[to].members.has(pair.1) {
+      next_start >= timeline.slots[from].green_end() + seconds
+    }
+  }
+}
+
+spec fn honors_minimum_greens(junction: Junction, timeline: Timeline) -> Bool {
+  require timeline.slots.size == junction.stages.size
+
+  every run: Run {
+    every id, movement in junction.movements {
+      if run.first < junction.stages.size
+          and run.last < junction.stages.size
+          and is_whole_green(junction.stages, id, run) {
+        timeline.duration(run) >= movement.minimum_green
+      }
+    }
+  }
+}
+
+pub type Outcome = faulty | too_short(needed: Size) | ready(Draft)
+
+// Times a junction for the cycle that it asks for.
+pub fn plan(junction: Junction) -> Outcome {
+  claim (result is :faulty) == not is_faultless(junction)
+  claim if result is :too_short(needed) { needed > junction.cycle }
+  claim if result is :ready(draft) {
+    identical(draft.junction, junction)
+      and draft.timeline.slots.sum(slot => Int(slot.green) + slot.changeover) == junction.cycle
+  }
+
+  var draft = tightest(junction) else return :faulty
+  if draft.timeline.length > junction.cycle { return :too_short(draft.timeline.length) }
+  while draft.timeline.length < junction.cycle { draft.add_second() }
+  :ready(draft)
+}
+
+// Times a junction with only as much green as its minimums call for.
+pub fn tightest(junction: Junction) -> Draft? {
+  claim (result is none) == not is_faultless(junction)
+  claim if result is some(draft) { identical(draft.junction, junction) }
+
+  if not can_be_timed(junction) { return none }
+  timeline = meet_minimums(junction)
+  prove every from in 0..junction.stages.size {
+    every to in 0..junction.stages.size { has_time_to_clear(junction, timeline, from, to) }
+  } by {
+    minimums_leave_time_to_clear(junction, timeline, from, to)
+  }
+
+  Draft { junction, timeline }
+}
+
+fn meet_minimums(junction: Junction) -> Timeline {
+  require junction.stages.size > 0
+  claim meets_minimums(junction, result)
+
+  wanted = minimums(junction)
+  var timeline = Timeline(changeovers(junction), shortest_green)
+  for minimum in wanted {
+    while timeline.duration(minimum.run) < minimum.seconds {
+      timeline.lengthen(sharing.neediest(junction, timeline, minimum.run, wanted))
+    }
+  }
+
+  timeline
+}
+
+spec fn meets_minimums(junction: Junction, timeline: Timeline) -> Bool {
+  stages = junction.stages
+  timeline.slots.size == stages.size
+    and (every at, slot in timeline.slots {
+      slot.changeover == seconds_between(junction, stages[at], stages[next(at, stages.size)])
+    })
+    and every run: Run {
+      if run.first < stages.size and run.last < stages.size {
+        timeline.duration(run) >= least_duration(junction, run)
+      }
+    }
+}
+
+// Neighbors are kept apart by their changeover, and any other two stages by the run between them.
+proof fn minimums_leave_time_to_clear(
+  junction: Junction,
+  timeline: Timeline,
+  from: Size,
+  to: Size,
+) {
+  require is_faultless(junction) and meets_minimums(junction, timeline)
+  require max(from, to) < junction.stages.size
+  claim has_time_to_clear(junction, timeline, from, to)
+
+  count = junction.stages.size
+  if from != to and to != next(from, count) {
+    between = Run { first: next(from, count), last: previous(to, count) }
+    prove timeline.duration(between) >= least_duration(junction, between)
+  }
+}
+
+pub fn Draft.add_second(edit self) {
+  claim @timeline.length == old @timeline.length + 1 and identical(@junction, old @junction)
+
+  all_stages = Run { first: 0, last: @timeline.slots.size - 1 }
+  @timeline.lengthen(sharing.neediest(@junction, @timeline, all_stages, []))
+}
+
+// Whether a movement has green from this second of the cycle to the next.
+pub fn Draft.is_green(self, id: MovementId, second: Int) -> Bool {
+  any at in 0..@junction.stages.size { @is_green_in(at, id, second) }
+}
+
+fn Draft.is_green_in(self, position: Size, id: MovementId, second: Int) -> Bool {
+  require position < @junction.stages.size
+
+  stages = @junction.stages
+  slot = @timeline.slots[position]
+  stays_green = stages[next(position, stages.size)].members.has(id)
+  end = if stays_green { slot.end() } else { slot.green_end() }
+  stages[position].members.has(id) and slot.start <= second < end
+}
+
+// This is the harm that must never happen, as someone in the road would put it, with no word of
+// stages. If I have green in some second, then nobody who could hit me has green in that second,
+// or until I've had my time to clear, in this cycle or the next.
+pub proof fn nobody_is_sent_into_traffic(
+  draft: Draft,
+  me: MovementId,
+  them: MovementId,
+  mine: Int,
+  theirs: Int,
+) {
+  require draft.junction.conflict(me, them)
+  require draft.is_green(me, mine) and draft.is_green(them, theirs)
+  claim mine != theirs
+  claim draft.junction.clearing(me, them) is some(seconds)
+    and theirs + (if mine < theirs { 0 } else { draft.timeline.length }) >= mine + 1 + seconds
+}

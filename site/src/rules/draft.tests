@@ -1,0 +1,59 @@
+import ./helpers { Sketch, car, junction_of }
+
+fn slots_of(junction: Junction) -> List<(Size, Size)> {
+  :ready(draft) = plan(junction) else return []
+  draft.timeline.slots.map(slot => (slot.green, slot.changeover))
+}
+
+test "green is shared in proportion to demand" {
+  var junction = junction_of([[1], [2]], [(1, 2, 4), (2, 1, 8)])
+  junction.put_movement(car(1, demand: 600))
+  junction.put_movement(car(2, demand: 300))
+  expect slots_of(junction) == [(52, 4), (26, 8)]
+}
+
+test "with no demand, green is shared evenly" {
+  expect slots_of(junction_of([[1], [2]], [(1, 2, 4), (2, 1, 7)])) == [(40, 4), (39, 7)]
+  expect slots_of(junction_of([[1]], [])) == [(90, 0)]
+}
+
+test "a clash gives no draft" {
+  expect plan(junction_of([[1, 2]], [(1, 2, 4), (2, 1, 8)])) is :faulty
+}
+
+test "a quiet stage is held for a clearing time that passes over it and the cycle's end" {
+  var junction = junction_of([[1], [2], [3]], [(1, 2, 4), (2, 1, 25)])
+  junction.put_movement(car(1, demand: 600))
+  expect slots_of(junction) == [(56, 4), (5, 0), (25, 0)]
+}
+
+test "a cycle that's a second too short is refused" {
+  var junction = junction_of([[1], [2]], [(1, 2, 10), (2, 1, 11)])
+  junction.cycle = 30
+  expect plan(junction) is :too_short(31)
+  junction.cycle = 31
+  expect slots_of(junction) == [(5, 10), (5, 11)]
+}
+
+test "minimum greens that overlap in a ring share their seconds" {
+  var junction = junction_of([[1, 2], [2, 3], [3, 1]], [])
+  for id in 1..=3 { junction.put_movement(car(id, minimum_green: 30)) }
+  expect tightest(junction)?.timeline.length == 45
+}
+
+test "someone who watches the signals with a stopwatch sees every rule kept" (sketch: Sketch) {
+  draft = sketch.draft()
+  cycle = Int(draft.timeline.length)
+  for id, movement in draft.junction.movements {
+    lit = List.filled_by(cycle, second => draft.is_green(id, second))
+    expect lit.count(it => it) == sharing.green_seconds(draft.junction.stages, draft.timeline, id)
+    for second in 0..cycle {
+      if not lit[second] or lit[(second + 1) % cycle] { continue }
+      for back in 0..movement.minimum_green { expect lit[(second - back).floor_mod(cycle)] }
+      for other, _ in draft.junction.movements {
+        clearing = draft.junction.clearing(id, other) else continue
+        for later in 0..=clearing { expect not draft.is_green(other, (second + later) % cycle) }
+      }
+    }
+  }
+}
