@@ -63,7 +63,14 @@ fn lane(movement: Movement, all: [Movement]) -> Arrow {
       :right => (lane_end, x)
     }
 
-    lines.add(" M{at(arm, x, crossing_line)} Q{at(arm, x, end_y)} {at(arm, end_x, end_y)}")
+    // A left turn cuts its corner, so that it passes in front of an opposing one.
+    bend = if turn == :left {
+      "C{at(arm, x, 28)} {at(arm, -28, end_y)}"
+    } else {
+      "Q{at(arm, x, end_y)}"
+    }
+
+    lines.add(" M{at(arm, x, crossing_line)} {bend} {at(arm, end_x, end_y)}")
     heads.add(head(arm, end_x, end_y, turn))
   }
 

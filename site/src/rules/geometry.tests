@@ -2,7 +2,7 @@ import ./helpers { car }
 
 test "a left turn from the west keeps right, and leaves by the north" {
   arrow = arrows([Movement { ..car(1), arm: :west, heading: :left }])[0]
-  expect arrow.lines == "M-100,48 L-68,48 M-68,48 Q48,48 48,-84"
+  expect arrow.lines == "M-100,48 L-68,48 M-68,48 C-28,48 48,-28 48,-84"
   expect arrow.heads == "M54,-84 L48,-94 L42,-84Z"
 }
 
