@@ -2,10 +2,32 @@
 
 @palette { color: #1f6f5c; gray: cool; buttons: ink }
 
-:root { --asphalt: #242b31; }
+:root {
+  --asphalt: #242b31;
+  --red: #e0483e;
+  --amber: #f5b520;
+  --green: #1fa463;
+  print-color-adjust: exact;
+}
 
 /* Red, amber and green belong to the signals, so no mode has one of those colors. */
 .mode-car { --mode: light-dark(#1d5fb8, #8cbcff); }
 .mode-tram { --mode: light-dark(#9130ad, #e3a1f7); }
 .mode-bicycle { --mode: light-dark(#08727f, #5fe0e8); }
 .mode-walking { --mode: light-dark(#6b5a3a, #f3e9d2); }
+
+html, body { background: light-dark(#eef1f2, #0e1113); }
+.page { display: grid; grid-template-columns: minmax(0, 1fr); gap: 0.75rem; max-width: 92rem; margin: auto; padding: 0.75rem clamp(0.5rem, 2vw, 1.5rem) 3rem; }
+
+.panel { display: grid; grid-template-columns: minmax(0, 1fr); align-content: start; gap: 0.75rem; padding: clamp(0.6rem, 2vw, 1rem); border: 1px solid var(--border); border-radius: 14px; background: var(--card); }
+.panel > header { display: flex; flex-wrap: wrap; align-items: center; gap: 0.5rem; }
+.panel hgroup { flex: 1 1 18rem; }
+.panel h2 { font-size: 1.1rem; }
+.panel p { margin: 0; }
+
+.tag {
+  display: inline-flex; align-items: center; gap: 0.25rem; padding: 0.1rem 0.4rem; border-radius: 6px;
+  background: color-mix(in srgb, var(--mode) 13%, var(--card)); color: var(--mode);
+  font-size: 0.8rem; font-weight: 700; white-space: nowrap; vertical-align: middle;
+}
+.tag svg { width: 0.95rem; height: 0.95rem; color: inherit; }

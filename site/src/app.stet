@@ -1,19 +1,29 @@
-import ./rules/example { example }
-import ./views/map { JunctionMap, Paint }
+import widgets/shortcuts { Command }
+import widgets/tooltips
+import ./views/stages { Stages }
+import ./views/top_bar { TopBar }
+import ./workspace
+
+type Shortcut = undo | redo
+
+const commands = [
+  Command { id: Shortcut.undo, label: "Undo", keys: "mod+z" },
+  Command { id: Shortcut.redo, label: "Redo", keys: "mod+shift+z" },
+]
 
 view Page() {
-  live junction = example()
+  var listener = shortcuts.Listener()
 
-  <main class="flow">
-    <h1>{@junction.name}</h1>
-    <div class="columns">
-      for stage in @junction.stages {
-        paints = Map.of(
-          @junction.listed().filter(it => stage.members.has(it.id)),
-          it => (it.id, Paint.own_color),
-        )
-        <JunctionMap movements={@junction.listed()} paints={paints} label="Stage {stage.letter()}"/>
-      }
-    </div>
-  </main>
+  fn press(key: KeyEvent) {
+    match @listener.press(key, commands) else return {
+      :undo => workspace.undo()
+      :redo => workspace.redo()
+    }
+  }
+
+  <div class="page" on.keydown={press(event)}>
+    <TopBar/>
+    <main><Stages/></main>
+    <tooltips.Tooltips/>
+  </div>
 }

@@ -1,0 +1,16 @@
+.top-bar { display: flex; align-items: center; gap: 0.25rem; }
+.titles { flex: 1; min-width: 0; }
+
+h1 { margin: 0 0.5rem; color: var(--muted-foreground); font-size: 0.75rem; font-weight: 600; letter-spacing: 0.02em; }
+
+input {
+  width: 100%; max-width: 30rem; height: auto; min-height: 0; padding: 0.1rem 0.45rem;
+  background: none; box-shadow: none;
+  font-size: clamp(1rem, 3vw, 1.3rem); font-weight: 700; text-overflow: ellipsis;
+}
+input:not(:hover, :focus) { border-color: transparent; }
+
+.signal-head { display: grid; gap: 3px; padding: 5px; border-radius: 7px; background: var(--asphalt); }
+.signal-head i { width: 10px; height: 10px; border-radius: 50%; background: var(--amber); }
+.signal-head i:first-child { background: var(--red); }
+.signal-head i:last-child { background: var(--green); }
