@@ -41,3 +41,5 @@ pub fn toggle(tab: BrowserTab, label: Str, letter: Str) {
   tab.click(css(".member-menu .tag", text: label))
   tab.press("escape")
 }
+
+pub fn flagged(tab: BrowserTab) -> List<Text> { tab.texts(css(".findings li > span")) }

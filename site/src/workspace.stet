@@ -4,7 +4,6 @@ import extra/undo { History }
 import ./rules/draft
 import ./rules/example { example }
 import ./rules/junction { Junction }
-import ./rules/movement { MovementId }
 
 live saved = storage.slot("junction", example(), on.outside_change: @history.clear())
 var history = History<Junction>.new(max_steps: 200)
@@ -29,8 +28,4 @@ pub fn undo() {
 pub fn redo() {
   var changed = copy @junction
   if @history.redo(edit changed) { @saved.set(changed) }
-}
-
-pub fn label(id: MovementId) -> Text {
-  @junction.movements.get(id)?.label else panic("a junction names only its own movements")
 }

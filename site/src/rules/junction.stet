@@ -49,6 +49,10 @@ pub fn Junction.listed(self) -> List<Movement> {
   @movements.values().sorted_by(it => (Int(it.mode), it.label.size, it.label[..]))
 }
 
+pub fn Junction.label(self, id: MovementId) -> Text {
+  @movements.get(id)?.label else panic("a junction names only its own movements")
+}
+
 pub fn Junction.free_movement_id(self) -> MovementId? {
   claim if result is some(id) { not @movements.has(id) }
 

@@ -7,6 +7,7 @@ import ../rules/faults
 import ../rules/junction { Stage, StageId, max_stages }
 import ../rules/movement { Movement, MovementId }
 import ../workspace
+import ./findings { Findings }
 import ./map { JunctionMap, Paint }
 import ./tag { Tag }
 
@@ -80,6 +81,7 @@ pub view Stages() {
         />
       }
     </Sortable>
+    <Findings/>
   </section>
 }
 
@@ -172,7 +174,9 @@ view Changeover(from: Stage, to: Stage, is_last: Bool) {
       <strong>"? s"</strong>
     } else if @deciding is some(clearing) {
       <strong>"{clearing.seconds} s"</strong>
-      <small>"{workspace.label(clearing.ending)} → {workspace.label(clearing.starting)}"</small>
+      <small>
+        "{workspace.junction.label(clearing.ending)} → {workspace.junction.label(clearing.starting)}"
+      </small>
     } else {
       <strong>"0 s"</strong>
     }
