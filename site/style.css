@@ -19,6 +19,7 @@
 html, body { background: light-dark(#eef1f2, #0e1113); }
 .page { display: grid; grid-template-columns: minmax(0, 1fr); gap: 0.75rem; max-width: 92rem; margin: auto; padding: 0.75rem clamp(0.5rem, 2vw, 1.5rem) 3rem; }
 
+.panels { display: grid; grid-template-columns: minmax(0, 1fr); gap: 0.75rem; }
 .panel { display: grid; grid-template-columns: minmax(0, 1fr); align-content: start; gap: 0.75rem; padding: clamp(0.6rem, 2vw, 1rem); border: 1px solid var(--border); border-radius: 14px; background: var(--card); }
 .panel > header { display: flex; flex-wrap: wrap; align-items: center; gap: 0.5rem; }
 .panel hgroup { flex: 1 1 18rem; }

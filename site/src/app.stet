@@ -1,5 +1,6 @@
 import widgets/shortcuts { Command }
 import widgets/tooltips
+import ./views/cycle { Cycle }
 import ./views/stages { Stages }
 import ./views/top_bar { TopBar }
 import ./workspace
@@ -23,7 +24,7 @@ view Page() {
 
   <div class="page" on.keydown={press(event)}>
     <TopBar/>
-    <main><Stages/></main>
+    <main class="panels"><Stages/><Cycle/></main>
     <tooltips.Tooltips/>
   </div>
 }

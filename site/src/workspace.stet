@@ -3,10 +3,11 @@ import storage
 import extra/undo { History }
 import ./rules/draft
 import ./rules/example { example }
-import ./rules/junction { Junction }
+import ./rules/junction { CycleTime, Junction }
 
-live saved = storage.slot("junction", example(), on.outside_change: @history.clear())
+live saved = storage.slot("junction", example(), on.outside_change: forget_history())
 var history = History<Junction>.new(max_steps: 200)
+var is_adjusting_cycle = false
 
 pub live junction = @saved.value
 pub live movements = @junction.listed()
@@ -17,15 +18,34 @@ pub live can_redo = @history.can_redo()
 pub fn change(make_change: fn(edit Junction)) {
   var changed = copy @junction
   @history.change(edit changed, make_change)
-  @saved.set(changed)
+  save(changed)
 }
 
 pub fn undo() {
   var changed = copy @junction
-  if @history.undo(edit changed) { @saved.set(changed) }
+  if @history.undo(edit changed) { save(changed) }
 }
 
 pub fn redo() {
   var changed = copy @junction
-  if @history.redo(edit changed) { @saved.set(changed) }
+  if @history.redo(edit changed) { save(changed) }
+}
+
+// A slider sends many values, so changes of the cycle that follow each other are one step to undo.
+pub fn set_cycle(cycle: CycleTime) {
+  if cycle == @junction.cycle { return }
+  if not @is_adjusting_cycle { @history.record(@junction) }
+  @saved.change(it => it.cycle = cycle)
+  @is_adjusting_cycle = true
+}
+
+fn save(changed: Junction) {
+  @saved.set(changed)
+  @is_adjusting_cycle = false
+}
+
+// Another tab has changed the junction, and an Undo here would erase its work.
+fn forget_history() {
+  @history.clear()
+  @is_adjusting_cycle = false
 }

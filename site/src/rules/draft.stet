@@ -135,6 +135,10 @@ pub fn Draft.add_second(edit self) {
   @timeline.lengthen(sharing.neediest(@junction, @timeline, all_stages, []))
 }
 
+pub fn Draft.green_seconds(self, id: MovementId) -> Int {
+  sharing.green_seconds(@junction.stages, @timeline, id)
+}
+
 // Whether a movement has green from this second of the cycle to the next.
 pub fn Draft.is_green(self, id: MovementId, second: Int) -> Bool {
   any at in 0..@junction.stages.size { @is_green_in(at, id, second) }

@@ -10,7 +10,7 @@
 .chips { align-content: start; gap: 0.25rem; min-height: 1.75rem; }
 .chips > :global(.sortable-row) { gap: 0; min-height: 0; padding: 0; border-radius: 7px; }
 .chips :global(.sortable-handle) { width: 0.85rem; min-width: 0; height: 1.4rem; min-height: 0; padding: 0; overflow: hidden; }
-.chips :global(.sortable-handle > *) { scale: 0.7; opacity: 0.7; }
+.chips :global(.sortable-handle) { scale: 0.7; opacity: 0.7; }
 .chips span { display: flex; }
 .clashing > :global(.tag) { background: #c4281e; color: white; }
 

@@ -1,0 +1,90 @@
+import test_tabs { BrowserTab, css }
+import ../pages { open_with, small, toggle }
+
+with test_tabs
+
+fn bands(tab: BrowserTab, label: Str) -> List<Text> {
+  row = `[aria-label="Signal ` + label + `"] .band`
+  List.filled_by(
+    tab.count(css(row)),
+    at => tab.attribute(css("{row}:nth-child({at + 1})"), "data-tip") else "",
+  )
+}
+
+test "the chart has the times that were worked out by hand" {
+  tab = open_with(small())
+  expect tab.texts(css(".sum")) == ["40 s of stages + 20 s of changeovers = 60 s"]
+  expect tab.texts(css(".slots > *")) == ["A 20", "6", "B 10", "5", "C 10", "9"]
+  expect tab.texts(css(".signal .times")) == ["0–20", "26–36", "41–51"]
+  expect tab.texts(css(".total")) == ["20 s", "10 s", "10 s"]
+  expect bands(tab, "K1") == [
+    "0–16 s: green",
+    "16–20 s: flashing green",
+    "20–23 s: amber",
+    "23–58 s: red",
+    "58–60 s: red and amber",
+  ]
+  expect bands(tab, "F3")
+    == ["0–41 s: red", "41–47 s: green", "47–51 s: flashing green", "51–60 s: red"]
+}
+
+test "bands, stages and the axis are drawn to one scale" {
+  tab = open_with(small())
+  track = tab.bounding_box(css(".slots"))
+  second = track.width / 60.0
+  green = tab.bounding_box(css(`[aria-label="Signal K2"] .green`))
+  stage = tab.bounding_box(css(".slots b", text: "B 10"))
+  tick = tab.bounding_box(css(".axis small", text: "30"))
+  expect (green.x - track.x - 26.0 * second).abs() < 1.0
+    and (green.width - 6.0 * second).abs() < 1.0
+  expect (stage.x - green.x).abs() < 1.0 and (stage.width - 10.0 * second).abs() < 1.0
+  expect (tick.x + tick.width / 2.0 - track.x - 30.0 * second).abs() < 1.0
+}
+
+test "there's no chart while conflicting movements share a stage" {
+  tab = open_with(small())
+  toggle(tab, "F3", "A")
+  expect tab.count(css(".chart, .sum")) == 0
+  tab.click("Undo")
+  expect tab.count(css(".chart, .sum")) == 2
+}
+
+test "an unserved crossing is drawn as never green" {
+  tab = open_with(small())
+  tab.click("Remove stage C")
+  expect tab.texts(css(".signal .times")) == ["0–34", "40–57", "never"]
+  tab.click("Remove stage B")
+  expect tab.texts(css(".signal .times")) == ["always", "never", "never"]
+}
+
+test "a cycle that's too short gets no chart, but an offer to lengthen it" {
+  tab = open_with(small())
+  tab.type("Cycle length", "39")
+  tab.press("enter")
+  expect tab.count(css(".chart")) == 0
+  tab.click("Lengthen the cycle to 40 s")
+  expect tab.texts(css(".slots b")) == ["A 5", "B 5", "C 10"]
+}
+
+test "stages that fit no cycle say so" {
+  var junction = small()
+  for (ending, starting) in [(1, 2), (2, 3), (3, 1)] { junction.set_clearing(ending, starting, 60) }
+  expect open_with(junction)
+    .is_visible("The longest cycle is 180 s, so try fewer stages or another order.")
+}
+
+test "a cycle length that's out of range is turned down" {
+  tab = open_with(small())
+  tab.type("Cycle length", each("181", "19", "", "1.5"))
+  tab.press("enter")
+  expect tab.has_text(css(".sum"), "= 60 s") and tab.is_disabled("Undo")
+}
+
+test "sliding the cycle is one step to undo" {
+  tab = open_with(small())
+  tab.click("Remove stage C")
+  for cycle in 61..=65 { tab.type("Cycle slider", "{cycle}") }
+  expect tab.value("Cycle length") == "65"
+  tab.click("Undo")
+  expect tab.value("Cycle length") == "60" and tab.count(css(".stage")) == 2
+}
