@@ -19,7 +19,7 @@
 html, body { background: light-dark(#eef1f2, #0e1113); }
 .page { display: grid; grid-template-columns: minmax(0, 1fr); gap: 0.75rem; max-width: 92rem; margin: auto; padding: 0.75rem clamp(0.5rem, 2vw, 1.5rem) 3rem; }
 
-.panels { display: grid; grid-template-columns: minmax(0, 1fr); gap: 0.75rem; }
+.panels { margin: 0; padding: 0; display: grid; grid-template-columns: minmax(0, 1fr); gap: 0.75rem; }
 .panel { display: grid; grid-template-columns: minmax(0, 1fr); align-content: start; gap: 0.75rem; padding: clamp(0.6rem, 2vw, 1rem); border: 1px solid var(--border); border-radius: 14px; background: var(--card); }
 .panel > header { display: flex; flex-wrap: wrap; align-items: center; gap: 0.5rem; }
 .panel hgroup { flex: 1 1 18rem; }
@@ -32,3 +32,13 @@ html, body { background: light-dark(#eef1f2, #0e1113); }
   font-size: 0.8rem; font-weight: 700; white-space: nowrap; vertical-align: middle;
 }
 .tag svg { width: 0.95rem; height: 0.95rem; color: inherit; }
+
+.with-aside { display: grid; grid-template-columns: minmax(0, 1fr) 20rem; align-items: start; gap: 1.5rem; }
+
+.compact { --background: var(--card); }
+.compact :is(td, th) { height: 2rem; padding-block: 0.15rem; }
+
+@media (width < 62rem) {
+  .with-aside { grid-template-columns: minmax(0, 1fr); }
+  .with-aside > aside { max-width: 22rem; }
+}

@@ -1,5 +1,10 @@
 import widgets/shortcuts { Command }
+import widgets/tabs
+import widgets/toasts
 import widgets/tooltips
+import ./navigation { Screen }
+import ./views/movements { Movements }
+import ./views/capacity { Capacity }
 import ./views/cycle { Cycle }
 import ./views/stages { Stages }
 import ./views/top_bar { TopBar }
@@ -24,7 +29,31 @@ view Page() {
 
   <div class="page" on.keydown={press(event)}>
     <TopBar/>
-    <main class="panels"><Stages/><Cycle/></main>
+    <tabs.Tabs
+      id="screens"
+      class="screen-only"
+      aria-label="Steps"
+      items={Screen.all}
+      selected={navigation.screen}
+      on.select={navigation.go_to(value)}
+    >
+      view label(screen) { {screen.title} }
+    </tabs.Tabs>
+    <main>
+      <tabs.Panel id="screens" class="panels">
+        match navigation.screen {
+          :movements => <Movements/>
+          :stages => <Proposal/>
+        }
+      </tabs.Panel>
+    </main>
     <tooltips.Tooltips/>
+    <toasts.ToastList/>
   </div>
+}
+
+view Proposal() {
+  <Stages/>
+  <Cycle/>
+  if workspace.outcome is :ready(draft) { <Capacity draft={draft}/> }
 }

@@ -1,7 +1,8 @@
 // A junction is all that the engineer enters. It may have clashes and gaps, since she has to be
 // able to pass through those on the way to a good plan.
 import json { Json }
-import ./movement { Movement, MovementId, max_movements }
+import unicode
+import ./movement { Mode, Movement, MovementId, max_movements }
 
 pub const max_stages = 8
 pub const min_cycle = 20
@@ -51,6 +52,17 @@ pub fn Junction.listed(self) -> List<Movement> {
 
 pub fn Junction.label(self, id: MovementId) -> Text {
   @movements.get(id)?.label else panic("a junction names only its own movements")
+}
+
+// Finds a movement by its label, whatever the case of its letters.
+pub fn Junction.labeled(self, label: Str) -> MovementId? {
+  @movements.values().first_where(it => unicode.name_key(it.label) == unicode.name_key(label))?.id
+}
+
+pub fn Junction.next_label(self, mode: Mode) -> Text {
+  var number = 1
+  while @labeled("{mode.prefix}{number}") is not none { number += 1 }
+  "{mode.prefix}{number}"
 }
 
 pub fn Junction.free_movement_id(self) -> MovementId? {

@@ -1,4 +1,5 @@
 // A movement is a stream of traffic that has a signal of its own.
+import fields { Fields }
 import json { Json }
 
 pub const max_movements = 32
@@ -63,6 +64,7 @@ pub Mode is Json
 pub Arm is Json
 pub Heading is Json
 pub Movement is Json
+pub Movement is Fields
 
 pub fn Arm.exit(self, turn: Turn) -> Arm { Arm.all[(Int(self) + 1 + Int(turn)) % 4] }
 

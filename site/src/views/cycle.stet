@@ -49,7 +49,7 @@ view CycleControls() {
         value={workspace.junction.cycle}
         on.change={workspace.set_cycle(value)}
       />
-      "s"
+      <span>"s"</span>
     </div>
   </div>
 }

@@ -1,0 +1,80 @@
+import fields { Fields }
+import extra/data_table { column }
+import ../rules/capacity { capacity, comfortable_load, highest_load, load }
+import ../rules/draft { Draft }
+import ../rules/movement { Movement }
+import ./load_curve { LoadCurve }
+import ./tag { Tag }
+
+data Reserve { movement: Movement, green: Int, capacity: Int, spare: Int, load: Int? }
+Reserve is Fields
+
+const columns = [
+  column("movement.label", "Movement", width: 104),
+  column("green", "Green, s", width: 104),
+  column("movement.demand", "Demand/h", width: 104),
+  column("capacity", "Capacity/h", width: 104),
+  column("spare", "Spare/h", width: 104),
+  column("load", "Load", width: 190),
+]
+
+fn reserve(draft: Draft, movement: Movement) -> Reserve {
+  (green, cycle) = (draft.green_seconds(movement.id), draft.timeline.length)
+  most = capacity(movement, green, cycle)
+  Reserve {
+    movement,
+    green,
+    capacity: most,
+    spare: most - movement.demand,
+    load: load(movement, green, cycle),
+  }
+}
+
+pub view Capacity(draft: Draft) {
+  live reserves = draft.junction.listed().map(it => reserve(draft, it))
+  live table = data_table.table(@reserves, it => "{it.movement.id}", columns, is_paged: false)
+
+  <section class="panel" aria-label="Spare capacity">
+    <hgroup>
+      <h2>"Spare capacity"</h2>
+      <p class="verdict" class.danger={@reserves.any(it => it.spare < 0)}>
+        {verdict(@reserves, highest_load(draft))}
+      </p>
+    </hgroup>
+    <div class="with-aside">
+      <data_table.Table table={@table} label="Capacity" cards={false} class="compact reserves">
+        view cell(row, field) {
+          match field {
+            "movement.label" => <Tag movement={row.movement}/>
+            "load" => <LoadBar percent={row.load}/>
+            else => <span class.danger={field == "spare" and row.spare < 0}>
+              {@table.cell_text(row, field)}
+            </span>
+          }
+        }
+      </data_table.Table>
+      <LoadCurve junction={draft.junction}/>
+    </div>
+  </section>
+}
+
+fn verdict(reserves: [Reserve], highest: Int) -> Text {
+  short = reserves.filter(it => it.spare < 0).map(it => it.movement.label)
+  if not short.is_empty() {
+    return "Demand is more than capacity for {short.join(", ")}."
+  }
+
+  busiest = reserves.filter(it => it.load == highest).map(it => it.movement.label)
+  "All demand is met. The highest load is {highest}%, on {busiest.join(", ")}."
+}
+
+view LoadBar(percent: Int?) {
+  if percent is some(share) {
+    <span class="load" class.tight={share > comfortable_load} class.over={share > 100}>
+      <span class="bar"><i style.width="{min(share, 100)}%"></i></span>
+      <b>"{share}%"</b>
+    </span>
+  } else {
+    <span class="danger">"unserved"</span>
+  }
+}

@@ -1,0 +1,47 @@
+import test_tabs { BrowserTab, css }
+import ../pages { open_with, small, toggle }
+import ../rules/helpers { car }
+
+with test_tabs
+
+fn rows(tab: BrowserTab) -> List<Text> {
+  tab.texts(css(".reserves td:has(span)")).chunks(6).map(cells => cells.join(" "))
+}
+
+test "the table has the figures that were worked out by hand" {
+  tab = open_with(small())
+  expect rows(tab) == ["K1 20 480 600 120 80%", "K2 10 240 300 60 80%", "F3 10 60 300 240 20%"]
+  expect tab.texts(css(".verdict")) == ["All demand is met. The highest load is 80%, on K1, K2."]
+  toggle(tab, "F3", "A")
+  expect rows(tab).is_empty()
+}
+
+test "an overload and an unserved crossing are both short of capacity" {
+  tab = open_with(small())
+  tab.type("Cycle slider", "45")
+  expect rows(tab)[0] == "K1 10 480 400 -80 120%"
+  expect tab.texts(css(".verdict")) == ["Demand is more than capacity for K1, K2."]
+  tab.click("Remove stage C")
+  expect rows(tab)[2] == "F3 0 60 0 -60 unserved"
+  expect tab.texts(css(".verdict")) == ["Demand is more than capacity for F3."]
+}
+
+// At 56 seconds K1 has 17, which is a load of 88%. At 57 it has 18, and K2 has 9.
+test "the plot marks this cycle, and offers the shortest comfortable one" {
+  tab = open_with(small())
+  expect tab.attribute(css(".curve circle"), "cx")
+    == tab.attribute(css(".curve text", text: "60 s"), "x")
+
+  // A 40-second cycle has a load of 214%, so the plot goes up to 250%, and 80% is 57 of its 178.
+  expect tab.attribute(css(".curve circle"), "cy")?.to_float()?.to_fixed(1) == "133.0"
+  tab.click("Use 57 s")
+  expect tab.texts(css(".load")) == ["85%", "85%", "19%"] and tab.is_disabled("Use 57 s")
+}
+
+// K1 and K2 share 144 of 174 seconds as 124 and 20, or 150 of 180 as 129 and 21. Both reach 117%.
+test "a junction that no cycle can relieve says so" {
+  var junction = small()
+  junction.put_movement(car(1, demand: 1500))
+  expect open_with(junction)
+    .has_text(css(".curve p"), "No draft keeps loads within 85%. The best reaches 117%")
+}

@@ -1,0 +1,128 @@
+// This dialog adds a movement or changes one. Nothing is kept until its form is sent.
+import unicode
+import widgets/dialog
+import ../rules/movement {
+  Arm, Demand, Flow, Heading, Label, MinimumGreen, Mode, Movement, MovementId,
+}
+import ../workspace
+import ./map { JunctionMap, Paint }
+
+pub view MovementForm(existing: Movement?, on.close) {
+  var mode = existing?.mode else Mode.car
+  var label: Text = existing?.label else workspace.junction.next_label(:car)
+  var arm = existing?.arm else Arm.north
+  var heading = existing?.heading else Heading.ahead
+  var demand: Demand? = existing?.demand
+  var flow: Flow? = existing?.flow else Mode.car.usual_flow
+  var minimum_green: MinimumGreen? = existing?.minimum_green else Mode.car.usual_green
+  var problem = ""
+
+  live title = if existing is some(movement) { "Edit {movement.label}" } else { "New movement" }
+
+  // Fields that still hold the old mode's usual values take the new mode's.
+  fn choose_mode(chosen: Mode) {
+    if @label == workspace.junction.next_label(@mode) {
+      @label = workspace.junction.next_label(chosen)
+    }
+
+    if @flow == @mode.usual_flow { @flow = chosen.usual_flow }
+    if @minimum_green == @mode.usual_green { @minimum_green = chosen.usual_green }
+    @mode = chosen
+  }
+
+  fn entered(id: MovementId) -> Movement? {
+    Movement {
+      id,
+      label: try Label.of(unicode.trim(@label)),
+      mode: @mode,
+      arm: @arm,
+      heading: @heading,
+      demand: try @demand,
+      flow: try @flow,
+      minimum_green: try @minimum_green,
+    }
+  }
+
+  // Returns the reason if the movement can't be saved. The number fields check themselves.
+  fn save() -> Text? {
+    id = existing?.id
+      else workspace.junction.free_movement_id()
+      else return "The junction has no room for another movement."
+    movement = entered(id) else return "Give it a label of 1 to 6 characters."
+    if workspace.junction.labeled(movement.label) is some(other) and other != id {
+      return "There's already a movement called {workspace.junction.label(other)}."
+    }
+
+    workspace.change(it => it.put_movement(movement))
+    none
+  }
+
+  <dialog.AlertDialog aria-label={@title} class="movement-form" on.close={on.close()}>
+    <form
+      on.submit={if save() is some(reason) { @problem = reason } else { on.close() }}
+      on.input={@problem = ""}
+    >
+      <h2>{@title}</h2>
+      <div class="route">
+        <label>
+          "Mode"
+          <select value={@mode} on.change={choose_mode(value)}>
+            for choice in Mode.all { <option value={choice.name}>{choice.title}</option> }
+          </select>
+        </label>
+        <label>"Label" <input maxlength="6" value={edit @label}/></label>
+        <label>
+          if @mode == :walking { "Arm crossed" } else { "Comes from" }
+          <select value={edit @arm}>
+            for choice in Arm.all { <option value={choice.name}>{choice.title}</option> }
+          </select>
+        </label>
+        if @mode != :walking {
+          <label>
+            "Goes"
+            <select value={edit @heading}>
+              for choice in Heading.all { <option value={choice.name}>{choice.title}</option> }
+            </select>
+          </label>
+        }
+        <div class="preview"><Preview mode={@mode} arm={@arm} heading={@heading}/></div>
+      </div>
+      <div class="numbers">
+        <label>"Demand per hour" <input required inputmode="numeric" value={edit @demand}/></label>
+        <label>
+          "Flow per hour of green" <input required inputmode="numeric" value={edit @flow}/>
+        </label>
+        <label>
+          "Minimum green, s" <input required inputmode="numeric" value={edit @minimum_green}/>
+        </label>
+      </div>
+      <small class="muted">
+        "Flow is what could pass if the signal stayed green, such as 1800 cars for each lane."
+      </small>
+      if @problem != "" { <p class="danger" role="alert">{@problem}</p> }
+      <footer>
+        <button type="button" on.click={on.close()}>"Cancel"</button>
+        <button class="primary">"Save"</button>
+      </footer>
+    </form>
+  </dialog.AlertDialog>
+}
+
+view Preview(mode: Mode, arm: Arm, heading: Heading) {
+  sample = Movement {
+    id: 1,
+    label: mode.prefix,
+    mode,
+    arm,
+    heading,
+    demand: 0,
+    flow: mode.usual_flow,
+    minimum_green: mode.usual_green,
+  }
+
+  <JunctionMap
+    movements={[sample]}
+    paints={Map.of([sample], it => (it.id, Paint.own_color))}
+    label={sample.route()}
+  />
+}

@@ -1,0 +1,101 @@
+import test_tabs { BrowserTab, css, open_tab }
+import ../pages { flagged, open_with, small }
+import ../rules/helpers { car }
+
+with test_tabs
+
+fn open_movements() -> BrowserTab {
+  tab = open_with(small())
+  tab.click("1 · Movements")
+  tab
+}
+
+fn rows(tab: BrowserTab) -> List<Text> {
+  tab.texts(css(".movements td:has(span)")).chunks(5).map(cells => cells.join(" | "))
+}
+
+test "a new crossing gets the usual values for walking, and is unserved at first" {
+  tab = open_movements()
+  tab.click("Add a movement")
+  tab.type("Mode", "Walking")
+  tab.type("Arm crossed", "West")
+  tab.type("Demand per hour", "75")
+  tab.click("Save")
+  expect rows(tab) == [
+    "K1 | From the north, ahead | 480 | 1800 | 5",
+    "K2 | From the east, right | 240 | 1800 | 5",
+    "F1 | Across the west arm | 75 | 4000 | 10",
+    "F3 | Across the north arm | 60 | 1800 | 10",
+  ]
+  tab.click("2 · Stages and cycle")
+  expect flagged(tab) == ["Unserved crossing, where people never get green: F1 (west arm)."]
+}
+
+test "a change of mode keeps what was typed" {
+  tab = open_movements()
+  tab.click("Add a movement")
+  tab.type("Label", "Bim")
+  tab.type("Flow per hour of green", "120")
+  tab.type("Mode", "Tram")
+  expect tab.value("Label") == "Bim" and tab.value("Flow per hour of green") == "120"
+}
+
+test "an edited movement keeps its stage and its clearing times" {
+  tab = open_movements()
+  tab.click("Edit K2")
+  tab.type("Label", "Ost")
+  tab.type("Demand per hour", "480")
+  tab.click("Save")
+  tab.click("2 · Stages and cycle")
+  expect tab.texts(css(".slots > *")) == ["A 15", "6", "B 15", "5", "C 10", "9"]
+  expect tab.is_visible("K1 → Ost")
+}
+
+test "a label that's taken or blank, or a bad number, isn't saved" {
+  tab = open_movements()
+  tab.click("Edit K2")
+  tab.type("Label", " k1")
+  tab.click("Save")
+  expect tab.is_visible("There's already a movement called K1.")
+  tab.type("Label", " ")
+  tab.click("Save")
+  expect tab.is_visible("Give it a label of 1 to 6 characters.")
+  tab.type("Label", "K9")
+  tab.type("Minimum green, s", each("4", "", "ten"))
+  tab.click("Save")
+  tab.click("Cancel")
+  expect tab.is_disabled("Undo")
+  tab.click("Edit K2")
+  expect tab.value("Label") == "K2" and tab.value("Minimum green, s") == "5"
+}
+
+test "Undo brings back a removed movement with its times" {
+  tab = open_movements()
+  tab.click("Remove K2")
+  expect rows(tab).size == 2
+  tab.click("2 · Stages and cycle")
+  expect flagged(tab) == ["Stage B is empty. Give it a movement, or remove it."]
+  tab.click("Undo")
+  expect tab.texts(css(".changeover strong")) == ["6 s", "5 s", "9 s"]
+  tab.click("Redo")
+  expect tab.texts(css(".changeover strong")) == ["0 s", "0 s", "9 s"]
+}
+
+test "the form closes for good if another tab removes its movement" {
+  tab = open_movements()
+  tab.click("Edit K2")
+  expect tab.count(css("dialog")) == 1
+  other = open_tab("/")
+  other.click("1 · Movements")
+  other.click("Remove K2")
+  other.click("Undo")
+  expect tab.count(css("dialog")) == 0
+}
+
+test "a full junction takes no more movements" {
+  var junction = small()
+  for id in 4..=32 { junction.put_movement(car(id)) }
+  tab = open_with(junction)
+  tab.click("1 · Movements")
+  expect tab.is_disabled("Add a movement")
+}
