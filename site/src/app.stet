@@ -5,6 +5,7 @@ import widgets/tooltips
 import ./navigation { Screen }
 import ./views/movements { Movements }
 import ./views/capacity { Capacity }
+import ./views/clearing { ClearingTimes }
 import ./views/cycle { Cycle }
 import ./views/stages { Stages }
 import ./views/top_bar { TopBar }
@@ -43,6 +44,7 @@ view Page() {
       <tabs.Panel id="screens" class="panels">
         match navigation.screen {
           :movements => <Movements/>
+          :clearing => <ClearingTimes/>
           :stages => <Proposal/>
         }
       </tabs.Panel>

@@ -1,6 +1,7 @@
 pub table Screen | title: Str {
   movements      | "1 · Movements"
-  stages         | "2 · Stages and cycle"
+  clearing       | "2 · Clearing times"
+  stages         | "3 · Stages and cycle"
 }
 
 pub var screen = Screen.stages

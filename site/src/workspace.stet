@@ -3,6 +3,7 @@ import storage
 import extra/undo { History }
 import ./rules/draft
 import ./rules/example { example }
+import ./rules/findings { review }
 import ./rules/junction { CycleTime, Junction }
 
 live saved = storage.slot("junction", example(), on.outside_change: forget_history())
@@ -11,6 +12,7 @@ var is_adjusting_cycle = false
 
 pub live junction = @saved.value
 pub live movements = @junction.listed()
+pub live findings = review(@junction)
 pub live outcome = draft.plan(@junction)
 pub live can_undo = @history.can_undo()
 pub live can_redo = @history.can_redo()

@@ -9,7 +9,7 @@ pub type Severity = fault | warning
 // A finding is mended either among the stages or among the clearing times.
 pub data Finding { severity: Severity, key text: Text, is_about_times: Bool = false }
 
-pub fn findings(junction: Junction) -> List<Finding> {
+pub fn review(junction: Junction) -> List<Finding> {
   stage_faults(junction).map(text => Finding { severity: :fault, text })
     + time_faults(junction).map(text => Finding { severity: :fault, text, is_about_times: true })
     + stage_warnings(junction).map(text => Finding { severity: :warning, text })

@@ -37,7 +37,7 @@ fn pairs_where(
 
 // Turning traffic may give way to oncoming traffic and to the crossing that it turns over. Whether
 // to allow that is the engineer's choice, so those paths don't count as meeting.
-fn paths_meet(one: Movement, other: Movement) -> Bool {
+pub fn paths_meet(one: Movement, other: Movement) -> Bool {
   match (one.mode, other.mode) {
     (:walking, :walking) => false
     (:walking, _) => runs_through(other, one)

@@ -1,23 +1,25 @@
 import icons { Icon }
-import ../rules/findings { findings }
-import ../workspace
+import ../navigation
+import ../rules/findings { Finding }
 
-pub view Findings() {
-  live found = findings(workspace.junction)
-
+// `all_clear` is what to say when there are no findings.
+pub view FindingList(findings: [Finding], all_clear: Str? = none) {
   <ul class="findings" aria-label="Findings" aria-live="polite">
-    for finding in @found {
+    for finding in findings {
       <li class="is-{finding.severity.name}">
         <Icon
           name={if finding.severity == :fault { icons.octagon_x } else { icons.triangle_alert }}
         />
         <span>{finding.text}</span>
+        if finding.is_about_times and navigation.screen != :clearing {
+          <button class="link screen-only" on.click={navigation.go_to(:clearing)}>
+            "Edit times"
+          </button>
+        }
       </li>
     }
-    if @found.is_empty() {
-      <li>
-        <Icon name={icons.circle_check}/><span>"No clashes, and every movement has a stage."</span>
-      </li>
+    if findings.is_empty() and all_clear is some(text) {
+      <li><Icon name={icons.circle_check}/><span>{text}</span></li>
     }
   </ul>
 }

@@ -27,7 +27,7 @@ test "a new crossing gets the usual values for walking, and is unserved at first
     "F1 | Across the west arm | 75 | 4000 | 10",
     "F3 | Across the north arm | 60 | 1800 | 10",
   ]
-  tab.click("2 · Stages and cycle")
+  tab.click("3 · Stages and cycle")
   expect flagged(tab) == ["Unserved crossing, where people never get green: F1 (west arm)."]
 }
 
@@ -46,7 +46,7 @@ test "an edited movement keeps its stage and its clearing times" {
   tab.type("Label", "Ost")
   tab.type("Demand per hour", "480")
   tab.click("Save")
-  tab.click("2 · Stages and cycle")
+  tab.click("3 · Stages and cycle")
   expect tab.texts(css(".slots > *")) == ["A 15", "6", "B 15", "5", "C 10", "9"]
   expect tab.is_visible("K1 → Ost")
 }
@@ -73,7 +73,7 @@ test "Undo brings back a removed movement with its times" {
   tab = open_movements()
   tab.click("Remove K2")
   expect rows(tab).size == 2
-  tab.click("2 · Stages and cycle")
+  tab.click("3 · Stages and cycle")
   expect flagged(tab) == ["Stage B is empty. Give it a movement, or remove it."]
   tab.click("Undo")
   expect tab.texts(css(".changeover strong")) == ["6 s", "5 s", "9 s"]

@@ -7,7 +7,7 @@ import ../rules/faults
 import ../rules/junction { Stage, StageId, max_stages }
 import ../rules/movement { Movement, MovementId }
 import ../workspace
-import ./findings { Findings }
+import ./findings { FindingList }
 import ./map { JunctionMap, Paint }
 import ./tag { Tag }
 
@@ -81,7 +81,10 @@ pub view Stages() {
         />
       }
     </Sortable>
-    <Findings/>
+    <FindingList
+      findings={workspace.findings}
+      all_clear="No clashes, and every movement has a stage."
+    />
   </section>
 }
 

@@ -1,0 +1,92 @@
+import test_tabs { BrowserTab, css }
+import ../pages { flagged, open_with, small }
+
+with test_tabs
+
+const labels: List<Text> = ["K1", "K2", "F3"]
+const at_first: List<Text> = ["x,6,4", "3,x,5", "9,7,x"]
+
+fn open_matrix() -> BrowserTab {
+  tab = open_with(small())
+  tab.click("2 · Clearing times")
+  tab
+}
+
+fn rows(tab: BrowserTab) -> List<Text> {
+  labels.map(
+    from => labels.map(to => if from == to { "x" } else { tab.value("{from} to {to}") }).join(",")
+  )
+}
+
+test "rows are the greens that end, and columns those that start" {
+  tab = open_matrix()
+  expect rows(tab) == at_first
+  expect tab.texts(css(".matrix thead th")) == ["Ends ↓", "K1", "K2", "F3"]
+  expect tab.value(css(".matrix tr:has(.mode-walking) > :nth-child(2) input")) == "9"
+  tab.click("F3 to K1")
+  expect tab.texts(css(".direction")) == ["F3 ends, K1 starts 9 s", "K1 ends, F3 starts 4 s"]
+  expect tab.texts(css(".arrow")) == ["K1", "F3"]
+}
+
+test "a time changes only its own direction, and is kept on leaving the screen" {
+  tab = open_matrix()
+  tab.type("F3 to K1", "12")
+  tab.click("3 · Stages and cycle")
+  expect tab.texts(css(".slots > *")) == ["A 18", "6", "B 9", "5", "C 10", "12"]
+  tab.click("2 · Clearing times")
+  expect rows(tab) == ["x,6,4", "3,x,5", "12,7,x"]
+}
+
+test "the keys move between cells, and typing replaces a time" {
+  tab = open_matrix()
+  tab.click("K2 to K1")
+  for key in ["right", "right", "8", "up", "left", "enter", "down", "1", "0", "enter"] {
+    tab.press(key)
+  }
+
+  tab.reload()
+  tab.click("2 · Clearing times")
+  expect rows(tab) == ["x,6,4", "3,x,8", "9,10,x"]
+}
+
+test "half a conflict holds back the chart, and no conflict where paths meet is doubted" {
+  tab = open_matrix()
+  tab.type("K1 to F3", "")
+  tab.press("enter")
+  expect tab.attribute(css(".missing"), "aria-label") == "K1 to F3"
+  tab.click("3 · Stages and cycle")
+  expect tab.count(css(".chart")) == 0
+  tab.click("Edit times")
+  tab.type("F3 to K1", "")
+  tab.press("enter")
+  expect tab.count(css(".doubtful")) == 2
+  expect flagged(tab)
+    == ["Paths meet on the map, but no clearing time keeps them apart: K1 with F3."]
+}
+
+test "a time that isn't 0 to 60 whole seconds is turned down, and the old one stays" {
+  tab = open_matrix()
+  for text in ["61", "-1", "4.5", "x"] {
+    tab.type("K1 to K2", text)
+    tab.press("enter")
+  }
+
+  expect rows(tab) == at_first and tab.is_disabled("Undo")
+}
+
+test "a whole matrix is pasted from a spreadsheet as one step" {
+  tab = open_matrix()
+  tab.paste("K1 to K1", "X\t\t11\n\tX\t0\n13\t14\tX\n")
+  expect rows(tab) == ["x,,11", ",x,0", "13,14,x"]
+  tab.click("Undo")
+  expect rows(tab) == at_first
+}
+
+test "a block that's too large or has a bad entry changes nothing" {
+  tab = open_matrix()
+  tab.paste("K1 to K2", "1\t2\t3")
+  expect tab.is_visible("Nothing was pasted, because the block runs past the edge of the matrix.")
+  tab.paste("K1 to K2", "1\t4,5")
+  expect tab.is_visible("Nothing was pasted, because “4,5” isn't 0 to 60 whole seconds.")
+  expect rows(tab) == at_first
+}

@@ -1,0 +1,101 @@
+// This is the matrix of clearing times, which is worked like a spreadsheet.
+import browser
+import extra/data_table { column }
+import extra/data_table/cells { Cell }
+import widgets/toasts
+import ../rules/movement { Movement }
+import ../rules/pasting { with_pasted }
+import ../rules/warnings
+import ../workspace
+import ./tag { Tag }
+
+pub view Matrix(on.pick: Cell) {
+  live columns =
+    [column("label", "Ends ↓", sortable: false, width: 88)] + workspace.movements.map(column_for)
+  live table = data_table.table(workspace.movements, it => "{it.id}", @columns, is_paged: false)
+
+  <data_table.Table
+    table={@table}
+    label="Clearing time matrix"
+    cards={false}
+    class="compact matrix pin-first"
+  >
+    view cell(ending, field) {
+      line = workspace.movements.find_where(it => it.id == ending.id) else return
+      if workspace.movements.find_where(it => field_of(it) == field) is some(across) {
+        here = Cell { line, column: across }
+        <TimeField
+          ending={ending}
+          starting={workspace.movements[across]}
+          cell={here}
+          on.pick={on.pick(here)}
+        />
+      } else {
+        <Tag movement={ending}/>
+      }
+    }
+  </data_table.Table>
+}
+
+fn field_of(starting: Movement) -> Text { "to-{starting.id}" }
+
+fn column_for(starting: Movement) -> data_table.Column {
+  width = if starting.label.char_count() > 3 { 76 } else { 48 }
+  column(field_of(starting), starting.label, width: width, has_data: false)
+}
+
+view TimeField(ending: Movement, starting: Movement, cell: Cell, on.pick) {
+  live seconds = workspace.junction.clearing(ending.id, starting.id)
+  live is_conflict = workspace.junction.conflict(ending.id, starting.id)
+  live is_missing = @is_conflict and @seconds is none
+  live is_diagonal = ending.id == starting.id
+  live is_doubtful = not @is_diagonal and not @is_conflict and warnings.paths_meet(ending, starting)
+
+  // A cell on the diagonal takes the focus too, so that a whole matrix can be pasted at its corner.
+  <input
+    readonly={@is_diagonal}
+    class.diagonal={@is_diagonal}
+    id="time-{cell.line}-{cell.column}"
+    aria-label="{ending.label} to {starting.label}"
+    inputmode="numeric"
+    autocomplete="off"
+    class.entered={@seconds is not none}
+    class.missing={@is_missing}
+    class.doubtful={@is_doubtful}
+    placeholder={if @is_missing { "?" } else if @is_doubtful { "!" } else { "" }}
+    value={@seconds}
+    on.change={workspace.change(it => it.set_clearing(ending.id, starting.id, value))}
+    on.focus={
+      if document.active_element?.as<HTMLInputElement>() is some(field) { field.select() }
+      on.pick()
+    }
+    on.keydown={move_on(cell, event)}
+    on.paste={paste(cell, event)}
+  />
+}
+
+fn move_on(from: Cell, press: KeyEvent) {
+  move = cells.move_for(if press.key == "Enter" { "ArrowDown" } else { press.key }, false, false)
+    else return
+  count = workspace.movements.size
+  last = Cell { line: count - 1, column: count - 1 }
+  to = from.after(move, last, count)
+  if press.key != "Enter" { press.prevent_default() }
+  Window.focus("time-{to.line}-{to.column}")
+}
+
+fn paste(corner: Cell, pasted: TextEvent) {
+  // A lone value is left to the field, as if it had been typed.
+  if not pasted.text.has('\t') and not pasted.text.has('\n') { return }
+  pasted.prevent_default()
+  filled = with_pasted(workspace.junction, corner, pasted.text) catch refusal {
+    reason = match refusal {
+      :too_large => "the block runs past the edge of the matrix"
+      :not_a_time(entry) => "“{entry.first_bytes(20)}” isn't 0 to 60 whole seconds"
+    }
+
+    return toasts.show("Nothing was pasted, because {reason}.", kind: :error)
+  }
+
+  workspace.change(it => it = copy filled)
+}
