@@ -31,3 +31,6 @@ figcaption .band { width: 18px; }
   .times, .axis .track small:nth-child(even) { display: none; }
   .slots { font-size: 0.6rem; }
 }
+
+.playhead { position: absolute; grid-column: 2 / 3; inset: 1.65rem 0 0; pointer-events: none; }
+.playhead i { position: absolute; inset-block: 0; width: 2px; background: var(--foreground); outline: 1px solid var(--card); }

@@ -4,12 +4,17 @@ import ../rules/draft { Draft }
 import ../rules/movement { Movement }
 import ./tag { Tag }
 
-pub view Chart(draft: Draft) {
+pub view Chart(draft: Draft, second: Int, on.seek: Int) {
   <figure class="chart" aria-label="Timing chart">
     <div class="rows">
       <Axis cycle={draft.timeline.length}/>
       <StageRow draft={draft}/>
-      for movement in draft.junction.listed() { <SignalRow draft={draft} movement={movement}/> }
+      for movement in draft.junction.listed() {
+        <SignalRow draft={draft} movement={movement} on.seek={on.seek(value)}/>
+      }
+      <div class="playhead screen-only">
+        <i style.left="{percent(second, draft.timeline.length)}%"></i>
+      </div>
     </div>
     <figcaption>
       for aspect in Aspect.all {
@@ -55,10 +60,15 @@ view StageRow(draft: Draft) {
   </div>
 }
 
-view SignalRow(draft: Draft, movement: Movement) {
+view SignalRow(draft: Draft, movement: Movement, on.seek: Int) {
+  fn seek(press: PointerEvent) {
+    cycle = draft.timeline.length
+    on.seek((press.x / press.width * F64(cycle)).to_int_clamped(0, cycle - 1))
+  }
+
   <div class="line signal" role="group" aria-label="Signal {movement.label}">
     <div><Tag movement={movement}/></div>
-    <div class="track">
+    <div class="track" on.pointerdown={seek(event)}>
       for band in aspects.bands(draft, movement) {
         <i
           class="band {band.aspect.name}"

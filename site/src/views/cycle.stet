@@ -2,7 +2,7 @@
 import icons { Icon }
 import ../rules/junction { CycleTime, max_cycle, min_cycle }
 import ../workspace
-import ./chart { Chart }
+import ./player { ChartWithPlayer }
 
 pub view Cycle() {
   <section class="panel" aria-label="Draft cycle">
@@ -26,7 +26,7 @@ pub view Cycle() {
         <p>"The chart is held back until everything that's flagged in red above is mended."</p>
       </div>
       :too_short(needed) => <TooShort needed={needed}/>
-      :ready(draft) => <Chart draft={draft}/>
+      :ready(draft) => <ChartWithPlayer draft={draft}/>
     }
   </section>
 }

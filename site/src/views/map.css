@@ -15,3 +15,7 @@ text { font-size: 11px; font-weight: 700; text-anchor: middle; dominant-baseline
 .mode-walking .line { stroke-dasharray: 4 3; }
 
 .paint-clashing { color: #ff6b61; }
+.shows-green, .shows-flashing { color: #3ddc8a; }
+.shows-amber, .shows-red_amber { color: var(--amber); }
+.shows-red { color: #ff6b61; }
+:is(.shows-red, .shows-red_amber) path { opacity: 0.14; }

@@ -1,7 +1,8 @@
+import ../rules/aspects { Aspect }
 import ../rules/geometry { crossing_line, half_road }
 import ../rules/movement { Arm, Movement, MovementId }
 
-pub type Paint = own_color | clashing
+pub type Paint = own_color | clashing | showing(Aspect)
 
 // Draws the roads, and an arrow for each movement that has a paint.
 pub view JunctionMap(movements: [Movement], paints: Map<MovementId, Paint>, label: Str) {
@@ -14,13 +15,21 @@ pub view JunctionMap(movements: [Movement], paints: Map<MovementId, Paint>, labe
     <text class="north" x="-102" y="-103">"N↑"</text>
     for arrow in @arrows key arrow.movement.id {
       paint = paints.get(arrow.movement.id) else continue
-      <g class="arrow mode-{arrow.movement.mode.name} paint-{paint.name}">
+      <g class="arrow mode-{arrow.movement.mode.name} {paint_class(paint)}">
         <path class="line" d={arrow.lines}/>
         <path d={arrow.heads}/>
         <text x={arrow.label_at.x} y={arrow.label_at.y}>{arrow.movement.label}</text>
       </g>
     }
   </svg>
+}
+
+fn paint_class(paint: Paint) -> HtmlName {
+  match paint {
+    :own_color => "paint-own"
+    :clashing => "paint-clashing"
+    :showing(aspect) => "shows-{aspect.name}"
+  }
 }
 
 view Road(arm: Arm, has_crossing: Bool) {
