@@ -94,3 +94,16 @@ pub fn greens(draft: Draft, movement: Movement) -> List<Green> {
 
   found
 }
+
+// A gap runs from the end of one movement's green to the next green of one that conflicts with it.
+pub data Gap { key start: Int, needed: Int, given: Int }
+
+// Measures the gaps on the chart itself, so that a reviewer can hold them against the matrix.
+pub fn gaps(draft: Draft, ending: Movement, starting: Movement) -> List<Gap> {
+  needed = draft.junction.clearing(ending.id, starting.id) else return []
+  cycle = Int(draft.timeline.length)
+  greens(draft, ending).filter_map(ended => {
+    given = try greens(draft, starting).map(it => (it.start - ended.end).floor_mod(cycle)).min()
+    some(Gap { start: ended.end % cycle, needed, given })
+  })
+}

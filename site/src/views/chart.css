@@ -34,3 +34,9 @@ figcaption .band { width: 18px; }
 
 .playhead { position: absolute; grid-column: 2 / 3; inset: 1.65rem 0 0; pointer-events: none; }
 .playhead i { position: absolute; inset-block: 0; width: 2px; background: var(--foreground); outline: 1px solid var(--card); }
+
+.signal > button { display: flex; justify-self: start; width: auto; min-height: 0; padding: 0; border-radius: 6px; }
+.signal > button[aria-pressed="true"] { box-shadow: 0 0 0 2px var(--foreground); }
+
+.needed, .needed b { border-radius: 3px; background: light-dark(#cfe0fb, #27467a); }
+.gap { position: absolute; left: 0; display: flex; justify-content: center; height: 1.1rem; font-size: 0.7rem; line-height: 1.1rem; white-space: nowrap; }

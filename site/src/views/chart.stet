@@ -1,16 +1,26 @@
 // This is the timing chart, with a row for the stages and one for each movement.
-import ../rules/aspects { Aspect }
+import ../rules/aspects { Aspect, Gap }
 import ../rules/draft { Draft }
-import ../rules/movement { Movement }
+import ../rules/movement { Movement, MovementId }
 import ./tag { Tag }
 
 pub view Chart(draft: Draft, second: Int, on.seek: Int) {
+  var checked_id: MovementId? = none
+
+  live checked = draft.junction.listed().first_where(it => it.id == @checked_id)
+
   <figure class="chart" aria-label="Timing chart">
     <div class="rows">
       <Axis cycle={draft.timeline.length}/>
       <StageRow draft={draft}/>
       for movement in draft.junction.listed() {
-        <SignalRow draft={draft} movement={movement} on.seek={on.seek(value)}/>
+        <SignalRow
+          draft={draft}
+          movement={movement}
+          checked={@checked}
+          on.seek={on.seek(value)}
+          on.check={@checked_id = if @checked_id == movement.id { none } else { movement.id }}
+        />
       }
       <div class="playhead screen-only">
         <i style.left="{percent(second, draft.timeline.length)}%"></i>
@@ -19,6 +29,13 @@ pub view Chart(draft: Draft, second: Int, on.seek: Int) {
     <figcaption>
       for aspect in Aspect.all {
         <span><i class="band {aspect.name}"></i>{aspect.title}</span>
+      }
+      if @checked is some(ending) {
+        <span>
+          <i class="band needed"></i>"clearing after {ending.label}: seconds needed ≤ seconds given"
+        </span>
+      } else {
+        <span class="screen-only">"Pick a label to check its clearing times."</span>
       }
     </figcaption>
   </figure>
@@ -60,14 +77,21 @@ view StageRow(draft: Draft) {
   </div>
 }
 
-view SignalRow(draft: Draft, movement: Movement, on.seek: Int) {
+view SignalRow(draft: Draft, movement: Movement, checked: read Movement?, on.seek: Int, on.check) {
   fn seek(press: PointerEvent) {
     cycle = draft.timeline.length
     on.seek((press.x / press.width * F64(cycle)).to_int_clamped(0, cycle - 1))
   }
 
   <div class="line signal" role="group" aria-label="Signal {movement.label}">
-    <div><Tag movement={movement}/></div>
+    <button
+      class="plain"
+      aria-label="Check the clearing times after {movement.label}"
+      aria-pressed={checked?.id == movement.id}
+      on.click={on.check()}
+    >
+      <Tag movement={movement}/>
+    </button>
     <div class="track" on.pointerdown={seek(event)}>
       for band in aspects.bands(draft, movement) {
         <i
@@ -76,13 +100,34 @@ view SignalRow(draft: Draft, movement: Movement, on.seek: Int) {
           data-tip="{band.start}–{band.end} s: {band.aspect.title}"
         ></i>
       }
+      if checked is some(ending) {
+        for gap in aspects.gaps(draft, ending, movement) {
+          <GapMark gap={gap} cycle={draft.timeline.length}/>
+        }
+      }
     </div>
     <small class="times">{green_times(draft, movement)}</small>
     <b class="total">"{draft.green_seconds(movement.id)} s"</b>
   </div>
 }
 
-pub fn green_times(draft: Draft, movement: Movement) -> Text {
+// A clearing time that passes the cycle's end is drawn in two parts.
+view GapMark(gap: Gap, cycle: Int) {
+  overrun = max(0, gap.start + gap.needed - cycle)
+
+  <span
+    class="gap needed"
+    style.left="{percent(gap.start, cycle)}%"
+    style.width="{percent(gap.needed - overrun, cycle)}%"
+  >
+    <b>"{gap.needed} ≤ {gap.given}"</b>
+  </span>
+  if overrun > 0 {
+    <span class="gap needed" style.width="{percent(overrun, cycle)}%"></span>
+  }
+}
+
+fn green_times(draft: Draft, movement: Movement) -> Text {
   greens = aspects.greens(draft, movement)
   if greens.is_empty() {
     return if draft.is_green(movement.id, 0) { "always" } else { "never" }

@@ -88,3 +88,24 @@ test "sliding the cycle is one step to undo" {
   tab.click("Undo")
   expect tab.value("Cycle length") == "60" and tab.count(css(".stage")) == 2
 }
+
+test "picking a label shows the clearing time that each rival needs, and what it's given" {
+  tab = open_with(small())
+  tab.click("Check the clearing times after F3")
+  expect tab.texts(css(".gap")) == ["9 ≤ 9", "7 ≤ 35"]
+  tab.click("Check the clearing times after K1")
+  expect tab.texts(css(".gap")) == ["6 ≤ 6", "4 ≤ 21"]
+  tab.click("Check the clearing times after K1")
+  expect tab.count(css(".gap")) == 0
+}
+
+test "a clearing time that passes over a stage and the cycle's end is kept, and drawn in two parts" {
+  var junction = small()
+  junction.set_clearing(3, 2, 39)
+  tab = open_with(junction)
+  expect tab.texts(css(".slots > *")) == ["A 24", "6", "B 6", "5", "C 10", "9"]
+  tab.click("Check the clearing times after F3")
+  expect tab.texts(css(".gap")) == ["9 ≤ 9", "39 ≤ 39", ""]
+  expect tab.attribute(css(".gap", text: "39 ≤ 39"), "style") == "left: 85%; width: 15%;"
+  expect tab.attribute(css(".gap + .gap"), "style") == "width: 50%;"
+}
