@@ -23,6 +23,8 @@ pub fn change(make_change: fn(edit Junction)) {
   save(changed)
 }
 
+pub fn replace_with(other: Junction) { change(it => it = copy other) }
+
 pub fn undo() {
   var changed = copy @junction
   if @history.undo(edit changed) { save(changed) }

@@ -97,5 +97,5 @@ fn paste(corner: Cell, pasted: TextEvent) {
     return toasts.show("Nothing was pasted, because {reason}.", kind: :error)
   }
 
-  workspace.change(it => it = copy filled)
+  workspace.replace_with(filled)
 }

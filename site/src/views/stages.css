@@ -20,3 +20,6 @@
 .changeover { display: grid; flex: none; align-content: start; justify-items: center; width: 4.4rem; padding-top: 6rem; color: var(--muted-foreground); text-align: center; }
 .changeover strong { margin: 0.2rem 0; padding: 0.1rem 0.55rem; border-radius: 1rem; background: color-mix(in srgb, var(--amber) 30%, var(--card)); color: var(--foreground); }
 .changeover small { font-size: 0.72rem; }
+
+footer { display: flex; flex-wrap: wrap; align-items: center; gap: 0.5rem 1rem; }
+footer > :global(.findings) { flex: 1 1 auto; }

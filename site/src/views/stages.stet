@@ -9,6 +9,7 @@ import ../rules/movement { Movement, MovementId }
 import ../workspace
 import ./findings { FindingList }
 import ./map { JunctionMap, Paint }
+import ./order { OrderAdvice }
 import ./tag { Tag }
 
 // A movement has a chip in each of its stages, and one with no stage that stays in the tray.
@@ -81,10 +82,13 @@ pub view Stages() {
         />
       }
     </Sortable>
-    <FindingList
-      findings={workspace.findings}
-      all_clear="No clashes, and every movement has a stage."
-    />
+    <footer>
+      <FindingList
+        findings={workspace.findings}
+        all_clear="No clashes, and every movement has a stage."
+      />
+      if workspace.outcome is not :faulty { <OrderAdvice/> }
+    </footer>
   </section>
 }
 
