@@ -42,3 +42,10 @@ html, body { background: light-dark(#eef1f2, #0e1113); }
   .with-aside { grid-template-columns: minmax(0, 1fr); }
   .with-aside > aside { max-width: 22rem; }
 }
+
+@media print {
+  html, body { background: none; }
+  .page, .panels { display: block; padding: 0; }
+  .panel { margin-top: 1.25rem; padding: 0; border: 0; break-inside: avoid; }
+  .screen-only, .sortable-handle, .stage button, .panel > header > button { display: none !important; }
+}

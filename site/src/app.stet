@@ -1,3 +1,4 @@
+import widgets/dialog
 import widgets/shortcuts { Command }
 import widgets/tabs
 import widgets/toasts
@@ -30,6 +31,11 @@ view Page() {
 
   <div class="page" on.keydown={press(event)}>
     <TopBar/>
+    if workspace.is_unreadable {
+      <p class="alert warning">
+        "The junction that this browser had saved can't be read, so this is the example."
+      </p>
+    }
     <tabs.Tabs
       id="screens"
       class="screen-only"
@@ -51,6 +57,7 @@ view Page() {
     </main>
     <tooltips.Tooltips/>
     <toasts.ToastList/>
+    <dialog.ConfirmDialog/>
   </div>
 }
 

@@ -14,6 +14,7 @@ pub live junction = @saved.value
 pub live movements = @junction.listed()
 pub live findings = review(@junction)
 pub live outcome = draft.plan(@junction)
+pub live is_unreadable = @saved.is_unreadable
 pub live can_undo = @history.can_undo()
 pub live can_redo = @history.can_redo()
 

@@ -22,6 +22,6 @@ pub fn lost_seconds(junction: Junction) -> Int { changeovers(junction).sum() }
 fn cheapest(costs: [List<Int>], begun: List<Int>) -> (Int, List<Int>) {
   count = costs.size
   unused = List.filled_by(count, at => Int(at)).filter(at => not begun.has(at))
-  if unused.map(at => cheapest(costs, begun + [at])).min() is some(best) { return best }
+  if unused.map(at => cheapest(costs, (copy begun) + [at])).min() is some(best) { return best }
   (List.filled_by(count, at => costs[begun[at]][begun[(at + 1) % count]]).sum(), begun)
 }

@@ -2,6 +2,7 @@
 import icons { Icon }
 import extra/sortable { Sortable }
 import widgets/menus
+import ../navigation
 import ../rules/changeovers { deciding_clearing, next }
 import ../rules/faults
 import ../rules/junction { Stage, StageId, max_stages }
@@ -59,6 +60,12 @@ pub view Stages() {
         <Icon name={icons.plus}/>"Add a stage"
       </button>
     </header>
+    if workspace.movements.is_empty() {
+      <p class="empty">
+        "There's nothing to place yet."
+        <button on.click={navigation.go_to(:movements)}>"Enter the movements"</button>
+      </p>
+    }
     <sortable.Column board={@board} index={0} label="All movements" class="chips tray screen-only">
       view row(chip) { <Tag movement={chip.movement}/> }
     </sortable.Column>

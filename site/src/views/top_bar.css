@@ -1,5 +1,6 @@
-.top-bar { display: flex; align-items: center; gap: 0.25rem; }
-.titles { flex: 1; min-width: 0; }
+.top-bar { display: flex; flex-wrap: wrap; align-items: center; gap: 0.25rem; }
+.titles { flex: 1 1 15rem; min-width: 0; }
+.tools { display: flex; gap: 0.15rem; }
 
 h1 { margin: 0 0.5rem; color: var(--muted-foreground); font-size: 0.75rem; font-weight: 600; letter-spacing: 0.02em; }
 

@@ -1,5 +1,6 @@
 import icons { Icon }
 import ../workspace
+import ./file_buttons { FileButtons }
 
 pub view TopBar() {
   <header class="top-bar">
@@ -14,23 +15,26 @@ pub view TopBar() {
         on.change={workspace.change(it => it.name = value.trim())}
       />
     </div>
-    <button
-      class="ghost icon"
-      aria-label="Undo"
-      data-tip="Undo"
-      disabled={not workspace.can_undo}
-      on.click={workspace.undo()}
-    >
-      <Icon name={icons.undo_2}/>
-    </button>
-    <button
-      class="ghost icon"
-      aria-label="Redo"
-      data-tip="Redo"
-      disabled={not workspace.can_redo}
-      on.click={workspace.redo()}
-    >
-      <Icon name={icons.redo_2}/>
-    </button>
+    <div class="tools screen-only">
+      <button
+        class="ghost icon"
+        aria-label="Undo"
+        data-tip="Undo"
+        disabled={not workspace.can_undo}
+        on.click={workspace.undo()}
+      >
+        <Icon name={icons.undo_2}/>
+      </button>
+      <button
+        class="ghost icon"
+        aria-label="Redo"
+        data-tip="Redo"
+        disabled={not workspace.can_redo}
+        on.click={workspace.redo()}
+      >
+        <Icon name={icons.redo_2}/>
+      </button>
+      <FileButtons/>
+    </div>
   </header>
 }

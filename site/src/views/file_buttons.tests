@@ -1,0 +1,67 @@
+import test_tabs { css, open_blank_tab, open_tab }
+import ../pages { flagged, open_with, small, toggle }
+
+with test_tabs
+
+test "a pedestrian crossing is designed from nothing" {
+  tab = open_tab("/")
+  tab.click("New")
+  tab.click("Empty junction")
+  for (mode, demand) in [("Car", "900"), ("Walking", "500")] {
+    tab.click("Add a movement")
+    tab.type("Mode", mode)
+    tab.type("Demand per hour", demand)
+    tab.click("Save")
+  }
+
+  tab.click("2 · Clearing times")
+  tab.type("K1 to F1", "5")
+  tab.type("F1 to K1", "10")
+  tab.click("3 · Stages and cycle")
+  expect flagged(tab)[0] == "There are no stages yet."
+  for (label, letter) in [("K1", "A"), ("F1", "B")] {
+    tab.click("Add a stage")
+    toggle(tab, label, letter)
+  }
+
+  expect tab.texts(css(".slots > *")) == ["A 60", "5", "B 15", "10"]
+}
+
+test "work is replaced only after a yes, and can still be undone" {
+  tab = open_with(small())
+  for (answer, name) in [("Cancel", "Test"), ("Replace", "Lindengürtel / Mühlgasse")] {
+    tab.click("New")
+    tab.click("Example junction")
+    tab.click(answer)
+    expect tab.value("Junction name") == name
+  }
+
+  tab.click("Undo")
+  expect tab.value("Junction name") == "Test"
+}
+
+test "a download has the whole junction" {
+  tab = open_tab("/")
+  tab.click("Download")
+  file = tab.downloads()[0]
+  expect file.name == "Lindengürtel-Mühlgasse.json"
+  expect json.decode<Junction>(file.body) == example()
+}
+
+test "a junction's file opens, but a damaged one changes nothing" {
+  tab = open_tab("/")
+  text = json.encode(small())
+  tab.add_file("bad.json", "application/json", text.replace("[[1,2],6]", "[[1,2],-6]").bytes)
+  tab.type(css("input[type=file]"), "bad.json")
+  expect tab.has_text(css(".toast"), "That file isn't a junction") and tab.is_disabled("Undo")
+  tab.add_file("good.json", "application/json", text.bytes)
+  tab.type(css("input[type=file]"), "good.json")
+  expect tab.texts(css(".slots b")) == ["A 20", "B 10", "C 10"]
+}
+
+test "the page says so if what was saved can't be read" {
+  tab = open_blank_tab()
+  tab.store(:local, "junction", "[1")
+  tab.visit("/")
+  expect tab.has_text(css(".alert"), "can't be read")
+}
