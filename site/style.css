@@ -35,7 +35,7 @@ html, body { background: light-dark(#eef1f2, #0e1113); }
 
 .with-aside { display: grid; grid-template-columns: minmax(0, 1fr) 20rem; align-items: start; gap: 1.5rem; }
 
-.compact { --background: var(--card); }
+.compact tr:not(:hover) { --row-background: var(--card); }
 .compact :is(td, th) { height: 2rem; padding-block: 0.15rem; }
 
 @media (width < 62rem) {

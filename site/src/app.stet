@@ -65,4 +65,8 @@ view Proposal() {
   <Stages/>
   <Cycle/>
   if workspace.outcome is :ready(draft) { <Capacity draft={draft}/> }
+  <small class="muted">
+    "This is a first proposal. It keeps the clearing times that were entered, and hasn't been "
+    "checked against the RVS guidelines. Capacity is flow × green ÷ cycle."
+  </small>
 }

@@ -1,5 +1,5 @@
 import test_tabs { css, open_tab }
-import ./pages { members, open_with, small, toggle }
+import ./pages { largest, members, open_with, small, toggle }
 
 with test_tabs
 
@@ -30,4 +30,24 @@ test "Undo can't erase what another tab did" {
   first.click("Remove stage B")
   second.click("Remove stage C")
   expect first.texts(css(".stage h3")) == ["Stage A"] and first.is_disabled("Undo")
+}
+
+test "the largest junction is drafted, and each screen fits a phone" {
+  set_time_limit(120s)
+  tab = open_with(largest())
+  expect tab.texts(css(".sum")) == ["120 s of stages + 60 s of changeovers = 180 s"]
+  tab.resize(390, 800)
+  for screen in Screen.all {
+    tab.click(screen.title)
+    expect not tab.overflows_horizontally(css("html"))
+  }
+}
+
+test "random use never panics, and never shows a chart beside a fault" {
+  set_time_limit(120s)
+  tab = open_with(small())
+  always(
+    () => tab.count(css(".chart")) == 0 or tab.count(css(".has-clash, .is-fault")) == 0,
+    () => tab.run_random_steps(120),
+  )
 }

@@ -3,7 +3,7 @@ import json
 import test_tabs { BrowserTab, css, open_blank_tab }
 import ./rules/helpers { car, junction_of }
 import ./rules/junction { Junction }
-import ./rules/movement { Movement }
+import ./rules/movement { Arm, Mode, Movement }
 
 // This junction is small enough to time by hand. Its changeovers are 6, 5 and 9 seconds, which
 // leaves 40 of its 60. F3 needs 10 of those, and K1 and K2 share the rest as 20 and 10.
@@ -43,3 +43,24 @@ pub fn toggle(tab: BrowserTab, label: Str, letter: Str) {
 }
 
 pub fn flagged(tab: BrowserTab) -> List<Text> { tab.texts(css(".findings li > span")) }
+
+// This junction is at every limit, with 32 movements in 8 stages and the longest cycle.
+pub fn largest() -> Junction {
+  var junction = Junction("Largest")
+  junction.cycle = 180
+  for _ in 0..8 { junction.add_stage() }
+  for id in 1..=32 {
+    mode = Mode.all[(id - 1) / 8]
+    label = if id == 1 { "Gürtel" } else { "{mode.prefix}{id}" }
+    junction.put_movement(Movement { ..car(id, demand: id * 3), label, mode, arm: Arm.all[id % 4] })
+    junction.place(id, id % 8)
+  }
+
+  for ending in 1..=32 {
+    for starting in 1..=32 {
+      if ending % 8 != starting % 8 { junction.set_clearing(ending, starting, 4 + ending % 8) }
+    }
+  }
+
+  junction
+}

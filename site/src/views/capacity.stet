@@ -42,7 +42,7 @@ pub view Capacity(draft: Draft) {
       </p>
     </hgroup>
     <div class="with-aside">
-      <data_table.Table table={@table} label="Capacity" cards={false} class="compact reserves">
+      <data_table.Table table={@table} label="Capacity" class="compact reserves">
         view cell(row, field) {
           match field {
             "movement.label" => <Tag movement={row.movement}/>

@@ -20,6 +20,7 @@ test "an empty stage, an unserved crossing and unserved traffic are each flagged
     "Unserved crossing, where people never get green: F3 (north arm).",
     "In no stage, so never green: K2.",
   ]
+  expect tab.texts(test_tabs.css(".unserved")) == ["K2", "F3"]
 }
 
 test "missing and doubtful clearing times are flagged" {

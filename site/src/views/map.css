@@ -14,6 +14,12 @@ text { font-size: 11px; font-weight: 700; text-anchor: middle; dominant-baseline
 .mode-bicycle .line { stroke-width: 2.5; }
 .mode-walking .line { stroke-dasharray: 4 3; }
 
+/* A long label runs along its lane from the map's edge, so that it clears its neighbors. */
+.along-lane.on-north { writing-mode: vertical-rl; text-anchor: start; translate: 0 -9px; }
+.along-lane.on-south { writing-mode: vertical-rl; text-anchor: end; translate: 0 9px; }
+.along-lane.on-west { text-anchor: start; translate: -9px; }
+.along-lane.on-east { text-anchor: end; translate: 9px; }
+
 .paint-clashing { color: #ff6b61; }
 .shows-green, .shows-flashing { color: #3ddc8a; }
 .shows-amber, .shows-red_amber { color: var(--amber); }

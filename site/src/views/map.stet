@@ -18,7 +18,16 @@ pub view JunctionMap(movements: [Movement], paints: Map<MovementId, Paint>, labe
       <g class="arrow mode-{arrow.movement.mode.name} {paint_class(paint)}">
         <path class="line" d={arrow.lines}/>
         <path d={arrow.heads}/>
-        <text x={arrow.label_at.x} y={arrow.label_at.y}>{arrow.movement.label}</text>
+        <text
+          class="on-{arrow.movement.arm.name}"
+          class.along-lane={
+            arrow.movement.mode != :walking and arrow.movement.label.char_count() > 2
+          }
+          x={arrow.label_at.x}
+          y={arrow.label_at.y}
+        >
+          {arrow.movement.label}
+        </text>
       </g>
     }
   </svg>

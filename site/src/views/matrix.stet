@@ -19,6 +19,7 @@ pub view Matrix(on.pick: Cell) {
     label="Clearing time matrix"
     cards={false}
     class="compact matrix pin-first"
+    style.max-width="{@columns.sum(it => Int(it.width else 0)) + 24}px"
   >
     view cell(ending, field) {
       line = workspace.movements.find_where(it => it.id == ending.id) else return

@@ -7,6 +7,7 @@ import ../rules/changeovers { deciding_clearing, next }
 import ../rules/faults
 import ../rules/junction { Stage, StageId, max_stages }
 import ../rules/movement { Movement, MovementId }
+import ../rules/warnings
 import ../workspace
 import ./findings { FindingList }
 import ./map { JunctionMap, Paint }
@@ -44,13 +45,14 @@ fn drop_chip(move: sortable.Move<ChipId>) {
 
 pub view Stages() {
   live stages = workspace.junction.stages
+  live unserved = warnings.unserved(workspace.junction)
 
   <section class="panel" aria-label="Stages">
     <header>
       <hgroup>
         <h2>"Stages"</h2>
         <p class="screen-only">
-          "Drag movements into stages, and stages into order. A movement can be in several."
+          "Drag movements into one or more stages, or back out. Drag stages to reorder them."
         </p>
       </hgroup>
       <button
@@ -67,7 +69,9 @@ pub view Stages() {
       </p>
     }
     <sortable.Column board={@board} index={0} label="All movements" class="chips tray screen-only">
-      view row(chip) { <Tag movement={chip.movement}/> }
+      view row(chip) {
+        <span class.unserved={@unserved.has(chip.movement)}><Tag movement={chip.movement}/></span>
+      }
     </sortable.Column>
     <Sortable
       items={@stages}
@@ -77,6 +81,7 @@ pub view Stages() {
       flow={:across}
       by_handle_only
       class="stage-list"
+      style.max-width="{@stages.size * 20}rem"
       on.move={workspace.change(it => it.move_stage(value.id, value.to.index))}
     >
       view row(stage) {
