@@ -8,6 +8,7 @@ const lane_start = 100
 const lane_end = 84
 const label_line = 109
 const widest_lane = 19
+const head_length = 10
 
 pub data Point { x: Int, y: Int }
 
@@ -15,11 +16,7 @@ pub data Point { x: Int, y: Int }
 pub data Arrow { movement: Movement, lines: Text, heads: Text, label_at: Point }
 
 pub fn arrows(movements: [Movement]) -> List<Arrow> {
-  movements.map(it => if it.mode == :walking {
-    crossing(it, movements)
-  } else {
-    lane(it, movements)
-  })
+  movements.map(it => if it.mode == :walking { crossing(it) } else { lane(it, movements) })
 }
 
 // Lists the arms to draw. With three in use it's a T junction, and with fewer it's too soon to say.
@@ -34,13 +31,15 @@ fn uses(movement: Movement, arm: Arm) -> Bool {
       and movement.heading.turns.any(turn => movement.arm.exit(turn) == arm))
 }
 
-// Crossings of the same arm share its width, as they would on each side of an island.
-fn crossing(movement: Movement, all: [Movement]) -> Arrow {
+fn crossing(movement: Movement) -> Arrow {
   arm = movement.arm
-  parts = all.filter(it => it.arm == arm and it.mode == :walking)
-  width = 2 * half_road / parts.size
-  middle = width * position_in(parts, movement) + width / 2 - half_road
-  reach = max(width / 2 - 11, 0)
+  (middle, half_width) = match movement.span {
+    :whole => (0, half_road)
+    :entry => (half_road / 2, half_road / 2)
+    :exit => (-half_road / 2, half_road / 2)
+  }
+
+  reach = half_width - head_length
   (left, right, y) = (middle - reach, middle + reach, crossing_line)
   Arrow {
     movement,
@@ -53,8 +52,9 @@ fn crossing(movement: Movement, all: [Movement]) -> Arrow {
 fn lane(movement: Movement, all: [Movement]) -> Arrow {
   arm = movement.arm
   lanes = all.filter(it => it.arm == arm and it.mode != :walking).sorted_by(lane_rank)
+  position = lanes.find(movement) else panic("a vehicle has a lane on its own arm")
   width = min(widest_lane, half_road / lanes.size)
-  x = half_road - width * (lanes.size - position_in(lanes, movement)) + width / 2
+  x = half_road - width * (lanes.size - position) + width / 2
   var lines = "M{at(arm, x, lane_start)} L{at(arm, x, crossing_line)}", heads = ""
   for turn in movement.heading.turns {
     (end_x, end_y) = match turn {
@@ -89,15 +89,11 @@ fn lane_rank(movement: Movement) -> Int {
   }
 }
 
-fn position_in(group: [Movement], movement: Movement) -> Int {
-  group.find(movement) else panic("a movement is on its own arm")
-}
-
 fn head(arm: Arm, x: Int, y: Int, pointing: Turn) -> Text {
   match pointing {
-    :left => "M{at(arm, x, y - 6)} L{at(arm, x - 10, y)} L{at(arm, x, y + 6)}Z"
-    :ahead => "M{at(arm, x - 6, y)} L{at(arm, x, y - 10)} L{at(arm, x + 6, y)}Z"
-    :right => "M{at(arm, x, y - 6)} L{at(arm, x + 10, y)} L{at(arm, x, y + 6)}Z"
+    :left => "M{at(arm, x, y - 6)} L{at(arm, x - head_length, y)} L{at(arm, x, y + 6)}Z"
+    :ahead => "M{at(arm, x - 6, y)} L{at(arm, x, y - head_length)} L{at(arm, x + 6, y)}Z"
+    :right => "M{at(arm, x, y - 6)} L{at(arm, x + head_length, y)} L{at(arm, x, y + 6)}Z"
   }
 }
 

@@ -1,4 +1,5 @@
 import ./helpers { car }
+import ./movement { Span }
 
 test "a left turn from the west keeps right, and leaves by the north" {
   arrow = arrows([Movement { ..car(1), arm: :west, heading: :left }])[0]
@@ -11,9 +12,10 @@ test "a tram runs inside the cars, and a bicycle outside them" {
   expect arrows(movements).map(it => it.label_at.x) == [-48, -29, -10]
 }
 
-test "two crossings of one arm each take half of it" {
-  halves = [1, 2].map(id => Movement { ..car(id), mode: :walking, arm: :east })
-  expect arrows(halves).map(it => it.lines) == ["M68,47 L68,11", "M68,-11 L68,-47"]
+test "a crossing to an island covers its half of the road" {
+  halves =
+    [Span.entry, Span.exit].map(span => Movement { ..car(1), mode: :walking, arm: :east, span })
+  expect arrows(halves).map(it => it.lines) == ["M68,-10 L68,-48", "M68,48 L68,10"]
 }
 
 test "an unused arm is left out once three are used" {

@@ -48,13 +48,21 @@ pub table Heading | title: Str        | turns: List<Turn> {
   every_way       | "all directions"  | [:left, :ahead, :right]
 }
 
-// Vehicles come from `arm`. People on foot cross it, and their `heading` is ignored.
+// Where an arm has an island, the crossing on each side of it can have its own signal.
+pub table Span | title: Str {
+  whole        | "the whole road"
+  entry        | "the way in"
+  exit         | "the way out"
+}
+
+// Vehicles come from `arm` and follow `heading`. People on foot cross its `span` instead.
 pub data Movement {
   key id: MovementId,
   label: Label,
   mode: Mode,
   arm: Arm,
   heading: Heading,
+  span: Span = :whole,
   demand: Demand,
   flow: Flow,
   minimum_green: MinimumGreen,
@@ -63,6 +71,7 @@ pub data Movement {
 pub Mode is Json
 pub Arm is Json
 pub Heading is Json
+pub Span is Json
 pub Movement is Json
 pub Movement is Fields
 
@@ -71,6 +80,6 @@ pub fn Arm.exit(self, turn: Turn) -> Arm { Arm.all[(Int(self) + 1 + Int(turn)) %
 expect Turn.all.map(turn => Arm.south.exit(turn)) == [:west, :north, :east]
 
 pub fn Movement.route(self) -> Text {
-  if @mode == :walking { return "Across the {@arm.name} arm" }
-  "From the {@arm.name}, {@heading.title}"
+  if @mode != :walking { return "From the {@arm.name}, {@heading.title}" }
+  "Across the {@arm.name} {if @span == :whole { "arm" } else { @span.name }}"
 }

@@ -47,8 +47,9 @@ pub fn paths_meet(one: Movement, other: Movement) -> Bool {
 }
 
 fn runs_through(vehicle: Movement, crossing: Movement) -> Bool {
-  crossing.arm == vehicle.arm
-    or (vehicle.heading.turns.has(:ahead) and crossing.arm == vehicle.arm.exit(:ahead))
+  enters_over = crossing.arm == vehicle.arm and crossing.span != :exit
+  leaves_over = crossing.arm == vehicle.arm.exit(:ahead) and crossing.span != :entry
+  enters_over or (leaves_over and vehicle.heading.turns.has(:ahead))
 }
 
 fn meets_from_right(one: Movement, other: Movement) -> Bool {

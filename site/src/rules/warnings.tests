@@ -1,5 +1,5 @@
 import ./helpers { car, junction_of }
-import ./movement { Arm, Heading }
+import ./movement { Arm, Heading, Span }
 
 fn driving(arm: Arm, heading: Heading) -> Movement { Movement { ..car(1), arm, heading } }
 fn crossing(arm: Arm) -> Movement { Movement { ..car(2), label: "F1", mode: :walking, arm } }
@@ -44,4 +44,10 @@ test "only a vehicle has an amber for its clearing time to cover" {
   var junction = junction_of([], [(1, 2, 2), (2, 1, 2), (1, 3, 3)])
   junction.put_movement(crossing(:north))
   expect labels(shorter_than_amber(junction)) == ["K1 F1"]
+}
+
+test "a crossing to an island meets only the traffic on its side" {
+  halves = [Span.entry, Span.exit].map(span => Movement { ..crossing(:north), span })
+  expect halves.map(it => paths_meet(driving(:north, :ahead), it)) == [true, false]
+  expect halves.map(it => paths_meet(driving(:south, :ahead), it)) == [false, true]
 }

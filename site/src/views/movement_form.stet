@@ -2,7 +2,7 @@
 import unicode
 import widgets/dialog
 import ../rules/movement {
-  Arm, Demand, Flow, Heading, Label, MinimumGreen, Mode, Movement, MovementId,
+  Arm, Demand, Flow, Heading, Label, MinimumGreen, Mode, Movement, MovementId, Span,
 }
 import ../workspace
 import ./map { JunctionMap, Paint }
@@ -12,6 +12,7 @@ pub view MovementForm(existing: Movement?, on.close) {
   var label: Text = existing?.label else workspace.junction.next_label(:car)
   var arm = existing?.arm else Arm.north
   var heading = existing?.heading else Heading.ahead
+  var span = existing?.span else Span.whole
   var demand: Demand? = existing?.demand
   var flow: Flow? = existing?.flow else Mode.car.usual_flow
   var minimum_green: MinimumGreen? = existing?.minimum_green else Mode.car.usual_green
@@ -37,6 +38,7 @@ pub view MovementForm(existing: Movement?, on.close) {
       mode: @mode,
       arm: @arm,
       heading: @heading,
+      span: @span,
       demand: try @demand,
       flow: try @flow,
       minimum_green: try @minimum_green,
@@ -77,7 +79,14 @@ pub view MovementForm(existing: Movement?, on.close) {
             for choice in Arm.all { <option value={choice.name}>{choice.title}</option> }
           </select>
         </label>
-        if @mode != :walking {
+        if @mode == :walking {
+          <label>
+            "Part crossed"
+            <select value={edit @span}>
+              for choice in Span.all { <option value={choice.name}>{choice.title}</option> }
+            </select>
+          </label>
+        } else {
           <label>
             "Goes"
             <select value={edit @heading}>
@@ -85,7 +94,9 @@ pub view MovementForm(existing: Movement?, on.close) {
             </select>
           </label>
         }
-        <div class="preview"><Preview mode={@mode} arm={@arm} heading={@heading}/></div>
+        <div class="preview">
+          <Preview mode={@mode} arm={@arm} heading={@heading} span={@span}/>
+        </div>
       </div>
       <div class="numbers">
         <label>"Demand per hour" <input required inputmode="numeric" value={edit @demand}/></label>
@@ -108,13 +119,14 @@ pub view MovementForm(existing: Movement?, on.close) {
   </dialog.AlertDialog>
 }
 
-view Preview(mode: Mode, arm: Arm, heading: Heading) {
+view Preview(mode: Mode, arm: Arm, heading: Heading, span: Span) {
   sample = Movement {
     id: 1,
     label: mode.prefix,
     mode,
     arm,
     heading,
+    span,
     demand: 0,
     flow: mode.usual_flow,
     minimum_green: mode.usual_green,

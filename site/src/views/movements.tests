@@ -99,3 +99,11 @@ test "a full junction takes no more movements" {
   tab.click("1 · Movements")
   expect tab.is_disabled("Add a movement")
 }
+
+test "a crossing can stop at an island" {
+  tab = open_movements()
+  tab.click("Edit F3")
+  tab.type("Part crossed", "the way out")
+  tab.click("Save")
+  expect rows(tab)[2] == "F3 | Across the north exit | 60 | 1800 | 10"
+}
