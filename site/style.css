@@ -38,6 +38,10 @@ html, body { background: light-dark(#eef1f2, #0e1113); }
 .compact tr:not(:hover) { --row-background: var(--card); }
 .compact :is(td, th) { height: 2rem; padding-block: 0.15rem; }
 
+@media screen and (width >= 62rem) {
+  .with-aside > aside { position: sticky; top: 1rem; }
+}
+
 @media (width < 62rem) {
   .with-aside { grid-template-columns: minmax(0, 1fr); }
   .with-aside > aside { max-width: 22rem; }

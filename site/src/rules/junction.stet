@@ -45,9 +45,9 @@ pub fn Junction.new(name: Str) -> Junction {
   Junction { name, cycle: 90, movements: Map(), clearing_times: Map(), stages: [] }
 }
 
-// Lists the movements by mode and then by label, with K2 before K10.
+// Lists the movements by mode and then by label, in the order K1, K1L, K2, K10.
 pub fn Junction.listed(self) -> List<Movement> {
-  @movements.values().sorted_by(it => (Int(it.mode), it.label.size, it.label[..]))
+  @movements.values().sorted_by(it => (Int(it.mode), it.number(), it.label[..]))
 }
 
 pub fn Junction.label(self, id: MovementId) -> Text {

@@ -26,8 +26,9 @@ test "stages keep their letters, and there are at most eight" {
 
 test "movements are listed by mode and then by number" {
   var junction = junction_of([[10, 2]], [])
+  junction.put_movement(Movement { ..car(3), label: "K1L" })
   junction.put_movement(Movement { ..car(1), label: "F1", mode: :walking })
-  expect junction.listed().map(it => it.label).join(" ") == "K2 K10 F1"
+  expect junction.listed().map(it => it.label).join(" ") == "K1L K2 K10 F1"
 }
 
 test "a junction reads back from JSON, unless it names a movement that it lacks" {

@@ -83,3 +83,8 @@ pub fn Movement.route(self) -> Text {
   if @mode != :walking { return "From the {@arm.name}, {@heading.title}" }
   "Across the {@arm.name} {if @span == :whole { "arm" } else { @span.name }}"
 }
+
+// Returns the number that the label's digits make, or 0 if it has none.
+pub fn Movement.number(self) -> Int {
+  @label.bytes.filter(it => it.is_digit()).utf8_lossy().to_int() else 0
+}

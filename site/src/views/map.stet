@@ -6,7 +6,9 @@ pub type Paint = own_color | clashing | showing(Aspect)
 
 // Draws the roads, and an arrow for each movement that has a paint.
 pub view JunctionMap(movements: [Movement], paints: Map<MovementId, Paint>, label: Str) {
-  live arrows = geometry.arrows(movements)
+  // Arrows at red are drawn first, so that they lie under the others.
+  live arrows =
+    geometry.arrows(movements).sorted_by(it => paints.get(it.movement.id) != Paint.showing(:red))
 
   <svg class="map" viewBox="-120 -120 240 240" role="img" aria-label={label}>
     for arm in geometry.arms(movements) {

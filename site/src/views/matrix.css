@@ -14,3 +14,10 @@ input::placeholder { color: var(--foreground); }
 @media screen {
   .matrix { max-height: 80vh; }
 }
+
+/* Paper can't scroll, so the columns share its width. */
+@media print {
+  .matrix :global(table) { width: 100% !important; min-width: 0 !important; table-layout: fixed; }
+  .matrix :global(:is(col, th):not(:first-child)) { width: auto !important; }
+  .matrix :global(th), input { font-size: 0.6rem; }
+}

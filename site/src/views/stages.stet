@@ -63,10 +63,10 @@ pub view Stages() {
       </button>
     </header>
     if workspace.movements.is_empty() {
-      <p class="empty">
-        "There's nothing to place yet."
+      <div class="empty">
+        <p>"There's nothing to place yet."</p>
         <button on.click={navigation.go_to(:movements)}>"Enter the movements"</button>
-      </p>
+      </div>
     }
     <sortable.Column board={@board} index={0} label="All movements" class="chips tray screen-only">
       view row(chip) {
