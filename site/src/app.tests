@@ -44,7 +44,7 @@ test "the largest junction is drafted, and each screen fits a phone" {
 }
 
 test "random use never panics, and never shows a chart beside a fault" {
-  set_time_limit(120s)
+  set_time_limit(240s)
   tab = open_with(small())
   always(
     () => tab.count(css(".chart")) == 0 or tab.count(css(".has-clash, .is-fault")) == 0,

@@ -1,4 +1,4 @@
-import ./helpers { Sketch, car, junction_of }
+import ./helpers { FewIds, Sketch, car, junction_of }
 
 fn slots_of(junction: Junction) -> List<(Size, Size)> {
   :ready(draft) = plan(junction) else return []
@@ -56,4 +56,31 @@ test "someone who watches the signals with a stopwatch sees every rule kept" (sk
       }
     }
   }
+}
+
+type Seconds = Int where 5 <= it <= 20
+
+// Once the first stage's green is chosen, the least for each of the others follows from it.
+test "four stages with overlapping greens get the shortest cycle there is" (
+  need: [Seconds; 8],
+  demand: [FewIds; 4],
+) {
+  var junction = junction_of([[1, 2, 5], [2, 3, 6], [3, 4, 7], [4, 1, 8]], [])
+  for id in 1..=4 {
+    junction.put_movement(car(id, minimum_green: need[id - 1] + 10))
+  }
+
+  for id in 5..=8 {
+    junction.put_movement(car(id, demand: demand[id - 5], minimum_green: need[id - 1]))
+  }
+
+  var best = 999
+  for a in need[4]..=30 {
+    b = max(Int(need[5]), need[1] + 10 - a)
+    c = max(Int(need[6]), need[2] + 10 - b)
+    d = max(max(Int(need[7]), need[3] + 10 - c), need[0] + 10 - a)
+    best = min(best, a + b + c + d)
+  }
+
+  expect Int(tightest(junction)?.timeline.length else 0) == best
 }

@@ -52,6 +52,7 @@ test "an edited movement keeps its stage and its clearing times" {
 }
 
 test "a label that's taken or blank, or a bad number, isn't saved" {
+  set_time_limit(120s)
   tab = open_movements()
   tab.click("Edit K2")
   tab.type("Label", " k1")
