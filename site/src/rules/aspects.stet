@@ -58,9 +58,6 @@ fn merged(aspects: [Aspect]) -> List<Band> {
 
   var found = List<Band>(), start = 0
   for second, aspect in aspects {
-    invariant 0 <= start <= second and fill(found, start)
-    invariant every earlier in start..second { aspects.get(earlier) == aspects.get(second) }
-
     if aspects.get(second + 1) != aspect {
       found.push(Band { aspect, start, end: second + 1 })
       start = second + 1

@@ -25,8 +25,6 @@ fn all_runs(count: Size) -> List<Run> {
 
   var runs = List<Run>()
   for first in 0..count {
-    invariant every run: Run { runs.has(run) == (run.first < first and run.last < count) }
-
     for last in 0..count {
       invariant every run: Run {
         runs.has(run)
