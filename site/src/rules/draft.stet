@@ -170,3 +170,11 @@ pub proof fn nobody_is_sent_into_traffic(
   claim draft.junction.clearing(me, them) is some(seconds)
     and theirs + (if mine < theirs { 0 } else { draft.timeline.length }) >= mine + 1 + seconds
 }
+
+// Signals that stayed red would harm nobody either, so this says that each stage does get its
+// green.
+pub proof fn stages_get_green(draft: Draft, position: Size, id: MovementId, second: Int) {
+  require position < draft.junction.stages.size and draft.junction.stages[position].members.has(id)
+  require 0 <= second - draft.timeline.slots[position].start < draft.timeline.slots[position].green
+  claim draft.is_green(id, second)
+}
