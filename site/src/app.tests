@@ -51,3 +51,11 @@ test "random use never panics, and never shows a chart beside a fault" {
     () => tab.run_random_steps(120),
   )
 }
+
+test "work goes on when the browser's storage is full" {
+  tab = open_with(small())
+  tab.set_storage_full(true)
+  tab.click("Remove stage C")
+  tab.type("Cycle slider", "69")
+  expect tab.texts(css(".slots b")) == ["A 40", "B 20"]
+}

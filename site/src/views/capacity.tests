@@ -45,3 +45,18 @@ test "a junction that no cycle can relieve says so" {
   expect open_with(junction)
     .has_text(css(".curve p"), "No draft keeps loads within 85%. The best reaches 117%")
 }
+
+test "the curve runs from the shortest cycle to the longest, through this one's mark" {
+  tab = open_with(small())
+  points = tab.attribute(css("polyline"), "points") else ""
+  mark = ["cx", "cy"].map(name => tab.attribute(css(".curve circle"), name) else "").join(",")
+  expect points.words().list().size == 141 and points.words().list()[20] == mark
+}
+
+test "a load is marked as tight above 85%, and as over above 100%" {
+  tab = open_with(small())
+  for (cycle, tight, over) in [("57", 0, 0), ("48", 2, 2), ("52", 2, 0)] {
+    tab.type("Cycle slider", cycle)
+    expect tab.count(css(".load.tight")) == tight and tab.count(css(".load.over")) == over
+  }
+}

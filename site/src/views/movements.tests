@@ -108,3 +108,13 @@ test "a crossing can stop at an island" {
   tab.click("Save")
   expect rows(tab)[2] == "F3 | Across the north exit | 60 | 1800 | 10"
 }
+
+test "saving an untouched form changes nothing" {
+  tab = open_movements()
+  for label in ["K2", "F3"] {
+    tab.click("Edit {label}")
+    tab.click("Save")
+  }
+
+  expect tab.is_disabled("Undo")
+}

@@ -75,3 +75,19 @@ test "a better order is offered, but not while there's a clash" {
   toggle(tab, "K2", "A")
   expect tab.texts(advice).is_empty()
 }
+
+test "a changeover is unknown in the direction that has no time" {
+  var junction = small()
+  junction.set_clearing(1, 2, none)
+  junction.set_clearing(3, 2, none)
+  expect open_with(junction).texts(css(".changeover strong")) == ["? s", "5 s", "9 s"]
+}
+
+test "a chip that's lifted and then left for another screen stays where it was" {
+  tab = open_with(small())
+  tab.click(css(`.stage [aria-label="Move K1"]`))
+  tab.click("1 · Movements")
+  tab.click("3 · Stages and cycle")
+  tab.click(stage_list("B"))
+  expect members(tab, "A") == "K1" and members(tab, "B") == "K2"
+}
