@@ -5,7 +5,7 @@
 .stage { flex: 1; min-width: 0; display: flex; flex-direction: column; padding: 0.4rem; border: 1px solid var(--border); border-radius: 12px; background: var(--background); }
 .stage.has-clash { border-color: var(--red); box-shadow: 0 0 0 1px var(--red); }
 .stage > header { display: flex; align-items: center; margin: 0 0 0.3rem 1.8rem; }
-.stage .badge { position: absolute; top: 2.75rem; right: 5.2rem; background: #c4281e; color: white; }
+.stage .badge { position: absolute; top: -0.65rem; left: 2.1rem; padding-block: 0; background: #c4281e; color: white; }
 .stage h3 { flex: 1; margin: 0; white-space: nowrap; }
 
 .chips { align-content: start; gap: 0.25rem; min-height: 1.75rem; }
