@@ -44,6 +44,18 @@ pub fn toggle(tab: BrowserTab, label: Str, letter: Str) {
 
 pub fn flagged(tab: BrowserTab) -> List<Text> { tab.texts(css(".findings li > span")) }
 
+pub fn messages(tab: BrowserTab) -> List<Text> {
+  tab.texts(css(".toast")).map(it => Text(it.replace("×", "").trim()))
+}
+
+pub fn time_refusal(cell: Str, typed: Str) -> Text {
+  "“{typed}” wasn't taken for {cell}, because a clearing time is 0 to 60 whole seconds."
+}
+
+pub fn cycle_refusal(typed: Str) -> Text {
+  "“{typed}” wasn't taken for the cycle length, because a cycle is 20 to 180 whole seconds."
+}
+
 // This junction is at every limit, with 32 movements in 8 stages and the longest cycle.
 pub fn largest() -> Junction {
   var junction = Junction("Largest")

@@ -1,5 +1,5 @@
-import test_tabs { BrowserTab, css }
-import ../pages { flagged, open_with, small }
+import test_tabs { BrowserTab, css, open_tab, wait }
+import ../pages { flagged, messages, open_with, small, time_refusal }
 
 with test_tabs
 
@@ -10,6 +10,22 @@ fn open_matrix() -> BrowserTab {
   tab = open_with(small())
   tab.click("2 · Clearing times")
   tab
+}
+
+fn open_example() -> BrowserTab {
+  tab = open_tab("/")
+  tab.click("2 · Clearing times")
+  tab
+}
+
+fn enter(tab: BrowserTab, cell: Str, text: Str, key: Str = "enter") {
+  tab.type(cell, text)
+  tab.press(key)
+}
+
+fn sums(tab: BrowserTab) -> List<Text> {
+  tab.click("3 · Stages and cycle")
+  tab.texts(css(".sum"))
 }
 
 fn rows(tab: BrowserTab) -> List<Text> {
@@ -69,9 +85,74 @@ test "a time that isn't 0 to 60 whole seconds is turned down, and the old one st
   for text in ["61", "-1", "4.5", "x"] {
     tab.type("K1 to K2", text)
     tab.press("enter")
+    expect rows(tab) == at_first and tab.is_disabled("Undo")
+  }
+}
+
+test "a time with decimals is refused, however the entry is ended" {
+  set_time_limit(240s)
+  tab = open_example()
+  tab.type("F1 to K1", "14,5")
+  match each("enter", "up", "down", "left", "right", "tab", "cell", "screen") {
+    "cell" => tab.click("F3 to K2")
+    "screen" => {
+      tab.click("3 · Stages and cycle")
+      tab.click("2 · Clearing times")
+    }
+    key => tab.press(key)
   }
 
-  expect rows(tab) == at_first and tab.is_disabled("Undo")
+  expect tab.value("F1 to K1") == "12" and tab.is_disabled("Undo")
+  expect messages(tab) == [time_refusal("F1 to K1", "14,5")]
+  expect sums(tab) == ["57 s of stages + 33 s of changeovers = 90 s"]
+  expect messages(tab) == [time_refusal("F1 to K1", "14,5")]
+}
+
+test "a new conflict is shown only once its times have been taken" {
+  tab = open_example()
+  enter(tab, "K1 to F4", "4,5")
+  enter(tab, "F4 to K1", "7.5", key: "right")
+  expect tab.value("K1 to F4") == "" and tab.value("F4 to K1") == ""
+  expect messages(tab) == [time_refusal("K1 to F4", "4,5"), time_refusal("F4 to K1", "7.5")]
+  enter(tab, "K1 to F4", "5")
+  enter(tab, "F4 to K1", "8", key: "right")
+  tab.click("3 · Stages and cycle")
+  expect flagged(tab) == ["Clash in stage A: K1 with F4."] and tab.count(css(".chart")) == 0
+}
+
+test "a time is refused in the bottom row, and typing then replaces the old one" {
+  tab = open_example()
+  enter(tab, "F4 to K4", "61")
+  expect tab.value("F4 to K4") == "6" and messages(tab) == [time_refusal("F4 to K4", "61")]
+  for key in ["0", "enter"] { tab.press(key) }
+  expect tab.value("F4 to K4") == "0"
+}
+
+test "an arrow key that has nowhere to go still ends a good entry" {
+  tab = open_matrix()
+  enter(tab, "F3 to K1", "12", key: each("left", "down"))
+  expect tab.texts(css(".direction b")) == ["12 s", "4 s"] and tab.is_focused("F3 to K1")
+}
+
+test "a refusal can still be read after later entries, and is no step to undo" {
+  tab = open_example()
+  enter(tab, "F1 to K1", "14,5")
+  enter(tab, "F3 to K1", "10")
+  expect tab.value("F1 to K1") == "12" and tab.value("F3 to K1") == "10"
+  wait(10m)
+  expect messages(tab) == [time_refusal("F1 to K1", "14,5")]
+  tab.click("Undo")
+  expect tab.value("F3 to K1") == "9" and tab.is_disabled("Undo")
+  tab.click("Dismiss")
+  expect messages(tab).is_empty()
+}
+
+test "a good time is taken with no message, and Enter moves down" {
+  tab = open_example()
+  enter(tab, "F1 to K1", "15")
+  expect messages(tab).is_empty() and tab.is_focused("F2 to K1")
+  expect sums(tab) == ["54 s of stages + 36 s of changeovers = 90 s"]
+  expect tab.texts(css(".slots > :last-child")) == ["15"]
 }
 
 test "a whole matrix is pasted from a spreadsheet as one step" {
@@ -80,6 +161,15 @@ test "a whole matrix is pasted from a spreadsheet as one step" {
   expect rows(tab) == ["x,,11", ",x,0", "13,14,x"]
   tab.click("Undo")
   expect rows(tab) == at_first
+}
+
+test "a block that's pasted over a half-typed time replaces it" {
+  tab = open_matrix()
+  tab.type("K1 to K2", "7")
+  tab.paste("K1 to K2", "20\t21")
+  expect rows(tab)[0] == "x,20,21"
+  tab.press("enter")
+  expect rows(tab)[0] == "x,20,21"
 }
 
 test "a block that's too large or has a bad entry changes nothing" {

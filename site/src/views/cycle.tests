@@ -1,5 +1,5 @@
-import test_tabs { BrowserTab, css }
-import ../pages { open_with, small, toggle }
+import test_tabs { BrowserTab, css, open_tab }
+import ../pages { cycle_refusal, messages, open_with, small, toggle }
 
 with test_tabs
 
@@ -78,6 +78,15 @@ test "a cycle length that's out of range is turned down" {
   tab.type("Cycle length", each("181", "19", "", "1.5"))
   tab.press("enter")
   expect tab.has_text(css(".sum"), "= 60 s") and tab.is_disabled("Undo")
+}
+
+test "a cycle length that's refused is put back, with a message" {
+  tab = open_tab("/")
+  chart = tab.texts(css(".chart"))
+  tab.type("Cycle length", "200")
+  tab.press("enter")
+  expect tab.value("Cycle length") == "90" and messages(tab) == [cycle_refusal("200")]
+  expect tab.texts(css(".chart")) == chart and tab.is_disabled("Undo")
 }
 
 test "sliding the cycle is one step to undo" {
