@@ -1,0 +1,116 @@
+// These tests type generated entries into the page, and compare it with a plain model. Whatever is
+// typed and however it's ended, the fields show what's in force, and each refusal has its message.
+import json
+import test_tabs { BrowserTab, css }
+import ./navigation { Screen }
+import ./pages { cycle_refusal, messages, open_with, small, time_refusal }
+import ./rules/junction { Junction }
+
+with test_tabs
+
+// Each of the small junction's cells is at the matrix's edge for some key.
+table Cell | label: Str | ending: Int | starting: Int {
+  k1_k2    | "K1 to K2" | 1           | 2
+  k1_f3    | "K1 to F3" | 1           | 3
+  k2_k1    | "K2 to K1" | 2           | 1
+  k2_f3    | "K2 to F3" | 2           | 3
+  f3_k1    | "F3 to K1" | 3           | 1
+  f3_k2    | "F3 to K2" | 3           | 2
+}
+
+type Seconds = Int where -1 <= it <= 181
+type Spelling = plain | padded | with_comma | with_point | with_unit | blank
+type Ending = enter | up | down | left | right | home | end | tab | click | screen | print
+data Entry { seconds: Seconds, spelling: Spelling, ending: Ending }
+
+fn Entry.text(self) -> Text {
+  match @spelling {
+    :plain => "{@seconds}"
+    :padded => " {@seconds.zero_pad(4)} "
+    :with_comma => "{@seconds},5"
+    :with_point => "{@seconds}.0"
+    :with_unit => "{@seconds} s"
+    :blank => ""
+  }
+}
+
+fn Entry.is_whole(self, from: Int, to: Int) -> Bool {
+  @spelling is :plain | :padded and from <= @seconds <= to
+}
+
+fn enter(tab: BrowserTab, screen: Screen, field: Str, entry: Entry) {
+  tab.type(field, entry.text())
+  match entry.ending {
+    :tab => tab.press("tab")
+    :click => tab.click(css("h1"))
+    :screen => {
+      tab.click(Screen.movements.title)
+      tab.click(screen.title)
+    }
+    :print => {
+      tab.set_printing(true)
+      tab.set_printing(false)
+    }
+    // Outside the matrix, the other keys only move the caret.
+    key => tab.press(if screen == :clearing { key.name } else { "enter" })
+  }
+}
+
+fn saved(tab: BrowserTab) -> Junction? {
+  json.try_decode<Junction>(try tab.stored(:local, "junction"))
+}
+
+fn expect_matrix(tab: BrowserTab, junction: Junction) {
+  expect saved(tab) == junction
+  for cell in Cell.all {
+    time = junction.clearing(cell.ending, cell.starting)
+    expect tab.value(cell.label) == (time.map(it => "{it}") else "")
+  }
+}
+
+test "every clearing time is taken or refused with a message" (entries: [(Cell, Entry); 6]) {
+  set_time_limit(600s)
+  tab = open_with(small())
+  tab.click(Screen.clearing.title)
+  var junction = small(), history = List<Junction>(), refusals = List<Text>()
+  for (cell, entry) in entries {
+    enter(tab, :clearing, cell.label, entry)
+    before = copy junction
+    if entry.spelling == :blank {
+      junction.set_clearing(cell.ending, cell.starting, none)
+    } else if entry.is_whole(0, 60) {
+      junction.set_clearing(cell.ending, cell.starting, entry.seconds)
+    } else {
+      refusals.push(time_refusal(cell.label, entry.text().trim()))
+    }
+
+    if junction != before { history.push(before) }
+    expect_matrix(tab, junction)
+    expect messages(tab) == refusals
+  }
+
+  for earlier in reverse history {
+    tab.click("Undo")
+    expect_matrix(tab, earlier)
+  }
+
+  expect tab.is_disabled("Undo")
+}
+
+test "every cycle length is taken or refused with a message" (entries: [Entry; 4]) {
+  set_time_limit(600s)
+  tab = open_with(small())
+  var junction = small(), has_changed = false, refusals = List<Text>()
+  for entry in entries {
+    enter(tab, :stages, "Cycle length", entry)
+    if entry.is_whole(20, 180) {
+      has_changed = has_changed or entry.seconds != junction.cycle
+      junction.cycle = entry.seconds
+    } else {
+      refusals.push(cycle_refusal(entry.text().trim()))
+    }
+
+    expect saved(tab) == junction and tab.value("Cycle length") == "{junction.cycle}"
+    expect messages(tab) == refusals and tab.is_enabled("Undo") == has_changed
+  }
+}
