@@ -44,8 +44,9 @@ pub fn toggle(tab: BrowserTab, label: Str, letter: Str) {
 
 pub fn flagged(tab: BrowserTab) -> List<Text> { tab.texts(css(".findings li > span")) }
 
+// Lists the messages that show, the oldest first.
 pub fn messages(tab: BrowserTab) -> List<Text> {
-  tab.texts(css(".toast")).map(it => Text(it.replace("×", "").trim()))
+  tab.texts(css(".toast")).reversed().map(it => Text(it.replace("×", "").trim()))
 }
 
 pub fn time_refusal(cell: Str, typed: Str) -> Text {

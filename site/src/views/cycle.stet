@@ -1,7 +1,9 @@
 // This panel has the cycle's length, and either its chart or the reason why there's none.
 import icons { Icon }
 import ../rules/junction { CycleTime, max_cycle, min_cycle }
+import ../rules/typing
 import ../workspace
+import ./entering
 import ./player { ChartWithPlayer }
 
 pub view Cycle() {
@@ -46,12 +48,26 @@ view CycleControls() {
       <input
         id="cycle"
         inputmode="numeric"
-        value={workspace.junction.cycle}
-        on.change={workspace.set_cycle(value)}
+        value="{workspace.junction.cycle}"
+        on.change={enter_cycle(value)}
+        on.keydown.enter={entering.finish()}
       />
       <span>"s"</span>
     </div>
   </div>
+}
+
+fn enter_cycle(typed: Str) {
+  entry = typing.tidied(typed)
+  if typing.whole_number(entry) is some(number) and CycleTime.of(number) is some(cycle) {
+    workspace.set_cycle(cycle)
+  } else {
+    entering.refuse(
+      entry,
+      "the cycle length",
+      "a cycle is {min_cycle} to {max_cycle} whole seconds",
+    )
+  }
 }
 
 view TooShort(needed: Int) {

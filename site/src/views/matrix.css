@@ -3,7 +3,6 @@
 input, .diagonal { display: block; width: 100%; height: 2rem; min-height: 0; }
 input { padding: 0; border: 0; border-radius: 0; background: none; box-shadow: none; font-weight: 600; text-align: center; scroll-margin: 3rem 6rem; }
 input:focus { outline: 2px solid var(--primary-text); outline-offset: -2px; }
-input:invalid { outline-color: var(--red); }
 input::placeholder { color: var(--foreground); }
 
 .diagonal { background: repeating-linear-gradient(135deg, var(--border) 0 2px, transparent 0 6px); }

@@ -3,10 +3,13 @@ import browser
 import extra/data_table { column }
 import extra/data_table/cells { Cell }
 import widgets/toasts
+import ../rules/junction { ClearingTime }
 import ../rules/movement { Movement }
 import ../rules/pasting { with_pasted }
+import ../rules/typing
 import ../rules/warnings
 import ../workspace
+import ./entering
 import ./tag { Tag }
 
 pub view Matrix(on.pick: Cell) {
@@ -46,26 +49,37 @@ fn column_for(starting: Movement) -> data_table.Column {
 }
 
 view TimeField(ending: Movement, starting: Movement, cell: Cell, on.pick) {
+  live label = "{ending.label} to {starting.label}"
   live seconds = workspace.junction.clearing(ending.id, starting.id)
   live is_conflict = workspace.junction.conflict(ending.id, starting.id)
   live is_missing = @is_conflict and @seconds is none
   live is_diagonal = ending.id == starting.id
   live is_doubtful = not @is_diagonal and not @is_conflict and warnings.paths_meet(ending, starting)
 
+  fn enter(typed: Str) {
+    entry = typing.tidied(typed)
+    time = if typing.whole_number(entry) is some(number) { ClearingTime.of(number) } else { none }
+    if time is none and not entry.is_empty() {
+      return entering.refuse(entry, @label, "a clearing time is 0 to 60 whole seconds")
+    }
+
+    workspace.change(it => it.set_clearing(ending.id, starting.id, time))
+  }
+
   // A cell on the diagonal takes the focus too, so that a whole matrix can be pasted at its corner.
   <input
     readonly={@is_diagonal}
     class.diagonal={@is_diagonal}
     id="time-{cell.line}-{cell.column}"
-    aria-label="{ending.label} to {starting.label}"
+    aria-label={@label}
     inputmode="numeric"
     autocomplete="off"
     class.entered={@seconds is not none}
     class.missing={@is_missing}
     class.doubtful={@is_doubtful}
     placeholder={if @is_missing { "?" } else if @is_doubtful { "!" } else { "" }}
-    value={@seconds}
-    on.change={workspace.change(it => it.set_clearing(ending.id, starting.id, value))}
+    value={@seconds.map(it => "{it}") else ""}
+    on.change={enter(value)}
     on.focus={
       if document.active_element?.as<HTMLInputElement>() is some(field) { field.select() }
       on.pick()
@@ -82,6 +96,9 @@ fn move_on(from: Cell, press: KeyEvent) {
   last = Cell { line: count - 1, column: count - 1 }
   to = from.after(move, last, count)
   if press.key != "Enter" { press.prevent_default() }
+
+  // At the matrix's edge the focus stays where it is, which wouldn't end the entry.
+  entering.finish()
   Window.focus("time-{to.line}-{to.column}")
 }
 
@@ -89,6 +106,7 @@ fn paste(corner: Cell, pasted: TextEvent) {
   // A lone value is left to the field, as if it had been typed.
   if not pasted.text.has('\t') and not pasted.text.has('\n') { return }
   pasted.prevent_default()
+  entering.finish()
   filled = with_pasted(workspace.junction, corner, pasted.text) catch refusal {
     reason = match refusal {
       :too_large => "the block runs past the edge of the matrix"

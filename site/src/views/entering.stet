@@ -1,0 +1,30 @@
+// This is shared by the fields that take a time with no form around them. Give such a field its
+// time as text. If it's given a number, a bad entry runs no handler, and may go on showing.
+import browser
+import widgets/toasts
+
+// Ends the entry that's being typed, if there is one, so that it's taken or refused now. The field
+// keeps the focus, and further typing replaces its text.
+pub action finish() {
+  restart if running
+
+  field = document.active_element?.as<HTMLInputElement>() else return
+
+  // The browser reports a change as the focus leaves, and only if something was typed.
+  field.blur()
+  field.focus()
+  await next_draw()
+  if field.matches(":focus") { field.select() }
+}
+
+// The message stays until it's dismissed, since someone who's copying times may not look up soon.
+pub fn refuse(entry: Str, field: Str, rule: Str) {
+  toasts.show("“{entry}” wasn't taken for {field}, because {rule}.", kind: :error, duration: 0s)
+}
+
+// The browser's own Print leaves the focus where it is, and would print a half-typed time.
+task finish_before_printing {
+  window.on_beforeprint(_ => {
+    if document.active_element?.matches("[inputmode=numeric]") == true { finish() }
+  })
+}
