@@ -1,12 +1,15 @@
 // These tests type generated entries into the page, and compare it with a plain model. Whatever is
 // typed and however it's ended, the fields show what's in force, and each refusal has its message.
 import json
+import random
 import test_tabs { BrowserTab, css }
 import ./navigation { Screen }
 import ./pages { cycle_refusal, messages, open_with, small, time_refusal }
 import ./rules/junction { Junction }
 
 with test_tabs
+
+const sessions = 5
 
 // Each of the small junction's cells is at the matrix's edge for some key.
 table Cell | label: Str | ending: Int | starting: Int {
@@ -18,10 +21,9 @@ table Cell | label: Str | ending: Int | starting: Int {
   f3_k2    | "F3 to K2" | 3           | 2
 }
 
-type Seconds = Int where -1 <= it <= 181
 type Spelling = plain | padded | with_comma | with_point | with_unit | blank
 type Ending = enter | up | down | left | right | home | end | tab | click | screen | print
-data Entry { seconds: Seconds, spelling: Spelling, ending: Ending }
+data Entry { seconds: Int, spelling: Spelling, ending: Ending }
 
 fn Entry.text(self) -> Text {
   match @spelling {
@@ -36,6 +38,25 @@ fn Entry.text(self) -> Text {
 
 fn Entry.is_whole(self, from: Int, to: Int) -> Bool {
   @spelling is :plain | :padded and from <= @seconds <= to
+}
+
+// Pairs every ending with every spelling, and with the numbers on both sides of each limit. Those
+// are shuffled and cut into a few long sessions, since it takes seconds to open a tab in Chromium.
+fn each_session(edit chance: random.Rng, from: Int, to: Int) -> List<Entry> {
+  var entries = List<Entry>()
+  for ending in Ending.all {
+    for spelling in Spelling.all {
+      entries.push(Entry { seconds: from + chance.below(to - from), spelling, ending })
+    }
+
+    for seconds in [from - 1, from, to, to + 1] {
+      entries.push(Entry { seconds, spelling: :plain, ending })
+    }
+  }
+
+  chance.shuffle(edit entries)
+  session = each(0..sessions)
+  entries[entries.size * session / sessions..entries.size * (session + 1) / sessions]
 }
 
 fn enter(tab: BrowserTab, screen: Screen, field: Str, entry: Entry) {
@@ -68,12 +89,14 @@ fn expect_matrix(tab: BrowserTab, junction: Junction) {
   }
 }
 
-test "every clearing time is taken or refused with a message" (entries: [(Cell, Entry); 6]) {
-  set_time_limit(600s)
+test "every clearing time is taken or refused with a message" {
+  set_time_limit(240s)
   tab = open_with(small())
   tab.click(Screen.clearing.title)
   var junction = small(), history = List<Junction>(), refusals = List<Text>()
-  for (cell, entry) in entries {
+  var chance = random.new(1)
+  for entry in each_session(edit chance, 0, 60) {
+    cell = Cell.all[chance.below(Cell.all.size)]
     enter(tab, :clearing, cell.label, entry)
     before = copy junction
     if entry.spelling == :blank {
@@ -97,11 +120,12 @@ test "every clearing time is taken or refused with a message" (entries: [(Cell, 
   expect tab.is_disabled("Undo")
 }
 
-test "every cycle length is taken or refused with a message" (entries: [Entry; 4]) {
-  set_time_limit(600s)
+test "every cycle length is taken or refused with a message" {
+  set_time_limit(240s)
   tab = open_with(small())
   var junction = small(), has_changed = false, refusals = List<Text>()
-  for entry in entries {
+  var chance = random.new(2)
+  for entry in each_session(edit chance, 20, 180) {
     enter(tab, :stages, "Cycle length", entry)
     if entry.is_whole(20, 180) {
       has_changed = has_changed or entry.seconds != junction.cycle
