@@ -56,7 +56,7 @@ view Page() {
       </tabs.Panel>
     </main>
     <tooltips.Tooltips/>
-    <toasts.ToastList/>
+    <toasts.ToastList id="toasts"/>
     <dialog.ConfirmDialog/>
   </div>
 }

@@ -147,6 +147,25 @@ test "a refusal can still be read after later entries, and is no step to undo" {
   expect messages(tab).is_empty()
 }
 
+fn is_in_sight(tab: BrowserTab, message: Str) -> Bool {
+  list = tab.bounding_box(css(".toasts"))
+  box = tab.bounding_box(css(".toast > *", text: message))
+  list.y <= box.y and box.y + box.height <= list.y + list.height
+}
+
+test "a long run of refusals scrolls, brings a new one into sight, and isn't printed" {
+  set_time_limit(120s)
+  tab = open_matrix()
+  for seconds in 1..=12 { enter(tab, "K1 to K2", "{seconds},5") }
+  expect not is_in_sight(tab, time_refusal("K1 to K2", "1,5"))
+  tab.scroll_by(css(".toasts"), 0.0, 2000.0)
+  expect is_in_sight(tab, time_refusal("K1 to K2", "1,5"))
+  enter(tab, "K2 to K1", "x")
+  expect is_in_sight(tab, time_refusal("K2 to K1", "x"))
+  tab.set_printing(true)
+  expect rows(tab) == at_first and messages(tab).is_empty()
+}
+
 test "a good time is taken with no message, and Enter moves down" {
   tab = open_example()
   enter(tab, "F1 to K1", "15")

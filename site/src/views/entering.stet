@@ -20,6 +20,7 @@ pub action finish() {
 // The message stays until it's dismissed, since someone who's copying times may not look up soon.
 pub fn refuse(entry: Str, field: Str, rule: Str) {
   toasts.show("“{entry}” wasn't taken for {field}, because {rule}.", kind: :error, duration: 0s)
+  Window.scroll("toasts", 0, 0)  // The newest is on top.
 }
 
 // The browser's own Print leaves the focus where it is, and would print a half-typed time.
