@@ -104,7 +104,13 @@ pub view MovementForm(existing: Movement?, on.close) {
           "Flow per hour of green" <input required inputmode="numeric" value={edit @flow}/>
         </label>
         <label>
-          "Minimum green, s" <input required inputmode="numeric" value={edit @minimum_green}/>
+          "Minimum green, s"
+          <input
+            required
+            inputmode="numeric"
+            value={edit @minimum_green}
+            on.invalid={@problem = "A minimum green is 5 to 60 whole seconds."}
+          />
         </label>
       </div>
       <small class="muted">

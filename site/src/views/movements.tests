@@ -118,3 +118,17 @@ test "saving an untouched form changes nothing" {
 
   expect tab.is_disabled("Undo")
 }
+
+test "a minimum green that isn't taken says why" {
+  tab = open_movements()
+  tab.click("Edit K1")
+  for text in ["7,5", "4", "61", ""] {
+    tab.type("Minimum green, s", text)
+    expect not tab.is_visible("A minimum green is 5 to 60 whole seconds.")
+    tab.press("enter")
+    expect tab.is_visible("A minimum green is 5 to 60 whole seconds.")
+  }
+
+  tab.click("Cancel")
+  expect tab.is_disabled("Undo")
+}
