@@ -39,7 +39,7 @@ html, body { background: light-dark(#eef1f2, #0e1113); }
 .compact :is(td, th) { height: 2rem; padding-block: 0.15rem; }
 
 /* Refusals stay until they're dismissed, so a long run of them has to scroll. */
-.toasts:has(.toast[data-kind=error]) { max-height: 40vh; overflow: hidden auto; overflow-wrap: anywhere; }
+.toasts:has(.toast[data-kind=error]) { max-height: 40vh !important; overflow: hidden auto; overflow-wrap: anywhere; }
 
 @media screen and (width >= 62rem) {
   .with-aside > aside { position: sticky; top: 1rem; }
