@@ -98,8 +98,7 @@ fn move_on(from: Cell, press: KeyEvent) {
   if press.key != "Enter" { press.prevent_default() }
 
   // At the matrix's edge the focus stays where it is, which wouldn't end the entry.
-  entering.finish()
-  Window.focus("time-{to.line}-{to.column}")
+  if to == from { entering.finish() } else { Window.focus("time-{to.line}-{to.column}") }
 }
 
 fn paste(corner: Cell, pasted: TextEvent) {
