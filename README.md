@@ -24,11 +24,11 @@ It opens with an invented junction. **New** starts an empty one.
    stages into order. Then choose a cycle length. You can play the cycle on the map, and pick a
    label in the chart to see each of its clearing times beside the time that's given.
 
-A time that you type is taken or refused as soon as you end it, by Enter, Tab, a click elsewhere,
-printing or, in the matrix, a key that moves between cells. A clearing time has to be blank or 0 to
-60 whole seconds, and the cycle length 20 to 180. Nothing is rounded. After any other entry, the
-field shows the time that's in force again, and the junction and Undo are as they were. A message
-names the field, quotes the entry and says why, and it stays until you dismiss it.
+A clearing time has to be blank or 0 to 60 whole seconds, and the cycle length 20 to 180. Nothing is
+rounded. Either is taken or refused as soon as you end the entry, by Enter, Tab, a click elsewhere,
+printing or, in the matrix, a key that moves between cells. After a refusal, the field shows the
+time that's in force again, and the junction and Undo are as they were. A message names the field,
+quotes the entry and says why, and it stays until you dismiss it.
 
 The junction is saved in the browser as you work, and Undo takes back a change. **Download** and
 **Open** keep it as a file, and **Print** prints the screen that you're on.
