@@ -47,6 +47,10 @@ pub fn Junction.new(name: Str) -> Junction {
 
 // Lists the movements by mode and then by label, in the order K1, K1L, K2, K10.
 pub fn Junction.listed(self) -> List<Movement> {
+  claim is_permutation(result, @movements.values())
+  claim every movement in result { @movements.has(movement.id) }
+  claim result.all_distinct(it => it.id)
+
   @movements.values().sorted_by(it => (Int(it.mode), it.number(), it.label[..]))
 }
 
@@ -76,12 +80,32 @@ pub fn Junction.free_movement_id(self) -> MovementId? {
 }
 
 // Adds a movement, or replaces the one that has its id.
-pub fn Junction.put_movement(edit self, movement: Movement) { @movements[movement.id] = movement }
+pub fn Junction.put_movement(edit self, movement: Movement) {
+  claim every id: MovementId {
+    @movements.get(id) == (if id == movement.id { some(movement) } else { old @movements.get(id) })
+  }
+
+  claim identical(self, Junction { ..old self, movements: @movements })
+
+  @movements[movement.id] = movement
+}
 
 pub fn Junction.remove_movement(edit self, id: MovementId) {
   claim not @movements.has(id)
   claim every pair, seconds in old @clearing_times {
     pair.0 == id or pair.1 == id or @clearing_times.get(pair) == seconds
+  }
+
+  claim every pair, _ in @clearing_times { old @clearing_times.has(pair) }
+  claim every other: MovementId {
+    other == id or @movements.get(other) == old @movements.get(other)
+  }
+
+  claim @name == old @name and @cycle == old @cycle and @stages.size == old @stages.size
+  claim every at, before in old @stages {
+    @stages[at].id == before.id and every other: MovementId {
+      @stages[at].members.has(other) == (other != id and before.members.has(other))
+    }
   }
 
   for edit stage in @stages { _ = stage.members.swap_remove(id) }
@@ -109,6 +133,13 @@ pub fn Junction.set_clearing(
   }
 
   claim @clearing(starting, ending) == old @clearing(starting, ending)
+  claim every one: MovementId {
+    every other: MovementId {
+      (one, other) == (ending, starting) or @clearing(one, other) == old @clearing(one, other)
+    }
+  }
+
+  claim differ_only_in_times(self, old self)
 
   if ending == starting or not @movements.has(ending) or not @movements.has(starting) { return }
   if seconds is some(time) {
@@ -120,18 +151,32 @@ pub fn Junction.set_clearing(
 
 // Adds an empty stage with the first free letter, if there is one.
 pub fn Junction.add_stage(edit self) {
+  claim differ_only_in_stages(self, old self)
+  claim (old @stages).is_prefix_of(@stages) and @stages.size <= old @stages.size + 1
+  claim every stage in @stages[old @stages.size..] { stage.members.is_empty() }
+
   for id in 0..max_stages {
     if @stages.all(stage => stage.id != id) { return @stages.push(Stage { id, members: Set() }) }
   }
 }
 
 pub fn Junction.remove_stage(edit self, id: StageId) {
+  claim differ_only_in_stages(self, old self)
+  claim @stages == (old @stages).filter(stage => stage.id != id)
+
   position = @position_of(id) else return
   _ = @stages.remove(position)
 }
 
 pub fn Junction.move_stage(edit self, id: StageId, to: Size) {
-  claim is_permutation(@stages, old @stages)
+  claim is_permutation(@stages, old @stages) and differ_only_in_stages(self, old self)
+  claim every at, moved in old @stages {
+    place = min(to, @stages.size - 1)
+    if moved.id == id {
+      identical(@stages[place], moved)
+        and identical(@stages.without(place), (old @stages).without(at))
+    }
+  }
 
   from = @position_of(id) else return
   stage = @stages.remove(from)
@@ -139,13 +184,49 @@ pub fn Junction.move_stage(edit self, id: StageId, to: Size) {
 }
 
 pub fn Junction.place(edit self, movement: MovementId, stage: StageId) {
+  claim sets_membership(self, old self, movement, stage, @movements.has(movement))
+
   position = @position_of(stage) else return
   if @movements.has(movement) { @stages[position].members.add(movement) }
 }
 
 pub fn Junction.take_out(edit self, movement: MovementId, stage: StageId) {
+  claim sets_membership(self, old self, movement, stage, false)
+
   position = @position_of(stage) else return
   _ = @stages[position].members.swap_remove(movement)
 }
 
 fn Junction.position_of(self, id: StageId) -> Size? { @stages.find_where(stage => stage.id == id) }
+
+pub spec fn differ_only_in_times(one: Junction, other: Junction) -> Bool {
+  identical(
+    (one.name, one.cycle, one.movements, one.stages),
+    (other.name, other.cycle, other.movements, other.stages),
+  )
+}
+
+pub spec fn differ_only_in_stages(one: Junction, other: Junction) -> Bool {
+  identical(
+    (one.name, one.cycle, one.movements, one.clearing_times),
+    (other.name, other.cycle, other.movements, other.clearing_times),
+  )
+}
+
+// Whether all that has changed is that one movement is now in one stage, or now isn't.
+spec fn sets_membership(
+  after: Junction,
+  before: Junction,
+  movement: MovementId,
+  stage: StageId,
+  is_member: Bool,
+) -> Bool {
+  differ_only_in_stages(after, before)
+    and after.stages.size == before.stages.size
+    and every at, was in before.stages {
+      after.stages[at].id == was.id and every id: MovementId {
+        after.stages[at].members.has(id)
+          == (if (id, was.id) == (movement, stage) { is_member } else { was.members.has(id) })
+      }
+    }
+}
