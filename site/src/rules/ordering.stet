@@ -1,10 +1,14 @@
 // This searches for the order of stages that loses the least time in changeovers.
 import ./changeovers { changeovers, seconds_between }
-import ./junction { Junction }
+import ./junction { Junction, differ_only_in_stages }
 
 // Returns the junction with its stages in the best order, or none if they already are. A cycle has
 // no real beginning, so the first stage stays first. That leaves at most 5040 orders to try.
 pub fn better_order(junction: Junction) -> Junction? {
+  claim if result is some(reordered) {
+    is_permutation(reordered.stages, junction.stages) and differ_only_in_stages(reordered, junction)
+  }
+
   stages = junction.stages
   if stages.is_empty() { return none }
   costs = stages.map(from => stages.map(to => Int(seconds_between(junction, from, to))))
