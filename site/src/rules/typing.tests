@@ -24,3 +24,11 @@ test "nothing is rounded or guessed" {
   )
   expect whole_number(tidied(typed)) is none
 }
+
+test "each limit is taken, and the second past it is refused" {
+  expect clearing_time("0") == 0 and clearing_time("60") == 60 and clearing_time(" \u{a0}") is none
+  expect clearing_time("-1") fails NotATime { entry: "-1" }
+  expect clearing_time(" 61 ") fails NotATime { entry: "61" }
+  expect cycle_time("20") == 20 and cycle_time("180") == 180
+  for typed in ["19", "181", ""] { expect cycle_time(typed) fails NotATime { .. } }
+}

@@ -58,16 +58,12 @@ view CycleControls() {
 }
 
 fn enter_cycle(typed: Str) {
-  entry = typing.tidied(typed)
-  if typing.whole_number(entry) is some(number) and CycleTime.of(number) is some(cycle) {
-    workspace.set_cycle(cycle)
-  } else {
-    entering.refuse(
-      entry,
-      "the cycle length",
-      "a cycle is {min_cycle} to {max_cycle} whole seconds",
-    )
+  cycle = typing.cycle_time(typed) catch refused {
+    rule = "a cycle is {min_cycle} to {max_cycle} whole seconds"
+    return entering.refuse(refused.entry, "the cycle length", rule)
   }
+
+  workspace.set_cycle(cycle)
 }
 
 view TooShort(needed: Int) {

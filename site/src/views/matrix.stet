@@ -3,7 +3,6 @@ import browser
 import extra/data_table { column }
 import extra/data_table/cells { Cell }
 import widgets/toasts
-import ../rules/junction { ClearingTime }
 import ../rules/movement { Movement }
 import ../rules/pasting { with_pasted }
 import ../rules/typing
@@ -57,10 +56,8 @@ view TimeField(ending: Movement, starting: Movement, cell: Cell, on.pick) {
   live is_doubtful = not @is_diagonal and not @is_conflict and warnings.paths_meet(ending, starting)
 
   fn enter(typed: Str) {
-    entry = typing.tidied(typed)
-    time = if typing.whole_number(entry) is some(number) { ClearingTime.of(number) } else { none }
-    if time is none and not entry.is_empty() {
-      return entering.refuse(entry, @label, "a clearing time is 0 to 60 whole seconds")
+    time = typing.clearing_time(typed) catch refused {
+      return entering.refuse(refused.entry, @label, "a clearing time is 0 to 60 whole seconds")
     }
 
     workspace.change(it => it.set_clearing(ending.id, starting.id, time))
