@@ -1,7 +1,8 @@
 // This reads a block of clearing times that was copied from a spreadsheet.
 import extra/data_table/cells { Cell }
 import extra/data_table/clipboard_text
-import ./junction { ClearingTime, Junction }
+import ./junction { Junction }
+import ./typing { clearing_time }
 
 pub type Refusal = too_large | not_a_time(Text)
 
@@ -13,17 +14,11 @@ pub fn with_pasted(take junction: Junction, corner: Cell, text: Str) -> Junction
     for across, entry in row {
       ending = listed.get(corner.line + down) else fail Refusal.too_large
       starting = listed.get(corner.column + across) else fail Refusal.too_large
-      if ending.id != starting.id {
-        junction.set_clearing(ending.id, starting.id, read_time(entry.trim()))
-      }
+      if ending.id == starting.id { continue }
+      time = clearing_time(entry) catch refused { fail Refusal.not_a_time(refused.entry) }
+      junction.set_clearing(ending.id, starting.id, time)
     }
   }
 
   junction
-}
-
-fn read_time(entry: Str) -> ClearingTime? {
-  if entry.is_empty() { return none }
-  seconds = entry.to_int() else fail Refusal.not_a_time(entry)
-  ClearingTime.of(seconds) else fail Refusal.not_a_time(entry)
 }
