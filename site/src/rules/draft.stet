@@ -8,6 +8,8 @@ import ./movement { MovementId, shortest_green }
 import ./sharing
 import ./timeline { Run, Timeline }
 
+part proofs/draft
+
 pub type Draft { pub readonly junction: Junction, pub readonly timeline: Timeline }
   claim @timeline.slots.size == @junction.stages.size
   // No conflicting movements share a stage, and each conflict has a time in both directions.
@@ -136,7 +138,17 @@ pub fn Draft.add_second(edit self) {
 }
 
 pub fn Draft.green_seconds(self, id: MovementId) -> Int {
+  claim result == @count_green(id, 0, @timeline.length)
+
+  proof greens_add_up(self, id, @timeline.slots.size)
   sharing.green_seconds(@junction.stages, @timeline, id)
+}
+
+// Counts the seconds in a part of the cycle that the chart draws green.
+pub spec fn Draft.count_green(self, id: MovementId, from: Int, to: Int) -> Int {
+  require 0 <= from and to <= @timeline.length
+
+  range_list(from, to).count(second => @is_green(id, second))
 }
 
 // Whether a movement has green from this second of the cycle to the next.

@@ -9,14 +9,40 @@ import ./timeline { Run, Timeline }
 // Returns a movement's green in one cycle. It stays green through a changeover if it's in the
 // stages on both sides.
 pub fn green_seconds(stages: [Stage], timeline: Timeline, id: MovementId) -> Int {
+  claim if stages.size == timeline.slots.size {
+    result == green_before(stages, timeline, id, stages.size)
+  }
+
   var seconds = 0
   for at, slot in timeline.slots {
+    invariant if stages.size == timeline.slots.size {
+      seconds == green_before(stages, timeline, id, at)
+    }
+
     if not stages[at].members.has(id) { continue }
     seconds += slot.green
     if stages[next(at, stages.size)].members.has(id) { seconds += slot.changeover }
   }
 
   seconds
+}
+
+pub spec fn green_before(
+  stages: [Stage],
+  timeline: Timeline,
+  id: MovementId,
+  position: Int,
+) -> Int {
+  require stages.size == timeline.slots.size and 0 <= position <= stages.size
+
+  if position == 0 { return 0 }
+  at = position - 1
+  slot = timeline.slots[at]
+  earlier = green_before(stages, timeline, id, at)
+  if not stages[at].members.has(id) { return earlier }
+  earlier
+    + slot.green
+    + (if stages[next(at, stages.size)].members.has(id) { slot.changeover } else { 0 })
 }
 
 // Returns the position of the stage in a run that needs a second most. That's the one that does
