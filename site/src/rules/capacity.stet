@@ -1,5 +1,6 @@
 // This weighs each movement's demand against the green that a draft gives it. Capacity is rounded
 // down and load up, so that rounding never hides an overload.
+import fields { Fields }
 import ./draft { Draft, tightest }
 import ./junction { CycleTime, Junction, max_cycle }
 import ./movement { Movement }
@@ -22,8 +23,41 @@ pub fn load(movement: Movement, green: Size, cycle: Size) -> Int? {
     (percent > 100) == (movement.demand * cycle > movement.flow * green)
   }
 
+  claim if result is some(percent) {
+    (percent - 1) * movement.flow * green
+      < 100 * movement.demand * cycle
+      <= percent * movement.flow * green
+  }
+
   if green == 0 { return none }
   (100 * movement.demand * cycle).ceil_div(movement.flow * green)
+}
+
+// A reserve is a row of the capacity table.
+pub data Reserve { movement: Movement, green: Int, capacity: Int, spare: Int, load: Int? }
+pub Reserve is Fields
+
+pub fn reserve(draft: Draft, movement: Movement) -> Reserve {
+  spec drawn = draft.count_green(movement.id, 0, draft.timeline.length)
+  claim result.movement == movement and result.green == drawn
+  claim result.capacity == movement.flow * drawn / draft.timeline.length
+  claim result.spare == result.capacity - movement.demand
+  claim result.load == load(movement, drawn, draft.timeline.length)
+
+  // The harm is a table that shows room to spare while more arrive than the chart's green lets by.
+  spec is_overloaded = movement.demand * draft.timeline.length > movement.flow * drawn
+  claim (result.spare < 0) == is_overloaded
+  claim if result.load is some(percent) { (percent > 100) == is_overloaded }
+
+  (green, cycle) = (draft.green_seconds(movement.id), draft.timeline.length)
+  most = capacity(movement, green, cycle)
+  Reserve {
+    movement,
+    green,
+    capacity: most,
+    spare: most - movement.demand,
+    load: load(movement, green, cycle),
+  }
 }
 
 // A peak is the highest load of any movement that gets green, in a cycle of some length.
@@ -45,6 +79,16 @@ pub fn peaks(junction: Junction) -> List<Peak> {
 }
 
 pub fn highest_load(draft: Draft) -> Int {
+  claim every _, it in draft.junction.movements {
+    if load(it, draft.green_seconds(it.id), draft.timeline.length) is some(percent) {
+      percent <= result
+    }
+  }
+
+  claim any _, it in draft.junction.movements {
+    load(it, draft.green_seconds(it.id), draft.timeline.length) == result
+  }
+
   loads = draft.junction.movements.values()
     .filter_map(it => load(it, draft.green_seconds(it.id), draft.timeline.length))
   loads.max() else panic("a draft gives green to some movement")
@@ -52,5 +96,16 @@ pub fn highest_load(draft: Draft) -> Int {
 
 // Returns the shortest cycle with a comfortable peak, or failing that the one with the lowest.
 pub fn suggested(peaks: [Peak]) -> Peak? {
+  claim (result is none) == peaks.is_empty()
+  claim if result is some(best) {
+    peaks.has(best) and every peak in peaks {
+      if peak.load <= comfortable_load {
+        best.load <= comfortable_load and best.cycle <= peak.cycle
+      } else {
+        best.load <= peak.load
+      }
+    }
+  }
+
   peaks.min_by(peak => (max(peak.load, comfortable_load), peak.cycle))
 }

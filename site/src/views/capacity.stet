@@ -1,13 +1,8 @@
-import fields { Fields }
 import extra/data_table { column }
-import ../rules/capacity { capacity, comfortable_load, highest_load, load }
+import ../rules/capacity { Reserve, comfortable_load, highest_load, reserve }
 import ../rules/draft { Draft }
-import ../rules/movement { Movement }
 import ./load_curve { LoadCurve }
 import ./tag { Tag }
-
-data Reserve { movement: Movement, green: Int, capacity: Int, spare: Int, load: Int? }
-Reserve is Fields
 
 const columns = [
   column("movement.label", "Movement", width: 104),
@@ -17,18 +12,6 @@ const columns = [
   column("spare", "Spare/h", width: 104),
   column("load", "Load", width: 190),
 ]
-
-fn reserve(draft: Draft, movement: Movement) -> Reserve {
-  (green, cycle) = (draft.green_seconds(movement.id), draft.timeline.length)
-  most = capacity(movement, green, cycle)
-  Reserve {
-    movement,
-    green,
-    capacity: most,
-    spare: most - movement.demand,
-    load: load(movement, green, cycle),
-  }
-}
 
 pub view Capacity(draft: Draft) {
   live reserves = draft.junction.listed().map(it => reserve(draft, it))
