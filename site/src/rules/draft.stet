@@ -2,7 +2,7 @@
 // this file can make or change one, so the claims below hold for every chart.
 import ./changeovers { changeovers, next, previous, seconds_between }
 import ./faults { can_be_timed, is_faultless }
-import ./junction { Junction }
+import ./junction { Junction, Stage }
 import ./minimums { is_whole_green, least_duration, minimums }
 import ./movement { MovementId, shortest_green }
 import ./sharing
@@ -16,6 +16,7 @@ pub type Draft { pub readonly junction: Junction, pub readonly timeline: Timelin
   claim is_faultless(@junction)
   claim honors_clearing_times(@junction, @timeline)
   claim honors_minimum_greens(@junction, @timeline)
+  claim has_plain_slots(@junction, @timeline)
 
 // This covers any two stages, whether or not they're neighbors, and wraps round the cycle's end.
 spec fn honors_clearing_times(junction: Junction, timeline: Timeline) -> Bool {
@@ -48,6 +49,17 @@ spec fn honors_minimum_greens(junction: Junction, timeline: Timeline) -> Bool {
         timeline.duration(run) >= movement.minimum_green
       }
     }
+  }
+}
+
+// No stage is too short to flash, and no changeover is longer than its two stages need.
+spec fn has_plain_slots(junction: Junction, timeline: Timeline) -> Bool {
+  require timeline.slots.size == junction.stages.size
+
+  stages = junction.stages
+  every at, slot in timeline.slots {
+    slot.green >= shortest_green
+      and slot.changeover == seconds_between(junction, stages[at], stages[next(at, stages.size)])
   }
 }
 
@@ -101,15 +113,11 @@ fn meet_minimums(junction: Junction) -> Timeline {
 
 spec fn meets_minimums(junction: Junction, timeline: Timeline) -> Bool {
   stages = junction.stages
-  timeline.slots.size == stages.size
-    and (every at, slot in timeline.slots {
-      slot.changeover == seconds_between(junction, stages[at], stages[next(at, stages.size)])
-    })
-    and every run: Run {
-      if run.first < stages.size and run.last < stages.size {
-        timeline.duration(run) >= least_duration(junction, run)
-      }
+  timeline.slots.size == stages.size and has_plain_slots(junction, timeline) and every run: Run {
+    if run.first < stages.size and run.last < stages.size {
+      timeline.duration(run) >= least_duration(junction, run)
     }
+  }
 }
 
 // Neighbors are kept apart by their changeover, and any other two stages by the run between them.
@@ -189,4 +197,25 @@ pub proof fn stages_get_green(draft: Draft, position: Size, id: MovementId, seco
   require position < draft.junction.stages.size and draft.junction.stages[position].members.has(id)
   require 0 <= second - draft.timeline.slots[position].start < draft.timeline.slots[position].green
   claim draft.is_green(id, second)
+}
+
+// Someone who sets off as their signal turns green has it for their whole minimum, even if that
+// goes on into the next cycle.
+pub proof fn no_green_is_cut_short(draft: Draft, id: MovementId, start: Int, later: Int) {
+  require draft.turns_green(id, start)
+  require draft.junction.movements.get(id) is some(movement) and 0 <= later < movement.minimum_green
+  claim draft.is_green(id, (start + later) % draft.timeline.length)
+
+  stages = draft.junction.stages
+  first = stage_at(draft.timeline, start, 0)
+  greens_start_with_a_stage(draft, id, start, first)
+  run = Run { first, last: last_of_green(stages, id, Run { first, last: first }) }
+  prove later < draft.timeline.duration(run)
+  runs_are_green(draft, id, run, later)
+}
+
+pub spec fn Draft.turns_green(self, id: MovementId, second: Int) -> Bool {
+  0 <= second < @timeline.length
+    and @is_green(id, second)
+    and not @is_green(id, if second == 0 { @timeline.length - 1 } else { second - 1 })
 }

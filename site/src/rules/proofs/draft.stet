@@ -28,3 +28,59 @@ proof fn count_stretch(draft: Draft, id: MovementId, from: Int, to: Int, is_gree
 
   if from < to { count_stretch(draft, id, from, to - 1, is_green) }
 }
+
+// Finds the slot that has a second, looking from one position on.
+spec fn stage_at(timeline: Timeline, second: Int, from: Size) -> Size {
+  require from < timeline.slots.size and timeline.slots[from].start <= second < timeline.length
+  decreases timeline.slots.size - from
+  claim result < timeline.slots.size
+    and timeline.slots[result].start <= second < timeline.slots[result].end()
+
+  if second < timeline.slots[from].end() { from } else { stage_at(timeline, second, from + 1) }
+}
+
+proof fn greens_start_with_a_stage(draft: Draft, id: MovementId, second: Int, position: Size) {
+  require position < draft.timeline.slots.size and draft.turns_green(id, second)
+  require draft.timeline.slots[position].start <= second < draft.timeline.slots[position].end()
+
+  spec stages = draft.junction.stages
+  claim second == draft.timeline.slots[position].start
+  claim stages[position].members.has(id)
+    and not stages[previous(position, stages.size)].members.has(id)
+
+  prove draft.is_green_in(position, id, second)
+  prove not draft.is_green_in(position, id, second - 1)
+  before = previous(position, stages.size)
+  prove not draft.is_green_in(before, id, draft.timeline.slots[before].end() - 1)
+}
+
+// Follows a movement's green from the stages that it begins with to the last that it has.
+spec fn last_of_green(stages: [Stage], id: MovementId, begun: Run) -> Size {
+  require begun.first < stages.size and begun.last < stages.size
+  require not stages[previous(begun.first, stages.size)].members.has(id)
+  require every at in 0..stages.size { not begun.has(at) or stages[at].members.has(id) }
+  decreases Int(begun.first)
+    - begun.last
+    + (if begun.first <= begun.last { stages.size } else { 0 })
+  claim result < stages.size
+    and is_whole_green(stages, id, Run { first: begun.first, last: result })
+
+  after = next(begun.last, stages.size)
+  if not stages[after].members.has(id) { return begun.last }
+  last_of_green(stages, id, Run { first: begun.first, last: after })
+}
+
+proof fn runs_are_green(draft: Draft, id: MovementId, run: Run, later: Int) {
+  require run.first < draft.timeline.slots.size and run.last < draft.timeline.slots.size
+  require is_whole_green(draft.junction.stages, id, run)
+    and 0 <= later < draft.timeline.duration(run)
+
+  spec reached = draft.timeline.slots[run.first].start + later
+  claim draft.is_green(id, reached % draft.timeline.length)
+
+  second = if reached < draft.timeline.length { reached } else { reached - draft.timeline.length }
+  position = stage_at(draft.timeline, second, 0)
+  prove run.has(position)
+  prove draft.is_green_in(position, id, second)
+  prove second == reached % draft.timeline.length
+}
