@@ -1,6 +1,8 @@
 // This works out what each signal shows through a cycle, and so what the chart draws.
-import ./draft { Draft }
-import ./movement { Movement, amber_seconds, flashing_seconds, red_amber_seconds }
+import ./draft { Draft, no_green_is_cut_short }
+import ./movement { Movement, MovementId, amber_seconds, flashing_seconds, red_amber_seconds }
+
+part proofs/aspects
 
 pub table Aspect | title: Str       | is_green: Bool {
   green          | "green"          | true
@@ -77,15 +79,73 @@ spec fn fill(bands: [Band], length: Int) -> Bool {
 // A green runs from `start` up to `end`. If it goes round the cycle's end, `end` is the smaller.
 pub data Green { start: Int, end: Int }
 
+spec fn Green.has(self, second: Int) -> Bool {
+  if @start < @end { @start <= second < @end } else { second >= @start or second < @end }
+}
+
+spec fn Green.seconds(self, cycle: Int) -> Int {
+  @end - @start + (if @start < @end { 0 } else { cycle })
+}
+
+// Whether a signal turns green at the start, stays green, and stops at just the end.
+spec fn is_drawn(green: Green, draft: Draft, id: MovementId) -> Bool {
+  cycle = draft.timeline.length
+  draft.turns_green(id, green.start)
+    and 0 < green.end <= cycle
+    and not draft.is_green(id, if green.end == cycle { 0 } else { green.end })
+    and every second in 0..cycle { not green.has(second) or draft.is_green(id, second) }
+}
+
+spec fn lists_every_start(greens: [Green], draft: Draft, id: MovementId, before: Int) -> Bool {
+  every start in 0..before {
+    if draft.turns_green(id, start) {
+      any green in greens { green.start == start }
+    }
+  }
+}
+
 // Lists a movement's greens. It has none if it's never green, or if it always is.
 pub fn greens(draft: Draft, movement: Movement) -> List<Green> {
+  spec id = movement.id
+  spec length = draft.timeline.length
+  claim every green in result { is_drawn(green, draft, id) }
+  claim every at in 1..result.size { result[at - 1].start < result[at].start }
+  claim lists_every_start(result, draft, id, length)
+
+  // The times that are printed beside a row cover just the seconds that are drawn green in it.
+  claim every second in 0..length {
+    draft.is_green(id, second)
+      == if result.is_empty() { draft.is_green(id, 0) } else { result.any(it => it.has(second)) }
+  } by {
+    seconds_are_listed(result, draft, id, second)
+  }
+
+  claim every green in result {
+    if draft.junction.movements.get(id) is some(entered) {
+      green.seconds(length) >= entered.minimum_green
+    }
+  } by {
+    lasts_its_minimum(green, draft, id)
+  }
+
   cycle = Int(draft.timeline.length)
   is_lit = List.filled_by(cycle, second => draft.is_green(movement.id, second))
   var found = List<Green>()
   for start in 0..cycle {
+    invariant every green in found { green.start < start and is_drawn(green, draft, id) }
+    invariant lists_every_start(found, draft, id, start)
+
     if not is_lit[start] or is_lit[(start + cycle - 1) % cycle] { continue }
     var end = start + 1
-    while is_lit[end % cycle] { end += 1 }
+    while is_lit[end % cycle] {
+      invariant start < end < start + cycle
+      invariant every second in 0..cycle {
+        if start <= second < end or second + cycle < end { is_lit[second] }
+      }
+
+      end += 1
+    }
+
     found.push(Green { start, end: if end > cycle { end - cycle } else { end } })
   }
 
