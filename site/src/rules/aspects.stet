@@ -14,6 +14,7 @@ pub table Aspect | title: Str       | is_green: Bool {
 
 pub fn aspect_at(draft: Draft, movement: Movement, second: Int) -> Aspect {
   claim result.is_green == draft.is_green(movement.id, second)
+  claim result == due_aspect(draft, movement, second)
 
   if draft.is_green(movement.id, second) {
     is_steady = greens_in(draft, movement, second + 1, flashing_seconds) == flashing_seconds
@@ -25,10 +26,41 @@ pub fn aspect_at(draft: Draft, movement: Movement, second: Int) -> Aspect {
   if greens_in(draft, movement, second + 1, red_amber_seconds) > 0 { :red_amber } else { :red }
 }
 
+// A green's last 4 s flash. Vehicles get 3 s of amber after it, and 2 s of red and amber before it.
+spec fn due_aspect(draft: Draft, movement: Movement, second: Int) -> Aspect {
+  id = movement.id
+  if draft.is_green(id, second) {
+    if any on in 1..=4 { not is_green_round(draft, id, second + on) } { :flashing } else { :green }
+  } else if movement.mode == :walking {
+    :red
+  } else if any back in 1..=3 { is_green_round(draft, id, second - back) } {
+    :amber
+  } else if any on in 1..=2 { is_green_round(draft, id, second + on) } {
+    :red_amber
+  } else {
+    :red
+  }
+}
+
+spec fn is_green_round(draft: Draft, id: MovementId, second: Int) -> Bool {
+  draft.is_green(id, second.floor_mod(draft.timeline.length))
+}
+
 // Counts the green seconds in a stretch of time, which may reach past either end of the cycle.
 fn greens_in(draft: Draft, movement: Movement, start: Int, seconds: Int) -> Int {
+  require seconds >= 0
+  claim (result > 0)
+    == any second in start..start + seconds { is_green_round(draft, movement.id, second) }
+  claim (result == seconds)
+    == every second in start..start + seconds { is_green_round(draft, movement.id, second) }
+
   var count = 0
   for second in start..start + seconds {
+    invariant 0 <= count <= second - start
+    invariant (count > 0) == any done in start..second { is_green_round(draft, movement.id, done) }
+    invariant (count == second - start)
+      == every done in start..second { is_green_round(draft, movement.id, done) }
+
     if draft.is_green(movement.id, second.floor_mod(draft.timeline.length)) { count += 1 }
   }
 
@@ -44,6 +76,10 @@ pub fn bands(draft: Draft, movement: Movement) -> List<Band> {
     every second in band.start..band.end {
       band.aspect.is_green == draft.is_green(movement.id, second)
     }
+  }
+
+  claim every band in result {
+    every second in band.start..band.end { band.aspect == due_aspect(draft, movement, second) }
   }
 
   claim fill(result, draft.timeline.length)
