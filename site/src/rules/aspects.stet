@@ -1,5 +1,5 @@
 // This works out what each signal shows through a cycle, and so what the chart draws.
-import ./draft { Draft, no_green_is_cut_short }
+import ./draft { Draft, no_green_is_cut_short, nobody_is_sent_into_traffic }
 import ./movement { Movement, MovementId, amber_seconds, flashing_seconds, red_amber_seconds }
 
 part proofs/aspects
@@ -193,10 +193,36 @@ pub data Gap { key start: Int, needed: Int, given: Int }
 
 // Measures the gaps on the chart itself, so that a reviewer can hold them against the matrix.
 pub fn gaps(draft: Draft, ending: Movement, starting: Movement) -> List<Gap> {
+  claim every gap in result {
+    is_measured(gap, draft, ending.id, starting.id) and gap.needed <= gap.given
+  }
+
+  claim if draft.junction.conflict(ending.id, starting.id)
+      and not greens(draft, starting).is_empty() {
+    result.size == greens(draft, ending).size
+  }
+
   needed = draft.junction.clearing(ending.id, starting.id) else return []
   cycle = Int(draft.timeline.length)
   greens(draft, ending).filter_map(ended => {
     given = try greens(draft, starting).map(it => (it.start - ended.end).floor_mod(cycle)).min()
+    proof gap_is_measured(draft, ending.id, starting.id, ended, greens(draft, starting), given)
     some(Gap { start: ended.end % cycle, needed, given })
   })
+}
+
+// Whether a gap runs from the end of one green to the very next start of another, and has the time
+// that the matrix asks for between them.
+spec fn is_measured(gap: Gap, draft: Draft, ending: MovementId, starting: MovementId) -> Bool {
+  cycle = draft.timeline.length
+  draft.junction.clearing(ending, starting) is some(seconds)
+    and gap.needed == seconds
+    and 0 <= gap.start < cycle
+    and 0 <= gap.given < cycle
+    and draft.is_green(ending, if gap.start == 0 { cycle - 1 } else { gap.start - 1 })
+    and not draft.is_green(ending, gap.start)
+    and draft.turns_green(starting, (gap.start + gap.given) % cycle)
+    and every second in 0..cycle {
+      not draft.turns_green(starting, second) or (second - gap.start).floor_mod(cycle) >= gap.given
+    }
 }

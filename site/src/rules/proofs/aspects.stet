@@ -56,3 +56,32 @@ proof fn lasts_its_minimum(green: Green, draft: Draft, id: MovementId) {
     no_green_is_cut_short(draft, id, green.start, seconds)
   }
 }
+
+proof fn gap_is_measured(
+  draft: Draft,
+  ending: MovementId,
+  starting: MovementId,
+  ended: Green,
+  begun: [Green],
+  given: Int,
+) {
+  spec cycle = Int(draft.timeline.length)
+
+  require draft.junction.clearing(ending, starting) is not none and is_drawn(ended, draft, ending)
+  require (every green in begun { is_drawn(green, draft, starting) })
+    and lists_every_start(begun, draft, starting, cycle)
+  require any green in begun { (green.start - ended.end).floor_mod(cycle) == given }
+  require every green in begun { (green.start - ended.end).floor_mod(cycle) >= given }
+
+  claim draft.junction.clearing(ending, starting) is some(needed)
+    and needed <= given
+    and is_measured(Gap { start: ended.end % cycle, needed, given }, draft, ending, starting)
+
+  if begun.first_where(it => (it.start - ended.end).floor_mod(cycle) == given) is some(first) {
+    prove given == first.start - ended.end + (if first.start < ended.end { cycle } else { 0 })
+    prove ended.end % cycle == if ended.end == cycle { 0 } else { ended.end }
+    prove (ended.end % cycle + given) % cycle == first.start
+    prove ended.has(ended.end - 1)
+    nobody_is_sent_into_traffic(draft, ending, starting, ended.end - 1, first.start)
+  }
+}
