@@ -3,9 +3,10 @@
 import ./changeovers { changeovers, next, previous, seconds_between }
 import ./faults { can_be_timed, is_faultless }
 import ./junction { Junction, Stage }
-import ./minimums { is_whole_green, least_duration, minimums }
+import ./minimums { Minimum, are_minimums, is_whole_green, least_duration, minimums }
 import ./movement { MovementId, shortest_green }
 import ./sharing
+import ./shortening { can_replace, covers_each_stage, shortened }
 import ./timeline { Run, Timeline }
 
 part proofs/draft
@@ -17,6 +18,23 @@ pub type Draft { pub readonly junction: Junction, pub readonly timeline: Timelin
   claim honors_clearing_times(@junction, @timeline)
   claim honors_minimum_greens(@junction, @timeline)
   claim has_plain_slots(@junction, @timeline)
+
+spec fn keeps_the_rules(junction: Junction, timeline: Timeline) -> Bool {
+  timeline.slots.size == junction.stages.size
+    and honors_clearing_times(junction, timeline)
+    and honors_minimum_greens(junction, timeline)
+    and has_plain_slots(junction, timeline)
+}
+
+// Whether some timeline of this length keeps the rules, and no shorter one does.
+spec fn is_shortest_cycle(junction: Junction, length: Size) -> Bool {
+  (any timeline: Timeline {
+    keeps_the_rules(junction, timeline) and timeline.length == length
+  })
+    and every other: Timeline {
+      not keeps_the_rules(junction, other) or other.length >= length
+    }
+}
 
 // This covers any two stages, whether or not they're neighbors, and wraps round the cycle's end.
 spec fn honors_clearing_times(junction: Junction, timeline: Timeline) -> Bool {
@@ -54,10 +72,8 @@ spec fn honors_minimum_greens(junction: Junction, timeline: Timeline) -> Bool {
 
 // No stage is too short to flash, and no changeover is longer than its two stages need.
 spec fn has_plain_slots(junction: Junction, timeline: Timeline) -> Bool {
-  require timeline.slots.size == junction.stages.size
-
   stages = junction.stages
-  every at, slot in timeline.slots {
+  timeline.slots.size == stages.size and every at, slot in timeline.slots {
     slot.green >= shortest_green
       and slot.changeover == seconds_between(junction, stages[at], stages[next(at, stages.size)])
   }
@@ -68,7 +84,10 @@ pub type Outcome = faulty | too_short(needed: Size) | ready(Draft)
 // Times a junction for the cycle that it asks for.
 pub fn plan(junction: Junction) -> Outcome {
   claim (result is :faulty) == not is_faultless(junction)
-  claim if result is :too_short(needed) { needed > junction.cycle }
+  claim if result is :too_short(needed) {
+    needed > junction.cycle and is_shortest_cycle(junction, needed)
+  }
+
   claim if result is :ready(draft) {
     identical(draft.junction, junction)
       and draft.timeline.slots.sum(slot => Int(slot.green) + slot.changeover) == junction.cycle
@@ -84,26 +103,40 @@ pub fn plan(junction: Junction) -> Outcome {
 pub fn tightest(junction: Junction) -> Draft? {
   claim (result is none) == not is_faultless(junction)
   claim if result is some(draft) { identical(draft.junction, junction) }
+  claim if result is some(draft) { is_shortest_cycle(junction, draft.timeline.length) }
 
   if not can_be_timed(junction) { return none }
-  timeline = meet_minimums(junction)
+  timeline = shortest_timeline(junction)
   prove every from in 0..junction.stages.size {
     every to in 0..junction.stages.size { has_time_to_clear(junction, timeline, from, to) }
   } by {
     minimums_leave_time_to_clear(junction, timeline, from, to)
   }
 
+  prove every other: Timeline {
+    if keeps_the_rules(junction, other) { meets_minimums(junction, other) }
+  } by {
+    minimums_ask_no_more(junction, other)
+  }
+
   Draft { junction, timeline }
 }
 
-fn meet_minimums(junction: Junction) -> Timeline {
+fn meet_minimums(junction: Junction, wanted: [Minimum]) -> Timeline {
   require junction.stages.size > 0
-  claim meets_minimums(junction, result)
+  proved require are_minimums(wanted, junction)
+  claim has_plain_slots(junction, result)
+    and every minimum in wanted { result.duration(minimum.run) >= minimum.seconds }
 
-  wanted = minimums(junction)
   var timeline = Timeline(changeovers(junction), shortest_green)
-  for minimum in wanted {
+  for at, minimum in wanted {
+    invariant has_plain_slots(junction, timeline)
+      and every met in wanted[..at] { timeline.duration(met.run) >= met.seconds }
+
     while timeline.duration(minimum.run) < minimum.seconds {
+      invariant has_plain_slots(junction, timeline)
+        and every met in wanted[..at] { timeline.duration(met.run) >= met.seconds }
+
       timeline.lengthen(sharing.neediest(junction, timeline, minimum.run, wanted))
     }
   }
@@ -111,30 +144,41 @@ fn meet_minimums(junction: Junction) -> Timeline {
   timeline
 }
 
+fn shortest_timeline(junction: Junction) -> Timeline {
+  require junction.stages.size > 0
+  claim meets_minimums(junction, result)
+  claim every other: Timeline {
+    not meets_minimums(junction, other) or other.length >= result.length
+  }
+
+  wanted = minimums(junction)
+  proof minimums_cover_each_stage(junction, wanted)
+  var timeline = meet_minimums(junction, wanted)
+  proof replacing_meets_minimums(junction, wanted, timeline, timeline)
+
+  // Where greens overlap, a second that was handed out early may have been better spent elsewhere.
+  while shortened(timeline, wanted) is some(shorter) {
+    invariant meets_minimums(junction, timeline)
+
+    proof replacing_meets_minimums(junction, wanted, timeline, shorter)
+    timeline = shorter
+  }
+
+  prove every other: Timeline {
+    not meets_minimums(junction, other) or other.length >= timeline.length
+  } by {
+    replacing_meets_minimums(junction, wanted, timeline, other)
+  }
+
+  timeline
+}
+
 spec fn meets_minimums(junction: Junction, timeline: Timeline) -> Bool {
   stages = junction.stages
-  timeline.slots.size == stages.size and has_plain_slots(junction, timeline) and every run: Run {
+  has_plain_slots(junction, timeline) and every run: Run {
     if run.first < stages.size and run.last < stages.size {
       timeline.duration(run) >= least_duration(junction, run)
     }
-  }
-}
-
-// Neighbors are kept apart by their changeover, and any other two stages by the run between them.
-proof fn minimums_leave_time_to_clear(
-  junction: Junction,
-  timeline: Timeline,
-  from: Size,
-  to: Size,
-) {
-  require is_faultless(junction) and meets_minimums(junction, timeline)
-  require max(from, to) < junction.stages.size
-  claim has_time_to_clear(junction, timeline, from, to)
-
-  count = junction.stages.size
-  if from != to and to != next(from, count) {
-    between = Run { first: next(from, count), last: previous(to, count) }
-    prove timeline.duration(between) >= least_duration(junction, between)
   }
 }
 

@@ -41,6 +41,23 @@ test "minimum greens that overlap in a ring share their seconds" {
   expect tightest(junction)?.timeline.length == 45
 }
 
+// K4 and K5 share the fifth stage, and K1 and K2 the second. So K3's 5 s, K4's 30 and K1's 20 are
+// all that's needed, but handing out seconds one at a time took 62.
+test "a cycle is drafted if any split of its greens fits" {
+  var junction = junction_of([[1, 5], [1, 2], [2, 3], [4], [4, 5]], [])
+  for (id, demand, minimum_green) in [
+    (1, 300, 20), (2, 100, 20), (3, 400, 5), (4, 0, 30), (5, 100, 25),
+  ] {
+    junction.put_movement(car(id, demand, minimum_green))
+  }
+
+  junction.cycle = 55
+  :ready(draft) = plan(junction) else panic("it fits in 55 seconds")
+  expect [1, 2, 3, 4].map(id => draft.green_seconds(id)) == [20, 20, 5, 30]
+  junction.cycle = 54
+  expect plan(junction) is :too_short(55)
+}
+
 test "someone who watches the signals with a stopwatch sees every rule kept" (sketch: Sketch) {
   draft = sketch.draft()
   cycle = Int(draft.timeline.length)

@@ -2,22 +2,30 @@
 // long stages have to last to cover the others, and to give each movement its minimum green.
 import ./changeovers { next, previous, seconds_between }
 import ./junction { Junction, Stage }
-import ./movement { MovementId }
+import ./movement { MovementId, shortest_green }
 import ./timeline { Run }
 
 pub data Minimum { run: Run, seconds: Int }
 
 // Lists the least duration of every run of stages, with the shortest runs first.
 pub fn minimums(junction: Junction) -> List<Minimum> {
-  spec size = junction.stages.size
-  claim every minimum in result { minimum.run.first < size and minimum.run.last < size }
-  claim every run: Run {
-    if run.first < size and run.last < size {
-      result.has(Minimum { run, seconds: least_duration(junction, run) })
-    }
-  }
+  claim are_minimums(result, junction)
 
   all_runs(junction.stages.size).map(run => Minimum { run, seconds: least_duration(junction, run) })
+}
+
+pub spec fn are_minimums(minimums: [Minimum], junction: Junction) -> Bool {
+  size = junction.stages.size
+  (every minimum in minimums {
+    minimum.run.first < size
+      and minimum.run.last < size
+      and minimum.seconds == least_duration(junction, minimum.run)
+  })
+    and every run: Run {
+      if run.first < size and run.last < size {
+        minimums.has(Minimum { run, seconds: least_duration(junction, run) })
+      }
+    }
 }
 
 fn all_runs(count: Size) -> List<Run> {
@@ -40,8 +48,9 @@ fn all_runs(count: Size) -> List<Run> {
 
 pub fn least_duration(junction: Junction, run: Run) -> Int {
   require run.first < junction.stages.size and run.last < junction.stages.size
+  claim shortest_green <= result <= 60
 
-  max(clearing_across(junction, run), longest_minimum_green(junction, run))
+  max(shortest_green, max(clearing_across(junction, run), longest_minimum_green(junction, run)))
 }
 
 // A clearing time from the stage before a run to the one after it is served by the changeover at
@@ -58,6 +67,10 @@ fn clearing_across(junction: Junction, run: Run) -> Int {
 fn longest_minimum_green(junction: Junction, run: Run) -> Int {
   claim every id, movement in junction.movements {
     if is_whole_green(junction.stages, id, run) { result >= movement.minimum_green }
+  }
+
+  claim result == 0 or any id, movement in junction.movements {
+    is_whole_green(junction.stages, id, run) and result == movement.minimum_green
   }
 
   var longest = 0

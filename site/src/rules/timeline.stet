@@ -45,6 +45,38 @@ pub fn Timeline.new(changeovers: [Size], green: Size) -> Timeline {
   Timeline { slots, length }
 }
 
+// Returns a timeline with the same changeovers, but other starts and another length. The starts may
+// count from any moment.
+pub fn Timeline.with_starts(self, starts: [Int], length: Size) -> Timeline {
+  require starts.size == @slots.size
+  proved require every at, slot in @slots {
+    starts[at] + slot.changeover <= start_after(starts, length, at)
+  }
+
+  claim result.length == length and result.slots.size == @slots.size
+  claim every at, slot in result.slots {
+    slot.start == starts[at] - starts[0] and slot.changeover == @slots[at].changeover
+  }
+
+  var slots = List<Slot>()
+  for at, slot in @slots {
+    invariant slots.size == at
+      and slots.sum(it => Int(it.green) + it.changeover)
+        == (starts.get(at) else (starts[0] + length)) - starts[0]
+
+    green = start_after(starts, length, at) - starts[at] - slot.changeover
+    slots.push(Slot { start: starts[at] - starts[0], green, changeover: slot.changeover })
+  }
+
+  Timeline { slots, length }
+}
+
+fn start_after(starts: [Int], length: Size, position: Size) -> Int {
+  require position < starts.size
+
+  starts.get(position + 1) else (starts[0] + length)
+}
+
 // Returns the seconds from the start of a run's first green to the end of its last.
 pub fn Timeline.duration(self, run: Run) -> Int {
   require run.first < @slots.size and run.last < @slots.size
