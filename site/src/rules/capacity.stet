@@ -23,14 +23,16 @@ pub fn load(movement: Movement, green: Size, cycle: Size) -> Int? {
     (percent > 100) == (movement.demand * cycle > movement.flow * green)
   }
 
-  claim if result is some(percent) {
-    (percent - 1) * movement.flow * green
-      < 100 * movement.demand * cycle
-      <= percent * movement.flow * green
-  }
+  claim if result is some(percent) { is_load(percent, movement, green, cycle) }
 
   if green == 0 { return none }
   (100 * movement.demand * cycle).ceil_div(movement.flow * green)
+}
+
+spec fn is_load(percent: Int, movement: Movement, green: Int, cycle: Int) -> Bool {
+  (percent - 1) * movement.flow * green
+    < 100 * movement.demand * cycle
+    <= percent * movement.flow * green
 }
 
 // A reserve is a row of the capacity table.
@@ -42,7 +44,11 @@ pub fn reserve(draft: Draft, movement: Movement) -> Reserve {
   claim result.movement == movement and result.green == drawn
   claim result.capacity == movement.flow * drawn / draft.timeline.length
   claim result.spare == result.capacity - movement.demand
-  claim result.load == load(movement, drawn, draft.timeline.length)
+  claim if result.load is some(percent) {
+    is_load(percent, movement, drawn, draft.timeline.length)
+  } else {
+    drawn == 0
+  }
 
   // The harm is a table that shows room to spare while more arrive than the chart's green lets by.
   spec is_overloaded = movement.demand * draft.timeline.length > movement.flow * drawn
@@ -79,14 +85,14 @@ pub fn peaks(junction: Junction) -> List<Peak> {
 }
 
 pub fn highest_load(draft: Draft) -> Int {
-  claim every _, it in draft.junction.movements {
-    if load(it, draft.green_seconds(it.id), draft.timeline.length) is some(percent) {
-      percent <= result
-    }
+  spec cycle = draft.timeline.length
+  claim every id, movement in draft.junction.movements {
+    drawn = draft.count_green(id, 0, cycle)
+    drawn == 0 or 100 * movement.demand * cycle <= result * movement.flow * drawn
   }
 
-  claim any _, it in draft.junction.movements {
-    load(it, draft.green_seconds(it.id), draft.timeline.length) == result
+  claim any id, movement in draft.junction.movements {
+    is_load(result, movement, draft.count_green(id, 0, cycle), cycle)
   }
 
   loads = draft.junction.movements.values()

@@ -1,6 +1,6 @@
 // This puts a junction's faults and warnings into words.
 import ./faults
-import ./junction { Junction }
+import ./junction { Junction, Stage }
 import ./movement { amber_seconds }
 import ./warnings
 
@@ -10,6 +10,13 @@ pub type Severity = fault | warning
 pub data Finding { severity: Severity, key text: Text, is_about_times: Bool = false }
 
 pub fn review(junction: Junction) -> List<Finding> {
+  // A chart is held back just when something is flagged in red.
+  claim result.any(it => it.severity == :fault) == not faults.is_faultless(junction)
+  claim every id, _ in junction.movements {
+    junction.stages.any(stage => stage.members.has(id))
+      or result.any(it => it.severity == :warning and not it.is_about_times)
+  }
+
   stage_faults(junction).map(text => Finding { severity: :fault, text })
     + time_faults(junction).map(text => Finding { severity: :fault, text, is_about_times: true })
     + stage_warnings(junction).map(text => Finding { severity: :warning, text })
@@ -18,26 +25,43 @@ pub fn review(junction: Junction) -> List<Finding> {
 }
 
 fn stage_faults(junction: Junction) -> List<Text> {
+  claim result.is_empty()
+    == (junction.stages.size > 0 and every stage in junction.stages { is_sound(junction, stage) })
+
   if junction.stages.is_empty() { return ["There are no stages yet."] }
-  junction.stages.flat_map(stage => {
+  var found = List<Text>()
+  for stage in junction.stages {
     pairs = faults.clashes(junction, stage)
       .map(it => "{junction.label(it.one)} with {junction.label(it.other)}")
-    var found = listing("Clash in stage {stage.letter()}", pairs)
+    found += listing("Clash in stage {stage.letter()}", pairs)
     if stage.members.is_empty() {
       found.push("Stage {stage.letter()} is empty. Give it a movement, or remove it.")
     }
+  }
 
-    found
-  })
+  found
+}
+
+spec fn is_sound(junction: Junction, stage: Stage) -> Bool {
+  stage.members.size > 0 and every pair, _ in junction.clearing_times {
+    not (stage.members.has(pair.0) and stage.members.has(pair.1))
+  }
 }
 
 fn time_faults(junction: Junction) -> List<Text> {
+  claim result.is_empty()
+    == every pair, _ in junction.clearing_times { junction.clearing_times.has((pair.1, pair.0)) }
+
   pairs =
     faults.missing_times(junction).map(it => "{junction.label(it.0)} → {junction.label(it.1)}")
   listing("A conflict needs a clearing time each way. Missing", pairs)
 }
 
 fn stage_warnings(junction: Junction) -> List<Text> {
+  claim every id, _ in junction.movements {
+    junction.stages.any(stage => stage.members.has(id)) or result.size > 0
+  }
+
   unserved = warnings.unserved(junction)
   crossings = unserved.filter(it => it.mode == :walking).map(it => "{it.label} ({it.arm.name} arm)")
   others = unserved.filter(it => it.mode != :walking).map(it => "{it.label}")

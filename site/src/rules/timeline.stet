@@ -101,10 +101,14 @@ pub fn Timeline.lengthen(edit self, position: Size) {
   @length += 1
 }
 
-pub fn Timeline.green_seconds(self) -> Int { @slots.sum(slot => Int(slot.green)) }
+pub fn Timeline.green_seconds(self) -> Int {
+  claim result + @slots.sum(slot => Int(slot.changeover)) == @length
+
+  @slots.sum(slot => Int(slot.green))
+}
 
 pub fn Timeline.lost_seconds(self) -> Int {
-  claim result + @green_seconds() == @length
+  claim result + @slots.sum(slot => Int(slot.green)) == @length
 
   @slots.sum(slot => Int(slot.changeover))
 }
