@@ -144,6 +144,7 @@ spec fn lists_every_start(greens: [Green], draft: Draft, id: MovementId, before:
 pub fn greens(draft: Draft, movement: Movement) -> List<Green> {
   spec id = movement.id
   spec length = draft.timeline.length
+  claim terminates
   claim every green in result { is_drawn(green, draft, id) }
   claim every at in 1..result.size { result[at - 1].start < result[at].start }
   claim lists_every_start(result, draft, id, length)

@@ -32,15 +32,26 @@ pub fn deciding_clearing(junction: Junction, from: Stage, to: Stage) -> Clearing
 }
 
 pub fn seconds_between(junction: Junction, from: Stage, to: Stage) -> ClearingTime {
+  claim every pair, seconds in junction.clearing_times {
+    if from.members.has(pair.0) and to.members.has(pair.1) { result >= seconds }
+  }
+
+  claim result == 0 or any pair, seconds in junction.clearing_times {
+    from.members.has(pair.0) and to.members.has(pair.1) and result == seconds
+  }
+
   deciding_clearing(junction, from, to)?.seconds else 0
 }
 
 pub fn next(position: Size, count: Size) -> Size {
+  claim if position < count { result == (position + 1) % count }
+
   if position + 1 < count { position + 1 } else { 0 }
 }
 
 pub fn previous(position: Size, count: Size) -> Size {
   require count > 0
+  claim if position < count { result < count and next(result, count) == position }
 
   if position > 0 { position - 1 } else { count - 1 }
 }

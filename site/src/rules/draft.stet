@@ -83,6 +83,7 @@ pub type Outcome = faulty | too_short(needed: Size) | ready(Draft)
 
 // Times a junction for the cycle that it asks for.
 pub fn plan(junction: Junction) -> Outcome {
+  claim terminates
   claim (result is :faulty) == not is_faultless(junction)
   claim if result is :too_short(needed) {
     needed > junction.cycle and is_shortest_cycle(junction, needed)

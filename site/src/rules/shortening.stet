@@ -8,6 +8,7 @@ import ./timeline { Run, Timeline }
 pub fn shortened(timeline: Timeline, minimums: [Minimum]) -> Timeline? {
   require timeline.length > 0
   proved require covers_each_stage(minimums, timeline.slots.size)
+  claim terminates
   claim if result is some(shorter) {
     shorter.length == timeline.length - 1 and can_replace(shorter, timeline, minimums)
   } else {
@@ -20,13 +21,19 @@ pub fn shortened(timeline: Timeline, minimums: [Minimum]) -> Timeline? {
   var starts = timeline.slots.map(slot => Int(slot.start))
   var is_settled = false
   while not is_settled {
+    decreases starts.sum(start => 2 * timeline.length - start) + (if is_settled { 0 } else { 1 })
+    invariant every start in starts { start <= 2 * timeline.length }
     invariant starts.size == timeline.slots.size and could_fit(starts, timeline, minimums)
     invariant if is_settled {
       every minimum in minimums { is_met(minimum, starts, timeline) }
     }
 
+    spec room = starts.sum(start => 2 * timeline.length - start)
     is_settled = true
     for at, minimum in minimums {
+      invariant every start in starts { start <= 2 * timeline.length }
+      invariant starts.sum(start => 2 * timeline.length - start) + (if is_settled { 0 } else { 1 })
+        <= room
       invariant starts.size == timeline.slots.size and could_fit(starts, timeline, minimums)
       invariant if is_settled {
         every done in minimums[..at] { is_met(done, starts, timeline) }
