@@ -70,7 +70,11 @@ pub fn Junction.next_label(self, mode: Mode) -> Text {
 }
 
 pub fn Junction.free_movement_id(self) -> MovementId? {
-  claim if result is some(id) { not @movements.has(id) }
+  claim if result is some(id) {
+    not @movements.has(id)
+  } else {
+    every id: MovementId { @movements.has(id) }
+  }
 
   for id in 1..=max_movements {
     if not @movements.has(id) { return id }
@@ -152,12 +156,16 @@ pub fn Junction.set_clearing(
 // Adds an empty stage with the first free letter, if there is one.
 pub fn Junction.add_stage(edit self) {
   claim differ_only_in_stages(self, old self)
-  claim (old @stages).is_prefix_of(@stages) and @stages.size <= old @stages.size + 1
+  claim (old @stages).is_prefix_of(@stages)
+    and @stages.size == min(old @stages.size + 1, max_stages)
   claim every stage in @stages[old @stages.size..] { stage.members.is_empty() }
 
+  proof pigeonhole_in_range(@stages, stage => Int(stage.id), 0, max_stages)
   for id in 0..max_stages {
     if @stages.all(stage => stage.id != id) { return @stages.push(Stage { id, members: Set() }) }
   }
+
+  proof pigeonhole(range_list(0, max_stages), id => id, @stages.map(stage => Int(stage.id)))
 }
 
 pub fn Junction.remove_stage(edit self, id: StageId) {

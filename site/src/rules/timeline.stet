@@ -50,7 +50,7 @@ pub fn Timeline.new(changeovers: [Size], green: Size) -> Timeline {
 pub fn Timeline.with_starts(self, starts: [Int], length: Size) -> Timeline {
   require starts.size == @slots.size
   proved require every at, slot in @slots {
-    starts[at] + slot.changeover <= start_after(starts, length, at)
+    starts[at] + slot.changeover <= start_of(at + 1, starts, length)
   }
 
   claim result.length == length and result.slots.size == @slots.size
@@ -61,20 +61,21 @@ pub fn Timeline.with_starts(self, starts: [Int], length: Size) -> Timeline {
   var slots = List<Slot>()
   for at, slot in @slots {
     invariant slots.size == at
-      and slots.sum(it => Int(it.green) + it.changeover)
-        == (starts.get(at) else (starts[0] + length)) - starts[0]
+      and slots.sum(it => Int(it.green) + it.changeover) == start_of(at, starts, length) - starts[0]
 
-    green = start_after(starts, length, at) - starts[at] - slot.changeover
+    end = starts.get(at + 1) else (starts[0] + length)
+    green = end - starts[at] - slot.changeover
     slots.push(Slot { start: starts[at] - starts[0], green, changeover: slot.changeover })
   }
 
   Timeline { slots, length }
 }
 
-fn start_after(starts: [Int], length: Size, position: Size) -> Int {
-  require position < starts.size
+// After the last stage comes the first one of the next cycle.
+spec fn start_of(position: Int, starts: [Int], length: Size) -> Int {
+  require starts.size > 0
 
-  starts.get(position + 1) else (starts[0] + length)
+  starts.get(position) else (starts[0] + length)
 }
 
 // Returns the seconds from the start of a run's first green to the end of its last.
