@@ -1,5 +1,6 @@
 import test_tabs { BrowserTab, css, open_tab, wait }
 import ../pages { flagged, messages, open_with, small, time_refusal }
+import ../rules/helpers { car }
 
 with test_tabs
 
@@ -180,6 +181,29 @@ test "a whole matrix is pasted from a spreadsheet as one step" {
   expect rows(tab) == ["x,,11", ",x,0", "13,14,x"]
   tab.click("Undo")
   expect rows(tab) == at_first
+}
+
+test "a cell keeps its direction where the labels aren't in the order they were entered" {
+  var junction = small()
+  junction.put_movement(Movement { ..car(1), label: "K9" })
+  tab = open_with(junction)
+  tab.click("2 · Clearing times")
+  tab.paste("K2 to K9", "\u{a0}11\t12\r\nX\t１３\r\n")
+  enter(tab, "F3 to K2", "14")
+  expect ["K2 to K9", "K2 to F3", "K9 to K2", "K9 to F3", "F3 to K2", "F3 to K9"].map(
+    cell => tab.value(cell)
+  ) == ["11", "12", "6", "13", "14", "9"]
+  tab.click("3 · Stages and cycle")
+  expect tab.texts(css(".changeover strong")) == ["6 s", "12 s", "9 s"]
+}
+
+test "a lone value is pasted as if it were typed, and a copied cell at once" {
+  tab = open_matrix()
+  tab.paste("K1 to K2", "14,5")
+  tab.press("enter")
+  expect messages(tab) == [time_refusal("K1 to K2", "14,5")] and rows(tab) == at_first
+  tab.paste("K1 to K2", "15\r\n")
+  expect rows(tab) == ["x,15,4", "3,x,5", "9,7,x"] and tab.is_enabled("Undo")
 }
 
 test "a block that's pasted over a half-typed time replaces it" {

@@ -62,6 +62,9 @@ test "a cycle that's too short gets no chart, but an offer to lengthen it" {
   tab.type("Cycle length", "39")
   tab.press("enter")
   expect tab.count(css(".chart")) == 0
+  expect tab.is_visible(
+    "The clearing times and minimum greens take 40 s, which doesn't fit a cycle of 39 s."
+  )
   tab.click("Lengthen the cycle to 40 s")
   expect tab.texts(css(".slots b")) == ["A 5", "B 5", "C 10"]
 }
@@ -87,6 +90,13 @@ test "a cycle length that's refused is put back, with a message" {
   tab.press("enter")
   expect tab.value("Cycle length") == "90" and messages(tab) == [cycle_refusal("200")]
   expect tab.texts(css(".chart")) == chart and tab.is_disabled("Undo")
+}
+
+test "the cycle length that's in force, spelled another way, is no step to undo" {
+  tab = open_with(small())
+  tab.type("Cycle length", "060")
+  tab.press("enter")
+  expect tab.value("Cycle length") == "60" and tab.is_disabled("Undo") and messages(tab).is_empty()
 }
 
 test "sliding the cycle is one step to undo" {
