@@ -26,6 +26,18 @@ test "an overload and an unserved crossing are both short of capacity" {
   expect tab.texts(css(".verdict")) == ["Demand is more than capacity for F3."]
 }
 
+test "demand that just fills the capacity is met, and one vehicle more is marked in red" {
+  var junction = small()
+  junction.put_movement(car(1, demand: 600))
+  junction.put_movement(car(2, demand: 300))
+  tab = open_with(junction)
+  expect tab.texts(css(".verdict")) == ["All demand is met. The highest load is 100%, on K1, K2."]
+  expect tab.count(css(".verdict.danger, .reserves .danger")) == 0
+  junction.put_movement(car(1, demand: 601))
+  expect open_with(junction).texts(css(".verdict.danger, .reserves .danger"))
+    == ["Demand is more than capacity for K1.", "-1"]
+}
+
 // At 56 seconds K1 has 17, which is a load of 88%. At 57 it has 18, and K2 has 9.
 test "the plot marks this cycle, and offers the shortest comfortable one" {
   tab = open_with(small())

@@ -107,6 +107,9 @@ test "a crossing can stop at an island" {
   tab.type("Part crossed", "the way out")
   tab.click("Save")
   expect rows(tab)[2] == "F3 | Across the north exit | 60 | 1800 | 10"
+  tab.click("Edit F3")
+  tab.click("Save")
+  expect rows(tab)[2] == "F3 | Across the north exit | 60 | 1800 | 10"
 }
 
 test "saving an untouched form changes nothing" {

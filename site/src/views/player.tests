@@ -15,6 +15,16 @@ test "the map shows each signal at the chosen second" {
   expect tab.texts(css(".now")) == ["Changeover C → A at 44 s"]
 }
 
+test "the map turns green in the same second as the chart, and stops with it" {
+  tab = open_with(small())
+  for (second, lit) in [
+    ("25", ""), ("26", "K2"), ("35", "K2"), ("36", ""), ("40", ""), ("41", "F3"),
+  ] {
+    tab.type("Second of the cycle", second)
+    expect tab.texts(css(".shows-green, .shows-flashing")).join(" ") == lit
+  }
+}
+
 test "playing goes round the cycle as it now is, until it's paused" {
   tab = open_with(small())
   tab.click("Play at 4×")
