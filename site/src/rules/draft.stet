@@ -234,6 +234,19 @@ pub proof fn nobody_is_sent_into_traffic(
   claim mine != theirs
   claim draft.junction.clearing(me, them) is some(seconds)
     and theirs + (if mine < theirs { 0 } else { draft.timeline.length }) >= mine + 1 + seconds
+
+  // Each second lies in some stage's slot, and the rule for those two stages does the rest.
+  prove every from in 0..draft.junction.stages.size {
+    every to in 0..draft.junction.stages.size {
+      if draft.is_green_in(from, me, mine) and draft.is_green_in(to, them, theirs) {
+        mine != theirs
+          and draft.junction.clearing(me, them) is some(seconds)
+          and theirs + (if mine < theirs { 0 } else { draft.timeline.length }) >= mine + 1 + seconds
+      }
+    }
+  } by {
+    slots_leave_time_to_clear(draft, me, them, mine, theirs, from, to)
+  }
 }
 
 // Signals that stayed red would harm nobody either, so this says that each stage does get its

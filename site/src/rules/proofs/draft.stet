@@ -159,3 +159,29 @@ proof fn replacing_meets_minimums(
     }
   }
 }
+
+// A green that goes on through a changeover ends with the next stage, which has the time to clear.
+proof fn slots_leave_time_to_clear(
+  draft: Draft,
+  me: MovementId,
+  them: MovementId,
+  mine: Int,
+  theirs: Int,
+  from: Size,
+  to: Size,
+) {
+  require max(from, to) < draft.junction.stages.size and draft.junction.conflict(me, them)
+  require draft.is_green_in(from, me, mine) and draft.is_green_in(to, them, theirs)
+  claim from != to and (mine < theirs) == (from < to) and mine != theirs
+  claim draft.junction.clearing(me, them) is some(seconds)
+    and theirs + (if from < to { 0 } else { draft.timeline.length }) >= mine + 1 + seconds
+
+  prove draft.junction.clearing_times.has((me, them))
+  prove has_time_to_clear(draft.junction, draft.timeline, from, to)
+  prove has_time_to_clear(
+    draft.junction,
+    draft.timeline,
+    next(from, draft.junction.stages.size),
+    to,
+  )
+}
