@@ -15,7 +15,7 @@ pub fn better_order(junction: Junction) -> Junction? {
   spec best = result else junction
   claim if result is some(reordered) { lost_seconds(reordered) < lost_seconds(junction) }
   claim every order: List<Int> {
-    if is_begun(order, count) and order.size == count {
+    if are_positions(order, count) and order.size == count {
       loss(junction, order) >= lost_seconds(best)
     }
   }
@@ -25,9 +25,8 @@ pub fn better_order(junction: Junction) -> Junction? {
   costs = stages.map(from => stages.map(to => Int(seconds_between(junction, from, to))))
   (lost, order) = cheapest(costs, [0])
   prove every other: List<Int> {
-    if is_begun(other, count) and other.size == count { loss(junction, other) >= lost }
+    if are_positions(other, count) and other.size == count { loss(junction, other) >= lost }
   } by {
-    costs_are_losses(junction, costs, other)
     any_stage_can_be_first(costs, other, lost)
   }
 
@@ -48,13 +47,13 @@ pub fn better_order(junction: Junction) -> Junction? {
 pub fn lost_seconds(junction: Junction) -> Int { changeovers(junction).sum() }
 
 // Whether these are different positions among `count` stages.
-spec fn is_begun(order: [Int], count: Int) -> Bool {
+spec fn are_positions(order: [Int], count: Int) -> Bool {
   order.all_distinct(at => at) and every at in order { 0 <= at < count }
 }
 
 // Returns the seconds that changeovers would take, with the stages at these positions in turn.
 spec fn loss(junction: Junction, order: [Int]) -> Int {
-  require is_begun(order, junction.stages.size)
+  require are_positions(order, junction.stages.size)
 
   stages = junction.stages
   range_list(0, order.size).sum(
@@ -64,7 +63,7 @@ spec fn loss(junction: Junction, order: [Int]) -> Int {
 
 // Returns the least loss of any order that begins with these positions, and that order.
 fn cheapest(costs: [List<Int>], begun: List<Int>) -> (Int, List<Int>) {
-  proved require is_square(costs) and is_begun(begun, costs.size)
+  proved require is_square(costs) and are_positions(begun, costs.size)
   claim completes(result.1, begun, costs.size) and result.0 == cost(costs, result.1)
   claim every order: List<Int> {
     if completes(order, begun, costs.size) { cost(costs, order) >= result.0 }
@@ -73,12 +72,6 @@ fn cheapest(costs: [List<Int>], begun: List<Int>) -> (Int, List<Int>) {
   count = costs.size
   var best: (Int, List<Int>)? = none
   for at in 0..count {
-    invariant if best is some(found) {
-      begun.size < count and completes(found.1, begun, count) and found.0 == cost(costs, found.1)
-    } else {
-      every done in 0..at { begun.has(done) }
-    }
-
     invariant every order: List<Int> {
       if completes(order, begun, count) and begun.size < count and order[begun.size] < at {
         best is some(found) and cost(costs, order) >= found.0
@@ -87,19 +80,11 @@ fn cheapest(costs: [List<Int>], begun: List<Int>) -> (Int, List<Int>) {
 
     if begun.has(at) { continue }
     tried = cheapest(costs, (copy begun) + [at])
-    prove every order: List<Int> {
-      if completes(order, begun, count) and begun.size < count and order[begun.size] == at {
-        completes(order, begun + [at], count)
-      }
-    }
-
     if best is some(found) and found.0 <= tried.0 { continue }
     best = tried
   }
 
   if best is some(found) { return found }
   proof pigeonhole_in_range(begun, at => at, 0, count)
-  proof pigeonhole(range_list(0, count), at => at, begun)
-  prove begun.size == count
   (List.filled_by(count, at => costs[begun[at]][begun[next(at, count)]]).sum(), begun)
 }

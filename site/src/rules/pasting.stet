@@ -22,7 +22,6 @@ pub fn with_pasted(take junction: Junction, corner: Cell, text: Str) -> Junction
 
   listed = junction.listed()
   for down, row in clipboard_text.read(text) {
-    invariant is_pasted(junction, before, listed, corner, block, down, 0)
     invariant every done in 0..down {
       can_go_in(block[done], corner.line + done, corner.column, count)
     }

@@ -27,6 +27,7 @@ pub fn green_seconds(stages: [Stage], timeline: Timeline, id: MovementId) -> Int
   seconds
 }
 
+// Adds up a movement's green in the stages before a position, for the proof in proofs/draft.stet.
 pub spec fn green_before(
   stages: [Stage],
   timeline: Timeline,

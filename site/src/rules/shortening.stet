@@ -69,6 +69,7 @@ spec fn is_met(minimum: Minimum, starts: [Int], timeline: Timeline) -> Bool {
       <= starts[next(minimum.run.last, starts.size)]
 }
 
+// Each stage needs a minimum of its own, since that keeps the starts in order.
 pub spec fn covers_each_stage(minimums: [Minimum], count: Size) -> Bool {
   (every minimum in minimums {
     max(minimum.run.first, minimum.run.last) < count and 0 <= minimum.seconds <= 60

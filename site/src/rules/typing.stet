@@ -37,7 +37,6 @@ fn tidied(typed: Str) -> Text {
   var seen = ""
   for char in typed.chars {
     invariant if is_plain(typed) { seen + _rest == typed }
-
     invariant if has_decimals(typed) { has_decimals(seen) or has_decimals(_rest) }
 
     if not unicode.is_default_ignorable(char) { seen.push_char(char) }
@@ -54,7 +53,6 @@ fn whole_number(entry: Str) -> Int? {
   var plain = ""
   for char in entry.chars {
     invariant if is_plain(entry) { plain + _rest == entry }
-
     invariant if has_decimals(entry) { has_decimals(plain) or has_decimals(_rest) }
 
     if char == '−' {

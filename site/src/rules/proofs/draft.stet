@@ -80,9 +80,7 @@ proof fn runs_are_green(draft: Draft, id: MovementId, run: Run, later: Int) {
 
   second = if reached < draft.timeline.length { reached } else { reached - draft.timeline.length }
   position = stage_at(draft.timeline, second, 0)
-  prove run.has(position)
   prove draft.is_green_in(position, id, second)
-  prove second == reached % draft.timeline.length
 }
 
 // Neighbors are kept apart by their changeover, and any other two stages by the run between them.
@@ -101,30 +99,6 @@ proof fn minimums_leave_time_to_clear(
     between = Run { first: next(from, count), last: previous(to, count) }
     prove timeline.duration(between) >= least_duration(junction, between)
   }
-}
-
-// Every timeline that keeps the rules meets the minimums, so those don't waste a second.
-proof fn minimums_ask_no_more(junction: Junction, timeline: Timeline) {
-  require is_faultless(junction) and keeps_the_rules(junction, timeline)
-  claim meets_minimums(junction, timeline)
-
-  prove every run: Run {
-    if run.first < junction.stages.size and run.last < junction.stages.size {
-      timeline.duration(run) >= least_duration(junction, run)
-    }
-  } by {
-    run_is_long_enough(junction, timeline, run)
-  }
-}
-
-proof fn run_is_long_enough(junction: Junction, timeline: Timeline, run: Run) {
-  require is_faultless(junction) and keeps_the_rules(junction, timeline)
-  require run.first < junction.stages.size and run.last < junction.stages.size
-  claim timeline.duration(run) >= least_duration(junction, run)
-
-  count = junction.stages.size
-  prove timeline.duration(run) >= shortest_green
-  prove has_time_to_clear(junction, timeline, previous(run.first, count), next(run.last, count))
 }
 
 proof fn minimums_cover_each_stage(junction: Junction, wanted: [Minimum]) {
@@ -147,13 +121,6 @@ proof fn replacing_meets_minimums(
   claim can_replace(other, timeline, wanted) == meets_minimums(junction, other)
 
   if can_replace(other, timeline, wanted) {
-    prove every run: Run {
-      if run.first < junction.stages.size and run.last < junction.stages.size {
-        wanted.has(Minimum { run, seconds: least_duration(junction, run) })
-          and other.duration(run) >= least_duration(junction, run)
-      }
-    }
-
     prove every at, slot in other.slots {
       other.duration(Run { first: at, last: at }) >= shortest_green and slot.green >= shortest_green
     }

@@ -5,17 +5,19 @@ spec fn is_square(costs: [List<Int>]) -> Bool {
 }
 
 spec fn completes(order: [Int], begun: [Int], count: Int) -> Bool {
-  is_begun(order, count) and order.size == count and begun.is_prefix_of(order)
+  are_positions(order, count) and order.size == count and begun.is_prefix_of(order)
 }
 
 spec fn cost(costs: [List<Int>], order: [Int]) -> Int {
-  require is_square(costs) and is_begun(order, costs.size)
+  require is_square(costs) and are_positions(order, costs.size)
 
   range_list(0, order.size).sum(at => costs[order[at]][order[next(at, order.size)]])
 }
 
 proof fn costs_are_losses(junction: Junction, costs: [List<Int>], order: [Int]) {
-  require is_square(costs) and costs.size == junction.stages.size and is_begun(order, costs.size)
+  require is_square(costs)
+    and costs.size == junction.stages.size
+    and are_positions(order, costs.size)
   require every from in 0..costs.size {
     every to in 0..costs.size {
       costs[from][to] == seconds_between(junction, junction.stages[from], junction.stages[to])
@@ -26,7 +28,7 @@ proof fn costs_are_losses(junction: Junction, costs: [List<Int>], order: [Int]) 
 }
 
 proof fn reordering_loses(junction: Junction, reordered: Junction, order: [Int]) {
-  require is_begun(order, junction.stages.size) and order.size == reordered.stages.size
+  require are_positions(order, junction.stages.size) and order.size == reordered.stages.size
   require differ_only_in_stages(reordered, junction)
   require every at, from in order { identical(reordered.stages[at], junction.stages[from]) }
   claim lost_seconds(reordered) == loss(junction, order)
@@ -34,9 +36,9 @@ proof fn reordering_loses(junction: Junction, reordered: Junction, order: [Int])
 
 // A cycle loses the same from wherever it's begun, so only orders with one first stage need trying.
 proof fn any_stage_can_be_first(costs: [List<Int>], order: List<Int>, least: Int) {
-  require is_square(costs) and is_begun(order, costs.size) and order.size == costs.size > 0
+  require is_square(costs) and are_positions(order, costs.size) and order.size == costs.size > 0
   require every other: List<Int> {
-    if is_begun(other, costs.size) and other.size == costs.size and other[0] == 0 {
+    if are_positions(other, costs.size) and other.size == costs.size and other[0] == 0 {
       cost(costs, other) >= least
     }
   }
@@ -48,10 +50,10 @@ proof fn any_stage_can_be_first(costs: [List<Int>], order: List<Int>, least: Int
 }
 
 proof fn turning_costs_nothing(costs: [List<Int>], order: List<Int>, first: Int) {
-  require is_square(costs) and is_begun(order, costs.size) and 0 <= first < order.size
+  require is_square(costs) and are_positions(order, costs.size) and 0 <= first < order.size
 
   spec turned = order[first..] + order[..first]
-  claim is_begun(turned, costs.size) and cost(costs, turned) == cost(costs, order)
+  claim are_positions(turned, costs.size) and cost(costs, turned) == cost(costs, order)
 
   legs = range_list(0, order.size).map(at => costs[order[at]][order[next(at, order.size)]])
   turned_legs =
