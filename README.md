@@ -28,41 +28,71 @@ A clearing time has to be blank or 0 to 60 whole seconds, and the cycle length 2
 rounded. Either is taken or refused as soon as you end the entry, by Enter, Tab, a click elsewhere,
 printing or, in the matrix, a key that moves between cells. After a refusal, the field shows the
 time that's in force again, and the junction and Undo are as they were. A message names the field,
-quotes the entry and says why, and it stays until you dismiss it.
+quotes the entry and says why, and it stays until you dismiss it. A pasted block's times are read
+in the same way, and if one is refused, nothing is pasted.
 
 The junction is saved in the browser as you work, and Undo takes back a change. **Download** and
 **Open** keep it as a file, and **Print** prints the screen that you're on.
 
 ## The rules that it keeps
 
-These are proved, for every junction. Most of the claims are in
+### Proved
+
+These hold for every junction, of the values that the page is given to draw. The main claims are in
 [draft.stet](site/src/rules/draft.stet).
 
 - **There's no draft while conflicting movements share a stage.** Nor is there one while a conflict
-  has a time in only one direction, or a stage is empty.
+  has a time in only one direction, or a stage is empty, or there's no stage. A fault is flagged in
+  just those cases.
 - **Every clearing time is honored in its own direction.** After any second of a movement's green,
   no conflicting movement has green until that time has passed. That includes stages that aren't
   neighbors, and the way from the last stage back to the first.
 - **Stage and changeover seconds add up exactly to the cycle** that was asked for.
-- A stage's movements are green throughout it.
-- The bands of a chart's row fill the cycle, and are green in just the seconds that the rules above
-  speak of.
-- Every clash in a stage is found, and so is every movement that has no stage.
-- A movement's run of stages lasts at least its minimum green. Finding and measuring those runs is
-  only tested.
-- For a given green, rounding never hides an overload. Adding up a movement's green is only tested.
+- Once a movement turns green, it stays green for at least its minimum, even over the cycle's end.
+- A stage lasts at least 5 s, and its movements are green throughout it. A changeover is exactly the
+  longest clearing time between its two stages.
+- A cycle is called too short only if no split of its greens keeps the rules above. The length
+  that's named instead is the shortest that does. That's for the stages in their given order.
+- A chart's row fills the cycle, and is green in just the seconds that those rules speak of. It
+  flashes and shows amber as the decisions below say.
+- A row's from–to times and its total are just those seconds. A mark of a clearing time has the
+  matrix's time, and the seconds until the other movement next turns green.
+- Capacity, spare capacity, load and the highest load are worked out from those same seconds, and
+  rounding never hides an overload.
+- Every clash in a stage is found, and so is every movement that has no stage. The wording that
+  names them is only tested.
+- A suggested order changes nothing but the order, and loses less time in changeovers. No order
+  loses less than it does, or than the present one if none is suggested.
+- Setting a clearing time changes that pair in that direction, and nothing else. Each other edit of
+  a movement or a stage changes only what it names, though a removed movement takes its times and
+  its places with it.
+- A time in plain digits is taken as just that number if it's in range, and refused if it isn't. An
+  entry with a comma or a point is always refused. Spaces, invisible marks and other keyboards'
+  digits are only tested.
+- A pasted block is taken just if it fits the matrix, and each entry off the diagonal could have
+  been typed. Each time then goes from its row's movement to its column's, and nothing else changes.
+  Cutting the copied text into cells is only tested.
 
-These are only tested:
+A proof says nothing of a call that panics, as on an overflow. That gives no answer, and never a
+wrong one, and only tests show that it doesn't happen. Planning is proved to end.
 
-- That a cycle that's long enough gets a draft, that each changeover is no longer than it needs to
-  be, and that green is shared well.
+### Checked at run time
+
+A file that's opened, and the junction that the browser had saved, are checked as they're read. One
+is refused if a number is out of range, two stages have one letter, or it names a movement that it
+lacks.
+
+### Only tested
+
+- That spare green is shared well.
+- The plot of load against cycle length. That the suggested cycle is the right point of that plot
+  is proved.
 - That once an entry is ended, the matrix shows exactly the clearing times that the chart honors,
-  and that a typed time is either taken, or refused with a message.
-- The suggested order of stages and the suggested cycle.
+  and that a refusal has its message.
 - The warnings of paths that meet with no clearing time, and of times shorter than amber.
-- Flashing green, amber and red with amber.
-- All that the page draws and does: the chart, the figures, the maps, dragging, pasting, Undo and
-  files. The layout of a printout has only been looked at.
+- All that the page draws and does: the chart, the tables, the maps, the form, dragging, Undo and
+  files. One test reads two charts off the page, and holds them against the rules. The layout of a
+  printout has only been looked at.
 
 ## Decisions where the brief is silent
 
@@ -73,7 +103,8 @@ These are only tested:
   stage, that stage is held for long enough to cover it.
 - Each stage lasts at least 5 s. Further seconds go one at a time to the minimums, and then to the
   stage with the most heavily loaded movement. Where greens span several stages, that isn't sure to
-  find the very shortest cycle or the very best split.
+  find the very best split. Any second that the minimums can do without is taken back before the
+  rest are shared.
 - A cycle that's too short is refused, with an offer to lengthen it.
 - Capacity is flow × green ÷ cycle, and up to 85% of it counts as comfortable. It doesn't allow for
   turning traffic that gives way, so lower such a movement's flow. The flows and minimum greens that
@@ -85,8 +116,8 @@ These are only tested:
 
 ## The code
 
-site/src/rules/ has the rules, with no vars or views. site/src/workspace.stet has the open junction
-and its history, and site/src/views/ draws it.
+site/src/rules/ has the rules, with no vars or views, and its proofs/ has their longer lemmas.
+site/src/workspace.stet has the open junction and its history, and site/src/views/ draws it.
 
 The page uses Stet's look, icons, data_table, sortable, undo, uploads, dialog, toasts, tabs, menus,
 tooltips and shortcuts. It leaves these parts:

@@ -178,6 +178,7 @@ pub fn Junction.remove_stage(edit self, id: StageId) {
 
 pub fn Junction.move_stage(edit self, id: StageId, to: Size) {
   claim is_permutation(@stages, old @stages) and differ_only_in_stages(self, old self)
+  claim (old @stages).any(stage => stage.id == id) or identical(self, old self)
   claim every at, moved in old @stages {
     place = min(to, @stages.size - 1)
     if moved.id == id {

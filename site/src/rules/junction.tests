@@ -38,3 +38,15 @@ test "a junction reads back from JSON, unless it names a movement that it lacks"
   expect json.try_decode<Junction>(text.replace(`"members":[2]`, `"members":[9]`)) is none
   expect json.try_decode<Junction>(text.replace("[1,2]", "[1,1]")) is none
 }
+
+test "a file is refused for a number out of range, or a stage or a time that it has twice" {
+  text = json.encode(junction_of([[1], [2]], [(1, 2, 4)]))
+  (good, bad) = each(
+    (`"cycle":90`, `"cycle":181`),
+    ("[[1,2],4]", "[[1,2],61]"),
+    (`"minimum_green":5`, `"minimum_green":4`),
+    (`"id":1,"members"`, `"id":0,"members"`),
+    ("[[1,2],4]", "[[1,2],14],[[1,2],4]"),
+  )
+  expect json.try_decode<Junction>(text.replace(good, bad)) is none
+}
