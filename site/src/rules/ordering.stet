@@ -24,6 +24,8 @@ pub fn better_order(junction: Junction) -> Junction? {
   if stages.is_empty() { return none }
   costs = stages.map(from => stages.map(to => Int(seconds_between(junction, from, to))))
   (lost, order) = cheapest(costs, [0])
+
+  // The search went by the table of costs, and tried only orders that keep the first stage first.
   prove every other: List<Int> {
     if are_positions(other, count) and other.size == count { loss(junction, other) >= lost }
   } by {
@@ -34,6 +36,8 @@ pub fn better_order(junction: Junction) -> Junction? {
 
   var reordered = junction
   for to, from in order {
+    // Without the first of these, the proof needs a long search.
+    invariant reordered.stages.size == count and is_permutation(reordered.stages, stages)
     invariant every done in 0..to { identical(reordered.stages[done], stages[order[done]]) }
 
     reordered.move_stage(stages[from].id, to)
