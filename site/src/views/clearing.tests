@@ -223,3 +223,19 @@ test "a block that's too large or has a bad entry changes nothing" {
   expect tab.is_visible("Nothing was pasted, because “4,5” isn't 0 to 60 whole seconds.")
   expect rows(tab) == at_first
 }
+
+test "Ctrl+Z in a cell takes back a pasted block, and leaves an earlier time alone" {
+  tab = open_example()
+  enter(tab, "F1 to K1", "15")
+  tab.paste("K1 to K4", "1\t2\t3\n")
+  tab.press("ctrl+z")
+  expect ["F1 to K1", "K1 to K4"].map(cell => tab.value(cell)) == ["15", "5"]
+  expect sums(tab) == ["54 s of stages + 36 s of changeovers = 90 s"]
+}
+
+test "Ctrl+Z in a cell takes back a time that was entered, as well as its text" {
+  tab = open_example()
+  enter(tab, "F1 to K1", "5")
+  tab.press("ctrl+z")
+  expect tab.value("F1 to K1") == "12" and tab.is_disabled("Undo")
+}
