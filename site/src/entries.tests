@@ -1,10 +1,9 @@
 // These tests type generated entries into the page, and compare it with a plain model. Whatever is
 // typed and however it's ended, the fields show what's in force, and each refusal has its message.
-import json
 import random
 import test_tabs { BrowserTab, css }
 import ./navigation { Screen }
-import ./pages { cycle_refusal, messages, open_with, small, time_refusal }
+import ./pages { cycle_refusal, messages, open_with, saved, small, time_refusal }
 import ./rules/junction { Junction }
 
 with test_tabs
@@ -75,10 +74,6 @@ fn enter(tab: BrowserTab, screen: Screen, field: Str, entry: Entry) {
     // Outside the matrix, the other keys only move the caret.
     key => tab.press(if screen == :clearing { key.name } else { "enter" })
   }
-}
-
-fn saved(tab: BrowserTab) -> Junction? {
-  json.try_decode<Junction>(try tab.stored(:local, "junction"))
 }
 
 fn expect_matrix(tab: BrowserTab, junction: Junction) {

@@ -29,6 +29,10 @@ pub fn open_with(junction: Junction) -> BrowserTab {
   tab
 }
 
+pub fn saved(tab: BrowserTab) -> Junction? {
+  json.try_decode<Junction>(try tab.stored(:local, "junction"))
+}
+
 pub fn stage_list(letter: Str) -> Text { css(`[aria-label="Movements in stage ` + letter + `"]`) }
 
 pub fn members(tab: BrowserTab, letter: Str) -> Text {

@@ -1,0 +1,112 @@
+// These tests make changes of each kind, and hold Undo and Redo against a plain list of versions.
+import random
+import test_tabs { BrowserTab, css }
+import ./navigation { Screen }
+import ./pages { messages, open_with, saved, small }
+import ./rules/junction { Junction }
+
+with test_tabs
+
+type Change = time | block | name | stage
+
+// Undo is asked for by its button, or by the keys with the focus in one of these places.
+type Way = button | where_it_was | outside | in_a_cell | in_the_name | in_the_cycle
+
+// Each change differs from what was there, as long as no number is used twice.
+fn make(tab: BrowserTab, change: Change, number: Int) {
+  match change {
+    :time => enter(tab, :clearing, "F3 to K1", "{number}")
+    :block => {
+      tab.click(Screen.clearing.title)
+      tab.paste("K1 to K2", "{number}\t{number}")
+    }
+    :name => enter(tab, :stages, "Junction name", "Variant {number}")
+    :stage => {
+      tab.click(Screen.stages.title)
+      tab.click(if tab.count(css(".stage")) == 3 { "Add a stage" } else { "Remove stage D" })
+    }
+  }
+}
+
+fn enter(tab: BrowserTab, screen: Screen, field: Str, text: Str) {
+  tab.click(screen.title)
+  tab.type(field, text)
+  tab.press("enter")
+}
+
+fn ask(tab: BrowserTab, way: Way, button: Str, keys: Str) {
+  match way {
+    :button => return tab.click(button)
+    :where_it_was => {}
+    :outside => tab.click(css("h1"))
+    :in_the_name => tab.click("Junction name")
+    :in_a_cell => for target in [Screen.clearing.title, "K2 to F3"] { tab.click(target) }
+    :in_the_cycle => for target in [Screen.stages.title, "Cycle length"] { tab.click(target) }
+  }
+
+  tab.press(keys)
+}
+
+fn in_force(tab: BrowserTab) -> Junction { saved(tab) else panic("the junction is saved") }
+
+fn expect_shown(tab: BrowserTab, junction: Junction) {
+  expect in_force(tab) == junction and tab.value("Junction name") == junction.name
+  if tab.is_visible(css(".matrix")) {
+    for (ending, starting) in junction.clearing_times.keys() {
+      cell = "{junction.label(ending)} to {junction.label(starting)}"
+      expect tab.value(cell).to_int() == junction.clearing(ending, starting).map(it => Int(it))
+    }
+  } else {
+    expect tab.value("Cycle length") == "{junction.cycle}"
+  }
+}
+
+test "Undo and Redo go through the changes one at a time, wherever the focus is" {
+  set_time_limit(240s)
+  way = each(Way.all)
+  tab = open_with(small())
+  var changes = Change.all.list() + Change.all.list(), versions = [small()].list()
+  var chance = random.new(Int(way))
+  chance.shuffle(edit changes)
+  for at, change in changes {
+    make(tab, change, 30 + at)
+    expect in_force(tab) != versions[at]
+    versions.push(in_force(tab))
+  }
+
+  for version in reverse versions[..changes.size] {
+    ask(tab, way, "Undo", "ctrl+z")
+    expect_shown(tab, version)
+  }
+
+  expect tab.is_disabled("Undo")
+  for version in versions[1..] {
+    ask(tab, way, "Redo", "ctrl+shift+z")
+    expect_shown(tab, version)
+  }
+}
+
+test "Ctrl+Z calls off an entry that hasn't been ended, before it takes back any change" {
+  set_time_limit(240s)
+  (screen, field) = each(
+    (Screen.clearing, "K2 to F3"),
+    (Screen.stages, "Cycle length"),
+    (Screen.stages, "Junction name"),
+  )
+  tab = open_with(small())
+  make(tab, :time, 30)
+  changed = in_force(tab)
+  tab.click(screen.title)
+  for typed in ["45", "14,5", ""] {
+    tab.type(field, typed)
+    tab.press("ctrl+z")
+    expect_shown(tab, changed)
+    tab.press("tab")
+    expect_shown(tab, changed)
+  }
+
+  tab.type(field, "45")
+  for _ in 0..2 { tab.press("ctrl+z") }
+  expect_shown(tab, small())
+  expect messages(tab).is_empty()
+}
