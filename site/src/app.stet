@@ -1,3 +1,4 @@
+import browser
 import widgets/dialog
 import widgets/shortcuts { Command }
 import widgets/tabs
@@ -8,6 +9,7 @@ import ./views/movements { Movements }
 import ./views/capacity { Capacity }
 import ./views/clearing { ClearingTimes }
 import ./views/cycle { Cycle }
+import ./views/entering
 import ./views/stages { Stages }
 import ./views/top_bar { TopBar }
 import ./workspace
@@ -22,14 +24,13 @@ const commands = [
 view Page() {
   var listener = shortcuts.Listener()
 
+  // The keys work in a field too. The browser's own Undo knows only of typing, and would go back to
+  // whichever field was typed in last, and change that.
   fn press(key: KeyEvent) {
-    match @listener.press(key, commands) else return {
-      :undo => workspace.undo()
-      :redo => workspace.redo()
-    }
+    run(@listener.press(KeyEvent { ..key, in_text_field: false }, commands) else return)
   }
 
-  <div class="page" on.keydown={press(event)}>
+  <div class="page" on.keydown={press(event)} on.beforeinput={take_over_browser_undo(event)}>
     <TopBar/>
     if workspace.is_unreadable {
       <p class="alert warning">
@@ -59,6 +60,25 @@ view Page() {
     <toasts.ToastList id="toasts"/>
     <dialog.ConfirmDialog/>
   </div>
+}
+
+fn run(shortcut: Shortcut) {
+  match shortcut {
+    :undo => if not entering.call_off() { workspace.undo() }
+    :redo => workspace.redo()
+  }
+
+  entering.finish()
+}
+
+// The browser's menus have its Undo too. A dialog keeps it, since nothing there is in force yet.
+fn take_over_browser_undo(input: TextEvent) {
+  if input.input_type != "historyUndo" or document.query_selector("dialog[open]") is not none {
+    return
+  }
+
+  input.prevent_default()
+  run(:undo)
 }
 
 view Proposal() {

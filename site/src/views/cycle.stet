@@ -49,6 +49,7 @@ view CycleControls() {
         id="cycle"
         inputmode="numeric"
         value="{workspace.junction.cycle}"
+        data-in-force="{workspace.junction.cycle}"
         on.change={enter_cycle(value)}
         on.keydown.enter={entering.finish()}
       />

@@ -1,5 +1,6 @@
-// This is shared by the fields that take a time with no form around them. Give such a field its
-// time as text. If it's given a number, a bad entry runs no handler, and may go on showing.
+// This is shared by the fields that have no form around them. Give such a field its value as text,
+// both in `value` and in `data-in-force`. If it's given a number, a bad entry runs no handler, and
+// may go on showing.
 import browser
 import widgets/toasts
 
@@ -15,6 +16,15 @@ pub action finish() {
   field.focus()
   await next_draw()
   if field.matches(":focus") { field.select() }
+}
+
+// Drops the entry that's being typed, and returns false if there's none.
+pub fn call_off() -> Bool {
+  field = document.active_element?.as<HTMLInputElement>() else return false
+  in_force = field.get_attribute("data-in-force") else return false
+  if field.value == in_force { return false }
+  field.value = in_force
+  true
 }
 
 // The message stays until it's dismissed, since someone who's copying times may not look up soon.

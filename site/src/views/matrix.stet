@@ -50,6 +50,7 @@ fn column_for(starting: Movement) -> data_table.Column {
 view TimeField(ending: Movement, starting: Movement, cell: Cell, on.pick) {
   live label = "{ending.label} to {starting.label}"
   live seconds = workspace.junction.clearing(ending.id, starting.id)
+  live text = @seconds.map(it => "{it}") else ""
   live is_conflict = workspace.junction.conflict(ending.id, starting.id)
   live is_missing = @is_conflict and @seconds is none
   live is_diagonal = ending.id == starting.id
@@ -75,7 +76,8 @@ view TimeField(ending: Movement, starting: Movement, cell: Cell, on.pick) {
     class.missing={@is_missing}
     class.doubtful={@is_doubtful}
     placeholder={if @is_missing { "?" } else if @is_doubtful { "!" } else { "" }}
-    value={@seconds.map(it => "{it}") else ""}
+    value={@text}
+    data-in-force={@text}
     on.change={enter(value)}
     on.focus={
       if document.active_element?.as<HTMLInputElement>() is some(field) { field.select() }

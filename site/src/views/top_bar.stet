@@ -12,6 +12,7 @@ pub view TopBar() {
         placeholder="Name this junction"
         maxlength="80"
         value={workspace.junction.name}
+        data-in-force={workspace.junction.name}
         on.change={workspace.change(it => it.name = value.trim())}
       />
     </div>
