@@ -135,3 +135,16 @@ test "a minimum green that isn't taken says why" {
   tab.click("Cancel")
   expect tab.is_disabled("Undo")
 }
+
+test "a form that was left open doesn't put back a minimum green that another tab has raised" {
+  tab = open_movements()
+  tab.click("Edit K2")
+  other = open_tab("/")
+  other.click("1 · Movements")
+  other.click("Edit K2")
+  other.type("Minimum green, s", "20")
+  other.click("Save")
+  tab.type("Demand per hour", "600")
+  tab.click("Save")
+  expect rows(other)[1] == "K2 | From the east, right | 240 | 1800 | 20"
+}
