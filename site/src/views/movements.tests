@@ -1,6 +1,9 @@
+import json
 import test_tabs { BrowserTab, css, open_tab }
-import ../pages { flagged, open_with, small }
+import ../pages { flagged, open_with, saved, small }
+import ../rules/example { example }
 import ../rules/helpers { car }
+import ../rules/junction { Junction }
 
 with test_tabs
 
@@ -147,4 +150,39 @@ test "a form that was left open doesn't put back a minimum green that another ta
   tab.type("Demand per hour", "600")
   tab.click("Save")
   expect rows(other)[1] == "K2 | From the east, right | 240 | 1800 | 20"
+}
+
+fn small_with(movement: Movement) -> Junction {
+  var junction = small()
+  junction.put_movement(movement)
+  junction
+}
+
+test "a form is saved just if its movement is as it was opened, whatever another tab has done" {
+  set_time_limit(240s)
+  opened = small().movements[2]
+  theirs = each(
+    small_with(Movement { ..opened, label: "Ost" }),
+    small_with(Movement { ..opened, mode: :tram }),
+    small_with(Movement { ..opened, arm: :west }),
+    small_with(Movement { ..opened, heading: :left }),
+    small_with(Movement { ..opened, span: :exit }),
+    small_with(Movement { ..opened, demand: 1 }),
+    small_with(Movement { ..opened, flow: 900 }),
+    small_with(Movement { ..opened, minimum_green: 20 }),
+    small_with(car(1, minimum_green: 20)),
+    small_with(car(4)),
+    example(),
+  )
+  tab = open_movements()
+  tab.click("Edit K2")
+  tab.type("Demand per hour", "600")
+  tab.store(:local, "junction", json.encode(theirs))
+  tab.click("Save")
+  var expected = copy theirs
+  is_as_opened = theirs.movements[2] == opened
+  if is_as_opened { expected.put_movement(Movement { ..opened, demand: 600 }) }
+  expect saved(tab) == expected
+  expect tab.has_text(css("body"), "Another tab has changed this movement") == not is_as_opened
+  if not is_as_opened { expect tab.value("Demand per hour") == "600" }
 }
