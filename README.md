@@ -37,6 +37,9 @@ The junction is saved in the browser as you work. **Download** and **Open** keep
 **Undo** takes back a change, and so does Ctrl+Z, even in a field. If you're partway through an
 entry, Ctrl+Z calls that off first.
 
+Every tab shows the same junction, and a change in one clears Undo in the others. A movement's form
+can't be saved if another tab has changed that movement since the form was opened.
+
 ## The rules that it keeps
 
 ### Proved

@@ -8,6 +8,8 @@ import ../workspace
 import ./map { JunctionMap, Paint }
 
 pub view MovementForm(existing: Movement?, on.close) {
+  // `existing` follows the junction, and this stays as the fields were filled from it.
+  var opened = existing
   var mode = existing?.mode else Mode.car
   var label: Text = existing?.label else workspace.junction.next_label(:car)
   var arm = existing?.arm else Arm.north
@@ -18,7 +20,7 @@ pub view MovementForm(existing: Movement?, on.close) {
   var minimum_green: MinimumGreen? = existing?.minimum_green else Mode.car.usual_green
   var problem = ""
 
-  live title = if existing is some(movement) { "Edit {movement.label}" } else { "New movement" }
+  live title = if @opened is some(movement) { "Edit {movement.label}" } else { "New movement" }
 
   // Fields that still hold the old mode's usual values take the new mode's.
   fn choose_mode(chosen: Mode) {
@@ -50,6 +52,10 @@ pub view MovementForm(existing: Movement?, on.close) {
     id = existing?.id
       else workspace.junction.free_movement_id()
       else return "The junction has no room for another movement."
+    if workspace.junction.movements.get(id) != @opened {
+      return "Another tab has changed this movement. Cancel, and open it again."
+    }
+
     movement = entered(id) else return "Give it a label of 1 to 6 characters."
     if workspace.junction.labeled(movement.label) is some(other) and other != id {
       return "There's already a movement called {workspace.junction.label(other)}."
