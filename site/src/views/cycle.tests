@@ -108,6 +108,15 @@ test "sliding the cycle is one step to undo" {
   expect tab.value("Cycle length") == "60" and tab.count(css(".stage")) == 2
 }
 
+test "Undo after trying the suggested cycle brings back the one that was typed" {
+  tab = open_with(small())
+  tab.type("Cycle length", "75")
+  tab.press("enter")
+  tab.click("Use 57 s")
+  tab.click("Undo")
+  expect tab.value("Cycle length") == "75"
+}
+
 test "picking a label shows the clearing time that each rival needs, and what it's given" {
   tab = open_with(small())
   tab.click("Check the clearing times after F3")
