@@ -7,7 +7,7 @@ import ./rules/junction { Junction }
 
 with test_tabs
 
-type Change = time | block | name | stage
+type Change = time | block | name | stage | typed_cycle | slid_cycle | offered_cycle
 
 // Undo is asked for by its button, or by the keys with the focus in one of these places.
 type Way = button | where_it_was | outside | in_a_cell | in_the_name | in_the_cycle
@@ -24,6 +24,18 @@ fn make(tab: BrowserTab, change: Change, number: Int) {
     :stage => {
       tab.click(Screen.stages.title)
       tab.click(if tab.count(css(".stage")) == 3 { "Add a stage" } else { "Remove stage D" })
+    }
+    :typed_cycle => enter(tab, :stages, "Cycle length", "{number + 100}")
+    :slid_cycle => {
+      tab.click(Screen.stages.title)
+      tab.point_at("Cycle slider", F64(number) * 3.0 + 20.0, 5.0)
+      tab.pointer_down()
+      for step in 1..=3 { tab.point_at("Cycle slider", F64((number - step) * 3), 5.0) }
+      tab.pointer_up()
+    }
+    :offered_cycle => {
+      tab.click(Screen.stages.title)
+      tab.click(css(".curve button"))
     }
   }
 }
@@ -61,13 +73,9 @@ fn expect_shown(tab: BrowserTab, junction: Junction) {
   }
 }
 
-test "Undo and Redo go through the changes one at a time, wherever the focus is" {
-  set_time_limit(240s)
-  way = each(Way.all)
+fn expect_steps(changes: [Change], way: Way) {
   tab = open_with(small())
-  var changes = Change.all.list() + Change.all.list(), versions = [small()].list()
-  var chance = random.new(Int(way))
-  chance.shuffle(edit changes)
+  var versions = [small()].list()
   for at, change in changes {
     make(tab, change, 30 + at)
     expect in_force(tab) != versions[at]
@@ -84,6 +92,22 @@ test "Undo and Redo go through the changes one at a time, wherever the focus is"
     ask(tab, way, "Redo", "ctrl+shift+z")
     expect_shown(tab, version)
   }
+}
+
+test "Undo and Redo go through the changes one at a time, wherever the focus is" {
+  set_time_limit(240s)
+  way = each(Way.all)
+  var changes = [Change.time, :block, :name, :stage, :typed_cycle, :slid_cycle].list()
+  changes += copy changes
+  var chance = random.new(Int(way))
+  chance.shuffle(edit changes)
+  expect_steps(changes, way)
+}
+
+test "each change of the cycle is a step of its own, whichever came before it" {
+  set_time_limit(240s)
+  (typed, slid, offered) = (Change.typed_cycle, Change.slid_cycle, Change.offered_cycle)
+  expect_steps([typed, typed, slid, slid, offered, slid, typed, offered, typed], :button)
 }
 
 test "Ctrl+Z calls off an entry that hasn't been ended, before it takes back any change" {
