@@ -8,7 +8,7 @@ import ./rules/junction { CycleTime, Junction }
 
 live saved = storage.slot("junction", example(), on.outside_change: forget_history())
 var history = History<Junction>.new(max_steps: 200)
-var is_adjusting_cycle = false
+var is_sliding = false
 
 pub live junction = @saved.value
 pub live movements = @junction.listed()
@@ -36,21 +36,25 @@ pub fn redo() {
   if @history.redo(edit changed) { save(changed) }
 }
 
-// A slider sends many values, so changes of the cycle that follow each other are one step to undo.
-pub fn set_cycle(cycle: CycleTime) {
+pub fn set_cycle(cycle: CycleTime) { change(it => it.cycle = cycle) }
+
+// A slider sends many values, which are one step to undo until the slide is ended.
+pub fn slide_cycle(cycle: CycleTime) {
   if cycle == @junction.cycle { return }
-  if not @is_adjusting_cycle { @history.record(@junction) }
+  if not @is_sliding { @history.record(@junction) }
   @saved.change(it => it.cycle = cycle)
-  @is_adjusting_cycle = true
+  @is_sliding = true
 }
+
+pub fn end_slide() { @is_sliding = false }
 
 fn save(changed: Junction) {
   @saved.set(changed)
-  @is_adjusting_cycle = false
+  @is_sliding = false
 }
 
 // Another tab has changed the junction, and an Undo here would erase its work.
 fn forget_history() {
   @history.clear()
-  @is_adjusting_cycle = false
+  @is_sliding = false
 }

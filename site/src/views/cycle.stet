@@ -42,7 +42,9 @@ view CycleControls() {
       min={min_cycle}
       max={max_cycle}
       value={workspace.junction.cycle}
-      on.input={workspace.set_cycle(value)}
+      on.input={workspace.slide_cycle(value)}
+      on.pointerdown={workspace.end_slide()}
+      on.blur={workspace.end_slide()}
     />
     <div class="input">
       <input
