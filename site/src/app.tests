@@ -1,5 +1,7 @@
+import json
 import test_tabs { css, open_tab }
 import ./pages { largest, members, open_with, small, toggle }
+import ./rules/example { example }
 
 with test_tabs
 
@@ -9,6 +11,15 @@ test "work is kept after a reload" {
   toggle(tab, "K2", "A")
   tab.reload()
   expect tab.value("Junction name") == "Hauptplatz" and members(tab, "A") == "K1 K2"
+}
+
+// A test can't kill the browser, so this looks in the one area that's put back after a crash.
+test "work is saved where it outlasts a crash" {
+  tab = open_tab("/")
+  tab.click("Remove stage B")
+  var expected = example()
+  expected.remove_stage(1)
+  expect tab.stored(:unsent, "junction") == json.encode(expected)
 }
 
 test "a change is undone and redone, by the buttons or the keys" {
