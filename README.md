@@ -31,8 +31,8 @@ time that's in force again, and the junction and Undo are as they were. A messag
 quotes the entry and says why, and it stays until you dismiss it. A pasted block's times are read
 in the same way, and if one is refused, nothing is pasted.
 
-The junction is saved in the browser as you work. **Download** and **Open** keep it as a file, and
-**Print** prints the screen that you're on.
+The junction is saved in the browser as you work, and outlasts a crash of the browser. **Download**
+and **Open** keep it as a file, and **Print** prints the screen that you're on.
 
 **Undo** takes back a change, and so does Ctrl+Z, even in a field. If you're partway through an
 entry, Ctrl+Z calls that off first.

@@ -1,6 +1,6 @@
 import json
-import test_tabs { css, open_tab }
-import ./pages { largest, members, open_with, small, toggle }
+import test_tabs { css, open_blank_tab, open_tab }
+import ./pages { largest, members, open_with, saved, small, toggle }
 import ./rules/example { example }
 
 with test_tabs
@@ -20,6 +20,18 @@ test "work is saved where it outlasts a crash" {
   var expected = example()
   expected.remove_stage(1)
   expect tab.stored(:unsent, "junction") == json.encode(expected)
+}
+
+test "a junction that an earlier version saved is opened, and any first change builds on it" {
+  tab = open_blank_tab()
+  tab.store(:local, "junction", json.encode(small()))
+  tab.visit("/")
+  tab.type(each("Cycle slider", "Cycle length"), "69")
+  tab.press("enter")
+  tab.reload()
+  var expected = small()
+  expected.cycle = 69
+  expect saved(tab) == expected and tab.value("Cycle length") == "69"
 }
 
 test "a change is undone and redone, by the buttons or the keys" {
@@ -69,4 +81,11 @@ test "work goes on when the browser's storage is full" {
   tab.click("Remove stage C")
   tab.type("Cycle slider", "69")
   expect tab.texts(css(".slots b")) == ["A 40", "B 20"]
+}
+
+test "a first change shows even if it can't be saved" {
+  tab = open_tab("/")
+  tab.set_storage_full(true)
+  tab.click("Remove stage B")
+  expect tab.texts(css(".stage h3")) == ["Stage A", "Stage C", "Stage D"]
 }

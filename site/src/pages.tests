@@ -1,6 +1,6 @@
 // These helpers are shared by the page tests.
 import json
-import test_tabs { BrowserTab, css, open_blank_tab }
+import test_tabs { BrowserTab, css, open_tab }
 import ./rules/helpers { car, junction_of }
 import ./rules/junction { Junction }
 import ./rules/movement { Arm, Mode, Movement }
@@ -23,14 +23,13 @@ pub fn small() -> Junction {
 }
 
 pub fn open_with(junction: Junction) -> BrowserTab {
-  tab = open_blank_tab()
-  tab.store(:local, "junction", json.encode(junction))
-  tab.visit("/")
+  tab = open_tab("/")
+  tab.store(:unsent, "junction", json.encode(junction))
   tab
 }
 
 pub fn saved(tab: BrowserTab) -> Junction? {
-  json.try_decode<Junction>(try tab.stored(:local, "junction"))
+  json.try_decode<Junction>(try tab.stored(:unsent, "junction"))
 }
 
 pub fn stage_list(letter: Str) -> Text { css(`[aria-label="Movements in stage ` + letter + `"]`) }

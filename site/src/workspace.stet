@@ -6,15 +6,27 @@ import ./rules/example { example }
 import ./rules/findings { review }
 import ./rules/junction { CycleTime, Junction }
 
-live saved = storage.slot("junction", example(), on.outside_change: forget_history())
+// What's in the area :unsent outlasts a crash of the browser.
+live saved = storage.slot("junction", example(), area: :unsent, on.outside_change: forget_history())
+live has_saved = @saved.found is not none or @saved.is_unreadable
+
+// Earlier versions of the page saved here. It's only read, and only until the first change.
+live saved_earlier = storage.slot("junction", example(), area: :local)
+
 var history = History<Junction>.new(max_steps: 200)
 var is_sliding = false
 
-pub live junction = @saved.value
+pub live junction = if @has_saved { @saved.value } else { @saved_earlier.value }
 pub live movements = @junction.listed()
 pub live findings = review(@junction)
 pub live outcome = draft.plan(@junction)
-pub live is_unreadable = @saved.is_unreadable
+
+pub live is_unreadable = if @has_saved {
+  @saved.is_unreadable
+} else {
+  @saved_earlier.is_unreadable
+}
+
 pub live can_undo = @history.can_undo()
 pub live can_redo = @history.can_redo()
 
@@ -42,7 +54,9 @@ pub fn set_cycle(cycle: CycleTime) { change(it => it.cycle = cycle) }
 pub fn slide_cycle(cycle: CycleTime) {
   if cycle == @junction.cycle { return }
   if not @is_sliding { @history.record(@junction) }
-  @saved.change(it => it.cycle = cycle)
+  var changed = copy @junction
+  changed.cycle = cycle
+  save(changed)
   @is_sliding = true
 }
 

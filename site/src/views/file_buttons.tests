@@ -1,4 +1,4 @@
-import test_tabs { css, open_blank_tab, open_tab }
+import test_tabs { TabStorageArea, css, open_tab }
 import ../pages { flagged, open_with, small, toggle }
 
 with test_tabs
@@ -60,8 +60,8 @@ test "a junction's file opens, but a damaged one changes nothing" {
 }
 
 test "the page says so if what was saved can't be read" {
-  tab = open_blank_tab()
-  tab.store(:local, "junction", "[1")
-  tab.visit("/")
+  tab = open_tab("/")
+  tab.store(each(TabStorageArea.unsent, TabStorageArea.local), "junction", "[1")
+  tab.reload()
   expect tab.has_text(css(".alert"), "can't be read")
 }

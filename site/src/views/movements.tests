@@ -177,7 +177,7 @@ test "a form is saved just if its movement is as it was opened, whatever another
   tab = open_movements()
   tab.click("Edit K2")
   tab.type("Demand per hour", "600")
-  tab.store(:local, "junction", json.encode(theirs))
+  tab.store(:unsent, "junction", json.encode(theirs))
   tab.click("Save")
   var expected = copy theirs
   is_as_opened = theirs.movements[2] == opened
