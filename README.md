@@ -97,8 +97,8 @@ lacks.
   and that a refusal has its message.
 - The warnings of paths that meet with no clearing time, and of times shorter than amber.
 - All that the page draws and does: the chart, the tables, the maps, the form, dragging, Undo and
-  files. One test reads two charts off the page, and holds them against the rules. The layout of a
-  printout has only been looked at.
+  files. One test reads two charts off the page, and holds them against the rules. Another looks for text
+  that's cut off in a printout, but its page breaks have only been looked at.
 
 ## Decisions where the brief is silent
 

@@ -54,5 +54,7 @@ html, body { background: light-dark(#eef1f2, #0e1113); }
   html, body { background: none; }
   .page, .panels { display: block; padding: 0; }
   .panel { margin-top: 1.25rem; padding: 0; border: 0; break-inside: avoid; }
+  /* A tall first panel would otherwise leave the name alone on its sheet. */
+  .panel:first-child { break-inside: auto; }
   .screen-only, .sortable-handle, .stage button, .panel > header > button { display: none !important; }
 }

@@ -27,6 +27,13 @@ test "a printout has the junction's whole name" {
   expect tab.has_text(css(".titles"), long_name)
 }
 
+test "a name that's still being typed is taken and printed" {
+  tab = open_with(small())
+  tab.type("Junction name", "Hauptplatz")
+  print(tab)
+  expect tab.has_text(css(".titles"), "Hauptplatz")
+}
+
 test "no label or figure is cut off or printed over another, with everything at its limit" {
   set_time_limit(240s)
   var junction = largest()

@@ -9,8 +9,10 @@
 .track { position: relative; display: flex; align-items: center; align-self: stretch; }
 .axis .track small { position: absolute; bottom: 0; padding-bottom: 4px; translate: -50%; background: linear-gradient(currentColor 0 0) bottom / 1px 4px no-repeat; }
 
-.slots { margin-bottom: 0.3rem; border-radius: 4px; overflow: hidden; font-size: 0.78rem; line-height: 1.6rem; text-align: center; }
-.slots > * { overflow: hidden; white-space: nowrap; }
+.slots { margin-bottom: 0.3rem; border-radius: 4px; overflow: hidden; font-size: 0.78rem; line-height: 1.2; text-align: center; }
+
+/* A narrow stage has its seconds under its letter. */
+.slots > * { align-content: center; align-self: stretch; min-height: 1.6rem; overflow: hidden; }
 .slots > b { background: var(--foreground); color: var(--card); }
 .slots > span { background: color-mix(in srgb, var(--amber) 30%, var(--card)); }
 

@@ -33,9 +33,9 @@ pub fn refuse(entry: Str, field: Str, rule: Str) {
   Window.scroll("toasts", 0, 0)  // The newest is on top.
 }
 
-// The browser's own Print leaves the focus where it is, and would print a half-typed time.
+// The browser's own Print leaves the focus where it is, and wouldn't end the entry.
 task finish_before_printing {
   window.on_beforeprint(_ => {
-    if document.active_element?.matches("[inputmode=numeric]") == true { finish() }
+    if document.active_element?.matches("[data-in-force]") == true { finish() }
   })
 }

@@ -14,9 +14,10 @@ input::placeholder { color: var(--foreground); }
   .matrix { max-height: 80vh; }
 }
 
-/* Paper can't scroll, so the columns share its width. */
+/* Paper can't scroll, so the columns share its width, and their labels run down them. */
 @media print {
   .matrix :global(table) { width: 100% !important; min-width: 0 !important; table-layout: fixed; }
   .matrix :global(:is(col, th):not(:first-child)) { width: auto !important; }
+  .matrix :global(th:not(:first-child) > span) { writing-mode: vertical-rl; }
   .matrix :global(th), input { font-size: 0.6rem; }
 }

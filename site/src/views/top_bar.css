@@ -11,6 +11,12 @@ input {
 }
 input:not(:hover, :focus) { border-color: transparent; }
 
+.printed-name { margin: 0 0.5rem; font-size: 1.3rem; font-weight: 700; overflow-wrap: anywhere; }
+
+@media screen {
+  .printed-name { display: none; }
+}
+
 .signal-head { display: grid; gap: 3px; padding: 5px; border-radius: 7px; background: var(--asphalt); }
 .signal-head i { width: 10px; height: 10px; border-radius: 50%; background: var(--amber); }
 .signal-head i:first-child { background: var(--red); }

@@ -8,6 +8,7 @@ pub view TopBar() {
     <div class="titles">
       <h1>"Junction Signal Stages"</h1>
       <input
+        class="screen-only"
         aria-label="Junction name"
         placeholder="Name this junction"
         maxlength="80"
@@ -15,6 +16,8 @@ pub view TopBar() {
         data-in-force={workspace.junction.name}
         on.change={workspace.change(it => it.name = value.trim())}
       />
+      // A field can't wrap, so it would cut a long name short on paper.
+      <p class="printed-name">{workspace.junction.name}</p>
     </div>
     <div class="tools screen-only">
       <button
