@@ -13,6 +13,28 @@ times that you enter.
     stet test           # runs the tests
     stet release        # writes the site to site/dist
 
+## Open questions for the owner
+
+1. **Should turning traffic be warned of too?** The warning of paths that meet leaves out traffic
+   that could give way: from the same arm or the opposite one, or turning over a crossing. So a left
+   turn, an oncoming tram and the crossing that the turn runs over can share a stage under "No
+   clashes", if their times were forgotten. A warning would also show on each turn that's meant to
+   give way, unless there were a way to mark those.
+2. **Should the page search for the best split of green?** It can report an overload that another
+   split would avoid, where long minimum greens span several stages. Take the stages K1 F1, F1 F2
+   and F2 K2, with 5 s between any two movements that share no stage. K1 and K2 have 660 cars an
+   hour, and F1 and F2 need 25 s. In 90 s the page gives greens of 30, 15 and 30 s, and a load of
+   110%, though 35, 5 and 35 s would give 95%. A search would change the times of existing drafts.
+3. **Should an order be offered if it makes the draft worse?** Orders are compared by their
+   changeovers alone. One that saves 2 s there can cut a crossing's green in two, so that the loads
+   rise or the stages no longer fit the cycle. The page could leave out such orders, or say so.
+4. **Should an unserved crossing hold back the chart?** It's only flagged. The highest load and the
+   suggested cycle leave it out, and if its demand is 0 the page says that all demand is met.
+5. **Should a refused paste be reported as a typed time is?** Its message goes after 5 s, and quotes
+   the entry without naming its cell.
+6. **Should a file be refused if two movements have one label?** The form refuses that, but a file
+   that was edited by hand opens with both.
+
 ## Using it
 
 It opens with an invented junction. **New** starts an empty one.
@@ -29,7 +51,7 @@ rounded. Either is taken or refused as soon as you end the entry, by Enter, Tab,
 printing or, in the matrix, a key that moves between cells. After a refusal, the field shows the
 time that's in force again, and the junction and Undo are as they were. A message names the field,
 quotes the entry and says why, and it stays until you dismiss it. A pasted block's times are read
-in the same way, and if one is refused, nothing is pasted.
+in the same way, and if one is refused, nothing is pasted and a brief message says so.
 
 The junction is saved in the browser as you work, and outlasts a crash of the browser. **Download**
 and **Open** keep it as a file, and **Print** prints the screen that you're on.
@@ -44,7 +66,8 @@ can't be saved if another tab has changed that movement since the form was opene
 
 ### Proved
 
-These hold for every junction, of the values that the page is given to draw. The main claims are in
+These hold for every junction, of the values that the page is given to draw. They know only of the
+conflicts that have been given a clearing time. The main claims are in
 [draft.stet](site/src/rules/draft.stet).
 
 - **There's no draft while conflicting movements share a stage.** Nor is there one while a conflict
@@ -64,11 +87,12 @@ These hold for every junction, of the values that the page is given to draw. The
 - A row's from–to times and its total are just those seconds. A mark of a clearing time has the
   matrix's time, and the seconds until the other movement next turns green.
 - Capacity, spare capacity, load and the highest load are worked out from those same seconds, and
-  rounding never hides an overload.
+  rounding never hides an overload. The highest load leaves out movements that have no stage.
 - Every clash in a stage is found, and so is every movement that has no stage. The wording that
   names them is only tested.
 - A suggested order changes nothing but the order, and loses less time in changeovers. No order
-  loses less than it does, or than the present one if none is suggested.
+  loses less than it does, or than the present one if none is suggested. It may still need a longer
+  cycle, or raise a load.
 - Setting a clearing time changes that pair in that direction, and nothing else. Each other edit of
   a movement or a stage changes only what it names, though a removed movement takes its times and
   its places with it.
@@ -90,12 +114,14 @@ lacks.
 
 ### Only tested
 
-- That spare green is shared well.
+- How spare green is shared, which isn't always the best way (question 2).
 - The plot of load against cycle length. That the suggested cycle is the right point of that plot
   is proved.
 - That once an entry is ended, the matrix shows exactly the clearing times that the chart honors,
   and that a refusal has its message.
 - The warnings of paths that meet with no clearing time, and of times shorter than amber.
+- That the junction is saved in the storage that outlasts a crash. Killing the browser has only been
+  tried by hand.
 - All that the page draws and does: the chart, the tables, the maps, the form, dragging, Undo and
   files. One test reads two charts off the page, and holds them against the rules. Another looks for text
   that's cut off in a printout, but its page breaks have only been looked at.
@@ -108,9 +134,8 @@ lacks.
   two stages. A movement that's in both stays green through it. If a clearing time passes over a
   stage, that stage is held for long enough to cover it.
 - Each stage lasts at least 5 s. Further seconds go one at a time to the minimums, and then to the
-  stage with the most heavily loaded movement. Where greens span several stages, that isn't sure to
-  find the very best split. Any second that the minimums can do without is taken back before the
-  rest are shared.
+  stage with the most heavily loaded movement. Any second that the minimums can do without is taken
+  back before the rest are shared, but not afterward.
 - A cycle that's too short is refused, with an offer to lengthen it.
 - Capacity is flow × green ÷ cycle, and up to 85% of it counts as comfortable. It doesn't allow for
   turning traffic that gives way, so lower such a movement's flow. The flows and minimum greens that
