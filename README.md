@@ -123,8 +123,8 @@ lacks.
 - That the junction is saved in the storage that outlasts a crash. Killing the browser has only been
   tried by hand.
 - All that the page draws and does: the chart, the tables, the maps, the form, dragging, Undo and
-  files. One test reads two charts off the page, and holds them against the rules. Another looks for text
-  that's cut off in a printout, but its page breaks have only been looked at.
+  files. One test reads two charts off the page, and holds them against the rules. Another looks
+  for text that's cut off in a printout, whose page breaks have only been looked at.
 
 ## Decisions where the brief is silent
 
