@@ -1,5 +1,5 @@
-import test_tabs { BrowserTab, css }
-import ../pages { open_with, small, toggle }
+import test_tabs { BrowserTab, css, open_tab }
+import ../pages { open_with, small, toggle, with_wide_crossings }
 import ../rules/helpers { car }
 
 with test_tabs
@@ -71,4 +71,17 @@ test "a load is marked as tight above 85%, and as over above 100%" {
     tab.type("Cycle slider", cycle)
     expect tab.count(css(".load.tight")) == tight and tab.count(css(".load.over")) == over
   }
+}
+
+// Stage B's seconds serve both crossings' minimums, but the cars need them in A and C.
+test "no overload is reported if another split of the cycle serves everyone" {
+  tab = open_with(with_wide_crossings([[1, 5], [5, 6], [6, 2]], 660))
+  expect tab.texts(css(".slots b")) == ["A 35", "B 5", "C 35"]
+  expect tab.texts(css(".verdict")) == ["All demand is met. The highest load is 95%, on K1, K2."]
+}
+
+test "the example keeps its greens" {
+  tab = open_tab("/")
+  expect tab.texts(css(".slots b")) == ["A 27", "B 5", "C 8", "D 17"]
+  expect tab.has_text(css(".verdict"), "All demand is met. The highest load is 77%")
 }
