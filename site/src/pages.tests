@@ -22,18 +22,20 @@ pub fn small() -> Junction {
   junction
 }
 
-// Ids 1 to 4 are the cars K1 to K4, and 5 and 6 are the crossings F1 and F2, which need 25 s. Any two
-// that share no stage have 5 s each way.
+// Ids 1 to 4 are the cars K1 to K4, and 5 and 6 are the crossings F1 and F2, which need 25 s. Any
+// two that share no stage have 5 s each way.
 pub fn with_wide_crossings(stages: List<List<MovementId>>, cars: Demand) -> Junction {
   var junction = junction_of(stages, [])
   ids = junction.movements.keys()
   for id in ids {
-    junction.put_movement(if id <= 4 {
-      car(id, demand: cars, minimum_green: 8)
-    } else {
-      crossing = car(id, demand: 200, minimum_green: 25)
-      Movement { ..crossing, label: "F{id - 4}", mode: :walking, arm: :east, flow: 4000 }
-    })
+    junction.put_movement(
+      if id <= 4 {
+        car(id, demand: cars, minimum_green: 8)
+      } else {
+        crossing = car(id, demand: 200, minimum_green: 25)
+        Movement { ..crossing, label: "F{id - 4}", mode: :walking, arm: :east, flow: 4000 }
+      }
+    )
 
     for other in ids {
       if not stages.any(it => it.has(id) and it.has(other)) { junction.set_clearing(id, other, 5) }

@@ -1,5 +1,6 @@
 // A draft is a junction with its timing. The chart is drawn from a Draft and nothing else, and only
 // this file can make or change one, so the claims below hold for every chart.
+import ./capacity { highest_load }
 import ./changeovers { changeovers, next, previous, seconds_between }
 import ./faults { can_be_timed, is_faultless }
 import ./junction { Junction, Stage }
@@ -79,6 +80,33 @@ spec fn has_plain_slots(junction: Junction, timeline: Timeline) -> Bool {
   }
 }
 
+// Whether no other split of this cycle keeps the rules and has a lower highest load.
+spec fn is_best_split(draft: Draft) -> Bool {
+  every other: Draft {
+    if identical(other.junction, draft.junction)
+        and other.timeline.length == draft.timeline.length {
+      highest_load(other) >= highest_load(draft)
+    }
+  }
+}
+
+// Whether no movement turns green twice in a cycle.
+spec fn has_single_greens(stages: [Stage]) -> Bool {
+  every id: MovementId {
+    every one in 0..stages.size {
+      every other in 0..one {
+        not (starts_green(stages, id, one) and starts_green(stages, id, other))
+      }
+    }
+  }
+}
+
+spec fn starts_green(stages: [Stage], id: MovementId, position: Size) -> Bool {
+  require position < stages.size
+
+  stages[position].members.has(id) and not stages[previous(position, stages.size)].members.has(id)
+}
+
 pub type Outcome = faulty | too_short(needed: Size) | ready(Draft)
 
 // Times a junction for the cycle that it asks for.
@@ -95,6 +123,8 @@ pub fn plan(junction: Junction) -> Outcome {
     identical(draft.junction, junction)
       and draft.timeline.slots.sum(slot => Int(slot.green) + slot.changeover) == junction.cycle
   }
+
+  claim if result is :ready(draft) and has_single_greens(junction.stages) { is_best_split(draft) }
 
   var draft = tightest(junction) else return :faulty
   if draft.timeline.length > junction.cycle { return :too_short(draft.timeline.length) }

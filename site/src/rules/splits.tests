@@ -1,0 +1,121 @@
+// These tests draw junctions whose long minimum greens overlap, and hold each draft against a
+// search of every split of its cycle.
+import random
+import ./capacity { highest_load, peaks }
+import ./draft { Draft, plan, tightest }
+import ./helpers { car, junction_of }
+import ./junction { CycleTime, Junction }
+import ./movement { Movement }
+
+// Each stage has a movement of its own, and most share another with the stage that's `reach` on. So
+// with a reach of 1 every movement has one green, and with 2 it may have two.
+fn drawn(edit chance: random.Rng, count: Size, reach: Size) -> Junction {
+  var junction = junction_of(List.filled(count, []), [])
+  for at in 0..count {
+    junction.put_movement(
+      car(at + 1, min(1, chance.below(4)) * chance.below(700), 5 + chance.below(4))
+    )
+    junction.place(at + 1, at)
+    if chance.below(4) == 0 { continue }
+    wide = car(at + 11, chance.below(2) * chance.below(900), 15 + chance.below(15))
+    junction.put_movement(Movement { ..wide, flow: 1000 + chance.below(3000) })
+    for step in [0, reach, reach + chance.below(4) / 3] {
+      junction.place(wide.id, (at + step) % count)
+    }
+  }
+
+  for one in junction.movements.keys() {
+    for other in junction.movements.keys() {
+      if junction.stages.any(it => it.members.has(one) and it.members.has(other)) { continue }
+      junction.set_clearing(one, other, chance.below(if chance.below(8) == 0 { 20 } else { 4 }))
+    }
+  }
+
+  shortest = tightest(junction)?.timeline.length else panic("it has no faults")
+  junction.cycle =
+    CycleTime.of(shortest + chance.below(12)) else return drawn(edit chance, count, reach)
+  junction
+}
+
+// Returns the lowest highest load of any split that begins with these greens and keeps the rules.
+// `clearing` has the longest time from each stage to each other.
+fn lowest_load(junction: Junction, clearing: [List<Int>], greens: List<Int>) -> Int? {
+  count = junction.stages.size
+  changeovers = List.filled_by(count, at => clearing[at][(at + 1) % count])
+  left = junction.cycle - changeovers.sum() - greens.sum()
+  if greens.size + 1 == count {
+    return load_of(junction, clearing, (copy greens) + [left], changeovers)
+  }
+
+  List
+    .filled_by(left - 5 * (count - greens.size) + 1, extra => 5 + extra)
+    .filter_map(green => lowest_load(junction, clearing, (copy greens) + [green]))
+    .min()
+}
+
+fn load_of(junction: Junction, clearing: [List<Int>], greens: [Int], changeovers: [Int]) -> Int? {
+  count = greens.size
+  var highest = 0
+  for id, movement in junction.movements {
+    var green = 0
+    for at, stage in junction.stages {
+      if not stage.members.has(id) { continue }
+      green += greens[at]
+      if junction.stages[(at + 1) % count].members.has(id) { green += changeovers[at] }
+    }
+
+    if green < movement.minimum_green and green < junction.cycle { return none }
+    highest = max(highest, (100 * movement.demand * junction.cycle).ceil_div(movement.flow * green))
+  }
+
+  for from in 0..count {
+    var gap = changeovers[from]
+    for step in 1..count {
+      to = (from + step) % count
+      if gap < clearing[from][to] { return none }
+      gap += greens[to] + changeovers[to]
+    }
+  }
+
+  highest
+}
+
+fn longest_times(junction: Junction) -> List<List<Int>> {
+  var longest = List.filled(junction.stages.size, List.filled(junction.stages.size, 0))
+  for pair, seconds in junction.clearing_times {
+    for from, ending in junction.stages {
+      for to, starting in junction.stages {
+        if ending.members.has(pair.0) and starting.members.has(pair.1) {
+          longest[from][to] = max(longest[from][to], seconds)
+        }
+      }
+    }
+  }
+
+  longest
+}
+
+// Returns a junction's draft, which the plot has to agree with. It may differ from handing out the
+// spare seconds one at a time only if that lowers the highest load.
+fn checked_draft(junction: Junction) -> Draft {
+  :ready(draft) = plan(junction) else panic("its cycle is long enough")
+  expect peaks(junction).first_where(it => it.cycle == junction.cycle)?.load == highest_load(draft)
+  var handed_out = tightest(junction) else panic("it has no faults")
+  while handed_out.timeline.length < junction.cycle { handed_out.add_second() }
+  expect draft == handed_out or highest_load(draft) < highest_load(handed_out)
+  draft
+}
+
+test "where each movement has one green, no split has a lower highest load" {
+  set_time_limit(120s)
+  var chance = random.new(each(0..200))
+  junction = drawn(edit chance, 3 + chance.below(3), 1)
+  lowest = lowest_load(junction, longest_times(junction), [])
+  expect highest_load(checked_draft(junction)) == lowest
+}
+
+test "where a movement has two greens, a draft changes only for a lower highest load" {
+  set_time_limit(120s)
+  var chance = random.new(each(0..50))
+  _ = checked_draft(drawn(edit chance, 4 + chance.below(3), 2))
+}
