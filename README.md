@@ -20,11 +20,6 @@ times that you enter.
    turn, an oncoming tram and the crossing that the turn runs over can share a stage under "No
    clashes", if their times were forgotten. A warning would also show on each turn that's meant to
    give way, unless there were a way to mark those.
-2. **Should the page search for the best split of green?** It can report an overload that another
-   split would avoid, where long minimum greens span several stages. Take the stages K1 F1, F1 F2
-   and F2 K2, with 5 s between any two movements that share no stage. K1 and K2 have 660 cars an
-   hour, and F1 and F2 need 25 s. In 90 s the page gives greens of 30, 15 and 30 s, and a load of
-   110%, though 35, 5 and 35 s would give 95%. A search would change the times of existing drafts.
 3. **Should an order be offered if it makes the draft worse?** Orders are compared by their
    changeovers alone. One that saves 2 s there can cut a crossing's green in two, so that the loads
    rise or the stages no longer fit the cycle. The page could leave out such orders, or say so.
@@ -82,6 +77,9 @@ conflicts that have been given a clearing time. The main claims are in
   longest clearing time between its two stages.
 - A cycle is called too short only if no split of its greens keeps the rules above. The length
   that's named instead is the shortest that does. That's for the stages in their given order.
+- **Where no movement has more than one green in a cycle, no other split of that cycle has a lower
+  highest load,** in whole percent. With two or more greens there may be a better split, so an
+  overload that's reported then might be avoidable.
 - A chart's row fills the cycle, and is green in just the seconds that those rules speak of. It
   flashes and shows amber as the decisions below say.
 - A row's from–to times and its total are just those seconds. A mark of a clearing time has the
@@ -114,9 +112,10 @@ lacks.
 
 ### Only tested
 
-- How spare green is shared, which isn't always the best way (question 2).
-- The plot of load against cycle length. That the suggested cycle is the right point of that plot
-  is proved.
+- How spare green is shared, beyond the highest load. A draft has the times that handing out seconds
+  gives (see below), or else a lower highest load, however many greens a movement has.
+- That the plot of load against cycle length has each cycle's own draft. That the suggested cycle is
+  the right point of that plot is proved.
 - That once an entry is ended, the matrix shows exactly the clearing times that the chart honors,
   and that a refusal has its message.
 - The warnings of paths that meet with no clearing time, and of times shorter than amber.
@@ -135,7 +134,8 @@ lacks.
   stage, that stage is held for long enough to cover it.
 - Each stage lasts at least 5 s. Further seconds go one at a time to the minimums, and then to the
   stage with the most heavily loaded movement. Any second that the minimums can do without is taken
-  back before the rest are shared, but not afterward.
+  back before the rest are shared. The cycle is then split afresh only if that lowers the highest
+  load.
 - A cycle that's too short is refused, with an offer to lengthen it.
 - Capacity is flow × green ÷ cycle, and up to 85% of it counts as comfortable. It doesn't allow for
   turning traffic that gives way, so lower such a movement's flow. The flows and minimum greens that

@@ -1,16 +1,17 @@
 // A draft is a junction with its timing. The chart is drawn from a Draft and nothing else, and only
 // this file can make or change one, so the claims below hold for every chart.
-import ./capacity { highest_load }
+import ./capacity { are_raised, carries, highest_load, is_raised, raised_for_load }
 import ./changeovers { changeovers, next, previous, seconds_between }
 import ./faults { can_be_timed, is_faultless }
 import ./junction { Junction, Stage }
 import ./minimums { Minimum, are_minimums, is_whole_green, least_duration, minimums }
-import ./movement { MovementId, shortest_green }
+import ./movement { Movement, MovementId, shortest_green }
 import ./sharing
 import ./shortening { can_replace, covers_each_stage, shortened }
 import ./timeline { Run, Timeline }
 
 part proofs/draft
+part proofs/splits
 
 pub type Draft { pub readonly junction: Junction, pub readonly timeline: Timeline }
   claim @timeline.slots.size == @junction.stages.size
@@ -81,13 +82,22 @@ spec fn has_plain_slots(junction: Junction, timeline: Timeline) -> Bool {
 }
 
 // Whether no other split of this cycle keeps the rules and has a lower highest load.
-spec fn is_best_split(draft: Draft) -> Bool {
-  every other: Draft {
-    if identical(other.junction, draft.junction)
-        and other.timeline.length == draft.timeline.length {
-      highest_load(other) >= highest_load(draft)
-    }
+spec fn is_best_split(draft: Draft) -> Bool { not can_reach(draft, highest_load(draft) - 1) }
+
+spec fn can_reach(draft: Draft, limit: Int) -> Bool {
+  any other: Draft { is_split_of(other, draft) and is_within(other, limit) }
+}
+
+// Whether every movement that the chart gives green has a load of at most this, in percent.
+spec fn is_within(draft: Draft, limit: Int) -> Bool {
+  every id, movement in draft.junction.movements {
+    green = draft.count_green(id, 0, draft.timeline.length)
+    green == 0 or carries(movement, green, draft.timeline.length, limit)
   }
+}
+
+spec fn is_split_of(other: Draft, draft: Draft) -> Bool {
+  identical(other.junction, draft.junction) and other.timeline.length == draft.timeline.length
 }
 
 // Whether no movement turns green twice in a cycle.
@@ -129,7 +139,65 @@ pub fn plan(junction: Junction) -> Outcome {
   var draft = tightest(junction) else return :faulty
   if draft.timeline.length > junction.cycle { return :too_short(draft.timeline.length) }
   while draft.timeline.length < junction.cycle { draft.add_second() }
-  :ready(draft)
+  :ready(balanced(draft, minimums(junction)))
+}
+
+// A second that was handed out early may be needed more elsewhere, so this splits a draft's cycle
+// afresh for as long as that lowers the highest load. `least` is the junction's minimums, which are
+// too slow to work out for each point of the plot.
+pub fn balanced(draft: Draft, least: [Minimum]) -> Draft {
+  proved require are_minimums(least, draft.junction)
+  claim is_split_of(result, draft)
+  claim identical(result, draft) or highest_load(result) < highest_load(draft)
+  claim if has_single_greens(draft.junction.stages) { is_best_split(result) }
+
+  var best = draft
+  while eased(best, least) is some(better) {
+    decreases highest_load(best)
+
+    best = better
+  }
+
+  best
+}
+
+// Looks for a split of the same cycle with a lower highest load. A limit on load is a minimum for
+// each green, so there's one if the shortest timeline that meets those fits the cycle.
+fn eased(draft: Draft, least: [Minimum]) -> Draft? {
+  proved require are_minimums(least, draft.junction)
+  claim if result is some(better) {
+    is_split_of(better, draft) and highest_load(better) < highest_load(draft)
+  } else if has_single_greens(draft.junction.stages) {
+    is_best_split(draft)
+  }
+
+  limit = highest_load(draft) - 1
+  proof no_split_removes_a_load(draft, limit)
+  if limit <= 0 { return none }
+
+  wanted = raised_for_load(least, draft, limit)
+  proof lower_loads_meet_minimums(draft, least, wanted, limit)
+  proof raising_keeps_minimums(draft, least, wanted, limit, draft.timeline)
+  timeline = refitted(draft.junction, draft.timeline, wanted)
+  if timeline.length > draft.timeline.length { return none }
+
+  proof raising_keeps_minimums(draft, least, wanted, limit, timeline)
+  proof minimums_keep_the_rules(draft.junction, timeline)
+  var other = Draft { junction: draft.junction, timeline }
+  while other.timeline.length < draft.timeline.length {
+    invariant identical(other.junction, draft.junction)
+      and other.timeline.length <= draft.timeline.length
+      and can_replace(other.timeline, draft.timeline, wanted)
+
+    other.add_second()
+  }
+
+  // The limit can still be passed by a movement that's always green, or that has several greens.
+  reached = highest_load(other)
+  proof minimums_give_lower_loads(draft, least, wanted, limit, other)
+  proof looser_limits_hold(other, limit, reached - 1)
+  if reached > limit { return none }
+  other
 }
 
 // Times a junction with only as much green as its minimums call for.
@@ -140,11 +208,7 @@ pub fn tightest(junction: Junction) -> Draft? {
 
   if not can_be_timed(junction) { return none }
   timeline = shortest_timeline(junction)
-  prove every from in 0..junction.stages.size {
-    every to in 0..junction.stages.size { has_time_to_clear(junction, timeline, from, to) }
-  } by {
-    minimums_leave_time_to_clear(junction, timeline, from, to)
-  }
+  proof minimums_keep_the_rules(junction, timeline)
 
   // The minimums ask for no more than the rules do, so they don't waste a second.
   prove every other: Timeline {
@@ -152,28 +216,6 @@ pub fn tightest(junction: Junction) -> Draft? {
   }
 
   Draft { junction, timeline }
-}
-
-fn meet_minimums(junction: Junction, wanted: [Minimum]) -> Timeline {
-  require junction.stages.size > 0
-  proved require are_minimums(wanted, junction)
-  claim has_plain_slots(junction, result)
-    and every minimum in wanted { result.duration(minimum.run) >= minimum.seconds }
-
-  var timeline = Timeline(changeovers(junction), shortest_green)
-  for at, minimum in wanted {
-    invariant has_plain_slots(junction, timeline)
-      and every met in wanted[..at] { timeline.duration(met.run) >= met.seconds }
-
-    while timeline.duration(minimum.run) < minimum.seconds {
-      invariant has_plain_slots(junction, timeline)
-        and every met in wanted[..at] { timeline.duration(met.run) >= met.seconds }
-
-      timeline.lengthen(sharing.neediest(junction, timeline, minimum.run, wanted))
-    }
-  }
-
-  timeline
 }
 
 fn shortest_timeline(junction: Junction) -> Timeline {
@@ -185,8 +227,30 @@ fn shortest_timeline(junction: Junction) -> Timeline {
 
   wanted = minimums(junction)
   proof minimums_cover_each_stage(junction, wanted)
-  var timeline = meet_minimums(junction, wanted)
-  proof replacing_meets_minimums(junction, wanted, timeline, timeline)
+  bare = Timeline(changeovers(junction), shortest_green)
+  timeline = refitted(junction, bare, wanted)
+  proof replacing_meets_minimums(junction, wanted, bare, timeline)
+  timeline
+}
+
+// Returns the shortest timeline that has the same changeovers as `start`, and meets the minimums.
+fn refitted(junction: Junction, start: Timeline, wanted: [Minimum]) -> Timeline {
+  proved require covers_each_stage(wanted, start.slots.size)
+  claim can_replace(result, start, wanted)
+  claim every other: Timeline {
+    not can_replace(other, start, wanted) or other.length >= result.length
+  }
+
+  var timeline = start
+  for at, minimum in wanted {
+    invariant can_replace(timeline, start, wanted[..at])
+
+    while timeline.duration(minimum.run) < minimum.seconds {
+      invariant can_replace(timeline, start, wanted[..at])
+
+      timeline.lengthen(sharing.neediest(junction, timeline, minimum.run, wanted))
+    }
+  }
 
   // Where greens overlap, a second that was handed out early may have been better spent elsewhere.
   while shortened(timeline, wanted) is some(shorter) { timeline = shorter }
@@ -204,6 +268,10 @@ spec fn meets_minimums(junction: Junction, timeline: Timeline) -> Bool {
 
 pub fn Draft.add_second(edit self) {
   claim @timeline.length == old @timeline.length + 1 and identical(@junction, old @junction)
+  claim every run: Run {
+    max(run.first, run.last) >= @timeline.slots.size
+      or @timeline.duration(run) >= (old @timeline).duration(run)
+  }
 
   all_stages = Run { first: 0, last: @timeline.slots.size - 1 }
   @timeline.lengthen(sharing.neediest(@junction, @timeline, all_stages, []))

@@ -5,7 +5,7 @@ import ./junction { Junction, Stage }
 import ./movement { MovementId, shortest_green }
 import ./timeline { Run }
 
-pub data Minimum { run: Run, seconds: Int }
+pub data Minimum { run: Run, seconds: Size }
 
 // Lists the least duration of every run of stages, with the shortest runs first.
 pub fn minimums(junction: Junction) -> List<Minimum> {

@@ -71,9 +71,7 @@ spec fn is_met(minimum: Minimum, starts: [Int], timeline: Timeline) -> Bool {
 
 // Each stage needs a minimum of its own, since that keeps the starts in order.
 pub spec fn covers_each_stage(minimums: [Minimum], count: Size) -> Bool {
-  (every minimum in minimums {
-    max(minimum.run.first, minimum.run.last) < count and 0 <= minimum.seconds <= 60
-  })
+  (every minimum in minimums { max(minimum.run.first, minimum.run.last) < count })
     and every at in 0..count {
       any minimum in minimums { minimum.run == Run { first: at, last: at } }
     }

@@ -9,7 +9,9 @@ const top = 12.0
 const bottom = 190.0
 
 pub view LoadCurve(junction: Junction) {
-  live peaks = capacity.peaks(junction)
+  // The plot is the same whichever cycle is in use, so sliding the cycle needn't work it out again.
+  live plotted = with_longest_cycle(junction)
+  live peaks = capacity.peaks(@plotted)
   live highest = max(100, @peaks.map(it => it.load).max() else 0)
   live step = @highest.ceil_div(250) * 50
   live ceiling = @highest.ceil_div(@step) * @step
@@ -54,6 +56,11 @@ view Suggestion(peak: Peak, is_in_use: Bool) {
   <button class="screen-only" disabled={is_in_use} on.click={workspace.set_cycle(peak.cycle)}>
     "Use {peak.cycle} s"
   </button>
+}
+
+fn with_longest_cycle(take junction: Junction) -> Junction {
+  junction.cycle = max_cycle
+  junction
 }
 
 fn x(cycle: Int) -> F64 {

@@ -83,6 +83,17 @@ proof fn runs_are_green(draft: Draft, id: MovementId, run: Run, later: Int) {
   prove draft.is_green_in(position, id, second)
 }
 
+proof fn minimums_keep_the_rules(junction: Junction, timeline: Timeline) {
+  require is_faultless(junction) and meets_minimums(junction, timeline)
+  claim keeps_the_rules(junction, timeline)
+
+  prove every from in 0..junction.stages.size {
+    every to in 0..junction.stages.size { has_time_to_clear(junction, timeline, from, to) }
+  } by {
+    minimums_leave_time_to_clear(junction, timeline, from, to)
+  }
+}
+
 // Neighbors are kept apart by their changeover, and any other two stages by the run between them.
 proof fn minimums_leave_time_to_clear(
   junction: Junction,
