@@ -1,5 +1,8 @@
+import json
+import random
 import test_tabs { BrowserTab, css }
 import ../pages { open_with, with_wide_crossings }
+import ../rules/helpers { car }
 import ../rules/junction { CycleTime, Junction }
 
 with test_tabs
@@ -31,4 +34,59 @@ test "an order that would raise the highest load is offered with a warning" {
   expect warnings(tab) == ["That order would raise the highest load to 100%, from 59%."]
   tab.click("Use that order")
   expect tab.texts(css(".verdict")) == ["All demand is met. The highest load is 100%, on K3, K4."]
+}
+
+// This is what the page shows: a chart and its highest load, or else the cycle length it needs.
+type Shown = load(Int) | needs(Int)
+
+fn shown(tab: BrowserTab) -> Shown {
+  loads = tab.texts(css(".load b")).filter_map(it => it.replace("%", "").to_int())
+  if loads.max() is some(highest) { return :load(highest) }
+  reason = tab.texts(css(".empty p"))[0]
+  :needs(reason.words().list().filter_map(it => it.to_int())[0])
+}
+
+fn drawn(edit chance: random.Rng) -> Junction {
+  var junction = with_shared_crossing(55 + chance.below(50))
+  demand = chance.below(3) * 150
+  for id in 1..=4 {
+    junction.put_movement(car(id, demand, 5 + chance.below(6)))
+    for other in 1..=4 { junction.set_clearing(id, other, 3 + chance.below(8)) }
+  }
+
+  junction.move_stage(1, 1 + chance.below(2))
+  junction
+}
+
+test "what's said beside an offer is what using it gives, and is a warning just if that's worse" {
+  set_time_limit(240s)
+  tab = open_with(with_shared_crossing(90))
+  var chance = random.new(1), kinds = Set<Text>()
+  for _ in 0..40 {
+    junction = drawn(edit chance)
+    tab.store(:unsent, "junction", json.encode(junction))
+    if not tab.is_visible("Use that order") { continue }
+    (before, said, warned) = (shown(tab), tab.texts(css(".outlook")), warnings(tab))
+    tab.click("Use that order")
+    (kind, is_worse) = match (before, shown(tab)) {
+      (:load(was), :load(now)) if now > was => ("higher", true)
+      (:load(was), :load(now)) => (if now < was { "lower" } else { "level" }, false)
+      (:load(_), :needs(_)) => ("lost", true)
+      (:needs(_), :load(_)) => ("gained", false)
+      (:needs(_), :needs(_)) => ("still none", false)
+    }
+
+    expected = match (before, shown(tab)) {
+      (_, :needs(seconds)) =>
+        "That order needs {seconds} s, so it doesn't fit a cycle of {junction.cycle} s."
+      (:load(was), :load(now)) if is_worse =>
+        "That order would raise the highest load to {now}%, from {was}%."
+      (_, :load(now)) => "With that order, the highest load would be {now}%."
+    }
+
+    expect said == [expected] and warned.size == (if is_worse { 1 } else { 0 })
+    kinds.add(kind)
+  }
+
+  expect kinds == Set.of<Text>(["higher", "lower", "level", "lost", "gained", "still none"])
 }
