@@ -20,9 +20,6 @@ times that you enter.
    turn, an oncoming tram and the crossing that the turn runs over can share a stage under "No
    clashes", if their times were forgotten. A warning would also show on each turn that's meant to
    give way, unless there were a way to mark those.
-3. **Should an order be offered if it makes the draft worse?** Orders are compared by their
-   changeovers alone. One that saves 2 s there can cut a crossing's green in two, so that the loads
-   rise or the stages no longer fit the cycle. The page could leave out such orders, or say so.
 4. **Should an unserved crossing hold back the chart?** It's only flagged. The highest load and the
    suggested cycle leave it out, and if its demand is 0 the page says that all demand is met.
 5. **Should a refused paste be reported as a typed time is?** Its message goes after 5 s, and quotes
@@ -40,6 +37,10 @@ It opens with an invented junction. **New** starts an empty one.
 3. **Stages and cycle.** Drag movements into stages, or tick them in a stage's menu, and drag the
    stages into order. Then choose a cycle length. You can play the cycle on the map, and pick a
    label in the chart to see each of its clearing times beside the time that's given.
+
+Unless something is flagged in red, the page offers the order of stages that loses least time. Beside
+the offer is that order's highest load at the present cycle, or else the cycle length that it needs.
+That's a warning if it would raise the highest load or lose the chart.
 
 A clearing time has to be blank or 0 to 60 whole seconds, and the cycle length 20 to 180. Nothing is
 rounded. Either is taken or refused as soon as you end the entry, by Enter, Tab, a click elsewhere,
@@ -116,6 +117,7 @@ lacks.
   gives (see below), or else a lower highest load, however many greens a movement has.
 - That the plot of load against cycle length has each cycle's own draft. That the suggested cycle is
   the right point of that plot is proved.
+- That what's said beside an offered order is what using it gives, and when that's a warning.
 - That once an entry is ended, the matrix shows exactly the clearing times that the chart honors,
   and that a refusal has its message.
 - The warnings of paths that meet with no clearing time, and of times shorter than amber.

@@ -36,6 +36,14 @@ test "an order that would raise the highest load is offered with a warning" {
   expect tab.texts(css(".verdict")) == ["All demand is met. The highest load is 100%, on K3, K4."]
 }
 
+test "what's said of an order follows the cycle, and using it keeps that cycle" {
+  tab = open_with(with_shared_crossing(70))
+  tab.type("Cycle slider", "86")
+  expect warnings(tab) == ["That order would raise the highest load to 120%, from 60%."]
+  tab.click("Use that order")
+  expect tab.texts(css(".slots b")) == ["A 25", "C 8", "B 25", "D 8"]
+}
+
 // This is what the page shows: a chart and its highest load, or else the cycle length it needs.
 type Shown = load(Int) | needs(Int)
 
