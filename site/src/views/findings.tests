@@ -1,5 +1,7 @@
-import test_tabs
+import test_tabs { css, open_tab }
 import ../pages { flagged, open_with, small, toggle }
+import ../rules/helpers { car, junction_of }
+import ../rules/movement { Heading, Mode, Movement }
 
 with test_tabs
 
@@ -20,7 +22,7 @@ test "an empty stage, an unserved crossing and unserved traffic are each flagged
     "Unserved crossing, where people never get green: F3 (north arm).",
     "In no stage, so never green: K2.",
   ]
-  expect tab.texts(test_tabs.css(".unserved")) == ["K2", "F3"]
+  expect tab.texts(css(".unserved")) == ["K2", "F3"]
 }
 
 test "missing and doubtful clearing times are flagged" {
@@ -34,4 +36,20 @@ test "missing and doubtful clearing times are flagged" {
     "Paths meet on the map, but no clearing time keeps them apart: K1 with F3.",
     "Clearing time shorter than the 3 s of amber: K2 → F3.",
   ]
+}
+
+test "a left turn is warned of an oncoming tram but not of a car, and the chart is still drawn" {
+  var junction = junction_of([[1, 2]], [])
+  junction.put_movement(Movement { ..car(1), heading: each(Heading.left, Heading.ahead_left) })
+  (mode, expected) = each(
+    (Mode.tram, "Paths meet on the map, but no clearing time keeps them apart: K1 with T2."),
+    (Mode.car, "No clashes, and every movement has a stage."),
+  )
+  junction.put_movement(Movement { ..car(2), label: "{mode.prefix}2", mode, arm: :south })
+  tab = open_with(junction)
+  expect flagged(tab) == [expected] and tab.count(css(".chart")) == 1
+}
+
+test "the example has nothing flagged" {
+  expect flagged(open_tab("/")) == ["No clashes, and every movement has a stage."]
 }
