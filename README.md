@@ -15,11 +15,6 @@ times that you enter.
 
 ## Open questions for the owner
 
-1. **Should turning traffic be warned of too?** The warning of paths that meet leaves out traffic
-   that could give way: from the same arm or the opposite one, or turning over a crossing. So a left
-   turn, an oncoming tram and the crossing that the turn runs over can share a stage under "No
-   clashes", if their times were forgotten. A warning would also show on each turn that's meant to
-   give way, unless there were a way to mark those.
 4. **Should an unserved crossing hold back the chart?** It's only flagged. The highest load and the
    suggested cycle leave it out, and if its demand is 0 the page says that all demand is met.
 5. **Should a refused paste be reported as a typed time is?** Its message goes after 5 s, and quotes
@@ -130,6 +125,10 @@ lacks.
 ## Decisions where the brief is silent
 
 - An unserved crossing is flagged, but doesn't hold back the chart. Its row is red throughout.
+- Paths that meet with no clearing time get a warning, which doesn't hold back the chart. A left turn
+  meets traffic that goes ahead from the opposite arm only if either is a tram, even in a lane that
+  also goes other ways. **Other traffic that can give way isn't warned of:** from the same arm or
+  the opposite one, or turning over a crossing. It can share a stage under "No clashes".
 - A missing reverse time is never guessed, whether as 0 or as the same both ways.
 - A stage's greens start and end together, so a changeover is the longest clearing time between its
   two stages. A movement that's in both stays green through it. If a clearing time passes over a
