@@ -1,6 +1,8 @@
 import test_tabs { BrowserTab, css, open_tab }
 import ../pages { open_with, small, toggle, with_wide_crossings }
+import ../rules/example { example }
 import ../rules/helpers { car }
+import ../rules/movement { Movement }
 
 with test_tabs
 
@@ -84,4 +86,14 @@ test "the example keeps its greens" {
   tab = open_tab("/")
   expect tab.texts(css(".slots b")) == ["A 27", "B 5", "C 8", "D 17"]
   expect tab.has_text(css(".verdict"), "All demand is met. The highest load is 77%")
+}
+
+test "a crossing with no demand and no stage is named as unserved" {
+  var junction = example()
+  id = junction.labeled("F1") else panic("the example has it")
+  junction.put_movement(Movement { ..junction.movements[id], demand: 0 })
+  tab = open_with(junction)
+  toggle(tab, "F1", "D")
+  expect tab.count(css(".chart")) == 1
+  expect tab.texts(css(".verdict")) == ["F1 is unserved. The highest load is 76%, on K2."]
 }
