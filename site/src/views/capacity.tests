@@ -1,3 +1,4 @@
+import json
 import test_tabs { BrowserTab, css, open_tab }
 import ../pages { open_with, small, toggle, with_wide_crossings }
 import ../rules/example { example }
@@ -96,4 +97,48 @@ test "a crossing with no demand and no stage is named as unserved" {
   toggle(tab, "F1", "D")
   expect tab.count(css(".chart")) == 1
   expect tab.texts(css(".verdict")) == ["F1 is unserved. The highest load is 76%, on K2."]
+}
+
+fn expect_verdict(tab: BrowserTab, unserved: [Text]) {
+  loads = rows(tab).filter_map(row => {
+    cells = row.words().list()
+    (Text(cells[0]), try cells[5].replace("%", "").to_int())
+  })
+
+  highest = loads.map(it => it.1).max() else 0
+  named = loads.filter(it => it.1 >= min(highest, 101)).map(it => it.0).join(", ")
+  opening = match unserved {
+    [] => if highest > 100 { "" } else { "All demand is met. " }
+    [one] => "{one} is unserved. "
+    else => "{unserved.join(", ")} are unserved. "
+  }
+
+  ending = if highest > 100 {
+    "Demand is more than capacity for {named}."
+  } else {
+    "The highest load is {highest}%, on {named}."
+  }
+
+  expect tab.texts(css(".verdict")) == [opening + ending]
+  expect (tab.count(css(".verdict.danger")) == 1) == (highest > 100 or unserved.size > 0)
+}
+
+test "the verdict names whatever has no stage, and agrees with the table about the rest" {
+  set_time_limit(240s)
+  tab = open_with(small())
+  for demands in 0..27 {
+    for removed in 0..4 {
+      var junction = small(), unserved = List<Text>()
+      for at, movement in small().listed() {
+        demand: Int = [0, 200, 5000][demands / 3.pow(at) % 3]
+        junction.put_movement(Movement { ..movement, demand })
+        if at == 0 or (removed & at) == 0 { continue }
+        junction.remove_stage(at)
+        unserved.push(movement.label)
+      }
+
+      tab.store(:unsent, "junction", json.encode(junction))
+      expect_verdict(tab, unserved)
+    }
+  }
 }
