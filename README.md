@@ -15,8 +15,6 @@ times that you enter.
 
 ## Open questions for the owner
 
-4. **Should an unserved crossing hold back the chart?** It's only flagged. The highest load and the
-   suggested cycle leave it out, and if its demand is 0 the page says that all demand is met.
 5. **Should a refused paste be reported as a typed time is?** Its message goes after 5 s, and quotes
    the entry without naming its cell.
 6. **Should a file be refused if two movements have one label?** The form refuses that, but a file
@@ -125,6 +123,8 @@ lacks.
 ## Decisions where the brief is silent
 
 - An unserved crossing is flagged, but doesn't hold back the chart. Its row is red throughout.
+  While any movement has no stage, the line under "Spare capacity" names it as unserved, whatever
+  its demand, and never says that all demand is met.
 - Paths that meet with no clearing time get a warning, which doesn't hold back the chart. A left turn
   meets traffic that goes ahead from the opposite arm only if either is a tram, even in a lane that
   also goes other ways. **Other traffic that can give way isn't warned of:** from the same arm or

@@ -20,7 +20,7 @@ pub view Capacity(draft: Draft) {
   <section class="panel" aria-label="Spare capacity">
     <hgroup>
       <h2>"Spare capacity"</h2>
-      <p class="verdict" class.danger={@reserves.any(it => it.spare < 0)}>
+      <p class="verdict" class.danger={@reserves.any(it => it.spare < 0 or it.green == 0)}>
         {verdict(@reserves, highest_load(draft))}
       </p>
     </hgroup>
@@ -42,14 +42,22 @@ pub view Capacity(draft: Draft) {
 }
 
 fn verdict(reserves: [Reserve], highest: Int) -> Text {
-  short = reserves.filter(it => it.spare < 0).map(it => it.movement.label)
-  if not short.is_empty() {
-    return "Demand is more than capacity for {short.join(", ")}."
+  unserved = reserves.filter(it => it.green == 0)
+  short = reserves.filter(it => it.green > 0 and it.spare < 0)
+  loads = if short.is_empty() {
+    "The highest load is {highest}%, on {labels(reserves.filter(it => it.load == highest))}."
+  } else {
+    "Demand is more than capacity for {labels(short)}."
   }
 
-  busiest = reserves.filter(it => it.load == highest).map(it => it.movement.label)
-  "All demand is met. The highest load is {highest}%, on {busiest.join(", ")}."
+  if not unserved.is_empty() {
+    return "{labels(unserved)} {if unserved.size == 1 { "is" } else { "are" }} unserved. {loads}"
+  }
+
+  if short.is_empty() { "All demand is met. {loads}" } else { loads }
 }
+
+fn labels(reserves: [Reserve]) -> Text { reserves.map(it => it.movement.label).join(", ") }
 
 view LoadBar(percent: Int?) {
   if percent is some(share) {

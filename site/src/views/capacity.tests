@@ -26,7 +26,7 @@ test "an overload and an unserved crossing are both short of capacity" {
   expect tab.texts(css(".verdict")) == ["Demand is more than capacity for K1, K2."]
   tab.click("Remove stage C")
   expect rows(tab)[2] == "F3 0 60 0 -60 unserved"
-  expect tab.texts(css(".verdict")) == ["Demand is more than capacity for F3."]
+  expect tab.texts(css(".verdict")) == ["F3 is unserved. The highest load is 50%, on K1, K2."]
 }
 
 test "demand that just fills the capacity is met, and one vehicle more is marked in red" {
