@@ -224,6 +224,14 @@ test "a block that's too large or has a bad entry changes nothing" {
   expect rows(tab) == at_first
 }
 
+test "a refused block's message names the bad entry's cell, and stays" {
+  tab = open_example()
+  tab.paste("F1 to K1", "13\t10\n\t\n4,5\t12\n")
+  wait(10s)
+  expect messages(tab) == ["{time_refusal("F3 to K1", "4,5")} Nothing was pasted."]
+  expect tab.value("F1 to K1") == "12" and tab.is_disabled("Undo")
+}
+
 test "Ctrl+Z in a cell takes back a pasted block, and leaves an earlier time alone" {
   tab = open_example()
   enter(tab, "F1 to K1", "15")
