@@ -1,7 +1,7 @@
 // These tests type generated entries into the page, and compare it with a plain model. Whatever is
 // typed and however it's ended, the fields show what's in force, and each refusal has its message.
 import random
-import test_tabs { BrowserTab, css }
+import test_tabs { BrowserTab, css, wait }
 import ./navigation { Screen }
 import ./pages { cycle_refusal, messages, open_with, saved, small, time_refusal }
 import ./rules/junction { Junction }
@@ -132,4 +132,46 @@ test "every cycle length is taken or refused with a message" {
     expect saved(tab) == junction and tab.value("Cycle length") == "{junction.cycle}"
     expect messages(tab) == refusals and tab.is_enabled("Undo") == has_changed
   }
+}
+
+const labels: List<Text> = ["K1", "K2", "F3"]
+
+// Returns what's wrong with the first entry of a block that can't go in, reading row by row.
+fn block_refusal(block: [List<Text>], top: Int, left: Int) -> Text? {
+  for down, row in block {
+    for across, entry in row {
+      (line, column) = (top + down, left + across)
+      if max(line, column) >= labels.size {
+        return "Nothing was pasted, because the block runs past the edge of the matrix."
+      }
+
+      if line != column and entry is not ("" | "8") {
+        return "{time_refusal("{labels[line]} to {labels[column]}", entry)} Nothing was pasted."
+      }
+    }
+  }
+
+  none
+}
+
+test "every refused block has a message that says where, and stays until it's dismissed" {
+  set_time_limit(240s)
+  tab = open_with(small())
+  tab.click(Screen.clearing.title)
+  entries: List<Text> = ["", "8", "8", "4,5", "61", "ask the tram company about this one"]
+  var chance = random.new(3), refusals = List<Text>()
+  while refusals.size < 25 {
+    (top, left, width) = (chance.below(3), chance.below(2), 2 + chance.below(2))
+    block = List.filled_by(
+      1 + chance.below(3),
+      _ => List.filled_by(width, _ => entries[chance.below(entries.size)]),
+    )
+    refusals.push(block_refusal(block, top, left) else continue)
+    tab.paste("{labels[top]} to {labels[left]}", block.map(row => row.join("\t") + "\n").join(""))
+    wait(10s)
+    expect messages(tab) == refusals
+    expect_matrix(tab, small())
+  }
+
+  expect tab.is_disabled("Undo")
 }
