@@ -15,8 +15,6 @@ times that you enter.
 
 ## Open questions for the owner
 
-5. **Should a refused paste be reported as a typed time is?** Its message goes after 5 s, and quotes
-   the entry without naming its cell.
 6. **Should a file be refused if two movements have one label?** The form refuses that, but a file
    that was edited by hand opens with both.
 
@@ -40,7 +38,8 @@ rounded. Either is taken or refused as soon as you end the entry, by Enter, Tab,
 printing or, in the matrix, a key that moves between cells. After a refusal, the field shows the
 time that's in force again, and the junction and Undo are as they were. A message names the field,
 quotes the entry and says why, and it stays until you dismiss it. A pasted block's times are read
-in the same way, and if one is refused, nothing is pasted and a brief message says so.
+in the same way, row by row. At the first that's refused or lies past the matrix's edge, you get such
+a message, and nothing is pasted.
 
 The junction is saved in the browser as you work, and outlasts a crash of the browser. **Download**
 and **Open** keep it as a file, and **Print** prints the screen that you're on.

@@ -5,7 +5,7 @@ import ./junction { Junction, differ_only_in_times }
 import ./movement { Movement }
 import ./typing { clearing_time }
 
-pub type Refusal = too_large | not_a_time(Text)
+pub type Refusal = too_large | not_a_time(entry: Text, ending: Movement, starting: Movement)
 
 // Returns the junction with a block pasted into its matrix. Whatever falls on the diagonal is
 // ignored, since people often mark that with an X or a dash.
@@ -33,7 +33,10 @@ pub fn with_pasted(take junction: Junction, corner: Cell, text: Str) -> Junction
       ending = listed.get(corner.line + down) else fail Refusal.too_large
       starting = listed.get(corner.column + across) else fail Refusal.too_large
       if ending.id == starting.id { continue }
-      time = clearing_time(entry) catch refused { fail Refusal.not_a_time(refused.entry) }
+      time = clearing_time(entry) catch refused {
+        fail Refusal.not_a_time(refused.entry, ending, starting)
+      }
+
       junction.set_clearing(ending.id, starting.id, time)
     }
   }

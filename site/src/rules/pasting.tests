@@ -28,5 +28,9 @@ test "a block goes by the matrix's order, whatever its line endings, and leaves 
 test "a block is refused if it passes either edge, or has an entry that isn't a time" {
   junction = junction_of([[1], [2]], [])
   expect with_pasted(junction, top_left, each("X\t1\t2", "X\n1\n2")) fails Refusal.too_large
-  expect with_pasted(junction, top_left, "X\t1\n 61\tX") fails Refusal.not_a_time("61")
+  expect with_pasted(junction, top_left, "X\t1\n 61\tX") fails Refusal.not_a_time(
+    "61",
+    car(2),
+    car(1),
+  )
 }

@@ -220,7 +220,7 @@ test "a block that's too large or has a bad entry changes nothing" {
   tab.paste("K1 to K2", "1\t2\t3")
   expect tab.is_visible("Nothing was pasted, because the block runs past the edge of the matrix.")
   tab.paste("K1 to K2", "1\t4,5")
-  expect tab.is_visible("Nothing was pasted, because “4,5” isn't 0 to 60 whole seconds.")
+  expect tab.is_visible("{time_refusal("K1 to F3", "4,5")} Nothing was pasted.")
   expect rows(tab) == at_first
 }
 

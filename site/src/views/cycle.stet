@@ -63,7 +63,7 @@ view CycleControls() {
 fn enter_cycle(typed: Str) {
   cycle = typing.cycle_time(typed) catch refused {
     rule = "a cycle is {min_cycle} to {max_cycle} whole seconds"
-    return entering.refuse(refused.entry, "the cycle length", rule)
+    return entering.refuse(entering.refusal(refused.entry, "the cycle length", rule))
   }
 
   workspace.set_cycle(cycle)

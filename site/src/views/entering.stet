@@ -27,9 +27,13 @@ pub fn call_off() -> Bool {
   true
 }
 
+pub fn refusal(entry: Str, field: Str, rule: Str) -> Text {
+  "“{entry}” wasn't taken for {field}, because {rule}."
+}
+
 // The message stays until it's dismissed, since someone who's copying times may not look up soon.
-pub fn refuse(entry: Str, field: Str, rule: Str) {
-  toasts.show("“{entry}” wasn't taken for {field}, because {rule}.", kind: :error, duration: 0s)
+pub fn refuse(message: Str) {
+  toasts.show(message, kind: :error, duration: 0s)
   Window.scroll("toasts", 0, 0)  // The newest is on top.
 }
 

@@ -2,7 +2,6 @@
 import browser
 import extra/data_table { column }
 import extra/data_table/cells { Cell }
-import widgets/toasts
 import ../rules/movement { Movement }
 import ../rules/pasting { with_pasted }
 import ../rules/typing
@@ -48,7 +47,7 @@ fn column_for(starting: Movement) -> data_table.Column {
 }
 
 view TimeField(ending: Movement, starting: Movement, cell: Cell, on.pick) {
-  live label = "{ending.label} to {starting.label}"
+  live label = cell_name(ending, starting)
   live seconds = workspace.junction.clearing(ending.id, starting.id)
   live text = @seconds.map(it => "{it}") else ""
   live is_conflict = workspace.junction.conflict(ending.id, starting.id)
@@ -58,7 +57,7 @@ view TimeField(ending: Movement, starting: Movement, cell: Cell, on.pick) {
 
   fn enter(typed: Str) {
     time = typing.clearing_time(typed) catch refused {
-      return entering.refuse(refused.entry, @label, "a clearing time is 0 to 60 whole seconds")
+      return entering.refuse(time_refusal(refused.entry, ending, starting))
     }
 
     workspace.change(it => it.set_clearing(ending.id, starting.id, time))
@@ -88,6 +87,12 @@ view TimeField(ending: Movement, starting: Movement, cell: Cell, on.pick) {
   />
 }
 
+fn cell_name(ending: Movement, starting: Movement) -> Text { "{ending.label} to {starting.label}" }
+
+fn time_refusal(entry: Str, ending: Movement, starting: Movement) -> Text {
+  entering.refusal(entry, cell_name(ending, starting), "a clearing time is 0 to 60 whole seconds")
+}
+
 fn move_on(from: Cell, press: KeyEvent) {
   move = cells.move_for(if press.key == "Enter" { "ArrowDown" } else { press.key }, false, false)
     else return
@@ -106,12 +111,11 @@ fn paste(corner: Cell, pasted: TextEvent) {
   pasted.prevent_default()
   entering.finish()
   filled = with_pasted(workspace.junction, corner, pasted.text) catch refusal {
-    reason = match refusal {
-      :too_large => "the block runs past the edge of the matrix"
-      :not_a_time(entry) => "“{entry.first_bytes(20)}” isn't 0 to 60 whole seconds"
-    }
-
-    return toasts.show("Nothing was pasted, because {reason}.", kind: :error)
+    return entering.refuse(match refusal {
+      :too_large => "Nothing was pasted, because the block runs past the edge of the matrix."
+      :not_a_time(entry, ending, starting) =>
+        "{time_refusal(entry, ending, starting)} Nothing was pasted."
+    })
   }
 
   workspace.replace_with(filled)
