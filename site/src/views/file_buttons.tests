@@ -1,5 +1,5 @@
-import test_tabs { TabStorageArea, css, open_tab }
-import ../pages { flagged, open_with, small, toggle }
+import test_tabs { BrowserTab, TabStorageArea, css, open_tab }
+import ../pages { flagged, messages, open_with, saved, small, toggle }
 
 with test_tabs
 
@@ -64,4 +64,30 @@ test "the page says so if what was saved can't be read" {
   tab.store(each(TabStorageArea.unsent, TabStorageArea.local), "junction", "[1")
   tab.reload()
   expect tab.has_text(css(".alert"), "can't be read")
+}
+
+fn open_file_in(tab: BrowserTab, text: Str) {
+  tab.add_file("edited.json", "application/json", text.bytes)
+  tab.type(css("input[type=file]"), "edited.json")
+}
+
+test "a file with two movements of one label is refused, and leaves the junction and Undo alone" {
+  tab = open_tab("/")
+  tab.click("Download")
+  text = tab.downloads()[0].body.utf8_lossy().replace(`"K2"`, `"K1"`)
+  tab.click("Remove stage B")
+  before = saved(tab)
+  open_file_in(tab, text)
+  expect messages(tab) == ["That file wasn't opened, because it has two movements called K1."]
+  expect saved(tab) == before and tab.count(css("dialog")) == 0
+  tab.click("Undo")
+  expect saved(tab) == example() and tab.is_disabled("Undo")
+}
+
+test "a junction with two movements of one label still comes back if the browser has saved it" {
+  tab = open_tab("/")
+  text = json.encode(small()).replace(`"K2"`, `"K1"`)
+  tab.store(each(TabStorageArea.unsent, TabStorageArea.local), "junction", text)
+  tab.reload()
+  expect tab.texts(css(".tray .tag")) == ["K1", "K1", "F3"] and tab.count(css(".chart")) == 1
 }
