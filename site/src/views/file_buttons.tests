@@ -1,5 +1,6 @@
 import test_tabs { BrowserTab, TabStorageArea, css, open_tab }
 import ../pages { flagged, messages, open_with, saved, small, toggle }
+import ../rules/movement { Label, Movement }
 
 with test_tabs
 
@@ -90,4 +91,33 @@ test "a junction with two movements of one label still comes back if the browser
   tab.store(each(TabStorageArea.unsent, TabStorageArea.local), "junction", text)
   tab.reload()
   expect tab.texts(css(".tray .tag")) == ["K1", "K1", "F3"] and tab.count(css(".chart")) == 1
+}
+
+test "a file is refused for just the labels that the form refuses" {
+  set_time_limit(240s)
+  var junction = small(), refused = List<Label>()
+  junction.put_movement(Movement { ..junction.movements[1], label: "Süd" })
+  labels: List<Label> = ["Süd", "SÜD", " süd ", "Su\u{308}d", "Sud", "Süd2", "k2", "K 2", "f3"]
+  tab = open_with(junction)
+  for label in labels {
+    tab.store(:unsent, "junction", json.encode(junction))
+    tab.click("1 · Movements")
+    tab.click("Edit F3")
+    tab.type("Label", label)
+    tab.click("Save")
+    if tab.count(css("dialog")) > 0 {
+      refused.push(label)
+      tab.click("Cancel")
+    }
+
+    var edited = copy junction
+    edited.put_movement(Movement { ..junction.movements[3], label })
+    tab.store(:unsent, "junction", json.encode(example()))
+    open_file_in(tab, json.encode(edited))
+    expect saved(tab) == (if refused.has(label) { example() } else { edited })
+    expect messages(tab).size == (if refused.has(label) { 1 } else { 0 })
+    if refused.has(label) { tab.click("Dismiss") }
+  }
+
+  expect refused == ["Süd", "SÜD", " süd ", "Su\u{308}d", "k2"]
 }
