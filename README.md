@@ -13,11 +13,6 @@ times that you enter.
     stet test           # runs the tests
     stet release        # writes the site to site/dist
 
-## Open questions for the owner
-
-6. **Should a file be refused if two movements have one label?** The form refuses that, but a file
-   that was edited by hand opens with both.
-
 ## Using it
 
 It opens with an invented junction. **New** starts an empty one.
@@ -101,7 +96,8 @@ wrong one, and only tests show that it doesn't happen. Planning is proved to end
 
 A file that's opened, and the junction that the browser had saved, are checked as they're read. One
 is refused if a number is out of range, two stages have one letter, or it names a movement that it
-lacks.
+lacks. A file is also refused if two movements have one label, as the form compares them. Such a
+junction that the browser had already saved still comes back.
 
 ### Only tested
 

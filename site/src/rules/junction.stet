@@ -2,7 +2,7 @@
 // able to pass through those on the way to a good plan.
 import json { Json }
 import unicode
-import ./movement { Mode, Movement, MovementId, max_movements }
+import ./movement { Label, Mode, Movement, MovementId, max_movements }
 
 pub const max_stages = 8
 pub const min_cycle = 20
@@ -61,6 +61,12 @@ pub fn Junction.label(self, id: MovementId) -> Text {
 // Finds a movement by its label, whatever the case of its letters.
 pub fn Junction.labeled(self, label: Str) -> MovementId? {
   @movements.values().first_where(it => unicode.name_key(it.label) == unicode.name_key(label))?.id
+}
+
+// Finds a label that two movements have. A junction may have one, since the browser may have saved
+// it before such files were refused.
+pub fn Junction.repeated_label(self) -> Label? {
+  @movements.values().first_where(it => @labeled(it.label) != it.id)?.label
 }
 
 pub fn Junction.next_label(self, mode: Mode) -> Text {

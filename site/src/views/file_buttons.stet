@@ -60,6 +60,11 @@ action open_file(file: File) {
     return toasts.show("That file isn't a junction from this page ({error}).", kind: :error)
   }
 
+  if opened.repeated_label() is some(label) {
+    reason = "it has two movements called {label}"
+    return toasts.show("That file wasn't opened, because {reason}.", kind: :error)
+  }
+
   switch_to(opened)
 }
 
