@@ -139,6 +139,23 @@ test "a minimum green that isn't taken says why" {
   expect tab.is_disabled("Undo")
 }
 
+const demand_rule = "A demand is a whole number from 0 to 20000."
+const flow_rule = "A flow is a whole number from 1 to 20000."
+
+test "a demand or a flow that isn't taken says why" {
+  set_time_limit(120s)
+  (field, text, rule) = each(
+    ("Demand per hour", "1.200", demand_rule),
+    ("Demand per hour", "20001", demand_rule),
+    ("Flow per hour of green", "0", flow_rule),
+  )
+  tab = open_movements()
+  tab.click("Edit K1")
+  tab.type(field, text)
+  tab.click("Save")
+  expect tab.is_visible(rule) and saved(tab) == small()
+}
+
 test "a form that was left open doesn't put back a minimum green that another tab has raised" {
   tab = open_movements()
   tab.click("Edit K2")
