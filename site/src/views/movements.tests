@@ -156,6 +156,33 @@ test "a demand or a flow that isn't taken says why" {
   expect tab.is_visible(rule) and saved(tab) == small()
 }
 
+table NumberField | label: Str               | least: Int | most: Int | rule: Str {
+  demand          | "Demand per hour"        | 0          | 20_000    | demand_rule
+  flow            | "Flow per hour of green" | 1          | 20_000    | flow_rule
+  green           | "Minimum green, s"       | 5          | 60        | "A minimum green is 5 to 60 whole seconds."
+}
+
+test "the form names each number that it refuses, and no other" {
+  set_time_limit(240s)
+  tab = open_movements()
+  tab.click("Edit K1")
+  for mix in 1..8 {
+    bad = NumberField.all.filter(it => (mix & (1 << Int(it))) != 0)
+    for kind in 0..5 {
+      for field in NumberField.all {
+        wrong: List<Text> = ["{field.least - 1}", "{field.most + 1}", "7.500", "ten", ""]
+        good = if kind % 2 == 0 { field.least } else { field.most }
+        tab.type(field.label, if bad.has(field) { wrong[kind] } else { "{good}" })
+      }
+
+      for _ in 0..2 { tab.press("enter") }
+      expect tab.texts(css("dialog [role=alert]")) == bad.map(it => Text(it.rule))
+    }
+  }
+
+  expect saved(tab) == small()
+}
+
 test "a form that was left open doesn't put back a minimum green that another tab has raised" {
   tab = open_movements()
   tab.click("Edit K2")
