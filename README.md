@@ -17,7 +17,8 @@ times that you enter.
 
 It opens with an invented junction. **New** starts an empty one.
 
-1. **Movements.** Enter each one's route, demand, flow and minimum green.
+1. **Movements.** Enter each one's route, demand, flow and minimum green. The form names each
+   number that it refuses, with its range.
 2. **Clearing times.** Fill in the seconds from the end of a row's green to the start of a column's,
    or paste them from a spreadsheet. Two movements conflict if they have a time, even of 0.
 3. **Stages and cycle.** Drag movements into stages, or tick them in a stage's menu, and drag the

@@ -18,7 +18,7 @@ pub view MovementForm(existing: Movement?, on.close) {
   var demand: Demand? = existing?.demand
   var flow: Flow? = existing?.flow else Mode.car.usual_flow
   var minimum_green: MinimumGreen? = existing?.minimum_green else Mode.car.usual_green
-  var problem = ""
+  var problems = Set<Text>()
 
   live title = if @opened is some(movement) { "Edit {movement.label}" } else { "New movement" }
 
@@ -67,8 +67,8 @@ pub view MovementForm(existing: Movement?, on.close) {
 
   <dialog.AlertDialog aria-label={@title} class="movement-form" on.close={on.close()}>
     <form
-      on.submit={if save() is some(reason) { @problem = reason } else { on.close() }}
-      on.input={@problem = ""}
+      on.submit={if save() is some(reason) { @problems = Set.of([reason]) } else { on.close() }}
+      on.input={@problems = Set()}
     >
       <h2>{@title}</h2>
       <div class="route">
@@ -105,9 +105,23 @@ pub view MovementForm(existing: Movement?, on.close) {
         </div>
       </div>
       <div class="numbers">
-        <label>"Demand per hour" <input required inputmode="numeric" value={edit @demand}/></label>
         <label>
-          "Flow per hour of green" <input required inputmode="numeric" value={edit @flow}/>
+          "Demand per hour"
+          <input
+            required
+            inputmode="numeric"
+            value={edit @demand}
+            on.invalid={@problems.add("A demand is a whole number from 0 to 20000.")}
+          />
+        </label>
+        <label>
+          "Flow per hour of green"
+          <input
+            required
+            inputmode="numeric"
+            value={edit @flow}
+            on.invalid={@problems.add("A flow is a whole number from 1 to 20000.")}
+          />
         </label>
         <label>
           "Minimum green, s"
@@ -115,14 +129,14 @@ pub view MovementForm(existing: Movement?, on.close) {
             required
             inputmode="numeric"
             value={edit @minimum_green}
-            on.invalid={@problem = "A minimum green is 5 to 60 whole seconds."}
+            on.invalid={@problems.add("A minimum green is 5 to 60 whole seconds.")}
           />
         </label>
       </div>
       <small class="muted">
         "Flow is what could pass if the signal stayed green, such as 1800 cars for each lane."
       </small>
-      if @problem != "" { <p class="danger" role="alert">{@problem}</p> }
+      for problem in @problems { <p class="danger" role="alert">{problem}</p> }
       <footer>
         <button type="button" on.click={on.close()}>"Cancel"</button>
         <button class="primary">"Save"</button>
