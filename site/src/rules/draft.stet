@@ -184,13 +184,7 @@ fn eased(draft: Draft, least: [Minimum]) -> Draft? {
   proof raising_keeps_minimums(draft, least, wanted, limit, timeline)
   proof minimums_keep_the_rules(draft.junction, timeline)
   var other = Draft { junction: draft.junction, timeline }
-  while other.timeline.length < draft.timeline.length {
-    invariant identical(other.junction, draft.junction)
-      and other.timeline.length <= draft.timeline.length
-      and can_replace(other.timeline, draft.timeline, wanted)
-
-    other.add_second()
-  }
+  while other.timeline.length < draft.timeline.length { other.add_second() }
 
   // The limit can still be passed by a movement that's always green, or that has several greens.
   reached = highest_load(other)
@@ -242,12 +236,8 @@ fn refitted(junction: Junction, start: Timeline, wanted: [Minimum]) -> Timeline 
   }
 
   var timeline = start
-  for at, minimum in wanted {
-    invariant can_replace(timeline, start, wanted[..at])
-
+  for minimum in wanted {
     while timeline.duration(minimum.run) < minimum.seconds {
-      invariant can_replace(timeline, start, wanted[..at])
-
       timeline.lengthen(sharing.neediest(junction, timeline, minimum.run, wanted))
     }
   }

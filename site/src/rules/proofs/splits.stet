@@ -16,10 +16,6 @@ proof fn raising_keeps_minimums(
   }
 
   minimums_cover_each_stage(draft.junction, least)
-  prove every at in 0..least.size {
-    wanted[at].run == least[at].run and wanted[at].seconds >= least[at].seconds
-  }
-
   replacing_meets_minimums(draft.junction, least, draft.timeline, timeline)
 }
 
@@ -103,7 +99,6 @@ proof fn minimums_give_lower_loads(
         prove is_raised(wanted[at], least[at], draft, limit)
         one_green_is_its_run(draft, id, run)
         one_green_is_its_run(other, id, run)
-        more_green_carries(movement, wanted[at].seconds, other.timeline.duration(run), cycle, limit)
       }
     } else {
       prove every rival: Draft {
@@ -190,8 +185,6 @@ proof fn red_outside_the_run(stages: [Stage], id: MovementId, run: Run, at: Size
 
   if not run.has(at) and at != next(run.last, stages.size) {
     red_outside_the_run(stages, id, run, previous(at, stages.size))
-    prove starts_green(stages, id, run.first)
-    prove not starts_green(stages, id, at)
   }
 }
 
@@ -222,10 +215,8 @@ proof fn steady_signals_stay(draft: Draft, other: Draft, id: MovementId) {
   claim other.count_green(id, 0, draft.timeline.length)
     == draft.count_green(id, 0, draft.timeline.length)
 
-  prove not starts_green(stages, id, 0)
   prove every at in 0..stages.size { stages[at].members.has(id) == stages[0].members.has(id) } by {
     green_reaches_back(stages, id, 0, at)
-    green_reaches_back(stages, id, at, stages.size - 1)
   }
 
   steady_adds_up(draft, id, stages.size)
@@ -238,8 +229,6 @@ proof fn green_reaches_back(stages: [Stage], id: MovementId, earlier: Size, late
   require earlier <= later < stages.size
   require every at in 0..stages.size { not starts_green(stages, id, at) }
   claim stages[earlier].members.has(id) or not stages[later].members.has(id)
-
-  prove not starts_green(stages, id, later)
 
   if earlier < later { green_reaches_back(stages, id, earlier, later - 1) }
 }
