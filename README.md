@@ -25,17 +25,17 @@ It opens with an invented junction. **New** starts an empty one.
    stages into order. Then choose a cycle length. You can play the cycle on the map, and pick a
    label in the chart to see each of its clearing times beside the time that's given.
 
-Unless something is flagged in red, the page offers the order of stages that loses least time. Beside
-the offer is that order's highest load at the present cycle, or else the cycle length that it needs.
-That's a warning if it would raise the highest load or lose the chart.
+Unless something is flagged in red, the page offers the order of stages that loses least time.
+Beside the offer is that order's highest load at the present cycle, or else the cycle length that it
+needs. That's a warning if it would raise the highest load or lose the chart.
 
 A clearing time has to be blank or 0 to 60 whole seconds, and the cycle length 20 to 180. Nothing is
 rounded. Either is taken or refused as soon as you end the entry, by Enter, Tab, a click elsewhere,
 printing or, in the matrix, a key that moves between cells. After a refusal, the field shows the
 time that's in force again, and the junction and Undo are as they were. A message names the field,
 quotes the entry and says why, and it stays until you dismiss it. A pasted block's times are read
-in the same way, row by row. At the first that's refused or lies past the matrix's edge, you get such
-a message, and nothing is pasted.
+in the same way, row by row. The first that's refused gets such a message, and nothing is pasted. A
+block that runs past the matrix's edge is refused too, with a message that stays.
 
 The junction is saved in the browser as you work, and outlasts a crash of the browser. **Download**
 and **Open** keep it as a file, and **Print** prints the screen that you're on.
@@ -88,7 +88,7 @@ conflicts that have been given a clearing time. The main claims are in
   digits are only tested.
 - A pasted block is taken just if it fits the matrix, and each entry off the diagonal could have
   been typed. Each time then goes from its row's movement to its column's, and nothing else changes.
-  Cutting the copied text into cells is only tested.
+  Cutting the copied text into cells is only tested, and so is which entry a refusal names.
 
 A proof says nothing of a call that panics, as on an overflow. That gives no answer, and never a
 wrong one, and only tests show that it doesn't happen. Planning is proved to end.
@@ -100,10 +100,12 @@ is refused if a number is out of range, two stages have one letter, or it names 
 lacks. A file is also refused if two movements have one label, as the form compares them. Such a
 junction that the browser had already saved still comes back.
 
+Each time that a cycle is split afresh, the new split is kept only if its highest load is lower. So
+however many greens a movement has, a draft is never worse than handing out seconds one at a time.
+
 ### Only tested
 
-- How spare green is shared, beyond the highest load. A draft has the times that handing out seconds
-  gives (see below), or else a lower highest load, however many greens a movement has.
+- How spare green is shared, beyond the highest load.
 - That the plot of load against cycle length has each cycle's own draft. That the suggested cycle is
   the right point of that plot is proved.
 - That what's said beside an offered order is what using it gives, and when that's a warning.
@@ -121,8 +123,8 @@ junction that the browser had already saved still comes back.
 - An unserved crossing is flagged, but doesn't hold back the chart. Its row is red throughout.
   While any movement has no stage, the line under "Spare capacity" names it as unserved, whatever
   its demand, and never says that all demand is met.
-- Paths that meet with no clearing time get a warning, which doesn't hold back the chart. A left turn
-  meets traffic that goes ahead from the opposite arm only if either is a tram, even in a lane that
+- Paths that meet with no clearing time get a warning, which doesn't hold back the chart. A left
+  turn meets traffic that goes ahead from the opposite arm if either is a tram, even in a lane that
   also goes other ways. **Other traffic that can give way isn't warned of:** from the same arm or
   the opposite one, or turning over a crossing. It can share a stage under "No clashes".
 - A missing reverse time is never guessed, whether as 0 or as the same both ways.
