@@ -46,6 +46,39 @@ entry, Ctrl+Z calls that off first.
 Every tab shows the same junction, and a change in one clears Undo in the others. A movement's form
 can't be saved if another tab has changed that movement since the form was opened.
 
+## Stretching greens
+
+**Stretch greens into changeovers** is a switch on the third screen. It's part of the junction, so
+it's saved, downloaded, opened and undone with it. It starts off, also for the example, older files
+and what the browser had already saved. While it's off, a stage's greens start and end together.
+
+When it's on, stages and changeovers keep their rules. But in whole seconds:
+
+1. First, every green that ends with a stage goes on as long as it can, at most to the end of the
+   changeover after it.
+2. Then every green that starts with a stage begins as early as it still can, at most from the start
+   of the changeover before it. That includes the one from the last stage to the first.
+3. A green stretches only as far as would honor its clearing times if every stage lasted just 5 s,
+   and otherwise not at all. So stretches don't depend on the cycle or the demand. A green's end is
+   judged by the times from it, and its start by the times to it.
+4. Two movements that share no stage are never green together. If they have no clearing time,
+   they're stretched as though it were 0 s. They still don't count as conflicting.
+5. If a car, tram or bicycle movement starts with the same stage as a crossing that it turns over,
+   it starts no earlier than that crossing. It turns over a crossing if it can leave by a left or
+   right turn into that arm, and the crossing spans the whole road or the way out.
+
+**Other traffic that gives way isn't allowed for.** A left turn may start before the oncoming traffic
+of its stage. A crossing may also start while traffic that turns over it is still green from the
+stage before, if the two share some stage and have no clearing time.
+
+Stretched seconds are green like any others. They count towards a minimum green, capacity and load,
+and so in the split, the shortest cycle, the plot and what's said beside an offered order. Switching
+it on never raises the highest load, or loses the chart. The offered order is still the one that
+loses least in changeovers, and second 0 is still the start of the first stage.
+
+While it's on, a list under the chart says which movements end later or start earlier in each
+changeover, and by how many seconds. It's printed too.
+
 ## The rules that it keeps
 
 ### Proved
@@ -128,8 +161,8 @@ however many greens a movement has, a draft is never worse than handing out seco
   also goes other ways. **Other traffic that can give way isn't warned of:** from the same arm or
   the opposite one, or turning over a crossing. It can share a stage under "No clashes".
 - A missing reverse time is never guessed, whether as 0 or as the same both ways.
-- A stage's greens start and end together, so a changeover is the longest clearing time between its
-  two stages. A movement that's in both stays green through it. If a clearing time passes over a
+- A changeover is the longest clearing time between its two stages, whether or not greens are
+  stretched. A movement that's in both stays green through it. If a clearing time passes over a
   stage, that stage is held for long enough to cover it.
 - Each stage lasts at least 5 s. Further seconds go one at a time to the minimums, and then to the
   stage with the most heavily loaded movement. Any second that the minimums can do without is taken
