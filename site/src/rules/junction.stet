@@ -24,6 +24,8 @@ pub type Junction {
   // The key is (ending, starting), and the time runs from the end of one green to the next's start.
   pub readonly clearing_times: Map<(MovementId, MovementId), ClearingTime>,
   pub readonly stages: List<Stage>,
+  // Whether greens reach into the changeovers, as stretches.stet works out.
+  pub is_stretched: Bool = false,
 }
   claim every id, movement in @movements { movement.id == id }
   // Nothing refers to a movement that has gone, so a new one that gets its id inherits nothing.
@@ -112,6 +114,7 @@ pub fn Junction.remove_movement(edit self, id: MovementId) {
   }
 
   claim @name == old @name and @cycle == old @cycle and @stages.size == old @stages.size
+  claim @is_stretched == old @is_stretched
   claim every at, before in old @stages {
     @stages[at].id == before.id and every other: MovementId {
       @stages[at].members.has(other) == (other != id and before.members.has(other))
@@ -216,15 +219,15 @@ fn Junction.position_of(self, id: StageId) -> Size? { @stages.find_where(stage =
 
 pub spec fn differ_only_in_times(one: Junction, other: Junction) -> Bool {
   identical(
-    (one.name, one.cycle, one.movements, one.stages),
-    (other.name, other.cycle, other.movements, other.stages),
+    (one.name, one.cycle, one.movements, one.stages, one.is_stretched),
+    (other.name, other.cycle, other.movements, other.stages, other.is_stretched),
   )
 }
 
 pub spec fn differ_only_in_stages(one: Junction, other: Junction) -> Bool {
   identical(
-    (one.name, one.cycle, one.movements, one.clearing_times),
-    (other.name, other.cycle, other.movements, other.clearing_times),
+    (one.name, one.cycle, one.movements, one.clearing_times, one.is_stretched),
+    (other.name, other.cycle, other.movements, other.clearing_times, other.is_stretched),
   )
 }
 

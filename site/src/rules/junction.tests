@@ -50,3 +50,11 @@ test "a file is refused for a number out of range, or a stage or a time that it 
   )
   expect json.try_decode<Junction>(text.replace(good, bad)) is none
 }
+
+test "a file says whether greens are stretched, and one from before the switch has it off" {
+  older = `{"name":"Old","cycle":90,"movements":[],"clearing_times":[],"stages":[]}`
+  var junction = json.decode<Junction>(older)
+  expect junction == Junction("Old") and not junction.is_stretched
+  junction.is_stretched = true
+  expect json.decode<Junction>(json.encode(junction)).is_stretched
+}
