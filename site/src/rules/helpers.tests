@@ -1,6 +1,7 @@
+import random
 import ./draft { Draft, tightest }
 import ./junction { ClearingTime, Junction }
-import ./movement { Demand, MinimumGreen, Movement, MovementId }
+import ./movement { Arm, Demand, Heading, MinimumGreen, Mode, Movement, MovementId, Span }
 
 pub fn car(id: MovementId, demand: Demand = 0, minimum_green: MinimumGreen = 5) -> Movement {
   Movement {
@@ -40,6 +41,69 @@ pub fn junction_of(
 }
 
 pub fn letters(junction: Junction) -> Text { junction.stages.map(stage => stage.letter()).join("") }
+
+pub fn stretched(take junction: Junction) -> Junction {
+  junction.is_stretched = true
+  junction
+}
+
+fn crossing(id: MovementId, arm: Arm) -> Movement {
+  Movement { ..car(id, 200, 10), label: "F1", mode: :walking, arm, flow: 4000 }
+}
+
+// The stages are A: K1 F1 and B: K2, and F1's id is 3. Its clearing times set both changeovers.
+pub fn two_stages() -> Junction {
+  var junction = junction_of([[1, 3], [2]], [(1, 2, 4), (2, 1, 4), (3, 2, 10), (2, 3, 7)])
+  junction.put_movement(car(1, 600, 8))
+  junction.put_movement(Movement { ..car(2, 600, 8), arm: :west })
+  junction.put_movement(crossing(3, :west))
+  junction.cycle = 60
+  stretched(junction)
+}
+
+// The stages are A: K1 F1, B: K2 K4 and C: K3, and F1's id is 5. K4 has no clearing times, and K1's
+// to K3 passes over B.
+pub fn three_stages(k1_to_k3: ClearingTime = 12) -> Junction {
+  var junction = junction_of(
+    [[1, 5], [2, 4], [3]],
+    [(5, 2, 10), (1, 3, k1_to_k3), (2, 5, 4), (3, 1, 4), (2, 3, 4), (3, 2, 4), (3, 5, 4), (5, 3, 4)],
+  )
+  for id in 1..=4 { junction.put_movement(car(id, 200, 8)) }
+  junction.put_movement(crossing(5, :east))
+  junction.cycle = 60
+  stretched(junction)
+}
+
+// Draws a junction that can be timed, with the switch on. A movement may have no stage or several
+// greens, and two that share no stage may have no clearing time.
+pub fn drawn_junction(edit chance: random.Rng) -> Junction {
+  count = 1 + chance.below(6)
+  var junction = junction_of(List.filled_by(count, at => [at + 1]), [])
+  for id in 1..=count + chance.below(6) {
+    junction.put_movement(Movement {
+      ..car(id, chance.below(700), 5 + chance.below(16)),
+      mode: Mode.all[min(3, chance.below(6))],
+      arm: Arm.all[chance.below(4)],
+      heading: Heading.all[chance.below(7)],
+      span: Span.all[chance.below(3)],
+    })
+
+    for _ in 0..chance.below(3) { junction.place(id, chance.below(count)) }
+  }
+
+  for one in junction.movements.keys() {
+    for other in 1..one {
+      if junction.stages.any(it => it.members.has(one) and it.members.has(other)) { continue }
+      if chance.below(4) == 0 { continue }
+      for (ending, starting) in [(one, other), (other, one)] {
+        longest = if chance.below(10) == 0 { 30 } else { 10 }
+        junction.set_clearing(ending, starting, chance.below(longest))
+      }
+    }
+  }
+
+  stretched(junction)
+}
 
 pub type FewIds = Int where 1 <= it <= 6
 

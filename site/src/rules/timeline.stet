@@ -86,6 +86,14 @@ pub fn Timeline.duration(self, run: Run) -> Int {
   if run.first <= run.last { seconds } else { seconds + @length }
 }
 
+// Returns the seconds from the end of one stage's green until another's next starts.
+pub fn Timeline.gap(self, from: Size, to: Size) -> Int {
+  require from < @slots.size and to < @slots.size
+
+  seconds = @slots[to].start - @slots[from].green_end()
+  if from < to { seconds } else { seconds + @length }
+}
+
 // Gives one stage a second more. This is the only change that a timeline allows, so a run that's
 // long enough stays long enough.
 pub fn Timeline.lengthen(edit self, position: Size) {

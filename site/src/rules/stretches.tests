@@ -1,0 +1,143 @@
+import random
+import ./example { example }
+import ./helpers { car, drawn_junction, stretched, three_stages, two_stages }
+import ./movement { Arm, Heading, Mode, Span }
+
+// Writes a line for each changeover, with the greens that end later and those that start earlier.
+fn written(junction: Junction) -> List<Text> {
+  found = stretches(junction)
+  List.filled_by(
+    junction.stages.size,
+    at => "{named(junction, found.later, at)} | {named(junction, found.earlier, at)}",
+  )
+}
+
+fn named(junction: Junction, seconds: Seconds, position: Size) -> Text {
+  junction.listed()
+    .filter(it => seconds.at(position, it.id) > 0)
+    .map(it => "{it.label} {seconds.at(position, it.id)}")
+    .join(", ")
+}
+
+test "the example is stretched only with the switch on" {
+  expect written(example()) == [" | ", " | ", " | ", " | "]
+  expect written(stretched(example())) == [
+    "K1 2, T2 1, F4 1 | ",
+    "K2 2 | K3 1",
+    "K4 1 | F1 2, F3 1",
+    "K5 5, K6 5, K7 8, R1 3, F3 1 | T1 1",
+  ]
+}
+
+test "a green takes what its own clearing times leave of each changeover" {
+  expect written(two_stages()) == ["K1 6 | ", " | K1 3"]
+}
+
+test "traffic starts no earlier than a crossing that it turns over" {
+  var junction = two_stages()
+  junction.put_movement(Movement { ..junction.movements[1], heading: :ahead_right })
+  expect written(junction) == ["K1 6 | ", " | "]
+  junction.put_movement(Movement { ..junction.movements[3], span: :entry })
+  expect written(junction) == ["K1 6 | ", " | K1 3"]
+}
+
+test "movements that share no stage take turns, and the one that ends comes first" {
+  var junction = three_stages()
+  junction.cycle = each(60, 120)
+  expect written(junction) == ["K1 7 | K4 3", "K4 4 | ", " | "]
+}
+
+test "a green isn't stretched toward a clearing time that a stage is held for" {
+  expect written(three_stages(k1_to_k3: 25)) == [" | K4 10", "K4 4 | ", " | "]
+}
+
+test "a vehicle turns over the crossings on its left and right, unless they span only the way in" {
+  (arm, on_left, on_right) = each(
+    (Arm.north, Arm.east, Arm.west),
+    (Arm.east, Arm.south, Arm.north),
+    (Arm.south, Arm.west, Arm.east),
+    (Arm.west, Arm.north, Arm.south),
+  )
+  (mode, heading) = (each(Mode.all), each(Heading.all))
+  goes_left = heading is :left | :ahead_left | :left_right | :every_way
+  goes_right = heading is :right | :ahead_right | :left_right | :every_way
+  for crossed in Arm.all {
+    for span in Span.all {
+      vehicle = Movement { ..car(1), mode, arm, heading }
+      crossing = Movement { ..car(2), mode: :walking, arm: crossed, span }
+      leaves_there = (goes_left and crossed == on_left) or (goes_right and crossed == on_right)
+      expect turns_over(vehicle, crossing) == (mode != :walking and leaves_there and span != :entry)
+      expect not turns_over(vehicle, Movement { ..crossing, mode: :bicycle })
+    }
+  }
+}
+
+// This is a slow model. It paints each green on a cycle whose stages last 5 s, and then adds a
+// second at a time while that one second keeps its distance from every other green.
+fn painted(junction: Junction) -> Stretches {
+  (stages, waits) = (junction.stages, changeovers(junction))
+  cycle = waits.sum() + 5 * stages.size
+  begins = List.filled_by(stages.size + 1, at => Int(waits[..at].sum()) + 5 * at)
+  var lit = Set<(MovementId, Int)>(), found = Stretches {}
+  for at, stage in stages {
+    for id in stage.members {
+      stays = stages[(at + 1) % stages.size].members.has(id)
+      for second in begins[at]..(if stays { begins[at + 1] } else { begins[at] + 5 }) {
+        lit.add((id, second))
+      }
+    }
+  }
+
+  for at, stage in stages {
+    for id in stage.members {
+      if stages[(at + 1) % stages.size].members.has(id) { continue }
+      for second in begins[at] + 5..begins[at + 1] {
+        if not is_clear(junction, lit, cycle, id, second, 1) { break }
+        lit.add((id, second))
+        found.later.nonzero.get_or_insert((at, id), 0) += 1
+      }
+    }
+  }
+
+  for movement in junction.listed().sorted_by(it => it.mode != :walking) {
+    id = movement.id
+    for at, stage in stages {
+      starting = junction.listed()
+        .filter(it => stages[(at + 1) % stages.size].members.has(it.id))
+        .filter(it => not stage.members.has(it.id))
+      if not starting.has(movement) { continue }
+      for second in reverse begins[at] + 5..begins[at + 1] {
+        if not is_clear(junction, lit, cycle, id, second, -1) { break }
+        if starting.any(it => turns_over(movement, it) and not lit.has((it.id, second))) { break }
+        lit.add((id, second))
+        found.earlier.nonzero.get_or_insert((at, id), 0) += 1
+      }
+    }
+  }
+
+  found
+}
+
+// Looks on from a second of green, or back if `step` is -1, for another green that's too near.
+fn is_clear(
+  junction: Junction,
+  lit: Set<(MovementId, Int)>,
+  cycle: Int,
+  id: MovementId,
+  second: Int,
+  step: Int,
+) -> Bool {
+  every other, _ in junction.movements {
+    time = if step > 0 { junction.clearing(id, other) } else { junction.clearing(other, id) }
+    junction.stages.any(it => it.members.has(id) and it.members.has(other))
+      or every away in 0..=(time else 0) {
+        not lit.has((other, (second + step * away).floor_mod(cycle)))
+      }
+  }
+}
+
+test "stretches are those of a model that adds one second at a time" {
+  var chance = random.new(each(0..400))
+  junction = drawn_junction(edit chance)
+  expect stretches(junction) == painted(junction)
+}
