@@ -74,7 +74,7 @@ pub data Peak { key cycle: CycleTime, load: Int }
 // Lists the peak for each cycle length that has a draft.
 pub fn peaks(junction: Junction) -> List<Peak> {
   var draft = tightest(junction) else return []
-  least = minimums(junction)
+  least = minimums(junction, draft.stretches)
   var found = List<Peak>()
   while draft.timeline.length <= max_cycle {
     if CycleTime.of(draft.timeline.length) is some(cycle) {
@@ -107,7 +107,7 @@ pub fn highest_load(draft: Draft) -> Int {
 // has several greens, each is asked for what it would need if the others stayed as they are.
 pub fn raised_for_load(least: [Minimum], draft: Draft, limit: Int) -> List<Minimum> {
   require limit > 0
-  proved require are_minimums(least, draft.junction)
+  proved require are_minimums(least, draft.junction, draft.stretches)
   claim are_raised(result, least, draft, limit)
 
   least.map(it => raised(it, draft, limit))

@@ -1,40 +1,47 @@
 // A draft is a junction with its timing. The chart is drawn from a Draft and nothing else, and only
 // this file can make or change one, so the claims below hold for every chart.
 import ./capacity { are_raised, carries, highest_load, is_raised, raised_for_load }
-import ./changeovers { changeovers, next, previous, seconds_between }
+import ./changeovers { next, previous, seconds_between }
 import ./faults { can_be_timed, is_faultless }
 import ./junction { Junction, Stage }
 import ./minimums { Minimum, are_minimums, is_whole_green, least_duration, minimums }
 import ./movement { Movement, MovementId, shortest_green }
 import ./sharing
 import ./shortening { can_replace, covers_each_stage, shortened }
+import ./stretches { Stretches, bare_timeline, stretches_of }
 import ./timeline { Run, Timeline }
 
 part proofs/draft
 part proofs/splits
 
-pub type Draft { pub readonly junction: Junction, pub readonly timeline: Timeline }
+pub type Draft {
+  pub readonly junction: Junction,
+  pub readonly stretches: Stretches,
+  pub readonly timeline: Timeline,
+}
   claim @timeline.slots.size == @junction.stages.size
   // No conflicting movements share a stage, and each conflict has a time in both directions.
   claim is_faultless(@junction)
+  claim identical(@stretches, stretches_of(@junction))
   claim honors_clearing_times(@junction, @timeline)
-  claim honors_minimum_greens(@junction, @timeline)
+  claim honors_minimum_greens(@junction, @stretches, @timeline)
   claim has_plain_slots(@junction, @timeline)
 
-spec fn keeps_the_rules(junction: Junction, timeline: Timeline) -> Bool {
+spec fn keeps_the_rules(junction: Junction, stretches: Stretches, timeline: Timeline) -> Bool {
   timeline.slots.size == junction.stages.size
     and honors_clearing_times(junction, timeline)
-    and honors_minimum_greens(junction, timeline)
+    and honors_minimum_greens(junction, stretches, timeline)
     and has_plain_slots(junction, timeline)
 }
 
 // Whether some timeline of this length keeps the rules, and no shorter one does.
 spec fn is_shortest_cycle(junction: Junction, length: Size) -> Bool {
+  stretches = stretches_of(junction)
   (any timeline: Timeline {
-    keeps_the_rules(junction, timeline) and timeline.length == length
+    keeps_the_rules(junction, stretches, timeline) and timeline.length == length
   })
     and every other: Timeline {
-      not keeps_the_rules(junction, other) or other.length >= length
+      not keeps_the_rules(junction, stretches, other) or other.length >= length
     }
 }
 
@@ -58,7 +65,11 @@ spec fn has_time_to_clear(junction: Junction, timeline: Timeline, from: Size, to
   }
 }
 
-spec fn honors_minimum_greens(junction: Junction, timeline: Timeline) -> Bool {
+spec fn honors_minimum_greens(
+  junction: Junction,
+  stretches: Stretches,
+  timeline: Timeline,
+) -> Bool {
   require timeline.slots.size == junction.stages.size
 
   every run: Run {
@@ -66,7 +77,8 @@ spec fn honors_minimum_greens(junction: Junction, timeline: Timeline) -> Bool {
       if run.first < junction.stages.size
           and run.last < junction.stages.size
           and is_whole_green(junction.stages, id, run) {
-        timeline.duration(run) >= movement.minimum_green
+        timeline.duration(run) + stretches.around(id, run, junction.stages.size)
+          >= movement.minimum_green
       }
     }
   }
@@ -139,14 +151,14 @@ pub fn plan(junction: Junction) -> Outcome {
   var draft = tightest(junction) else return :faulty
   if draft.timeline.length > junction.cycle { return :too_short(draft.timeline.length) }
   while draft.timeline.length < junction.cycle { draft.add_second() }
-  :ready(balanced(draft, minimums(junction)))
+  :ready(balanced(draft, minimums(junction, draft.stretches)))
 }
 
 // A second that was handed out early may be needed more elsewhere, so this splits a draft's cycle
 // afresh for as long as that lowers the highest load. `least` is the junction's minimums, which are
 // too slow to work out for each point of the plot.
 pub fn balanced(draft: Draft, least: [Minimum]) -> Draft {
-  proved require are_minimums(least, draft.junction)
+  proved require are_minimums(least, draft.junction, draft.stretches)
   claim is_split_of(result, draft)
   claim identical(result, draft) or highest_load(result) < highest_load(draft)
   claim if has_single_greens(draft.junction.stages) { is_best_split(result) }
@@ -164,7 +176,7 @@ pub fn balanced(draft: Draft, least: [Minimum]) -> Draft {
 // Looks for a split of the same cycle with a lower highest load. A limit on load is a minimum for
 // each green, so there's one if the shortest timeline that meets those fits the cycle.
 fn eased(draft: Draft, least: [Minimum]) -> Draft? {
-  proved require are_minimums(least, draft.junction)
+  proved require are_minimums(least, draft.junction, draft.stretches)
   claim if result is some(better) {
     is_split_of(better, draft) and highest_load(better) < highest_load(draft)
   } else if has_single_greens(draft.junction.stages) {
@@ -178,12 +190,12 @@ fn eased(draft: Draft, least: [Minimum]) -> Draft? {
   wanted = raised_for_load(least, draft, limit)
   proof lower_loads_meet_minimums(draft, least, wanted, limit)
   proof raising_keeps_minimums(draft, least, wanted, limit, draft.timeline)
-  timeline = refitted(draft.junction, draft.timeline, wanted)
+  timeline = refitted(draft.junction, draft.stretches, draft.timeline, wanted)
   if timeline.length > draft.timeline.length { return none }
 
   proof raising_keeps_minimums(draft, least, wanted, limit, timeline)
-  proof minimums_keep_the_rules(draft.junction, timeline)
-  var other = Draft { junction: draft.junction, timeline }
+  proof minimums_keep_the_rules(draft.junction, draft.stretches, timeline)
+  var other = Draft { ..draft, timeline }
   while other.timeline.length < draft.timeline.length { other.add_second() }
 
   // The limit can still be passed by a movement that's always green, or that has several greens.
@@ -201,34 +213,40 @@ pub fn tightest(junction: Junction) -> Draft? {
   claim if result is some(draft) { is_shortest_cycle(junction, draft.timeline.length) }
 
   if not can_be_timed(junction) { return none }
-  timeline = shortest_timeline(junction)
-  proof minimums_keep_the_rules(junction, timeline)
+  stretches = stretches_of(junction)
+  timeline = shortest_timeline(junction, stretches)
+  proof minimums_keep_the_rules(junction, stretches, timeline)
 
   // The minimums ask for no more than the rules do, so they don't waste a second.
   prove every other: Timeline {
-    if keeps_the_rules(junction, other) { meets_minimums(junction, other) }
+    if keeps_the_rules(junction, stretches, other) { meets_minimums(junction, stretches, other) }
   }
 
-  Draft { junction, timeline }
+  Draft { junction, stretches, timeline }
 }
 
-fn shortest_timeline(junction: Junction) -> Timeline {
+fn shortest_timeline(junction: Junction, stretches: Stretches) -> Timeline {
   require junction.stages.size > 0
-  claim meets_minimums(junction, result)
+  claim meets_minimums(junction, stretches, result)
   claim every other: Timeline {
-    not meets_minimums(junction, other) or other.length >= result.length
+    not meets_minimums(junction, stretches, other) or other.length >= result.length
   }
 
-  wanted = minimums(junction)
-  proof minimums_cover_each_stage(junction, wanted)
-  bare = Timeline(changeovers(junction), shortest_green)
-  timeline = refitted(junction, bare, wanted)
-  proof replacing_meets_minimums(junction, wanted, bare, timeline)
+  wanted = minimums(junction, stretches)
+  proof minimums_cover_each_stage(junction, stretches, wanted)
+  bare = bare_timeline(junction)
+  timeline = refitted(junction, stretches, bare, wanted)
+  proof replacing_meets_minimums(junction, stretches, wanted, bare, timeline)
   timeline
 }
 
 // Returns the shortest timeline that has the same changeovers as `start`, and meets the minimums.
-fn refitted(junction: Junction, start: Timeline, wanted: [Minimum]) -> Timeline {
+fn refitted(
+  junction: Junction,
+  stretches: Stretches,
+  start: Timeline,
+  wanted: [Minimum],
+) -> Timeline {
   proved require covers_each_stage(wanted, start.slots.size)
   claim can_replace(result, start, wanted)
   claim every other: Timeline {
@@ -238,7 +256,7 @@ fn refitted(junction: Junction, start: Timeline, wanted: [Minimum]) -> Timeline 
   var timeline = start
   for minimum in wanted {
     while timeline.duration(minimum.run) < minimum.seconds {
-      timeline.lengthen(sharing.neediest(junction, timeline, minimum.run, wanted))
+      timeline.lengthen(sharing.neediest(junction, stretches, timeline, minimum.run, wanted))
     }
   }
 
@@ -247,11 +265,11 @@ fn refitted(junction: Junction, start: Timeline, wanted: [Minimum]) -> Timeline 
   timeline
 }
 
-spec fn meets_minimums(junction: Junction, timeline: Timeline) -> Bool {
+spec fn meets_minimums(junction: Junction, stretches: Stretches, timeline: Timeline) -> Bool {
   stages = junction.stages
   has_plain_slots(junction, timeline) and every run: Run {
     if run.first < stages.size and run.last < stages.size {
-      timeline.duration(run) >= least_duration(junction, run)
+      timeline.duration(run) >= least_duration(junction, stretches, run)
     }
   }
 }
@@ -264,14 +282,14 @@ pub fn Draft.add_second(edit self) {
   }
 
   all_stages = Run { first: 0, last: @timeline.slots.size - 1 }
-  @timeline.lengthen(sharing.neediest(@junction, @timeline, all_stages, []))
+  @timeline.lengthen(sharing.neediest(@junction, @stretches, @timeline, all_stages, []))
 }
 
 pub fn Draft.green_seconds(self, id: MovementId) -> Int {
   claim result == @count_green(id, 0, @timeline.length)
 
   proof greens_add_up(self, id, @timeline.slots.size)
-  sharing.green_seconds(@junction.stages, @timeline, id)
+  sharing.green_seconds(@junction.stages, @stretches, @timeline, id)
 }
 
 // Counts the seconds in a part of the cycle that the chart draws green.
@@ -291,9 +309,13 @@ fn Draft.is_green_in(self, position: Size, id: MovementId, second: Int) -> Bool 
 
   stages = @junction.stages
   slot = @timeline.slots[position]
-  stays_green = stages[next(position, stages.size)].members.has(id)
-  end = if stays_green { slot.end() } else { slot.green_end() }
-  stages[position].members.has(id) and slot.start <= second < end
+  if second < slot.start or second >= slot.end() { return false }
+  is_in_next = stages[next(position, stages.size)].members.has(id)
+  if stages[position].members.has(id) {
+    is_in_next or second < slot.green_end() + @stretches.later.at(position, id)
+  } else {
+    is_in_next and second >= slot.end() - @stretches.earlier.at(position, id)
+  }
 }
 
 // This is the harm that must never happen, as someone in the road would put it, with no word of

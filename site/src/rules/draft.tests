@@ -1,4 +1,10 @@
-import ./helpers { FewIds, Sketch, car, junction_of }
+import random
+import ./example { example }
+import ./helpers {
+  FewIds, Sketch, car, drawn_junction, junction_of, stretched, three_stages, two_stages,
+}
+import ./movement { Movement }
+import ./stretches { turns_over }
 
 fn slots_of(junction: Junction) -> List<(Size, Size)> {
   :ready(draft) = plan(junction) else return []
@@ -58,12 +64,11 @@ test "a cycle is drafted if any split of its greens fits" {
   expect plan(junction) is :too_short(55)
 }
 
-test "someone who watches the signals with a stopwatch sees every rule kept" (sketch: Sketch) {
-  draft = sketch.draft()
+fn expect_rules_kept(draft: Draft) {
   cycle = Int(draft.timeline.length)
   for id, movement in draft.junction.movements {
     lit = List.filled_by(cycle, second => draft.is_green(id, second))
-    expect lit.count(it => it) == sharing.green_seconds(draft.junction.stages, draft.timeline, id)
+    expect lit.count(it => it) == draft.green_seconds(id)
     for second in 0..cycle {
       if not lit[second] or lit[(second + 1) % cycle] { continue }
       for back in 0..movement.minimum_green { expect lit[(second - back).floor_mod(cycle)] }
@@ -73,6 +78,84 @@ test "someone who watches the signals with a stopwatch sees every rule kept" (sk
       }
     }
   }
+}
+
+test "someone who watches the signals with a stopwatch sees every rule kept" (sketch: Sketch) {
+  expect_rules_kept(sketch.draft())
+}
+
+test "stretched greens keep every rule, and keep strangers and turning traffic back" {
+  set_time_limit(120s)
+  var chance = random.new(each(0..200))
+  junction = drawn_junction(edit chance)
+  var draft = tightest(junction) else panic("it has no faults")
+  for _ in 0..chance.below(2) * chance.below(30) { draft.add_second() }
+  expect_rules_kept(draft)
+  (stages, cycle) = (junction.stages, Int(draft.timeline.length))
+  for one, vehicle in junction.movements {
+    for other, crossing in junction.movements {
+      if not stages.any(it => it.members.has(one) and it.members.has(other)) {
+        for at in 0..cycle {
+          expect not (draft.is_green(one, at) and draft.is_green(other, at))
+        }
+      }
+
+      for at, slot in draft.timeline.slots {
+        (before, after) = (stages[at].members, stages[(at + 1) % stages.size].members)
+        start_together = [one, other].all(it => after.has(it) and not before.has(it))
+        if not start_together or not turns_over(vehicle, crossing) { continue }
+        for second in slot.start..slot.end() {
+          expect draft.is_green(other, second) or not draft.is_green(one, second)
+        }
+      }
+    }
+  }
+}
+
+// Returns the highest load with the switch on, and then with it off.
+fn loads_of(junction: Junction) -> List<Int> {
+  [true, false].filter_map(is_on => {
+    var switched = copy junction
+    switched.is_stretched = is_on
+    if plan(switched) is :ready(draft) { some(highest_load(draft)) } else { none }
+  })
+}
+
+test "stretches lower the example's highest load and its shortest cycle" {
+  junction = stretched(example())
+  expect slots_of(junction).map(it => it.1) == [7, 8, 6, 12] and loads_of(junction) == [68, 77]
+  expect tightest(junction)?.timeline.length == 62 and tightest(example())?.timeline.length == 66
+}
+
+test "the split counts stretched seconds" {
+  var junction = two_stages()
+  expect slots_of(junction) == [(17, 10), (26, 7)] and loads_of(junction) == [77, 96]
+  junction.put_movement(Movement { ..junction.movements[1], heading: :ahead_right })
+  expect loads_of(junction) == [84, 96]
+  junction.put_movement(Movement { ..junction.movements[3], span: :entry })
+  expect slots_of(junction) == [(17, 10), (26, 7)] and loads_of(junction) == [77, 96]
+  expect slots_of(three_stages()).map(it => it.1) == [10, 4, 4]
+  expect loads_of(three_stages()) == [42, 48]
+}
+
+test "stretched seconds count towards a minimum green" {
+  var junction = two_stages()
+  junction.put_movement(car(1, demand: 600, minimum_green: 20))
+  junction.cycle = 36
+  expect slots_of(junction) == [(11, 10), (8, 7)]
+  junction.cycle = 35
+  expect plan(junction) is :too_short(36)
+  junction.is_stretched = false
+  expect plan(junction) is :too_short(45)
+}
+
+test "a stage is held for a clearing time that passes over it, with the switch on or off" {
+  var junction = three_stages(k1_to_k3: 25)
+  junction.is_stretched = each(true, false)
+  junction.cycle = 46
+  expect plan(junction) is :too_short(47)
+  junction.cycle = 47
+  expect slots_of(junction) == [(10, 10), (11, 4), (8, 4)]
 }
 
 type Seconds = Int where 5 <= it <= 20

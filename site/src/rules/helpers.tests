@@ -66,7 +66,16 @@ pub fn two_stages() -> Junction {
 pub fn three_stages(k1_to_k3: ClearingTime = 12) -> Junction {
   var junction = junction_of(
     [[1, 5], [2, 4], [3]],
-    [(5, 2, 10), (1, 3, k1_to_k3), (2, 5, 4), (3, 1, 4), (2, 3, 4), (3, 2, 4), (3, 5, 4), (5, 3, 4)],
+    [
+      (5, 2, 10),
+      (1, 3, k1_to_k3),
+      (2, 5, 4),
+      (3, 1, 4),
+      (2, 3, 4),
+      (3, 2, 4),
+      (3, 5, 4),
+      (5, 3, 4),
+    ],
   )
   for id in 1..=4 { junction.put_movement(car(id, 200, 8)) }
   junction.put_movement(crossing(5, :east))
@@ -113,10 +122,12 @@ pub data Sketch {
   conflicts: List<(FewIds, FewIds, ClearingTime, ClearingTime)>,
   stages: List<[FewIds; 3]>,
   spare_seconds: ClearingTime,
+  is_stretched: Bool,
 }
 
 pub fn Sketch.junction(self) -> Junction {
   var junction = junction_of([[1]], [])
+  junction.is_stretched = @is_stretched
   for at, movement in @movements { junction.put_movement(car(at + 1, movement.0, movement.1)) }
   for (one, other, there, back) in @conflicts {
     junction.set_clearing(one, other, there)

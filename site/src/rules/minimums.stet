@@ -3,27 +3,29 @@
 import ./changeovers { next, previous, seconds_between }
 import ./junction { Junction, Stage }
 import ./movement { MovementId, shortest_green }
+import ./stretches { Stretches }
 import ./timeline { Run }
 
 pub data Minimum { run: Run, seconds: Size }
 
 // Lists the least duration of every run of stages, with the shortest runs first.
-pub fn minimums(junction: Junction) -> List<Minimum> {
-  claim are_minimums(result, junction)
+pub fn minimums(junction: Junction, stretches: Stretches) -> List<Minimum> {
+  claim are_minimums(result, junction, stretches)
 
-  all_runs(junction.stages.size).map(run => Minimum { run, seconds: least_duration(junction, run) })
+  all_runs(junction.stages.size)
+    .map(run => Minimum { run, seconds: least_duration(junction, stretches, run) })
 }
 
-pub spec fn are_minimums(minimums: [Minimum], junction: Junction) -> Bool {
+pub spec fn are_minimums(minimums: [Minimum], junction: Junction, stretches: Stretches) -> Bool {
   size = junction.stages.size
   (every minimum in minimums {
     minimum.run.first < size
       and minimum.run.last < size
-      and minimum.seconds == least_duration(junction, minimum.run)
+      and minimum.seconds == least_duration(junction, stretches, minimum.run)
   })
     and every run: Run {
       if run.first < size and run.last < size {
-        minimums.has(Minimum { run, seconds: least_duration(junction, run) })
+        minimums.has(Minimum { run, seconds: least_duration(junction, stretches, run) })
       }
     }
 }
@@ -46,11 +48,12 @@ fn all_runs(count: Size) -> List<Run> {
   runs.sorted_by(run => (Int(run.last) - run.first).floor_mod(count))
 }
 
-pub fn least_duration(junction: Junction, run: Run) -> Int {
+pub fn least_duration(junction: Junction, stretches: Stretches, run: Run) -> Int {
   require run.first < junction.stages.size and run.last < junction.stages.size
   claim shortest_green <= result <= 60
 
-  max(shortest_green, max(clearing_across(junction, run), longest_minimum_green(junction, run)))
+  for_greens = longest_minimum_green(junction, stretches, run)
+  max(shortest_green, max(clearing_across(junction, run), for_greens))
 }
 
 // A clearing time from the stage before a run to the one after it is served by the changeover at
@@ -64,18 +67,24 @@ fn clearing_across(junction: Junction, run: Run) -> Int {
   seconds_between(junction, before, after) - entering - leaving
 }
 
-fn longest_minimum_green(junction: Junction, run: Run) -> Int {
+// A green's stretches count towards its minimum, and this returns the most that's left for the run.
+fn longest_minimum_green(junction: Junction, stretches: Stretches, run: Run) -> Int {
+  spec count = junction.stages.size
   claim every id, movement in junction.movements {
-    if is_whole_green(junction.stages, id, run) { result >= movement.minimum_green }
+    if is_whole_green(junction.stages, id, run) {
+      result + stretches.around(id, run, count) >= movement.minimum_green
+    }
   }
 
   claim result == 0 or any id, movement in junction.movements {
-    is_whole_green(junction.stages, id, run) and result == movement.minimum_green
+    is_whole_green(junction.stages, id, run)
+      and result + stretches.around(id, run, count) == movement.minimum_green
   }
 
   var longest = 0
   for id, movement in junction.movements {
-    if is_whole_green(junction.stages, id, run) { longest = max(longest, movement.minimum_green) }
+    if not is_whole_green(junction.stages, id, run) { continue }
+    longest = max(longest, movement.minimum_green - stretches.around(id, run, junction.stages.size))
   }
 
   longest

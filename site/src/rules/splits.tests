@@ -6,11 +6,13 @@ import ./draft { Draft, plan, tightest }
 import ./helpers { car, junction_of }
 import ./junction { CycleTime, Junction }
 import ./movement { Movement }
+import ./stretches { Stretches, stretches_of }
 
 // Each stage has a movement of its own, and most share another with the stage that's `reach` on. So
 // with a reach of 1 every movement has one green, and with 2 it may have two.
-fn drawn(edit chance: random.Rng, count: Size, reach: Size) -> Junction {
+fn drawn(edit chance: random.Rng, count: Size, reach: Size, is_stretched: Bool) -> Junction {
   var junction = junction_of(List.filled(count, []), [])
+  junction.is_stretched = is_stretched
   for at in 0..count {
     junction.put_movement(
       car(at + 1, min(1, chance.below(4)) * chance.below(700), 5 + chance.below(4))
@@ -32,33 +34,45 @@ fn drawn(edit chance: random.Rng, count: Size, reach: Size) -> Junction {
   }
 
   shortest = tightest(junction)?.timeline.length else panic("it has no faults")
-  junction.cycle =
-    CycleTime.of(shortest + chance.below(12)) else return drawn(edit chance, count, reach)
+  junction.cycle = CycleTime.of(shortest + chance.below(12))
+    else return drawn(edit chance, count, reach, is_stretched)
   junction
 }
 
 // Returns the lowest highest load of any split that begins with these greens and keeps the rules.
 // `clearing` has the longest time from each stage to each other.
-fn lowest_load(junction: Junction, clearing: [List<Int>], greens: List<Int>) -> Int? {
+fn lowest_load(
+  junction: Junction,
+  stretches: Stretches,
+  clearing: [List<Int>],
+  greens: List<Int>,
+) -> Int? {
   count = junction.stages.size
   changeovers = List.filled_by(count, at => clearing[at][(at + 1) % count])
   left = junction.cycle - changeovers.sum() - greens.sum()
   if greens.size + 1 == count {
-    return load_of(junction, clearing, (copy greens) + [left], changeovers)
+    return load_of(junction, stretches, clearing, (copy greens) + [left], changeovers)
   }
 
   List
     .filled_by(left - 5 * (count - greens.size) + 1, extra => 5 + extra)
-    .filter_map(green => lowest_load(junction, clearing, (copy greens) + [green]))
+    .filter_map(green => lowest_load(junction, stretches, clearing, (copy greens) + [green]))
     .min()
 }
 
-fn load_of(junction: Junction, clearing: [List<Int>], greens: [Int], changeovers: [Int]) -> Int? {
+fn load_of(
+  junction: Junction,
+  stretches: Stretches,
+  clearing: [List<Int>],
+  greens: [Int],
+  changeovers: [Int],
+) -> Int? {
   count = greens.size
   var highest = 0
   for id, movement in junction.movements {
     var green = 0
     for at, stage in junction.stages {
+      green += stretches.later.at(at, id) + stretches.earlier.at(at, id)
       if not stage.members.has(id) { continue }
       green += greens[at]
       if junction.stages[(at + 1) % count].members.has(id) { green += changeovers[at] }
@@ -109,13 +123,13 @@ fn checked_draft(junction: Junction) -> Draft {
 test "where each movement has one green, no split has a lower highest load" {
   set_time_limit(120s)
   var chance = random.new(each(0..200))
-  junction = drawn(edit chance, 3 + chance.below(3), 1)
-  lowest = lowest_load(junction, longest_times(junction), [])
+  junction = drawn(edit chance, 3 + chance.below(3), 1, each(false, true))
+  lowest = lowest_load(junction, stretches_of(junction), longest_times(junction), [])
   expect highest_load(checked_draft(junction)) == lowest
 }
 
 test "where a movement has two greens, a draft changes only for a lower highest load" {
   set_time_limit(120s)
   var chance = random.new(each(0..50))
-  _ = checked_draft(drawn(edit chance, 4 + chance.below(3), 2))
+  _ = checked_draft(drawn(edit chance, 4 + chance.below(3), 2, each(false, true)))
 }

@@ -1,13 +1,20 @@
 // A changeover waits for its longest clearing time, and most greens need less. This file works out
 // how far each one can reach into it. That's judged with every stage at its shortest, so it holds
 // for any cycle and any split.
-import ./changeovers { changeovers, next }
+import ./changeovers { changeovers, next, previous }
 import ./junction { Junction, Stage }
 import ./movement { Movement, MovementId, shortest_green }
-import ./timeline { Timeline }
+import ./timeline { Run, Timeline }
 
 // These are the seconds by which greens end later than their stages, and start earlier.
 pub data Stretches { later: Seconds = Seconds(), earlier: Seconds = Seconds() }
+
+// Returns the seconds that a green gains at both ends, if it's green for just this run of stages.
+pub fn Stretches.around(self, id: MovementId, run: Run, stage_count: Size) -> Int {
+  require stage_count > 0
+
+  Int(@earlier.at(previous(run.first, stage_count), id)) + @later.at(run.last, id)
+}
 
 // This has some seconds of each changeover for each movement. A changeover goes by the position of
 // the stage before it.
@@ -19,7 +26,7 @@ pub fn Seconds.at(self, position: Size, id: MovementId) -> Size {
   @nonzero.get((position, id)) else 0
 }
 
-pub fn stretches(junction: Junction) -> Stretches {
+pub fn stretches_of(junction: Junction) -> Stretches {
   require junction.stages.size > 0
 
   if not junction.is_stretched { return Stretches {} }

@@ -5,7 +5,7 @@ import ./movement { Arm, Heading, Mode, Span }
 
 // Writes a line for each changeover, with the greens that end later and those that start earlier.
 fn written(junction: Junction) -> List<Text> {
-  found = stretches(junction)
+  found = stretches_of(junction)
   List.filled_by(
     junction.stages.size,
     at => "{named(junction, found.later, at)} | {named(junction, found.earlier, at)}",
@@ -139,5 +139,5 @@ fn is_clear(
 test "stretches are those of a model that adds one second at a time" {
   var chance = random.new(each(0..400))
   junction = drawn_junction(edit chance)
-  expect stretches(junction) == painted(junction)
+  expect stretches_of(junction) == painted(junction)
 }

@@ -3,7 +3,7 @@ part of draft
 // A movement's green in the first few stages is as many seconds as it has up to their end.
 proof fn greens_add_up(draft: Draft, id: MovementId, stages: Int) {
   require 0 <= stages <= draft.timeline.slots.size
-  claim sharing.green_before(draft.junction.stages, draft.timeline, id, stages)
+  claim sharing.green_before(draft.junction.stages, draft.stretches, draft.timeline, id, stages)
     == draft.count_green(
       id,
       0,
@@ -83,53 +83,55 @@ proof fn runs_are_green(draft: Draft, id: MovementId, run: Run, later: Int) {
   prove draft.is_green_in(position, id, second)
 }
 
-proof fn minimums_keep_the_rules(junction: Junction, timeline: Timeline) {
-  require is_faultless(junction) and meets_minimums(junction, timeline)
-  claim keeps_the_rules(junction, timeline)
+proof fn minimums_keep_the_rules(junction: Junction, stretches: Stretches, timeline: Timeline) {
+  require is_faultless(junction) and meets_minimums(junction, stretches, timeline)
+  claim keeps_the_rules(junction, stretches, timeline)
 
   prove every from in 0..junction.stages.size {
     every to in 0..junction.stages.size { has_time_to_clear(junction, timeline, from, to) }
   } by {
-    minimums_leave_time_to_clear(junction, timeline, from, to)
+    minimums_leave_time_to_clear(junction, stretches, timeline, from, to)
   }
 }
 
 // Neighbors are kept apart by their changeover, and any other two stages by the run between them.
 proof fn minimums_leave_time_to_clear(
   junction: Junction,
+  stretches: Stretches,
   timeline: Timeline,
   from: Size,
   to: Size,
 ) {
-  require is_faultless(junction) and meets_minimums(junction, timeline)
+  require is_faultless(junction) and meets_minimums(junction, stretches, timeline)
   require max(from, to) < junction.stages.size
   claim has_time_to_clear(junction, timeline, from, to)
 
   count = junction.stages.size
   if from != to and to != next(from, count) {
     between = Run { first: next(from, count), last: previous(to, count) }
-    prove timeline.duration(between) >= least_duration(junction, between)
+    prove timeline.duration(between) >= least_duration(junction, stretches, between)
   }
 }
 
-proof fn minimums_cover_each_stage(junction: Junction, wanted: [Minimum]) {
-  require are_minimums(wanted, junction)
+proof fn minimums_cover_each_stage(junction: Junction, stretches: Stretches, wanted: [Minimum]) {
+  require are_minimums(wanted, junction, stretches)
   claim covers_each_stage(wanted, junction.stages.size)
 
   prove every at in 0..junction.stages.size {
     run = Run { first: at, last: at }
-    wanted.has(Minimum { run, seconds: least_duration(junction, run) })
+    wanted.has(Minimum { run, seconds: least_duration(junction, stretches, run) })
   }
 }
 
 proof fn replacing_meets_minimums(
   junction: Junction,
+  stretches: Stretches,
   wanted: [Minimum],
   timeline: Timeline,
   other: Timeline,
 ) {
-  require are_minimums(wanted, junction) and has_plain_slots(junction, timeline)
-  claim can_replace(other, timeline, wanted) == meets_minimums(junction, other)
+  require are_minimums(wanted, junction, stretches) and has_plain_slots(junction, timeline)
+  claim can_replace(other, timeline, wanted) == meets_minimums(junction, stretches, other)
 
   if can_replace(other, timeline, wanted) {
     prove every at, slot in other.slots {

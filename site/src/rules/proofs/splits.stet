@@ -9,18 +9,20 @@ proof fn raising_keeps_minimums(
   limit: Int,
   timeline: Timeline,
 ) {
-  require are_minimums(least, draft.junction) and are_raised(wanted, least, draft, limit)
+  require are_minimums(least, draft.junction, draft.stretches)
+    and are_raised(wanted, least, draft, limit)
   claim covers_each_stage(wanted, draft.timeline.slots.size)
   claim if can_replace(timeline, draft.timeline, wanted) {
-    meets_minimums(draft.junction, timeline)
+    meets_minimums(draft.junction, draft.stretches, timeline)
   }
 
-  minimums_cover_each_stage(draft.junction, least)
-  replacing_meets_minimums(draft.junction, least, draft.timeline, timeline)
+  minimums_cover_each_stage(draft.junction, draft.stretches, least)
+  replacing_meets_minimums(draft.junction, draft.stretches, least, draft.timeline, timeline)
 }
 
 proof fn lower_loads_meet_minimums(draft: Draft, least: [Minimum], wanted: [Minimum], limit: Int) {
-  require are_minimums(least, draft.junction) and are_raised(wanted, least, draft, limit)
+  require are_minimums(least, draft.junction, draft.stretches)
+    and are_raised(wanted, least, draft, limit)
   require limit > 0
   claim every rival: Draft {
     if has_single_greens(draft.junction.stages)
@@ -29,7 +31,7 @@ proof fn lower_loads_meet_minimums(draft: Draft, least: [Minimum], wanted: [Mini
       can_replace(rival.timeline, draft.timeline, wanted)
     }
   } by {
-    prove meets_minimums(rival.junction, rival.timeline)
+    prove meets_minimums(rival.junction, rival.stretches, rival.timeline)
     prove every at in 0..least.size {
       rival.timeline.duration(least[at].run) >= wanted[at].seconds
     } by {
@@ -78,7 +80,8 @@ proof fn minimums_give_lower_loads(
   limit: Int,
   other: Draft,
 ) {
-  require are_minimums(least, draft.junction) and are_raised(wanted, least, draft, limit)
+  require are_minimums(least, draft.junction, draft.stretches)
+    and are_raised(wanted, least, draft, limit)
   require is_split_of(other, draft) and can_replace(other.timeline, draft.timeline, wanted)
   require limit > 0
 
@@ -93,7 +96,7 @@ proof fn minimums_give_lower_loads(
     }
   } by {
     if first_green(stages, id, 0) is some(run) {
-      minimum = Minimum { run, seconds: least_duration(draft.junction, run) }
+      minimum = Minimum { run, seconds: least_duration(draft.junction, draft.stretches, run) }
       prove least.has(minimum)
       if least.find(minimum) is some(at) {
         prove is_raised(wanted[at], least[at], draft, limit)
@@ -197,7 +200,7 @@ proof fn run_adds_up(draft: Draft, id: MovementId, run: Run, count: Size) {
   require not run.has(next(run.last, stages.size))
   require every at in 0..stages.size { stages[at].members.has(id) == run.has(at) }
 
-  claim sharing.green_before(stages, draft.timeline, id, count)
+  claim sharing.green_before(stages, draft.stretches, draft.timeline, id, count)
     == (if count > run.last { slots[run.last].green_end() } else { slots[count - 1].end() })
       - (if count > run.first { Int(slots[run.first].start) } else { slots[count - 1].end() })
       + (if run.first <= run.last { 0 } else { slots[count - 1].end() })
@@ -239,7 +242,7 @@ proof fn steady_adds_up(draft: Draft, id: MovementId, count: Size) {
   require 0 < count <= stages.size
   require every at in 0..stages.size { stages[at].members.has(id) == stages[0].members.has(id) }
 
-  claim sharing.green_before(stages, draft.timeline, id, count)
+  claim sharing.green_before(stages, draft.stretches, draft.timeline, id, count)
     == (if stages[0].members.has(id) { draft.timeline.slots[count - 1].end() } else { 0 })
 
   if count > 1 { steady_adds_up(draft, id, count - 1) }
