@@ -1,8 +1,8 @@
 // This weighs each movement's demand against the green that a draft gives it. Capacity is rounded
 // down and load up, so that rounding never hides an overload.
 import fields { Fields }
-import ./draft { Draft, balanced, tightest }
-import ./junction { CycleTime, Junction, max_cycle }
+import ./draft { Draft, balanced, no_worse_than, tightest }
+import ./junction { CycleTime, Junction, max_cycle, min_cycle }
 import ./minimums { Minimum, are_minimums, is_whole_green, minimums }
 import ./movement { Movement }
 import ./timeline { Run }
@@ -73,14 +73,24 @@ pub data Peak { key cycle: CycleTime, load: Int }
 
 // Lists the peak for each cycle length that has a draft.
 pub fn peaks(junction: Junction) -> List<Peak> {
-  var draft = tightest(junction) else return []
-  least = minimums(junction, draft.stretches)
-  var found = List<Peak>()
-  while draft.timeline.length <= max_cycle {
-    if CycleTime.of(draft.timeline.length) is some(cycle) {
-      found.push(Peak { cycle, load: highest_load(balanced(draft, least)) })
+  unstretched = if junction.is_stretched { splits(junction.unstretched()) } else { [] }
+  splits(junction).map(draft => {
+    cycle = draft.timeline.length
+    if unstretched.first_where(it => it.timeline.length == cycle) is some(plain) {
+      return Peak { cycle, load: highest_load(no_worse_than(plain, draft)) }
     }
 
+    Peak { cycle, load: highest_load(draft) }
+  })
+}
+
+// Splits each cycle length that fits.
+fn splits(junction: Junction) -> List<Draft> {
+  var draft = tightest(junction) else return []
+  least = minimums(junction, draft.stretches)
+  var found = List<Draft>()
+  while draft.timeline.length <= max_cycle {
+    if draft.timeline.length >= min_cycle { found.push(balanced(draft, least)) }
     draft.add_second()
   }
 

@@ -148,10 +148,29 @@ pub fn plan(junction: Junction) -> Outcome {
 
   claim if result is :ready(draft) and has_single_greens(junction.stages) { is_best_split(draft) }
 
+  outcome = split(junction)
+  if junction.is_stretched
+      and outcome is :ready(draft)
+      and split(junction.unstretched()) is :ready(plain) {
+    return :ready(no_worse_than(plain, draft))
+  }
+
+  outcome
+}
+
+fn split(junction: Junction) -> Outcome {
   var draft = tightest(junction) else return :faulty
   if draft.timeline.length > junction.cycle { return :too_short(draft.timeline.length) }
   while draft.timeline.length < junction.cycle { draft.add_second() }
   :ready(balanced(draft, minimums(junction, draft.stretches)))
+}
+
+// Where a movement has two greens, a split isn't always the best. So the one that was found without
+// stretches may be the better start, and this goes on from it if so.
+pub fn no_worse_than(plain: Draft, draft: Draft) -> Draft {
+  kept = Draft { ..draft, timeline: plain.timeline }
+  if highest_load(kept) >= highest_load(draft) { return draft }
+  balanced(kept, minimums(draft.junction, draft.stretches))
 }
 
 // A second that was handed out early may be needed more elsewhere, so this splits a draft's cycle

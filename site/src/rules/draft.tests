@@ -1,4 +1,5 @@
 import random
+import ./capacity { peaks }
 import ./example { example }
 import ./helpers {
   FewIds, Sketch, car, drawn_junction, junction_of, stretched, three_stages, two_stages,
@@ -136,6 +137,36 @@ test "the split counts stretched seconds" {
   expect slots_of(junction) == [(17, 10), (26, 7)] and loads_of(junction) == [77, 96]
   expect slots_of(three_stages()).map(it => it.1) == [10, 4, 4]
   expect loads_of(three_stages()) == [42, 48]
+}
+
+// K1 has two greens, so the split isn't always the best. Counting the stretches from the start
+// leads to a highest load of 119%, where the split without them has 116%.
+test "switching on doesn't raise the highest load, even if a movement has two greens" {
+  var junction = junction_of([[1, 2, 4], [2, 3, 5], [2, 3], [1], [4, 5]], [])
+  for (id, demand, minimum_green) in [
+    (1, 795, 5), (2, 354, 21), (3, 529, 5), (4, 803, 25), (5, 517, 5),
+  ] {
+    junction.put_movement(car(id, demand, minimum_green))
+  }
+
+  for (one, other) in [(1, 3), (1, 5), (3, 4)] {
+    junction.set_clearing(one, other, 4)
+    junction.set_clearing(other, one, 4)
+  }
+
+  junction.cycle = 59
+  expect loads_of(junction) == [116, 116]
+  expect peaks(stretched(junction)).first_where(it => it.cycle == 59)?.load == 116
+}
+
+test "switching on never raises a point of the plot, or loses one" {
+  set_time_limit(120s)
+  var chance = random.new(each(0..40))
+  junction = drawn_junction(edit chance)
+  switched_on = peaks(junction)
+  for plain in peaks(junction.unstretched()) {
+    expect switched_on.any(it => it.cycle == plain.cycle and it.load <= plain.load)
+  }
 }
 
 test "stretched seconds count towards a minimum green" {

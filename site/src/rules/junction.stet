@@ -47,6 +47,8 @@ pub fn Junction.new(name: Str) -> Junction {
   Junction { name, cycle: 90, movements: Map(), clearing_times: Map(), stages: [] }
 }
 
+pub fn Junction.unstretched(self) -> Junction { Junction { ..self, is_stretched: false } }
+
 // Lists the movements by mode and then by label, in the order K1, K1L, K2, K10.
 pub fn Junction.listed(self) -> List<Movement> {
   claim is_permutation(result, @movements.values())
