@@ -68,6 +68,14 @@ pub fn toggle(tab: BrowserTab, label: Str, letter: Str) {
   tab.press("escape")
 }
 
+pub fn bands(tab: BrowserTab, label: Str) -> List<Text> {
+  row = `[aria-label="Signal ` + label + `"] .band`
+  List.filled_by(
+    tab.count(css(row)),
+    at => tab.attribute(css("{row}:nth-child({at + 1})"), "data-tip") else "",
+  )
+}
+
 pub fn flagged(tab: BrowserTab) -> List<Text> { tab.texts(css(".findings li > span")) }
 
 // Lists the messages that show, the oldest first.

@@ -3,7 +3,7 @@
 import test_tabs { BrowserTab, css }
 import ../pages { open_with }
 import ../rules/example { example }
-import ../rules/helpers { car, junction_of }
+import ../rules/helpers { car, junction_of, stretched }
 import ../rules/junction { Junction }
 
 with test_tabs
@@ -57,7 +57,7 @@ fn from_to(lit: [Bool]) -> Text {
 
 test "the drawn chart keeps every rule, and each figure agrees with it" {
   set_time_limit(120s)
-  junction = each(example(), awkward())
+  junction = each(example(), awkward(), stretched(example()), stretched(awkward()))
   cycle = Int(junction.cycle)
   tab = open_with(junction)
   slots = tab.texts(css(".slots > *"))

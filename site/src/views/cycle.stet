@@ -22,6 +22,7 @@ pub view Cycle() {
       </hgroup>
       <CycleControls/>
     </header>
+    <StretchSwitch/>
     match workspace.outcome {
       :faulty => <div class="empty">
         <Icon name={icons.octagon_x}/>
@@ -58,6 +59,18 @@ view CycleControls() {
       <span>"s"</span>
     </div>
   </div>
+}
+
+view StretchSwitch() {
+  <label class="stretch-switch screen-only">
+    <input
+      type="checkbox"
+      role="switch"
+      checked={workspace.junction.is_stretched}
+      on.change={workspace.change(it => it.is_stretched = checked)}
+    />
+    "Stretch greens into changeovers"
+  </label>
 }
 
 fn enter_cycle(typed: Str) {

@@ -1,15 +1,7 @@
-import test_tabs { BrowserTab, css, open_tab }
-import ../pages { cycle_refusal, messages, open_with, small, toggle }
+import test_tabs { css, open_tab }
+import ../pages { bands, cycle_refusal, messages, open_with, small, toggle }
 
 with test_tabs
-
-fn bands(tab: BrowserTab, label: Str) -> List<Text> {
-  row = `[aria-label="Signal ` + label + `"] .band`
-  List.filled_by(
-    tab.count(css(row)),
-    at => tab.attribute(css("{row}:nth-child({at + 1})"), "data-tip") else "",
-  )
-}
 
 test "the chart has the times that were worked out by hand" {
   tab = open_with(small())
