@@ -1,7 +1,7 @@
 // These helpers are shared by the page tests.
 import json
 import test_tabs { BrowserTab, css, open_tab }
-import ./rules/helpers { car, junction_of }
+import ./rules/helpers { car, junction_of, stretched }
 import ./rules/junction { Junction }
 import ./rules/movement { Arm, Demand, Mode, Movement, MovementId }
 
@@ -110,4 +110,18 @@ pub fn largest() -> Junction {
   }
 
   junction
+}
+
+// Here one clearing time sets each changeover, so that nearly every green is stretched.
+pub fn largest_stretched() -> Junction {
+  var junction = largest()
+  for (ending, starting) in junction.clearing_times.keys() {
+    junction.set_clearing(
+      ending,
+      starting,
+      if max(ending, starting) <= 8 { 14 } else { 3 + ending / 9 },
+    )
+  }
+
+  stretched(junction)
 }

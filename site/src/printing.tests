@@ -1,7 +1,7 @@
 // Paper can't be scrolled or hovered over, so whatever a printout cuts off is lost to its reader.
 import test_tabs { BrowserTab, css }
 import ./navigation { Screen }
-import ./pages { largest, open_with, small }
+import ./pages { largest, largest_stretched, open_with, small }
 import ./rules/movement { Movement }
 
 with test_tabs
@@ -36,7 +36,7 @@ test "a name that's still being typed is taken and printed" {
 
 test "no label or figure is cut off or printed over another, with everything at its limit" {
   set_time_limit(240s)
-  var junction = largest()
+  var junction = each(largest(), largest_stretched())
   junction.name = "W".repeat(80)
   for movement in junction.listed() {
     // One movement takes all the spare green, which leaves the other stages at their narrowest.

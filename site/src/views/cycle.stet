@@ -5,6 +5,7 @@ import ../rules/typing
 import ../workspace
 import ./entering
 import ./player { ChartWithPlayer }
+import ./stretch_list { StretchList }
 
 pub view Cycle() {
   <section class="panel" aria-label="Draft cycle">
@@ -29,7 +30,10 @@ pub view Cycle() {
         <p>"The chart is held back until everything that's flagged in red above is mended."</p>
       </div>
       :too_short(needed) => <TooShort needed={needed}/>
-      :ready(draft) => <ChartWithPlayer draft={draft}/>
+      :ready(draft) => {
+        <ChartWithPlayer draft={draft}/>
+        if draft.junction.is_stretched { <StretchList draft={draft}/> }
+      }
     }
   </section>
 }
