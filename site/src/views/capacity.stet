@@ -25,7 +25,7 @@ pub view Capacity(draft: Draft) {
       </p>
     </hgroup>
     <div class="with-aside">
-      <data_table.Table table={@table} label="Capacity" class="compact reserves">
+      <data_table.Table table={@table} label="Capacity" class="compact reserves" cards={false}>
         view cell(row, field) {
           match field {
             "movement.label" => <Tag movement={row.movement}/>

@@ -142,3 +142,14 @@ test "the verdict names whatever has no stage, and agrees with the table about t
     }
   }
 }
+
+test "a phone has one line for each movement, with all of its figures in view" {
+  tab = open_tab("/")
+  wide = rows(tab)
+  tab.resize(each(360, 390, 700), 800)
+  for _ in 0..2 {
+    expect rows(tab).sorted() == wide.sorted() and tab.bounding_box(css(".reserves")).height < 550.0
+    for part in [".reserves", ".reserves td"] { expect not tab.overflows_horizontally(css(part)) }
+    tab.click(css(".reserves th button", text: "Load"))
+  }
+}
