@@ -9,7 +9,7 @@ import ./tag { Tag }
 
 const columns = [
   column("label", "Movement", width: 104),
-  column("arm", "Route", width: 230),
+  column("arm", "Route"),
   column("demand", "Demand/h", width: 104),
   column("flow", "Flow/h of green", width: 136),
   column("minimum_green", "Min. green, s", width: 120),

@@ -230,3 +230,15 @@ test "a form is saved just if its movement is as it was opened, whatever another
   expect tab.has_text(css("body"), "Another tab has changed this movement") == not is_as_opened
   if not is_as_opened { expect tab.value("Demand per hour") == "600" }
 }
+
+test "the minimum greens are as near the flows as those are to the demands" {
+  tab = open_with(small())
+  tab.resize(each(1280, 1600), 800)
+  tab.click("1 · Movements")
+  [demand, flow, green] = [3, 4, 5].map(at => {
+    header = tab.bounding_box(css(".movements th:nth-child({at})"))
+    header.x + header.width
+  }) else panic("there are three")
+
+  expect green - flow <= flow - demand
+}
