@@ -40,7 +40,15 @@ pub fn seconds_between(junction: Junction, from: Stage, to: Stage) -> ClearingTi
     from.members.has(pair.0) and to.members.has(pair.1) and result == seconds
   }
 
-  deciding_clearing(junction, from, to)?.seconds else 0
+  // A draft asks this hundreds of times, and two stages have far fewer pairs than a full matrix.
+  var longest: ClearingTime = 0
+  for ending in from.members {
+    for starting in to.members {
+      if junction.clearing(ending, starting) is some(seconds) { longest = max(longest, seconds) }
+    }
+  }
+
+  longest
 }
 
 pub fn next(position: Size, count: Size) -> Size {
