@@ -86,6 +86,8 @@ pub fn peaks(junction: Junction) -> List<Peak> {
 
 // Splits each cycle length that fits.
 fn splits(junction: Junction) -> List<Draft> {
+  claim every draft in result { identical(draft.junction, junction) }
+
   var draft = tightest(junction) else return []
   least = minimums(junction, draft.stretches)
   var found = List<Draft>()

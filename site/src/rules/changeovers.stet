@@ -43,7 +43,18 @@ pub fn seconds_between(junction: Junction, from: Stage, to: Stage) -> ClearingTi
   // A draft asks this hundreds of times, and two stages have far fewer pairs than a full matrix.
   var longest: ClearingTime = 0
   for ending in from.members {
+    invariant every pair, seconds in junction.clearing_times {
+      if from.members.has(pair.0) and not _rest.has(pair.0) and to.members.has(pair.1) {
+        longest >= seconds
+      }
+    }
+
+    spec before = longest
     for starting in to.members {
+      invariant longest >= before and every done in to.members {
+        _rest.has(done) or longest >= (junction.clearing(ending, done) else 0)
+      }
+
       if junction.clearing(ending, starting) is some(seconds) { longest = max(longest, seconds) }
     }
   }

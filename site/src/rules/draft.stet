@@ -8,11 +8,15 @@ import ./minimums { Minimum, are_minimums, is_whole_green, least_duration, minim
 import ./movement { Movement, MovementId, shortest_green }
 import ./sharing
 import ./shortening { can_replace, covers_each_stage, shortened }
-import ./stretches { Stretches, bare_timeline, stretches_of }
+import ./stretches {
+  Stretches, are_stretches, bare_gap, bare_start, bare_timeline, changeover_after, ends_in,
+  is_earliest_start, is_latest_end, share_a_stage, starts_in, stretches_of, turns_over,
+}
 import ./timeline { Run, Timeline }
 
 part proofs/draft
 part proofs/splits
+part proofs/stretching
 
 pub type Draft {
   pub readonly junction: Junction,
@@ -22,7 +26,7 @@ pub type Draft {
   claim @timeline.slots.size == @junction.stages.size
   // No conflicting movements share a stage, and each conflict has a time in both directions.
   claim is_faultless(@junction)
-  claim identical(@stretches, stretches_of(@junction))
+  claim are_stretches(@stretches, @junction)
   claim honors_clearing_times(@junction, @timeline)
   claim honors_minimum_greens(@junction, @stretches, @timeline)
   claim has_plain_slots(@junction, @timeline)
@@ -35,8 +39,7 @@ spec fn keeps_the_rules(junction: Junction, stretches: Stretches, timeline: Time
 }
 
 // Whether some timeline of this length keeps the rules, and no shorter one does.
-spec fn is_shortest_cycle(junction: Junction, length: Size) -> Bool {
-  stretches = stretches_of(junction)
+spec fn is_shortest_cycle(junction: Junction, stretches: Stretches, length: Size) -> Bool {
   (any timeline: Timeline {
     keeps_the_rules(junction, stretches, timeline) and timeline.length == length
   })
@@ -46,6 +49,7 @@ spec fn is_shortest_cycle(junction: Junction, length: Size) -> Bool {
 }
 
 // This covers any two stages, whether or not they're neighbors, and wraps round the cycle's end.
+// That their stretches keep the times too is shown by nobody_is_sent_into_traffic.
 spec fn honors_clearing_times(junction: Junction, timeline: Timeline) -> Bool {
   require timeline.slots.size == junction.stages.size
 
@@ -108,8 +112,17 @@ spec fn is_within(draft: Draft, limit: Int) -> Bool {
   }
 }
 
+// Whether a draft keeps within each limit on load that another does.
+spec fn is_no_worse(draft: Draft, other: Draft) -> Bool {
+  every limit: Int {
+    if limit >= 0 and is_within(other, limit) { is_within(draft, limit) }
+  }
+}
+
 spec fn is_split_of(other: Draft, draft: Draft) -> Bool {
-  identical(other.junction, draft.junction) and other.timeline.length == draft.timeline.length
+  identical(other.junction, draft.junction)
+    and identical(other.stretches, draft.stretches)
+    and other.timeline.length == draft.timeline.length
 }
 
 // Whether no movement turns green twice in a cycle.
@@ -138,7 +151,7 @@ pub fn plan(junction: Junction) -> Outcome {
 
   // A cycle is refused only if no timing fits it, and the one that's offered instead does fit.
   claim if result is :too_short(needed) {
-    needed > junction.cycle and is_shortest_cycle(junction, needed)
+    needed > junction.cycle and is_shortest_cycle(junction, stretches_of(junction), needed)
   }
 
   claim if result is :ready(draft) {
@@ -148,17 +161,31 @@ pub fn plan(junction: Junction) -> Outcome {
 
   claim if result is :ready(draft) and has_single_greens(junction.stages) { is_best_split(draft) }
 
-  outcome = split(junction)
-  if junction.is_stretched
-      and outcome is :ready(draft)
-      and split(junction.unstretched()) is :ready(plain) {
-    return :ready(no_worse_than(plain, draft))
+  // These two are what stretching_is_never_worse rests on.
+  claim junction.is_stretched or identical(result, split(junction))
+  claim if junction.is_stretched and split(junction.unstretched()) is :ready(plain) {
+    result is :ready(draft) and is_no_worse(draft, plain)
   }
 
-  outcome
+  outcome = split(junction)
+  if not junction.is_stretched { return outcome }
+  :ready(plain) = split(junction.unstretched()) else return outcome
+  proof stretches_keep_the_rules(plain, junction, stretches_of(junction))
+  if outcome is :ready(draft) { :ready(no_worse_than(plain, draft)) } else { outcome }
 }
 
 fn split(junction: Junction) -> Outcome {
+  claim (result is :faulty) == not is_faultless(junction)
+  claim if result is :too_short(needed) {
+    needed > junction.cycle and is_shortest_cycle(junction, stretches_of(junction), needed)
+  }
+
+  claim if result is :ready(draft) {
+    identical(draft.junction, junction) and draft.timeline.length == junction.cycle
+  }
+
+  claim if result is :ready(draft) and has_single_greens(junction.stages) { is_best_split(draft) }
+
   var draft = tightest(junction) else return :faulty
   if draft.timeline.length > junction.cycle { return :too_short(draft.timeline.length) }
   while draft.timeline.length < junction.cycle { draft.add_second() }
@@ -166,11 +193,28 @@ fn split(junction: Junction) -> Outcome {
 }
 
 // Where a movement has two greens, a split isn't always the best. So the one that was found without
-// stretches may be the better start, and this goes on from it if so.
+// stretches may be better even with them, and this returns that if so.
 pub fn no_worse_than(plain: Draft, draft: Draft) -> Draft {
+  proved require identical(plain.junction, draft.junction.unstretched())
+  proved require plain.timeline.length == draft.timeline.length
+  claim is_split_of(result, draft) and is_no_worse(result, plain)
+  claim identical(result, draft) or not is_best_split(draft)
+
+  proof stretches_keep_the_rules(plain, draft.junction, draft.stretches)
   kept = Draft { ..draft, timeline: plain.timeline }
-  if highest_load(kept) >= highest_load(draft) { return draft }
-  balanced(kept, minimums(draft.junction, draft.stretches))
+  (kept_load, own_load) = (highest_load(kept), highest_load(draft))
+  proof looser_limits_hold(kept, kept_load, own_load - 1)
+  prove every limit: Int {
+    if limit >= 0 and is_within(plain, limit) {
+      is_within(kept, limit) and (kept_load < own_load or is_within(draft, limit))
+    }
+  } by {
+    stretches_raise_no_load(plain, kept, limit)
+    looser_limits_hold(kept, limit, kept_load - 1)
+    looser_limits_hold(draft, own_load, limit)
+  }
+
+  if kept_load < own_load { kept } else { draft }
 }
 
 // A second that was handed out early may be needed more elsewhere, so this splits a draft's cycle
@@ -228,8 +272,13 @@ fn eased(draft: Draft, least: [Minimum]) -> Draft? {
 // Times a junction with only as much green as its minimums call for.
 pub fn tightest(junction: Junction) -> Draft? {
   claim (result is none) == not is_faultless(junction)
-  claim if result is some(draft) { identical(draft.junction, junction) }
-  claim if result is some(draft) { is_shortest_cycle(junction, draft.timeline.length) }
+  claim if result is some(draft) {
+    identical(draft.junction, junction) and identical(draft.stretches, stretches_of(junction))
+  }
+
+  claim if result is some(draft) {
+    is_shortest_cycle(junction, draft.stretches, draft.timeline.length)
+  }
 
   if not can_be_timed(junction) { return none }
   stretches = stretches_of(junction)
@@ -295,6 +344,7 @@ spec fn meets_minimums(junction: Junction, stretches: Stretches, timeline: Timel
 
 pub fn Draft.add_second(edit self) {
   claim @timeline.length == old @timeline.length + 1 and identical(@junction, old @junction)
+  claim identical(@stretches, old @stretches)
   claim every run: Run {
     max(run.first, run.last) >= @timeline.slots.size
       or @timeline.duration(run) >= (old @timeline).duration(run)
@@ -367,6 +417,58 @@ pub proof fn nobody_is_sent_into_traffic(
   }
 }
 
+// Nor do two movements meet that the engineer has kept in different stages, whether or not she gave
+// them a clearing time.
+pub proof fn strangers_are_never_green_together(
+  draft: Draft,
+  one: MovementId,
+  other: MovementId,
+  second: Int,
+) {
+  require not share_a_stage(draft.junction, one, other)
+  claim not (draft.is_green(one, second) and draft.is_green(other, second))
+
+  prove every from in 0..draft.junction.stages.size {
+    every to in 0..draft.junction.stages.size {
+      not (draft.is_green_in(from, one, second) and draft.is_green_in(to, other, second))
+    }
+  } by {
+    slots_leave_time_to_clear(draft, one, other, second, second, from, to)
+  }
+}
+
+// If a vehicle and a crossing that it turns over start with one stage, the crossing has green by
+// the time that the vehicle does.
+pub proof fn nobody_steps_into_turning_traffic(
+  draft: Draft,
+  position: Size,
+  vehicle: Movement,
+  crossing: Movement,
+  second: Int,
+) {
+  spec stages = draft.junction.stages
+  spec movements = draft.junction.movements
+
+  require movements.get(vehicle.id) == vehicle and movements.get(crossing.id) == crossing
+  require turns_over(vehicle, crossing) and position < stages.size
+  require starts_in(stages, position, vehicle.id) and starts_in(stages, position, crossing.id)
+  require draft.timeline.slots[position].start <= second < draft.timeline.slots[position].end()
+
+  claim draft.is_green(crossing.id, second) or not draft.is_green(vehicle.id, second)
+
+  stretches_are_known(draft, position, vehicle.id)
+  prove draft.is_green_in(position, crossing.id, second)
+    or not draft.is_green_in(position, vehicle.id, second)
+}
+
+// Switching the stretches on never raises the highest load, or loses the chart.
+pub proof fn stretching_is_never_worse(junction: Junction) {
+  require junction.is_stretched
+  claim if plan(junction.unstretched()) returns :ready(plain) and plan(junction) returns outcome {
+    outcome is :ready(draft) and is_no_worse(draft, plain)
+  }
+}
+
 // Signals that stayed red would harm nobody either, so this says that each stage does get its
 // green.
 pub proof fn stages_get_green(draft: Draft, position: Size, id: MovementId, second: Int) {
@@ -383,10 +485,11 @@ pub proof fn no_green_is_cut_short(draft: Draft, id: MovementId, start: Int, lat
   claim draft.is_green(id, (start + later) % draft.timeline.length)
 
   stages = draft.junction.stages
-  first = stage_at(draft.timeline, start, 0)
-  greens_start_with_a_stage(draft, id, start, first)
+  position = stage_at(draft.timeline, start, 0)
+  first = if stages[position].members.has(id) { position } else { next(position, stages.size) }
+  greens_start_with_a_stage(draft, id, start, position, first)
   run = Run { first, last: last_of_green(stages, id, Run { first, last: first }) }
-  runs_are_green(draft, id, run, later)
+  runs_are_green(draft, id, run, start, later)
 }
 
 pub spec fn Draft.turns_green(self, id: MovementId, second: Int) -> Bool {

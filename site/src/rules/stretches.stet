@@ -1,10 +1,12 @@
 // A changeover waits for its longest clearing time, and most greens need less. This file works out
 // how far each one can reach into it. That's judged with every stage at its shortest, so it holds
 // for any cycle and any split.
-import ./changeovers { changeovers, next, previous }
+import ./changeovers { changeovers, next, previous, seconds_between }
 import ./junction { Junction, Stage }
 import ./movement { Movement, MovementId, shortest_green }
 import ./timeline { Run, Timeline }
+
+part proofs/stretches
 
 // These are the seconds by which greens end later than their stages, and start earlier.
 pub data Stretches { later: Seconds = Seconds(), earlier: Seconds = Seconds() }
@@ -26,14 +28,153 @@ pub fn Seconds.at(self, position: Size, id: MovementId) -> Size {
   @nonzero.get((position, id)) else 0
 }
 
+// Whether each green goes on as long as it can, and then each starts as early as it still can.
+pub spec fn are_stretches(stretches: Stretches, junction: Junction) -> Bool {
+  opaque
+
+  every at in 0..junction.stages.size {
+    every id: MovementId {
+      is_latest_end(junction, at, id, stretches.later.at(at, id))
+        and is_earliest_start(junction, stretches, at, id, stretches.earlier.at(at, id))
+    }
+  }
+}
+
+pub spec fn is_latest_end(
+  junction: Junction,
+  position: Size,
+  id: MovementId,
+  seconds: Int,
+) -> Bool {
+  require position < junction.stages.size
+
+  (seconds == 0 or can_end_later(junction, position, id, seconds))
+    and not can_end_later(junction, position, id, seconds + 1)
+}
+
+spec fn can_end_later(junction: Junction, position: Size, id: MovementId, seconds: Int) -> Bool {
+  require position < junction.stages.size
+
+  junction.is_stretched
+    and ends_in(junction.stages, position, id)
+    and seconds <= changeover_after(junction, position)
+    and every to in 0..junction.stages.size {
+      every other in junction.stages[to].members {
+        is_time_enough(junction, id, other, bare_gap(junction, position, to) - seconds)
+      }
+    }
+}
+
+pub spec fn is_earliest_start(
+  junction: Junction,
+  stretches: Stretches,
+  position: Size,
+  id: MovementId,
+  seconds: Int,
+) -> Bool {
+  require position < junction.stages.size
+
+  (seconds == 0
+      or (can_start_earlier(junction, stretches.later, position, id, seconds)
+        and follows_crossings(junction, stretches.earlier, position, id, seconds)))
+    and not (can_start_earlier(junction, stretches.later, position, id, seconds + 1)
+      and follows_crossings(junction, stretches.earlier, position, id, seconds + 1))
+}
+
+spec fn can_start_earlier(
+  junction: Junction,
+  later: Seconds,
+  position: Size,
+  id: MovementId,
+  seconds: Int,
+) -> Bool {
+  require position < junction.stages.size
+
+  to = next(position, junction.stages.size)
+  junction.is_stretched
+    and starts_in(junction.stages, position, id)
+    and seconds <= changeover_after(junction, position)
+    and every from in 0..junction.stages.size {
+      every other in junction.stages[from].members {
+        is_time_enough(
+          junction,
+          other,
+          id,
+          bare_gap(junction, from, to) - later.at(from, other) - seconds,
+        )
+      }
+    }
+}
+
+spec fn follows_crossings(
+  junction: Junction,
+  earlier: Seconds,
+  position: Size,
+  id: MovementId,
+  seconds: Int,
+) -> Bool {
+  require position < junction.stages.size
+
+  every other, crossing in junction.movements {
+    if junction.movements.get(id) is some(vehicle)
+        and turns_over(vehicle, crossing)
+        and starts_in(junction.stages, position, other) {
+      seconds <= earlier.at(position, other)
+    }
+  }
+}
+
+// Two movements that share no stage, and have no clearing time, are treated as though it were 0 s.
+pub spec fn is_time_enough(
+  junction: Junction,
+  ending: MovementId,
+  starting: MovementId,
+  seconds: Int,
+) -> Bool {
+  if junction.clearing(ending, starting) is some(needed) {
+    seconds >= needed
+  } else {
+    seconds >= 0 or share_a_stage(junction, ending, starting)
+  }
+}
+
+pub spec fn share_a_stage(junction: Junction, one: MovementId, other: MovementId) -> Bool {
+  any stage in junction.stages { stage.members.has(one) and stage.members.has(other) }
+}
+
+// Returns the seconds from the end of one stage to the start of another, if every stage lasts 5 s.
+pub spec fn bare_gap(junction: Junction, from: Size, to: Size) -> Int {
+  require max(from, to) < junction.stages.size
+
+  cycle = bare_start(junction, junction.stages.size)
+  bare_start(junction, to) + (if from < to { 0 } else { cycle }) - (bare_start(junction, from) + 5)
+}
+
+pub spec fn bare_start(junction: Junction, position: Size) -> Int {
+  require position <= junction.stages.size
+
+  if position == 0 { return 0 }
+  bare_start(junction, position - 1) + 5 + changeover_after(junction, position - 1)
+}
+
+pub spec fn changeover_after(junction: Junction, position: Size) -> Int {
+  require position < junction.stages.size
+
+  stages = junction.stages
+  seconds_between(junction, stages[position], stages[next(position, stages.size)])
+}
+
 pub fn stretches_of(junction: Junction) -> Stretches {
   require junction.stages.size > 0
+  claim are_stretches(result, junction)
 
   if not junction.is_stretched { return Stretches {} }
   bare = bare_timeline(junction)
+  proof bare_gaps_are_measured(junction, bare)
   later = tabulated(junction, (at, id) => room_after(junction, bare, at, id))
   room = tabulated(junction, (at, id) => room_before(junction, bare, later, at, id))
   earlier = tabulated(junction, (at, id) => behind_crossings(junction, room, at, id))
+  proof rooms_are_stretches(junction, room, Stretches { later, earlier })
   Stretches { later, earlier }
 }
 
@@ -45,9 +186,30 @@ pub fn bare_timeline(junction: Junction) -> Timeline {
 }
 
 fn tabulated(junction: Junction, seconds_for: fn(Size, MovementId) -> Size) -> Seconds {
+  claim every at in 0..junction.stages.size {
+    every id: MovementId {
+      result.at(at, id) == (if junction.movements.has(id) { seconds_for(at, id) } else { 0 })
+    }
+  }
+
   var table = Seconds()
   for at in 0..junction.stages.size {
+    invariant every row: Size {
+      every column: MovementId {
+        is_done = junction.movements.has(column) and row < at
+        table.at(row, column) == (if is_done { seconds_for(row, column) } else { 0 })
+      }
+    }
+
     for id, _ in junction.movements {
+      invariant every row: Size {
+        every column: MovementId {
+          is_done =
+            junction.movements.has(column) and (row < at or (row == at and not _rest.has(column)))
+          table.at(row, column) == (if is_done { seconds_for(row, column) } else { 0 })
+        }
+      }
+
       seconds = seconds_for(at, id)
       if seconds > 0 { table.nonzero[(at, id)] = seconds }
     }
@@ -59,11 +221,32 @@ fn tabulated(junction: Junction, seconds_for: fn(Size, MovementId) -> Size) -> S
 // Returns how long a green can go on into a changeover, if no other starts early.
 fn room_after(junction: Junction, bare: Timeline, position: Size, id: MovementId) -> Size {
   require position < junction.stages.size == bare.slots.size
+  claim if junction.is_stretched and is_bare(bare, junction) {
+    is_latest_end(junction, position, id, result)
+  }
 
   if not ends_in(junction.stages, position, id) { return 0 }
   var room: Int = bare.slots[position].changeover
   for to, stage in junction.stages {
+    invariant room <= bare.slots[position].changeover
+    invariant if is_bare(bare, junction) {
+      not can_end_later(junction, position, id, room + 1) and every done in 0..to {
+        every other in junction.stages[done].members {
+          is_time_enough(junction, id, other, bare_gap(junction, position, done) - room)
+        }
+      }
+    }
+
+    spec before = room
     for other in stage.members {
+      invariant room <= before
+      invariant if is_bare(bare, junction) {
+        not can_end_later(junction, position, id, room + 1) and every done in stage.members {
+          _rest.has(done)
+            or is_time_enough(junction, id, done, bare_gap(junction, position, to) - room)
+        }
+      }
+
       needed = separation(junction, id, other) else continue
       room = min(room, bare.gap(position, to) - needed)
     }
@@ -81,12 +264,44 @@ fn room_before(
   id: MovementId,
 ) -> Size {
   require position < junction.stages.size == bare.slots.size
+  claim if junction.is_stretched and is_bare(bare, junction) {
+    is_room_before(junction, later, position, id, result)
+  }
 
   if not starts_in(junction.stages, position, id) { return 0 }
   to = next(position, junction.stages.size)
   var room: Int = bare.slots[position].changeover
   for from, stage in junction.stages {
+    invariant room <= bare.slots[position].changeover
+    invariant if is_bare(bare, junction) {
+      not can_start_earlier(junction, later, position, id, room + 1) and every done in 0..from {
+        every other in junction.stages[done].members {
+          is_time_enough(
+            junction,
+            other,
+            id,
+            bare_gap(junction, done, to) - later.at(done, other) - room,
+          )
+        }
+      }
+    }
+
+    spec before = room
     for other in stage.members {
+      invariant room <= before
+      invariant if is_bare(bare, junction) {
+        not can_start_earlier(junction, later, position, id, room + 1)
+          and every done in stage.members {
+            _rest.has(done)
+              or is_time_enough(
+                junction,
+                done,
+                id,
+                bare_gap(junction, from, to) - later.at(from, done) - room,
+              )
+          }
+      }
+
       needed = separation(junction, other, id) else continue
       room = min(room, bare.gap(from, to) - later.at(from, other) - needed)
     }
@@ -98,6 +313,7 @@ fn room_before(
 // Holds back an early start, so that people on foot don't step out into traffic that's turning.
 fn behind_crossings(junction: Junction, room: Seconds, position: Size, id: MovementId) -> Size {
   require position < junction.stages.size and junction.movements.has(id)
+  claim is_held_back(junction, room, position, id, result)
 
   var seconds = room.at(position, id)
   for other, crossing in junction.movements {

@@ -15,18 +15,26 @@ proof fn greens_add_up(draft: Draft, id: MovementId, stages: Int) {
     slot = draft.timeline.slots[stages - 1]
     is_member = draft.junction.stages[stages - 1].members.has(id)
     is_in_next = draft.junction.stages[next(stages - 1, draft.junction.stages.size)].members.has(id)
-    count_stretch(draft, id, slot.start, slot.green_end(), is_member)
-    count_stretch(draft, id, slot.green_end(), slot.end(), is_member and is_in_next)
+    stretches_fit(draft, stages - 1, id)
+    ended = slot.green_end() + draft.stretches.later.at(stages - 1, id)
+    begun = slot.end() - draft.stretches.earlier.at(stages - 1, id)
+    prove every second in slot.start..slot.end() {
+      draft.is_green(id, second) == draft.is_green_in(stages - 1, id, second)
+    }
+
+    count_span(draft, id, slot.start, ended, is_member)
+    count_span(draft, id, ended, begun, is_member and is_in_next)
+    count_span(draft, id, begun, slot.end(), is_in_next)
   }
 }
 
-proof fn count_stretch(draft: Draft, id: MovementId, from: Int, to: Int, is_green: Bool) {
+proof fn count_span(draft: Draft, id: MovementId, from: Int, to: Int, is_green: Bool) {
   require 0 <= from <= to <= draft.timeline.length
   require every second in from..to { draft.is_green(id, second) == is_green }
   claim draft.count_green(id, 0, to)
     == draft.count_green(id, 0, from) + (if is_green { to - from } else { 0 })
 
-  if from < to { count_stretch(draft, id, from, to - 1, is_green) }
+  if from < to { count_span(draft, id, from, to - 1, is_green) }
 }
 
 // Finds the slot that has a second, looking from one position on.
@@ -39,19 +47,41 @@ spec fn stage_at(timeline: Timeline, second: Int, from: Size) -> Size {
   if second < timeline.slots[from].end() { from } else { stage_at(timeline, second, from + 1) }
 }
 
-proof fn greens_start_with_a_stage(draft: Draft, id: MovementId, second: Int, position: Size) {
+proof fn greens_start_with_a_stage(
+  draft: Draft,
+  id: MovementId,
+  second: Int,
+  position: Size,
+  first: Size,
+) {
+  spec stages = draft.junction.stages
+
   require position < draft.timeline.slots.size and draft.turns_green(id, second)
   require draft.timeline.slots[position].start <= second < draft.timeline.slots[position].end()
+  require first
+    == if stages[position].members.has(id) { position } else { next(position, stages.size) }
 
-  spec stages = draft.junction.stages
-  claim second == draft.timeline.slots[position].start
-  claim stages[position].members.has(id)
-    and not stages[previous(position, stages.size)].members.has(id)
+  claim second == start_of_green(draft, id, first)
+  claim stages[first].members.has(id) and not stages[previous(first, stages.size)].members.has(id)
 
+  before = previous(position, stages.size)
+  stretches_fit(draft, position, id)
+  stretches_fit(draft, before, id)
   prove draft.is_green_in(position, id, second)
   prove not draft.is_green_in(position, id, second - 1)
-  before = previous(position, stages.size)
-  prove not draft.is_green_in(before, id, draft.timeline.slots[before].end() - 1)
+  if stages[position].members.has(id) {
+    prove second == draft.timeline.slots[position].start
+    prove not draft.is_green_in(before, id, draft.timeline.slots[before].end() - 1)
+  }
+}
+
+// A green that starts earlier than the first stage does so at the end of the cycle.
+spec fn start_of_green(draft: Draft, id: MovementId, first: Size) -> Int {
+  require first < draft.timeline.slots.size
+
+  second = draft.timeline.slots[first].start
+    - draft.stretches.earlier.at(previous(first, draft.timeline.slots.size), id)
+  if second < 0 { second + draft.timeline.length } else { second }
 }
 
 // Follows a movement's green from the stages that it begins with to the last that it has.
@@ -70,15 +100,21 @@ spec fn last_of_green(stages: [Stage], id: MovementId, begun: Run) -> Size {
   last_of_green(stages, id, Run { first: begun.first, last: after })
 }
 
-proof fn runs_are_green(draft: Draft, id: MovementId, run: Run, later: Int) {
-  require run.first < draft.timeline.slots.size and run.last < draft.timeline.slots.size
-  require is_whole_green(draft.junction.stages, id, run)
-    and 0 <= later < draft.timeline.duration(run)
+proof fn runs_are_green(draft: Draft, id: MovementId, run: Run, start: Int, later: Int) {
+  spec count = draft.timeline.slots.size
+  spec cycle = draft.timeline.length
 
-  spec reached = draft.timeline.slots[run.first].start + later
-  claim draft.is_green(id, reached % draft.timeline.length)
+  require run.first < count and run.last < count and is_whole_green(draft.junction.stages, id, run)
+  require start == start_of_green(draft, id, run.first)
+  require 0 <= later < draft.timeline.duration(run) + draft.stretches.around(id, run, count)
 
-  second = if reached < draft.timeline.length { reached } else { reached - draft.timeline.length }
+  claim draft.is_green(id, (start + later) % cycle)
+
+  stretches_fit(draft, previous(run.first, count), id)
+  stretches_fit(draft, run.last, id)
+  prove 0 <= start < cycle and later < cycle
+  second = if start + later < cycle { start + later } else { start + later - cycle }
+  prove second == (start + later) % cycle
   position = stage_at(draft.timeline, second, 0)
   prove draft.is_green_in(position, id, second)
 }
@@ -140,7 +176,7 @@ proof fn replacing_meets_minimums(
   }
 }
 
-// A green that goes on through a changeover ends with the next stage, which has the time to clear.
+// A green that's in the next stage ends with that one or later, which has the time to clear.
 proof fn slots_leave_time_to_clear(
   draft: Draft,
   me: MovementId,
@@ -150,18 +186,24 @@ proof fn slots_leave_time_to_clear(
   from: Size,
   to: Size,
 ) {
-  require max(from, to) < draft.junction.stages.size and draft.junction.conflict(me, them)
-  require draft.is_green_in(from, me, mine) and draft.is_green_in(to, them, theirs)
-  claim from != to and (mine < theirs) == (from < to) and mine != theirs
-  claim draft.junction.clearing(me, them) is some(seconds)
-    and theirs + (if from < to { 0 } else { draft.timeline.length }) >= mine + 1 + seconds
+  spec stages = draft.junction.stages
 
-  prove draft.junction.clearing_times.has((me, them))
-  prove has_time_to_clear(draft.junction, draft.timeline, from, to)
-  prove has_time_to_clear(
-    draft.junction,
-    draft.timeline,
-    next(from, draft.junction.stages.size),
-    to,
-  )
+  require max(from, to) < stages.size and not share_a_stage(draft.junction, me, them)
+  require draft.is_green_in(from, me, mine) and draft.is_green_in(to, them, theirs)
+
+  claim mine != theirs
+  claim theirs + (if mine < theirs { 0 } else { draft.timeline.length })
+    >= mine + 1 + (draft.junction.clearing(me, them) else 0)
+
+  (after_from, after_to) = (next(from, stages.size), next(to, stages.size))
+  stretches_fit(draft, from, me)
+  stretches_fit(draft, to, them)
+  ending = if stages[after_from].members.has(me) { after_from } else { from }
+  starting = if stages[to].members.has(them) { to } else { after_to }
+  stretches_leave_time_to_clear(draft, me, them, ending, starting)
+
+  // In one changeover, the green that ends is over before the other starts.
+  if from == to and stages[from].members.has(them) {
+    stretches_leave_time_to_clear(draft, them, me, from, after_from)
+  }
 }

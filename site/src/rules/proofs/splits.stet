@@ -62,10 +62,11 @@ proof fn lower_load_meets_minimum(
   } by {
     one_green_is_its_run(draft, id, before.run)
     one_green_is_its_run(rival, id, before.run)
+    gained = draft.stretches.around(id, before.run, draft.junction.stages.size)
     more_green_carries(
       movement,
-      rival.timeline.duration(before.run),
-      after.seconds - 1,
+      rival.timeline.duration(before.run) + gained,
+      after.seconds - 1 + gained,
       cycle,
       limit,
     )
@@ -144,7 +145,7 @@ proof fn looser_limits_hold(draft: Draft, limit: Int, looser: Int) {
 }
 
 proof fn more_green_carries(movement: Movement, green: Int, more: Int, cycle: Int, limit: Int) {
-  require limit > 0
+  require limit >= 0
   claim if carries(movement, green, cycle, limit) and more >= green {
     carries(movement, more, cycle, limit)
   }
@@ -168,7 +169,8 @@ proof fn one_green_is_its_run(draft: Draft, id: MovementId, run: Run) {
   require has_single_greens(draft.junction.stages)
   require max(run.first, run.last) < draft.junction.stages.size
   require is_whole_green(draft.junction.stages, id, run)
-  claim draft.count_green(id, 0, draft.timeline.length) == draft.timeline.duration(run)
+  claim draft.count_green(id, 0, draft.timeline.length)
+    == draft.timeline.duration(run) + draft.stretches.around(id, run, draft.junction.stages.size)
   claim draft.timeline.duration(run) > 0
 
   stages = draft.junction.stages
@@ -195,6 +197,7 @@ proof fn red_outside_the_run(stages: [Stage], id: MovementId, run: Run, at: Size
 proof fn run_adds_up(draft: Draft, id: MovementId, run: Run, count: Size) {
   spec stages = draft.junction.stages
   spec slots = draft.timeline.slots
+  spec before = previous(run.first, stages.size)
 
   require max(run.first, run.last) < stages.size and 0 < count <= stages.size
   require not run.has(next(run.last, stages.size))
@@ -204,6 +207,8 @@ proof fn run_adds_up(draft: Draft, id: MovementId, run: Run, count: Size) {
     == (if count > run.last { slots[run.last].green_end() } else { slots[count - 1].end() })
       - (if count > run.first { Int(slots[run.first].start) } else { slots[count - 1].end() })
       + (if run.first <= run.last { 0 } else { slots[count - 1].end() })
+      + (if count > run.last { draft.stretches.later.at(run.last, id) } else { 0 })
+      + (if count > before { draft.stretches.earlier.at(before, id) } else { 0 })
 
   if count > 1 { run_adds_up(draft, id, run, count - 1) }
 }

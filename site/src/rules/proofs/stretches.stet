@@ -1,0 +1,83 @@
+part of stretches
+
+spec fn is_bare(bare: Timeline, junction: Junction) -> Bool {
+  bare.slots.size == junction.stages.size and every from in 0..junction.stages.size {
+    bare.slots[from].changeover == changeover_after(junction, from)
+      and every to in 0..junction.stages.size { bare.gap(from, to) == bare_gap(junction, from, to) }
+  }
+}
+
+proof fn bare_gaps_are_measured(junction: Junction, bare: Timeline) {
+  require bare.slots.size == junction.stages.size
+  require every at, slot in bare.slots {
+    slot.green == 5 and slot.changeover == changeover_after(junction, at)
+  }
+
+  claim is_bare(bare, junction)
+
+  prove every at in 0..bare.slots.size { bare.slots[at].start == bare_start(junction, at) }
+  prove bare.length == bare_start(junction, bare.slots.size)
+}
+
+// Nothing holds a crossing back, so following its room is the same as following its start.
+proof fn rooms_are_stretches(junction: Junction, room: Seconds, stretches: Stretches) {
+  spec later = stretches.later
+  spec earlier = stretches.earlier
+
+  require every at in 0..junction.stages.size {
+    every id: MovementId { is_latest_end(junction, at, id, later.at(at, id)) }
+  }
+
+  require every at in 0..junction.stages.size {
+    every id: MovementId { is_room_before(junction, later, at, id, room.at(at, id)) }
+  }
+
+  require every at in 0..junction.stages.size {
+    every id: MovementId { is_held_back(junction, room, at, id, earlier.at(at, id)) }
+  }
+
+  claim are_stretches(stretches, junction)
+
+  prove every at in 0..junction.stages.size {
+    every id: MovementId {
+      is_earliest_start(junction, stretches, at, id, earlier.at(at, id))
+    }
+  } by {
+    prove every other, crossing in junction.movements {
+      crossing.mode != :walking or earlier.at(at, other) == room.at(at, other)
+    } by {
+      prove is_held_back(junction, room, at, other, earlier.at(at, other))
+    }
+
+    prove is_held_back(junction, room, at, id, earlier.at(at, id))
+    prove is_room_before(junction, later, at, id, room.at(at, id))
+  }
+}
+
+spec fn is_room_before(
+  junction: Junction,
+  later: Seconds,
+  position: Size,
+  id: MovementId,
+  seconds: Int,
+) -> Bool {
+  require position < junction.stages.size
+
+  (seconds == 0 or can_start_earlier(junction, later, position, id, seconds))
+    and not can_start_earlier(junction, later, position, id, seconds + 1)
+}
+
+spec fn is_held_back(
+  junction: Junction,
+  room: Seconds,
+  position: Size,
+  id: MovementId,
+  seconds: Int,
+) -> Bool {
+  require position < junction.stages.size
+
+  seconds <= room.at(position, id)
+    and follows_crossings(junction, room, position, id, seconds)
+    and (seconds == room.at(position, id)
+      or not follows_crossings(junction, room, position, id, seconds + 1))
+}
