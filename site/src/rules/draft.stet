@@ -210,8 +210,6 @@ pub fn no_worse_than(plain: Draft, draft: Draft) -> Draft {
     }
   } by {
     stretches_raise_no_load(plain, kept, limit)
-    looser_limits_hold(kept, limit, kept_load - 1)
-    looser_limits_hold(draft, own_load, limit)
   }
 
   if kept_load < own_load { kept } else { draft }
@@ -457,8 +455,6 @@ pub proof fn nobody_steps_into_turning_traffic(
   claim draft.is_green(crossing.id, second) or not draft.is_green(vehicle.id, second)
 
   stretches_are_known(draft, position, vehicle.id)
-  prove draft.is_green_in(position, crossing.id, second)
-    or not draft.is_green_in(position, vehicle.id, second)
 }
 
 // Switching the stretches on never raises the highest load, or loses the chart.

@@ -14,9 +14,6 @@ proof fn bare_gaps_are_measured(junction: Junction, bare: Timeline) {
   }
 
   claim is_bare(bare, junction)
-
-  prove every at in 0..bare.slots.size { bare.slots[at].start == bare_start(junction, at) }
-  prove bare.length == bare_start(junction, bare.slots.size)
 }
 
 // Nothing holds a crossing back, so following its room is the same as following its start.
@@ -50,7 +47,6 @@ proof fn rooms_are_stretches(junction: Junction, room: Seconds, stretches: Stret
     }
 
     prove is_held_back(junction, room, at, id, earlier.at(at, id))
-    prove is_room_before(junction, later, at, id, room.at(at, id))
   }
 }
 

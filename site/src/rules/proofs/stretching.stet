@@ -15,8 +15,6 @@ proof fn stretches_are_known(draft: Draft, position: Size, id: MovementId) {
     id,
     stretches.earlier.at(position, id),
   )
-
-  unfold are_stretches(stretches, draft.junction)
 }
 
 proof fn stretches_fit(draft: Draft, position: Size, id: MovementId) {
@@ -60,6 +58,7 @@ proof fn gaps_only_grow(junction: Junction, timeline: Timeline, from: Size, to: 
   require has_plain_slots(junction, timeline) and max(from, to) < junction.stages.size
   claim timeline.gap(from, to) >= bare_gap(junction, from, to)
 
+  // A gap that goes round the cycle's end has a part on each side of it.
   if from < to {
     slots_only_grow(junction, timeline, from, to - 1)
   } else {
@@ -103,7 +102,6 @@ proof fn stretches_raise_no_load(plain: Draft, draft: Draft, limit: Int) {
   claim is_within(draft, limit)
 
   (cycle, count) = (draft.timeline.length, draft.junction.stages.size)
-  prove identical(plain.junction.movements, draft.junction.movements)
   prove every id, movement in plain.junction.movements {
     green = draft.count_green(id, 0, cycle)
     green == 0 or carries(movement, green, cycle, limit)
@@ -111,9 +109,6 @@ proof fn stretches_raise_no_load(plain: Draft, draft: Draft, limit: Int) {
     stretches_add_green(plain, draft, id, count)
     greens_add_up(plain, id, count)
     greens_add_up(draft, id, count)
-    without = plain.count_green(id, 0, plain.timeline.length)
-    prove without == 0 or carries(movement, without, plain.timeline.length, limit)
-    more_green_carries(movement, without, draft.count_green(id, 0, cycle), cycle, limit)
   }
 }
 
