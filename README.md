@@ -69,7 +69,8 @@ When it's on, stages and changeovers keep their rules. But in whole seconds:
 
 **Other traffic that gives way isn't allowed for.** A left turn may start before the oncoming traffic
 of its stage. A crossing may also start while traffic that turns over it is still green from the
-stage before, if the two share some stage and have no clearing time.
+stage before, if the two share some stage and have no clearing time. And where two movements are
+kept apart only by rule 4, one may turn green during the other's amber.
 
 Stretched seconds are green like any others. They count towards a minimum green, capacity and load,
 and so in the split, the shortest cycle, the plot and what's said beside an offered order. Switching
@@ -85,7 +86,8 @@ changeover, and by how many seconds. It's printed too.
 
 These hold for every junction, of the values that the page is given to draw. They know only of the
 conflicts that have been given a clearing time. The main claims are in
-[draft.stet](site/src/rules/draft.stet).
+[draft.stet](site/src/rules/draft.stet). They hold with the switch on or off, and a stretched second
+is green in all of them.
 
 - **There's no draft while conflicting movements share a stage.** Nor is there one while a conflict
   has a time in only one direction, or a stage is empty, or there's no stage. A fault is flagged in
@@ -94,14 +96,21 @@ conflicts that have been given a clearing time. The main claims are in
   no conflicting movement has green until that time has passed. That includes stages that aren't
   neighbors, and the way from the last stage back to the first.
 - **Stage and changeover seconds add up exactly to the cycle** that was asked for.
+- **Two movements that share no stage are never green together,** even with no clearing time.
+- Each stretch is as long as the five rules under "Stretching greens" allow, and no longer. With the
+  switch off, there are none. A vehicle that starts with the same stage as a crossing that it turns
+  over is never green first. Telling which crossings it turns over is only tested.
+- **Switching on never raises the highest load, or loses the chart,** however many greens a movement
+  has.
 - Once a movement turns green, it stays green for at least its minimum, even over the cycle's end.
 - A stage lasts at least 5 s, and its movements are green throughout it. A changeover is exactly the
   longest clearing time between its two stages.
 - A cycle is called too short only if no split of its greens keeps the rules above. The length
-  that's named instead is the shortest that does. That's for the stages in their given order.
+  that's named instead is the shortest that does. That's for the stages in their given order,
+  and their stretches.
 - **Where no movement has more than one green in a cycle, no other split of that cycle has a lower
-  highest load,** in whole percent. With two or more greens there may be a better split, so an
-  overload that's reported then might be avoidable.
+  highest load,** in whole percent and given the stretches. With two or more greens there may be a
+  better split, so an overload that's reported then might be avoidable.
 - A chart's row fills the cycle, and is green in just the seconds that those rules speak of. It
   flashes and shows amber as the decisions below say.
 - A row's from–to times and its total are just those seconds. A mark of a clearing time has the
@@ -141,6 +150,7 @@ however many greens a movement has, a draft is never worse than handing out seco
 - How spare green is shared, beyond the highest load.
 - That the plot of load against cycle length has each cycle's own draft. That the suggested cycle is
   the right point of that plot is proved.
+- That the list of stretches has the draft's own, and that the switch is saved and undone.
 - That what's said beside an offered order is what using it gives, and when that's a warning.
 - That once an entry is ended, the matrix shows exactly the clearing times that the chart honors,
   and that a refusal has its message.
@@ -148,7 +158,7 @@ however many greens a movement has, a draft is never worse than handing out seco
 - That the junction is saved in the storage that outlasts a crash. Killing the browser has only been
   tried by hand.
 - All that the page draws and does: the chart, the tables, the maps, the form, dragging, Undo and
-  files. One test reads two charts off the page, and holds them against the rules. Another looks
+  files. One test reads four charts off the page, and holds them against the rules. Another looks
   for text that's cut off in a printout, whose page breaks have only been looked at.
 
 ## Decisions where the brief is silent
@@ -167,7 +177,8 @@ however many greens a movement has, a draft is never worse than handing out seco
 - Each stage lasts at least 5 s. Further seconds go one at a time to the minimums, and then to the
   stage with the most heavily loaded movement. Any second that the minimums can do without is taken
   back before the rest are shared. The cycle is then split afresh only if that lowers the highest
-  load.
+  load. With the switch on, the split that it would have with the switch off is used if that has a
+  lower highest load still, once its greens are stretched.
 - A cycle that's too short is refused, with an offer to lengthen it.
 - Capacity is flow × green ÷ cycle, and up to 85% of it counts as comfortable. It doesn't allow for
   turning traffic that gives way, so lower such a movement's flow. The flows and minimum greens that

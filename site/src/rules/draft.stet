@@ -174,6 +174,7 @@ pub fn plan(junction: Junction) -> Outcome {
   if outcome is :ready(draft) { :ready(no_worse_than(plain, draft)) } else { outcome }
 }
 
+// Splits the cycle for the switch as it stands, without trying the other way.
 fn split(junction: Junction) -> Outcome {
   claim (result is :faulty) == not is_faultless(junction)
   claim if result is :too_short(needed) {
