@@ -13,12 +13,20 @@ times that you enter.
     stet test           # runs the tests
     stet release        # writes the site to site/dist
 
+## Open question
+
+**Should a changeover grow to make room for a head start?** A crossing's clearing time and its head
+start can add up to more than the changeover. The head start would then break that clearing time,
+unless the changeover grew. Two standing rules forbid both: every clearing time is honored, and a
+changeover is exactly the longest clearing time between its stages. So for now the head start is cut
+to what fits, even to nothing, and a warning says so. In the example, F1 can have at most 2 s.
+
 ## Using it
 
 It opens with an invented junction. **New** starts an empty one.
 
-1. **Movements.** Enter each one's route, demand, flow and minimum green. The form names each
-   number that it refuses, with its range.
+1. **Movements.** Enter each one's route, demand, flow and minimum green, and a crossing's head
+   start. The form names each number that it refuses, with its range.
 2. **Clearing times.** Fill in the seconds from the end of a row's green to the start of a column's,
    or paste them from a spreadsheet. Two movements conflict if they have a time, even of 0.
 3. **Stages and cycle.** Drag movements into stages, or tick them in a stage's menu, and drag the
@@ -50,7 +58,8 @@ can't be saved if another tab has changed that movement since the form was opene
 
 **Stretch greens into changeovers** is a switch on the third screen. It's part of the junction, so
 it's saved, downloaded, opened and undone with it. It starts off, also for the example, older files
-and what the browser had already saved. While it's off, a stage's greens start and end together.
+and what the browser had already saved. While it's off, a stage's greens start and end together,
+apart from [head starts](#head-starts).
 
 When it's on, stages and changeovers keep their rules. But in whole seconds:
 
@@ -77,8 +86,33 @@ and so in the split, the shortest cycle, the plot and what's said beside an offe
 it on never raises the highest load, or loses the chart. The offered order is still the one that
 loses least in changeovers, and second 0 is still the start of the first stage.
 
-While it's on, a list under the chart says which movements end later or start earlier in each
-changeover, and by how many seconds. It's printed too.
+While it's on, or a crossing has a head start, a list under the chart says which movements end later
+or start earlier in each changeover, and by how many seconds. It's printed too.
+
+## Head starts
+
+A crossing has a **head start** of 0 to 10 whole seconds, which is saved, downloaded, opened and
+undone with it. It's 0 for a new crossing, the example, older files and what the browser had already
+saved. Other modes have none: a crossing that's saved as another mode loses it, and a file that
+gives one to another mode is refused.
+
+- Each of a crossing's greens starts that many seconds before its stage, even the first stage, and
+  ends as before. A crossing that's in every stage is always green.
+- **It's cut short where the changeover has no room for it.** Each movement of the stage before
+  keeps its clearing time to the crossing, or 0 s if they have none and share no stage. Nothing else
+  cuts a head start. A warning names the crossing, the stage and the seconds that it gets there, and
+  the chart and the list show just those.
+- If a clearing time to the crossing passes over a stage, that stage is held for long enough to
+  cover the head start too.
+- If all of the stage before can be green with the crossing, a head start may be longer than the
+  changeover, and begin during that stage. The stage is then held so that it starts at least 1 s
+  before the crossing does, which keeps two greens of one crossing from running together.
+- With greens stretched, head starts come before rule 1, so no green ends so late that it takes one
+  away. The crossing starts earlier still if rule 2 lets it. Under rule 5, traffic that turns over
+  it starts at least the head start after it, or with its stage if the head start was cut short.
+
+These seconds are green like any others, wherever stretched seconds count or are shown. The limits
+in bold under "Stretching greens" apply to them too.
 
 ## The rules that it keeps
 
