@@ -58,3 +58,22 @@ test "a file says whether greens are stretched, and one from before the switch h
   junction.is_stretched = true
   expect json.decode<Junction>(json.encode(junction)).is_stretched
 }
+
+test "a file has a crossing's head start, which is 0 to 10 s, and is 0 in a file from before them" {
+  var junction = junction_of([[1]], [])
+  junction.put_movement(Movement { ..car(1), mode: :walking, head_start: 3 })
+  text = json.encode(junction)
+  for (written, head_start) in [(`,"head_start":0`, 0), (`,"head_start":10`, 10), ("", 0)] {
+    opened = json.decode<Junction>(text.replace(`,"head_start":3`, written))
+    expect opened.movements[1].head_start == head_start
+  }
+
+  for bad in ["11", "-1", "2.5", `"3"`, "null"] {
+    expect json.try_decode<Junction>(text.replace(`"head_start":3`, `"head_start":` + bad)) is none
+  }
+
+  for mode in ["car", "tram", "bicycle"] {
+    expect json.try_decode<Junction>(text.replace("walking", mode)) is none
+    expect json.try_decode<Junction>(text.replace("walking", mode).replace(":3", ":0")) is not none
+  }
+}

@@ -20,6 +20,9 @@ pub const red_amber_seconds = 2
 pub const shortest_green = flashing_seconds + 1
 pub type MinimumGreen = Int where shortest_green <= it <= 60, "Enter 5 to 60 whole seconds."
 
+// A crossing turns green this long before its stage, so that drivers can see the people on it.
+pub type HeadStart = Int where 0 <= it <= 10, "Enter 0 to 10 whole seconds."
+
 // The prefixes are from the German: Kraftfahrzeug, Tram, Rad and Fußgänger.
 pub table Mode | title: Str | prefix: Str | usual_flow: Flow | usual_green: MinimumGreen {
   car          | "Car"      | "K"         | 1800             | 8
@@ -66,7 +69,8 @@ pub data Movement {
   demand: Demand,
   flow: Flow,
   minimum_green: MinimumGreen,
-}
+  head_start: HeadStart = 0,
+} where mode == :walking or head_start == 0, "Only a crossing has a head start."
 
 pub Mode is Json
 pub Arm is Json
