@@ -2,7 +2,7 @@
 import unicode
 import widgets/dialog
 import ../rules/movement {
-  Arm, Demand, Flow, Heading, Label, MinimumGreen, Mode, Movement, MovementId, Span,
+  Arm, Demand, Flow, HeadStart, Heading, Label, MinimumGreen, Mode, Movement, MovementId, Span,
 }
 import ../workspace
 import ./map { JunctionMap, Paint }
@@ -18,6 +18,7 @@ pub view MovementForm(existing: Movement?, on.close) {
   var demand: Demand? = existing?.demand
   var flow: Flow? = existing?.flow else Mode.car.usual_flow
   var minimum_green: MinimumGreen? = existing?.minimum_green else Mode.car.usual_green
+  var head_start: HeadStart? = existing?.head_start else 0
   var problems = Set<Text>()
 
   live title = if @opened is some(movement) { "Edit {movement.label}" } else { "New movement" }
@@ -44,6 +45,7 @@ pub view MovementForm(existing: Movement?, on.close) {
       demand: try @demand,
       flow: try @flow,
       minimum_green: try @minimum_green,
+      head_start: if @mode == :walking { try @head_start } else { 0 },
     }
   }
 
@@ -132,6 +134,17 @@ pub view MovementForm(existing: Movement?, on.close) {
             on.invalid={@problems.add("A minimum green is 5 to 60 whole seconds.")}
           />
         </label>
+        if @mode == :walking {
+          <label>
+            "Head start, s"
+            <input
+              required
+              inputmode="numeric"
+              value={edit @head_start}
+              on.invalid={@problems.add("A head start is 0 to 10 whole seconds.")}
+            />
+          </label>
+        }
       </div>
       <small class="muted">
         "Flow is what could pass if the signal stayed green, such as 1800 cars for each lane."

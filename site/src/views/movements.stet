@@ -9,10 +9,11 @@ import ./tag { Tag }
 
 const columns = [
   column("label", "Movement", width: 104),
-  column("arm", "Route"),
+  column("arm", "Route", cell_class: "wrap"),
   column("demand", "Demand/h", width: 104),
   column("flow", "Flow/h of green", width: 136),
   column("minimum_green", "Min. green, s", width: 120),
+  column("head_start", "Head start, s", width: 120),
   data_table.actions_column("Actions", width: 88),
 ]
 
@@ -54,6 +55,7 @@ pub view Movements() {
           match field {
             "label" => <Tag movement={movement}/>
             "arm" => <span>{movement.route()}</span>
+            "head_start" if movement.mode != :walking => <span class="muted">"–"</span>
             "actions" => <RowButtons movement={movement} on.edit={@editing = movement.id}/>
             else => <span>{@table.cell_text(movement, field)}</span>
           }

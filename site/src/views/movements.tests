@@ -14,7 +14,7 @@ fn open_movements() -> BrowserTab {
 }
 
 fn rows(tab: BrowserTab) -> List<Text> {
-  tab.texts(css(".movements td:has(span)")).chunks(5).map(cells => cells.join(" | "))
+  tab.texts(css(".movements td:has(span)")).chunks(6).map(cells => cells.join(" | "))
 }
 
 test "a new crossing gets the usual values for walking, and is unserved at first" {
@@ -25,10 +25,10 @@ test "a new crossing gets the usual values for walking, and is unserved at first
   tab.type("Demand per hour", "75")
   tab.click("Save")
   expect rows(tab) == [
-    "K1 | From the north, ahead | 480 | 1800 | 5",
-    "K2 | From the east, right | 240 | 1800 | 5",
-    "F1 | Across the west arm | 75 | 4000 | 10",
-    "F3 | Across the north arm | 60 | 1800 | 10",
+    "K1 | From the north, ahead | 480 | 1800 | 5 | –",
+    "K2 | From the east, right | 240 | 1800 | 5 | –",
+    "F1 | Across the west arm | 75 | 4000 | 10 | 0",
+    "F3 | Across the north arm | 60 | 1800 | 10 | 0",
   ]
   tab.click("3 · Stages and cycle")
   expect flagged(tab) == ["Unserved crossing, where people never get green: F1 (west arm)."]
@@ -109,10 +109,10 @@ test "a crossing can stop at an island" {
   tab.click("Edit F3")
   tab.type("Part crossed", "the way out")
   tab.click("Save")
-  expect rows(tab)[2] == "F3 | Across the north exit | 60 | 1800 | 10"
+  expect rows(tab)[2] == "F3 | Across the north exit | 60 | 1800 | 10 | 0"
   tab.click("Edit F3")
   tab.click("Save")
-  expect rows(tab)[2] == "F3 | Across the north exit | 60 | 1800 | 10"
+  expect rows(tab)[2] == "F3 | Across the north exit | 60 | 1800 | 10 | 0"
 }
 
 test "saving an untouched form changes nothing" {
@@ -193,7 +193,7 @@ test "a form that was left open doesn't put back a minimum green that another ta
   other.click("Save")
   tab.type("Demand per hour", "600")
   tab.click("Save")
-  expect rows(other)[1] == "K2 | From the east, right | 240 | 1800 | 20"
+  expect rows(other)[1] == "K2 | From the east, right | 240 | 1800 | 20 | –"
 }
 
 fn small_with(movement: Movement) -> Junction {
@@ -241,4 +241,63 @@ test "the minimum greens are as near the flows as those are to the demands" {
   }) else panic("there are three")
 
   expect green - flow <= flow - demand
+}
+
+const head_start = "Head start, s"
+
+test "a head start is taken just if it's 0 to 10 whole seconds" {
+  tab = open_tab("/")
+  tab.click("1 · Movements")
+  tab.click("Edit F4")
+  expect tab.value(head_start) == "0"
+  for text in ["11", "-1", "2,5", "2.5", ""] {
+    tab.type(head_start, text)
+    tab.click("Save")
+    expect tab.texts(css("dialog [role=alert]")) == ["A head start is 0 to 10 whole seconds."]
+    expect saved(tab) is none
+  }
+
+  tab.type(head_start, "10")
+  tab.click("Save")
+  expect rows(tab)[13] == "F4 | Across the west arm | 150 | 4000 | 10 | 10"
+  tab.click("Edit F4")
+  expect tab.value(head_start) == "10"
+  tab.type(head_start, "0")
+  tab.click("Save")
+  expect saved(tab) == example()
+}
+
+test "only a crossing has a head start, and it loses that if it's saved as another mode" {
+  set_time_limit(120s)
+  tab = open_tab("/")
+  tab.click("1 · Movements")
+  tab.click("Edit K1")
+  expect not tab.has_text(css("dialog"), head_start)
+  tab.click("Cancel")
+  tab.click("Edit F4")
+  tab.type(head_start, "3")
+  tab.click("Save")
+  tab.click("Edit F4")
+
+  // What's left in the hidden field doesn't hold back the form.
+  tab.type(head_start, each("3", "11"))
+  tab.type("Mode", "Bicycle")
+  tab.click("Save")
+  expect rows(tab).has("F4 | From the west, ahead | 150 | 2000 | 6 | –")
+  tab.click("Edit F4")
+  tab.type("Mode", "Walking")
+  expect tab.value(head_start) == "0"
+  tab.click("Save")
+  expect saved(tab) == example()
+}
+
+test "the table has room for its routes, its head starts and its buttons" {
+  tab = open_tab("/")
+  tab.resize(each(1000, 1216, 1280), 800)
+  tab.click("1 · Movements")
+
+  // The last heading is only for screen readers, and is hidden by being cut off.
+  for part in ["html", ".movements", ".movements th:not(:last-child) *", ".movements td"] {
+    expect not tab.overflows_horizontally(css(part))
+  }
 }
