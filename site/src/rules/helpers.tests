@@ -1,7 +1,7 @@
 import random
 import ./draft { Draft, tightest }
 import ./junction { ClearingTime, Junction }
-import ./movement { Arm, Demand, Heading, MinimumGreen, Mode, Movement, MovementId, Span }
+import ./movement { Arm, Demand, HeadStart, Heading, MinimumGreen, Mode, Movement, MovementId, Span }
 
 pub fn car(id: MovementId, demand: Demand = 0, minimum_green: MinimumGreen = 5) -> Movement {
   Movement {
@@ -81,6 +81,13 @@ pub fn three_stages(k1_to_k3: ClearingTime = 12) -> Junction {
   junction.put_movement(crossing(5, :east))
   junction.cycle = 60
   stretched(junction)
+}
+
+// Makes a movement a crossing with this head start.
+pub fn with_head_start(take junction: Junction, label: Str, head_start: HeadStart) -> Junction {
+  id = junction.labeled(label) else panic("the test names one of its own movements")
+  junction.put_movement(Movement { ..junction.movements[id], mode: :walking, head_start })
+  junction
 }
 
 // Draws a junction that can be timed, with the switch on. A movement may have no stage or several

@@ -40,6 +40,29 @@ pub spec fn are_stretches(stretches: Stretches, junction: Junction) -> Bool {
   }
 }
 
+// Whether a crossing has all of its head start, or else as much as the stage before it leaves.
+pub spec fn is_head_start(
+  junction: Junction,
+  position: Size,
+  id: MovementId,
+  seconds: Int,
+) -> Bool {
+  require position < junction.stages.size
+
+  (seconds == 0 or can_start_ahead(junction, position, id, seconds))
+    and not can_start_ahead(junction, position, id, seconds + 1)
+}
+
+spec fn can_start_ahead(junction: Junction, position: Size, id: MovementId, seconds: Int) -> Bool {
+  require position < junction.stages.size
+
+  starts_in(junction.stages, position, id)
+    and seconds <= (junction.movements.get(id)?.head_start else 0)
+    and every other in junction.stages[position].members {
+      is_time_enough(junction, other, id, changeover_after(junction, position) - seconds)
+    }
+}
+
 pub spec fn is_latest_end(
   junction: Junction,
   position: Size,
@@ -216,6 +239,24 @@ fn tabulated(junction: Junction, seconds_for: fn(Size, MovementId) -> Size) -> S
   }
 
   table
+}
+
+// Returns the head start that a crossing gets in a changeover. The stage before can't end sooner,
+// and the changeover can't grow, so their clearing times may cut it short.
+pub fn head_start_in(junction: Junction, position: Size, id: MovementId) -> Size {
+  require position < junction.stages.size and junction.movements.has(id)
+  claim is_head_start(junction, position, id, result)
+
+  stages = junction.stages
+  var seconds: Int = junction.movements[id].head_start
+  if seconds == 0 or not starts_in(stages, position, id) { return 0 }
+  changeover = seconds_between(junction, stages[position], stages[next(position, stages.size)])
+  for other in stages[position].members {
+    needed = separation(junction, other, id) else continue
+    seconds = min(seconds, changeover - needed)
+  }
+
+  seconds
 }
 
 // Returns how long a green can go on into a changeover, if no other starts early.
