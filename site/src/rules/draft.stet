@@ -10,7 +10,8 @@ import ./sharing
 import ./shortening { can_replace, covers_each_stage, shortened }
 import ./stretches {
   Stretches, are_stretches, bare_gap, bare_start, bare_timeline, changeover_after, ends_in,
-  is_earliest_start, is_latest_end, share_a_stage, starts_in, stretches_of, turns_over,
+  is_earliest_start, is_head_start, is_latest_end, share_a_stage, starts_in, stretches_of,
+  turns_over,
 }
 import ./timeline { Run, Timeline }
 
@@ -27,13 +28,15 @@ pub type Draft {
   // No conflicting movements share a stage, and each conflict has a time in both directions.
   claim is_faultless(@junction)
   claim are_stretches(@stretches, @junction)
-  claim honors_clearing_times(@junction, @timeline)
+  claim honors_clearing_times(@junction, @stretches, @timeline)
+  claim holds_head_starts(@junction, @stretches, @timeline)
   claim honors_minimum_greens(@junction, @stretches, @timeline)
   claim has_plain_slots(@junction, @timeline)
 
 spec fn keeps_the_rules(junction: Junction, stretches: Stretches, timeline: Timeline) -> Bool {
   timeline.slots.size == junction.stages.size
-    and honors_clearing_times(junction, timeline)
+    and honors_clearing_times(junction, stretches, timeline)
+    and holds_head_starts(junction, stretches, timeline)
     and honors_minimum_greens(junction, stretches, timeline)
     and has_plain_slots(junction, timeline)
 }
@@ -50,22 +53,42 @@ spec fn is_shortest_cycle(junction: Junction, stretches: Stretches, length: Size
 
 // This covers any two stages, whether or not they're neighbors, and wraps round the cycle's end.
 // That their stretches keep the times too is shown by nobody_is_sent_into_traffic.
-spec fn honors_clearing_times(junction: Junction, timeline: Timeline) -> Bool {
+spec fn honors_clearing_times(
+  junction: Junction,
+  stretches: Stretches,
+  timeline: Timeline,
+) -> Bool {
   require timeline.slots.size == junction.stages.size
 
   every from in 0..junction.stages.size {
-    every to in 0..junction.stages.size { has_time_to_clear(junction, timeline, from, to) }
+    every to in 0..junction.stages.size {
+      has_time_to_clear(junction, stretches, timeline, from, to)
+    }
   }
 }
 
-spec fn has_time_to_clear(junction: Junction, timeline: Timeline, from: Size, to: Size) -> Bool {
+spec fn has_time_to_clear(
+  junction: Junction,
+  stretches: Stretches,
+  timeline: Timeline,
+  from: Size,
+  to: Size,
+) -> Bool {
   require timeline.slots.size == junction.stages.size and max(from, to) < junction.stages.size
 
   next_start = Int(timeline.slots[to].start) + (if from < to { 0 } else { timeline.length })
   every pair, seconds in junction.clearing_times {
     if junction.stages[from].members.has(pair.0) and junction.stages[to].members.has(pair.1) {
-      next_start >= timeline.slots[from].green_end() + seconds
+      next_start - stretches.head_starts.at(previous(to, junction.stages.size), pair.1)
+        >= timeline.slots[from].green_end() + seconds
     }
+  }
+}
+
+// A head start begins after the stage before it does, so it never runs into an earlier green.
+spec fn holds_head_starts(junction: Junction, stretches: Stretches, timeline: Timeline) -> Bool {
+  every at, slot in timeline.slots {
+    every id, _ in junction.movements { slot.end() - stretches.head_starts.at(at, id) > slot.start }
   }
 }
 

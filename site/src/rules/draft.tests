@@ -2,7 +2,8 @@ import random
 import ./capacity { peaks }
 import ./example { example }
 import ./helpers {
-  FewIds, Sketch, car, drawn_junction, junction_of, stretched, three_stages, two_stages,
+  FewIds, Sketch, car, drawn_junction, drawn_with_head_starts, junction_of, stretched, three_stages,
+  two_stages, with_head_start,
 }
 import ./movement { Movement }
 import ./stretches { turns_over }
@@ -88,7 +89,12 @@ test "someone who watches the signals with a stopwatch sees every rule kept" (sk
 test "stretched greens keep every rule, and keep strangers and turning traffic back" {
   set_time_limit(120s)
   var chance = random.new(each(0..200))
-  junction = drawn_junction(edit chance)
+  junction = match each(0..3) {
+    0 => drawn_junction(edit chance)
+    1 => drawn_with_head_starts(edit chance)
+    else => drawn_with_head_starts(edit chance).unstretched()
+  }
+
   var draft = tightest(junction) else panic("it has no faults")
   for _ in 0..chance.below(2) * chance.below(30) { draft.add_second() }
   expect_rules_kept(draft)
@@ -106,7 +112,8 @@ test "stretched greens keep every rule, and keep strangers and turning traffic b
         start_together = [one, other].all(it => after.has(it) and not before.has(it))
         if not start_together or not turns_over(vehicle, crossing) { continue }
         for second in slot.start..slot.end() {
-          expect draft.is_green(other, second) or not draft.is_green(one, second)
+          if not draft.is_green(one, second) { continue }
+          for back in 0..=crossing.head_start { expect draft.is_green(other, second - back) }
         }
       }
     }
@@ -162,7 +169,12 @@ test "switching on doesn't raise the highest load, even if a movement has two gr
 test "switching on never raises a point of the plot, or loses one" {
   set_time_limit(120s)
   var chance = random.new(each(0..40))
-  junction = drawn_junction(edit chance)
+  junction = if each(false, true) {
+    drawn_with_head_starts(edit chance)
+  } else {
+    drawn_junction(edit chance)
+  }
+
   switched_on = peaks(junction)
   for plain in peaks(junction.unstretched()) {
     expect switched_on.any(it => it.cycle == plain.cycle and it.load <= plain.load)
@@ -187,6 +199,32 @@ test "a stage is held for a clearing time that passes over it, with the switch o
   expect plan(junction) is :too_short(47)
   junction.cycle = 47
   expect slots_of(junction) == [(10, 10), (11, 4), (8, 4)]
+}
+
+test "a stage is held for a head start too, if the crossing's clearing time passes over it" {
+  var junction = with_head_start(
+    junction_of([[1], [2], [3]], [(1, 3, 20), (3, 1, 4), (2, 3, 0), (3, 2, 0)]),
+    "K3",
+    3,
+  )
+  junction.is_stretched = each(true, false)
+
+  // B to C takes no time, so there's no room for the head start until K4 makes some.
+  expect tightest(junction)?.timeline.slots.map(it => it.green) == [5, 20, 5]
+  junction.put_movement(car(4))
+  junction.place(4, 2)
+  for (ending, starting) in [(2, 4), (4, 2)] { junction.set_clearing(ending, starting, 6) }
+  draft = tightest(junction) else panic("it has no faults")
+  expect draft.timeline.slots.map(it => it.green) == [5, 17, 5]
+  expect draft.is_green(3, 25) and not draft.is_green(3, 24)
+}
+
+test "a head start begins in the stage before if nothing there is in its way, for each green" {
+  var junction = with_head_start(junction_of([[1, 2], [1], [1, 2], [1]], []), "K2", 8)
+  junction.is_stretched = each(true, false)
+  draft = tightest(junction) else panic("it has no faults")
+  expect draft.timeline.slots.map(it => it.green) == [5, 9, 5, 9]
+  expect List.filled_by(28, at => at).filter(at => not draft.is_green(2, at)) == [5, 19]
 }
 
 type Seconds = Int where 5 <= it <= 20

@@ -90,6 +90,20 @@ pub fn with_head_start(take junction: Junction, label: Str, head_start: HeadStar
   junction
 }
 
+// The stages are A: K1 K3 F1 and B: K2. K1 turns over F1, whose id is 4 and whose head start is 3 s.
+pub fn turning_traffic() -> Junction {
+  var junction = junction_of(
+    [[1, 3, 4], [2]],
+    [(1, 2, 4), (2, 1, 4), (3, 2, 4), (2, 3, 9), (4, 2, 10), (2, 4, 5)],
+  )
+  junction.put_movement(Movement { ..car(1, 400, 8), heading: :ahead_right })
+  junction.put_movement(Movement { ..car(2, 400, 8), arm: :west })
+  junction.put_movement(Movement { ..car(3, 200, 8), arm: :south })
+  junction.put_movement(Movement { ..crossing(4, :west), head_start: 3 })
+  junction.cycle = 61
+  junction
+}
+
 // Draws a junction that can be timed, with the switch on. A movement may have no stage or several
 // greens, and two that share no stage may have no clearing time.
 pub fn drawn_junction(edit chance: random.Rng) -> Junction {
@@ -119,6 +133,16 @@ pub fn drawn_junction(edit chance: random.Rng) -> Junction {
   }
 
   stretched(junction)
+}
+
+// Draws such a junction in which most crossings have a head start.
+pub fn drawn_with_head_starts(edit chance: random.Rng) -> Junction {
+  var junction = drawn_junction(edit chance)
+  for crossing in junction.listed().filter(it => it.mode == :walking) {
+    junction.put_movement(Movement { ..crossing, head_start: chance.below(11) })
+  }
+
+  junction
 }
 
 pub type FewIds = Int where 1 <= it <= 6

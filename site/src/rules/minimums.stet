@@ -1,5 +1,6 @@
 // A changeover covers only the clearing times between neighboring stages. This file works out how
-// long stages have to last to cover the others, and to give each movement its minimum green.
+// long stages have to last to cover the others, to leave room for head starts, and to give each
+// movement its minimum green.
 import ./changeovers { next, previous, seconds_between }
 import ./junction { Junction, Stage }
 import ./movement { MovementId, shortest_green }
@@ -50,21 +51,69 @@ fn all_runs(count: Size) -> List<Run> {
 
 pub fn least_duration(junction: Junction, stretches: Stretches, run: Run) -> Int {
   require run.first < junction.stages.size and run.last < junction.stages.size
-  claim shortest_green <= result <= 60
+  claim shortest_green <= result
+  claim any id: MovementId { result <= 60 + stretches.head_starts.at(run.last, id) }
 
   for_greens = longest_minimum_green(junction, stretches, run)
-  max(shortest_green, max(clearing_across(junction, run), for_greens))
+  for_head_starts = if run.first == run.last {
+    head_start_within(junction, stretches, run.last)
+  } else {
+    0
+  }
+
+  max(
+    max(shortest_green, for_head_starts),
+    max(clearing_across(junction, stretches, run), for_greens),
+  )
 }
 
 // A clearing time from the stage before a run to the one after it is served by the changeover at
 // each end of the run. This returns the seconds that are left for the run itself.
-fn clearing_across(junction: Junction, run: Run) -> Int {
+fn clearing_across(junction: Junction, stretches: Stretches, run: Run) -> Int {
   stages = junction.stages
   before = stages[previous(run.first, stages.size)]
   after = stages[next(run.last, stages.size)]
   entering = seconds_between(junction, before, stages[run.first])
   leaving = seconds_between(junction, stages[run.last], after)
-  seconds_between(junction, before, after) - entering - leaving
+  seconds_with_head_starts(junction, stretches, before, run.last) - entering - leaving
+}
+
+// Returns the seconds that have to pass from the end of a stage to the end of a changeover.
+fn seconds_with_head_starts(
+  junction: Junction,
+  stretches: Stretches,
+  from: Stage,
+  position: Size,
+) -> Int {
+  require position < junction.stages.size
+
+  to = junction.stages[next(position, junction.stages.size)]
+  var longest: Int = seconds_between(junction, from, to)
+  for starting in to.members {
+    head_start = stretches.head_starts.at(position, starting)
+    if head_start == 0 { continue }
+    for ending in from.members {
+      if junction.clearing(ending, starting) is some(seconds) {
+        longest = max(longest, Int(seconds) + head_start)
+      }
+    }
+  }
+
+  longest
+}
+
+// A head start that's longer than its changeover begins in the stage before. This returns how long
+// that stage has to last, to start a second before it.
+fn head_start_within(junction: Junction, stretches: Stretches, position: Size) -> Int {
+  require position < junction.stages.size
+
+  stages = junction.stages
+  var longest = 0
+  for id, _ in junction.movements {
+    longest = max(longest, stretches.head_starts.at(position, id))
+  }
+
+  longest + 1 - seconds_between(junction, stages[position], stages[next(position, stages.size)])
 }
 
 // A green's stretches count towards its minimum, and this returns the most that's left for the run.

@@ -10,7 +10,13 @@ import ./stretches { Stretches, stretches_of }
 
 // Each stage has a movement of its own, and most share another with the stage that's `reach` on. So
 // with a reach of 1 every movement has one green, and with 2 it may have two.
-fn drawn(edit chance: random.Rng, count: Size, reach: Size, is_stretched: Bool) -> Junction {
+fn drawn(
+  edit chance: random.Rng,
+  count: Size,
+  reach: Size,
+  is_stretched: Bool,
+  has_head_starts: Bool,
+) -> Junction {
   var junction = junction_of(List.filled(count, []), [])
   junction.is_stretched = is_stretched
   for at in 0..count {
@@ -33,14 +39,19 @@ fn drawn(edit chance: random.Rng, count: Size, reach: Size, is_stretched: Bool) 
     }
   }
 
+  for movement in junction.listed() {
+    if not has_head_starts or chance.below(2) == 0 { continue }
+    junction.put_movement(Movement { ..movement, mode: :walking, head_start: chance.below(11) })
+  }
+
   shortest = tightest(junction)?.timeline.length else panic("it has no faults")
   junction.cycle = CycleTime.of(shortest + chance.below(12))
-    else return drawn(edit chance, count, reach, is_stretched)
+    else return drawn(edit chance, count, reach, is_stretched, has_head_starts)
   junction
 }
 
 // Returns the lowest highest load of any split that begins with these greens and keeps the rules.
-// `clearing` has the longest time from each stage to each other.
+// `clearing` has the longest time from each stage to each other, with any head start added.
 fn lowest_load(
   junction: Junction,
   stretches: Stretches,
@@ -72,6 +83,7 @@ fn load_of(
   for id, movement in junction.movements {
     var green = 0
     for at, stage in junction.stages {
+      if stretches.head_starts.at(at, id) >= greens[at] + changeovers[at] { return none }
       green += stretches.later.at(at, id) + stretches.earlier.at(at, id)
       if not stage.members.has(id) { continue }
       green += greens[at]
@@ -95,12 +107,14 @@ fn load_of(
 }
 
 fn longest_times(junction: Junction) -> List<List<Int>> {
-  var longest = List.filled(junction.stages.size, List.filled(junction.stages.size, 0))
+  (count, head_starts) = (junction.stages.size, stretches_of(junction).head_starts)
+  var longest = List.filled(count, List.filled(count, 0))
   for pair, seconds in junction.clearing_times {
     for from, ending in junction.stages {
       for to, starting in junction.stages {
         if ending.members.has(pair.0) and starting.members.has(pair.1) {
-          longest[from][to] = max(longest[from][to], seconds)
+          head_start = head_starts.at((to + count - 1) % count, pair.1)
+          longest[from][to] = max(longest[from][to], Int(seconds) + head_start)
         }
       }
     }
@@ -123,7 +137,7 @@ fn checked_draft(junction: Junction) -> Draft {
 test "where each movement has one green, no split has a lower highest load" {
   set_time_limit(120s)
   var chance = random.new(each(0..200))
-  junction = drawn(edit chance, 3 + chance.below(3), 1, each(false, true))
+  junction = drawn(edit chance, 3 + chance.below(3), 1, each(false, true), each(false, true))
   lowest = lowest_load(junction, stretches_of(junction), longest_times(junction), [])
   expect highest_load(checked_draft(junction)) == lowest
 }
@@ -131,5 +145,7 @@ test "where each movement has one green, no split has a lower highest load" {
 test "where a movement has two greens, a draft changes only for a lower highest load" {
   set_time_limit(120s)
   var chance = random.new(each(0..50))
-  _ = checked_draft(drawn(edit chance, 4 + chance.below(3), 2, each(false, true)))
+  _ = checked_draft(
+    drawn(edit chance, 4 + chance.below(3), 2, each(false, true), each(false, true))
+  )
 }

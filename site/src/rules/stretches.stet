@@ -1,6 +1,6 @@
 // A changeover waits for its longest clearing time, and most greens need less. This file works out
 // how far each one can reach into it. That's judged with every stage at its shortest, so it holds
-// for any cycle and any split.
+// for any cycle and any split. Crossings get their head starts first, even with the switch off.
 import ./changeovers { changeovers, next, previous, seconds_between }
 import ./junction { Junction, Stage }
 import ./movement { Movement, MovementId, shortest_green }
@@ -8,8 +8,13 @@ import ./timeline { Run, Timeline }
 
 part proofs/stretches
 
-// These are the seconds by which greens end later than their stages, and start earlier.
-pub data Stretches { later: Seconds = Seconds(), earlier: Seconds = Seconds() }
+// These are the seconds by which greens end later than their stages, and start earlier. Head
+// starts are counted in `earlier`, and are the only part of it that a stage may be held for.
+pub data Stretches {
+  later: Seconds = Seconds(),
+  earlier: Seconds = Seconds(),
+  head_starts: Seconds = Seconds(),
+}
 
 // Returns the seconds that a green gains at both ends, if it's green for just this run of stages.
 pub fn Stretches.around(self, id: MovementId, run: Run, stage_count: Size) -> Int {
@@ -28,13 +33,15 @@ pub fn Seconds.at(self, position: Size, id: MovementId) -> Size {
   @nonzero.get((position, id)) else 0
 }
 
-// Whether each green goes on as long as it can, and then each starts as early as it still can.
+// Whether each crossing has its head start, then each green goes on as long as it can, and then
+// each starts as early as it still can.
 pub spec fn are_stretches(stretches: Stretches, junction: Junction) -> Bool {
   opaque
 
   every at in 0..junction.stages.size {
     every id: MovementId {
-      is_latest_end(junction, at, id, stretches.later.at(at, id))
+      is_head_start(junction, at, id, stretches.head_starts.at(at, id))
+        and is_latest_end(junction, stretches.head_starts, at, id, stretches.later.at(at, id))
         and is_earliest_start(junction, stretches, at, id, stretches.earlier.at(at, id))
     }
   }
@@ -65,17 +72,24 @@ spec fn can_start_ahead(junction: Junction, position: Size, id: MovementId, seco
 
 pub spec fn is_latest_end(
   junction: Junction,
+  head_starts: Seconds,
   position: Size,
   id: MovementId,
   seconds: Int,
 ) -> Bool {
   require position < junction.stages.size
 
-  (seconds == 0 or can_end_later(junction, position, id, seconds))
-    and not can_end_later(junction, position, id, seconds + 1)
+  (seconds == 0 or can_end_later(junction, head_starts, position, id, seconds))
+    and not can_end_later(junction, head_starts, position, id, seconds + 1)
 }
 
-spec fn can_end_later(junction: Junction, position: Size, id: MovementId, seconds: Int) -> Bool {
+spec fn can_end_later(
+  junction: Junction,
+  head_starts: Seconds,
+  position: Size,
+  id: MovementId,
+  seconds: Int,
+) -> Bool {
   require position < junction.stages.size
 
   junction.is_stretched
@@ -83,7 +97,8 @@ spec fn can_end_later(junction: Junction, position: Size, id: MovementId, second
     and seconds <= changeover_after(junction, position)
     and every to in 0..junction.stages.size {
       every other in junction.stages[to].members {
-        is_time_enough(junction, id, other, bare_gap(junction, position, to) - seconds)
+        head_start = head_starts.at(previous(to, junction.stages.size), other)
+        is_time_enough(junction, id, other, bare_gap(junction, position, to) - head_start - seconds)
       }
     }
 }
@@ -97,7 +112,9 @@ pub spec fn is_earliest_start(
 ) -> Bool {
   require position < junction.stages.size
 
-  (seconds == 0
+  head_start = stretches.head_starts.at(position, id)
+  seconds >= head_start
+    and (seconds == head_start
       or (can_start_earlier(junction, stretches.later, position, id, seconds)
         and follows_crossings(junction, stretches.earlier, position, id, seconds)))
     and not (can_start_earlier(junction, stretches.later, position, id, seconds + 1)
@@ -142,7 +159,7 @@ spec fn follows_crossings(
     if junction.movements.get(id) is some(vehicle)
         and turns_over(vehicle, crossing)
         and starts_in(junction.stages, position, other) {
-      seconds <= earlier.at(position, other)
+      seconds + crossing.head_start <= earlier.at(position, other)
     }
   }
 }
@@ -191,14 +208,18 @@ pub fn stretches_of(junction: Junction) -> Stretches {
   require junction.stages.size > 0
   claim are_stretches(result, junction)
 
-  if not junction.is_stretched { return Stretches {} }
+  head_starts = tabulated(junction, (at, id) => head_start_in(junction, at, id))
+  if not junction.is_stretched { return Stretches { earlier: head_starts, head_starts } }
   bare = bare_timeline(junction)
   proof bare_gaps_are_measured(junction, bare)
-  later = tabulated(junction, (at, id) => room_after(junction, bare, at, id))
-  room = tabulated(junction, (at, id) => room_before(junction, bare, later, at, id))
+  later = tabulated(junction, (at, id) => room_after(junction, bare, head_starts, at, id))
+  room = tabulated(
+    junction,
+    (at, id) => max(head_starts.at(at, id), room_before(junction, bare, later, at, id)),
+  )
   earlier = tabulated(junction, (at, id) => behind_crossings(junction, room, at, id))
-  proof rooms_are_stretches(junction, room, Stretches { later, earlier })
-  Stretches { later, earlier }
+  proof rooms_are_stretches(junction, room, Stretches { later, earlier, head_starts })
+  Stretches { later, earlier, head_starts }
 }
 
 // Lays out a junction's stages as if each lasted just 5 s.
@@ -259,11 +280,17 @@ pub fn head_start_in(junction: Junction, position: Size, id: MovementId) -> Size
   seconds
 }
 
-// Returns how long a green can go on into a changeover, if no other starts early.
-fn room_after(junction: Junction, bare: Timeline, position: Size, id: MovementId) -> Size {
+// Returns how long a green can go on into a changeover, if only head starts are early.
+fn room_after(
+  junction: Junction,
+  bare: Timeline,
+  head_starts: Seconds,
+  position: Size,
+  id: MovementId,
+) -> Size {
   require position < junction.stages.size == bare.slots.size
   claim if junction.is_stretched and is_bare(bare, junction) {
-    is_latest_end(junction, position, id, result)
+    is_latest_end(junction, head_starts, position, id, result)
   }
 
   if not ends_in(junction.stages, position, id) { return 0 }
@@ -271,25 +298,38 @@ fn room_after(junction: Junction, bare: Timeline, position: Size, id: MovementId
   for to, stage in junction.stages {
     invariant room <= bare.slots[position].changeover
     invariant if is_bare(bare, junction) {
-      not can_end_later(junction, position, id, room + 1) and every done in 0..to {
+      not can_end_later(junction, head_starts, position, id, room + 1) and every done in 0..to {
         every other in junction.stages[done].members {
-          is_time_enough(junction, id, other, bare_gap(junction, position, done) - room)
+          head_start = head_starts.at(previous(done, junction.stages.size), other)
+          is_time_enough(
+            junction,
+            id,
+            other,
+            bare_gap(junction, position, done) - head_start - room,
+          )
         }
       }
     }
 
     spec before = room
+    entering = previous(to, junction.stages.size)
     for other in stage.members {
       invariant room <= before
       invariant if is_bare(bare, junction) {
-        not can_end_later(junction, position, id, room + 1) and every done in stage.members {
-          _rest.has(done)
-            or is_time_enough(junction, id, done, bare_gap(junction, position, to) - room)
-        }
+        not can_end_later(junction, head_starts, position, id, room + 1)
+          and every done in stage.members {
+            _rest.has(done)
+              or is_time_enough(
+                junction,
+                id,
+                done,
+                bare_gap(junction, position, to) - head_starts.at(entering, done) - room,
+              )
+          }
       }
 
       needed = separation(junction, id, other) else continue
-      room = min(room, bare.gap(position, to) - needed)
+      room = min(room, bare.gap(position, to) - head_starts.at(entering, other) - needed)
     }
   }
 
@@ -306,7 +346,7 @@ fn room_before(
 ) -> Size {
   require position < junction.stages.size == bare.slots.size
   claim if junction.is_stretched and is_bare(bare, junction) {
-    is_room_before(junction, later, position, id, result)
+    is_room_before(junction, later, position, id, 0, result)
   }
 
   if not starts_in(junction.stages, position, id) { return 0 }
@@ -360,7 +400,7 @@ fn behind_crossings(junction: Junction, room: Seconds, position: Size, id: Movem
   for other, crossing in junction.movements {
     if turns_over(junction.movements[id], crossing)
         and starts_in(junction.stages, position, other) {
-      seconds = min(seconds, room.at(position, other))
+      seconds = min(seconds, max(0, Int(room.at(position, other)) - crossing.head_start))
     }
   }
 

@@ -1,7 +1,8 @@
 import random
 import ./example { example }
 import ./helpers {
-  car, drawn_junction, junction_of, stretched, three_stages, two_stages, with_head_start,
+  car, drawn_junction, drawn_with_head_starts, junction_of, stretched, three_stages,
+  turning_traffic, two_stages, with_head_start,
 }
 import ./movement { Arm, Heading, Mode, Span }
 
@@ -93,8 +94,21 @@ test "a head start waits for the end of a green that shares no stage with it, bu
   expect head_starts_of(junction, "K3") == [10, 0, 0]
 }
 
+test "a head start is kept from the greens before it, and from traffic that turns over it" {
+  expect written(turning_traffic()) == [" | ", " | F1 3"]
+  junction = stretched(turning_traffic())
+  expect written(junction) == ["K1 6, K3 6 | ", " | K1 1, F1 4"]
+  expect written(with_head_start(junction, "F1", 0)) == ["K1 6, K3 6 | ", " | K1 4, F1 4"]
+  expect written(with_head_start(junction, "F1", 10)) == ["K1 6, K3 6 | ", " | F1 4"]
+
+  // Without the head starts, K5 and K6 would end 5 s later, K7 8 s and R1 3 s.
+  led = with_head_start(with_head_start(stretched(example()), "F2", 2), "F4", 3)
+  expect written(led)[3] == "K5 2, K6 3, K7 6, R1 1, F3 1 | T1 1, F2 2, F4 3"
+}
+
 // This is a slow model. It paints each green on a cycle whose stages last 5 s, and then adds a
-// second at a time while that one second keeps its distance from every other green.
+// second at a time while that one second keeps its distance from every other green. A head
+// start keeps it only from the stage before, since any other stage can be held for it.
 fn painted(junction: Junction) -> Stretches {
   (stages, waits) = (junction.stages, changeovers(junction))
   cycle = waits.sum() + 5 * stages.size
@@ -109,6 +123,24 @@ fn painted(junction: Junction) -> Stretches {
     }
   }
 
+  for at, stage in stages {
+    for id in stages[(at + 1) % stages.size].members {
+      if stage.members.has(id) { continue }
+      for early in 1..=junction.movements[id].head_start {
+        is_too_soon = any other in stage.members {
+          not stages.any(it => it.members.has(id) and it.members.has(other))
+            and begins[at + 1] - early < begins[at] + 5 + (junction.clearing(other, id) else 0)
+        }
+
+        if is_too_soon { break }
+        lit.add((id, (begins[at + 1] - early).floor_mod(cycle)))
+        found.head_starts.nonzero[(at, id)] = early
+        found.earlier.nonzero[(at, id)] = early
+      }
+    }
+  }
+
+  if not junction.is_stretched { return found }
   for at, stage in stages {
     for id in stage.members {
       if stages[(at + 1) % stages.size].members.has(id) { continue }
@@ -127,9 +159,15 @@ fn painted(junction: Junction) -> Stretches {
         .filter(it => stages[(at + 1) % stages.size].members.has(it.id))
         .filter(it => not stage.members.has(it.id))
       if not starting.has(movement) { continue }
-      for second in reverse begins[at] + 5..begins[at + 1] {
+      for second in reverse begins[at] + 5..begins[at + 1] - found.head_starts.at(at, id) {
         if not is_clear(junction, lit, cycle, id, second, -1) { break }
-        if starting.any(it => turns_over(movement, it) and not lit.has((it.id, second))) { break }
+        crossed = starting.filter(it => turns_over(movement, it))
+        if crossed.any(
+          it => begins[at + 1] - found.earlier.at(at, it.id) + it.head_start > second
+        ) {
+          break
+        }
+
         lit.add((id, second))
         found.earlier.nonzero.get_or_insert((at, id), 0) += 1
       }
@@ -161,4 +199,12 @@ test "stretches are those of a model that adds one second at a time" {
   var chance = random.new(each(0..400))
   junction = drawn_junction(edit chance)
   expect stretches_of(junction) == painted(junction)
+}
+
+test "head starts are those of that model too, with the switch on or off" {
+  var chance = random.new(each(0..400))
+  junction = drawn_with_head_starts(edit chance)
+  for switched in [junction.unstretched(), junction] {
+    expect stretches_of(switched) == painted(switched)
+  }
 }

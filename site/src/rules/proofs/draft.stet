@@ -124,7 +124,9 @@ proof fn minimums_keep_the_rules(junction: Junction, stretches: Stretches, timel
   claim keeps_the_rules(junction, stretches, timeline)
 
   prove every from in 0..junction.stages.size {
-    every to in 0..junction.stages.size { has_time_to_clear(junction, timeline, from, to) }
+    every to in 0..junction.stages.size {
+      has_time_to_clear(junction, stretches, timeline, from, to)
+    }
   } by {
     minimums_leave_time_to_clear(junction, stretches, timeline, from, to)
   }
@@ -140,7 +142,7 @@ proof fn minimums_leave_time_to_clear(
 ) {
   require is_faultless(junction) and meets_minimums(junction, stretches, timeline)
   require max(from, to) < junction.stages.size
-  claim has_time_to_clear(junction, timeline, from, to)
+  claim has_time_to_clear(junction, stretches, timeline, from, to)
 
   count = junction.stages.size
   if from != to and to != next(from, count) {

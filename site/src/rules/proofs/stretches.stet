@@ -20,13 +20,19 @@ proof fn bare_gaps_are_measured(junction: Junction, bare: Timeline) {
 proof fn rooms_are_stretches(junction: Junction, room: Seconds, stretches: Stretches) {
   spec later = stretches.later
   spec earlier = stretches.earlier
+  spec head_starts = stretches.head_starts
 
   require every at in 0..junction.stages.size {
-    every id: MovementId { is_latest_end(junction, at, id, later.at(at, id)) }
+    every id: MovementId {
+      is_head_start(junction, at, id, head_starts.at(at, id))
+        and is_latest_end(junction, head_starts, at, id, later.at(at, id))
+    }
   }
 
   require every at in 0..junction.stages.size {
-    every id: MovementId { is_room_before(junction, later, at, id, room.at(at, id)) }
+    every id: MovementId {
+      is_room_before(junction, later, at, id, head_starts.at(at, id), room.at(at, id))
+    }
   }
 
   require every at in 0..junction.stages.size {
@@ -55,11 +61,13 @@ spec fn is_room_before(
   later: Seconds,
   position: Size,
   id: MovementId,
+  least: Int,
   seconds: Int,
 ) -> Bool {
   require position < junction.stages.size
 
-  (seconds == 0 or can_start_earlier(junction, later, position, id, seconds))
+  seconds >= least
+    and (seconds == least or can_start_earlier(junction, later, position, id, seconds))
     and not can_start_earlier(junction, later, position, id, seconds + 1)
 }
 
@@ -73,7 +81,7 @@ spec fn is_held_back(
   require position < junction.stages.size
 
   seconds <= room.at(position, id)
-    and follows_crossings(junction, room, position, id, seconds)
+    and (seconds == 0 or follows_crossings(junction, room, position, id, seconds))
     and (seconds == room.at(position, id)
       or not follows_crossings(junction, room, position, id, seconds + 1))
 }

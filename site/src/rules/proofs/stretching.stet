@@ -7,7 +7,14 @@ proof fn stretches_are_known(draft: Draft, position: Size, id: MovementId) {
 
   require position < draft.junction.stages.size
 
-  claim is_latest_end(draft.junction, position, id, stretches.later.at(position, id))
+  claim is_head_start(draft.junction, position, id, stretches.head_starts.at(position, id))
+  claim is_latest_end(
+    draft.junction,
+    stretches.head_starts,
+    position,
+    id,
+    stretches.later.at(position, id),
+  )
   claim is_earliest_start(
     draft.junction,
     stretches,
@@ -51,7 +58,7 @@ proof fn stretches_leave_time_to_clear(
   stretches_are_known(draft, from, me)
   stretches_are_known(draft, previous(to, stages.size), them)
   gaps_only_grow(draft.junction, draft.timeline, from, to)
-  prove has_time_to_clear(draft.junction, draft.timeline, from, to)
+  prove has_time_to_clear(draft.junction, draft.stretches, draft.timeline, from, to)
 }
 
 proof fn gaps_only_grow(junction: Junction, timeline: Timeline, from: Size, to: Size) {
