@@ -51,6 +51,11 @@ pub fn open_with(junction: Junction) -> BrowserTab {
   tab
 }
 
+pub fn open_file(tab: BrowserTab, contents: [u8]) {
+  tab.add_file("junction.json", "application/json", contents)
+  tab.type(css("input[type=file]"), "junction.json")
+}
+
 pub fn saved(tab: BrowserTab) -> Junction? {
   json.try_decode<Junction>(try tab.stored(:unsent, "junction"))
 }
@@ -74,6 +79,20 @@ pub fn bands(tab: BrowserTab, label: Str) -> List<Text> {
     tab.count(css(row)),
     at => tab.attribute(css("{row}:nth-child({at + 1})"), "data-tip") else "",
   )
+}
+
+// Reads the list under the chart, with a line for each changeover.
+pub fn listed(tab: BrowserTab) -> List<Text> {
+  List.filled_by(tab.count(css(".stretches tbody tr:has(.stretched)")), at => {
+    row = `.stretches tr[aria-rowindex="` + "{at + 2}" + `"]`
+    [
+      tab.texts(css("{row} td > span")),
+      tab.texts(css("{row} td:nth-child(2) li")),
+      tab.texts(css("{row} td:nth-child(3) li")),
+    ]
+      .map(it => it.join(", "))
+      .join(" | ")
+  })
 }
 
 pub fn flagged(tab: BrowserTab) -> List<Text> { tab.texts(css(".findings li > span")) }

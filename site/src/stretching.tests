@@ -1,7 +1,7 @@
 // These tests use the switch that stretches greens, and read back what the page then shows.
 import json
 import test_tabs { BrowserTab, TabStorageArea, css, open_tab }
-import ./pages { bands, flagged, open_with, saved }
+import ./pages { bands, flagged, open_file, open_with, saved }
 import ./rules/example { example }
 import ./rules/helpers { car, stretched, three_stages, two_stages }
 
@@ -16,14 +16,9 @@ fn expect_state(tab: BrowserTab, is_on: Bool, load: Int) {
 
 // This is the example as the page saved it before it had the switch.
 fn older_example() -> Text {
-  text = json.encode(example()).replace(`,"is_stretched":false`, "")
+  text = json.encode(example()).replace(`,"is_stretched":false`, "").replace(`,"head_start":0`, "")
   expect not text.contains("stretch")
   text
-}
-
-fn open_file(tab: BrowserTab, contents: [u8]) {
-  tab.add_file("junction.json", "application/json", contents)
-  tab.type(css("input[type=file]"), "junction.json")
 }
 
 test "the example's load, its shortest cycle and the suggested one follow the switch" {

@@ -1,22 +1,9 @@
-import test_tabs { BrowserTab, css }
-import ../pages { largest_stretched, open_with }
+import test_tabs { css }
+import ../pages { largest_stretched, listed, open_with }
 import ../rules/example { example }
 import ../rules/helpers { stretched, three_stages, two_stages }
 
 with test_tabs
-
-fn listed(tab: BrowserTab) -> List<Text> {
-  List.filled_by(tab.count(css(".stretches tbody tr:has(.stretched)")), at => {
-    row = `.stretches tr[aria-rowindex="` + "{at + 2}" + `"]`
-    [
-      tab.texts(css("{row} td > span")),
-      tab.texts(css("{row} td:nth-child(2) li")),
-      tab.texts(css("{row} td:nth-child(3) li")),
-    ]
-      .map(it => it.join(", "))
-      .join(" | ")
-  })
-}
 
 test "the example's stretches are listed for each changeover, on the screen and on paper" {
   tab = open_with(stretched(example()))
@@ -30,7 +17,7 @@ test "the example's stretches are listed for each changeover, on the screen and 
   ]
 }
 
-test "there's a list just while the switch is on and there's a chart" {
+test "with no head start, there's a list just while the switch is on and there's a chart" {
   tab = open_with(two_stages())
   expect listed(tab) == ["A to B | K1 6 s | none", "B to A | none | K1 3 s"]
   for change in ["Stretch greens into changeovers", "Add a stage"] {

@@ -1,0 +1,134 @@
+// These tests give crossings head starts, and read back what the page then shows.
+import json
+import test_tabs { BrowserTab, TabStorageArea, css, open_tab }
+import ./pages { bands, listed, messages, open_file, open_with, saved }
+import ./rules/example { example }
+import ./rules/helpers { stretched, turning_traffic, with_head_start }
+import ./rules/movement { Movement }
+
+with test_tabs
+
+fn enter_head_start(tab: BrowserTab, label: Str, seconds: Int) {
+  tab.click("1 · Movements")
+  tab.click("Edit {label}")
+  tab.type("Head start, s", "{seconds}")
+  tab.click("Save")
+  tab.click("3 · Stages and cycle")
+}
+
+fn green(tab: BrowserTab, label: Str) -> Text {
+  tab.texts(css(`[aria-label="Signal ` + label + `"] .times`)).join("")
+}
+
+fn has_highest_load(tab: BrowserTab, percent: Int) -> Bool {
+  tab.has_text(css(".verdict"), "The highest load is {percent}%")
+}
+
+test "two of the example's crossings start before the first stage" {
+  tab = open_tab("/")
+  enter_head_start(tab, "F2", 2)
+  enter_head_start(tab, "F4", 3)
+  expect tab.texts(css(".slots > *")) == ["A 27", "7", "B 5", "8", "C 8", "6", "D 17", "12"]
+  expect ["F2", "F4", "K1", "K2"].map(it => green(tab, it)) == ["88–39", "87–27", "0–27", "0–39"]
+  expect has_highest_load(tab, 77)
+  for is_printing in [true, false] {
+    tab.set_printing(is_printing)
+    expect listed(tab) == [
+      "A to B | none | none",
+      "B to C | none | none",
+      "C to D | none | none",
+      "D to A | none | F2 2 s, F4 3 s",
+    ]
+  }
+
+  tab.type("Cycle slider", "63")
+  expect tab.is_visible("Lengthen the cycle to 64 s") and listed(tab).is_empty()
+}
+
+test "a head start is green in the chart, in the capacity and on the playing map" {
+  tab = open_with(turning_traffic())
+  expect tab.texts(css(".slots > *")) == ["A 21", "10", "B 21", "9"]
+  expect tab.texts(css(".signal .times")) == ["0–21", "31–52", "0–21", "58–21"]
+  expect tab.texts(css(".total")) == ["21 s", "21 s", "21 s", "24 s"]
+  expect bands(tab, "F1")
+    == ["0–17 s: green", "17–21 s: flashing green", "21–58 s: red", "58–61 s: green"]
+  expect tab.has_text(css(".reserves"), "1573") and has_highest_load(tab, 65)
+  tab.click("Check the clearing times after K2")
+  expect tab.texts(css(`[aria-label="Signal F1"] .gap`)) == ["5 ≤ 6"]
+  for (second, greens) in [(57, 0), (58, 1)] {
+    tab.type("Second of the cycle", "{second}")
+    expect tab.count(css(".player .shows-green")) == greens
+  }
+}
+
+test "a head start counts towards a minimum green" {
+  var junction = turning_traffic()
+  junction.put_movement(Movement { ..junction.movements[4], minimum_green: 20 })
+  junction.cycle = 43
+  tab = open_with(junction)
+  tab.click("Lengthen the cycle to 44 s")
+  expect tab.texts(css(".slots b")) == ["A 17", "B 8"] and green(tab, "F1") == "41–17"
+  enter_head_start(tab, "F1", 0)
+  expect tab.is_visible("Lengthen the cycle to 47 s")
+}
+
+test "with greens stretched, turning traffic starts the head start after its crossing" {
+  var junction = stretched(turning_traffic())
+  junction.cycle = 60
+  tab = open_with(junction)
+  expect listed(tab) == ["A to B | K1 6 s, K3 6 s | none", "B to A | none | K1 1 s, F1 4 s"]
+  expect tab.texts(css(".slots b")) == ["A 17", "B 24"] and has_highest_load(tab, 56)
+  expect tab.texts(css(".signal .times")) == ["59–23", "27–51", "0–23", "56–17"]
+  enter_head_start(tab, "F1", 0)
+  expect green(tab, "K1").starts_with("56–") and green(tab, "F1").starts_with("56–")
+  expect has_highest_load(tab, 54)
+}
+
+test "a crossing that's in every stage or in none has no early start to list" {
+  var junction = turning_traffic()
+  for (ending, starting) in [(2, 4), (4, 2)] { junction.set_clearing(ending, starting, none) }
+  times = each("always", "never")
+  if times == "always" { junction.place(4, 1) } else { junction.take_out(4, 0) }
+  tab = open_with(junction)
+  expect green(tab, "F1") == times
+  expect listed(tab) == ["A to B | none | none", "B to A | none | none"]
+}
+
+// This is the example as the page saved it before it had head starts.
+fn older_example() -> Text {
+  text = json.encode(example()).replace(`,"head_start":0`, "")
+  expect not text.contains("head_start")
+  text
+}
+
+test "a head start is undone, saved, downloaded and opened with its crossing" {
+  tab = open_tab("/")
+  enter_head_start(tab, "F4", 3)
+  tab.click("Undo")
+  expect green(tab, "F4") == "0–27" and tab.count(css(".stretches")) == 0
+  enter_head_start(tab, "F4", 3)
+  tab.reload()
+  expect green(tab, "F4") == "87–27"
+  tab.click("Download")
+  tab.click("New")
+  tab.click("Empty junction")
+  tab.click("Replace")
+  file = tab.downloads()[0].body.utf8_lossy()
+  open_file(tab, file.bytes)
+  expect green(tab, "F4") == "87–27"
+  open_file(tab, file.replace(`"head_start":3`, `"head_start":11`).bytes)
+  expect messages(tab)[0].starts_with("That file isn't a junction")
+  expect saved(tab) == with_head_start(example(), "F4", 3)
+  open_file(tab, older_example().bytes)
+  tab.click("Replace")
+  expect green(tab, "F4") == "0–27" and saved(tab) == example()
+}
+
+test "what the browser had saved before there were head starts has none" {
+  tab = open_tab("/")
+  older = older_example().replace("Mühlgasse", "Ring")
+  tab.store(each(TabStorageArea.unsent, TabStorageArea.local), "junction", older)
+  tab.reload()
+  expect tab.value("Junction name") == "Lindengürtel / Ring"
+  expect green(tab, "F4") == "0–27" and tab.count(css(".stretches")) == 0
+}
