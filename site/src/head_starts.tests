@@ -1,7 +1,7 @@
 // These tests give crossings head starts, and read back what the page then shows.
 import json
 import test_tabs { BrowserTab, TabStorageArea, css, open_tab }
-import ./pages { bands, listed, messages, open_file, open_with, saved }
+import ./pages { bands, flagged, listed, messages, open_file, open_with, saved }
 import ./rules/example { example }
 import ./rules/helpers { stretched, turning_traffic, with_head_start }
 import ./rules/movement { Movement }
@@ -31,6 +31,7 @@ test "two of the example's crossings start before the first stage" {
   expect tab.texts(css(".slots > *")) == ["A 27", "7", "B 5", "8", "C 8", "6", "D 17", "12"]
   expect ["F2", "F4", "K1", "K2"].map(it => green(tab, it)) == ["88–39", "87–27", "0–27", "0–39"]
   expect has_highest_load(tab, 77)
+    and flagged(tab) == ["No clashes, and every movement has a stage."]
   for is_printing in [true, false] {
     tab.set_printing(is_printing)
     expect listed(tab) == [
@@ -82,6 +83,27 @@ test "with greens stretched, turning traffic starts the head start after its cro
   enter_head_start(tab, "F1", 0)
   expect green(tab, "K1").starts_with("56–") and green(tab, "F1").starts_with("56–")
   expect has_highest_load(tab, 54)
+}
+
+// K2 needs 5 s of the changeover's 9 before F1, which leaves 4.
+test "a head start that would break a clearing time is cut short, and the page says so" {
+  var junction = with_head_start(turning_traffic(), "F1", 6)
+  junction.is_stretched = each(false, true)
+  tab = open_with(junction)
+  expect tab.texts(css(".slots > span")) == ["10", "9"]
+  expect green(tab, "F1").starts_with("57–") and green(tab, "K1").starts_with("0–")
+  tab.click("Check the clearing times after K2")
+  expect tab.texts(css(`[aria-label="Signal F1"] .gap`)) == ["5 ≤ 5"]
+  for is_printing in [true, false] {
+    tab.set_printing(is_printing)
+    expect listed(tab)[1] == "B to A | none | F1 4 s"
+    expect tab.is_visible(
+      "Head start cut short, since the changeover has no room for it: F1 gets 4 of its 6 s before stage A."
+    )
+  }
+
+  enter_head_start(tab, "F1", 4)
+  expect flagged(tab) == ["No clashes, and every movement has a stage."]
 }
 
 test "a crossing that's in every stage or in none has no early start to list" {

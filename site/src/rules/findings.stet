@@ -1,4 +1,5 @@
 // This puts a junction's faults and warnings into words.
+import ./changeovers { next }
 import ./faults
 import ./junction { Junction, Stage }
 import ./movement { amber_seconds }
@@ -65,8 +66,14 @@ fn stage_warnings(junction: Junction) -> List<Text> {
   unserved = warnings.unserved(junction)
   crossings = unserved.filter(it => it.mode == :walking).map(it => "{it.label} ({it.arm.name} arm)")
   others = unserved.filter(it => it.mode != :walking).map(it => "{it.label}")
+  cuts = warnings.cut_head_starts(junction).map(cut => {
+    stage = junction.stages[next(cut.position, junction.stages.size)].letter()
+    "{cut.crossing.label} gets {cut.seconds} of its {cut.crossing.head_start} s before stage {stage}"
+  })
+
   listing("Unserved crossing, where people never get green", crossings)
     + listing("In no stage, so never green", others)
+    + listing("Head start cut short, since the changeover has no room for it", cuts)
 }
 
 fn time_warnings(junction: Junction) -> List<Text> {

@@ -1,6 +1,7 @@
 // A warning is a likely oversight. It doesn't stop a draft, since the engineer may know better.
 import ./junction { Junction }
 import ./movement { Movement, Turn, amber_seconds }
+import ./stretches { head_start_in, starts_in }
 
 // Lists the movements that are in no stage, and so never get green.
 pub fn unserved(junction: Junction) -> List<Movement> {
@@ -24,6 +25,22 @@ pub fn shorter_than_amber(junction: Junction) -> List<(Movement, Movement)> {
     ending.mode != :walking
       and junction.clearing(ending.id, starting.id) is some(seconds)
       and seconds < amber_seconds
+  })
+}
+
+// A crossing gets only these seconds of its head start, in the changeover at this position.
+pub data Cut { crossing: Movement, position: Size, seconds: Size }
+
+// Lists each green that gets less of a head start than its crossing was given.
+pub fn cut_head_starts(junction: Junction) -> List<Cut> {
+  junction.listed().flat_map(crossing => {
+    List
+      .filled_by(
+        junction.stages.size,
+        at => Cut { crossing, position: at, seconds: head_start_in(junction, at, crossing.id) },
+      )
+      .filter(it => starts_in(junction.stages, it.position, crossing.id))
+      .filter(it => it.seconds < crossing.head_start)
   })
 }
 
