@@ -10,8 +10,8 @@ import ./sharing
 import ./shortening { can_replace, covers_each_stage, shortened }
 import ./stretches {
   Stretches, are_stretches, bare_gap, bare_start, bare_timeline, changeover_after, ends_in,
-  is_earliest_start, is_head_start, is_latest_end, share_a_stage, starts_in, stretches_of,
-  turns_over,
+  is_earliest_start, is_head_start, is_latest_end, is_time_enough, share_a_stage, starts_in,
+  stretches_of, turns_over,
 }
 import ./timeline { Run, Timeline }
 
@@ -310,6 +310,8 @@ pub fn tightest(junction: Junction) -> Draft? {
   // The minimums ask for no more than the rules do, so they don't waste a second.
   prove every other: Timeline {
     if keeps_the_rules(junction, stretches, other) { meets_minimums(junction, stretches, other) }
+  } by {
+    rules_meet_minimums(junction, stretches, other)
   }
 
   Draft { junction, stretches, timeline }
@@ -459,8 +461,8 @@ pub proof fn strangers_are_never_green_together(
   }
 }
 
-// If a vehicle and a crossing that it turns over start with one stage, the crossing has green by
-// the time that the vehicle does.
+// If a vehicle and a crossing that it turns over start with one stage, the crossing has had green
+// for its whole head start by any second that the vehicle starts early.
 pub proof fn nobody_steps_into_turning_traffic(
   draft: Draft,
   position: Size,
@@ -476,9 +478,61 @@ pub proof fn nobody_steps_into_turning_traffic(
   require starts_in(stages, position, vehicle.id) and starts_in(stages, position, crossing.id)
   require draft.timeline.slots[position].start <= second < draft.timeline.slots[position].end()
 
-  claim draft.is_green(crossing.id, second) or not draft.is_green(vehicle.id, second)
+  claim every back in 0..=crossing.head_start {
+    draft.is_green(crossing.id, second - back) or not draft.is_green(vehicle.id, second)
+  }
 
   stretches_are_known(draft, position, vehicle.id)
+  stretches_fit(draft, position, crossing.id)
+}
+
+// A crossing gets its whole head start on the chart, unless someone from the stage before would
+// still be in its way. With the switch off, it starts no earlier than that.
+pub proof fn crossings_get_their_head_start(
+  draft: Draft,
+  position: Size,
+  crossing: Movement,
+  early: Int,
+) {
+  spec junction = draft.junction
+  spec slot = draft.timeline.slots[position]
+
+  require junction.movements.get(crossing.id) == crossing and position < junction.stages.size
+  require starts_in(junction.stages, position, crossing.id) and early > 0
+
+  spec is_due = early <= crossing.head_start and every other in junction.stages[position].members {
+    is_time_enough(junction, other, crossing.id, slot.changeover - early)
+  }
+
+  claim if is_due { draft.is_green(crossing.id, slot.end() - early) }
+  claim if not is_due and not junction.is_stretched and slot.end() - early >= slot.start {
+    not draft.is_green(crossing.id, slot.end() - early)
+  }
+
+  stretches_are_known(draft, position, crossing.id)
+  stretches_fit(draft, position, crossing.id)
+  prove if is_due { draft.is_green_in(position, crossing.id, slot.end() - early) }
+}
+
+// The list under the chart is drawn from `earlier`. Each number there is just how long before its
+// stage a signal turns green, and one that has no number doesn't start early.
+pub proof fn early_starts_are_as_drawn(draft: Draft, position: Size, id: MovementId) {
+  spec slot = draft.timeline.slots[position]
+  spec start = slot.end() - draft.stretches.earlier.at(position, id)
+
+  require position < draft.junction.stages.size
+
+  claim start == slot.end()
+    or (starts_in(draft.junction.stages, position, id) and draft.turns_green(id, start))
+  claim every second in slot.start..slot.end() {
+    draft.junction.stages[position].members.has(id)
+      or draft.is_green(id, second) == (second >= start)
+  }
+
+  stretches_fit(draft, position, id)
+  prove every second in slot.start..slot.end() {
+    draft.is_green(id, second) == draft.is_green_in(position, id, second)
+  }
 }
 
 // Switching the stretches on never raises the highest load, or loses the chart.

@@ -1,7 +1,9 @@
 import random
 import ./draft { Draft, tightest }
 import ./junction { ClearingTime, Junction }
-import ./movement { Arm, Demand, HeadStart, Heading, MinimumGreen, Mode, Movement, MovementId, Span }
+import ./movement {
+  Arm, Demand, HeadStart, Heading, MinimumGreen, Mode, Movement, MovementId, Span,
+}
 
 pub fn car(id: MovementId, demand: Demand = 0, minimum_green: MinimumGreen = 5) -> Movement {
   Movement {
@@ -90,7 +92,8 @@ pub fn with_head_start(take junction: Junction, label: Str, head_start: HeadStar
   junction
 }
 
-// The stages are A: K1 K3 F1 and B: K2. K1 turns over F1, whose id is 4 and whose head start is 3 s.
+// The stages are A: K1 K3 F1 and B: K2. K1 turns over F1, whose id is 4 and whose head start is 3
+// s.
 pub fn turning_traffic() -> Junction {
   var junction = junction_of(
     [[1, 3, 4], [2]],

@@ -4,7 +4,7 @@
 import ./changeovers { next, previous, seconds_between }
 import ./junction { Junction, Stage }
 import ./movement { MovementId, shortest_green }
-import ./stretches { Stretches }
+import ./stretches { Stretches, changeover_after }
 import ./timeline { Run }
 
 pub data Minimum { run: Run, seconds: Size }
@@ -87,12 +87,39 @@ fn seconds_with_head_starts(
 ) -> Int {
   require position < junction.stages.size
 
+  spec members = junction.stages[next(position, junction.stages.size)].members
+  claim every pair, seconds in junction.clearing_times {
+    if from.members.has(pair.0) and members.has(pair.1) {
+      result >= seconds + stretches.head_starts.at(position, pair.1)
+    }
+  }
+
+  claim result == 0 or any pair, seconds in junction.clearing_times {
+    from.members.has(pair.0)
+      and members.has(pair.1)
+      and result <= seconds + stretches.head_starts.at(position, pair.1)
+  }
+
   to = junction.stages[next(position, junction.stages.size)]
   var longest: Int = seconds_between(junction, from, to)
   for starting in to.members {
+    invariant longest >= seconds_between(junction, from, to)
+    invariant every pair, seconds in junction.clearing_times {
+      if from.members.has(pair.0) and to.members.has(pair.1) and not _rest.has(pair.1) {
+        longest >= seconds + stretches.head_starts.at(position, pair.1)
+      }
+    }
+
     head_start = stretches.head_starts.at(position, starting)
     if head_start == 0 { continue }
+    spec before = longest
     for ending in from.members {
+      invariant longest >= before and every done in from.members {
+        if not _rest.has(done) and junction.clearing(done, starting) is some(seconds) {
+          longest >= seconds + head_start
+        }
+      }
+
       if junction.clearing(ending, starting) is some(seconds) {
         longest = max(longest, Int(seconds) + head_start)
       }
@@ -106,6 +133,12 @@ fn seconds_with_head_starts(
 // that stage has to last, to start a second before it.
 fn head_start_within(junction: Junction, stretches: Stretches, position: Size) -> Int {
   require position < junction.stages.size
+
+  spec slot = result + changeover_after(junction, position)
+  claim slot > 0
+    and every id, _ in junction.movements { slot > stretches.head_starts.at(position, id) }
+  claim slot == 1
+    or any id, _ in junction.movements { slot == stretches.head_starts.at(position, id) + 1 }
 
   stages = junction.stages
   var longest = 0

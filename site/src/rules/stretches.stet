@@ -271,8 +271,15 @@ pub fn head_start_in(junction: Junction, position: Size, id: MovementId) -> Size
   stages = junction.stages
   var seconds: Int = junction.movements[id].head_start
   if seconds == 0 or not starts_in(stages, position, id) { return 0 }
-  changeover = seconds_between(junction, stages[position], stages[next(position, stages.size)])
-  for other in stages[position].members {
+  before = stages[position]
+  changeover = seconds_between(junction, before, stages[next(position, stages.size)])
+  for other in before.members {
+    invariant 0 <= seconds <= junction.movements[id].head_start
+    invariant not can_start_ahead(junction, position, id, seconds + 1)
+    invariant every done in before.members {
+      _rest.has(done) or is_time_enough(junction, done, id, changeover - seconds)
+    }
+
     needed = separation(junction, other, id) else continue
     seconds = min(seconds, changeover - needed)
   }
@@ -398,6 +405,17 @@ fn behind_crossings(junction: Junction, room: Seconds, position: Size, id: Movem
 
   var seconds = room.at(position, id)
   for other, crossing in junction.movements {
+    invariant seconds <= room.at(position, id)
+    invariant seconds == room.at(position, id)
+      or not follows_crossings(junction, room, position, id, seconds + 1)
+    invariant every done, crossed in junction.movements {
+      if not _rest.has(done)
+          and turns_over(junction.movements[id], crossed)
+          and starts_in(junction.stages, position, done) {
+        seconds == 0 or seconds + crossed.head_start <= room.at(position, done)
+      }
+    }
+
     if turns_over(junction.movements[id], crossing)
         and starts_in(junction.stages, position, other) {
       seconds = min(seconds, max(0, Int(room.at(position, other)) - crossing.head_start))

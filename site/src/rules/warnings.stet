@@ -33,15 +33,53 @@ pub data Cut { crossing: Movement, position: Size, seconds: Size }
 
 // Lists each green that gets less of a head start than its crossing was given.
 pub fn cut_head_starts(junction: Junction) -> List<Cut> {
-  junction.listed().flat_map(crossing => {
-    List
-      .filled_by(
-        junction.stages.size,
-        at => Cut { crossing, position: at, seconds: head_start_in(junction, at, crossing.id) },
-      )
-      .filter(it => starts_in(junction.stages, it.position, crossing.id))
-      .filter(it => it.seconds < crossing.head_start)
-  })
+  claim every cut in result { is_cut(cut, junction) }
+  claim every _, crossing in junction.movements {
+    lists_cuts(result, junction, crossing, junction.stages.size)
+  }
+
+  listed = junction.listed()
+  var found = List<Cut>()
+  for at, crossing in listed {
+    invariant every cut in found { is_cut(cut, junction) }
+    invariant every done in listed[..at] { lists_cuts(found, junction, done, junction.stages.size) }
+
+    for position in 0..junction.stages.size {
+      invariant every cut in found { is_cut(cut, junction) }
+      invariant every done in listed[..at] {
+        lists_cuts(found, junction, done, junction.stages.size)
+      }
+
+      invariant lists_cuts(found, junction, crossing, position)
+
+      seconds = head_start_in(junction, position, crossing.id)
+      if seconds < crossing.head_start and starts_in(junction.stages, position, crossing.id) {
+        found.push(Cut { crossing, position, seconds })
+      }
+    }
+  }
+
+  found
+}
+
+spec fn is_cut(cut: Cut, junction: Junction) -> Bool {
+  cut.position < junction.stages.size
+    and junction.movements.has(cut.crossing.id)
+    and starts_in(junction.stages, cut.position, cut.crossing.id)
+    and cut.seconds == head_start_in(junction, cut.position, cut.crossing.id)
+    and cut.seconds < cut.crossing.head_start
+}
+
+// Whether a list has each of a crossing's cuts in the first few changeovers.
+spec fn lists_cuts(cuts: [Cut], junction: Junction, crossing: Movement, count: Size) -> Bool {
+  require count <= junction.stages.size and junction.movements.has(crossing.id)
+
+  every position in 0..count {
+    seconds = head_start_in(junction, position, crossing.id)
+    if starts_in(junction.stages, position, crossing.id) and seconds < crossing.head_start {
+      cuts.has(Cut { crossing, position, seconds })
+    }
+  }
 }
 
 fn pairs_where(

@@ -32,7 +32,8 @@ pub view Cycle() {
       :too_short(needed) => <TooShort needed={needed}/>
       :ready(draft) => {
         <ChartWithPlayer draft={draft}/>
-        if draft.junction.is_stretched or draft.junction.movements.any((_, it) => it.head_start > 0) {
+        if draft.junction.is_stretched
+            or draft.junction.movements.any((_, it) => it.head_start > 0) {
           <StretchList draft={draft}/>
         }
       }

@@ -22,8 +22,8 @@ proof fn greens_add_up(draft: Draft, id: MovementId, stages: Int) {
       draft.is_green(id, second) == draft.is_green_in(stages - 1, id, second)
     }
 
-    count_span(draft, id, slot.start, ended, is_member)
-    count_span(draft, id, ended, begun, is_member and is_in_next)
+    count_span(draft, id, slot.start, min(ended, begun), is_member)
+    count_span(draft, id, min(ended, begun), begun, is_member and is_in_next)
     count_span(draft, id, begun, slot.end(), is_in_next)
   }
 }
@@ -121,6 +121,7 @@ proof fn runs_are_green(draft: Draft, id: MovementId, run: Run, start: Int, late
 
 proof fn minimums_keep_the_rules(junction: Junction, stretches: Stretches, timeline: Timeline) {
   require is_faultless(junction) and meets_minimums(junction, stretches, timeline)
+  require are_stretches(stretches, junction)
   claim keeps_the_rules(junction, stretches, timeline)
 
   prove every from in 0..junction.stages.size {
@@ -130,6 +131,49 @@ proof fn minimums_keep_the_rules(junction: Junction, stretches: Stretches, timel
   } by {
     minimums_leave_time_to_clear(junction, stretches, timeline, from, to)
   }
+
+  prove every at, slot in timeline.slots {
+    every id, _ in junction.movements { slot.end() - stretches.head_starts.at(at, id) > slot.start }
+  } by {
+    run = Run { first: at, last: at }
+    prove timeline.duration(run) >= least_duration(junction, stretches, run)
+  }
+}
+
+proof fn rules_meet_minimums(junction: Junction, stretches: Stretches, timeline: Timeline) {
+  require keeps_the_rules(junction, stretches, timeline)
+  claim meets_minimums(junction, stretches, timeline)
+
+  count = junction.stages.size
+  prove every run: Run {
+    if run.first < count and run.last < count {
+      timeline.duration(run) >= least_duration(junction, stretches, run)
+    }
+  } by {
+    rules_meet_minimum(junction, stretches, timeline, run)
+  }
+}
+
+proof fn rules_meet_minimum(
+  junction: Junction,
+  stretches: Stretches,
+  timeline: Timeline,
+  run: Run,
+) {
+  spec count = junction.stages.size
+
+  require keeps_the_rules(junction, stretches, timeline) and max(run.first, run.last) < count
+
+  claim timeline.duration(run) >= least_duration(junction, stretches, run)
+
+  prove has_time_to_clear(
+    junction,
+    stretches,
+    timeline,
+    previous(run.first, count),
+    next(run.last, count),
+  )
+  prove previous(next(run.last, count), count) == run.last
 }
 
 // Neighbors are kept apart by their changeover, and any other two stages by the run between them.
@@ -141,6 +185,7 @@ proof fn minimums_leave_time_to_clear(
   to: Size,
 ) {
   require is_faultless(junction) and meets_minimums(junction, stretches, timeline)
+  require are_stretches(stretches, junction)
   require max(from, to) < junction.stages.size
   claim has_time_to_clear(junction, stretches, timeline, from, to)
 
@@ -148,6 +193,10 @@ proof fn minimums_leave_time_to_clear(
   if from != to and to != next(from, count) {
     between = Run { first: next(from, count), last: previous(to, count) }
     prove timeline.duration(between) >= least_duration(junction, stretches, between)
+  } else {
+    prove every id: MovementId {
+      is_head_start(junction, from, id, stretches.head_starts.at(from, id))
+    }
   }
 }
 

@@ -31,7 +31,7 @@ proof fn lower_loads_meet_minimums(draft: Draft, least: [Minimum], wanted: [Mini
       can_replace(rival.timeline, draft.timeline, wanted)
     }
   } by {
-    prove meets_minimums(rival.junction, rival.stretches, rival.timeline)
+    rules_meet_minimums(rival.junction, rival.stretches, rival.timeline)
     prove every at in 0..least.size {
       rival.timeline.duration(least[at].run) >= wanted[at].seconds
     } by {

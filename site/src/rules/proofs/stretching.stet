@@ -27,13 +27,16 @@ proof fn stretches_are_known(draft: Draft, position: Size, id: MovementId) {
 proof fn stretches_fit(draft: Draft, position: Size, id: MovementId) {
   spec later = draft.stretches.later.at(position, id)
   spec earlier = draft.stretches.earlier.at(position, id)
+  spec head_start = draft.stretches.head_starts.at(position, id)
+  spec slot = draft.timeline.slots[position]
 
   require position < draft.junction.stages.size
 
-  claim max(later, earlier) <= draft.timeline.slots[position].changeover
+  claim later <= slot.changeover and head_start <= earlier <= max(head_start, slot.changeover)
+  claim slot.end() - earlier > slot.start
   claim later == 0 or ends_in(draft.junction.stages, position, id)
   claim earlier == 0 or starts_in(draft.junction.stages, position, id)
-  claim draft.junction.is_stretched or later + earlier == 0
+  claim draft.junction.is_stretched or (later == 0 and earlier == head_start)
 
   stretches_are_known(draft, position, id)
 }
@@ -57,6 +60,7 @@ proof fn stretches_leave_time_to_clear(
 
   stretches_are_known(draft, from, me)
   stretches_are_known(draft, previous(to, stages.size), them)
+  stretches_fit(draft, previous(to, stages.size), them)
   gaps_only_grow(draft.junction, draft.timeline, from, to)
   prove has_time_to_clear(draft.junction, draft.stretches, draft.timeline, from, to)
 }
@@ -86,7 +90,7 @@ proof fn slots_only_grow(junction: Junction, timeline: Timeline, first: Size, la
 proof fn stretches_keep_the_rules(plain: Draft, junction: Junction, stretches: Stretches) {
   spec stages = junction.stages
 
-  require identical(plain.junction, junction.unstretched())
+  require identical(plain.junction, junction.unstretched()) and are_stretches(stretches, junction)
 
   claim keeps_the_rules(junction, stretches, plain.timeline)
 
@@ -96,11 +100,35 @@ proof fn stretches_keep_the_rules(plain: Draft, junction: Junction, stretches: S
 
   prove every at in 0..stages.size {
     every id: MovementId {
-      plain.stretches.later.at(at, id) == 0 and plain.stretches.earlier.at(at, id) == 0
+      plain.stretches.later.at(at, id) == 0
+        and plain.stretches.earlier.at(at, id) <= stretches.earlier.at(at, id)
+        and plain.stretches.head_starts.at(at, id) == stretches.head_starts.at(at, id)
     }
   } by {
-    stretches_fit(plain, at, id)
+    head_starts_stay(plain, junction, stretches, at, id)
   }
+}
+
+// With the switch off there are only head starts, and switching it on keeps them.
+proof fn head_starts_stay(
+  plain: Draft,
+  junction: Junction,
+  stretches: Stretches,
+  position: Size,
+  id: MovementId,
+) {
+  require identical(plain.junction, junction.unstretched()) and are_stretches(stretches, junction)
+  require position < junction.stages.size
+
+  claim plain.stretches.later.at(position, id) == 0
+  claim plain.stretches.head_starts.at(position, id) == stretches.head_starts.at(position, id)
+  claim plain.stretches.earlier.at(position, id) <= stretches.earlier.at(position, id)
+
+  stretches_fit(plain, position, id)
+  stretches_are_known(plain, position, id)
+  prove changeover_after(junction, position) == changeover_after(plain.junction, position)
+  prove is_head_start(junction, position, id, stretches.head_starts.at(position, id))
+  prove is_earliest_start(junction, stretches, position, id, stretches.earlier.at(position, id))
 }
 
 proof fn stretches_raise_no_load(plain: Draft, draft: Draft, limit: Int) {
@@ -131,7 +159,7 @@ proof fn stretches_add_green(plain: Draft, draft: Draft, id: MovementId, count: 
   claim stretched == 0 or any at in 0..stages.size { stages[at].members.has(id) }
 
   if count > 0 {
-    stretches_fit(plain, count - 1, id)
+    head_starts_stay(plain, draft.junction, draft.stretches, count - 1, id)
     stretches_add_green(plain, draft, id, count - 1)
   }
 }
