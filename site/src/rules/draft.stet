@@ -510,8 +510,6 @@ pub proof fn crossings_get_their_head_start(
   }
 
   stretches_are_known(draft, position, crossing.id)
-  stretches_fit(draft, position, crossing.id)
-  prove if is_due { draft.is_green_in(position, crossing.id, slot.end() - early) }
 }
 
 // The list under the chart is drawn from `earlier`. Each number there is just how long before its

@@ -41,9 +41,6 @@ pub fn cut_head_starts(junction: Junction) -> List<Cut> {
   listed = junction.listed()
   var found = List<Cut>()
   for at, crossing in listed {
-    invariant every cut in found { is_cut(cut, junction) }
-    invariant every done in listed[..at] { lists_cuts(found, junction, done, junction.stages.size) }
-
     for position in 0..junction.stages.size {
       invariant every cut in found { is_cut(cut, junction) }
       invariant every done in listed[..at] {

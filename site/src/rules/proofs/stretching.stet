@@ -95,10 +95,6 @@ proof fn stretches_keep_the_rules(plain: Draft, junction: Junction, stretches: S
   claim keeps_the_rules(junction, stretches, plain.timeline)
 
   prove every at in 0..stages.size {
-    changeover_after(junction, at) == changeover_after(plain.junction, at)
-  }
-
-  prove every at in 0..stages.size {
     every id: MovementId {
       plain.stretches.later.at(at, id) == 0
         and plain.stretches.earlier.at(at, id) <= stretches.earlier.at(at, id)
