@@ -111,8 +111,10 @@ gives one to another mode is refused.
   away. The crossing starts earlier still if rule 2 lets it. Under rule 5, traffic that turns over
   it starts at least the head start after it, or with its stage if the head start was cut short.
 
-These seconds are green like any others, wherever stretched seconds count or are shown. The limits
-in bold under "Stretching greens" apply to them too.
+These seconds are green like any others, wherever stretched seconds count or are shown. They have
+the same limits too: a crossing may start while traffic is still turning from the stage before, or
+during the amber of a movement that has no clearing time to it. The offered order takes no account
+of which head starts it would cut short.
 
 ## The rules that it keeps
 
@@ -120,8 +122,8 @@ in bold under "Stretching greens" apply to them too.
 
 These hold for every junction, of the values that the page is given to draw. They know only of the
 conflicts that have been given a clearing time. The main claims are in
-[draft.stet](site/src/rules/draft.stet). They hold with the switch on or off, and a stretched second
-is green in all of them.
+[draft.stet](site/src/rules/draft.stet). They hold with the switch on or off, and a stretched second,
+or one of a head start, is green in all of them.
 
 - **There's no draft while conflicting movements share a stage.** Nor is there one while a conflict
   has a time in only one direction, or a stage is empty, or there's no stage. A fault is flagged in
@@ -131,9 +133,15 @@ is green in all of them.
   neighbors, and the way from the last stage back to the first.
 - **Stage and changeover seconds add up exactly to the cycle** that was asked for.
 - **Two movements that share no stage are never green together,** even with no clearing time.
-- Each stretch is as long as the five rules under "Stretching greens" allow, and no longer. With the
-  switch off, there are none. A vehicle that starts with the same stage as a crossing that it turns
-  over is never green first. Telling which crossings it turns over is only tested.
+- **Each of a crossing's greens gets its whole head start, or else as much as the clearing times
+  from the stage before leave.** Every green that gets less is found. The warning's wording is only
+  tested. A head start begins at least 1 s after the stage before it does.
+- Each stretch is as long as the five rules under "Stretching greens" allow once head starts are
+  given, and no longer. With the switch off, head starts are the only ones. A vehicle that starts
+  with the same stage as a crossing that it turns over starts early only once that crossing has had
+  its whole head start. Telling which crossings it turns over is only tested.
+- Each early start that the list is given is just how long before its stage that signal turns green
+  in the chart, and no other signal starts early.
 - **Switching on never raises the highest load, or loses the chart,** however many greens a movement
   has.
 - Once a movement turns green, it stays green for at least its minimum, even over the cycle's end.
@@ -172,9 +180,9 @@ wrong one, and only tests show that it doesn't happen. Planning is proved to end
 ### Checked at run time
 
 A file that's opened, and the junction that the browser had saved, are checked as they're read. One
-is refused if a number is out of range, two stages have one letter, or it names a movement that it
-lacks. A file is also refused if two movements have one label, as the form compares them. Such a
-junction that the browser had already saved still comes back.
+is refused if a number is out of range, two stages have one letter, it names a movement that it lacks,
+or anything but a crossing has a head start. A file is also refused if two movements have one label,
+as the form compares them. Such a junction that the browser had already saved still comes back.
 
 Each time that a cycle is split afresh, the new split is kept only if its highest load is lower. So
 however many greens a movement has, a draft is never worse than handing out seconds one at a time.
@@ -184,7 +192,8 @@ however many greens a movement has, a draft is never worse than handing out seco
 - How spare green is shared, beyond the highest load.
 - That the plot of load against cycle length has each cycle's own draft. That the suggested cycle is
   the right point of that plot is proved.
-- That the list of stretches has the draft's own, and that the switch is saved and undone.
+- That the list of stretches has the draft's own, and that the switch and head starts are saved and
+  undone.
 - That what's said beside an offered order is what using it gives, and when that's a warning.
 - That once an entry is ended, the matrix shows exactly the clearing times that the chart honors,
   and that a refusal has its message.
@@ -205,9 +214,9 @@ however many greens a movement has, a draft is never worse than handing out seco
   also goes other ways. **Other traffic that can give way isn't warned of:** from the same arm or
   the opposite one, or turning over a crossing. It can share a stage under "No clashes".
 - A missing reverse time is never guessed, whether as 0 or as the same both ways.
-- A changeover is the longest clearing time between its two stages, whether or not greens are
-  stretched. A movement that's in both stays green through it. If a clearing time passes over a
-  stage, that stage is held for long enough to cover it.
+- A changeover is the longest clearing time between its two stages, whatever the stretches and head
+  starts. A movement that's in both stays green through it. If a clearing time passes over a stage,
+  that stage is held for long enough to cover it.
 - Each stage lasts at least 5 s. Further seconds go one at a time to the minimums, and then to the
   stage with the most heavily loaded movement. Any second that the minimums can do without is taken
   back before the rest are shared. The cycle is then split afresh only if that lowers the highest
