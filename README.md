@@ -122,8 +122,8 @@ of which head starts it would cut short.
 
 These hold for every junction, of the values that the page is given to draw. They know only of the
 conflicts that have been given a clearing time. The main claims are in
-[draft.stet](site/src/rules/draft.stet). They hold with the switch on or off, and a stretched second,
-or one of a head start, is green in all of them.
+[draft.stet](site/src/rules/draft.stet). They hold with the switch on or off, and a stretched
+second, or one of a head start, is green in all of them.
 
 - **There's no draft while conflicting movements share a stage.** Nor is there one while a conflict
   has a time in only one direction, or a stage is empty, or there's no stage. A fault is flagged in
@@ -180,9 +180,10 @@ wrong one, and only tests show that it doesn't happen. Planning is proved to end
 ### Checked at run time
 
 A file that's opened, and the junction that the browser had saved, are checked as they're read. One
-is refused if a number is out of range, two stages have one letter, it names a movement that it lacks,
-or anything but a crossing has a head start. A file is also refused if two movements have one label,
-as the form compares them. Such a junction that the browser had already saved still comes back.
+is refused if a number is out of range, two stages have one letter, it names a movement that it
+lacks, or anything but a crossing has a head start. A file is also refused if two movements have one
+label, as the form compares them. Such a junction that the browser had already saved still comes
+back.
 
 Each time that a cycle is split afresh, the new split is kept only if its highest load is lower. So
 however many greens a movement has, a draft is never worse than handing out seconds one at a time.
