@@ -120,10 +120,14 @@ of which head starts it would cut short.
 
 ### Proved
 
-These hold for every junction, of the values that the page is given to draw. They know only of the
-conflicts that have been given a clearing time. The main claims are in
-[draft.stet](site/src/rules/draft.stet). They hold with the switch on or off, and a stretched
-second, or one of a head start, is green in all of them.
+These hold for every junction, with the switch on or off. Stretches and head starts count as green
+in all of them. The main claims are in [draft.stet](site/src/rules/draft.stet).
+
+The proofs have two limits. They cover the numbers that the page works out, and how it draws and
+words them is only tested. And two movements conflict only if you gave them a clearing time, so no
+proof finds a conflict that you left out.
+
+**Safety**
 
 - **There's no draft while conflicting movements share a stage.** Nor is there one while a conflict
   has a time in only one direction, or a stage is empty, or there's no stage. A fault is flagged in
@@ -131,51 +135,66 @@ second, or one of a head start, is green in all of them.
 - **Every clearing time is honored in its own direction.** After any second of a movement's green,
   no conflicting movement has green until that time has passed. That includes stages that aren't
   neighbors, and the way from the last stage back to the first.
-- **Stage and changeover seconds add up exactly to the cycle** that was asked for.
 - **Two movements that share no stage are never green together,** even with no clearing time.
-- **Each of a crossing's greens gets its whole head start, or else as much as the clearing times
-  from the stage before leave.** Every green that gets less is found. The warning's wording is only
-  tested. A head start begins at least 1 s after the stage before it does.
-- Each stretch is as long as the five rules under "Stretching greens" allow once head starts are
-  given, and no longer. With the switch off, head starts are the only ones. A vehicle that starts
-  with the same stage as a crossing that it turns over starts early only once that crossing has had
-  its whole head start. Telling which crossings it turns over is only tested.
-- Each early start that the list is given is just how long before its stage that signal turns green
-  in the chart, and no other signal starts early.
-- **Switching on never raises the highest load, or loses the chart,** however many greens a movement
-  has.
 - Once a movement turns green, it stays green for at least its minimum, even over the cycle's end.
+- Every clash in a stage is found, and so is every movement that has no stage.
+
+**The cycle**
+
+- **Stage and changeover seconds add up exactly to the cycle** that was asked for.
 - A stage lasts at least 5 s, and its movements are green throughout it. A changeover is exactly the
   longest clearing time between its two stages.
-- A cycle is called too short only if no split of its greens keeps the rules above. The length
-  that's named instead is the shortest that does. That's for the stages in their given order,
-  and their stretches.
+- A cycle is called too short only if no split of it into stages keeps these rules. The length
+  that's named instead is the shortest that does. That's for the stages in their present order, with
+  their stretches and head starts.
 - **Where no movement has more than one green in a cycle, no other split of that cycle has a lower
-  highest load,** in whole percent and given the stretches. With two or more greens there may be a
-  better split, so an overload that's reported then might be avoidable.
-- A chart's row fills the cycle, and is green in just the seconds that those rules speak of. It
-  flashes and shows amber as the decisions below say.
+  highest load,** in whole percent and with the same stretches. With two or more greens there may be
+  a better split, so an overload that's reported then might be avoidable.
+- An offered order changes nothing but the order, and loses less time in changeovers. No order loses
+  less than it does, or than the present one if none is offered. It may still need a longer cycle,
+  raise a load or cut a head start short.
+
+**Head starts and stretches**
+
+- **Each of a crossing's greens gets as much of its head start as there's room for, which may be
+  none.** The movements of the stage before keep their clearing times to it. One that shares no
+  stage with it has to end first, even with no clearing time. Every head start that's cut is found.
+- A head start begins at least 1 s after the stage before it does.
+- Each stretch is as long as the five rules under "Stretching greens" allow once head starts are
+  given, and no longer. With the switch off, nothing is stretched but head starts.
+- If a vehicle starts with the same stage as a crossing that it turns over, it never starts before
+  that stage unless the crossing has had its whole head start. **It doesn't wait for a head start
+  that was cut,** so the two may turn green in the same second. Telling which crossings a vehicle
+  turns over is only tested.
+- **Switching stretches on never raises the highest load, or loses the chart,** however many greens
+  a movement has.
+
+**The chart and its figures**
+
+- A row fills the cycle, and is green in just the seconds that the rules above speak of. It flashes
+  and shows amber as the decisions below say.
 - A row's from–to times and its total are just those seconds. A mark of a clearing time has the
   matrix's time, and the seconds until the other movement next turns green.
-- Capacity, spare capacity, load and the highest load are worked out from those same seconds, and
+- The early starts that are worked out for the list are exactly those in the chart.
+- Capacity, spare capacity, load and the highest load come from the chart's green seconds, and
   rounding never hides an overload. The highest load leaves out movements that have no stage.
-- Every clash in a stage is found, and so is every movement that has no stage. The wording that
-  names them is only tested.
-- A suggested order changes nothing but the order, and loses less time in changeovers. No order
-  loses less than it does, or than the present one if none is suggested. It may still need a longer
-  cycle, or raise a load.
+
+**Entries and edits**
+
 - Setting a clearing time changes that pair in that direction, and nothing else. Each other edit of
   a movement or a stage changes only what it names, though a removed movement takes its times and
   its places with it.
-- A time in plain digits is taken as just that number if it's in range, and refused if it isn't. An
-  entry with a comma or a point is always refused. Spaces, invisible marks and other keyboards'
-  digits are only tested.
+- A clearing time or cycle length in plain digits is taken as just that number if it's in range, and
+  refused if it isn't. One with a comma or a point is always refused. Spaces, invisible marks and
+  other keyboards' digits are only tested. **So is every number in a movement's form,** including
+  the head start. There an English browser takes a demand of "1,200" as 1200.
 - A pasted block is taken just if it fits the matrix, and each entry off the diagonal could have
-  been typed. Each time then goes from its row's movement to its column's, and nothing else changes.
-  Cutting the copied text into cells is only tested, and so is which entry a refusal names.
+  been typed. Each entry then replaces the time in its cell, so a blank one clears it, and nothing
+  else changes. Cutting the copied text into cells is only tested, and so is which entry a refusal
+  names.
 
-A proof says nothing of a call that panics, as on an overflow. That gives no answer, and never a
-wrong one, and only tests show that it doesn't happen. Planning is proved to end.
+Planning is proved to end. It could still stop with an error, as on an overflow, which would give no
+answer and never a wrong one. Only tests show that this doesn't happen.
 
 ### Checked at run time
 
