@@ -57,3 +57,60 @@ All in Chromium, on the released build.
 - Files that were cut short, doubled, opened twice or given bad head starts. A junction that the
   build before head starts had saved, and one that it had downloaded.
 - 32 movements in 8 stages, with extreme times and demands. Each opened in under half a second.
+
+## 2027-01-08, second review (668c309)
+
+Two more bugs. The code hasn't changed since the review above, so its bug is still open too.
+
+### Bugs
+
+**1. A half-typed clearing time can overwrite a pasted one, with no message.**
+
+- **Input:** In the example, go to "2 · Clearing times", click F1 to K1, which has 12, and type 1.
+  Without ending the entry, paste the three cells 12, 9 and 12 from a spreadsheet (`12\t9\t12\r\n`).
+- **Right answer:** F1 to K1 is 12 s. README.md says, under "Proved", that each pasted entry
+  "replaces the time in its cell".
+- **What it did:** It saved F1 to K1 as 1 s. The chart then turns K1 green 11 s after F1 ends, and
+  not 12, under "No clashes". The cell does show the 1.
+- **Extent:** It happens when the block's first entry equals the time that the cell had before the
+  typing, as when she pastes to put a slip right. The rest of the block is taken, and so is a first
+  entry that differs. One copied cell does it too. Delete and then the same paste leaves the cell
+  blank, and typing 5 in K1 to K2 and pasting a blank over it leaves the 5. A test's `tab.type` and
+  `tab.paste` show it as well.
+
+**2. With a high-contrast theme, the timing chart is blank.**
+
+- **Input:** Open the example with forced colors on, as under Windows' contrast themes. This was
+  seen with Chromium's emulation of `forced-colors: active`, and not on Windows itself.
+- **Right answer:** Each row shows its green, amber and red, since the spec asks for a drawn cycle.
+- **What it did:** All 14 rows are empty, and so are the legend's samples and the load bars. The
+  labels, the figures, the maps and the plot still show.
+
+### For the owner to decide
+
+1. **Two more meetings with a tram pass under "No clashes".** README.md names both gaps, but a tram
+   can't stop in these either. Each pair shared a stage with no clearing time. Should they warn?
+   - A car turns left from the north, over a tram that goes ahead from the north. The example gives
+     this pair times, as K3 and T1, but deleting both brings no warning.
+   - A tram turns right from the north, over a crossing of the west arm.
+2. **A vehicle's signal can skip red.** K1, K2 and K3 are cars that go ahead from the north, south
+   and west, with equal demands, and K3 has 5 s each way with the others. With A: K1 K2, B: K2,
+   C: K1 K2 and D: K3 at 60 s, K1 has amber 12–15 and then red and amber 15–17. Should it stay green?
+3. **A movement that's dropped far from the stages still goes into one.** In the example, drag F4
+   from the list of all movements, and let go over the chart, below stage C. It joins C. Should that
+   call the drag off, as Escape does?
+
+### What was tried
+
+All in Chromium, on the released build. Nothing else was found.
+
+- 400 random junctions of up to 8 stages. The offered order matched a search of every order, and
+  what's said beside it matched using it. The plot, the suggested cycle, the marks of clearing times
+  and the player's map matched the charts. For 50, the page was also the same as a freshly opened one.
+- 1,100 random steps of typing, moving, pasting, Undo and Redo in the matrix, by real key events,
+  against a model. These left out pasting or Redo partway through an entry, which were tried singly.
+- Killing the browser just after a change, full and blocked storage, and a tab that was frozen or
+  brought back by Back after another tab's change.
+- Dragging by keyboard and across rows of stages, touch, Ctrl+Z on a German keyboard, sorting the
+  tables, and long labels.
+- A4 PDFs in dark mode, of the largest junction, and partway through an entry.
