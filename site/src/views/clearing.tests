@@ -215,6 +215,36 @@ test "a block that's pasted over a half-typed time replaces it" {
   expect rows(tab)[0] == "x,20,21"
 }
 
+test "a block puts back the time that was half typed over or deleted" {
+  set_time_limit(240s)
+  (key, block) = each(("1", "12\t9\t12\r\n"), ("1", "12\r\n"), ("delete", "12\t9\t12\r\n"))
+  tab = open_example()
+  tab.click("F1 to K1")
+  tab.press(key)
+  tab.paste("F1 to K1", block)
+  expect tab.value("F1 to K1") == "12"
+  tab.press("tab")
+  expect tab.value("F1 to K1") == "12"
+  tab.reload()
+  tab.click("2 · Clearing times")
+  expect tab.value("F1 to K1") == "12"
+  tab.click("3 · Stages and cycle")
+  expect tab.texts(css(`[aria-label="Signal F1"] .times`)) == ["61–78"]
+  expect tab.texts(css(`[aria-label="Signal K1"] .times`)) == ["0–27"]
+}
+
+test "a pasted blank replaces a half-typed time, and Undo doesn't bring such a time back" {
+  tab = open_example()
+  tab.type("K1 to K2", "5")
+  tab.paste("K1 to K2", "\t\r\n")
+  expect tab.value("K1 to K2") == "" and flagged(tab).is_empty()
+  tab.type("F1 to K1", "1")
+  tab.paste("F1 to K1", "13\t9\t12\r\n")
+  expect tab.value("F1 to K1") == "13"
+  tab.click("Undo")
+  expect tab.value("F1 to K1") == "12" and tab.is_disabled("Undo")
+}
+
 test "a block that's too large or has a bad entry changes nothing" {
   tab = open_matrix()
   tab.paste("K1 to K2", "1\t2\t3")
