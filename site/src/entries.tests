@@ -4,7 +4,7 @@ import random
 import test_tabs { BrowserTab, css, wait }
 import ./navigation { Screen }
 import ./pages { cycle_refusal, messages, open_with, saved, small, time_refusal }
-import ./rules/junction { Junction }
+import ./rules/junction { ClearingTime, Junction }
 
 with test_tabs
 
@@ -76,11 +76,12 @@ fn enter(tab: BrowserTab, screen: Screen, field: Str, entry: Entry) {
   }
 }
 
+fn text_of(time: Int?) -> Text { time.map(it => "{it}") else "" }
+
 fn expect_matrix(tab: BrowserTab, junction: Junction) {
   expect saved(tab) == junction
   for cell in Cell.all {
-    time = junction.clearing(cell.ending, cell.starting)
-    expect tab.value(cell.label) == (time.map(it => "{it}") else "")
+    expect tab.value(cell.label) == text_of(junction.clearing(cell.ending, cell.starting))
   }
 }
 
@@ -174,4 +175,76 @@ test "every refused block has a message that says where, and stays until it's di
   }
 
   expect tab.is_disabled("Undo")
+}
+
+// What a cell holds as a block is pasted at it, and what the block has for that cell.
+type Unfinished = untouched | deleted | other_time | bad_time
+type Pasted = time_in_force | new_time | blank
+
+test "a block that's taken is all that changes, and is one step, whatever was being typed" {
+  set_time_limit(240s)
+  unfinished = each(Unfinished.all)
+  tab = open_with(small())
+  tab.click(Screen.clearing.title)
+  var junction = small(), history = List<Junction>()
+  var chance = random.new(4)
+
+  // Each cell keeps a time, loses it, stays blank and gets another.
+  for corner in Cell.all {
+    for pasted in [Pasted.time_in_force, :blank, :time_in_force, :new_time] {
+      match unfinished {
+        :untouched => tab.click(corner.label)
+        :deleted => tab.type(corner.label, "")
+        :other_time => tab.type(corner.label, "{31 + chance.below(30)}")
+        :bad_time => tab.type(corner.label, "4,5")
+      }
+
+      before = copy junction
+      last_line = corner.ending + chance.below(4 - corner.ending)
+      last_column = corner.starting + chance.below(4 - corner.starting)
+      var text = ""
+      for ending in corner.ending..=last_line {
+        for starting in corner.starting..=last_column {
+          is_corner = (ending, starting) == (corner.ending, corner.starting)
+          time: ClearingTime? = match if is_corner { pasted } else { Pasted.all[chance.below(3)] } {
+            :time_in_force => before.clearing(ending, starting)
+            :new_time => chance.below(31)
+            :blank => none
+          }
+
+          if ending != starting { junction.set_clearing(ending, starting, time) }
+          text.add(text_of(time) + if starting == last_column { "\r\n" } else { "\t" })
+        }
+      }
+
+      tab.paste(corner.label, text)
+      expect_matrix(tab, junction)
+      tab.press("tab")
+      expect_matrix(tab, junction)
+      if junction != before { history.push(before) }
+    }
+  }
+
+  expect messages(tab).is_empty()
+  for earlier in reverse history {
+    tab.click("Undo")
+    expect_matrix(tab, earlier)
+  }
+
+  expect tab.is_disabled("Undo")
+}
+
+test "a block that's refused still ends the entry that was being typed" {
+  tab = open_with(small())
+  tab.click(Screen.clearing.title)
+  var junction = small()
+  junction.set_clearing(1, 2, 7)
+  for typed in ["7", "7,5"] {
+    tab.type("K1 to K2", typed)
+    tab.paste("K1 to K2", "8\tx\n")
+    expect_matrix(tab, junction)
+  }
+
+  refused = "{time_refusal("K1 to F3", "x")} Nothing was pasted."
+  expect messages(tab) == [refused, refused, time_refusal("K1 to K2", "7,5")]
 }
