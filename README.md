@@ -45,6 +45,9 @@ quotes the entry and says why, and it stays until you dismiss it. A pasted block
 in the same way, row by row. The first that's refused gets such a message, and nothing is pasted. A
 block that runs past the matrix's edge is refused too, with a message that stays.
 
+A block that's taken replaces the time in every cell that it covers, and drops whatever was half
+typed or deleted there. A lone value, with no tab or line break, counts as typing.
+
 The junction is saved in the browser as you work, and outlasts a crash of the browser. **Download**
 and **Open** keep it as a file, and **Print** prints the screen that you're on.
 
@@ -217,6 +220,7 @@ however many greens a movement has, a draft is never worse than handing out seco
 - That what's said beside an offered order is what using it gives, and when that's a warning.
 - That once an entry is ended, the matrix shows exactly the clearing times that the chart honors,
   and that a refusal has its message.
+- That a pasted block is saved and shown as it was read, even partway through an entry.
 - The warnings of paths that meet with no clearing time, and of times shorter than amber.
 - That the junction is saved in the storage that outlasts a crash. Killing the browser has only been
   tried by hand.

@@ -4,8 +4,9 @@
 import browser
 import widgets/toasts
 
-// Ends the entry that's being typed, if there is one, so that it's taken or refused now. The field
-// keeps the focus, and further typing replaces its text.
+// Ends the entry that's being typed, if there is one. The field keeps the focus, and further typing
+// replaces its text. The entry is taken or refused only after the caller's handler has run, so it
+// overwrites whatever that sets for the same field, unless it's called off first.
 pub action finish() {
   restart if running
 

@@ -109,8 +109,8 @@ fn paste(corner: Cell, pasted: TextEvent) {
   // A lone value is left to the field, as if it had been typed.
   if not pasted.text.has('\t') and not pasted.text.has('\n') { return }
   pasted.prevent_default()
-  entering.finish()
   filled = with_pasted(workspace.junction, corner, pasted.text) catch refusal {
+    entering.finish()
     return entering.refuse(match refusal {
       :too_large => "Nothing was pasted, because the block runs past the edge of the matrix."
       :not_a_time(entry, ending, starting) =>
@@ -118,5 +118,8 @@ fn paste(corner: Cell, pasted: TextEvent) {
     })
   }
 
+  // The block covers the cell that's being typed in, so that entry is dropped and not ended.
+  _ = entering.call_off()
   workspace.replace_with(filled)
+  entering.finish()
 }
