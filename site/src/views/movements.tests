@@ -301,3 +301,26 @@ test "the table has room for its routes, its head starts and its buttons" {
     expect not tab.overflows_horizontally(css(part))
   }
 }
+
+test "all of the pencil opens the form, and only Remove removes" {
+  set_time_limit(240s)
+  tab = open_tab("/")
+  tab.resize(each(320, 390, 700, 768, 1400), 800)
+  tab.click("1 · Movements")
+  pencil = css(`[aria-label="Edit K1"] svg`)
+  button = tab.bounding_box("Edit K1")
+  icon = tab.bounding_box(pencil)
+  for across in [0.5, icon.width / 2.0, icon.width - 0.5] {
+    tab.point_at("Edit K1", icon.x - button.x + across, button.height / 2.0)
+    tab.pointer_down()
+    tab.pointer_up()
+    expect tab.texts(css("dialog h2")) == ["Edit K1"]
+    tab.click("Cancel")
+    expect tab.is_disabled("Undo")
+  }
+
+  tab.click("Remove K1")
+  expect saved(tab)?.movements.has(1) == false
+  tab.click("Undo")
+  expect saved(tab) == example()
+}
