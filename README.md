@@ -26,7 +26,8 @@ to what fits, even to nothing, and a warning says so. In the example, F1 can hav
 It opens with an invented junction. **New** starts an empty one.
 
 1. **Movements.** Enter each one's route, demand, flow and minimum green, and a crossing's head
-   start. The form names each number that it refuses, with its range.
+   start. The form names each number that it refuses, with its range. Each movement's Edit and
+   Remove are wholly in sight in any window from 320 px wide.
 2. **Clearing times.** Fill in the seconds from the end of a row's green to the start of a column's,
    or paste them from a spreadsheet. Two movements conflict if they have a time, even of 0.
 3. **Stages and cycle.** Drag movements into stages, or tick them in a stage's menu, and drag the
@@ -221,6 +222,7 @@ however many greens a movement has, a draft is never worse than handing out seco
 - That once an entry is ended, the matrix shows exactly the clearing times that the chart honors,
   and that a refusal has its message.
 - That a pasted block is saved and shown as it was read, even partway through an entry.
+- That Edit and Remove are in sight and do only their own jobs, by mouse and by touch.
 - The warnings of paths that meet with no clearing time, and of times shorter than amber.
 - That the junction is saved in the storage that outlasts a crash. Killing the browser has only been
   tried by hand.

@@ -1,3 +1,18 @@
+.row-buttons { display: flex; justify-content: end; gap: 0.25rem; }
+
+/* The buttons grow with enlarged text, so their column has to. */
+.movements :global(th:last-child) { width: 5.5rem; }
+
+@media screen and (width <= 48rem) {
+  .row-buttons { margin-block: -0.375rem; }
+}
+
+/* Here the rows aren't cards yet, and the columns' own widths would push the buttons out of sight. */
+@media screen and (48rem < width < 56rem) {
+  .movements :global(table) { width: 100% !important; min-width: 0 !important; table-layout: auto; }
+  .movements :global(:is(td, th):not(:last-child)) { width: auto !important; min-width: 0 !important; padding-inline: 0 0.5rem; }
+}
+
 /* This table is the widest that has a map beside it, so the map gives way, and moves below it sooner. */
 @media (width < 84rem) {
   .with-aside { grid-template-columns: minmax(0, 1fr) 16rem; }

@@ -80,20 +80,23 @@ view RowButtons(movement: Movement, on.edit) {
     workspace.change(it => it.remove_movement(movement.id))
   }
 
-  <button
-    class="ghost icon small"
-    aria-label="Edit {movement.label}"
-    data-tip="Edit"
-    on.click={on.edit()}
-  >
-    <Icon name={icons.pencil}/>
-  </button>
-  <button
-    class="ghost icon small"
-    aria-label="Remove {movement.label}"
-    data-tip="Remove"
-    on.click={remove()}
-  >
-    <Icon name={icons.trash_2}/>
-  </button>
+  // On a card, the table pulls in the margins of a cell's own buttons, so that two would overlap.
+  <div class="row-buttons">
+    <button
+      class="ghost icon small"
+      aria-label="Edit {movement.label}"
+      data-tip="Edit"
+      on.click={on.edit()}
+    >
+      <Icon name={icons.pencil}/>
+    </button>
+    <button
+      class="ghost icon small"
+      aria-label="Remove {movement.label}"
+      data-tip="Remove"
+      on.click={remove()}
+    >
+      <Icon name={icons.trash_2}/>
+    </button>
+  </div>
 }
