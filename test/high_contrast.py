@@ -1,0 +1,91 @@
+#!/usr/bin/env -S python3 -B
+"""Reads the example's pixels with forced colors on, in a light theme and in a dark one."""
+import itertools
+
+from chromium import Box, open_site
+
+faults = []
+
+
+def expect(holds, wanted):
+    if not holds:
+        faults.append(f"{scheme}: expected that {wanted}")
+
+
+def luminance(color):
+    linear = [it / 3294.6 if it <= 10 else ((it / 255 + 0.055) / 1.055) ** 2.4 for it in color]
+    return sum(it * weight for it, weight in zip(linear, [0.2126, 0.7152, 0.0722]))
+
+
+def inked(tab, box):
+    """Gives the share of a box that has WCAG's contrast for graphics, 3 to 1, with the page."""
+    [page] = tab.colors(Box(0, 0, 1, 1))
+    shares = 0
+    for color, share in tab.colors(box).items():
+        darker, lighter = sorted([luminance(color), luminance(page)])
+        if lighter + 0.05 >= 3 * (darker + 0.05):
+            shares += share
+    return shares
+
+
+def difference(tab, one, other):
+    """Is 0 if two boxes have the same mix of colors, and 1 if they have no color in common."""
+    return sum((tab.colors(one) - tab.colors(other)).values())
+
+
+def strip(box, start=0, end=1):
+    """Gives a part of a box's width, at the height that a green has."""
+    return Box(box.x + box.width * start, box.y + box.height / 2 - 7, box.width * (end - start), 14)
+
+
+def legend(tab):
+    titles = tab.each("figcaption span:has(.band)", "it => it.textContent")
+    return dict(zip(titles, map(strip, tab.boxes("figcaption .band"))))
+
+
+def check_legend(tab):
+    samples = legend(tab)
+    expect(len(samples) == 5, "the legend has five aspects")
+    for title, sample in samples.items():
+        expect(inked(tab, sample) > 0.15, f"the sample of {title} shows")
+    for one, other in itertools.combinations(samples, 2):
+        expect(difference(tab, samples[one], samples[other]) > 0.35, f"{one} differs from {other}")
+
+
+def check_row(tab, label, bands):
+    [track] = tab.boxes(f'[aria-label="Signal {label}"] .track')
+    samples = legend(tab)
+    for start, end, title in bands:
+        band = strip(track, start / 90, end / 90)
+        alike = [it for it, sample in samples.items() if difference(tab, band, sample) < 0.2]
+        expect(alike == [title], f"{label} at {start}–{end} is like the sample of {title} alone")
+
+
+def check_load(tab, row, percent):
+    bar = tab.boxes(".bar")[row]
+    middle = Box(bar.x, bar.y + bar.height / 2, bar.width, 1)
+    expect(abs(100 * inked(tab, middle) - percent) < 1.5, f"row {row}'s load bar shows {percent}%")
+
+
+def check_marks(tab):
+    tab.click('[aria-label="Check the clearing times after K1"]')
+    marks = tab.boxes(".gap")
+    tab.take_picture()
+    expect(len(marks) == 6, "K1 has six marks")
+    for mark in marks + tab.boxes("figcaption .needed"):
+        expect(inked(tab, Box(mark.x, mark.y, mark.width, 2)) > 0.7, "a mark shows its length")
+
+
+for scheme in ["light", "dark"]:
+    with open_site() as tab:
+        tab.set_theme(scheme, is_forced=True)
+        tab.boxes(".chart")
+        tab.take_picture()
+        check_legend(tab)
+        check_row(tab, "K1", [(0, 23, "green"), (23, 27, "flashing green"), (27, 30, "amber"),
+                              (30, 88, "red"), (88, 90, "red and amber")])
+        check_load(tab, 5, 77)
+        check_marks(tab)
+
+if faults:
+    raise SystemExit("\n".join(faults))
