@@ -1,6 +1,7 @@
 #!/usr/bin/env -S python3 -B
 """Reads the example's pixels with forced colors on, in a light theme and in a dark one."""
 import itertools
+import re
 
 from chromium import Box, open_site
 
@@ -61,6 +62,21 @@ def check_row(tab, label, bands):
         expect(alike == [title], f"{label} at {start}–{end} is like the sample of {title} alone")
 
 
+def check_every_row(tab):
+    for label in tab.each(".signal .tag", "it => it.textContent"):
+        tips = tab.each(f'[aria-label="Signal {label}"] .band', "it => it.dataset.tip")
+        bands = [re.fullmatch(r"(\d+)–(\d+) s: (.*)", tip).groups() for tip in tips]
+        check_row(tab, label, [(int(start), int(end), title) for start, end, title in bands])
+
+
+def check_stages(tab):
+    for stage in tab.boxes(".slots > b"):
+        expect(inked(tab, stage) > 0.7, "a stage is filled")
+    for changeover in tab.boxes(".slots > span"):
+        top = Box(changeover.x, changeover.y, changeover.width, 1)
+        expect(inked(tab, top) > 0.7 and inked(tab, changeover) < 0.3, "a changeover is outlined")
+
+
 def check_load(tab, row, percent):
     bar = tab.boxes(".bar")[row]
     middle = Box(bar.x, bar.y + bar.height / 2, bar.width, 1)
@@ -76,6 +92,26 @@ def check_marks(tab):
         expect(inked(tab, Box(mark.x, mark.y, mark.width, 2)) > 0.7, "a mark shows its length")
 
 
+def check_backgrounds(tab):
+    """Whatever is drawn by its background alone has to show, on any screen."""
+    for screen in [1, 2, 3]:
+        tab.set_theme(scheme, is_forced=False)
+        tab.click(f"[role=tab]:nth-of-type({screen})")
+        tab.boxes([".movements", ".matrix", ".chart"][screen - 1])
+        # Sortable keeps its own handles' dots, which are as faint as in any theme.
+        tab.each(".page :not(.sortable-handle)", """it => {
+            const style = getComputedStyle(it)
+            const has_paint = style.backgroundImage != "none" || style.backgroundColor != "rgba(0, 0, 0, 0)"
+            const is_empty = !it.textContent && !it.value && !it.querySelector("svg, input")
+            it.toggleAttribute("data-drawing", has_paint && is_empty && it.offsetWidth > 0)
+        }""")
+        tab.set_theme(scheme, is_forced=True)
+        tab.take_picture()
+        names = tab.each("[data-drawing]", "it => it.className || it.parentElement.className")
+        for name, box in zip(names, tab.boxes("[data-drawing]")):
+            expect(inked(tab, box) > 0.15, f"the drawing in “{name}” shows")
+
+
 for scheme in ["light", "dark"]:
     with open_site() as tab:
         tab.set_theme(scheme, is_forced=True)
@@ -84,8 +120,13 @@ for scheme in ["light", "dark"]:
         check_legend(tab)
         check_row(tab, "K1", [(0, 23, "green"), (23, 27, "flashing green"), (27, 30, "amber"),
                               (30, 88, "red"), (88, 90, "red and amber")])
+        check_every_row(tab)
+        check_stages(tab)
         check_load(tab, 5, 77)
+        for row, percent in enumerate(tab.each(".load b", "it => parseInt(it.textContent)")):
+            check_load(tab, row, percent)
         check_marks(tab)
+        check_backgrounds(tab)
 
 if faults:
-    raise SystemExit("\n".join(faults))
+    raise SystemExit("\n".join(dict.fromkeys(faults)))
