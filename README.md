@@ -10,7 +10,7 @@ times that you enter.
 
     stet run --watch    # serves it at http://127.0.0.1:8080, and needs Node 22.15 or later
     stet prove          # proves the claims
-    stet test           # runs the tests
+    stet test           # runs the tests, and with --scripts the one in test/, which needs Python 3
     stet release        # writes the site to site/dist
 
 ## Open question
@@ -54,6 +54,9 @@ and **Open** keep it as a file, and **Print** prints the screen that you're on.
 
 **Undo** takes back a change, and so does Ctrl+Z, even in a field. If you're partway through an
 entry, Ctrl+Z calls that off first.
+
+With a **high-contrast theme**, light or dark, the chart and the load bars keep the signals' colors
+and shapes, in shades that stand out from it. All else in the chart takes the theme's colors.
 
 Every tab shows the same junction, and a change in one clears Undo in the others. A movement's form
 can't be saved if another tab has changed that movement since the form was opened.
@@ -223,6 +226,8 @@ however many greens a movement has, a draft is never worse than handing out seco
   and that a refusal has its message.
 - That a pasted block is saved and shown as it was read, even partway through an entry.
 - That Edit and Remove are in sight and do only their own jobs, by mouse and by touch.
+- That the chart, its legend and the load bars show in a high-contrast theme. A script reads their
+  pixels under Chromium's emulation of forced colors. Windows' own themes haven't been tried.
 - The warnings of paths that meet with no clearing time, and of times shorter than amber.
 - That the junction is saved in the storage that outlasts a crash. Killing the browser has only been
   tried by hand.

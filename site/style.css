@@ -50,6 +50,16 @@ html, body { background: light-dark(#eef1f2, #0e1113); }
   .with-aside > aside { max-width: 22rem; }
 }
 
+/* A high-contrast theme replaces backgrounds, so whatever is drawn by one has to opt out. These
+   colors are for that, and stand out from a light theme or a dark one. */
+@media (forced-colors: active) {
+  :root {
+    --red: light-dark(#b3261e, #ff5a4f);
+    --amber: light-dark(#bd7d00, #f5b520);
+    --green: light-dark(#13804a, #2fbf76);
+  }
+}
+
 @media print {
   html, body { background: none; }
   .page, .panels { display: block; padding: 0; }

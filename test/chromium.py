@@ -6,6 +6,7 @@ import http.server
 import json
 import os
 import shutil
+import signal
 import subprocess
 import tempfile
 import threading
@@ -77,7 +78,7 @@ class Tab:
 
     def colors(self, box):
         """Gives the share of a box that each color covers."""
-        data = self.run(f"[...picture.getImageData(...{[round(side) for side in box]}).data]")
+        data = self.run(f"[...picture.getImageData(...{list(box)}.map(Math.round)).data]")
         counts = collections.Counter(zip(data[0::4], data[1::4], data[2::4]))
         return collections.Counter({color: 4 * count / len(data) for color, count in counts.items()})
 
@@ -89,6 +90,7 @@ class Files(http.server.SimpleHTTPRequestHandler):
 
 @contextlib.contextmanager
 def open_site():
+    signal.alarm(240)  # This ends the script if Chromium hangs.
     program = os.environ.get("CHROME") or os.environ.get("CHROME_PATH") or shutil.which("chromium")
     assert program, "Put chromium on the PATH, or set CHROME_PATH."
     files = functools.partial(Files, directory=os.environ["SITE"])

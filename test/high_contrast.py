@@ -1,5 +1,6 @@
 #!/usr/bin/env -S python3 -B
 """Reads the example's pixels with forced colors on, in a light theme and in a dark one."""
+import collections
 import itertools
 import re
 
@@ -29,9 +30,15 @@ def inked(tab, box):
     return shares
 
 
+def mix(tab, box):
+    """Gives a box's colors without the blends along its edges, which vary with their slope."""
+    main = {color: share for color, share in tab.colors(box).items() if share > 0.05}
+    return collections.Counter({color: share / sum(main.values()) for color, share in main.items()})
+
+
 def difference(tab, one, other):
     """Is 0 if two boxes have the same mix of colors, and 1 if they have no color in common."""
-    return sum((tab.colors(one) - tab.colors(other)).values())
+    return sum((mix(tab, one) - mix(tab, other)).values())
 
 
 def strip(box, start=0, end=1):

@@ -6,6 +6,10 @@
 .bar { flex: 1; height: 0.5rem; border-radius: 1rem; overflow: hidden; background: var(--border); }
 .bar i { display: block; height: 100%; background: var(--tone); }
 
+@media (forced-colors: active) {
+  .bar { forced-color-adjust: none; box-sizing: content-box; border: 1px solid CanvasText; background: none; }
+}
+
 /* A phone has a line for each movement too, with each load's bar under its figure. */
 @media screen and (width < 48rem) {
   .reserves :global(table) { width: 100% !important; min-width: 0 !important; table-layout: auto; }

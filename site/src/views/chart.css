@@ -42,3 +42,9 @@ figcaption .band { width: 18px; }
 
 .needed, .needed b { border-radius: 3px; background: light-dark(#cfe0fb, #27467a); }
 .gap { position: absolute; left: 0; display: flex; justify-content: center; height: 1.1rem; font-size: 0.7rem; line-height: 1.1rem; white-space: nowrap; }
+
+@media (forced-colors: active) {
+  .track, .band, .playhead { forced-color-adjust: none; --card: Canvas; --foreground: CanvasText; --muted-foreground: CanvasText; color: CanvasText; }
+  .slots > span { background: none; box-shadow: inset 0 0 0 1px; }
+  .needed, .needed b { background: linear-gradient(Highlight 0 0) Canvas; color: HighlightText; }
+}

@@ -10,6 +10,10 @@ input::placeholder { color: var(--foreground); }
 .missing { background: color-mix(in srgb, var(--red) 35%, transparent); }
 .doubtful { background: color-mix(in srgb, var(--amber) 30%, transparent); }
 
+@media (forced-colors: active) {
+  .diagonal { forced-color-adjust: none; --border: GrayText; --primary-text: Highlight; }
+}
+
 @media screen {
   .matrix { max-height: 80vh; }
 }

@@ -17,7 +17,7 @@ input:not(:hover, :focus) { border-color: transparent; }
   .printed-name { display: none; }
 }
 
-.signal-head { display: grid; gap: 3px; padding: 5px; border-radius: 7px; background: var(--asphalt); }
+.signal-head { display: grid; gap: 3px; padding: 5px; border-radius: 7px; background: var(--asphalt); forced-color-adjust: none; }
 .signal-head i { width: 10px; height: 10px; border-radius: 50%; background: var(--amber); }
 .signal-head i:first-child { background: var(--red); }
 .signal-head i:last-child { background: var(--green); }
