@@ -245,6 +245,27 @@ test "a pasted blank replaces a half-typed time, and Undo doesn't bring such a t
   expect tab.value("F1 to K1") == "12" and tab.is_disabled("Undo")
 }
 
+const at_k1_k5: List<Text> = ["K1 to K5", "K1 to K6", "K2 to K5", "K2 to K6"]
+
+test "empty lines after a block with tabs clear nothing, and needn't fit" {
+  tab = open_example()
+  tab.paste("K1 to K5", "7\t7\n\n")
+  expect at_k1_k5.map(cell => tab.value(cell)) == ["7", "7", "6", "4"]
+  tab.paste("F4 to K4", "7\t7\r\n\r\n\r\n")
+  expect tab.value("F4 to K4") == "7" and tab.value("F4 to K5") == "7" and messages(tab).is_empty()
+}
+
+test "a line of just tabs clears its times, and so does an empty line in a single column" {
+  tab = open_example()
+  tab.paste("K1 to K5", "7\t7\n\t\n")
+  expect at_k1_k5.map(cell => tab.value(cell)) == ["7", "7", "", ""]
+  for cell in at_k1_k5[2..] { expect tab.attribute(cell, "placeholder") == "?" }
+  expect tab.count(css(".missing")) == 2
+  tab.click("Undo")
+  tab.paste("K1 to K5", "7\n\n")
+  expect at_k1_k5.map(cell => tab.value(cell)) == ["7", "6", "", "4"]
+}
+
 test "a block that's too large or has a bad entry changes nothing" {
   tab = open_matrix()
   tab.paste("K1 to K2", "1\t2\t3")
