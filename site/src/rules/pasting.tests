@@ -1,4 +1,6 @@
+import random
 import ./helpers { car, junction_of }
+import ./junction { ClearingTime }
 
 const top_left = Cell { line: 0, column: 0 }
 
@@ -33,4 +35,44 @@ test "a block is refused if it passes either edge, or has an entry that isn't a 
     car(2),
     car(1),
   )
+}
+
+// The block is made as cells and then written out, so this shares no reader with the code.
+test "a block changes just the cells that were copied, whatever line breaks follow it" (seed: u32) {
+  var chance = random.new(seed), junction = junction_of([[1], [2], [3], [4]], [])
+  for ending in 1..=4 {
+    for starting in 1..=4 {
+      if ending != starting { junction.set_clearing(ending, starting, 60) }
+    }
+  }
+
+  corner = Cell { line: chance.below(4), column: chance.below(3) }
+  (height, width, empty_lines) = (1 + chance.below(3), 1 + chance.below(3), chance.below(4))
+  line_break = if chance.below(2) == 0 { "\n" } else { "\r\n" }
+
+  // In a single column, each empty line is one more blank cell.
+  rows = if width == 1 { height + empty_lines } else { height }
+  fits = corner.line + rows <= 4 and corner.column + width <= 4
+  var expected = copy junction, text = ""
+  for down in 0..rows {
+    for across in 0..width {
+      time: ClearingTime? = if down >= height or chance.below(2) == 0 {
+        none
+      } else {
+        chance.below(60)
+      }
+
+      (ending, starting) = (corner.line + down + 1, corner.column + across + 1)
+      if fits and ending != starting { expected.set_clearing(ending, starting, time) }
+      if time is some(seconds) { text.add("{seconds}") }
+      text.add(if across + 1 == width { line_break } else { "\t" })
+    }
+  }
+
+  text.add(line_break.repeat(height + empty_lines - rows))
+  if fits {
+    expect with_pasted(junction, corner, text) == expected
+  } else {
+    expect with_pasted(junction, corner, text) fails Refusal.too_large
+  }
 }
