@@ -47,7 +47,10 @@ in the same way, row by row. The first that's refused gets such a message, and n
 block that runs past the matrix's edge is refused too, with a message that stays.
 
 A block that's taken replaces the time in every cell that it covers, and drops whatever was half
-typed or deleted there. A lone value, with no tab or line break, counts as typing.
+typed or deleted there. A lone value, with no tab or line break, counts as typing. If a block has
+a tab in it, wholly empty lines at its end are ignored, also in judging whether it fits. A line of
+just tabs is a row of blanks. **In a single column, an empty line can't be told from a blank cell,**
+so it clears its time even at the end.
 
 The junction is saved in the browser as you work, and outlasts a crash of the browser. **Download**
 and **Open** keep it as a file, and **Print** prints the screen that you're on.
@@ -197,8 +200,8 @@ proof finds a conflict that you left out.
   the head start. There an English browser takes a demand of "1,200" as 1200.
 - A pasted block is taken just if it fits the matrix, and each entry off the diagonal could have
   been typed. Each entry then replaces the time in its cell, so a blank one clears it, and nothing
-  else changes. Cutting the copied text into cells is only tested, and so is which entry a refusal
-  names.
+  else changes. Cutting the copied text into cells is only tested, including the empty lines at its
+  end, and so is which entry a refusal names.
 
 Planning is proved to end. It could still stop with an error, as on an overflow, which would give no
 answer and never a wrong one. Only tests show that this doesn't happen.

@@ -5,13 +5,15 @@ import ./junction { Junction, differ_only_in_times }
 import ./movement { Movement }
 import ./typing { clearing_time }
 
+const line_breaks = ascii_set("\r\n")
+
 pub type Refusal = too_large | not_a_time(entry: Text, ending: Movement, starting: Movement)
 
 // Returns the junction with a block pasted into its matrix. Whatever falls on the diagonal is
 // ignored, since people often mark that with an X or a dash.
 pub fn with_pasted(take junction: Junction, corner: Cell, text: Str) -> Junction {
   spec before = old junction
-  spec block = clipboard_text.read(text)
+  spec block = cells_of(text)
   spec count = before.movements.size
   claim succeeds
     == every down, row in block { can_go_in(row, corner.line + down, corner.column, count) }
@@ -21,7 +23,7 @@ pub fn with_pasted(take junction: Junction, corner: Cell, text: Str) -> Junction
   }
 
   listed = junction.listed()
-  for down, row in clipboard_text.read(text) {
+  for down, row in cells_of(text) {
     invariant every done in 0..down {
       can_go_in(block[done], corner.line + done, corner.column, count)
     }
@@ -42,6 +44,12 @@ pub fn with_pasted(take junction: Junction, corner: Cell, text: Str) -> Junction
   }
 
   junction
+}
+
+// Empty lines after a block are no part of it, since a row of blanks would have tabs. In a single
+// column it wouldn't, so there each empty line is a blank cell.
+fn cells_of(text: Str) -> List<List<Text>> {
+  clipboard_text.read(if text.has('\t') { text.trim_end_chars(line_breaks) } else { text })
 }
 
 // Whether a row fits a matrix of `count` movements, and has a time or a blank off the diagonal.
