@@ -324,3 +324,22 @@ test "all of the pencil opens the form, and only Remove removes" {
   tab.click("Undo")
   expect saved(tab) == example()
 }
+
+const label_rule = "Give it a label of 1 to 6 characters."
+
+test "a field with just a space gets its own message, and nothing is saved" {
+  set_time_limit(120s)
+  (field, rule) = each(
+    ("Demand per hour", demand_rule),
+    ("Flow per hour of green", flow_rule),
+    ("Minimum green, s", "A minimum green is 5 to 60 whole seconds."),
+    (head_start, "A head start is 0 to 10 whole seconds."),
+    ("Label", label_rule),
+  )
+  tab = open_tab("/")
+  tab.click("1 · Movements")
+  tab.click("Edit F4")
+  tab.type(field, " ")
+  tab.click("Save")
+  expect tab.texts(css("dialog [role=alert]")) == [rule] and saved(tab) is none
+}
