@@ -1,4 +1,5 @@
 import json
+import random
 import test_tabs { BrowserTab, css, open_tab }
 import ../pages { flagged, open_with, saved, small }
 import ../rules/example { example }
@@ -342,4 +343,41 @@ test "a field with just a space gets its own message, and nothing is saved" {
   tab.type(field, " ")
   tab.click("Save")
   expect tab.texts(css("dialog [role=alert]")) == [rule] and saved(tab) is none
+}
+
+// The browser stops some of these before the form is sent, and lets others through.
+const not_numbers: List<Text> = [
+  " ",
+  "   ",
+  "\u{a0}",
+  "\u{3000}",
+  "\u{200b}",
+  "\u{200e} ",
+  "",
+  "ten",
+  "-1",
+]
+
+test "whatever mix of fields is bad, the form names just those numbers, or else the label" {
+  set_time_limit(240s)
+  numbers = NumberField.all.map(it => (Text(it.label), Text(it.rule)))
+    + [(head_start, "A head start is 0 to 10 whole seconds.")]
+  tab = open_movements()
+  tab.click("Edit F3")
+  var chance = random.new(5)
+  for _ in 0..40 {
+    var rules = List<Text>()
+    for (field, rule) in numbers {
+      is_bad = chance.below(3) == 0
+      tab.type(field, if is_bad { not_numbers[chance.below(not_numbers.size)] } else { " 7 " })
+      if is_bad { rules.push(rule) }
+    }
+
+    tab.type("Label", if rules.is_empty() or chance.below(4) == 0 { " " } else { "F3" })
+    if rules.is_empty() { rules.push(label_rule) }
+    tab.press("enter")
+    expect tab.texts(css("dialog [role=alert]")) == rules
+  }
+
+  expect saved(tab) == small()
 }
