@@ -19,7 +19,7 @@ pub view MovementForm(existing: Movement?, on.close) {
   var flow: Flow? = existing?.flow else Mode.car.usual_flow
   var minimum_green: MinimumGreen? = existing?.minimum_green else Mode.car.usual_green
   var head_start: HeadStart? = existing?.head_start else 0
-  var problems = Set<Text>()
+  var problems = List<Text>()
 
   live title = if @opened is some(movement) { "Edit {movement.label}" } else { "New movement" }
 
@@ -49,7 +49,25 @@ pub view MovementForm(existing: Movement?, on.close) {
     }
   }
 
-  // Returns the reason if the movement can't be saved. The number fields check themselves.
+  // A number's var is none unless its field has a whole number that's in range.
+  fn check_numbers() {
+    @problems.clear()
+    if @demand is none { @problems.push("A demand is a whole number from 0 to 20000.") }
+    if @flow is none { @problems.push("A flow is a whole number from 1 to 20000.") }
+    if @minimum_green is none { @problems.push("A minimum green is 5 to 60 whole seconds.") }
+    if @mode == :walking and @head_start is none {
+      @problems.push("A head start is 0 to 10 whole seconds.")
+    }
+  }
+
+  // The browser stops the form for most bad numbers, but not for a field that has only spaces.
+  fn send() {
+    check_numbers()
+    if not @problems.is_empty() { return }
+    if save() is some(reason) { @problems.push(reason) } else { on.close() }
+  }
+
+  // Returns the reason if the movement can't be saved. Its numbers have been checked.
   fn save() -> Text? {
     id = existing?.id
       else workspace.junction.free_movement_id()
@@ -68,10 +86,7 @@ pub view MovementForm(existing: Movement?, on.close) {
   }
 
   <dialog.AlertDialog aria-label={@title} class="movement-form" on.close={on.close()}>
-    <form
-      on.submit={if save() is some(reason) { @problems = Set.of([reason]) } else { on.close() }}
-      on.input={@problems = Set()}
-    >
+    <form on.submit={send()} on.input={@problems.clear()}>
       <h2>{@title}</h2>
       <div class="route">
         <label>
@@ -109,40 +124,20 @@ pub view MovementForm(existing: Movement?, on.close) {
       <div class="numbers">
         <label>
           "Demand per hour"
-          <input
-            required
-            inputmode="numeric"
-            value={edit @demand}
-            on.invalid={@problems.add("A demand is a whole number from 0 to 20000.")}
-          />
+          <input required inputmode="numeric" value={edit @demand} on.invalid={check_numbers()}/>
         </label>
         <label>
           "Flow per hour of green"
-          <input
-            required
-            inputmode="numeric"
-            value={edit @flow}
-            on.invalid={@problems.add("A flow is a whole number from 1 to 20000.")}
-          />
+          <input required inputmode="numeric" value={edit @flow} on.invalid={check_numbers()}/>
         </label>
         <label>
           "Minimum green, s"
-          <input
-            required
-            inputmode="numeric"
-            value={edit @minimum_green}
-            on.invalid={@problems.add("A minimum green is 5 to 60 whole seconds.")}
-          />
+          <input required inputmode="numeric" value={edit @minimum_green} on.invalid={check_numbers()}/>
         </label>
         if @mode == :walking {
           <label>
             "Head start, s"
-            <input
-              required
-              inputmode="numeric"
-              value={edit @head_start}
-              on.invalid={@problems.add("A head start is 0 to 10 whole seconds.")}
-            />
+            <input required inputmode="numeric" value={edit @head_start} on.invalid={check_numbers()}/>
           </label>
         }
       </div>
