@@ -13,14 +13,6 @@ times that you enter.
     stet test           # runs the tests, and with --scripts the one in test/, which needs Python 3
     stet release        # writes the site to site/dist
 
-## Open question
-
-**Should a changeover grow to make room for a head start?** A crossing's clearing time and its head
-start can add up to more than the changeover. The head start would then break that clearing time,
-unless the changeover grew. Two standing rules forbid both: every clearing time is honored, and a
-changeover is exactly the longest clearing time between its stages. So for now the head start is cut
-to what fits, even to nothing, and a warning says so. In the example, F1 can have at most 2 s.
-
 ## Using it
 
 It opens with an invented junction. **New** starts an empty one.
@@ -112,6 +104,8 @@ gives one to another mode is refused.
   keeps its clearing time to the crossing, or 0 s if they have none and share no stage. Nothing else
   cuts a head start. A warning names the crossing, the stage and the seconds that it gets there, and
   the chart and the list show just those.
+- **A changeover never grows for a head start,** so the head start may be cut to nothing. In the
+  example, F1 can have at most 2 s.
 - If a clearing time to the crossing passes over a stage, that stage is held for long enough to
   cover the head start too.
 - If all of the stage before can be green with the crossing, a head start may be longer than the
@@ -262,6 +256,10 @@ however many greens a movement has, a draft is never worse than handing out seco
   a new movement starts with are only rough guides.
 - A green's last 4 s flash, and a clearing time starts after those. Vehicles get 3 s of amber and
   2 s of red with amber. Trams are drawn with the same aspects as cars.
+- **Red has no minimum.** Between two close greens, a vehicle's signal may show no red at all, and a
+  crossing's just 1 s.
+- A movement that's dropped below a stage may still join it, even from over the chart. Escape calls
+  a drag off.
 - A junction has up to 4 arms, 32 movements and 8 stages. Times are in whole seconds: up to 60 for
   clearing, and 20 to 180 for the cycle.
 
