@@ -52,7 +52,10 @@ pub view MovementForm(existing: Movement?, on.close) {
   // A number's var is none unless its field has a whole number that's in range.
   fn check_numbers() {
     @problems.clear()
-    if @demand is none { @problems.push("A demand is a whole number from 0 to 20000.") }
+    if @demand is none {
+      @problems.push("A demand is a whole number from 0 to 20000.")
+    }
+
     if @flow is none { @problems.push("A flow is a whole number from 1 to 20000.") }
     if @minimum_green is none { @problems.push("A minimum green is 5 to 60 whole seconds.") }
     if @mode == :walking and @head_start is none {
@@ -132,12 +135,22 @@ pub view MovementForm(existing: Movement?, on.close) {
         </label>
         <label>
           "Minimum green, s"
-          <input required inputmode="numeric" value={edit @minimum_green} on.invalid={check_numbers()}/>
+          <input
+            required
+            inputmode="numeric"
+            value={edit @minimum_green}
+            on.invalid={check_numbers()}
+          />
         </label>
         if @mode == :walking {
           <label>
             "Head start, s"
-            <input required inputmode="numeric" value={edit @head_start} on.invalid={check_numbers()}/>
+            <input
+              required
+              inputmode="numeric"
+              value={edit @head_start}
+              on.invalid={check_numbers()}
+            />
           </label>
         }
       </div>
