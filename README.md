@@ -256,7 +256,7 @@ however many greens a movement has, a draft is never worse than handing out seco
   a new movement starts with are only rough guides.
 - A green's last 4 s flash, and a clearing time starts after those. Vehicles get 3 s of amber and
   2 s of red with amber. Trams are drawn with the same aspects as cars.
-- **Red has no minimum.** Between two close greens, a vehicle's signal may show no red at all, and a
+- **Red can be very short.** Between two close greens, a vehicle's signal may show no red, and a
   crossing's just 1 s.
 - A movement that's dropped below a stage may still join it, even from over the chart. Escape calls
   a drag off.

@@ -46,5 +46,6 @@ figcaption .band { width: 18px; }
 @media (forced-colors: active) {
   .track, .band, .playhead { forced-color-adjust: none; --card: Canvas; --foreground: CanvasText; --muted-foreground: CanvasText; color: CanvasText; }
   .slots > span { background: none; box-shadow: inset 0 0 0 1px; }
+  /* Highlight may be translucent, and the row's red would show through it. */
   .needed, .needed b { background: linear-gradient(Highlight 0 0) Canvas; color: HighlightText; }
 }
