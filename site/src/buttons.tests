@@ -1,9 +1,8 @@
 // The simulated browser clicks a button even if it's covered or out of sight. So these tests find
 // where the buttons really are, in windows of all widths, with a mouse and on a touch screen.
-import json
 import test_tabs { BoundingBox, BrowserTab, css, open_blank_tab }
 import ./navigation { Screen }
-import ./pages { saved, small }
+import ./pages { saved, small, store }
 import ./rules/junction { Junction }
 import ./rules/movement { Movement }
 
@@ -23,7 +22,7 @@ fn open_for(pointer: Pointer) -> BrowserTab {
   tab = open_blank_tab()
   if pointer == :finger { tab.add_touch_screen() }
   tab.visit("/")
-  tab.store(:unsent, "junction", json.encode(crowded()))
+  store(tab, crowded())
   tab
 }
 

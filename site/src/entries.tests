@@ -58,9 +58,9 @@ fn each_session(edit chance: random.Rng, from: Int, to: Int) -> List<Entry> {
   entries[entries.size * session / sessions..entries.size * (session + 1) / sessions]
 }
 
-fn enter(tab: BrowserTab, screen: Screen, field: Str, entry: Entry) {
-  tab.type(field, entry.text())
-  match entry.ending {
+fn Entry.type_into(self, tab: BrowserTab, screen: Screen, field: Str) {
+  tab.type(field, @text())
+  match @ending {
     :tab => tab.press("tab")
     :click => tab.click(css("h1"))
     :screen => {
@@ -93,7 +93,7 @@ test "every clearing time is taken or refused with a message" {
   var chance = random.new(1)
   for entry in each_session(edit chance, 0, 60) {
     cell = Cell.all[chance.below(Cell.all.size)]
-    enter(tab, :clearing, cell.label, entry)
+    entry.type_into(tab, :clearing, cell.label)
     before = copy junction
     if entry.spelling == :blank {
       junction.set_clearing(cell.ending, cell.starting, none)
@@ -122,7 +122,7 @@ test "every cycle length is taken or refused with a message" {
   var junction = small(), has_changed = false, refusals = List<Text>()
   var chance = random.new(2)
   for entry in each_session(edit chance, 20, 180) {
-    enter(tab, :stages, "Cycle length", entry)
+    entry.type_into(tab, :stages, "Cycle length")
     if entry.is_whole(20, 180) {
       has_changed = has_changed or entry.seconds != junction.cycle
       junction.cycle = entry.seconds

@@ -1,7 +1,9 @@
 // These tests give crossings head starts, and read back what the page then shows.
-import json
-import test_tabs { BrowserTab, TabStorageArea, css, open_tab }
-import ./pages { bands, flagged, listed, messages, open_file, open_with, saved }
+import test_tabs { BrowserTab, css, open_tab }
+import ./pages {
+  bands, example_from_before, flagged, green_times, lines_under_chart, marks, messages, open_file,
+  open_with, reopen_with, saved,
+}
 import ./rules/example { example }
 import ./rules/helpers { stretched, turning_traffic, with_head_start }
 import ./rules/movement { Movement }
@@ -16,10 +18,6 @@ fn enter_head_start(tab: BrowserTab, label: Str, seconds: Int) {
   tab.click("3 · Stages and cycle")
 }
 
-fn green(tab: BrowserTab, label: Str) -> Text {
-  tab.texts(css(`[aria-label="Signal ` + label + `"] .times`)).join("")
-}
-
 fn has_highest_load(tab: BrowserTab, percent: Int) -> Bool {
   tab.has_text(css(".verdict"), "The highest load is {percent}%")
 }
@@ -29,12 +27,13 @@ test "two of the example's crossings start before the first stage" {
   enter_head_start(tab, "F2", 2)
   enter_head_start(tab, "F4", 3)
   expect tab.texts(css(".slots > *")) == ["A 27", "7", "B 5", "8", "C 8", "6", "D 17", "12"]
-  expect ["F2", "F4", "K1", "K2"].map(it => green(tab, it)) == ["88–39", "87–27", "0–27", "0–39"]
+  expect ["F2", "F4", "K1", "K2"].map(it => green_times(tab, it))
+    == ["88–39", "87–27", "0–27", "0–39"]
   expect has_highest_load(tab, 77)
     and flagged(tab) == ["No clashes, and every movement has a stage."]
   for is_printing in [true, false] {
     tab.set_printing(is_printing)
-    expect listed(tab) == [
+    expect lines_under_chart(tab) == [
       "A to B | none | none",
       "B to C | none | none",
       "C to D | none | none",
@@ -43,7 +42,7 @@ test "two of the example's crossings start before the first stage" {
   }
 
   tab.type("Cycle slider", "63")
-  expect tab.is_visible("Lengthen the cycle to 64 s") and listed(tab).is_empty()
+  expect tab.is_visible("Lengthen the cycle to 64 s") and lines_under_chart(tab).is_empty()
 }
 
 test "a head start is green in the chart, in the capacity and on the playing map" {
@@ -55,7 +54,7 @@ test "a head start is green in the chart, in the capacity and on the playing map
     == ["0–17 s: green", "17–21 s: flashing green", "21–58 s: red", "58–61 s: green"]
   expect tab.has_text(css(".reserves"), "1573") and has_highest_load(tab, 65)
   tab.click("Check the clearing times after K2")
-  expect tab.texts(css(`[aria-label="Signal F1"] .gap`)) == ["5 ≤ 6"]
+  expect marks(tab, "F1") == ["5 ≤ 6"]
   for (second, greens) in [(57, 0), (58, 1)] {
     tab.type("Second of the cycle", "{second}")
     expect tab.count(css(".player .shows-green")) == greens
@@ -68,7 +67,7 @@ test "a head start counts towards a minimum green" {
   junction.cycle = 43
   tab = open_with(junction)
   tab.click("Lengthen the cycle to 44 s")
-  expect tab.texts(css(".slots b")) == ["A 17", "B 8"] and green(tab, "F1") == "41–17"
+  expect tab.texts(css(".slots b")) == ["A 17", "B 8"] and green_times(tab, "F1") == "41–17"
   enter_head_start(tab, "F1", 0)
   expect tab.is_visible("Lengthen the cycle to 47 s")
 }
@@ -77,11 +76,12 @@ test "with greens stretched, turning traffic starts the head start after its cro
   var junction = stretched(turning_traffic())
   junction.cycle = 60
   tab = open_with(junction)
-  expect listed(tab) == ["A to B | K1 6 s, K3 6 s | none", "B to A | none | K1 1 s, F1 4 s"]
+  expect lines_under_chart(tab)
+    == ["A to B | K1 6 s, K3 6 s | none", "B to A | none | K1 1 s, F1 4 s"]
   expect tab.texts(css(".slots b")) == ["A 17", "B 24"] and has_highest_load(tab, 56)
   expect tab.texts(css(".signal .times")) == ["59–23", "27–51", "0–23", "56–17"]
   enter_head_start(tab, "F1", 0)
-  expect green(tab, "K1").starts_with("56–") and green(tab, "F1").starts_with("56–")
+  expect green_times(tab, "K1").starts_with("56–") and green_times(tab, "F1").starts_with("56–")
   expect has_highest_load(tab, 54)
 }
 
@@ -91,12 +91,12 @@ test "a head start that would break a clearing time is cut short, and the page s
   junction.is_stretched = each(false, true)
   tab = open_with(junction)
   expect tab.texts(css(".slots > span")) == ["10", "9"]
-  expect green(tab, "F1").starts_with("57–") and green(tab, "K1").starts_with("0–")
+  expect green_times(tab, "F1").starts_with("57–") and green_times(tab, "K1").starts_with("0–")
   tab.click("Check the clearing times after K2")
-  expect tab.texts(css(`[aria-label="Signal F1"] .gap`)) == ["5 ≤ 5"]
+  expect marks(tab, "F1") == ["5 ≤ 5"]
   for is_printing in [true, false] {
     tab.set_printing(is_printing)
-    expect listed(tab)[1] == "B to A | none | F1 4 s"
+    expect lines_under_chart(tab)[1] == "B to A | none | F1 4 s"
     expect tab.is_visible(
       "Head start cut short, since the changeover has no room for it: F1 gets 4 of its 6 s before stage A."
     )
@@ -112,45 +112,35 @@ test "a crossing that's in every stage or in none has no early start to list" {
   times = each("always", "never")
   if times == "always" { junction.place(4, 1) } else { junction.take_out(4, 0) }
   tab = open_with(junction)
-  expect green(tab, "F1") == times
-  expect listed(tab) == ["A to B | none | none", "B to A | none | none"]
-}
-
-// This is the example as the page saved it before it had head starts.
-fn older_example() -> Text {
-  text = json.encode(example()).replace(`,"head_start":0`, "")
-  expect not text.contains("head_start")
-  text
+  expect green_times(tab, "F1") == times
+  expect lines_under_chart(tab) == ["A to B | none | none", "B to A | none | none"]
 }
 
 test "a head start is undone, saved, downloaded and opened with its crossing" {
   tab = open_tab("/")
   enter_head_start(tab, "F4", 3)
   tab.click("Undo")
-  expect green(tab, "F4") == "0–27" and tab.count(css(".stretches")) == 0
+  expect green_times(tab, "F4") == "0–27" and tab.count(css(".stretches")) == 0
   enter_head_start(tab, "F4", 3)
   tab.reload()
-  expect green(tab, "F4") == "87–27"
+  expect green_times(tab, "F4") == "87–27"
   tab.click("Download")
   tab.click("New")
   tab.click("Empty junction")
   tab.click("Replace")
   file = tab.downloads()[0].body.utf8_lossy()
   open_file(tab, file.bytes)
-  expect green(tab, "F4") == "87–27"
+  expect green_times(tab, "F4") == "87–27"
   open_file(tab, file.replace(`"head_start":3`, `"head_start":11`).bytes)
   expect messages(tab)[0].starts_with("That file isn't a junction")
   expect saved(tab) == with_head_start(example(), "F4", 3)
-  open_file(tab, older_example().bytes)
+  open_file(tab, example_from_before(:head_starts).bytes)
   tab.click("Replace")
-  expect green(tab, "F4") == "0–27" and saved(tab) == example()
+  expect green_times(tab, "F4") == "0–27" and saved(tab) == example()
 }
 
 test "what the browser had saved before there were head starts has none" {
-  tab = open_tab("/")
-  older = older_example().replace("Mühlgasse", "Ring")
-  tab.store(each(TabStorageArea.unsent, TabStorageArea.local), "junction", older)
-  tab.reload()
+  tab = reopen_with(example_from_before(:head_starts).replace("Mühlgasse", "Ring"))
   expect tab.value("Junction name") == "Lindengürtel / Ring"
-  expect green(tab, "F4") == "0–27" and tab.count(css(".stretches")) == 0
+  expect green_times(tab, "F4") == "0–27" and tab.count(css(".stretches")) == 0
 }

@@ -2,7 +2,7 @@
 import random
 import test_tabs { BrowserTab, css }
 import ./navigation { Screen }
-import ./pages { messages, open_with, saved, small }
+import ./pages { enter, messages, open_with, saved, small }
 import ./rules/junction { Junction }
 
 with test_tabs
@@ -14,36 +14,22 @@ type Way = button | where_it_was | outside | in_a_cell | in_the_name | in_the_cy
 
 // Each change differs from what was there, as long as no number is used twice.
 fn make(tab: BrowserTab, change: Change, number: Int) {
+  tab.click(if change is :time | :block { Screen.clearing.title } else { Screen.stages.title })
   match change {
-    :time => enter(tab, :clearing, "F3 to K1", "{number}")
-    :block => {
-      tab.click(Screen.clearing.title)
-      tab.paste("K1 to K2", "{number}\t{number}")
-    }
-    :name => enter(tab, :stages, "Junction name", "Variant {number}")
-    :stage => {
-      tab.click(Screen.stages.title)
+    :time => enter(tab, "F3 to K1", "{number}")
+    :block => tab.paste("K1 to K2", "{number}\t{number}")
+    :name => enter(tab, "Junction name", "Variant {number}")
+    :stage =>
       tab.click(if tab.count(css(".stage")) == 3 { "Add a stage" } else { "Remove stage D" })
-    }
-    :typed_cycle => enter(tab, :stages, "Cycle length", "{number + 100}")
+    :typed_cycle => enter(tab, "Cycle length", "{number + 100}")
     :slid_cycle => {
-      tab.click(Screen.stages.title)
       tab.point_at("Cycle slider", F64(number) * 3.0 + 20.0, 5.0)
       tab.pointer_down()
       for step in 1..=3 { tab.point_at("Cycle slider", F64((number - step) * 3), 5.0) }
       tab.pointer_up()
     }
-    :offered_cycle => {
-      tab.click(Screen.stages.title)
-      tab.click(css(".curve button"))
-    }
+    :offered_cycle => tab.click(css(".curve button"))
   }
-}
-
-fn enter(tab: BrowserTab, screen: Screen, field: Str, text: Str) {
-  tab.click(screen.title)
-  tab.type(field, text)
-  tab.press("enter")
 }
 
 fn ask(tab: BrowserTab, way: Way, button: Str, keys: Str) {

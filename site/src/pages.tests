@@ -1,6 +1,7 @@
 // These helpers are shared by the page tests.
 import json
-import test_tabs { BrowserTab, css, open_tab }
+import test_tabs { BrowserTab, TabStorageArea, css, open_tab }
+import ./rules/example { example }
 import ./rules/helpers { car, junction_of, stretched }
 import ./rules/junction { Junction }
 import ./rules/movement { Arm, Demand, Mode, Movement, MovementId }
@@ -45,10 +46,35 @@ pub fn with_wide_crossings(stages: List<List<MovementId>>, cars: Demand) -> Junc
   junction
 }
 
+// Saves a junction in the browser, which the page hears as another tab's change.
+pub fn store(tab: BrowserTab, junction: Junction) {
+  tab.store(:unsent, "junction", json.encode(junction))
+}
+
 pub fn open_with(junction: Junction) -> BrowserTab {
   tab = open_tab("/")
-  tab.store(:unsent, "junction", json.encode(junction))
+  store(tab, junction)
   tab
+}
+
+// Loads the page with this text as what the browser had saved. The test runs once for the area that
+// the page saves in, and once for the one that earlier versions used.
+pub fn reopen_with(text: Str) -> BrowserTab {
+  tab = open_tab("/")
+  tab.store(each(TabStorageArea.unsent, TabStorageArea.local), "junction", text)
+  tab.reload()
+  tab
+}
+
+// The page got its switch first, and its head starts later.
+pub type Feature = switch | head_starts
+
+// Returns the example as the page saved it before it had a feature.
+pub fn example_from_before(feature: Feature) -> Text {
+  var text = json.encode(example()).replace(`,"head_start":0`, "")
+  if feature == :switch { text = text.replace(`,"is_stretched":false`, "") }
+  expect not text.contains("head_start") and text.contains("stretch") == (feature != :switch)
+  text
 }
 
 pub fn open_file(tab: BrowserTab, contents: [u8]) {
@@ -58,6 +84,12 @@ pub fn open_file(tab: BrowserTab, contents: [u8]) {
 
 pub fn saved(tab: BrowserTab) -> Junction? {
   json.try_decode<Junction>(try tab.stored(:unsent, "junction"))
+}
+
+// Types over what a field has, and ends the entry with a key.
+pub fn enter(tab: BrowserTab, field: Str, text: Str, key: Str = "enter") {
+  tab.type(field, text)
+  tab.press(key)
 }
 
 pub fn stage_list(letter: Str) -> Text { css(`[aria-label="Movements in stage ` + letter + `"]`) }
@@ -73,16 +105,30 @@ pub fn toggle(tab: BrowserTab, label: Str, letter: Str) {
   tab.press("escape")
 }
 
+// Returns the selector for a movement's row of the chart.
+pub fn signal_row(label: Str) -> Text { `[aria-label="Signal ` + label + `"]` }
+
+// Reads the from–to times beside a row of the chart.
+pub fn green_times(tab: BrowserTab, label: Str) -> Text {
+  [times] = tab.texts(css("{signal_row(label)} .times")) else panic("the chart has no such row")
+  times
+}
+
+// Reads the marks of clearing times in a row of the chart.
+pub fn marks(tab: BrowserTab, label: Str) -> List<Text> {
+  tab.texts(css("{signal_row(label)} .gap"))
+}
+
 pub fn bands(tab: BrowserTab, label: Str) -> List<Text> {
-  row = `[aria-label="Signal ` + label + `"] .band`
+  band = "{signal_row(label)} .band"
   List.filled_by(
-    tab.count(css(row)),
-    at => tab.attribute(css("{row}:nth-child({at + 1})"), "data-tip") else "",
+    tab.count(css(band)),
+    at => tab.attribute(css("{band}:nth-child({at + 1})"), "data-tip") else "",
   )
 }
 
 // Reads the list under the chart, with a line for each changeover.
-pub fn listed(tab: BrowserTab) -> List<Text> {
+pub fn lines_under_chart(tab: BrowserTab) -> List<Text> {
   List.filled_by(tab.count(css(".stretches tbody tr:has(.stretched)")), at => {
     row = `.stretches tr[aria-rowindex="` + "{at + 2}" + `"]`
     [

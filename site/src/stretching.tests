@@ -1,7 +1,8 @@
 // These tests use the switch that stretches greens, and read back what the page then shows.
-import json
-import test_tabs { BrowserTab, TabStorageArea, css, open_tab }
-import ./pages { bands, flagged, open_file, open_with, saved }
+import test_tabs { BrowserTab, css, open_tab }
+import ./pages {
+  bands, example_from_before, flagged, marks, open_file, open_with, reopen_with, saved,
+}
 import ./rules/example { example }
 import ./rules/helpers { car, stretched, three_stages, two_stages }
 
@@ -12,13 +13,6 @@ const switch = "Stretch greens into changeovers"
 fn expect_state(tab: BrowserTab, is_on: Bool, load: Int) {
   expect tab.is_checked(switch) == is_on
   expect tab.has_text(css(".verdict"), "The highest load is {load}%")
-}
-
-// This is the example as the page saved it before it had the switch.
-fn older_example() -> Text {
-  text = json.encode(example()).replace(`,"is_stretched":false`, "").replace(`,"head_start":0`, "")
-  expect not text.contains("stretch")
-  text
 }
 
 test "the example's load, its shortest cycle and the suggested one follow the switch" {
@@ -49,7 +43,7 @@ test "the chart, its times and its marks show the stretched greens" {
     "57–60 s: green",
   ]
   tab.click("Check the clearing times after K1")
-  expect tab.texts(css(`[aria-label="Signal K2"] .gap`)) == ["4 ≤ 4"]
+  expect marks(tab, "K2") == ["4 ≤ 4"]
   expect_state(tab, true, 77)
   tab.click(switch)
   expect_state(tab, false, 96)
@@ -116,16 +110,13 @@ test "the switch is undone, saved, downloaded and opened with the junction" {
   expect not tab.is_checked(switch)
   open_file(tab, tab.downloads()[0].body)
   expect_state(tab, true, 68)
-  open_file(tab, older_example().bytes)
+  open_file(tab, example_from_before(:switch).bytes)
   tab.click("Replace")
   expect_state(tab, false, 77)
 }
 
 test "the switch is off for what the browser had saved before there was one" {
-  tab = open_tab("/")
-  older = older_example().replace("Mühlgasse", "Ring")
-  tab.store(each(TabStorageArea.unsent, TabStorageArea.local), "junction", older)
-  tab.reload()
+  tab = reopen_with(example_from_before(:switch).replace("Mühlgasse", "Ring"))
   expect tab.value("Junction name") == "Lindengürtel / Ring"
   expect_state(tab, false, 77)
 }

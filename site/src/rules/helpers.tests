@@ -18,6 +18,10 @@ pub fn car(id: MovementId, demand: Demand = 0, minimum_green: MinimumGreen = 5) 
   }
 }
 
+pub fn crossing(id: MovementId, arm: Arm) -> Movement {
+  Movement { ..car(id, 200, 10), label: "F1", mode: :walking, arm, flow: 4000 }
+}
+
 // Builds a junction with a car movement for each id that's named. A time is (ending, starting,
 // seconds).
 pub fn junction_of(
@@ -47,10 +51,6 @@ pub fn letters(junction: Junction) -> Text { junction.stages.map(stage => stage.
 pub fn stretched(take junction: Junction) -> Junction {
   junction.is_stretched = true
   junction
-}
-
-fn crossing(id: MovementId, arm: Arm) -> Movement {
-  Movement { ..car(id, 200, 10), label: "F1", mode: :walking, arm, flow: 4000 }
 }
 
 // The stages are A: K1 F1 and B: K2, and F1's id is 3. Its clearing times set both changeovers.

@@ -1,8 +1,7 @@
-import ./helpers { car, junction_of }
+import ./helpers { car, crossing, junction_of }
 import ./movement { Arm, Heading, Mode, Span }
 
 fn driving(arm: Arm, heading: Heading) -> Movement { Movement { ..car(1), arm, heading } }
-fn crossing(arm: Arm) -> Movement { Movement { ..car(2), label: "F1", mode: :walking, arm } }
 
 fn labels(pairs: [(Movement, Movement)]) -> List<Text> {
   pairs.map(((one, other)) => "{one.label} {other.label}")
@@ -10,8 +9,8 @@ fn labels(pairs: [(Movement, Movement)]) -> List<Text> {
 
 test "a movement is unserved until it has a stage" {
   var junction = junction_of([[1]], [])
-  junction.put_movement(crossing(:east))
-  expect unserved(junction) == [crossing(:east)]
+  junction.put_movement(crossing(2, :east))
+  expect unserved(junction) == [crossing(2, :east)]
   junction.place(2, 0)
   expect unserved(junction).is_empty()
 }
@@ -26,15 +25,15 @@ test "cars meet where they cross or merge, unless they face each other" {
 }
 
 test "a vehicle meets the crossings that it drives straight over" {
-  expect paths_meet(driving(:south, :right), crossing(:south))
-  expect paths_meet(crossing(:north), driving(:south, :ahead_right))
-  expect not paths_meet(driving(:south, :ahead_right), crossing(:east))
-  expect not paths_meet(driving(:south, :right), crossing(:north))
+  expect paths_meet(driving(:south, :right), crossing(2, :south))
+  expect paths_meet(crossing(2, :north), driving(:south, :ahead_right))
+  expect not paths_meet(driving(:south, :ahead_right), crossing(2, :east))
+  expect not paths_meet(driving(:south, :right), crossing(2, :north))
 }
 
 test "paths that meet are flagged until they have a clearing time" {
   var junction = junction_of([[1]], [])
-  junction.put_movement(crossing(:north))
+  junction.put_movement(crossing(2, :north))
   expect labels(undeclared_conflicts(junction)) == ["K1 F1"]
   junction.set_clearing(2, 1, 9)
   expect undeclared_conflicts(junction).is_empty()
@@ -42,12 +41,12 @@ test "paths that meet are flagged until they have a clearing time" {
 
 test "only a vehicle has an amber for its clearing time to cover" {
   var junction = junction_of([], [(1, 2, 2), (2, 1, 2), (1, 3, 3)])
-  junction.put_movement(crossing(:north))
+  junction.put_movement(crossing(2, :north))
   expect labels(shorter_than_amber(junction)) == ["K1 F1"]
 }
 
 test "a crossing to an island meets only the traffic on its side" {
-  halves = [Span.entry, Span.exit].map(span => Movement { ..crossing(:north), span })
+  halves = [Span.entry, Span.exit].map(span => Movement { ..crossing(2, :north), span })
   expect halves.map(it => paths_meet(driving(:north, :ahead), it)) == [true, false]
   expect halves.map(it => paths_meet(driving(:south, :ahead), it)) == [false, true]
 }

@@ -1,6 +1,5 @@
-import json
 import test_tabs { BrowserTab, css, open_tab }
-import ../pages { open_with, small, toggle, with_wide_crossings }
+import ../pages { open_with, small, store, toggle, with_wide_crossings }
 import ../rules/example { example }
 import ../rules/helpers { car }
 import ../rules/movement { Movement }
@@ -137,7 +136,7 @@ test "the verdict names whatever has no stage, and agrees with the table about t
         unserved.push(movement.label)
       }
 
-      tab.store(:unsent, "junction", json.encode(junction))
+      store(tab, junction)
       expect_verdict(tab, unserved)
     }
   }

@@ -1,7 +1,7 @@
 // No claim says what a view draws. So these tests read the chart off the page, as a reviewer would,
 // and hold it against what was entered. They call none of the code that times a junction.
 import test_tabs { BrowserTab, css }
-import ../pages { open_with }
+import ../pages { open_with, signal_row }
 import ../rules/example { example }
 import ../rules/helpers { car, junction_of, stretched }
 import ../rules/junction { Junction }
@@ -67,7 +67,7 @@ test "the drawn chart keeps every rule, and each figure agrees with it" {
   table = tab.texts(css(".reserves td:has(span)")).chunks(6).map(cells => cells[..4].join(" "))
   var chart = Map<Int, List<Bool>>()
   for id, movement in junction.movements {
-    row = `[aria-label="Signal ` + movement.label + `"]`
+    row = signal_row(movement.label)
     lit = drawn_green(tab, row, cycle)
     green = lit.count(it => it)
     expect lit.size == cycle and (green > 0) == junction.stages.any(it => it.members.has(id))

@@ -1,5 +1,5 @@
 import test_tabs { BrowserTab, css, open_tab, wait }
-import ../pages { flagged, messages, open_with, small, time_refusal }
+import ../pages { enter, flagged, green_times, messages, open_with, small, time_refusal }
 import ../rules/helpers { car }
 
 with test_tabs
@@ -17,11 +17,6 @@ fn open_example() -> BrowserTab {
   tab = open_tab("/")
   tab.click("2 · Clearing times")
   tab
-}
-
-fn enter(tab: BrowserTab, cell: Str, text: Str, key: Str = "enter") {
-  tab.type(cell, text)
-  tab.press(key)
 }
 
 fn sums(tab: BrowserTab) -> List<Text> {
@@ -68,14 +63,12 @@ test "the keys move between cells, and typing replaces a time" {
 
 test "half a conflict holds back the chart, and no conflict where paths meet is doubted" {
   tab = open_matrix()
-  tab.type("K1 to F3", "")
-  tab.press("enter")
+  enter(tab, "K1 to F3", "")
   expect tab.attribute(css(".missing"), "aria-label") == "K1 to F3"
   tab.click("3 · Stages and cycle")
   expect tab.count(css(".chart")) == 0
   tab.click("Edit times")
-  tab.type("F3 to K1", "")
-  tab.press("enter")
+  enter(tab, "F3 to K1", "")
   expect tab.count(css(".doubtful")) == 2
   expect flagged(tab)
     == ["Paths meet on the map, but no clearing time keeps them apart: K1 with F3."]
@@ -84,8 +77,7 @@ test "half a conflict holds back the chart, and no conflict where paths meet is 
 test "a time that isn't 0 to 60 whole seconds is turned down, and the old one stays" {
   tab = open_matrix()
   for text in ["61", "-1", "4.5", "x"] {
-    tab.type("K1 to K2", text)
-    tab.press("enter")
+    enter(tab, "K1 to K2", text)
     expect rows(tab) == at_first and tab.is_disabled("Undo")
   }
 }
@@ -229,8 +221,8 @@ test "a block puts back the time that was half typed over or deleted" {
   tab.click("2 · Clearing times")
   expect tab.value("F1 to K1") == "12"
   tab.click("3 · Stages and cycle")
-  expect tab.texts(css(`[aria-label="Signal F1"] .times`)) == ["61–78"]
-  expect tab.texts(css(`[aria-label="Signal K1"] .times`)) == ["0–27"]
+  expect green_times(tab, "F1") == "61–78"
+  expect green_times(tab, "K1") == "0–27"
 }
 
 test "a pasted blank replaces a half-typed time, and Undo doesn't bring such a time back" {

@@ -1,5 +1,5 @@
 import test_tabs { css, open_tab }
-import ../pages { bands, cycle_refusal, messages, open_with, small, toggle }
+import ../pages { bands, cycle_refusal, enter, messages, open_with, signal_row, small, toggle }
 
 with test_tabs
 
@@ -24,7 +24,7 @@ test "bands, stages and the axis are drawn to one scale" {
   tab = open_with(small())
   track = tab.bounding_box(css(".slots"))
   second = track.width / 60.0
-  green = tab.bounding_box(css(`[aria-label="Signal K2"] .green`))
+  green = tab.bounding_box(css("{signal_row("K2")} .green"))
   stage = tab.bounding_box(css(".slots b", text: "B 10"))
   tick = tab.bounding_box(css(".axis small", text: "30"))
   expect (green.x - track.x - 26.0 * second).abs() < 1.0
@@ -51,8 +51,7 @@ test "an unserved crossing is drawn as never green" {
 
 test "a cycle that's too short gets no chart, but an offer to lengthen it" {
   tab = open_with(small())
-  tab.type("Cycle length", "39")
-  tab.press("enter")
+  enter(tab, "Cycle length", "39")
   expect tab.count(css(".chart")) == 0
   expect tab.is_visible(
     "The clearing times and minimum greens take 40 s, which doesn't fit a cycle of 39 s."
@@ -70,24 +69,21 @@ test "stages that fit no cycle say so" {
 
 test "a cycle length that's out of range is turned down" {
   tab = open_with(small())
-  tab.type("Cycle length", each("181", "19", "", "1.5"))
-  tab.press("enter")
+  enter(tab, "Cycle length", each("181", "19", "", "1.5"))
   expect tab.has_text(css(".sum"), "= 60 s") and tab.is_disabled("Undo")
 }
 
 test "a cycle length that's refused is put back, with a message" {
   tab = open_tab("/")
   chart = tab.texts(css(".chart"))
-  tab.type("Cycle length", "200")
-  tab.press("enter")
+  enter(tab, "Cycle length", "200")
   expect tab.value("Cycle length") == "90" and messages(tab) == [cycle_refusal("200")]
   expect tab.texts(css(".chart")) == chart and tab.is_disabled("Undo")
 }
 
 test "the cycle length that's in force, spelled another way, is no step to undo" {
   tab = open_with(small())
-  tab.type("Cycle length", "060")
-  tab.press("enter")
+  enter(tab, "Cycle length", "060")
   expect tab.value("Cycle length") == "60" and tab.is_disabled("Undo") and messages(tab).is_empty()
 }
 
@@ -102,8 +98,7 @@ test "sliding the cycle is one step to undo" {
 
 test "Undo after trying the suggested cycle brings back the one that was typed" {
   tab = open_with(small())
-  tab.type("Cycle length", "75")
-  tab.press("enter")
+  enter(tab, "Cycle length", "75")
   tab.click("Use 57 s")
   tab.click("Undo")
   expect tab.value("Cycle length") == "75"

@@ -1,5 +1,7 @@
-import test_tabs { BrowserTab, TabStorageArea, css, open_tab }
-import ../pages { flagged, messages, open_with, saved, small, toggle }
+import test_tabs { css, open_tab }
+import ../pages {
+  flagged, messages, open_file, open_with, reopen_with, saved, small, store, toggle,
+}
 import ../rules/movement { Label, Movement }
 
 with test_tabs
@@ -52,24 +54,14 @@ test "a download has the whole junction" {
 test "a junction's file opens, but a damaged one changes nothing" {
   tab = open_tab("/")
   text = json.encode(small())
-  tab.add_file("bad.json", "application/json", text.replace("[[1,2],6]", "[[1,2],-6]").bytes)
-  tab.type(css("input[type=file]"), "bad.json")
+  open_file(tab, text.replace("[[1,2],6]", "[[1,2],-6]"))
   expect tab.has_text(css(".toast"), "That file isn't a junction") and tab.is_disabled("Undo")
-  tab.add_file("good.json", "application/json", text.bytes)
-  tab.type(css("input[type=file]"), "good.json")
+  open_file(tab, text)
   expect tab.texts(css(".slots b")) == ["A 20", "B 10", "C 10"]
 }
 
 test "the page says so if what was saved can't be read" {
-  tab = open_tab("/")
-  tab.store(each(TabStorageArea.unsent, TabStorageArea.local), "junction", "[1")
-  tab.reload()
-  expect tab.has_text(css(".alert"), "can't be read")
-}
-
-fn open_file_in(tab: BrowserTab, text: Str) {
-  tab.add_file("edited.json", "application/json", text.bytes)
-  tab.type(css("input[type=file]"), "edited.json")
+  expect reopen_with("[1").has_text(css(".alert"), "can't be read")
 }
 
 test "a file with two movements of one label is refused, and leaves the junction and Undo alone" {
@@ -78,7 +70,7 @@ test "a file with two movements of one label is refused, and leaves the junction
   text = tab.downloads()[0].body.utf8_lossy().replace(`"K2"`, `"K1"`)
   tab.click("Remove stage B")
   before = saved(tab)
-  open_file_in(tab, text)
+  open_file(tab, text)
   expect messages(tab) == ["That file wasn't opened, because it has two movements called K1."]
   expect saved(tab) == before and tab.count(css("dialog")) == 0
   tab.click("Undo")
@@ -86,10 +78,7 @@ test "a file with two movements of one label is refused, and leaves the junction
 }
 
 test "a junction with two movements of one label still comes back if the browser has saved it" {
-  tab = open_tab("/")
-  text = json.encode(small()).replace(`"K2"`, `"K1"`)
-  tab.store(each(TabStorageArea.unsent, TabStorageArea.local), "junction", text)
-  tab.reload()
+  tab = reopen_with(json.encode(small()).replace(`"K2"`, `"K1"`))
   expect tab.texts(css(".tray .tag")) == ["K1", "K1", "F3"] and tab.count(css(".chart")) == 1
 }
 
@@ -100,7 +89,7 @@ test "a file is refused for just the labels that the form refuses" {
   labels: List<Label> = ["Süd", "SÜD", " süd ", "Su\u{308}d", "Sud", "Süd2", "k2", "K 2", "f3"]
   tab = open_with(junction)
   for label in labels {
-    tab.store(:unsent, "junction", json.encode(junction))
+    store(tab, junction)
     tab.click("1 · Movements")
     tab.click("Edit F3")
     tab.type("Label", label)
@@ -112,8 +101,8 @@ test "a file is refused for just the labels that the form refuses" {
 
     var edited = copy junction
     edited.put_movement(Movement { ..junction.movements[3], label })
-    tab.store(:unsent, "junction", json.encode(example()))
-    open_file_in(tab, json.encode(edited))
+    store(tab, example())
+    open_file(tab, json.encode(edited))
     expect saved(tab) == (if refused.has(label) { example() } else { edited })
     expect messages(tab).size == (if refused.has(label) { 1 } else { 0 })
     if refused.has(label) { tab.click("Dismiss") }

@@ -1,7 +1,6 @@
-import json
 import random
 import test_tabs { BrowserTab, css, open_tab }
-import ../pages { flagged, open_with, saved, small }
+import ../pages { flagged, open_with, saved, small, store }
 import ../rules/example { example }
 import ../rules/helpers { car }
 import ../rules/junction { Junction }
@@ -222,7 +221,7 @@ test "a form is saved just if its movement is as it was opened, whatever another
   tab = open_movements()
   tab.click("Edit K2")
   tab.type("Demand per hour", "600")
-  tab.store(:unsent, "junction", json.encode(theirs))
+  store(tab, theirs)
   tab.click("Save")
   var expected = copy theirs
   is_as_opened = theirs.movements[2] == opened

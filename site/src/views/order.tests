@@ -1,7 +1,6 @@
-import json
 import random
 import test_tabs { BrowserTab, css }
-import ../pages { open_with, with_wide_crossings }
+import ../pages { open_with, store, with_wide_crossings }
 import ../rules/helpers { car }
 import ../rules/junction { CycleTime, Junction }
 
@@ -72,7 +71,7 @@ test "what's said beside an offer is what using it gives, and is a warning just 
   var chance = random.new(1), kinds = Set<Text>()
   for _ in 0..40 {
     junction = drawn(edit chance)
-    tab.store(:unsent, "junction", json.encode(junction))
+    store(tab, junction)
     if not tab.is_visible("Use that order") { continue }
     (before, said, warned) = (shown(tab), tab.texts(css(".outlook")), warnings(tab))
     tab.click("Use that order")

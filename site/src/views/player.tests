@@ -1,5 +1,5 @@
 import test_tabs { css, wait }
-import ../pages { open_with, small, toggle }
+import ../pages { open_with, signal_row, small, toggle }
 
 with test_tabs
 
@@ -46,7 +46,7 @@ test "a clash takes the player away, even while it plays" {
 
 test "a press on the chart moves the playhead there" {
   tab = open_with(small())
-  amber = css(`[aria-label="Signal K2"] .amber`)
+  amber = css("{signal_row("K2")} .amber")
   tab.click(amber)
   expect tab.texts(css(".now")) == ["Changeover B → C at 37 s"]
   band = tab.bounding_box(amber)
