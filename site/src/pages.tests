@@ -4,7 +4,7 @@ import test_tabs { BrowserTab, TabStorageArea, css, open_tab }
 import ./rules/example { example }
 import ./rules/helpers { car, junction_of, stretched }
 import ./rules/junction { Junction }
-import ./rules/movement { Arm, Demand, Mode, Movement, MovementId }
+import ./rules/movement { Arm, Mode, Movement }
 
 // This junction is small enough to time by hand. Its changeovers are 6, 5 and 9 seconds, which
 // leaves 40 of its 60. F3 needs 10 of those, and K1 and K2 share the rest as 20 and 10.
@@ -20,29 +20,6 @@ pub fn small() -> Junction {
   })
 
   junction.cycle = 60
-  junction
-}
-
-// Ids 1 to 4 are the cars K1 to K4, and 5 and 6 are the crossings F1 and F2, which need 25 s. Any
-// two that share no stage have 5 s each way.
-pub fn with_wide_crossings(stages: List<List<MovementId>>, cars: Demand) -> Junction {
-  var junction = junction_of(stages, [])
-  ids = junction.movements.keys()
-  for id in ids {
-    junction.put_movement(
-      if id <= 4 {
-        car(id, demand: cars, minimum_green: 8)
-      } else {
-        crossing = car(id, demand: 200, minimum_green: 25)
-        Movement { ..crossing, label: "F{id - 4}", mode: :walking, arm: :east, flow: 4000 }
-      }
-    )
-
-    for other in ids {
-      if not stages.any(it => it.has(id) and it.has(other)) { junction.set_clearing(id, other, 5) }
-    }
-  }
-
   junction
 }
 

@@ -1,6 +1,7 @@
 import ./draft { plan }
-import ./helpers { Sketch, car, junction_of }
+import ./helpers { car, junction_of }
 import ./movement { Demand }
+import ./random_junctions { ShrinkableJunction }
 
 test "one vehicle too many is an overload" {
   expect capacity(car(1), 20, 70) == 514
@@ -15,8 +16,11 @@ test "the suggested cycle is the shortest comfortable one, or else the least loa
   expect suggested([]) is none
 }
 
-test "a cycle's peak is what its draft really has" (sketch: Sketch, cycle: CycleTime) {
-  var junction = sketch.junction()
+test "a cycle's peak is what its draft really has" (
+  generated: ShrinkableJunction,
+  cycle: CycleTime,
+) {
+  var junction = generated.junction()
   peak = peaks(junction).first_where(it => it.cycle == cycle)?.load
   junction.cycle = cycle
   if plan(junction) is :ready(draft) {

@@ -1,11 +1,11 @@
 import random
 import ./capacity { peaks }
 import ./example { example }
-import ./helpers {
-  FewIds, Sketch, car, drawn_junction, drawn_with_head_starts, junction_of, stretched, three_stages,
-  two_stages, with_head_start,
-}
+import ./helpers { car, junction_of, stretched, three_stages, two_stages, with_head_start }
 import ./movement { Movement }
+import ./random_junctions {
+  FewIds, ShrinkableJunction, random_with_all_modes, random_with_head_starts,
+}
 import ./stretches { turns_over }
 
 fn slots_of(junction: Junction) -> List<(Size, Size)> {
@@ -82,17 +82,19 @@ fn expect_rules_kept(draft: Draft) {
   }
 }
 
-test "someone who watches the signals with a stopwatch sees every rule kept" (sketch: Sketch) {
-  expect_rules_kept(sketch.draft())
+test "someone who watches the signals with a stopwatch sees every rule kept" (
+  generated: ShrinkableJunction,
+) {
+  expect_rules_kept(generated.draft())
 }
 
 test "stretched greens keep every rule, and keep strangers and turning traffic back" {
   set_time_limit(120s)
   var chance = random.new(each(0..200))
   junction = match each(0..3) {
-    0 => drawn_junction(edit chance)
-    1 => drawn_with_head_starts(edit chance)
-    else => drawn_with_head_starts(edit chance).unstretched()
+    0 => random_with_all_modes(edit chance)
+    1 => random_with_head_starts(edit chance)
+    else => random_with_head_starts(edit chance).unstretched()
   }
 
   var draft = tightest(junction) else panic("it has no faults")
@@ -170,9 +172,9 @@ test "switching on never raises a point of the plot, or loses one" {
   set_time_limit(120s)
   var chance = random.new(each(0..40))
   junction = if each(false, true) {
-    drawn_with_head_starts(edit chance)
+    random_with_head_starts(edit chance)
   } else {
-    drawn_junction(edit chance)
+    random_with_all_modes(edit chance)
   }
 
   switched_on = peaks(junction)

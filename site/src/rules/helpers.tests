@@ -1,9 +1,6 @@
-import random
-import ./draft { Draft, tightest }
-import ./junction { ClearingTime, Junction }
-import ./movement {
-  Arm, Demand, HeadStart, Heading, MinimumGreen, Mode, Movement, MovementId, Span,
-}
+// These build the junctions that tests share. random_junctions.tests has those that are made up.
+import ./junction { ClearingTime, CycleTime, Junction }
+import ./movement { Arm, Demand, HeadStart, MinimumGreen, Movement, MovementId }
 
 pub fn car(id: MovementId, demand: Demand = 0, minimum_green: MinimumGreen = 5) -> Movement {
   Movement {
@@ -107,81 +104,35 @@ pub fn turning_traffic() -> Junction {
   junction
 }
 
-// Draws a junction that can be timed, with the switch on. A movement may have no stage or several
-// greens, and two that share no stage may have no clearing time.
-pub fn drawn_junction(edit chance: random.Rng) -> Junction {
-  count = 1 + chance.below(6)
-  var junction = junction_of(List.filled_by(count, at => [at + 1]), [])
-  for id in 1..=count + chance.below(6) {
-    junction.put_movement(Movement {
-      ..car(id, chance.below(700), 5 + chance.below(16)),
-      mode: Mode.all[min(3, chance.below(6))],
-      arm: Arm.all[chance.below(4)],
-      heading: Heading.all[chance.below(7)],
-      span: Span.all[chance.below(3)],
-    })
-
-    for _ in 0..chance.below(3) { junction.place(id, chance.below(count)) }
-  }
-
-  for one in junction.movements.keys() {
-    for other in 1..one {
-      if junction.stages.any(it => it.members.has(one) and it.members.has(other)) { continue }
-      if chance.below(4) == 0 { continue }
-      for (ending, starting) in [(one, other), (other, one)] {
-        longest = if chance.below(10) == 0 { 30 } else { 10 }
-        junction.set_clearing(ending, starting, chance.below(longest))
+// Ids 1 to 4 are the cars K1 to K4, and 5 and 6 are the crossings F1 and F2, which need 25 s. Any
+// two that share no stage have 5 s each way.
+pub fn with_wide_crossings(stages: List<List<MovementId>>, cars: Demand) -> Junction {
+  var junction = junction_of(stages, [])
+  ids = junction.movements.keys()
+  for id in ids {
+    junction.put_movement(
+      if id <= 4 {
+        car(id, demand: cars, minimum_green: 8)
+      } else {
+        crossing = car(id, demand: 200, minimum_green: 25)
+        Movement { ..crossing, label: "F{id - 4}", mode: :walking, arm: :east, flow: 4000 }
       }
-    }
-  }
+    )
 
-  stretched(junction)
-}
-
-// Draws such a junction in which most crossings have a head start.
-pub fn drawn_with_head_starts(edit chance: random.Rng) -> Junction {
-  var junction = drawn_junction(edit chance)
-  for crossing in junction.listed().filter(it => it.mode == :walking) {
-    junction.put_movement(Movement { ..crossing, head_start: chance.below(11) })
-  }
-
-  junction
-}
-
-pub type FewIds = Int where 1 <= it <= 6
-
-// The makings of a junction that can be timed, for a test to generate.
-pub data Sketch {
-  movements: [(Demand, MinimumGreen); 6],
-  conflicts: List<(FewIds, FewIds, ClearingTime, ClearingTime)>,
-  stages: List<[FewIds; 3]>,
-  spare_seconds: ClearingTime,
-  is_stretched: Bool,
-}
-
-pub fn Sketch.junction(self) -> Junction {
-  var junction = junction_of([[1]], [])
-  junction.is_stretched = @is_stretched
-  for at, movement in @movements { junction.put_movement(car(at + 1, movement.0, movement.1)) }
-  for (one, other, there, back) in @conflicts {
-    junction.set_clearing(one, other, there)
-    junction.set_clearing(other, one, back)
-  }
-
-  for at, wanted in @stages[..min(@stages.size, 7)] {
-    junction.add_stage()
-    for id in wanted {
-      if every other in junction.stages[at + 1].members { not junction.conflict(id, other) } {
-        junction.place(id, at + 1)
-      }
+    for other in ids {
+      if not stages.any(it => it.has(id) and it.has(other)) { junction.set_clearing(id, other, 5) }
     }
   }
 
   junction
 }
 
-pub fn Sketch.draft(self) -> Draft {
-  var draft = tightest(@junction()) else panic("a sketch has no faults")
-  for _ in 0..@spare_seconds { draft.add_second() }
-  draft
+// The order that loses least parts A from B, so that F1 needs its 25 s twice.
+pub fn with_shared_crossing(cycle: CycleTime) -> Junction {
+  var junction = with_wide_crossings([[1, 5], [2, 5], [3], [4]], 200)
+  junction.set_clearing(1, 2, 7)
+  junction.set_clearing(2, 1, 7)
+  junction.set_clearing(4, 2, 6)
+  junction.cycle = cycle
+  junction
 }

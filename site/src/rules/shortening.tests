@@ -1,7 +1,7 @@
 import ./changeovers { changeovers }
 import ./draft { tightest }
-import ./helpers { Sketch }
 import ./minimums { minimums }
+import ./random_junctions { ShrinkableJunction }
 import ./stretches { stretches_of }
 
 fn at_least(first: Size, last: Size, seconds: Int) -> Minimum {
@@ -21,8 +21,8 @@ test "a second comes out of the stage that can spare it" {
 }
 
 // Few drafts need shortening, so this starts from greens that are far too long.
-test "a long cycle shortens to that of the tightest draft" (sketch: Sketch) {
-  junction = sketch.junction()
+test "a long cycle shortens to that of the tightest draft" (generated: ShrinkableJunction) {
+  junction = generated.junction()
   wanted = minimums(junction, stretches_of(junction))
   var timeline = Timeline(changeovers(junction), 60)
   while shortened(timeline, wanted) is some(shorter) { timeline = shorter }

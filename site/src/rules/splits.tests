@@ -1,54 +1,11 @@
-// These tests draw junctions whose long minimum greens overlap, and hold each draft against a
+// These tests make up junctions whose long minimum greens overlap, and hold each draft against a
 // search of every split of its cycle.
 import random
 import ./capacity { highest_load, peaks }
 import ./draft { Draft, plan, tightest }
-import ./helpers { car, junction_of }
-import ./junction { CycleTime, Junction }
-import ./movement { Movement }
+import ./junction { Junction }
+import ./random_junctions { random_with_overlapping_greens }
 import ./stretches { Stretches, stretches_of }
-
-// Each stage has a movement of its own, and most share another with the stage that's `reach` on. So
-// with a reach of 1 every movement has one green, and with 2 it may have two.
-fn drawn(
-  edit chance: random.Rng,
-  count: Size,
-  reach: Size,
-  is_stretched: Bool,
-  has_head_starts: Bool,
-) -> Junction {
-  var junction = junction_of(List.filled(count, []), [])
-  junction.is_stretched = is_stretched
-  for at in 0..count {
-    junction.put_movement(
-      car(at + 1, min(1, chance.below(4)) * chance.below(700), 5 + chance.below(4))
-    )
-    junction.place(at + 1, at)
-    if chance.below(4) == 0 { continue }
-    wide = car(at + 11, chance.below(2) * chance.below(900), 15 + chance.below(15))
-    junction.put_movement(Movement { ..wide, flow: 1000 + chance.below(3000) })
-    for step in [0, reach, reach + chance.below(4) / 3] {
-      junction.place(wide.id, (at + step) % count)
-    }
-  }
-
-  for one in junction.movements.keys() {
-    for other in junction.movements.keys() {
-      if junction.stages.any(it => it.members.has(one) and it.members.has(other)) { continue }
-      junction.set_clearing(one, other, chance.below(if chance.below(8) == 0 { 20 } else { 4 }))
-    }
-  }
-
-  for movement in junction.listed() {
-    if not has_head_starts or chance.below(2) == 0 { continue }
-    junction.put_movement(Movement { ..movement, mode: :walking, head_start: chance.below(11) })
-  }
-
-  shortest = tightest(junction)?.timeline.length else panic("it has no faults")
-  junction.cycle = CycleTime.of(shortest + chance.below(12))
-    else return drawn(edit chance, count, reach, is_stretched, has_head_starts)
-  junction
-}
 
 // Returns the lowest highest load of any split that begins with these greens and keeps the rules.
 // `clearing` has the longest time from each stage to each other, with any head start added.
@@ -137,7 +94,13 @@ fn checked_draft(junction: Junction) -> Draft {
 test "where each movement has one green, no split has a lower highest load" {
   set_time_limit(120s)
   var chance = random.new(each(0..200))
-  junction = drawn(edit chance, 3 + chance.below(3), 1, each(false, true), each(false, true))
+  junction = random_with_overlapping_greens(
+    edit chance,
+    3 + chance.below(3),
+    1,
+    each(false, true),
+    each(false, true),
+  )
   lowest = lowest_load(junction, stretches_of(junction), longest_times(junction), [])
   expect highest_load(checked_draft(junction)) == lowest
 }
@@ -146,6 +109,12 @@ test "where a movement has two greens, a draft changes only for a lower highest 
   set_time_limit(120s)
   var chance = random.new(each(0..50))
   _ = checked_draft(
-    drawn(edit chance, 4 + chance.below(3), 2, each(false, true), each(false, true))
+    random_with_overlapping_greens(
+      edit chance,
+      4 + chance.below(3),
+      2,
+      each(false, true),
+      each(false, true),
+    )
   )
 }

@@ -1,10 +1,10 @@
 import random
 import ./example { example }
 import ./helpers {
-  car, drawn_junction, drawn_with_head_starts, junction_of, stretched, three_stages,
-  turning_traffic, two_stages, with_head_start,
+  car, junction_of, stretched, three_stages, turning_traffic, two_stages, with_head_start,
 }
 import ./movement { Arm, Heading, Mode, Span }
+import ./random_junctions { random_with_all_modes, random_with_head_starts }
 
 // Writes a line for each changeover, with the greens that end later and those that start earlier.
 fn written(junction: Junction) -> List<Text> {
@@ -197,13 +197,13 @@ fn is_clear(
 
 test "stretches are those of a model that adds one second at a time" {
   var chance = random.new(each(0..400))
-  junction = drawn_junction(edit chance)
+  junction = random_with_all_modes(edit chance)
   expect stretches_of(junction) == painted(junction)
 }
 
 test "head starts are those of that model too, with the switch on or off" {
   var chance = random.new(each(0..400))
-  junction = drawn_with_head_starts(edit chance)
+  junction = random_with_head_starts(edit chance)
   for switched in [junction.unstretched(), junction] {
     expect stretches_of(switched) == painted(switched)
   }

@@ -1,7 +1,7 @@
 import test_tabs { BrowserTab, css, open_tab }
-import ../pages { open_with, small, store, toggle, with_wide_crossings }
+import ../pages { open_with, small, store, toggle }
 import ../rules/example { example }
-import ../rules/helpers { car }
+import ../rules/helpers { car, with_wide_crossings }
 import ../rules/movement { Movement }
 
 with test_tabs

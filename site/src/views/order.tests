@@ -1,20 +1,10 @@
 import random
 import test_tabs { BrowserTab, css }
-import ../pages { open_with, store, with_wide_crossings }
-import ../rules/helpers { car }
-import ../rules/junction { CycleTime, Junction }
+import ../pages { open_with, store }
+import ../rules/helpers { with_shared_crossing }
+import ../rules/random_junctions { random_with_shared_crossing }
 
 with test_tabs
-
-// The order that loses least parts A from B, so that F1 needs its 25 s twice.
-fn with_shared_crossing(cycle: CycleTime) -> Junction {
-  var junction = with_wide_crossings([[1, 5], [2, 5], [3], [4]], 200)
-  junction.set_clearing(1, 2, 7)
-  junction.set_clearing(2, 1, 7)
-  junction.set_clearing(4, 2, 6)
-  junction.cycle = cycle
-  junction
-}
 
 fn warnings(tab: BrowserTab) -> List<Text> { tab.texts(css(".order-advice .warning")) }
 
@@ -53,24 +43,12 @@ fn shown(tab: BrowserTab) -> Shown {
   :needs(reason.words().list().filter_map(it => it.to_int())[0])
 }
 
-fn drawn(edit chance: random.Rng) -> Junction {
-  var junction = with_shared_crossing(55 + chance.below(50))
-  demand = chance.below(3) * 150
-  for id in 1..=4 {
-    junction.put_movement(car(id, demand, 5 + chance.below(6)))
-    for other in 1..=4 { junction.set_clearing(id, other, 3 + chance.below(8)) }
-  }
-
-  junction.move_stage(1, 1 + chance.below(2))
-  junction
-}
-
 test "what's said beside an offer is what using it gives, and is a warning just if that's worse" {
   set_time_limit(240s)
   tab = open_with(with_shared_crossing(90))
   var chance = random.new(1), kinds = Set<Text>()
   for _ in 0..40 {
-    junction = drawn(edit chance)
+    junction = random_with_shared_crossing(edit chance)
     store(tab, junction)
     if not tab.is_visible("Use that order") { continue }
     (before, said, warned) = (shown(tab), tab.texts(css(".outlook")), warnings(tab))
