@@ -1,0 +1,314 @@
+import random
+import test_tabs { css, open_tab }
+import ../pages { flagged, saved, small, store }
+import ../rules/example { example }
+import ../rules/helpers { car }
+import ../rules/junction { Junction }
+import ./movements { open_movements, rows }
+
+with test_tabs
+
+const demand_rule = "A demand is a whole number from 0 to 20000."
+
+const flow_rule = "A flow is a whole number from 1 to 20000."
+
+const label_rule = "Give it a label of 1 to 6 characters."
+
+const head_start = "Head start, s"
+
+table NumberField | label: Str               | least: Int | most: Int | rule: Str {
+  demand          | "Demand per hour"        | 0          | 20_000    | demand_rule
+  flow            | "Flow per hour of green" | 1          | 20_000    | flow_rule
+  green           | "Minimum green, s"       | 5          | 60        | "A minimum green is 5 to 60 whole seconds."
+}
+
+// The browser stops some of these before the form is sent, and lets others through.
+const not_numbers: List<Text> = [
+  " ",
+  "   ",
+  "\u{a0}",
+  "\u{3000}",
+  "\u{200b}",
+  "\u{200e} ",
+  "",
+  "ten",
+  "-1",
+]
+
+fn small_with(movement: Movement) -> Junction {
+  var junction = small()
+  junction.put_movement(movement)
+  junction
+}
+
+// Adding and editing
+
+test "a new crossing gets the usual values for walking, and is unserved at first" {
+  tab = open_movements()
+  tab.click("Add a movement")
+  tab.type("Mode", "Walking")
+  tab.type("Arm crossed", "West")
+  tab.type("Demand per hour", "75")
+  tab.click("Save")
+  expect rows(tab) == [
+    "K1 | From the north, ahead | 480 | 1800 | 5 | –",
+    "K2 | From the east, right | 240 | 1800 | 5 | –",
+    "F1 | Across the west arm | 75 | 4000 | 10 | 0",
+    "F3 | Across the north arm | 60 | 1800 | 10 | 0",
+  ]
+  tab.click("3 · Stages and cycle")
+  expect flagged(tab) == ["Unserved crossing, where people never get green: F1 (west arm)."]
+}
+
+test "a change of mode keeps what was typed" {
+  tab = open_movements()
+  tab.click("Add a movement")
+  tab.type("Label", "Bim")
+  tab.type("Flow per hour of green", "120")
+  tab.type("Mode", "Tram")
+  expect tab.value("Label") == "Bim" and tab.value("Flow per hour of green") == "120"
+}
+
+test "an edited movement keeps its stage and its clearing times" {
+  tab = open_movements()
+  tab.click("Edit K2")
+  tab.type("Label", "Ost")
+  tab.type("Demand per hour", "480")
+  tab.click("Save")
+  tab.click("3 · Stages and cycle")
+  expect tab.texts(css(".slots > *")) == ["A 15", "6", "B 15", "5", "C 10", "9"]
+  expect tab.is_visible("K1 → Ost")
+}
+
+test "a crossing can stop at an island" {
+  tab = open_movements()
+  tab.click("Edit F3")
+  tab.type("Part crossed", "the way out")
+  tab.click("Save")
+  expect rows(tab)[2] == "F3 | Across the north exit | 60 | 1800 | 10 | 0"
+  tab.click("Edit F3")
+  tab.click("Save")
+  expect rows(tab)[2] == "F3 | Across the north exit | 60 | 1800 | 10 | 0"
+}
+
+test "saving an untouched form changes nothing" {
+  tab = open_movements()
+  for label in ["K2", "F3"] {
+    tab.click("Edit {label}")
+    tab.click("Save")
+  }
+
+  expect tab.is_disabled("Undo")
+}
+
+test "only a crossing has a head start, and it loses that if it's saved as another mode" {
+  set_time_limit(120s)
+  tab = open_tab("/")
+  tab.click("1 · Movements")
+  tab.click("Edit K1")
+  expect not tab.has_text(css("dialog"), head_start)
+  tab.click("Cancel")
+  tab.click("Edit F4")
+  tab.type(head_start, "3")
+  tab.click("Save")
+  tab.click("Edit F4")
+
+  // What's left in the hidden field doesn't hold back the form.
+  tab.type(head_start, each("3", "11"))
+  tab.type("Mode", "Bicycle")
+  tab.click("Save")
+  expect rows(tab).has("F4 | From the west, ahead | 150 | 2000 | 6 | –")
+  tab.click("Edit F4")
+  tab.type("Mode", "Walking")
+  expect tab.value(head_start) == "0"
+  tab.click("Save")
+  expect saved(tab) == example()
+}
+
+// Bad labels and numbers
+
+test "a label that's taken or blank, or a bad number, isn't saved" {
+  set_time_limit(120s)
+  tab = open_movements()
+  tab.click("Edit K2")
+  tab.type("Label", " k1")
+  tab.click("Save")
+  expect tab.is_visible("There's already a movement called K1.")
+  tab.type("Label", " ")
+  tab.click("Save")
+  expect tab.is_visible("Give it a label of 1 to 6 characters.")
+  tab.type("Label", "K9")
+  tab.type("Minimum green, s", each("4", "", "ten"))
+  tab.click("Save")
+  tab.click("Cancel")
+  expect tab.is_disabled("Undo")
+  tab.click("Edit K2")
+  expect tab.value("Label") == "K2" and tab.value("Minimum green, s") == "5"
+}
+
+test "a minimum green that isn't taken says why" {
+  tab = open_movements()
+  tab.click("Edit K1")
+  for text in ["7,5", "4", "61", ""] {
+    tab.type("Minimum green, s", text)
+    expect not tab.is_visible("A minimum green is 5 to 60 whole seconds.")
+    tab.press("enter")
+    expect tab.is_visible("A minimum green is 5 to 60 whole seconds.")
+  }
+
+  tab.click("Cancel")
+  expect tab.is_disabled("Undo")
+}
+
+test "a demand or a flow that isn't taken says why" {
+  set_time_limit(120s)
+  (field, text, rule) = each(
+    ("Demand per hour", "1.200", demand_rule),
+    ("Demand per hour", "20001", demand_rule),
+    ("Flow per hour of green", "0", flow_rule),
+  )
+  tab = open_movements()
+  tab.click("Edit K1")
+  tab.type(field, text)
+  tab.click("Save")
+  expect tab.is_visible(rule) and saved(tab) == small()
+}
+
+test "a head start is taken just if it's 0 to 10 whole seconds" {
+  tab = open_tab("/")
+  tab.click("1 · Movements")
+  tab.click("Edit F4")
+  expect tab.value(head_start) == "0"
+  for text in ["11", "-1", "2,5", "2.5", ""] {
+    tab.type(head_start, text)
+    tab.click("Save")
+    expect tab.texts(css("dialog [role=alert]")) == ["A head start is 0 to 10 whole seconds."]
+    expect saved(tab) is none
+  }
+
+  tab.type(head_start, "10")
+  tab.click("Save")
+  expect rows(tab)[13] == "F4 | Across the west arm | 150 | 4000 | 10 | 10"
+  tab.click("Edit F4")
+  expect tab.value(head_start) == "10"
+  tab.type(head_start, "0")
+  tab.click("Save")
+  expect saved(tab) == example()
+}
+
+test "a field with just a space gets its own message, and nothing is saved" {
+  set_time_limit(120s)
+  (field, rule) = each(
+    ("Demand per hour", demand_rule),
+    ("Flow per hour of green", flow_rule),
+    ("Minimum green, s", "A minimum green is 5 to 60 whole seconds."),
+    (head_start, "A head start is 0 to 10 whole seconds."),
+    ("Label", label_rule),
+  )
+  tab = open_tab("/")
+  tab.click("1 · Movements")
+  tab.click("Edit F4")
+  tab.type(field, " ")
+  tab.click("Save")
+  expect tab.texts(css("dialog [role=alert]")) == [rule] and saved(tab) is none
+}
+
+test "the form names each number that it refuses, and no other" {
+  set_time_limit(240s)
+  tab = open_movements()
+  tab.click("Edit K1")
+  for mix in 1..8 {
+    bad = NumberField.all.filter(it => (mix & (1 << Int(it))) != 0)
+    for kind in 0..5 {
+      for field in NumberField.all {
+        wrong: List<Text> = ["{field.least - 1}", "{field.most + 1}", "7.500", "ten", ""]
+        good = if kind % 2 == 0 { field.least } else { field.most }
+        tab.type(field.label, if bad.has(field) { wrong[kind] } else { "{good}" })
+      }
+
+      for _ in 0..2 { tab.press("enter") }
+      expect tab.texts(css("dialog [role=alert]")) == bad.map(it => Text(it.rule))
+    }
+  }
+
+  expect saved(tab) == small()
+}
+
+test "whatever mix of fields is bad, the form names just those numbers, or else the label" {
+  set_time_limit(240s)
+  numbers = NumberField.all.map(it => (Text(it.label), Text(it.rule)))
+    + [(head_start, "A head start is 0 to 10 whole seconds.")]
+  tab = open_movements()
+  tab.click("Edit F3")
+  var chance = random.new(5)
+  for _ in 0..40 {
+    var rules = List<Text>()
+    for (field, rule) in numbers {
+      is_bad = chance.below(3) == 0
+      tab.type(field, if is_bad { not_numbers[chance.below(not_numbers.size)] } else { " 7 " })
+      if is_bad { rules.push(rule) }
+    }
+
+    tab.type("Label", if rules.is_empty() or chance.below(4) == 0 { " " } else { "F3" })
+    if rules.is_empty() { rules.push(label_rule) }
+    tab.press("enter")
+    expect tab.texts(css("dialog [role=alert]")) == rules
+  }
+
+  expect saved(tab) == small()
+}
+
+// Changes from another tab
+
+test "the form closes for good if another tab removes its movement" {
+  tab = open_movements()
+  tab.click("Edit K2")
+  expect tab.count(css("dialog")) == 1
+  other = open_tab("/")
+  other.click("1 · Movements")
+  other.click("Remove K2")
+  other.click("Undo")
+  expect tab.count(css("dialog")) == 0
+}
+
+test "a form that was left open doesn't put back a minimum green that another tab has raised" {
+  tab = open_movements()
+  tab.click("Edit K2")
+  other = open_tab("/")
+  other.click("1 · Movements")
+  other.click("Edit K2")
+  other.type("Minimum green, s", "20")
+  other.click("Save")
+  tab.type("Demand per hour", "600")
+  tab.click("Save")
+  expect rows(other)[1] == "K2 | From the east, right | 240 | 1800 | 20 | –"
+}
+
+test "a form is saved just if its movement is as it was opened, whatever another tab has done" {
+  set_time_limit(240s)
+  opened = small().movements[2]
+  theirs = each(
+    small_with(Movement { ..opened, label: "Ost" }),
+    small_with(Movement { ..opened, mode: :tram }),
+    small_with(Movement { ..opened, arm: :west }),
+    small_with(Movement { ..opened, heading: :left }),
+    small_with(Movement { ..opened, span: :exit }),
+    small_with(Movement { ..opened, demand: 1 }),
+    small_with(Movement { ..opened, flow: 900 }),
+    small_with(Movement { ..opened, minimum_green: 20 }),
+    small_with(car(1, minimum_green: 20)),
+    small_with(car(4)),
+    example(),
+  )
+  tab = open_movements()
+  tab.click("Edit K2")
+  tab.type("Demand per hour", "600")
+  store(tab, theirs)
+  tab.click("Save")
+  var expected = copy theirs
+  is_as_opened = theirs.movements[2] == opened
+  if is_as_opened { expected.put_movement(Movement { ..opened, demand: 600 }) }
+  expect saved(tab) == expected
+  expect tab.has_text(css("body"), "Another tab has changed this movement") == not is_as_opened
+  if not is_as_opened { expect tab.value("Demand per hour") == "600" }
+}
