@@ -1,5 +1,5 @@
 import random
-import test_tabs { css, open_tab }
+import test_tabs { BrowserTab, css, open_tab }
 import ../pages { flagged, saved, small, store }
 import ../rules/example { example }
 import ../rules/helpers { car }
@@ -8,37 +8,27 @@ import ./movements { open_movements, rows }
 
 with test_tabs
 
-const demand_rule = "A demand is a whole number from 0 to 20000."
-
-const flow_rule = "A flow is a whole number from 1 to 20000."
-
 const label_rule = "Give it a label of 1 to 6 characters."
 
-const head_start = "Head start, s"
-
 table NumberField | label: Str               | least: Int | most: Int | rule: Str {
-  demand          | "Demand per hour"        | 0          | 20_000    | demand_rule
-  flow            | "Flow per hour of green" | 1          | 20_000    | flow_rule
+  demand          | "Demand per hour"        | 0          | 20_000    | "A demand is a whole number from 0 to 20000."
+  flow            | "Flow per hour of green" | 1          | 20_000    | "A flow is a whole number from 1 to 20000."
   green           | "Minimum green, s"       | 5          | 60        | "A minimum green is 5 to 60 whole seconds."
+  head_start      | "Head start, s"          | 0          | 10        | "A head start is 0 to 10 whole seconds."
 }
 
-// The browser stops some of these before the form is sent, and lets others through.
-const not_numbers: List<Text> = [
-  " ",
-  "   ",
-  "\u{a0}",
-  "\u{3000}",
-  "\u{200b}",
-  "\u{200e} ",
-  "",
-  "ten",
-  "-1",
-]
+fn fields_of(label: Str) -> List<NumberField> {
+  NumberField.all.filter(it => it != :head_start or label.starts_with("F"))
+}
 
-fn small_with(movement: Movement) -> Junction {
-  var junction = small()
-  junction.put_movement(movement)
-  junction
+fn problems(tab: BrowserTab) -> List<Text> { tab.texts(css("dialog [role=alert]")) }
+
+// Opens the form of one of the example's movements, with nothing saved yet.
+fn edit_in_example(label: Str) -> BrowserTab {
+  tab = open_tab("/")
+  tab.click("1 · Movements")
+  tab.click("Edit {label}")
+  tab
 }
 
 // Adding and editing
@@ -101,42 +91,53 @@ test "saving an untouched form changes nothing" {
   expect tab.is_disabled("Undo")
 }
 
+test "a head start of 0 or 10 s is taken" {
+  tab = edit_in_example("F4")
+  expect tab.value("Head start, s") == "0"
+  tab.type("Head start, s", "10")
+  tab.click("Save")
+  expect rows(tab)[13] == "F4 | Across the west arm | 150 | 4000 | 10 | 10"
+  tab.click("Edit F4")
+  expect tab.value("Head start, s") == "10"
+  tab.type("Head start, s", "0")
+  tab.click("Save")
+  expect saved(tab) == example()
+}
+
 test "only a crossing has a head start, and it loses that if it's saved as another mode" {
   set_time_limit(120s)
-  tab = open_tab("/")
-  tab.click("1 · Movements")
-  tab.click("Edit K1")
-  expect not tab.has_text(css("dialog"), head_start)
+  tab = edit_in_example("K1")
+  expect not tab.has_text(css("dialog"), "Head start, s")
   tab.click("Cancel")
   tab.click("Edit F4")
-  tab.type(head_start, "3")
+  tab.type("Head start, s", "3")
   tab.click("Save")
   tab.click("Edit F4")
 
   // What's left in the hidden field doesn't hold back the form.
-  tab.type(head_start, each("3", "11"))
+  tab.type("Head start, s", each("3", "11"))
   tab.type("Mode", "Bicycle")
   tab.click("Save")
   expect rows(tab).has("F4 | From the west, ahead | 150 | 2000 | 6 | –")
   tab.click("Edit F4")
   tab.type("Mode", "Walking")
-  expect tab.value(head_start) == "0"
+  expect tab.value("Head start, s") == "0"
   tab.click("Save")
   expect saved(tab) == example()
 }
 
 // Bad labels and numbers
 
-test "a label that's taken or blank, or a bad number, isn't saved" {
+test "a label that's taken or blank isn't saved, and Cancel drops all that was typed" {
   set_time_limit(120s)
   tab = open_movements()
   tab.click("Edit K2")
   tab.type("Label", " k1")
   tab.click("Save")
-  expect tab.is_visible("There's already a movement called K1.")
+  expect problems(tab) == ["There's already a movement called K1."]
   tab.type("Label", " ")
   tab.click("Save")
-  expect tab.is_visible("Give it a label of 1 to 6 characters.")
+  expect problems(tab) == [label_rule] and saved(tab) == small()
   tab.type("Label", "K9")
   tab.type("Minimum green, s", each("4", "", "ten"))
   tab.click("Save")
@@ -146,113 +147,89 @@ test "a label that's taken or blank, or a bad number, isn't saved" {
   expect tab.value("Label") == "K2" and tab.value("Minimum green, s") == "5"
 }
 
-test "a minimum green that isn't taken says why" {
-  tab = open_movements()
-  tab.click("Edit K1")
-  for text in ["7,5", "4", "61", ""] {
-    tab.type("Minimum green, s", text)
-    expect not tab.is_visible("A minimum green is 5 to 60 whole seconds.")
-    tab.press("enter")
-    expect tab.is_visible("A minimum green is 5 to 60 whole seconds.")
+test "a bad field gets its own message until it's typed in again, and nothing is saved" {
+  set_time_limit(240s)
+  label = each("K1", "F4")
+  is_by_key = each(false, true)
+  tab = edit_in_example(label)
+  var cases: List<(Text, Text, List<Text>)> = [("Label", label_rule, [" "])]
+  for field in fields_of(label) {
+    past_limits: List<Text> = ["{field.least - 1}", "{field.most + 1}"]
+    cases.push((field.label, field.rule, past_limits + ["7,5", "2,5", "2.5", "1.200", "", " "]))
+  }
+
+  for (field, rule, texts) in cases {
+    good = tab.value(field)
+    for text in texts {
+      tab.type(field, text)
+      expect problems(tab).is_empty()
+      if is_by_key { tab.press("enter") } else { tab.click("Save") }
+      expect problems(tab) == [rule] and saved(tab) is none
+    }
+
+    tab.type(field, good)
   }
 
   tab.click("Cancel")
   expect tab.is_disabled("Undo")
 }
 
-test "a demand or a flow that isn't taken says why" {
-  set_time_limit(120s)
-  (field, text, rule) = each(
-    ("Demand per hour", "1.200", demand_rule),
-    ("Demand per hour", "20001", demand_rule),
-    ("Flow per hour of green", "0", flow_rule),
-  )
-  tab = open_movements()
-  tab.click("Edit K1")
-  tab.type(field, text)
-  tab.click("Save")
-  expect tab.is_visible(rule) and saved(tab) == small()
-}
-
-test "a head start is taken just if it's 0 to 10 whole seconds" {
-  tab = open_tab("/")
-  tab.click("1 · Movements")
-  tab.click("Edit F4")
-  expect tab.value(head_start) == "0"
-  for text in ["11", "-1", "2,5", "2.5", ""] {
-    tab.type(head_start, text)
-    tab.click("Save")
-    expect tab.texts(css("dialog [role=alert]")) == ["A head start is 0 to 10 whole seconds."]
-    expect saved(tab) is none
-  }
-
-  tab.type(head_start, "10")
-  tab.click("Save")
-  expect rows(tab)[13] == "F4 | Across the west arm | 150 | 4000 | 10 | 10"
-  tab.click("Edit F4")
-  expect tab.value(head_start) == "10"
-  tab.type(head_start, "0")
-  tab.click("Save")
-  expect saved(tab) == example()
-}
-
-test "a field with just a space gets its own message, and nothing is saved" {
-  set_time_limit(120s)
-  (field, rule) = each(
-    ("Demand per hour", demand_rule),
-    ("Flow per hour of green", flow_rule),
-    ("Minimum green, s", "A minimum green is 5 to 60 whole seconds."),
-    (head_start, "A head start is 0 to 10 whole seconds."),
-    ("Label", label_rule),
-  )
-  tab = open_tab("/")
-  tab.click("1 · Movements")
-  tab.click("Edit F4")
-  tab.type(field, " ")
-  tab.click("Save")
-  expect tab.texts(css("dialog [role=alert]")) == [rule] and saved(tab) is none
-}
-
 test "the form names each number that it refuses, and no other" {
   set_time_limit(240s)
+  label = each("K1", "F3")
+  fields = fields_of(label)
   tab = open_movements()
-  tab.click("Edit K1")
-  for mix in 1..8 {
-    bad = NumberField.all.filter(it => (mix & (1 << Int(it))) != 0)
+  tab.click("Edit {label}")
+  for mix in 1..2.pow(fields.size) {
+    bad = fields.filter(it => (mix & (1 << Int(it))) != 0)
     for kind in 0..5 {
-      for field in NumberField.all {
+      for field in fields {
         wrong: List<Text> = ["{field.least - 1}", "{field.most + 1}", "7.500", "ten", ""]
         good = if kind % 2 == 0 { field.least } else { field.most }
         tab.type(field.label, if bad.has(field) { wrong[kind] } else { "{good}" })
       }
 
       for _ in 0..2 { tab.press("enter") }
-      expect tab.texts(css("dialog [role=alert]")) == bad.map(it => Text(it.rule))
+      expect problems(tab) == bad.map(it => Text(it.rule))
     }
   }
 
   expect saved(tab) == small()
 }
 
+// The browser stops some of these before the form is sent, and lets others through.
+const not_numbers: List<Text> = [
+  " ",
+  "   ",
+  "\u{a0}",
+  "\u{3000}",
+  "\u{200b}",
+  "\u{200e} ",
+  "",
+  "ten",
+  "-1",
+]
+
 test "whatever mix of fields is bad, the form names just those numbers, or else the label" {
   set_time_limit(240s)
-  numbers = NumberField.all.map(it => (Text(it.label), Text(it.rule)))
-    + [(head_start, "A head start is 0 to 10 whole seconds.")]
   tab = open_movements()
   tab.click("Edit F3")
   var chance = random.new(5)
   for _ in 0..40 {
     var rules = List<Text>()
-    for (field, rule) in numbers {
+    for field in NumberField.all {
       is_bad = chance.below(3) == 0
-      tab.type(field, if is_bad { not_numbers[chance.below(not_numbers.size)] } else { " 7 " })
-      if is_bad { rules.push(rule) }
+      tab.type(
+        field.label,
+        if is_bad { not_numbers[chance.below(not_numbers.size)] } else { " 7 " },
+      )
+      if is_bad { rules.push(field.rule) }
     }
 
     tab.type("Label", if rules.is_empty() or chance.below(4) == 0 { " " } else { "F3" })
     if rules.is_empty() { rules.push(label_rule) }
     tab.press("enter")
-    expect tab.texts(css("dialog [role=alert]")) == rules
+    expect problems(tab) == rules
   }
 
   expect saved(tab) == small()
@@ -282,6 +259,12 @@ test "a form that was left open doesn't put back a minimum green that another ta
   tab.type("Demand per hour", "600")
   tab.click("Save")
   expect rows(other)[1] == "K2 | From the east, right | 240 | 1800 | 20 | –"
+}
+
+fn small_with(movement: Movement) -> Junction {
+  var junction = small()
+  junction.put_movement(movement)
+  junction
 }
 
 test "a form is saved just if its movement is as it was opened, whatever another tab has done" {
