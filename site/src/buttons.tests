@@ -3,6 +3,7 @@
 import test_tabs { BoundingBox, BrowserTab, css, open_blank_tab }
 import ./navigation { Screen }
 import ./pages { saved, small, store }
+import ./rules/example { example }
 import ./rules/junction { Junction }
 import ./rules/movement { Movement }
 
@@ -18,11 +19,11 @@ fn crowded() -> Junction {
   junction
 }
 
-fn open_for(pointer: Pointer) -> BrowserTab {
+fn open_for(pointer: Pointer, junction: Junction) -> BrowserTab {
   tab = open_blank_tab()
   if pointer == :finger { tab.add_touch_screen() }
   tab.visit("/")
-  store(tab, crowded())
+  store(tab, junction)
   tab
 }
 
@@ -39,7 +40,7 @@ fn spans(outer: BoundingBox, inner: BoundingBox) -> Bool {
 
 test "no button lies over another, or has to be scrolled to sideways, at any width" {
   set_time_limit(240s)
-  tab = open_for(each(Pointer.all))
+  tab = open_for(each(Pointer.all), crowded())
   tab.click(each(Screen.movements, :stages).title)
   var covered = List<Int>(), out_of_sight = List<Int>()
   for width in widths() {
@@ -53,10 +54,9 @@ test "no button lies over another, or has to be scrolled to sideways, at any wid
   expect (covered, out_of_sight) == ([], [])
 }
 
-// Presses a button a pixel inside its left edge at 0.0, and its right edge at 1.0.
-fn press(tab: BrowserTab, pointer: Pointer, button: Str, across: F64) {
-  box = tab.bounding_box(button)
-  (x, y) = (1.0 + (box.width - 2.0) * across, box.height / 2.0)
+// Presses a button this many pixels from its left edge.
+fn press(tab: BrowserTab, pointer: Pointer, button: Str, x: F64) {
+  y = tab.bounding_box(button).height / 2.0
   if pointer == :finger {
     tab.finger_down(button, x, y)
     tab.finger_up()
@@ -67,23 +67,42 @@ fn press(tab: BrowserTab, pointer: Pointer, button: Str, across: F64) {
   }
 }
 
+// Lists where to press a button: just inside its edges, and across its icon.
+fn spots(tab: BrowserTab, button: Str) -> List<F64> {
+  box = tab.bounding_box(button)
+  icon = tab.bounding_box(css(`[aria-label="` + button + `"] svg`))
+  start = icon.x - box.x
+  [1.0, start + 0.5, start + icon.width / 2.0, start + icon.width - 0.5, box.width - 1.0]
+}
+
 test "Edit and Remove each do only their own job, from edge to edge" {
   set_time_limit(240s)
   pointer = each(Pointer.all)
-  tab = open_for(pointer)
+  (junction, height, tried) = each(
+    (crowded(), 2000, [320, 768, 769, 850, 1216]),
+    (example(), 800, [320, 390, 700, 768, 1400]),
+  )
+  tab = open_for(pointer, junction)
   tab.click(Screen.movements.title)
-  var without = crowded()
+  (editing, removing) = ("Edit {junction.label(1)}", "Remove {junction.label(1)}")
+  var without = copy junction
   without.remove_movement(1)
-  for width in [320, 768, 769, 850, 1216] {
-    tab.resize(width, 2000)
+  for width in tried {
+    tab.resize(width, height)
     expect not tab.overflows_horizontally(css(".movements"))
-    for across in [0.0, 0.5, 1.0] {
-      press(tab, pointer, "Edit {widest_label}", across)
-      expect tab.texts(css("dialog h2")) == ["Edit {widest_label}"] and saved(tab) == crowded()
+    for x in spots(tab, editing) {
+      press(tab, pointer, editing, x)
+      expect tab.texts(css("dialog h2")) == [editing] and saved(tab) == junction
       tab.click("Cancel")
-      press(tab, pointer, "Remove {widest_label}", across)
+      expect tab.is_disabled("Undo")
+    }
+
+    for x in spots(tab, removing) {
+      press(tab, pointer, removing, x)
       expect tab.count(css("dialog")) == 0 and saved(tab) == without
+      tab.click("Dismiss")
       tab.click("Undo")
+      expect saved(tab) == junction
     }
   }
 }

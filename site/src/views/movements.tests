@@ -1,8 +1,7 @@
 // These test the table. The form's tests are in movement_form.tests, and ../buttons.tests finds
 // where Edit and Remove are at each width.
 import test_tabs { BrowserTab, css, open_tab }
-import ../pages { flagged, open_with, saved, small }
-import ../rules/example { example }
+import ../pages { flagged, open_with, small }
 import ../rules/helpers { car }
 
 with test_tabs
@@ -58,27 +57,4 @@ test "the table has room for its routes, its head starts and its buttons" {
   for part in ["html", ".movements", ".movements th:not(:last-child) *", ".movements td"] {
     expect not tab.overflows_horizontally(css(part))
   }
-}
-
-test "all of the pencil opens the form, and only Remove removes" {
-  set_time_limit(240s)
-  tab = open_tab("/")
-  tab.resize(each(320, 390, 700, 768, 1400), 800)
-  tab.click("1 · Movements")
-  pencil = css(`[aria-label="Edit K1"] svg`)
-  button = tab.bounding_box("Edit K1")
-  icon = tab.bounding_box(pencil)
-  for across in [0.5, icon.width / 2.0, icon.width - 0.5] {
-    tab.point_at("Edit K1", icon.x - button.x + across, button.height / 2.0)
-    tab.pointer_down()
-    tab.pointer_up()
-    expect tab.texts(css("dialog h2")) == ["Edit K1"]
-    tab.click("Cancel")
-    expect tab.is_disabled("Undo")
-  }
-
-  tab.click("Remove K1")
-  expect saved(tab)?.movements.has(1) == false
-  tab.click("Undo")
-  expect saved(tab) == example()
 }
