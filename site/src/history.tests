@@ -4,6 +4,7 @@ import test_tabs { BrowserTab, css }
 import ./navigation { Screen }
 import ./pages { enter, messages, open_with, saved, small }
 import ./rules/junction { Junction }
+import ./views/matrix_typing { open_example, sums }
 
 with test_tabs
 
@@ -119,4 +120,20 @@ test "Ctrl+Z calls off an entry that hasn't been ended, before it takes back any
   for _ in 0..2 { tab.press("ctrl+z") }
   expect_shown(tab, small())
   expect messages(tab).is_empty()
+}
+
+test "Ctrl+Z in a cell takes back a pasted block, and leaves an earlier time alone" {
+  tab = open_example()
+  enter(tab, "F1 to K1", "15")
+  tab.paste("K1 to K4", "1\t2\t3\n")
+  tab.press("ctrl+z")
+  expect ["F1 to K1", "K1 to K4"].map(cell => tab.value(cell)) == ["15", "5"]
+  expect sums(tab) == ["54 s of stages + 36 s of changeovers = 90 s"]
+}
+
+test "Ctrl+Z in a cell takes back a time that was entered, as well as its text" {
+  tab = open_example()
+  enter(tab, "F1 to K1", "5")
+  tab.press("ctrl+z")
+  expect tab.value("F1 to K1") == "12" and tab.is_disabled("Undo")
 }

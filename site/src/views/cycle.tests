@@ -1,5 +1,9 @@
+import random
 import test_tabs { css, open_tab }
-import ../pages { bands, cycle_refusal, enter, messages, open_with, signal_row, small, toggle }
+import ../pages {
+  bands, cycle_refusal, enter, messages, open_with, saved, signal_row, small, toggle,
+}
+import ./entering { each_session }
 
 with test_tabs
 
@@ -85,6 +89,25 @@ test "the cycle length that's in force, spelled another way, is no step to undo"
   tab = open_with(small())
   enter(tab, "Cycle length", "060")
   expect tab.value("Cycle length") == "60" and tab.is_disabled("Undo") and messages(tab).is_empty()
+}
+
+test "every cycle length is taken or refused with a message" {
+  set_time_limit(240s)
+  tab = open_with(small())
+  var junction = small(), has_changed = false, refusals = List<Text>()
+  var chance = random.new(2)
+  for entry in each_session(edit chance, 20, 180) {
+    entry.type_into(tab, :stages, "Cycle length")
+    if entry.is_whole(20, 180) {
+      has_changed = has_changed or entry.seconds != junction.cycle
+      junction.cycle = entry.seconds
+    } else {
+      refusals.push(cycle_refusal(entry.text().trim()))
+    }
+
+    expect saved(tab) == junction and tab.value("Cycle length") == "{junction.cycle}"
+    expect messages(tab) == refusals and tab.is_enabled("Undo") == has_changed
+  }
 }
 
 test "sliding the cycle is one step to undo" {
