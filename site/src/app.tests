@@ -1,9 +1,33 @@
 import json
 import test_tabs { css, open_blank_tab, open_tab }
-import ./pages { largest, members, open_with, saved, small, toggle }
+import ./pages { flagged, largest, members, open_with, saved, small, toggle }
 import ./rules/example { example }
 
 with test_tabs
+
+test "a pedestrian crossing is designed from nothing" {
+  tab = open_tab("/")
+  tab.click("New")
+  tab.click("Empty junction")
+  for (mode, demand) in [("Car", "900"), ("Walking", "500")] {
+    tab.click("Add a movement")
+    tab.type("Mode", mode)
+    tab.type("Demand per hour", demand)
+    tab.click("Save")
+  }
+
+  tab.click("2 · Clearing times")
+  tab.type("K1 to F1", "5")
+  tab.type("F1 to K1", "10")
+  tab.click("3 · Stages and cycle")
+  expect flagged(tab)[0] == "There are no stages yet."
+  for (label, letter) in [("K1", "A"), ("F1", "B")] {
+    tab.click("Add a stage")
+    toggle(tab, label, letter)
+  }
+
+  expect tab.texts(css(".slots > *")) == ["A 60", "5", "B 15", "10"]
+}
 
 test "work is kept after a reload" {
   tab = open_with(small())
@@ -32,27 +56,6 @@ test "a junction that an earlier version saved is opened, and any first change b
   var expected = small()
   expected.cycle = 69
   expect saved(tab) == expected and tab.value("Cycle length") == "69"
-}
-
-test "a change is undone and redone, by the buttons or the keys" {
-  tab = open_with(small())
-  tab.click("Remove stage B")
-  tab.click("Undo")
-  expect members(tab, "B") == "K2" and tab.is_disabled("Undo")
-  tab.click("Redo")
-  expect tab.count(css(".stage")) == 2
-  tab.press("ctrl+z")
-  expect tab.count(css(".stage")) == 3
-  tab.press("ctrl+shift+z")
-  expect tab.count(css(".stage")) == 2
-}
-
-test "Undo can't erase what another tab did" {
-  first = open_with(small())
-  second = open_tab("/")
-  first.click("Remove stage B")
-  second.click("Remove stage C")
-  expect first.texts(css(".stage h3")) == ["Stage A"] and first.is_disabled("Undo")
 }
 
 test "the largest junction is drafted, and each screen fits a phone" {

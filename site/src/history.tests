@@ -1,8 +1,9 @@
-// These tests make changes of each kind, and hold Undo and Redo against a plain list of versions.
+// These test Undo and Redo. The long ones make changes of each kind, and hold those two against a
+// plain list of versions.
 import random
-import test_tabs { BrowserTab, css }
+import test_tabs { BrowserTab, css, open_tab }
 import ./navigation { Screen }
-import ./pages { enter, messages, open_with, saved, small }
+import ./pages { enter, members, messages, open_with, saved, small }
 import ./rules/junction { Junction }
 import ./views/matrix_typing { open_example, sums }
 
@@ -81,6 +82,27 @@ fn expect_steps(changes: [Change], way: Way) {
   }
 }
 
+test "a change is undone and redone, by the buttons or the keys" {
+  tab = open_with(small())
+  tab.click("Remove stage B")
+  tab.click("Undo")
+  expect members(tab, "B") == "K2" and tab.is_disabled("Undo")
+  tab.click("Redo")
+  expect tab.count(css(".stage")) == 2
+  tab.press("ctrl+z")
+  expect tab.count(css(".stage")) == 3
+  tab.press("ctrl+shift+z")
+  expect tab.count(css(".stage")) == 2
+}
+
+test "Undo can't erase what another tab did" {
+  first = open_with(small())
+  second = open_tab("/")
+  first.click("Remove stage B")
+  second.click("Remove stage C")
+  expect first.texts(css(".stage h3")) == ["Stage A"] and first.is_disabled("Undo")
+}
+
 test "Undo and Redo go through the changes one at a time, wherever the focus is" {
   set_time_limit(240s)
   way = each(Way.all)
@@ -95,6 +117,23 @@ test "each change of the cycle is a step of its own, whichever came before it" {
   set_time_limit(240s)
   (typed, slid, offered) = (Change.typed_cycle, Change.slid_cycle, Change.offered_cycle)
   expect_steps([typed, typed, slid, slid, offered, slid, typed, offered, typed], :button)
+}
+
+test "sliding the cycle is one step to undo" {
+  tab = open_with(small())
+  tab.click("Remove stage C")
+  for cycle in 61..=65 { tab.type("Cycle slider", "{cycle}") }
+  expect tab.value("Cycle length") == "65"
+  tab.click("Undo")
+  expect tab.value("Cycle length") == "60" and tab.count(css(".stage")) == 2
+}
+
+test "Undo after trying the suggested cycle brings back the one that was typed" {
+  tab = open_with(small())
+  enter(tab, "Cycle length", "75")
+  tab.click("Use 57 s")
+  tab.click("Undo")
+  expect tab.value("Cycle length") == "75"
 }
 
 test "Ctrl+Z calls off an entry that hasn't been ended, before it takes back any change" {

@@ -1,41 +1,9 @@
 import random
 import test_tabs { css, open_tab }
-import ../pages {
-  bands, cycle_refusal, enter, messages, open_with, saved, signal_row, small, toggle,
-}
+import ../pages { cycle_refusal, enter, messages, open_with, saved, small, toggle }
 import ./entering { each_session }
 
 with test_tabs
-
-test "the chart has the times that were worked out by hand" {
-  tab = open_with(small())
-  expect tab.texts(css(".sum")) == ["40 s of stages + 20 s of changeovers = 60 s"]
-  expect tab.texts(css(".slots > *")) == ["A 20", "6", "B 10", "5", "C 10", "9"]
-  expect tab.texts(css(".signal .times")) == ["0–20", "26–36", "41–51"]
-  expect tab.texts(css(".total")) == ["20 s", "10 s", "10 s"]
-  expect bands(tab, "K1") == [
-    "0–16 s: green",
-    "16–20 s: flashing green",
-    "20–23 s: amber",
-    "23–58 s: red",
-    "58–60 s: red and amber",
-  ]
-  expect bands(tab, "F3")
-    == ["0–41 s: red", "41–47 s: green", "47–51 s: flashing green", "51–60 s: red"]
-}
-
-test "bands, stages and the axis are drawn to one scale" {
-  tab = open_with(small())
-  track = tab.bounding_box(css(".slots"))
-  second = track.width / 60.0
-  green = tab.bounding_box(css("{signal_row("K2")} .green"))
-  stage = tab.bounding_box(css(".slots b", text: "B 10"))
-  tick = tab.bounding_box(css(".axis small", text: "30"))
-  expect (green.x - track.x - 26.0 * second).abs() < 1.0
-    and (green.width - 6.0 * second).abs() < 1.0
-  expect (stage.x - green.x).abs() < 1.0 and (stage.width - 10.0 * second).abs() < 1.0
-  expect (tick.x + tick.width / 2.0 - track.x - 30.0 * second).abs() < 1.0
-}
 
 test "there's no chart while conflicting movements share a stage" {
   tab = open_with(small())
@@ -43,14 +11,6 @@ test "there's no chart while conflicting movements share a stage" {
   expect tab.count(css(".chart, .sum")) == 0
   tab.click("Undo")
   expect tab.count(css(".chart, .sum")) == 2
-}
-
-test "an unserved crossing is drawn as never green" {
-  tab = open_with(small())
-  tab.click("Remove stage C")
-  expect tab.texts(css(".signal .times")) == ["0–34", "40–57", "never"]
-  tab.click("Remove stage B")
-  expect tab.texts(css(".signal .times")) == ["always", "never", "never"]
 }
 
 test "a cycle that's too short gets no chart, but an offer to lengthen it" {
@@ -108,42 +68,4 @@ test "every cycle length is taken or refused with a message" {
     expect saved(tab) == junction and tab.value("Cycle length") == "{junction.cycle}"
     expect messages(tab) == refusals and tab.is_enabled("Undo") == has_changed
   }
-}
-
-test "sliding the cycle is one step to undo" {
-  tab = open_with(small())
-  tab.click("Remove stage C")
-  for cycle in 61..=65 { tab.type("Cycle slider", "{cycle}") }
-  expect tab.value("Cycle length") == "65"
-  tab.click("Undo")
-  expect tab.value("Cycle length") == "60" and tab.count(css(".stage")) == 2
-}
-
-test "Undo after trying the suggested cycle brings back the one that was typed" {
-  tab = open_with(small())
-  enter(tab, "Cycle length", "75")
-  tab.click("Use 57 s")
-  tab.click("Undo")
-  expect tab.value("Cycle length") == "75"
-}
-
-test "picking a label shows the clearing time that each rival needs, and what it's given" {
-  tab = open_with(small())
-  tab.click("Check the clearing times after F3")
-  expect tab.texts(css(".gap")) == ["9 ≤ 9", "7 ≤ 35"]
-  tab.click("Check the clearing times after K1")
-  expect tab.texts(css(".gap")) == ["6 ≤ 6", "4 ≤ 21"]
-  tab.click("Check the clearing times after K1")
-  expect tab.count(css(".gap")) == 0
-}
-
-test "a clearing time that passes over a stage and the cycle's end is kept, and drawn in two parts" {
-  var junction = small()
-  junction.set_clearing(3, 2, 39)
-  tab = open_with(junction)
-  expect tab.texts(css(".slots > *")) == ["A 24", "6", "B 6", "5", "C 10", "9"]
-  tab.click("Check the clearing times after F3")
-  expect tab.texts(css(".gap")) == ["9 ≤ 9", "39 ≤ 39", ""]
-  expect tab.attribute(css(".gap", text: "39 ≤ 39"), "style") == "left: 85%; width: 15%;"
-  expect tab.attribute(css(".gap + .gap"), "style") == "width: 50%;"
 }

@@ -1,34 +1,8 @@
 import test_tabs { css, open_tab }
-import ../pages {
-  flagged, messages, open_file, open_with, reopen_with, saved, small, store, toggle,
-}
+import ../pages { messages, open_file, open_with, reopen_with, saved, small, store }
 import ../rules/movement { Label, Movement }
 
 with test_tabs
-
-test "a pedestrian crossing is designed from nothing" {
-  tab = open_tab("/")
-  tab.click("New")
-  tab.click("Empty junction")
-  for (mode, demand) in [("Car", "900"), ("Walking", "500")] {
-    tab.click("Add a movement")
-    tab.type("Mode", mode)
-    tab.type("Demand per hour", demand)
-    tab.click("Save")
-  }
-
-  tab.click("2 · Clearing times")
-  tab.type("K1 to F1", "5")
-  tab.type("F1 to K1", "10")
-  tab.click("3 · Stages and cycle")
-  expect flagged(tab)[0] == "There are no stages yet."
-  for (label, letter) in [("K1", "A"), ("F1", "B")] {
-    tab.click("Add a stage")
-    toggle(tab, label, letter)
-  }
-
-  expect tab.texts(css(".slots > *")) == ["A 60", "5", "B 15", "10"]
-}
 
 test "work is replaced only after a yes, and can still be undone" {
   tab = open_with(small())

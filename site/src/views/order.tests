@@ -1,12 +1,23 @@
 import random
 import test_tabs { BrowserTab, css }
-import ../pages { open_with, store }
+import ../pages { open_with, small, store, toggle }
 import ../rules/helpers { with_shared_crossing }
 import ../rules/random_junctions { random_with_shared_crossing }
 
 with test_tabs
 
 fn warnings(tab: BrowserTab) -> List<Text> { tab.texts(css(".order-advice .warning")) }
+
+test "a better order is offered, but not while there's a clash" {
+  tab = open_with(small())
+  advice = css(".order-advice span")
+  expect tab.texts(advice) == ["This order loses 20 s in changeovers. A → C → B would lose 14 s."]
+  tab.click("Use that order")
+  expect tab.texts(css(".slots > *")) == ["A 24", "4", "C 10", "7", "B 12", "3"]
+  expect tab.texts(advice) == ["This order loses 14 s in changeovers, and no other loses less."]
+  toggle(tab, "K2", "A")
+  expect tab.texts(advice).is_empty()
+}
 
 test "an order that would lose the chart is offered with a warning" {
   tab = open_with(with_shared_crossing(70))

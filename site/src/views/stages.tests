@@ -65,17 +65,6 @@ test "stages are removed, and added up to eight" {
   expect tab.count(css(".stage")) == 8 and tab.is_disabled("Add a stage")
 }
 
-test "a better order is offered, but not while there's a clash" {
-  tab = open_with(small())
-  advice = css(".order-advice span")
-  expect tab.texts(advice) == ["This order loses 20 s in changeovers. A → C → B would lose 14 s."]
-  tab.click("Use that order")
-  expect tab.texts(css(".slots > *")) == ["A 24", "4", "C 10", "7", "B 12", "3"]
-  expect tab.texts(advice) == ["This order loses 14 s in changeovers, and no other loses less."]
-  toggle(tab, "K2", "A")
-  expect tab.texts(advice).is_empty()
-}
-
 test "a changeover is unknown in the direction that has no time" {
   var junction = small()
   junction.set_clearing(1, 2, none)
