@@ -106,6 +106,20 @@ test "a head start that would break a clearing time is cut short, and the page s
   expect flagged(tab) == ["No clashes, and every movement has a stage."]
 }
 
+test "one warning names each of the example's head starts that's cut short" {
+  tab = open_tab("/")
+  crossings: List<Text> = ["F1", "F2", "F3", "F4"]
+  for label in crossings { enter_head_start(tab, label, 4) }
+  tab.click("Stretch greens into changeovers")
+  expect tab.texts(css(".slots b")) == ["A 27", "B 6", "C 7", "D 17"]
+  expect crossings.map(it => green_times(tab, it)) == ["59–78", "87–40", "59–79", "86–28"]
+  expect flagged(tab) == [
+    "Head start cut short, since the changeover has no room for it: F1 gets 2 of its 4 s before stage D, F2 gets 3 of its 4 s before stage A, F3 gets 2 of its 4 s before stage D.",
+  ]
+  expect tab.texts(css(".verdict")) == ["All demand is met. The highest load is 71%, on K2."]
+  expect tab.is_visible("Use 72 s")
+}
+
 test "a crossing that's in every stage or in none has no early start to list" {
   var junction = turning_traffic()
   for (ending, starting) in [(2, 4), (4, 2)] { junction.set_clearing(ending, starting, none) }

@@ -5,6 +5,7 @@ import ../pages { bands, open_with, signal_row, small }
 import ../rules/example { example }
 import ../rules/helpers { car, junction_of, stretched }
 import ../rules/junction { Junction }
+import ../rules/movement { Movement }
 
 with test_tabs
 
@@ -44,6 +45,20 @@ test "an unserved crossing is drawn as never green" {
   expect tab.texts(css(".signal .times")) == ["0–34", "40–57", "never"]
   tab.click("Remove stage B")
   expect tab.texts(css(".signal .times")) == ["always", "never", "never"]
+}
+
+test "a vehicle's signal shows no red between two greens that are 5 s apart" {
+  var junction =
+    junction_of([[1, 2], [2], [1, 2], [3]], [(1, 3, 5), (3, 1, 5), (2, 3, 5), (3, 2, 5)])
+  junction.put_movement(car(1, 200, 8))
+  junction.put_movement(Movement { ..car(2, 200, 8), arm: :south })
+  junction.put_movement(Movement { ..car(3, 200, 8), arm: :west })
+  junction.cycle = 60
+  tab = open_with(junction)
+  expect tab.texts(css(".slots b")) == ["A 12", "B 5", "C 11", "D 22"]
+  expect pages.green_times(tab, "K1") == "0–12, 17–28"
+  expect bands(tab, "K1")[1..5]
+    == ["8–12 s: flashing green", "12–15 s: amber", "15–17 s: red and amber", "17–24 s: green"]
 }
 
 test "picking a label shows the clearing time that each rival needs, and what it's given" {

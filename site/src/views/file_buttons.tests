@@ -1,5 +1,5 @@
 import test_tabs { css, open_tab }
-import ../pages { messages, open_file, open_with, reopen_with, saved, small, store }
+import ../pages { enter, messages, open_file, open_with, reopen_with, saved, small, store }
 import ../rules/movement { Label, Movement }
 
 with test_tabs
@@ -25,6 +25,16 @@ test "a download has the whole junction" {
   expect json.decode<Junction>(file.body) == example()
 }
 
+test "a name is trimmed, and its words name the download" {
+  (typed, name, file) =
+    each(("  Ring / Süd ", "Ring / Süd", "Ring-Süd.json"), (" ", "", "junction.json"))
+  tab = open_tab("/")
+  enter(tab, "Junction name", typed)
+  expect tab.value("Junction name") == name and saved(tab)?.name == name
+  tab.click("Download")
+  expect tab.downloads()[0].name == file
+}
+
 test "a junction's file opens, but a damaged one changes nothing" {
   tab = open_tab("/")
   text = json.encode(small())
@@ -32,6 +42,14 @@ test "a junction's file opens, but a damaged one changes nothing" {
   expect tab.has_text(css(".toast"), "That file isn't a junction") and tab.is_disabled("Undo")
   open_file(tab, text)
   expect tab.texts(css(".slots b")) == ["A 20", "B 10", "C 10"]
+}
+
+test "a file that isn't text changes nothing" {
+  tab = open_tab("/")
+  shown = tab.texts(css("main"))
+  open_file(tab, [0xff, 0xfe, 0x7b, 0x00])
+  expect messages(tab) == ["That file isn't text."]
+  expect tab.texts(css("main")) == shown and saved(tab) is none and tab.is_disabled("Undo")
 }
 
 test "the page says so if what was saved can't be read" {

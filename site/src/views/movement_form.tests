@@ -1,6 +1,6 @@
 import random
-import test_tabs { BrowserTab, css, open_tab }
-import ../pages { flagged, saved, small, store }
+import test_tabs { BrowserTab, css, open_blank_tab, open_tab }
+import ../pages { flagged, messages, saved, small, store }
 import ../rules/example { example }
 import ../rules/helpers { car }
 import ../rules/junction { Junction }
@@ -50,6 +50,22 @@ test "a new crossing gets the usual values for walking, and is unserved at first
   expect flagged(tab) == ["Unserved crossing, where people never get green: F1 (west arm)."]
 }
 
+test "a new movement starts with its mode's first free label and usual values" {
+  tab = open_tab("/")
+  tab.click("1 · Movements")
+  tab.click("Remove K3")
+  tab.click("Add a movement")
+  shown: List<Text> = ["Label", "Demand per hour", "Flow per hour of green", "Minimum green, s"]
+  expect shown.map(it => tab.value(it)) == ["K3", "", "1800", "8"]
+  tab.type("Mode", "Tram")
+  expect shown.map(it => tab.value(it)) == ["T3", "", "240", "6"]
+  tab.type("Mode", "Bicycle")
+  expect shown.map(it => tab.value(it)) == ["R2", "", "2000", "6"]
+  tab.type("Mode", "Walking")
+  expect shown.map(it => tab.value(it)) == ["F5", "", "4000", "10"]
+  expect tab.value("Head start, s") == "0"
+}
+
 test "a change of mode keeps what was typed" {
   tab = open_movements()
   tab.click("Add a movement")
@@ -89,6 +105,18 @@ test "saving an untouched form changes nothing" {
   }
 
   expect tab.is_disabled("Undo")
+}
+
+test "an English browser takes a demand with a comma between its thousands" {
+  tab = open_blank_tab()
+  tab.set_language("en")
+  tab.visit("/")
+  tab.click("1 · Movements")
+  tab.click("Edit K1")
+  tab.type("Demand per hour", "1,200")
+  tab.click("Save")
+  expect tab.count(css("dialog")) == 0 and messages(tab).is_empty()
+  expect rows(tab)[0] == "K1 | From the north, ahead and right | 1200 | 1800 | 8 | –"
 }
 
 test "a head start of 0 or 10 s is taken" {

@@ -1,7 +1,8 @@
 import random
 import test_tabs { BrowserTab, css }
-import ../pages { open_with, small, store, toggle }
-import ../rules/helpers { with_shared_crossing }
+import ../pages { flagged, green_times, open_with, small, store, toggle }
+import ../rules/helpers { car, crossing, junction_of, with_shared_crossing }
+import ../rules/movement { Movement }
 import ../rules/random_junctions { random_with_shared_crossing }
 
 with test_tabs
@@ -42,6 +43,33 @@ test "what's said of an order follows the cycle, and using it keeps that cycle" 
   expect warnings(tab) == ["That order would raise the highest load to 120%, from 60%."]
   tab.click("Use that order")
   expect tab.texts(css(".slots b")) == ["A 25", "C 8", "B 25", "D 8"]
+}
+
+test "an order that would cut a head start short is offered with no warning of that" {
+  var junction = junction_of([[1, 4], [2], [3]], [])
+  for (one, other, there, back) in [
+    (1, 2, 8, 6), (1, 3, 6, 8), (4, 2, 4, 7), (4, 3, 5, 4), (2, 3, 4, 4),
+  ] {
+    junction.set_clearing(one, other, there)
+    junction.set_clearing(other, one, back)
+  }
+
+  junction.put_movement(Movement { ..car(1, 200, 8), heading: :ahead_right })
+  junction.put_movement(Movement { ..car(2, 200, 8), arm: :west })
+  junction.put_movement(Movement { ..car(3, 200, 8), arm: :south })
+  junction.put_movement(Movement { ..crossing(4, :west), head_start: 3 })
+  junction.cycle = 60
+  tab = open_with(junction)
+  expect green_times(tab, "F1") == "57–14"
+  expect tab.is_visible("This order loses 20 s in changeovers. A → C → B would lose 17 s.")
+  expect tab.texts(css(".outlook")) == ["With that order, the highest load would be 48%."]
+  expect warnings(tab).is_empty()
+    and flagged(tab) == ["No clashes, and every movement has a stage."]
+  tab.click("Use that order")
+  expect green_times(tab, "F1") == "0–15"
+  expect flagged(tab) == [
+    "Head start cut short, since the changeover has no room for it: F1 gets 0 of its 3 s before stage A.",
+  ]
 }
 
 // This is what the page shows: a chart and its highest load, or else the cycle length it needs.

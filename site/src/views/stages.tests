@@ -8,6 +8,13 @@ test "each stage's map has an arrow for each of its movements" {
   expect tab.texts(css(`[aria-label="Map of stage B"] .arrow`)) == ["K2", "K4", "F2"]
 }
 
+test "each changeover has its seconds, and the clearing time that sets them" {
+  tab = open_tab("/")
+  expect tab.texts(css(".changeover strong")) == ["7 s", "8 s", "6 s", "12 s"]
+  expect tab.texts(css(".changeover strong + small"))
+    == ["T1 → K4", "F2 → K7", "K3 → K6", "F1 → K1"]
+}
+
 test "reordering the stages changes the time that's lost between them" {
   tab = open_with(small())
   expect tab.texts(css(".changeover strong")) == ["6 s", "5 s", "9 s"]
