@@ -6,12 +6,13 @@ import ./faults { can_be_timed, is_faultless }
 import ./junction { Junction, Stage }
 import ./minimums { Minimum, are_minimums, is_whole_green, least_duration, minimums }
 import ./movement { Movement, MovementId, shortest_green }
+import ./paths { turns_over }
 import ./sharing
 import ./shortening { can_replace, covers_each_stage, shortened }
 import ./stretches {
   Stretches, are_stretches, bare_gap, bare_start, bare_timeline, changeover_after, ends_in,
   is_earliest_start, is_head_start, is_latest_end, is_time_enough, share_a_stage, starts_in,
-  stretches_of, turns_over,
+  stretches_of,
 }
 import ./timeline { Run, Timeline }
 

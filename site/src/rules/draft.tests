@@ -6,7 +6,6 @@ import ./movement { Movement }
 import ./random_junctions {
   FewIds, ShrinkableJunction, random_with_all_modes, random_with_head_starts,
 }
-import ./stretches { turns_over }
 
 fn slots_of(junction: Junction) -> List<(Size, Size)> {
   :ready(draft) = plan(junction) else return []

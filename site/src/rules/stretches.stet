@@ -4,6 +4,7 @@
 import ./changeovers { changeovers, next, previous, seconds_between }
 import ./junction { Junction, Stage }
 import ./movement { Movement, MovementId, shortest_green }
+import ./paths { turns_over }
 import ./timeline { Run, Timeline }
 
 part proofs/stretches
@@ -430,13 +431,6 @@ fn separation(junction: Junction, ending: MovementId, starting: MovementId) -> I
   if junction.clearing(ending, starting) is some(seconds) { return seconds }
   if junction.stages.any(it => it.members.has(ending) and it.members.has(starting)) { return none }
   0
-}
-
-pub fn turns_over(vehicle: Movement, crossing: Movement) -> Bool {
-  vehicle.mode != :walking
-    and crossing.mode == :walking
-    and crossing.span != :entry
-    and vehicle.heading.turns.any(turn => turn != :ahead and vehicle.arm.exit(turn) == crossing.arm)
 }
 
 // Whether a movement is in the stage before a changeover, and not in the one after it.

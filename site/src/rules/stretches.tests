@@ -1,9 +1,8 @@
 import random
 import ./example { example }
 import ./helpers {
-  car, junction_of, stretched, three_stages, turning_traffic, two_stages, with_head_start,
+  junction_of, stretched, three_stages, turning_traffic, two_stages, with_head_start,
 }
-import ./movement { Arm, Heading, Mode, Span }
 import ./random_junctions { random_with_all_modes, random_with_head_starts }
 
 // Writes a line for each changeover, with the greens that end later and those that start earlier.
@@ -52,27 +51,6 @@ test "movements that share no stage take turns, and the one that ends comes firs
 
 test "a green isn't stretched toward a clearing time that a stage is held for" {
   expect written(three_stages(k1_to_k3: 25)) == [" | K4 10", "K4 4 | ", " | "]
-}
-
-test "a vehicle turns over the crossings on its left and right, unless they span only the way in" {
-  (arm, on_left, on_right) = each(
-    (Arm.north, Arm.east, Arm.west),
-    (Arm.east, Arm.south, Arm.north),
-    (Arm.south, Arm.west, Arm.east),
-    (Arm.west, Arm.north, Arm.south),
-  )
-  (mode, heading) = (each(Mode.all), each(Heading.all))
-  goes_left = heading is :left | :ahead_left | :left_right | :every_way
-  goes_right = heading is :right | :ahead_right | :left_right | :every_way
-  for crossed in Arm.all {
-    for span in Span.all {
-      vehicle = Movement { ..car(1), mode, arm, heading }
-      crossing = Movement { ..car(2), mode: :walking, arm: crossed, span }
-      leaves_there = (goes_left and crossed == on_left) or (goes_right and crossed == on_right)
-      expect turns_over(vehicle, crossing) == (mode != :walking and leaves_there and span != :entry)
-      expect not turns_over(vehicle, Movement { ..crossing, mode: :bicycle })
-    }
-  }
 }
 
 fn head_starts_of(junction: Junction, label: Str) -> List<Size> {

@@ -1,6 +1,7 @@
 // A warning is a likely oversight. It doesn't stop a draft, since the engineer may know better.
 import ./junction { Junction }
-import ./movement { Movement, Turn, amber_seconds }
+import ./movement { Movement, amber_seconds }
+import ./paths { paths_meet }
 import ./stretches { head_start_in, starts_in }
 
 // Lists the movements that are in no stage, and so never get green.
@@ -85,43 +86,4 @@ fn pairs_where(
 ) -> List<(Movement, Movement)> {
   listed = junction.listed()
   listed.flat_map(one => listed.filter(other => is_wanted(one, other)).map(other => (one, other)))
-}
-
-// Turning traffic may give way to oncoming traffic and to the crossing that it turns over. Whether
-// to allow that is the engineer's choice, so those paths don't count as meeting. But a tram can't
-// stop for a driver who fails to give way.
-pub fn paths_meet(one: Movement, other: Movement) -> Bool {
-  match (one.mode, other.mode) {
-    (:walking, :walking) => false
-    (:walking, _) => runs_through(other, one)
-    (_, :walking) => runs_through(one, other)
-    else => meets_from_right(one, other)
-      or meets_from_right(other, one)
-      or ((one.mode == :tram or other.mode == :tram)
-        and (turns_across(one, other) or turns_across(other, one)))
-  }
-}
-
-fn runs_through(vehicle: Movement, crossing: Movement) -> Bool {
-  enters_over = crossing.arm == vehicle.arm and crossing.span != :exit
-  leaves_over = crossing.arm == vehicle.arm.exit(:ahead) and crossing.span != :entry
-  enters_over or (leaves_over and vehicle.heading.turns.has(:ahead))
-}
-
-fn turns_across(turning: Movement, oncoming: Movement) -> Bool {
-  oncoming.arm == turning.arm.exit(:ahead)
-    and turning.heading.turns.has(:left)
-    and oncoming.heading.turns.has(:ahead)
-}
-
-fn meets_from_right(one: Movement, other: Movement) -> Bool {
-  other.arm == one.arm.exit(:right)
-    and one.heading.turns.any(turn => other.heading.turns.any(theirs => turns_meet(turn, theirs)))
-}
-
-// Whether a path crosses or joins that of traffic from the arm on its right.
-table turns_meet(own: Turn, from_right: Turn) -> Bool {
-  :right | _      => false
-  :left  | :right => false
-  _      | _      => true
 }

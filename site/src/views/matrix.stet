@@ -4,8 +4,8 @@ import extra/data_table { column }
 import extra/data_table/cells { Cell }
 import ../rules/movement { Movement }
 import ../rules/pasting { with_pasted }
+import ../rules/paths { paths_meet }
 import ../rules/typing
-import ../rules/warnings
 import ../workspace
 import ./entering
 import ./tag { Tag }
@@ -53,7 +53,7 @@ view TimeField(ending: Movement, starting: Movement, cell: Cell, on.pick) {
   live is_conflict = workspace.junction.conflict(ending.id, starting.id)
   live is_missing = @is_conflict and @seconds is none
   live is_diagonal = ending.id == starting.id
-  live is_doubtful = not @is_diagonal and not @is_conflict and warnings.paths_meet(ending, starting)
+  live is_doubtful = not @is_diagonal and not @is_conflict and paths_meet(ending, starting)
 
   fn enter(typed: Str) {
     time = typing.clearing_time(typed) catch refused {
