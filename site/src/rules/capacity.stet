@@ -1,9 +1,10 @@
 // This weighs each movement's demand against the green that a draft gives it. Capacity is rounded
 // down and load up, so that rounding never hides an overload.
 import fields { Fields }
+import ./changeovers { is_whole_green }
 import ./draft { Draft, balanced, no_worse_than, tightest }
 import ./junction { CycleTime, Junction, max_cycle, min_cycle }
-import ./minimums { Minimum, are_minimums, is_whole_green, minimums }
+import ./minimums { Minimum, are_minimums, minimums }
 import ./movement { Movement }
 import ./timeline { Run }
 

@@ -1,6 +1,7 @@
-// A changeover is the time lost between two stages.
+// A changeover is the time lost between two stages. Its position is that of the stage before it.
 import ./junction { ClearingTime, Junction, Stage }
 import ./movement { MovementId }
+import ./timeline { Run }
 
 pub data Clearing { ending: MovementId, starting: MovementId, seconds: ClearingTime }
 
@@ -75,11 +76,54 @@ pub fn previous(position: Size, count: Size) -> Size {
   if position > 0 { position - 1 } else { count - 1 }
 }
 
-// Returns the changeover after each stage. The last one leads back to the first stage.
-pub fn changeovers(junction: Junction) -> List<Size> {
+// Returns the changeover after a stage. The last one leads back to the first stage.
+pub fn changeover_after(junction: Junction, position: Size) -> ClearingTime {
+  require position < junction.stages.size
+  claim result == due_changeover(junction, position)
+
   stages = junction.stages
-  List.filled_by(
-    stages.size,
-    at => seconds_between(junction, stages[at], stages[next(at, stages.size)]),
-  )
+  seconds_between(junction, stages[position], stages[next(position, stages.size)])
+}
+
+// Claims use this and not changeover_after, so that a slip there can't change them too.
+pub spec fn due_changeover(junction: Junction, position: Size) -> Int {
+  require position < junction.stages.size
+
+  stages = junction.stages
+  seconds_between(junction, stages[position], stages[next(position, stages.size)])
+}
+
+pub fn changeovers(junction: Junction) -> List<Size> {
+  List.filled_by(junction.stages.size, at => changeover_after(junction, at))
+}
+
+// Whether a movement is in the stage before a changeover, and not in the one after it.
+pub fn ends_in_changeover(stages: [Stage], position: Size, id: MovementId) -> Bool {
+  require position < stages.size
+
+  stages[position].members.has(id) and not stages[next(position, stages.size)].members.has(id)
+}
+
+// Whether a movement is in the stage after a changeover, and not in the one before it.
+pub fn starts_in_changeover(stages: [Stage], position: Size, id: MovementId) -> Bool {
+  require position < stages.size
+
+  stages[next(position, stages.size)].members.has(id) and not stages[position].members.has(id)
+}
+
+// This is for claims. It goes by the green's own first stage, and not by the changeover before
+// that.
+pub spec fn starts_with_stage(stages: [Stage], id: MovementId, position: Size) -> Bool {
+  require position < stages.size
+
+  stages[position].members.has(id) and not stages[previous(position, stages.size)].members.has(id)
+}
+
+// Whether a movement turns green with this run of stages, and stays green until just its end.
+pub fn is_whole_green(stages: [Stage], id: MovementId, run: Run) -> Bool {
+  require run.first < stages.size and run.last < stages.size
+
+  not stages[previous(run.first, stages.size)].members.has(id)
+    and not stages[next(run.last, stages.size)].members.has(id)
+    and every at in 0..stages.size { not run.has(at) or stages[at].members.has(id) }
 }

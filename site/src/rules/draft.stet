@@ -1,18 +1,20 @@
 // A draft is a junction with its timing. The chart is drawn from a Draft and nothing else, and only
 // this file can make or change one, so the claims below hold for every chart.
 import ./capacity { are_raised, carries, highest_load, is_raised, raised_for_load }
-import ./changeovers { next, previous, seconds_between }
+import ./changeovers {
+  due_changeover, ends_in_changeover, is_whole_green, next, previous, seconds_between,
+  starts_with_stage, starts_in_changeover,
+}
 import ./faults { can_be_timed, is_faultless }
 import ./junction { Junction, Stage }
-import ./minimums { Minimum, are_minimums, is_whole_green, least_duration, minimums }
+import ./minimums { Minimum, are_minimums, least_duration, minimums }
 import ./movement { Movement, MovementId, shortest_green }
 import ./paths { turns_over }
 import ./sharing
 import ./shortening { can_replace, covers_each_stage, shortened }
 import ./stretches {
-  Stretches, are_stretches, bare_gap, bare_start, bare_timeline, changeover_after, ends_in,
-  is_earliest_start, is_head_start, is_latest_end, is_time_enough, share_a_stage, starts_in,
-  stretches_of,
+  Stretches, are_stretches, bare_gap, bare_start, bare_timeline, is_earliest_start, is_head_start,
+  is_latest_end, is_time_enough, share_a_stage, stretches_of,
 }
 import ./timeline { Run, Timeline }
 
@@ -154,16 +156,10 @@ spec fn has_single_greens(stages: [Stage]) -> Bool {
   every id: MovementId {
     every one in 0..stages.size {
       every other in 0..one {
-        not (starts_green(stages, id, one) and starts_green(stages, id, other))
+        not (starts_with_stage(stages, id, one) and starts_with_stage(stages, id, other))
       }
     }
   }
-}
-
-spec fn starts_green(stages: [Stage], id: MovementId, position: Size) -> Bool {
-  require position < stages.size
-
-  stages[position].members.has(id) and not stages[previous(position, stages.size)].members.has(id)
 }
 
 pub type Outcome = faulty | too_short(needed: Size) | ready(Draft)
@@ -476,7 +472,8 @@ pub proof fn nobody_steps_into_turning_traffic(
 
   require movements.get(vehicle.id) == vehicle and movements.get(crossing.id) == crossing
   require turns_over(vehicle, crossing) and position < stages.size
-  require starts_in(stages, position, vehicle.id) and starts_in(stages, position, crossing.id)
+  require starts_in_changeover(stages, position, vehicle.id)
+    and starts_in_changeover(stages, position, crossing.id)
   require draft.timeline.slots[position].start <= second < draft.timeline.slots[position].end()
 
   claim every back in 0..=crossing.head_start {
@@ -499,7 +496,7 @@ pub proof fn crossings_get_their_head_start(
   spec slot = draft.timeline.slots[position]
 
   require junction.movements.get(crossing.id) == crossing and position < junction.stages.size
-  require starts_in(junction.stages, position, crossing.id) and early > 0
+  require starts_in_changeover(junction.stages, position, crossing.id) and early > 0
 
   spec is_due = early <= crossing.head_start and every other in junction.stages[position].members {
     is_time_enough(junction, other, crossing.id, slot.changeover - early)
@@ -522,7 +519,7 @@ pub proof fn early_starts_are_as_drawn(draft: Draft, position: Size, id: Movemen
   require position < draft.junction.stages.size
 
   claim start == slot.end()
-    or (starts_in(draft.junction.stages, position, id) and draft.turns_green(id, start))
+    or (starts_in_changeover(draft.junction.stages, position, id) and draft.turns_green(id, start))
   claim every second in slot.start..slot.end() {
     draft.junction.stages[position].members.has(id)
       or draft.is_green(id, second) == (second >= start)

@@ -1,10 +1,12 @@
 // A changeover covers only the clearing times between neighboring stages. This file works out how
 // long stages have to last to cover the others, to leave room for head starts, and to give each
 // movement its minimum green.
-import ./changeovers { next, previous, seconds_between }
+import ./changeovers {
+  changeover_after, due_changeover, is_whole_green, next, previous, seconds_between,
+}
 import ./junction { Junction, Stage }
 import ./movement { MovementId, shortest_green }
-import ./stretches { Stretches, changeover_after }
+import ./stretches { Stretches }
 import ./timeline { Run }
 
 pub data Minimum { run: Run, seconds: Size }
@@ -54,32 +56,31 @@ pub fn least_duration(junction: Junction, stretches: Stretches, run: Run) -> Int
   claim shortest_green <= result
   claim any id: MovementId { result <= 60 + stretches.head_starts.at(run.last, id) }
 
-  for_greens = longest_minimum_green(junction, stretches, run)
+  for_greens = duration_for_greens(junction, stretches, run)
   for_head_starts = if run.first == run.last {
-    head_start_within(junction, stretches, run.last)
+    duration_for_head_starts(junction, stretches, run.last)
   } else {
     0
   }
 
   max(
     max(shortest_green, for_head_starts),
-    max(clearing_across(junction, stretches, run), for_greens),
+    max(duration_for_clearing(junction, stretches, run), for_greens),
   )
 }
 
 // A clearing time from the stage before a run to the one after it is served by the changeover at
 // each end of the run. This returns the seconds that are left for the run itself.
-fn clearing_across(junction: Junction, stretches: Stretches, run: Run) -> Int {
-  stages = junction.stages
-  before = stages[previous(run.first, stages.size)]
-  after = stages[next(run.last, stages.size)]
-  entering = seconds_between(junction, before, stages[run.first])
-  leaving = seconds_between(junction, stages[run.last], after)
-  seconds_with_head_starts(junction, stretches, before, run.last) - entering - leaving
+fn duration_for_clearing(junction: Junction, stretches: Stretches, run: Run) -> Int {
+  before = previous(run.first, junction.stages.size)
+  clearing_with_head_starts(junction, stretches, junction.stages[before], run.last)
+    - changeover_after(junction, before)
+    - changeover_after(junction, run.last)
 }
 
-// Returns the seconds that have to pass from the end of a stage to the end of a changeover.
-fn seconds_with_head_starts(
+// Returns the longest clearing time from one stage to the stage after a changeover, with the head
+// start added for a crossing that has one there.
+fn clearing_with_head_starts(
   junction: Junction,
   stretches: Stretches,
   from: Stage,
@@ -131,26 +132,25 @@ fn seconds_with_head_starts(
 
 // A head start that's longer than its changeover begins in the stage before. This returns how long
 // that stage has to last, to start a second before it.
-fn head_start_within(junction: Junction, stretches: Stretches, position: Size) -> Int {
+fn duration_for_head_starts(junction: Junction, stretches: Stretches, position: Size) -> Int {
   require position < junction.stages.size
 
-  spec slot = result + changeover_after(junction, position)
+  spec slot = result + due_changeover(junction, position)
   claim slot > 0
     and every id, _ in junction.movements { slot > stretches.head_starts.at(position, id) }
   claim slot == 1
     or any id, _ in junction.movements { slot == stretches.head_starts.at(position, id) + 1 }
 
-  stages = junction.stages
   var longest = 0
   for id, _ in junction.movements {
     longest = max(longest, stretches.head_starts.at(position, id))
   }
 
-  longest + 1 - seconds_between(junction, stages[position], stages[next(position, stages.size)])
+  longest + 1 - changeover_after(junction, position)
 }
 
 // A green's stretches count towards its minimum, and this returns the most that's left for the run.
-fn longest_minimum_green(junction: Junction, stretches: Stretches, run: Run) -> Int {
+fn duration_for_greens(junction: Junction, stretches: Stretches, run: Run) -> Int {
   spec count = junction.stages.size
   claim every id, movement in junction.movements {
     if is_whole_green(junction.stages, id, run) {
@@ -170,13 +170,4 @@ fn longest_minimum_green(junction: Junction, stretches: Stretches, run: Run) -> 
   }
 
   longest
-}
-
-// Whether a movement turns green with this run of stages, and stays green until just its end.
-pub fn is_whole_green(stages: [Stage], id: MovementId, run: Run) -> Bool {
-  require run.first < stages.size and run.last < stages.size
-
-  not stages[previous(run.first, stages.size)].members.has(id)
-    and not stages[next(run.last, stages.size)].members.has(id)
-    and every at in 0..stages.size { not run.has(at) or stages[at].members.has(id) }
 }

@@ -1,8 +1,11 @@
 // A changeover waits for its longest clearing time, and most greens need less. This file works out
 // how far each one can reach into it. That's judged with every stage at its shortest, so it holds
 // for any cycle and any split. Crossings get their head starts first, even with the switch off.
-import ./changeovers { changeovers, next, previous, seconds_between }
-import ./junction { Junction, Stage }
+import ./changeovers {
+  changeover_after, changeovers, due_changeover, ends_in_changeover, next, previous,
+  starts_in_changeover,
+}
+import ./junction { Junction }
 import ./movement { Movement, MovementId, shortest_green }
 import ./paths { turns_over }
 import ./timeline { Run, Timeline }
@@ -64,10 +67,10 @@ pub spec fn is_head_start(
 spec fn can_start_ahead(junction: Junction, position: Size, id: MovementId, seconds: Int) -> Bool {
   require position < junction.stages.size
 
-  starts_in(junction.stages, position, id)
+  starts_in_changeover(junction.stages, position, id)
     and seconds <= (junction.movements.get(id)?.head_start else 0)
     and every other in junction.stages[position].members {
-      is_time_enough(junction, other, id, changeover_after(junction, position) - seconds)
+      is_time_enough(junction, other, id, due_changeover(junction, position) - seconds)
     }
 }
 
@@ -94,8 +97,8 @@ spec fn can_end_later(
   require position < junction.stages.size
 
   junction.is_stretched
-    and ends_in(junction.stages, position, id)
-    and seconds <= changeover_after(junction, position)
+    and ends_in_changeover(junction.stages, position, id)
+    and seconds <= due_changeover(junction, position)
     and every to in 0..junction.stages.size {
       every other in junction.stages[to].members {
         head_start = head_starts.at(previous(to, junction.stages.size), other)
@@ -133,8 +136,8 @@ spec fn can_start_earlier(
 
   to = next(position, junction.stages.size)
   junction.is_stretched
-    and starts_in(junction.stages, position, id)
-    and seconds <= changeover_after(junction, position)
+    and starts_in_changeover(junction.stages, position, id)
+    and seconds <= due_changeover(junction, position)
     and every from in 0..junction.stages.size {
       every other in junction.stages[from].members {
         is_time_enough(
@@ -159,7 +162,7 @@ spec fn follows_crossings(
   every other, crossing in junction.movements {
     if junction.movements.get(id) is some(vehicle)
         and turns_over(vehicle, crossing)
-        and starts_in(junction.stages, position, other) {
+        and starts_in_changeover(junction.stages, position, other) {
       seconds + crossing.head_start <= earlier.at(position, other)
     }
   }
@@ -195,14 +198,7 @@ pub spec fn bare_start(junction: Junction, position: Size) -> Int {
   require position <= junction.stages.size
 
   if position == 0 { return 0 }
-  bare_start(junction, position - 1) + 5 + changeover_after(junction, position - 1)
-}
-
-pub spec fn changeover_after(junction: Junction, position: Size) -> Int {
-  require position < junction.stages.size
-
-  stages = junction.stages
-  seconds_between(junction, stages[position], stages[next(position, stages.size)])
+  bare_start(junction, position - 1) + 5 + due_changeover(junction, position - 1)
 }
 
 pub fn stretches_of(junction: Junction) -> Stretches {
@@ -271,9 +267,9 @@ pub fn head_start_in(junction: Junction, position: Size, id: MovementId) -> Size
 
   stages = junction.stages
   var seconds: Int = junction.movements[id].head_start
-  if seconds == 0 or not starts_in(stages, position, id) { return 0 }
+  if seconds == 0 or not starts_in_changeover(stages, position, id) { return 0 }
   before = stages[position]
-  changeover = seconds_between(junction, before, stages[next(position, stages.size)])
+  changeover = changeover_after(junction, position)
   for other in before.members {
     invariant 0 <= seconds <= junction.movements[id].head_start
     invariant not can_start_ahead(junction, position, id, seconds + 1)
@@ -301,7 +297,7 @@ fn room_after(
     is_latest_end(junction, head_starts, position, id, result)
   }
 
-  if not ends_in(junction.stages, position, id) { return 0 }
+  if not ends_in_changeover(junction.stages, position, id) { return 0 }
   var room: Int = bare.slots[position].changeover
   for to, stage in junction.stages {
     invariant room <= bare.slots[position].changeover
@@ -357,7 +353,7 @@ fn room_before(
     is_room_before(junction, later, position, id, 0, result)
   }
 
-  if not starts_in(junction.stages, position, id) { return 0 }
+  if not starts_in_changeover(junction.stages, position, id) { return 0 }
   to = next(position, junction.stages.size)
   var room: Int = bare.slots[position].changeover
   for from, stage in junction.stages {
@@ -412,13 +408,13 @@ fn behind_crossings(junction: Junction, room: Seconds, position: Size, id: Movem
     invariant every done, crossed in junction.movements {
       if not _rest.has(done)
           and turns_over(junction.movements[id], crossed)
-          and starts_in(junction.stages, position, done) {
+          and starts_in_changeover(junction.stages, position, done) {
         seconds == 0 or seconds + crossed.head_start <= room.at(position, done)
       }
     }
 
     if turns_over(junction.movements[id], crossing)
-        and starts_in(junction.stages, position, other) {
+        and starts_in_changeover(junction.stages, position, other) {
       seconds = min(seconds, max(0, Int(room.at(position, other)) - crossing.head_start))
     }
   }
@@ -431,18 +427,4 @@ fn separation(junction: Junction, ending: MovementId, starting: MovementId) -> I
   if junction.clearing(ending, starting) is some(seconds) { return seconds }
   if junction.stages.any(it => it.members.has(ending) and it.members.has(starting)) { return none }
   0
-}
-
-// Whether a movement is in the stage before a changeover, and not in the one after it.
-pub fn ends_in(stages: [Stage], position: Size, id: MovementId) -> Bool {
-  require position < stages.size
-
-  stages[position].members.has(id) and not stages[next(position, stages.size)].members.has(id)
-}
-
-// Whether a movement is in the stage after a changeover, and not in the one before it.
-pub fn starts_in(stages: [Stage], position: Size, id: MovementId) -> Bool {
-  require position < stages.size
-
-  stages[next(position, stages.size)].members.has(id) and not stages[position].members.has(id)
 }

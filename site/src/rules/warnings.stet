@@ -1,8 +1,9 @@
 // A warning is a likely oversight. It doesn't stop a draft, since the engineer may know better.
+import ./changeovers { starts_in_changeover }
 import ./junction { Junction }
 import ./movement { Movement, amber_seconds }
 import ./paths { paths_meet }
-import ./stretches { head_start_in, starts_in }
+import ./stretches { head_start_in }
 
 // Lists the movements that are in no stage, and so never get green.
 pub fn unserved(junction: Junction) -> List<Movement> {
@@ -51,7 +52,8 @@ pub fn cut_head_starts(junction: Junction) -> List<Cut> {
       invariant lists_cuts(found, junction, crossing, position)
 
       seconds = head_start_in(junction, position, crossing.id)
-      if seconds < crossing.head_start and starts_in(junction.stages, position, crossing.id) {
+      if seconds < crossing.head_start
+          and starts_in_changeover(junction.stages, position, crossing.id) {
         found.push(Cut { crossing, position, seconds })
       }
     }
@@ -63,7 +65,7 @@ pub fn cut_head_starts(junction: Junction) -> List<Cut> {
 spec fn is_cut(cut: Cut, junction: Junction) -> Bool {
   cut.position < junction.stages.size
     and junction.movements.has(cut.crossing.id)
-    and starts_in(junction.stages, cut.position, cut.crossing.id)
+    and starts_in_changeover(junction.stages, cut.position, cut.crossing.id)
     and cut.seconds == head_start_in(junction, cut.position, cut.crossing.id)
     and cut.seconds < cut.crossing.head_start
 }
@@ -74,7 +76,8 @@ spec fn lists_cuts(cuts: [Cut], junction: Junction, crossing: Movement, count: S
 
   every position in 0..count {
     seconds = head_start_in(junction, position, crossing.id)
-    if starts_in(junction.stages, position, crossing.id) and seconds < crossing.head_start {
+    if starts_in_changeover(junction.stages, position, crossing.id)
+        and seconds < crossing.head_start {
       cuts.has(Cut { crossing, position, seconds })
     }
   }

@@ -2,7 +2,7 @@ part of stretches
 
 spec fn is_bare(bare: Timeline, junction: Junction) -> Bool {
   bare.slots.size == junction.stages.size and every from in 0..junction.stages.size {
-    bare.slots[from].changeover == changeover_after(junction, from)
+    bare.slots[from].changeover == due_changeover(junction, from)
       and every to in 0..junction.stages.size { bare.gap(from, to) == bare_gap(junction, from, to) }
   }
 }
@@ -10,7 +10,7 @@ spec fn is_bare(bare: Timeline, junction: Junction) -> Bool {
 proof fn bare_gaps_are_measured(junction: Junction, bare: Timeline) {
   require bare.slots.size == junction.stages.size
   require every at, slot in bare.slots {
-    slot.green == 5 and slot.changeover == changeover_after(junction, at)
+    slot.green == 5 and slot.changeover == due_changeover(junction, at)
   }
 
   claim is_bare(bare, junction)

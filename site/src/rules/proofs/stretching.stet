@@ -34,8 +34,8 @@ proof fn stretches_fit(draft: Draft, position: Size, id: MovementId) {
 
   claim later <= slot.changeover and head_start <= earlier <= max(head_start, slot.changeover)
   claim slot.end() - earlier > slot.start
-  claim later == 0 or ends_in(draft.junction.stages, position, id)
-  claim earlier == 0 or starts_in(draft.junction.stages, position, id)
+  claim later == 0 or ends_in_changeover(draft.junction.stages, position, id)
+  claim earlier == 0 or starts_in_changeover(draft.junction.stages, position, id)
   claim draft.junction.is_stretched or (later == 0 and earlier == head_start)
 
   stretches_are_known(draft, position, id)
@@ -122,7 +122,7 @@ proof fn head_starts_stay(
 
   stretches_fit(plain, position, id)
   stretches_are_known(plain, position, id)
-  prove changeover_after(junction, position) == changeover_after(plain.junction, position)
+  prove due_changeover(junction, position) == due_changeover(plain.junction, position)
   prove is_head_start(junction, position, id, stretches.head_starts.at(position, id))
   prove is_earliest_start(junction, stretches, position, id, stretches.earlier.at(position, id))
 }
