@@ -6,15 +6,17 @@ import ./changeovers {
   starts_with_stage, starts_in_changeover,
 }
 import ./faults { can_be_timed, is_faultless }
+import ./head_starts { is_head_start }
 import ./junction { Junction, Stage }
 import ./minimums { Minimum, are_minimums, least_duration, minimums }
 import ./movement { Movement, MovementId, shortest_green }
 import ./paths { turns_over }
+import ./separation { is_time_enough, share_a_stage }
 import ./sharing
 import ./shortening { can_replace, covers_each_stage, shortened }
 import ./stretches {
-  Stretches, are_stretches, bare_gap, bare_start, bare_timeline, is_earliest_start, is_head_start,
-  is_latest_end, is_time_enough, share_a_stage, stretches_of,
+  Stretches, are_stretches, bare_gap, bare_start, bare_timeline, is_earliest_start, is_latest_end,
+  stretches_of,
 }
 import ./timeline { Run, Timeline }
 

@@ -2,12 +2,14 @@
 // how far each one can reach into it. That's judged with every stage at its shortest, so it holds
 // for any cycle and any split. Crossings get their head starts first, even with the switch off.
 import ./changeovers {
-  changeover_after, changeovers, due_changeover, ends_in_changeover, next, previous,
-  starts_in_changeover,
+  changeovers, due_changeover, ends_in_changeover, next, previous, starts_in_changeover,
 }
+import ./head_starts { head_start_in, is_head_start }
 import ./junction { Junction }
 import ./movement { Movement, MovementId, shortest_green }
 import ./paths { turns_over }
+import ./seconds { Seconds, tabulated }
+import ./separation { is_time_enough, separation }
 import ./timeline { Run, Timeline }
 
 part proofs/stretches
@@ -27,16 +29,6 @@ pub fn Stretches.around(self, id: MovementId, run: Run, stage_count: Size) -> In
   Int(@earlier.at(previous(run.first, stage_count), id)) + @later.at(run.last, id)
 }
 
-// This has some seconds of each changeover for each movement. A changeover goes by the position of
-// the stage before it.
-pub type Seconds { nonzero: Map<(Size, MovementId), Size> }
-
-pub fn Seconds.new() -> Seconds { Seconds { nonzero: Map() } }
-
-pub fn Seconds.at(self, position: Size, id: MovementId) -> Size {
-  @nonzero.get((position, id)) else 0
-}
-
 // Whether each crossing has its head start, then each green goes on as long as it can, and then
 // each starts as early as it still can.
 pub spec fn are_stretches(stretches: Stretches, junction: Junction) -> Bool {
@@ -49,29 +41,6 @@ pub spec fn are_stretches(stretches: Stretches, junction: Junction) -> Bool {
         and is_earliest_start(junction, stretches, at, id, stretches.earlier.at(at, id))
     }
   }
-}
-
-// Whether a crossing has all of its head start, or else as much as the stage before it leaves.
-pub spec fn is_head_start(
-  junction: Junction,
-  position: Size,
-  id: MovementId,
-  seconds: Int,
-) -> Bool {
-  require position < junction.stages.size
-
-  (seconds == 0 or can_start_ahead(junction, position, id, seconds))
-    and not can_start_ahead(junction, position, id, seconds + 1)
-}
-
-spec fn can_start_ahead(junction: Junction, position: Size, id: MovementId, seconds: Int) -> Bool {
-  require position < junction.stages.size
-
-  starts_in_changeover(junction.stages, position, id)
-    and seconds <= (junction.movements.get(id)?.head_start else 0)
-    and every other in junction.stages[position].members {
-      is_time_enough(junction, other, id, due_changeover(junction, position) - seconds)
-    }
 }
 
 pub spec fn is_latest_end(
@@ -168,24 +137,6 @@ spec fn follows_crossings(
   }
 }
 
-// Two movements that share no stage, and have no clearing time, are treated as though it were 0 s.
-pub spec fn is_time_enough(
-  junction: Junction,
-  ending: MovementId,
-  starting: MovementId,
-  seconds: Int,
-) -> Bool {
-  if junction.clearing(ending, starting) is some(needed) {
-    seconds >= needed
-  } else {
-    seconds >= 0 or share_a_stage(junction, ending, starting)
-  }
-}
-
-pub spec fn share_a_stage(junction: Junction, one: MovementId, other: MovementId) -> Bool {
-  any stage in junction.stages { stage.members.has(one) and stage.members.has(other) }
-}
-
 // Returns the seconds from the end of one stage to the start of another, if every stage lasts 5 s.
 pub spec fn bare_gap(junction: Junction, from: Size, to: Size) -> Int {
   require max(from, to) < junction.stages.size
@@ -224,64 +175,6 @@ pub fn bare_timeline(junction: Junction) -> Timeline {
   require junction.stages.size > 0
 
   Timeline(changeovers(junction), shortest_green)
-}
-
-fn tabulated(junction: Junction, seconds_for: fn(Size, MovementId) -> Size) -> Seconds {
-  claim every at in 0..junction.stages.size {
-    every id: MovementId {
-      result.at(at, id) == (if junction.movements.has(id) { seconds_for(at, id) } else { 0 })
-    }
-  }
-
-  var table = Seconds()
-  for at in 0..junction.stages.size {
-    invariant every row: Size {
-      every column: MovementId {
-        is_done = junction.movements.has(column) and row < at
-        table.at(row, column) == (if is_done { seconds_for(row, column) } else { 0 })
-      }
-    }
-
-    for id, _ in junction.movements {
-      invariant every row: Size {
-        every column: MovementId {
-          is_done =
-            junction.movements.has(column) and (row < at or (row == at and not _rest.has(column)))
-          table.at(row, column) == (if is_done { seconds_for(row, column) } else { 0 })
-        }
-      }
-
-      seconds = seconds_for(at, id)
-      if seconds > 0 { table.nonzero[(at, id)] = seconds }
-    }
-  }
-
-  table
-}
-
-// Returns the head start that a crossing gets in a changeover. The stage before can't end sooner,
-// and the changeover can't grow, so their clearing times may cut it short.
-pub fn head_start_in(junction: Junction, position: Size, id: MovementId) -> Size {
-  require position < junction.stages.size and junction.movements.has(id)
-  claim is_head_start(junction, position, id, result)
-
-  stages = junction.stages
-  var seconds: Int = junction.movements[id].head_start
-  if seconds == 0 or not starts_in_changeover(stages, position, id) { return 0 }
-  before = stages[position]
-  changeover = changeover_after(junction, position)
-  for other in before.members {
-    invariant 0 <= seconds <= junction.movements[id].head_start
-    invariant not can_start_ahead(junction, position, id, seconds + 1)
-    invariant every done in before.members {
-      _rest.has(done) or is_time_enough(junction, done, id, changeover - seconds)
-    }
-
-    needed = separation(junction, other, id) else continue
-    seconds = min(seconds, changeover - needed)
-  }
-
-  seconds
 }
 
 // Returns how long a green can go on into a changeover, if only head starts are early.
@@ -420,11 +313,4 @@ fn behind_crossings(junction: Junction, room: Seconds, position: Size, id: Movem
   }
 
   seconds
-}
-
-// Returns the seconds that have to pass from one green to another, or none if they may overlap.
-fn separation(junction: Junction, ending: MovementId, starting: MovementId) -> Int? {
-  if junction.clearing(ending, starting) is some(seconds) { return seconds }
-  if junction.stages.any(it => it.members.has(ending) and it.members.has(starting)) { return none }
-  0
 }

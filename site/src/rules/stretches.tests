@@ -1,8 +1,6 @@
 import random
 import ./example { example }
-import ./helpers {
-  junction_of, stretched, three_stages, turning_traffic, two_stages, with_head_start,
-}
+import ./helpers { stretched, three_stages, turning_traffic, two_stages, with_head_start }
 import ./random_junctions { random_with_all_modes, random_with_head_starts }
 
 // Writes a line for each changeover, with the greens that end later and those that start earlier.
@@ -53,25 +51,6 @@ test "a green isn't stretched toward a clearing time that a stage is held for" {
   expect written(three_stages(k1_to_k3: 25)) == [" | K4 10", "K4 4 | ", " | "]
 }
 
-fn head_starts_of(junction: Junction, label: Str) -> List<Size> {
-  id = junction.labeled(label) else panic("the test names one of its own movements")
-  List.filled_by(junction.stages.size, at => head_start_in(junction, at, id))
-}
-
-// C to D takes 6 s, of which K3 needs 4 before F1. D to A takes 12 s, and R1 needs 9 before F2.
-test "a head start is cut to what the clearing times leave of its changeover" {
-  asked = each(0..=10)
-  expect head_starts_of(with_head_start(example(), "F1", asked), "F1") == [0, 0, min(asked, 2), 0]
-  expect head_starts_of(with_head_start(example(), "F2", asked), "F2") == [0, 0, 0, min(asked, 3)]
-}
-
-test "a head start waits for the end of a green that shares no stage with it, but for no other" {
-  var junction = with_head_start(junction_of([[1], [2, 3], [4]], [(1, 2, 4), (2, 1, 4)]), "K3", 10)
-  expect head_starts_of(junction, "K3") == [4, 0, 0]
-  for id in [1, 3] { junction.place(id, 2) }
-  expect head_starts_of(junction, "K3") == [10, 0, 0]
-}
-
 test "a head start is kept from the greens before it, and from traffic that turns over it" {
   expect written(turning_traffic()) == [" | ", " | F1 3"]
   junction = stretched(turning_traffic())
@@ -84,14 +63,27 @@ test "a head start is kept from the greens before it, and from traffic that turn
   expect written(led)[3] == "K5 2, K6 3, K7 6, R1 1, F3 1 | T1 1, F2 2, F4 3"
 }
 
+// These count a movement's seconds in a changeover, and have no entry for 0.
+type Counts = Map<(Size, MovementId), Size>
+data Painted { head_starts: Counts = Map(), later: Counts = Map(), earlier: Counts = Map() }
+
+fn worked_out(junction: Junction) -> Painted {
+  found = stretches_of(junction)
+  Painted {
+    head_starts: found.head_starts.nonzero,
+    later: found.later.nonzero,
+    earlier: found.earlier.nonzero,
+  }
+}
+
 // This is a slow model. It paints each green on a cycle whose stages last 5 s, and then adds a
 // second at a time while that one second keeps its distance from every other green. A head
 // start keeps it only from the stage before, since any other stage can be held for it.
-fn painted(junction: Junction) -> Stretches {
+fn painted(junction: Junction) -> Painted {
   (stages, waits) = (junction.stages, changeovers(junction))
   cycle = waits.sum() + 5 * stages.size
   begins = List.filled_by(stages.size + 1, at => Int(waits[..at].sum()) + 5 * at)
-  var lit = Set<(MovementId, Int)>(), found = Stretches {}
+  var lit = Set<(MovementId, Int)>(), found = Painted {}
   for at, stage in stages {
     for id in stage.members {
       stays = stages[(at + 1) % stages.size].members.has(id)
@@ -112,8 +104,8 @@ fn painted(junction: Junction) -> Stretches {
 
         if is_too_soon { break }
         lit.add((id, (begins[at + 1] - early).floor_mod(cycle)))
-        found.head_starts.nonzero[(at, id)] = early
-        found.earlier.nonzero[(at, id)] = early
+        found.head_starts[(at, id)] = early
+        found.earlier[(at, id)] = early
       }
     }
   }
@@ -125,7 +117,7 @@ fn painted(junction: Junction) -> Stretches {
       for second in begins[at] + 5..begins[at + 1] {
         if not is_clear(junction, lit, cycle, id, second, 1) { break }
         lit.add((id, second))
-        found.later.nonzero.get_or_insert((at, id), 0) += 1
+        found.later.get_or_insert((at, id), 0) += 1
       }
     }
   }
@@ -137,17 +129,18 @@ fn painted(junction: Junction) -> Stretches {
         .filter(it => stages[(at + 1) % stages.size].members.has(it.id))
         .filter(it => not stage.members.has(it.id))
       if not starting.has(movement) { continue }
-      for second in reverse begins[at] + 5..begins[at + 1] - found.head_starts.at(at, id) {
+      for second in reverse begins[at] + 5
+          ..begins[at + 1] - (found.head_starts.get((at, id)) else 0) {
         if not is_clear(junction, lit, cycle, id, second, -1) { break }
         crossed = starting.filter(it => turns_over(movement, it))
         if crossed.any(
-          it => begins[at + 1] - found.earlier.at(at, it.id) + it.head_start > second
+          it => begins[at + 1] - (found.earlier.get((at, it.id)) else 0) + it.head_start > second
         ) {
           break
         }
 
         lit.add((id, second))
-        found.earlier.nonzero.get_or_insert((at, id), 0) += 1
+        found.earlier.get_or_insert((at, id), 0) += 1
       }
     }
   }
@@ -176,13 +169,13 @@ fn is_clear(
 test "stretches are those of a model that adds one second at a time" {
   var chance = random.new(each(0..400))
   junction = random_with_all_modes(edit chance)
-  expect stretches_of(junction) == painted(junction)
+  expect worked_out(junction) == painted(junction)
 }
 
 test "head starts are those of that model too, with the switch on or off" {
   var chance = random.new(each(0..400))
   junction = random_with_head_starts(edit chance)
   for switched in [junction.unstretched(), junction] {
-    expect stretches_of(switched) == painted(switched)
+    expect worked_out(switched) == painted(switched)
   }
 }

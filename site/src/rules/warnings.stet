@@ -1,9 +1,9 @@
 // A warning is a likely oversight. It doesn't stop a draft, since the engineer may know better.
 import ./changeovers { starts_in_changeover }
+import ./head_starts { head_start_in }
 import ./junction { Junction }
 import ./movement { Movement, amber_seconds }
 import ./paths { paths_meet }
-import ./stretches { head_start_in }
 
 // Lists the movements that are in no stage, and so never get green.
 pub fn unserved(junction: Junction) -> List<Movement> {

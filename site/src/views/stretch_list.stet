@@ -4,7 +4,7 @@ import extra/data_table { column }
 import ../rules/changeovers { next }
 import ../rules/draft { Draft }
 import ../rules/movement { Movement }
-import ../rules/stretches { Seconds }
+import ../rules/seconds { Seconds }
 import ./tag { Tag }
 
 data Row { position: Size, title: Text }
