@@ -90,7 +90,7 @@ fn splits(junction: Junction) -> List<Draft> {
   claim every draft in result { identical(draft.junction, junction) }
 
   var draft = tightest(junction) else return []
-  least = minimums(junction, draft.stretches)
+  least = minimums(junction, draft.extra)
   var found = List<Draft>()
   while draft.timeline.length <= max_cycle {
     if draft.timeline.length >= min_cycle { found.push(balanced(draft, least)) }
@@ -120,7 +120,7 @@ pub fn highest_load(draft: Draft) -> Int {
 // has several greens, each is asked for what it would need if the others stayed as they are.
 pub fn raised_for_load(least: [Minimum], draft: Draft, limit: Int) -> List<Minimum> {
   require limit > 0
-  proved require are_minimums(least, draft.junction, draft.stretches)
+  proved require are_minimums(least, draft.junction, draft.extra)
   claim are_raised(result, least, draft, limit)
 
   least.map(it => raised(it, draft, limit))

@@ -5,6 +5,7 @@ import ./changeovers {
   due_changeover, ends_in_changeover, is_whole_green, next, previous, seconds_between,
   starts_with_stage, starts_in_changeover,
 }
+import ./extra_green { ExtraGreen, extra_green_of, is_extra_green }
 import ./faults { can_be_timed, is_faultless }
 import ./head_starts { is_head_start }
 import ./junction { Junction, Stage }
@@ -14,10 +15,7 @@ import ./paths { turns_over }
 import ./separation { is_time_enough, share_a_stage }
 import ./sharing
 import ./shortening { can_replace, covers_each_stage, shortened }
-import ./stretches {
-  Stretches, are_stretches, bare_gap, bare_start, bare_timeline, is_earliest_start, is_latest_end,
-  stretches_of,
-}
+import ./stretches { bare_gap, bare_start, bare_timeline, is_earliest_start, is_latest_end }
 import ./timeline { Run, Timeline }
 
 part proofs/draft
@@ -26,55 +24,49 @@ part proofs/stretching
 
 pub type Draft {
   pub readonly junction: Junction,
-  pub readonly stretches: Stretches,
+  pub readonly extra: ExtraGreen,
   pub readonly timeline: Timeline,
 }
   claim @timeline.slots.size == @junction.stages.size
   // No conflicting movements share a stage, and each conflict has a time in both directions.
   claim is_faultless(@junction)
-  claim are_stretches(@stretches, @junction)
-  claim honors_clearing_times(@junction, @stretches, @timeline)
-  claim holds_head_starts(@junction, @stretches, @timeline)
-  claim honors_minimum_greens(@junction, @stretches, @timeline)
+  claim is_extra_green(@extra, @junction)
+  claim honors_clearing_times(@junction, @extra, @timeline)
+  claim holds_head_starts(@junction, @extra, @timeline)
+  claim honors_minimum_greens(@junction, @extra, @timeline)
   claim has_plain_slots(@junction, @timeline)
 
-spec fn keeps_the_rules(junction: Junction, stretches: Stretches, timeline: Timeline) -> Bool {
+spec fn keeps_the_rules(junction: Junction, extra: ExtraGreen, timeline: Timeline) -> Bool {
   timeline.slots.size == junction.stages.size
-    and honors_clearing_times(junction, stretches, timeline)
-    and holds_head_starts(junction, stretches, timeline)
-    and honors_minimum_greens(junction, stretches, timeline)
+    and honors_clearing_times(junction, extra, timeline)
+    and holds_head_starts(junction, extra, timeline)
+    and honors_minimum_greens(junction, extra, timeline)
     and has_plain_slots(junction, timeline)
 }
 
 // Whether some timeline of this length keeps the rules, and no shorter one does.
-spec fn is_shortest_cycle(junction: Junction, stretches: Stretches, length: Size) -> Bool {
+spec fn is_shortest_cycle(junction: Junction, extra: ExtraGreen, length: Size) -> Bool {
   (any timeline: Timeline {
-    keeps_the_rules(junction, stretches, timeline) and timeline.length == length
+    keeps_the_rules(junction, extra, timeline) and timeline.length == length
   })
     and every other: Timeline {
-      not keeps_the_rules(junction, stretches, other) or other.length >= length
+      not keeps_the_rules(junction, extra, other) or other.length >= length
     }
 }
 
 // This covers any two stages, whether or not they're neighbors, and wraps round the cycle's end.
-// That their stretches keep the times too is shown by nobody_is_sent_into_traffic.
-spec fn honors_clearing_times(
-  junction: Junction,
-  stretches: Stretches,
-  timeline: Timeline,
-) -> Bool {
+// That stretches keep the times too is shown by nobody_is_sent_into_traffic.
+spec fn honors_clearing_times(junction: Junction, extra: ExtraGreen, timeline: Timeline) -> Bool {
   require timeline.slots.size == junction.stages.size
 
   every from in 0..junction.stages.size {
-    every to in 0..junction.stages.size {
-      has_time_to_clear(junction, stretches, timeline, from, to)
-    }
+    every to in 0..junction.stages.size { has_time_to_clear(junction, extra, timeline, from, to) }
   }
 }
 
 spec fn has_time_to_clear(
   junction: Junction,
-  stretches: Stretches,
+  extra: ExtraGreen,
   timeline: Timeline,
   from: Size,
   to: Size,
@@ -84,24 +76,20 @@ spec fn has_time_to_clear(
   next_start = Int(timeline.slots[to].start) + (if from < to { 0 } else { timeline.length })
   every pair, seconds in junction.clearing_times {
     if junction.stages[from].members.has(pair.0) and junction.stages[to].members.has(pair.1) {
-      next_start - stretches.head_starts.at(previous(to, junction.stages.size), pair.1)
+      next_start - extra.head_starts.at(previous(to, junction.stages.size), pair.1)
         >= timeline.slots[from].green_end() + seconds
     }
   }
 }
 
 // A head start begins after the stage before it does, so it never runs into an earlier green.
-spec fn holds_head_starts(junction: Junction, stretches: Stretches, timeline: Timeline) -> Bool {
+spec fn holds_head_starts(junction: Junction, extra: ExtraGreen, timeline: Timeline) -> Bool {
   every at, slot in timeline.slots {
-    every id, _ in junction.movements { slot.end() - stretches.head_starts.at(at, id) > slot.start }
+    every id, _ in junction.movements { slot.end() - extra.head_starts.at(at, id) > slot.start }
   }
 }
 
-spec fn honors_minimum_greens(
-  junction: Junction,
-  stretches: Stretches,
-  timeline: Timeline,
-) -> Bool {
+spec fn honors_minimum_greens(junction: Junction, extra: ExtraGreen, timeline: Timeline) -> Bool {
   require timeline.slots.size == junction.stages.size
 
   every run: Run {
@@ -109,7 +97,7 @@ spec fn honors_minimum_greens(
       if run.first < junction.stages.size
           and run.last < junction.stages.size
           and is_whole_green(junction.stages, id, run) {
-        timeline.duration(run) + stretches.around(id, run, junction.stages.size)
+        timeline.duration(run) + extra.around(id, run, junction.stages.size)
           >= movement.minimum_green
       }
     }
@@ -149,7 +137,7 @@ spec fn is_no_worse(draft: Draft, other: Draft) -> Bool {
 
 spec fn is_split_of(other: Draft, draft: Draft) -> Bool {
   identical(other.junction, draft.junction)
-    and identical(other.stretches, draft.stretches)
+    and identical(other.extra, draft.extra)
     and other.timeline.length == draft.timeline.length
 }
 
@@ -173,7 +161,7 @@ pub fn plan(junction: Junction) -> Outcome {
 
   // A cycle is refused only if no timing fits it, and the one that's offered instead does fit.
   claim if result is :too_short(needed) {
-    needed > junction.cycle and is_shortest_cycle(junction, stretches_of(junction), needed)
+    needed > junction.cycle and is_shortest_cycle(junction, extra_green_of(junction), needed)
   }
 
   claim if result is :ready(draft) {
@@ -192,7 +180,7 @@ pub fn plan(junction: Junction) -> Outcome {
   outcome = split(junction)
   if not junction.is_stretched { return outcome }
   :ready(plain) = split(junction.unstretched()) else return outcome
-  proof stretches_keep_the_rules(plain, junction, stretches_of(junction))
+  proof stretches_keep_the_rules(plain, junction, extra_green_of(junction))
   if outcome is :ready(draft) { :ready(no_worse_than(plain, draft)) } else { outcome }
 }
 
@@ -200,7 +188,7 @@ pub fn plan(junction: Junction) -> Outcome {
 fn split(junction: Junction) -> Outcome {
   claim (result is :faulty) == not is_faultless(junction)
   claim if result is :too_short(needed) {
-    needed > junction.cycle and is_shortest_cycle(junction, stretches_of(junction), needed)
+    needed > junction.cycle and is_shortest_cycle(junction, extra_green_of(junction), needed)
   }
 
   claim if result is :ready(draft) {
@@ -212,7 +200,7 @@ fn split(junction: Junction) -> Outcome {
   var draft = tightest(junction) else return :faulty
   if draft.timeline.length > junction.cycle { return :too_short(draft.timeline.length) }
   while draft.timeline.length < junction.cycle { draft.add_second() }
-  :ready(balanced(draft, minimums(junction, draft.stretches)))
+  :ready(balanced(draft, minimums(junction, draft.extra)))
 }
 
 // Where a movement has two greens, a split isn't always the best. So the one that was found without
@@ -223,7 +211,7 @@ pub fn no_worse_than(plain: Draft, draft: Draft) -> Draft {
   claim is_split_of(result, draft) and is_no_worse(result, plain)
   claim identical(result, draft) or not is_best_split(draft)
 
-  proof stretches_keep_the_rules(plain, draft.junction, draft.stretches)
+  proof stretches_keep_the_rules(plain, draft.junction, draft.extra)
   kept = Draft { ..draft, timeline: plain.timeline }
   (kept_load, own_load) = (highest_load(kept), highest_load(draft))
   proof looser_limits_hold(kept, kept_load, own_load - 1)
@@ -242,7 +230,7 @@ pub fn no_worse_than(plain: Draft, draft: Draft) -> Draft {
 // afresh for as long as that lowers the highest load. `least` is the junction's minimums, which are
 // too slow to work out for each point of the plot.
 pub fn balanced(draft: Draft, least: [Minimum]) -> Draft {
-  proved require are_minimums(least, draft.junction, draft.stretches)
+  proved require are_minimums(least, draft.junction, draft.extra)
   claim is_split_of(result, draft)
   claim identical(result, draft) or highest_load(result) < highest_load(draft)
   claim if has_single_greens(draft.junction.stages) { is_best_split(result) }
@@ -260,7 +248,7 @@ pub fn balanced(draft: Draft, least: [Minimum]) -> Draft {
 // Looks for a split of the same cycle with a lower highest load. A limit on load is a minimum for
 // each green, so there's one if the shortest timeline that meets those fits the cycle.
 fn eased(draft: Draft, least: [Minimum]) -> Draft? {
-  proved require are_minimums(least, draft.junction, draft.stretches)
+  proved require are_minimums(least, draft.junction, draft.extra)
   claim if result is some(better) {
     is_split_of(better, draft) and highest_load(better) < highest_load(draft)
   } else if has_single_greens(draft.junction.stages) {
@@ -274,11 +262,11 @@ fn eased(draft: Draft, least: [Minimum]) -> Draft? {
   wanted = raised_for_load(least, draft, limit)
   proof lower_loads_meet_minimums(draft, least, wanted, limit)
   proof raising_keeps_minimums(draft, least, wanted, limit, draft.timeline)
-  timeline = refitted(draft.junction, draft.stretches, draft.timeline, wanted)
+  timeline = refitted(draft.junction, draft.extra, draft.timeline, wanted)
   if timeline.length > draft.timeline.length { return none }
 
   proof raising_keeps_minimums(draft, least, wanted, limit, timeline)
-  proof minimums_keep_the_rules(draft.junction, draft.stretches, timeline)
+  proof minimums_keep_the_rules(draft.junction, draft.extra, timeline)
   var other = Draft { ..draft, timeline }
   while other.timeline.length < draft.timeline.length { other.add_second() }
 
@@ -294,50 +282,45 @@ fn eased(draft: Draft, least: [Minimum]) -> Draft? {
 pub fn tightest(junction: Junction) -> Draft? {
   claim (result is none) == not is_faultless(junction)
   claim if result is some(draft) {
-    identical(draft.junction, junction) and identical(draft.stretches, stretches_of(junction))
+    identical(draft.junction, junction) and identical(draft.extra, extra_green_of(junction))
   }
 
   claim if result is some(draft) {
-    is_shortest_cycle(junction, draft.stretches, draft.timeline.length)
+    is_shortest_cycle(junction, draft.extra, draft.timeline.length)
   }
 
   if not can_be_timed(junction) { return none }
-  stretches = stretches_of(junction)
-  timeline = shortest_timeline(junction, stretches)
-  proof minimums_keep_the_rules(junction, stretches, timeline)
+  extra = extra_green_of(junction)
+  timeline = shortest_timeline(junction, extra)
+  proof minimums_keep_the_rules(junction, extra, timeline)
 
   // The minimums ask for no more than the rules do, so they don't waste a second.
   prove every other: Timeline {
-    if keeps_the_rules(junction, stretches, other) { meets_minimums(junction, stretches, other) }
+    if keeps_the_rules(junction, extra, other) { meets_minimums(junction, extra, other) }
   } by {
-    rules_meet_minimums(junction, stretches, other)
+    rules_meet_minimums(junction, extra, other)
   }
 
-  Draft { junction, stretches, timeline }
+  Draft { junction, extra, timeline }
 }
 
-fn shortest_timeline(junction: Junction, stretches: Stretches) -> Timeline {
+fn shortest_timeline(junction: Junction, extra: ExtraGreen) -> Timeline {
   require junction.stages.size > 0
-  claim meets_minimums(junction, stretches, result)
+  claim meets_minimums(junction, extra, result)
   claim every other: Timeline {
-    not meets_minimums(junction, stretches, other) or other.length >= result.length
+    not meets_minimums(junction, extra, other) or other.length >= result.length
   }
 
-  wanted = minimums(junction, stretches)
-  proof minimums_cover_each_stage(junction, stretches, wanted)
+  wanted = minimums(junction, extra)
+  proof minimums_cover_each_stage(junction, extra, wanted)
   bare = bare_timeline(junction)
-  timeline = refitted(junction, stretches, bare, wanted)
-  proof replacing_meets_minimums(junction, stretches, wanted, bare, timeline)
+  timeline = refitted(junction, extra, bare, wanted)
+  proof replacing_meets_minimums(junction, extra, wanted, bare, timeline)
   timeline
 }
 
 // Returns the shortest timeline that has the same changeovers as `start`, and meets the minimums.
-fn refitted(
-  junction: Junction,
-  stretches: Stretches,
-  start: Timeline,
-  wanted: [Minimum],
-) -> Timeline {
+fn refitted(junction: Junction, extra: ExtraGreen, start: Timeline, wanted: [Minimum]) -> Timeline {
   proved require covers_each_stage(wanted, start.slots.size)
   claim can_replace(result, start, wanted)
   claim every other: Timeline {
@@ -347,7 +330,7 @@ fn refitted(
   var timeline = start
   for minimum in wanted {
     while timeline.duration(minimum.run) < minimum.seconds {
-      timeline.lengthen(sharing.neediest(junction, stretches, timeline, minimum.run, wanted))
+      timeline.lengthen(sharing.neediest(junction, extra, timeline, minimum.run, wanted))
     }
   }
 
@@ -356,32 +339,32 @@ fn refitted(
   timeline
 }
 
-spec fn meets_minimums(junction: Junction, stretches: Stretches, timeline: Timeline) -> Bool {
+spec fn meets_minimums(junction: Junction, extra: ExtraGreen, timeline: Timeline) -> Bool {
   stages = junction.stages
   has_plain_slots(junction, timeline) and every run: Run {
     if run.first < stages.size and run.last < stages.size {
-      timeline.duration(run) >= least_duration(junction, stretches, run)
+      timeline.duration(run) >= least_duration(junction, extra, run)
     }
   }
 }
 
 pub fn Draft.add_second(edit self) {
   claim @timeline.length == old @timeline.length + 1 and identical(@junction, old @junction)
-  claim identical(@stretches, old @stretches)
+  claim identical(@extra, old @extra)
   claim every run: Run {
     max(run.first, run.last) >= @timeline.slots.size
       or @timeline.duration(run) >= (old @timeline).duration(run)
   }
 
   all_stages = Run { first: 0, last: @timeline.slots.size - 1 }
-  @timeline.lengthen(sharing.neediest(@junction, @stretches, @timeline, all_stages, []))
+  @timeline.lengthen(sharing.neediest(@junction, @extra, @timeline, all_stages, []))
 }
 
 pub fn Draft.green_seconds(self, id: MovementId) -> Int {
   claim result == @count_green(id, 0, @timeline.length)
 
   proof greens_add_up(self, id, @timeline.slots.size)
-  sharing.green_seconds(@junction.stages, @stretches, @timeline, id)
+  sharing.green_seconds(@junction.stages, @extra, @timeline, id)
 }
 
 // Counts the seconds in a part of the cycle that the chart draws green.
@@ -404,9 +387,9 @@ fn Draft.is_green_in(self, position: Size, id: MovementId, second: Int) -> Bool 
   if second < slot.start or second >= slot.end() { return false }
   is_in_next = stages[next(position, stages.size)].members.has(id)
   if stages[position].members.has(id) {
-    is_in_next or second < slot.green_end() + @stretches.later.at(position, id)
+    is_in_next or second < slot.green_end() + @extra.late_end(position, id)
   } else {
-    is_in_next and second >= slot.end() - @stretches.earlier.at(position, id)
+    is_in_next and second >= slot.end() - @extra.early_start(position, id)
   }
 }
 
@@ -482,8 +465,8 @@ pub proof fn nobody_steps_into_turning_traffic(
     draft.is_green(crossing.id, second - back) or not draft.is_green(vehicle.id, second)
   }
 
-  stretches_are_known(draft, position, vehicle.id)
-  stretches_fit(draft, position, crossing.id)
+  extra_green_is_known(draft, position, vehicle.id)
+  extra_green_fits(draft, position, crossing.id)
 }
 
 // A crossing gets its whole head start on the chart, unless someone from the stage before would
@@ -509,14 +492,14 @@ pub proof fn crossings_get_their_head_start(
     not draft.is_green(crossing.id, slot.end() - early)
   }
 
-  stretches_are_known(draft, position, crossing.id)
+  extra_green_is_known(draft, position, crossing.id)
 }
 
-// The list under the chart is drawn from `earlier`. Each number there is just how long before its
-// stage a signal turns green, and one that has no number doesn't start early.
+// The list under the chart is drawn from `early_start`. Each number there is just how long before
+// its stage a signal turns green, and one that has no number doesn't start early.
 pub proof fn early_starts_are_as_drawn(draft: Draft, position: Size, id: MovementId) {
   spec slot = draft.timeline.slots[position]
-  spec start = slot.end() - draft.stretches.earlier.at(position, id)
+  spec start = slot.end() - draft.extra.early_start(position, id)
 
   require position < draft.junction.stages.size
 
@@ -527,7 +510,7 @@ pub proof fn early_starts_are_as_drawn(draft: Draft, position: Size, id: Movemen
       or draft.is_green(id, second) == (second >= start)
   }
 
-  stretches_fit(draft, position, id)
+  extra_green_fits(draft, position, id)
   prove every second in slot.start..slot.end() {
     draft.is_green(id, second) == draft.is_green_in(position, id, second)
   }

@@ -5,9 +5,9 @@ const all_three = Run { first: 0, last: 2 }
 test "a movement keeps the changeover between two of its stages" {
   stages = junction_of([[1, 2], [2, 3], [1]], []).stages
   timeline = Timeline([1, 2, 4], 10)
-  expect green_seconds(stages, Stretches {}, timeline, 1) == 24
-  expect green_seconds(stages, Stretches {}, timeline, 2) == 21
-  expect green_seconds(stages, Stretches {}, timeline, 3) == 10
+  expect green_seconds(stages, ExtraGreen {}, timeline, 1) == 24
+  expect green_seconds(stages, ExtraGreen {}, timeline, 2) == 21
+  expect green_seconds(stages, ExtraGreen {}, timeline, 3) == 10
 }
 
 test "if two stages share the busiest movement, their next busiest decides" {
@@ -16,7 +16,7 @@ test "if two stages share the busiest movement, their next busiest decides" {
   junction.put_movement(car(2, demand: 100))
   junction.put_movement(car(3, demand: 200))
   junction.put_movement(car(4, demand: 300))
-  expect neediest(junction, Stretches {}, Timeline([0, 0, 0], 5), all_three, []) == 1
+  expect neediest(junction, ExtraGreen {}, Timeline([0, 0, 0], 5), all_three, []) == 1
 }
 
 test "a stage that helps two minimums comes before a busier one" {
@@ -26,5 +26,5 @@ test "a stage that helps two minimums comes before a busier one" {
     Minimum { run: Run { first: 0, last: 1 }, seconds: 30 },
     Minimum { run: Run { first: 1, last: 2 }, seconds: 30 },
   ]
-  expect neediest(junction, Stretches {}, Timeline([0, 0, 0], 5), all_three, minimums) == 1
+  expect neediest(junction, ExtraGreen {}, Timeline([0, 0, 0], 5), all_three, minimums) == 1
 }

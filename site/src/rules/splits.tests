@@ -3,15 +3,15 @@
 import random
 import ./capacity { highest_load, peaks }
 import ./draft { Draft, plan, tightest }
+import ./extra_green { ExtraGreen, extra_green_of }
 import ./junction { Junction }
 import ./random_junctions { random_with_overlapping_greens }
-import ./stretches { Stretches, stretches_of }
 
 // Returns the lowest highest load of any split that begins with these greens and keeps the rules.
 // `clearing` has the longest time from each stage to each other, with any head start added.
 fn lowest_load(
   junction: Junction,
-  stretches: Stretches,
+  extra: ExtraGreen,
   clearing: [List<Int>],
   greens: List<Int>,
 ) -> Int? {
@@ -19,18 +19,18 @@ fn lowest_load(
   changeovers = List.filled_by(count, at => clearing[at][(at + 1) % count])
   left = junction.cycle - changeovers.sum() - greens.sum()
   if greens.size + 1 == count {
-    return load_of(junction, stretches, clearing, (copy greens) + [left], changeovers)
+    return load_of(junction, extra, clearing, (copy greens) + [left], changeovers)
   }
 
   List
-    .filled_by(left - 5 * (count - greens.size) + 1, extra => 5 + extra)
-    .filter_map(green => lowest_load(junction, stretches, clearing, (copy greens) + [green]))
+    .filled_by(left - 5 * (count - greens.size) + 1, more => 5 + more)
+    .filter_map(green => lowest_load(junction, extra, clearing, (copy greens) + [green]))
     .min()
 }
 
 fn load_of(
   junction: Junction,
-  stretches: Stretches,
+  extra: ExtraGreen,
   clearing: [List<Int>],
   greens: [Int],
   changeovers: [Int],
@@ -40,8 +40,9 @@ fn load_of(
   for id, movement in junction.movements {
     var green = 0
     for at, stage in junction.stages {
-      if stretches.head_starts.at(at, id) >= greens[at] + changeovers[at] { return none }
-      green += stretches.later.at(at, id) + stretches.earlier.at(at, id)
+      if extra.head_starts.at(at, id) >= greens[at] + changeovers[at] { return none }
+      green += extra.head_starts.at(at, id)
+      green += extra.stretches.later.at(at, id) + extra.stretches.earlier.at(at, id)
       if not stage.members.has(id) { continue }
       green += greens[at]
       if junction.stages[(at + 1) % count].members.has(id) { green += changeovers[at] }
@@ -64,7 +65,7 @@ fn load_of(
 }
 
 fn longest_times(junction: Junction) -> List<List<Int>> {
-  (count, head_starts) = (junction.stages.size, stretches_of(junction).head_starts)
+  (count, head_starts) = (junction.stages.size, extra_green_of(junction).head_starts)
   var longest = List.filled(count, List.filled(count, 0))
   for pair, seconds in junction.clearing_times {
     for from, ending in junction.stages {
@@ -101,7 +102,7 @@ test "where each movement has one green, no split has a lower highest load" {
     each(false, true),
     each(false, true),
   )
-  lowest = lowest_load(junction, stretches_of(junction), longest_times(junction), [])
+  lowest = lowest_load(junction, extra_green_of(junction), longest_times(junction), [])
   expect highest_load(checked_draft(junction)) == lowest
 }
 

@@ -1,44 +1,35 @@
 // A changeover waits for its longest clearing time, and most greens need less. This file works out
 // how far each one can reach into it. That's judged with every stage at its shortest, so it holds
-// for any cycle and any split. Crossings get their head starts first, even with the switch off.
+// for any cycle and any split. Head starts have been given already, and a stretch takes none away.
 import ./changeovers {
   changeovers, due_changeover, ends_in_changeover, next, previous, starts_in_changeover,
 }
-import ./head_starts { head_start_in, is_head_start }
 import ./junction { Junction }
-import ./movement { Movement, MovementId, shortest_green }
+import ./movement { MovementId, shortest_green }
 import ./paths { turns_over }
 import ./seconds { Seconds, tabulated }
 import ./separation { is_time_enough, separation }
-import ./timeline { Run, Timeline }
+import ./timeline { Timeline }
 
 part proofs/stretches
 
-// These are the seconds by which greens end later than their stages, and start earlier. Head
-// starts are counted in `earlier`, and are the only part of it that a stage may be held for.
-pub data Stretches {
-  later: Seconds = Seconds(),
-  earlier: Seconds = Seconds(),
-  head_starts: Seconds = Seconds(),
-}
+// These are the seconds by which greens end later than their stages, and start earlier than their
+// head starts alone would have them. With the switch off, both tables are empty.
+pub data Stretches { later: Seconds = Seconds(), earlier: Seconds = Seconds() }
 
-// Returns the seconds that a green gains at both ends, if it's green for just this run of stages.
-pub fn Stretches.around(self, id: MovementId, run: Run, stage_count: Size) -> Int {
-  require stage_count > 0
-
-  Int(@earlier.at(previous(run.first, stage_count), id)) + @later.at(run.last, id)
-}
-
-// Whether each crossing has its head start, then each green goes on as long as it can, and then
-// each starts as early as it still can.
-pub spec fn are_stretches(stretches: Stretches, junction: Junction) -> Bool {
-  opaque
-
+// Whether each green goes on as long as it can, and then each starts as early as it still can.
+pub spec fn are_stretches(stretches: Stretches, junction: Junction, head_starts: Seconds) -> Bool {
   every at in 0..junction.stages.size {
     every id: MovementId {
-      is_head_start(junction, at, id, stretches.head_starts.at(at, id))
-        and is_latest_end(junction, stretches.head_starts, at, id, stretches.later.at(at, id))
-        and is_earliest_start(junction, stretches, at, id, stretches.earlier.at(at, id))
+      is_latest_end(junction, head_starts, at, id, stretches.later.at(at, id))
+        and is_earliest_start(
+          junction,
+          head_starts,
+          stretches,
+          at,
+          id,
+          stretches.earlier.at(at, id),
+        )
     }
   }
 }
@@ -76,8 +67,10 @@ spec fn can_end_later(
     }
 }
 
+// Whether a green starts as early as it can, with these seconds added to any head start.
 pub spec fn is_earliest_start(
   junction: Junction,
+  head_starts: Seconds,
   stretches: Stretches,
   position: Size,
   id: MovementId,
@@ -85,13 +78,13 @@ pub spec fn is_earliest_start(
 ) -> Bool {
   require position < junction.stages.size
 
-  head_start = stretches.head_starts.at(position, id)
-  seconds >= head_start
-    and (seconds == head_start
-      or (can_start_earlier(junction, stretches.later, position, id, seconds)
-        and follows_crossings(junction, stretches.earlier, position, id, seconds)))
-    and not (can_start_earlier(junction, stretches.later, position, id, seconds + 1)
-      and follows_crossings(junction, stretches.earlier, position, id, seconds + 1))
+  early = head_starts.at(position, id) + seconds
+  seconds >= 0
+    and (seconds == 0
+      or (can_start_earlier(junction, stretches.later, position, id, early)
+        and follows_crossings(junction, head_starts, stretches.earlier, position, id, seconds)))
+    and not (can_start_earlier(junction, stretches.later, position, id, early + 1)
+      and follows_crossings(junction, head_starts, stretches.earlier, position, id, seconds + 1))
 }
 
 spec fn can_start_earlier(
@@ -119,8 +112,10 @@ spec fn can_start_earlier(
     }
 }
 
+// A vehicle has no head start, so its stretch of these seconds is all of its early start.
 spec fn follows_crossings(
   junction: Junction,
+  head_starts: Seconds,
   earlier: Seconds,
   position: Size,
   id: MovementId,
@@ -132,7 +127,7 @@ spec fn follows_crossings(
     if junction.movements.get(id) is some(vehicle)
         and turns_over(vehicle, crossing)
         and starts_in_changeover(junction.stages, position, other) {
-      seconds + crossing.head_start <= earlier.at(position, other)
+      seconds + crossing.head_start <= head_starts.at(position, other) + earlier.at(position, other)
     }
   }
 }
@@ -152,22 +147,21 @@ pub spec fn bare_start(junction: Junction, position: Size) -> Int {
   bare_start(junction, position - 1) + 5 + due_changeover(junction, position - 1)
 }
 
-pub fn stretches_of(junction: Junction) -> Stretches {
+pub fn stretches_of(junction: Junction, head_starts: Seconds) -> Stretches {
   require junction.stages.size > 0
-  claim are_stretches(result, junction)
+  claim are_stretches(result, junction, head_starts)
 
-  head_starts = tabulated(junction, (at, id) => head_start_in(junction, at, id))
-  if not junction.is_stretched { return Stretches { earlier: head_starts, head_starts } }
+  if not junction.is_stretched { return Stretches {} }
   bare = bare_timeline(junction)
   proof bare_gaps_are_measured(junction, bare)
   later = tabulated(junction, (at, id) => room_after(junction, bare, head_starts, at, id))
   room = tabulated(
     junction,
-    (at, id) => max(head_starts.at(at, id), room_before(junction, bare, later, at, id)),
+    (at, id) => max(0, Int(room_before(junction, bare, later, at, id)) - head_starts.at(at, id)),
   )
-  earlier = tabulated(junction, (at, id) => behind_crossings(junction, room, at, id))
-  proof rooms_are_stretches(junction, room, Stretches { later, earlier, head_starts })
-  Stretches { later, earlier, head_starts }
+  earlier = tabulated(junction, (at, id) => behind_crossings(junction, head_starts, room, at, id))
+  proof rooms_are_stretches(junction, head_starts, room, Stretches { later, earlier })
+  Stretches { later, earlier }
 }
 
 // Lays out a junction's stages as if each lasted just 5 s.
@@ -289,26 +283,35 @@ fn room_before(
 }
 
 // Holds back an early start, so that people on foot don't step out into traffic that's turning.
-fn behind_crossings(junction: Junction, room: Seconds, position: Size, id: MovementId) -> Size {
+fn behind_crossings(
+  junction: Junction,
+  head_starts: Seconds,
+  room: Seconds,
+  position: Size,
+  id: MovementId,
+) -> Size {
   require position < junction.stages.size and junction.movements.has(id)
-  claim is_held_back(junction, room, position, id, result)
+  claim is_held_back(junction, head_starts, room, position, id, result)
 
   var seconds = room.at(position, id)
   for other, crossing in junction.movements {
     invariant seconds <= room.at(position, id)
     invariant seconds == room.at(position, id)
-      or not follows_crossings(junction, room, position, id, seconds + 1)
+      or not follows_crossings(junction, head_starts, room, position, id, seconds + 1)
     invariant every done, crossed in junction.movements {
       if not _rest.has(done)
           and turns_over(junction.movements[id], crossed)
           and starts_in_changeover(junction.stages, position, done) {
-        seconds == 0 or seconds + crossed.head_start <= room.at(position, done)
+        seconds == 0
+          or seconds + crossed.head_start
+            <= head_starts.at(position, done) + room.at(position, done)
       }
     }
 
     if turns_over(junction.movements[id], crossing)
         and starts_in_changeover(junction.stages, position, other) {
-      seconds = min(seconds, max(0, Int(room.at(position, other)) - crossing.head_start))
+      early = Int(head_starts.at(position, other)) + room.at(position, other)
+      seconds = min(seconds, max(0, early - crossing.head_start))
     }
   }
 

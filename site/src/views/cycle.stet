@@ -4,8 +4,8 @@ import ../rules/junction { CycleTime, max_cycle, min_cycle }
 import ../rules/typing
 import ../workspace
 import ./entering
+import ./extra_green_list { ExtraGreenList }
 import ./player { ChartWithPlayer }
-import ./stretch_list { StretchList }
 
 pub view Cycle() {
   <section class="panel" aria-label="Draft cycle">
@@ -34,7 +34,7 @@ pub view Cycle() {
         <ChartWithPlayer draft={draft}/>
         if draft.junction.is_stretched
             or draft.junction.movements.any((_, it) => it.head_start > 0) {
-          <StretchList draft={draft}/>
+          <ExtraGreenList draft={draft}/>
         }
       }
     }

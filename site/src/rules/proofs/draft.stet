@@ -3,7 +3,7 @@ part of draft
 // A movement's green in the first few stages is as many seconds as it has up to their end.
 proof fn greens_add_up(draft: Draft, id: MovementId, stages: Int) {
   require 0 <= stages <= draft.timeline.slots.size
-  claim sharing.green_before(draft.junction.stages, draft.stretches, draft.timeline, id, stages)
+  claim sharing.green_before(draft.junction.stages, draft.extra, draft.timeline, id, stages)
     == draft.count_green(
       id,
       0,
@@ -15,9 +15,9 @@ proof fn greens_add_up(draft: Draft, id: MovementId, stages: Int) {
     slot = draft.timeline.slots[stages - 1]
     is_member = draft.junction.stages[stages - 1].members.has(id)
     is_in_next = draft.junction.stages[next(stages - 1, draft.junction.stages.size)].members.has(id)
-    stretches_fit(draft, stages - 1, id)
-    ended = slot.green_end() + draft.stretches.later.at(stages - 1, id)
-    begun = slot.end() - draft.stretches.earlier.at(stages - 1, id)
+    extra_green_fits(draft, stages - 1, id)
+    ended = slot.green_end() + draft.extra.late_end(stages - 1, id)
+    begun = slot.end() - draft.extra.early_start(stages - 1, id)
     prove every second in slot.start..slot.end() {
       draft.is_green(id, second) == draft.is_green_in(stages - 1, id, second)
     }
@@ -65,8 +65,8 @@ proof fn greens_start_with_a_stage(
   claim stages[first].members.has(id) and not stages[previous(first, stages.size)].members.has(id)
 
   before = previous(position, stages.size)
-  stretches_fit(draft, position, id)
-  stretches_fit(draft, before, id)
+  extra_green_fits(draft, position, id)
+  extra_green_fits(draft, before, id)
   prove draft.is_green_in(position, id, second)
   prove not draft.is_green_in(position, id, second - 1)
   if stages[position].members.has(id) {
@@ -80,7 +80,7 @@ spec fn start_of_green(draft: Draft, id: MovementId, first: Size) -> Int {
   require first < draft.timeline.slots.size
 
   second = draft.timeline.slots[first].start
-    - draft.stretches.earlier.at(previous(first, draft.timeline.slots.size), id)
+    - draft.extra.early_start(previous(first, draft.timeline.slots.size), id)
   if second < 0 { second + draft.timeline.length } else { second }
 }
 
@@ -106,12 +106,12 @@ proof fn runs_are_green(draft: Draft, id: MovementId, run: Run, start: Int, late
 
   require run.first < count and run.last < count and is_whole_green(draft.junction.stages, id, run)
   require start == start_of_green(draft, id, run.first)
-  require 0 <= later < draft.timeline.duration(run) + draft.stretches.around(id, run, count)
+  require 0 <= later < draft.timeline.duration(run) + draft.extra.around(id, run, count)
 
   claim draft.is_green(id, (start + later) % cycle)
 
-  stretches_fit(draft, previous(run.first, count), id)
-  stretches_fit(draft, run.last, id)
+  extra_green_fits(draft, previous(run.first, count), id)
+  extra_green_fits(draft, run.last, id)
   prove 0 <= start < cycle and later < cycle
   second = if start + later < cycle { start + later } else { start + later - cycle }
   prove second == (start + later) % cycle
@@ -119,56 +119,49 @@ proof fn runs_are_green(draft: Draft, id: MovementId, run: Run, start: Int, late
   prove draft.is_green_in(position, id, second)
 }
 
-proof fn minimums_keep_the_rules(junction: Junction, stretches: Stretches, timeline: Timeline) {
-  require is_faultless(junction) and meets_minimums(junction, stretches, timeline)
-  require are_stretches(stretches, junction)
-  claim keeps_the_rules(junction, stretches, timeline)
+proof fn minimums_keep_the_rules(junction: Junction, extra: ExtraGreen, timeline: Timeline) {
+  require is_faultless(junction) and meets_minimums(junction, extra, timeline)
+  require is_extra_green(extra, junction)
+  claim keeps_the_rules(junction, extra, timeline)
 
   prove every from in 0..junction.stages.size {
-    every to in 0..junction.stages.size {
-      has_time_to_clear(junction, stretches, timeline, from, to)
-    }
+    every to in 0..junction.stages.size { has_time_to_clear(junction, extra, timeline, from, to) }
   } by {
-    minimums_leave_time_to_clear(junction, stretches, timeline, from, to)
+    minimums_leave_time_to_clear(junction, extra, timeline, from, to)
   }
 
   prove every at, slot in timeline.slots {
-    every id, _ in junction.movements { slot.end() - stretches.head_starts.at(at, id) > slot.start }
+    every id, _ in junction.movements { slot.end() - extra.head_starts.at(at, id) > slot.start }
   } by {
     run = Run { first: at, last: at }
-    prove timeline.duration(run) >= least_duration(junction, stretches, run)
+    prove timeline.duration(run) >= least_duration(junction, extra, run)
   }
 }
 
-proof fn rules_meet_minimums(junction: Junction, stretches: Stretches, timeline: Timeline) {
-  require keeps_the_rules(junction, stretches, timeline)
-  claim meets_minimums(junction, stretches, timeline)
+proof fn rules_meet_minimums(junction: Junction, extra: ExtraGreen, timeline: Timeline) {
+  require keeps_the_rules(junction, extra, timeline)
+  claim meets_minimums(junction, extra, timeline)
 
   count = junction.stages.size
   prove every run: Run {
     if run.first < count and run.last < count {
-      timeline.duration(run) >= least_duration(junction, stretches, run)
+      timeline.duration(run) >= least_duration(junction, extra, run)
     }
   } by {
-    rules_meet_minimum(junction, stretches, timeline, run)
+    rules_meet_minimum(junction, extra, timeline, run)
   }
 }
 
-proof fn rules_meet_minimum(
-  junction: Junction,
-  stretches: Stretches,
-  timeline: Timeline,
-  run: Run,
-) {
+proof fn rules_meet_minimum(junction: Junction, extra: ExtraGreen, timeline: Timeline, run: Run) {
   spec count = junction.stages.size
 
-  require keeps_the_rules(junction, stretches, timeline) and max(run.first, run.last) < count
+  require keeps_the_rules(junction, extra, timeline) and max(run.first, run.last) < count
 
-  claim timeline.duration(run) >= least_duration(junction, stretches, run)
+  claim timeline.duration(run) >= least_duration(junction, extra, run)
 
   prove has_time_to_clear(
     junction,
-    stretches,
+    extra,
     timeline,
     previous(run.first, count),
     next(run.last, count),
@@ -179,46 +172,46 @@ proof fn rules_meet_minimum(
 // Neighbors are kept apart by their changeover, and any other two stages by the run between them.
 proof fn minimums_leave_time_to_clear(
   junction: Junction,
-  stretches: Stretches,
+  extra: ExtraGreen,
   timeline: Timeline,
   from: Size,
   to: Size,
 ) {
-  require is_faultless(junction) and meets_minimums(junction, stretches, timeline)
-  require are_stretches(stretches, junction)
+  require is_faultless(junction) and meets_minimums(junction, extra, timeline)
+  require is_extra_green(extra, junction)
   require max(from, to) < junction.stages.size
-  claim has_time_to_clear(junction, stretches, timeline, from, to)
+  claim has_time_to_clear(junction, extra, timeline, from, to)
 
   count = junction.stages.size
   if from != to and to != next(from, count) {
     between = Run { first: next(from, count), last: previous(to, count) }
-    prove timeline.duration(between) >= least_duration(junction, stretches, between)
+    prove timeline.duration(between) >= least_duration(junction, extra, between)
   } else {
     prove every id: MovementId {
-      is_head_start(junction, from, id, stretches.head_starts.at(from, id))
+      is_head_start(junction, from, id, extra.head_starts.at(from, id))
     }
   }
 }
 
-proof fn minimums_cover_each_stage(junction: Junction, stretches: Stretches, wanted: [Minimum]) {
-  require are_minimums(wanted, junction, stretches)
+proof fn minimums_cover_each_stage(junction: Junction, extra: ExtraGreen, wanted: [Minimum]) {
+  require are_minimums(wanted, junction, extra)
   claim covers_each_stage(wanted, junction.stages.size)
 
   prove every at in 0..junction.stages.size {
     run = Run { first: at, last: at }
-    wanted.has(Minimum { run, seconds: least_duration(junction, stretches, run) })
+    wanted.has(Minimum { run, seconds: least_duration(junction, extra, run) })
   }
 }
 
 proof fn replacing_meets_minimums(
   junction: Junction,
-  stretches: Stretches,
+  extra: ExtraGreen,
   wanted: [Minimum],
   timeline: Timeline,
   other: Timeline,
 ) {
-  require are_minimums(wanted, junction, stretches) and has_plain_slots(junction, timeline)
-  claim can_replace(other, timeline, wanted) == meets_minimums(junction, stretches, other)
+  require are_minimums(wanted, junction, extra) and has_plain_slots(junction, timeline)
+  claim can_replace(other, timeline, wanted) == meets_minimums(junction, extra, other)
 
   if can_replace(other, timeline, wanted) {
     prove every at, slot in other.slots {
@@ -247,14 +240,14 @@ proof fn slots_leave_time_to_clear(
     >= mine + 1 + (draft.junction.clearing(me, them) else 0)
 
   (after_from, after_to) = (next(from, stages.size), next(to, stages.size))
-  stretches_fit(draft, from, me)
-  stretches_fit(draft, to, them)
+  extra_green_fits(draft, from, me)
+  extra_green_fits(draft, to, them)
   ending = if stages[after_from].members.has(me) { after_from } else { from }
   starting = if stages[to].members.has(them) { to } else { after_to }
-  stretches_leave_time_to_clear(draft, me, them, ending, starting)
+  extra_green_leaves_time_to_clear(draft, me, them, ending, starting)
 
   // In one changeover, the green that ends is over before the other starts.
   if from == to and stages[from].members.has(them) {
-    stretches_leave_time_to_clear(draft, them, me, from, after_from)
+    extra_green_leaves_time_to_clear(draft, them, me, from, after_from)
   }
 }

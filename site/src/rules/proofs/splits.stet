@@ -9,19 +9,19 @@ proof fn raising_keeps_minimums(
   limit: Int,
   timeline: Timeline,
 ) {
-  require are_minimums(least, draft.junction, draft.stretches)
+  require are_minimums(least, draft.junction, draft.extra)
     and are_raised(wanted, least, draft, limit)
   claim covers_each_stage(wanted, draft.timeline.slots.size)
   claim if can_replace(timeline, draft.timeline, wanted) {
-    meets_minimums(draft.junction, draft.stretches, timeline)
+    meets_minimums(draft.junction, draft.extra, timeline)
   }
 
-  minimums_cover_each_stage(draft.junction, draft.stretches, least)
-  replacing_meets_minimums(draft.junction, draft.stretches, least, draft.timeline, timeline)
+  minimums_cover_each_stage(draft.junction, draft.extra, least)
+  replacing_meets_minimums(draft.junction, draft.extra, least, draft.timeline, timeline)
 }
 
 proof fn lower_loads_meet_minimums(draft: Draft, least: [Minimum], wanted: [Minimum], limit: Int) {
-  require are_minimums(least, draft.junction, draft.stretches)
+  require are_minimums(least, draft.junction, draft.extra)
     and are_raised(wanted, least, draft, limit)
   require limit > 0
   claim every rival: Draft {
@@ -31,7 +31,7 @@ proof fn lower_loads_meet_minimums(draft: Draft, least: [Minimum], wanted: [Mini
       can_replace(rival.timeline, draft.timeline, wanted)
     }
   } by {
-    rules_meet_minimums(rival.junction, rival.stretches, rival.timeline)
+    rules_meet_minimums(rival.junction, rival.extra, rival.timeline)
     prove every at in 0..least.size {
       rival.timeline.duration(least[at].run) >= wanted[at].seconds
     } by {
@@ -62,7 +62,7 @@ proof fn lower_load_meets_minimum(
   } by {
     one_green_is_its_run(draft, id, before.run)
     one_green_is_its_run(rival, id, before.run)
-    gained = draft.stretches.around(id, before.run, draft.junction.stages.size)
+    gained = draft.extra.around(id, before.run, draft.junction.stages.size)
     more_green_carries(
       movement,
       rival.timeline.duration(before.run) + gained,
@@ -81,7 +81,7 @@ proof fn minimums_give_lower_loads(
   limit: Int,
   other: Draft,
 ) {
-  require are_minimums(least, draft.junction, draft.stretches)
+  require are_minimums(least, draft.junction, draft.extra)
     and are_raised(wanted, least, draft, limit)
   require is_split_of(other, draft) and can_replace(other.timeline, draft.timeline, wanted)
   require limit > 0
@@ -97,7 +97,7 @@ proof fn minimums_give_lower_loads(
     }
   } by {
     if first_green(stages, id, 0) is some(run) {
-      minimum = Minimum { run, seconds: least_duration(draft.junction, draft.stretches, run) }
+      minimum = Minimum { run, seconds: least_duration(draft.junction, draft.extra, run) }
       prove least.has(minimum)
       if least.find(minimum) is some(at) {
         prove is_raised(wanted[at], least[at], draft, limit)
@@ -170,7 +170,7 @@ proof fn one_green_is_its_run(draft: Draft, id: MovementId, run: Run) {
   require max(run.first, run.last) < draft.junction.stages.size
   require is_whole_green(draft.junction.stages, id, run)
   claim draft.count_green(id, 0, draft.timeline.length)
-    == draft.timeline.duration(run) + draft.stretches.around(id, run, draft.junction.stages.size)
+    == draft.timeline.duration(run) + draft.extra.around(id, run, draft.junction.stages.size)
   claim draft.timeline.duration(run) > 0
 
   stages = draft.junction.stages
@@ -203,12 +203,12 @@ proof fn run_adds_up(draft: Draft, id: MovementId, run: Run, count: Size) {
   require not run.has(next(run.last, stages.size))
   require every at in 0..stages.size { stages[at].members.has(id) == run.has(at) }
 
-  claim sharing.green_before(stages, draft.stretches, draft.timeline, id, count)
+  claim sharing.green_before(stages, draft.extra, draft.timeline, id, count)
     == (if count > run.last { slots[run.last].green_end() } else { slots[count - 1].end() })
       - (if count > run.first { Int(slots[run.first].start) } else { slots[count - 1].end() })
       + (if run.first <= run.last { 0 } else { slots[count - 1].end() })
-      + (if count > run.last { draft.stretches.later.at(run.last, id) } else { 0 })
-      + (if count > before { draft.stretches.earlier.at(before, id) } else { 0 })
+      + (if count > run.last { draft.extra.late_end(run.last, id) } else { 0 })
+      + (if count > before { draft.extra.early_start(before, id) } else { 0 })
 
   if count > 1 { run_adds_up(draft, id, run, count - 1) }
 }
@@ -247,7 +247,7 @@ proof fn steady_adds_up(draft: Draft, id: MovementId, count: Size) {
   require 0 < count <= stages.size
   require every at in 0..stages.size { stages[at].members.has(id) == stages[0].members.has(id) }
 
-  claim sharing.green_before(stages, draft.stretches, draft.timeline, id, count)
+  claim sharing.green_before(stages, draft.extra, draft.timeline, id, count)
     == (if stages[0].members.has(id) { draft.timeline.slots[count - 1].end() } else { 0 })
 
   if count > 1 { steady_adds_up(draft, id, count - 1) }

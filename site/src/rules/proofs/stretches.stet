@@ -17,15 +17,18 @@ proof fn bare_gaps_are_measured(junction: Junction, bare: Timeline) {
 }
 
 // Nothing holds a crossing back, so following its room is the same as following its start.
-proof fn rooms_are_stretches(junction: Junction, room: Seconds, stretches: Stretches) {
+proof fn rooms_are_stretches(
+  junction: Junction,
+  head_starts: Seconds,
+  room: Seconds,
+  stretches: Stretches,
+) {
   spec later = stretches.later
   spec earlier = stretches.earlier
-  spec head_starts = stretches.head_starts
 
   require every at in 0..junction.stages.size {
     every id: MovementId {
-      is_head_start(junction, at, id, head_starts.at(at, id))
-        and is_latest_end(junction, head_starts, at, id, later.at(at, id))
+      is_latest_end(junction, head_starts, at, id, later.at(at, id))
     }
   }
 
@@ -36,43 +39,47 @@ proof fn rooms_are_stretches(junction: Junction, room: Seconds, stretches: Stret
   }
 
   require every at in 0..junction.stages.size {
-    every id: MovementId { is_held_back(junction, room, at, id, earlier.at(at, id)) }
+    every id: MovementId {
+      is_held_back(junction, head_starts, room, at, id, earlier.at(at, id))
+    }
   }
 
-  claim are_stretches(stretches, junction)
+  claim are_stretches(stretches, junction, head_starts)
 
   prove every at in 0..junction.stages.size {
     every id: MovementId {
-      is_earliest_start(junction, stretches, at, id, earlier.at(at, id))
+      is_earliest_start(junction, head_starts, stretches, at, id, earlier.at(at, id))
     }
   } by {
     prove every other, crossing in junction.movements {
       crossing.mode != :walking or earlier.at(at, other) == room.at(at, other)
     } by {
-      prove is_held_back(junction, room, at, other, earlier.at(at, other))
+      prove is_held_back(junction, head_starts, room, at, other, earlier.at(at, other))
     }
 
-    prove is_held_back(junction, room, at, id, earlier.at(at, id))
+    prove is_held_back(junction, head_starts, room, at, id, earlier.at(at, id))
   }
 }
 
+// Whether a green that starts early already can start just these seconds earlier still.
 spec fn is_room_before(
   junction: Junction,
   later: Seconds,
   position: Size,
   id: MovementId,
-  least: Int,
+  already: Int,
   seconds: Int,
 ) -> Bool {
   require position < junction.stages.size
 
-  seconds >= least
-    and (seconds == least or can_start_earlier(junction, later, position, id, seconds))
-    and not can_start_earlier(junction, later, position, id, seconds + 1)
+  seconds >= 0
+    and (seconds == 0 or can_start_earlier(junction, later, position, id, already + seconds))
+    and not can_start_earlier(junction, later, position, id, already + seconds + 1)
 }
 
 spec fn is_held_back(
   junction: Junction,
+  head_starts: Seconds,
   room: Seconds,
   position: Size,
   id: MovementId,
@@ -81,7 +88,7 @@ spec fn is_held_back(
   require position < junction.stages.size
 
   seconds <= room.at(position, id)
-    and (seconds == 0 or follows_crossings(junction, room, position, id, seconds))
+    and (seconds == 0 or follows_crossings(junction, head_starts, room, position, id, seconds))
     and (seconds == room.at(position, id)
-      or not follows_crossings(junction, room, position, id, seconds + 1))
+      or not follows_crossings(junction, head_starts, room, position, id, seconds + 1))
 }

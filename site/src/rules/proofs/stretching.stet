@@ -2,32 +2,27 @@ part of draft
 
 // These show that stretches that were worked out for stages of 5 s suit any timeline.
 
-proof fn stretches_are_known(draft: Draft, position: Size, id: MovementId) {
-  spec stretches = draft.stretches
+proof fn extra_green_is_known(draft: Draft, position: Size, id: MovementId) {
+  spec extra = draft.extra
 
   require position < draft.junction.stages.size
 
-  claim is_head_start(draft.junction, position, id, stretches.head_starts.at(position, id))
-  claim is_latest_end(
-    draft.junction,
-    stretches.head_starts,
-    position,
-    id,
-    stretches.later.at(position, id),
-  )
+  claim is_head_start(draft.junction, position, id, extra.head_starts.at(position, id))
+  claim is_latest_end(draft.junction, extra.head_starts, position, id, extra.late_end(position, id))
   claim is_earliest_start(
     draft.junction,
-    stretches,
+    extra.head_starts,
+    extra.stretches,
     position,
     id,
-    stretches.earlier.at(position, id),
+    extra.stretches.earlier.at(position, id),
   )
 }
 
-proof fn stretches_fit(draft: Draft, position: Size, id: MovementId) {
-  spec later = draft.stretches.later.at(position, id)
-  spec earlier = draft.stretches.earlier.at(position, id)
-  spec head_start = draft.stretches.head_starts.at(position, id)
+proof fn extra_green_fits(draft: Draft, position: Size, id: MovementId) {
+  spec later = draft.extra.late_end(position, id)
+  spec earlier = draft.extra.early_start(position, id)
+  spec head_start = draft.extra.head_starts.at(position, id)
   spec slot = draft.timeline.slots[position]
 
   require position < draft.junction.stages.size
@@ -38,10 +33,10 @@ proof fn stretches_fit(draft: Draft, position: Size, id: MovementId) {
   claim earlier == 0 or starts_in_changeover(draft.junction.stages, position, id)
   claim draft.junction.is_stretched or (later == 0 and earlier == head_start)
 
-  stretches_are_known(draft, position, id)
+  extra_green_is_known(draft, position, id)
 }
 
-proof fn stretches_leave_time_to_clear(
+proof fn extra_green_leaves_time_to_clear(
   draft: Draft,
   me: MovementId,
   them: MovementId,
@@ -54,15 +49,15 @@ proof fn stretches_leave_time_to_clear(
   require stages[from].members.has(me) and stages[to].members.has(them)
 
   claim draft.timeline.gap(from, to)
-      - draft.stretches.later.at(from, me)
-      - draft.stretches.earlier.at(previous(to, stages.size), them)
+      - draft.extra.late_end(from, me)
+      - draft.extra.early_start(previous(to, stages.size), them)
     >= (draft.junction.clearing(me, them) else 0)
 
-  stretches_are_known(draft, from, me)
-  stretches_are_known(draft, previous(to, stages.size), them)
-  stretches_fit(draft, previous(to, stages.size), them)
+  extra_green_is_known(draft, from, me)
+  extra_green_is_known(draft, previous(to, stages.size), them)
+  extra_green_fits(draft, previous(to, stages.size), them)
   gaps_only_grow(draft.junction, draft.timeline, from, to)
-  prove has_time_to_clear(draft.junction, draft.stretches, draft.timeline, from, to)
+  prove has_time_to_clear(draft.junction, draft.extra, draft.timeline, from, to)
 }
 
 proof fn gaps_only_grow(junction: Junction, timeline: Timeline, from: Size, to: Size) {
@@ -87,21 +82,21 @@ proof fn slots_only_grow(junction: Junction, timeline: Timeline, first: Size, la
 }
 
 // Stretches only add green, so a timeline that keeps the rules without them keeps them with them.
-proof fn stretches_keep_the_rules(plain: Draft, junction: Junction, stretches: Stretches) {
+proof fn stretches_keep_the_rules(plain: Draft, junction: Junction, extra: ExtraGreen) {
   spec stages = junction.stages
 
-  require identical(plain.junction, junction.unstretched()) and are_stretches(stretches, junction)
+  require identical(plain.junction, junction.unstretched()) and is_extra_green(extra, junction)
 
-  claim keeps_the_rules(junction, stretches, plain.timeline)
+  claim keeps_the_rules(junction, extra, plain.timeline)
 
   prove every at in 0..stages.size {
     every id: MovementId {
-      plain.stretches.later.at(at, id) == 0
-        and plain.stretches.earlier.at(at, id) <= stretches.earlier.at(at, id)
-        and plain.stretches.head_starts.at(at, id) == stretches.head_starts.at(at, id)
+      plain.extra.late_end(at, id) == 0
+        and plain.extra.early_start(at, id) <= extra.early_start(at, id)
+        and plain.extra.head_starts.at(at, id) == extra.head_starts.at(at, id)
     }
   } by {
-    head_starts_stay(plain, junction, stretches, at, id)
+    head_starts_stay(plain, junction, extra, at, id)
   }
 }
 
@@ -109,22 +104,29 @@ proof fn stretches_keep_the_rules(plain: Draft, junction: Junction, stretches: S
 proof fn head_starts_stay(
   plain: Draft,
   junction: Junction,
-  stretches: Stretches,
+  extra: ExtraGreen,
   position: Size,
   id: MovementId,
 ) {
-  require identical(plain.junction, junction.unstretched()) and are_stretches(stretches, junction)
+  require identical(plain.junction, junction.unstretched()) and is_extra_green(extra, junction)
   require position < junction.stages.size
 
-  claim plain.stretches.later.at(position, id) == 0
-  claim plain.stretches.head_starts.at(position, id) == stretches.head_starts.at(position, id)
-  claim plain.stretches.earlier.at(position, id) <= stretches.earlier.at(position, id)
+  claim plain.extra.late_end(position, id) == 0
+  claim plain.extra.head_starts.at(position, id) == extra.head_starts.at(position, id)
+  claim plain.extra.early_start(position, id) <= extra.early_start(position, id)
 
-  stretches_fit(plain, position, id)
-  stretches_are_known(plain, position, id)
+  extra_green_fits(plain, position, id)
+  extra_green_is_known(plain, position, id)
   prove due_changeover(junction, position) == due_changeover(plain.junction, position)
-  prove is_head_start(junction, position, id, stretches.head_starts.at(position, id))
-  prove is_earliest_start(junction, stretches, position, id, stretches.earlier.at(position, id))
+  prove is_head_start(junction, position, id, extra.head_starts.at(position, id))
+  prove is_earliest_start(
+    junction,
+    extra.head_starts,
+    extra.stretches,
+    position,
+    id,
+    extra.stretches.earlier.at(position, id),
+  )
 }
 
 proof fn stretches_raise_no_load(plain: Draft, draft: Draft, limit: Int) {
@@ -145,8 +147,8 @@ proof fn stretches_raise_no_load(plain: Draft, draft: Draft, limit: Int) {
 
 proof fn stretches_add_green(plain: Draft, draft: Draft, id: MovementId, count: Size) {
   spec stages = draft.junction.stages
-  spec without = sharing.green_before(stages, plain.stretches, draft.timeline, id, count)
-  spec stretched = sharing.green_before(stages, draft.stretches, draft.timeline, id, count)
+  spec without = sharing.green_before(stages, plain.extra, draft.timeline, id, count)
+  spec stretched = sharing.green_before(stages, draft.extra, draft.timeline, id, count)
 
   require identical(plain.junction, draft.junction.unstretched()) and count <= stages.size
 
@@ -155,7 +157,7 @@ proof fn stretches_add_green(plain: Draft, draft: Draft, id: MovementId, count: 
   claim stretched == 0 or any at in 0..stages.size { stages[at].members.has(id) }
 
   if count > 0 {
-    head_starts_stay(plain, draft.junction, draft.stretches, count - 1, id)
+    head_starts_stay(plain, draft.junction, draft.extra, count - 1, id)
     stretches_add_green(plain, draft, id, count - 1)
   }
 }

@@ -1,21 +1,26 @@
 import random
+import ./changeovers { changeovers }
 import ./example { example }
 import ./helpers { stretched, three_stages, turning_traffic, two_stages, with_head_start }
+import ./movement { Movement }
+import ./paths { turns_over }
 import ./random_junctions { random_with_all_modes, random_with_head_starts }
 
 // Writes a line for each changeover, with the greens that end later and those that start earlier.
 fn written(junction: Junction) -> List<Text> {
-  found = stretches_of(junction)
+  found = extra_green_of(junction)
   List.filled_by(
     junction.stages.size,
-    at => "{named(junction, found.later, at)} | {named(junction, found.earlier, at)}",
+    at => named(junction, id => found.late_end(at, id))
+      + " | "
+      + named(junction, id => found.early_start(at, id)),
   )
 }
 
-fn named(junction: Junction, seconds: Seconds, position: Size) -> Text {
+fn named(junction: Junction, seconds_of: fn(MovementId) -> Int) -> Text {
   junction.listed()
-    .filter(it => seconds.at(position, it.id) > 0)
-    .map(it => "{it.label} {seconds.at(position, it.id)}")
+    .filter(it => seconds_of(it.id) > 0)
+    .map(it => "{it.label} {seconds_of(it.id)}")
     .join(", ")
 }
 
@@ -67,12 +72,16 @@ test "a head start is kept from the greens before it, and from traffic that turn
 type Counts = Map<(Size, MovementId), Size>
 data Painted { head_starts: Counts = Map(), later: Counts = Map(), earlier: Counts = Map() }
 
+fn Painted.early(self, position: Size, id: MovementId) -> Int {
+  Int(@head_starts.get((position, id)) else 0) + (@earlier.get((position, id)) else 0)
+}
+
 fn worked_out(junction: Junction) -> Painted {
-  found = stretches_of(junction)
+  found = extra_green_of(junction)
   Painted {
     head_starts: found.head_starts.nonzero,
-    later: found.later.nonzero,
-    earlier: found.earlier.nonzero,
+    later: found.stretches.later.nonzero,
+    earlier: found.stretches.earlier.nonzero,
   }
 }
 
@@ -105,7 +114,6 @@ fn painted(junction: Junction) -> Painted {
         if is_too_soon { break }
         lit.add((id, (begins[at + 1] - early).floor_mod(cycle)))
         found.head_starts[(at, id)] = early
-        found.earlier[(at, id)] = early
       }
     }
   }
@@ -133,9 +141,7 @@ fn painted(junction: Junction) -> Painted {
           ..begins[at + 1] - (found.head_starts.get((at, id)) else 0) {
         if not is_clear(junction, lit, cycle, id, second, -1) { break }
         crossed = starting.filter(it => turns_over(movement, it))
-        if crossed.any(
-          it => begins[at + 1] - (found.earlier.get((at, it.id)) else 0) + it.head_start > second
-        ) {
+        if crossed.any(it => begins[at + 1] - found.early(at, it.id) + it.head_start > second) {
           break
         }
 

@@ -1,10 +1,10 @@
-// This lists the stretches of each changeover, which are needed to program the controller.
+// This lists each changeover's head starts and stretches, which are needed to program the
+// controller.
 import fields { Fields }
 import extra/data_table { column }
 import ../rules/changeovers { next }
 import ../rules/draft { Draft }
 import ../rules/movement { Movement }
-import ../rules/seconds { Seconds }
 import ./tag { Tag }
 
 data Row { position: Size, title: Text }
@@ -16,22 +16,18 @@ const columns = [
   column("earlier", "Starts earlier by", cell_class: "wrap", has_data: false),
 ]
 
-pub view StretchList(draft: Draft) {
+pub view ExtraGreenList(draft: Draft) {
   live movements = draft.junction.listed()
   live table = data_table.table(rows(draft), it => it.title, columns, is_paged: false)
 
   <data_table.Table table={@table} label="Stretched greens" class="compact stretches" cards={false}>
     view cell(row, field) {
       match field {
-        "later" => <Stretched
-          movements={@movements}
-          seconds={draft.stretches.later}
-          position={row.position}
+        "later" => <Gains
+          gains={@movements.map(it => (it, draft.extra.late_end(row.position, it.id)))}
         />
-        "earlier" => <Stretched
-          movements={@movements}
-          seconds={draft.stretches.earlier}
-          position={row.position}
+        "earlier" => <Gains
+          gains={@movements.map(it => (it, draft.extra.early_start(row.position, it.id)))}
         />
         else => <span>{row.title}</span>
       }
@@ -47,13 +43,14 @@ fn rows(draft: Draft) -> List<Row> {
   })
 }
 
-view Stretched(movements: List<Movement>, seconds: Seconds, position: Size) {
-  stretched = movements.filter(it => seconds.at(position, it.id) > 0)
+// Names the movements that gain any seconds.
+view Gains(gains: List<(Movement, Int)>) {
+  shown = gains.filter(((_, seconds)) => seconds > 0)
 
   <ul class="stretched">
-    for movement in stretched {
-      <li><Tag movement={movement}/>" {seconds.at(position, movement.id)} s"</li>
+    for (movement, seconds) in shown key movement.id {
+      <li><Tag movement={movement}/>" {seconds} s"</li>
     }
-    if stretched.is_empty() { <li class="muted">"none"</li> }
+    if shown.is_empty() { <li class="muted">"none"</li> }
   </ul>
 }
