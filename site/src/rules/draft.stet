@@ -7,6 +7,7 @@ import ./changeovers {
 }
 import ./extra_green { ExtraGreen, extra_green_of, is_extra_green }
 import ./faults { can_be_timed, is_faultless }
+import ./green_time { green_before }
 import ./head_starts { is_head_start }
 import ./junction { Junction, Stage }
 import ./minimums { Minimum, are_minimums, least_duration, minimums }
@@ -364,7 +365,7 @@ pub fn Draft.green_seconds(self, id: MovementId) -> Int {
   claim result == @count_green(id, 0, @timeline.length)
 
   proof greens_add_up(self, id, @timeline.slots.size)
-  sharing.green_seconds(@junction.stages, @extra, @timeline, id)
+  green_time.green_seconds(@junction.stages, @extra, @timeline, id)
 }
 
 // Counts the seconds in a part of the cycle that the chart draws green.

@@ -2,14 +2,6 @@ import ./helpers { car, junction_of }
 
 const all_three = Run { first: 0, last: 2 }
 
-test "a movement keeps the changeover between two of its stages" {
-  stages = junction_of([[1, 2], [2, 3], [1]], []).stages
-  timeline = Timeline([1, 2, 4], 10)
-  expect green_seconds(stages, ExtraGreen {}, timeline, 1) == 24
-  expect green_seconds(stages, ExtraGreen {}, timeline, 2) == 21
-  expect green_seconds(stages, ExtraGreen {}, timeline, 3) == 10
-}
-
 test "if two stages share the busiest movement, their next busiest decides" {
   var junction = junction_of([[1, 2], [1, 3], [4]], [])
   junction.put_movement(car(1, demand: 900))

@@ -3,7 +3,7 @@ part of draft
 // A movement's green in the first few stages is as many seconds as it has up to their end.
 proof fn greens_add_up(draft: Draft, id: MovementId, stages: Int) {
   require 0 <= stages <= draft.timeline.slots.size
-  claim sharing.green_before(draft.junction.stages, draft.extra, draft.timeline, id, stages)
+  claim green_before(draft.junction.stages, draft.extra, draft.timeline, id, stages)
     == draft.count_green(
       id,
       0,

@@ -203,7 +203,7 @@ proof fn run_adds_up(draft: Draft, id: MovementId, run: Run, count: Size) {
   require not run.has(next(run.last, stages.size))
   require every at in 0..stages.size { stages[at].members.has(id) == run.has(at) }
 
-  claim sharing.green_before(stages, draft.extra, draft.timeline, id, count)
+  claim green_before(stages, draft.extra, draft.timeline, id, count)
     == (if count > run.last { slots[run.last].green_end() } else { slots[count - 1].end() })
       - (if count > run.first { Int(slots[run.first].start) } else { slots[count - 1].end() })
       + (if run.first <= run.last { 0 } else { slots[count - 1].end() })
@@ -247,7 +247,7 @@ proof fn steady_adds_up(draft: Draft, id: MovementId, count: Size) {
   require 0 < count <= stages.size
   require every at in 0..stages.size { stages[at].members.has(id) == stages[0].members.has(id) }
 
-  claim sharing.green_before(stages, draft.extra, draft.timeline, id, count)
+  claim green_before(stages, draft.extra, draft.timeline, id, count)
     == (if stages[0].members.has(id) { draft.timeline.slots[count - 1].end() } else { 0 })
 
   if count > 1 { steady_adds_up(draft, id, count - 1) }

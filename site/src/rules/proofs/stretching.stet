@@ -147,8 +147,8 @@ proof fn stretches_raise_no_load(plain: Draft, draft: Draft, limit: Int) {
 
 proof fn stretches_add_green(plain: Draft, draft: Draft, id: MovementId, count: Size) {
   spec stages = draft.junction.stages
-  spec without = sharing.green_before(stages, plain.extra, draft.timeline, id, count)
-  spec stretched = sharing.green_before(stages, draft.extra, draft.timeline, id, count)
+  spec without = green_before(stages, plain.extra, draft.timeline, id, count)
+  spec stretched = green_before(stages, draft.extra, draft.timeline, id, count)
 
   require identical(plain.junction, draft.junction.unstretched()) and count <= stages.size
 
