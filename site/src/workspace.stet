@@ -1,10 +1,10 @@
 // This file has the junction that's open. Every change to it is saved at once, and can be undone.
 import storage
 import extra/undo { History }
-import ./rules/draft
 import ./rules/example { example }
 import ./rules/findings { review }
 import ./rules/junction { CycleTime, Junction }
+import ./rules/search/planning { plan }
 
 // What's in the area :unsent outlasts a crash of the browser.
 live saved = storage.slot("junction", example(), area: :unsent, on.outside_change: forget_history())
@@ -19,7 +19,7 @@ var is_sliding = false
 pub live junction = if @has_saved { @saved.value } else { @saved_earlier.value }
 pub live movements = @junction.listed()
 pub live findings = review(@junction)
-pub live outcome = draft.plan(@junction)
+pub live outcome = plan(@junction)
 
 pub live is_unreadable = if @has_saved {
   @saved.is_unreadable

@@ -1,5 +1,5 @@
-import ./draft { tightest }
 import ./helpers { car, junction_of }
+import ./search/planning { tightest }
 
 test "a green that goes round the cycle's end flashes only where it really ends" {
   junction = junction_of([[1], [2], [1, 3]], [(1, 2, 4), (2, 1, 6)])

@@ -1,8 +1,8 @@
 // The page opens with an invented junction, where a tram runs along a main road from north to
 // south.
-import ./draft
 import ./junction { ClearingTime, Junction }
 import ./movement { Arm, Demand, Heading, Label, Mode, Movement, MovementId }
+import ./search/planning
 import ./warnings
 
 table Signal | label: Label | mode: Mode | arm: Arm | heading: Heading | demand: Demand {
@@ -75,7 +75,7 @@ fn Signal.movement(self) -> Movement {
 
 test "the example has a draft and nothing to warn of" {
   junction = example()
-  expect draft.plan(junction) is :ready(_)
+  expect planning.plan(junction) is :ready(_)
   expect warnings.unserved(junction).is_empty()
   expect warnings.undeclared_conflicts(junction).is_empty()
   expect warnings.shorter_than_amber(junction).is_empty()

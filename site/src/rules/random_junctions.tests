@@ -7,10 +7,11 @@
 // - random_with_overlapping_greens is hard to split well, and small enough to try every split.
 // - random_with_shared_crossing may have a cheaper order of stages that's worse in other ways.
 import random
-import ./draft { Draft, tightest }
+import ./draft { Draft }
 import ./helpers { car, junction_of, stretched, with_shared_crossing }
 import ./junction { ClearingTime, CycleTime, Junction }
 import ./movement { Arm, Demand, Heading, MinimumGreen, Mode, Movement, Span }
+import ./search/planning { add_second, tightest }
 
 pub type FewIds = Int where 1 <= it <= 6
 
@@ -45,7 +46,7 @@ pub fn ShrinkableJunction.junction(self) -> Junction {
 
 pub fn ShrinkableJunction.draft(self) -> Draft {
   var draft = tightest(@junction()) else panic("it has no faults")
-  for _ in 0..@spare_seconds { draft.add_second() }
+  for _ in 0..@spare_seconds { add_second(edit draft) }
   draft
 }
 

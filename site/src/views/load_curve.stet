@@ -1,6 +1,7 @@
 // This plots the highest load against the cycle's length, to show what a longer cycle would buy.
 import ../rules/capacity { Peak, comfortable_load }
 import ../rules/junction { Junction, max_cycle, min_cycle }
+import ../rules/search/planning
 import ../workspace
 
 const left = 36.0
@@ -11,7 +12,7 @@ const bottom = 190.0
 pub view LoadCurve(junction: Junction) {
   // The plot is the same whichever cycle is in use, so sliding the cycle needn't work it out again.
   live plotted = with_longest_cycle(junction)
-  live peaks = capacity.peaks(@plotted)
+  live peaks = planning.peaks(@plotted)
   live highest = max(100, @peaks.map(it => it.load).max() else 0)
   live step = @highest.ceil_div(250) * 50
   live ceiling = @highest.ceil_div(@step) * @step

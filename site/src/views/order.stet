@@ -1,8 +1,8 @@
 import icons { Icon }
 import ../rules/capacity { highest_load }
-import ../rules/draft { plan }
 import ../rules/junction { Junction }
 import ../rules/ordering { better_order, lost_seconds }
+import ../rules/search/planning { plan }
 import ../workspace
 
 // Says how much time the stages' order loses, and offers a better one if there is one.

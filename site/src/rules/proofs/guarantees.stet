@@ -128,7 +128,7 @@ spec fn start_of_green(draft: Draft, id: MovementId, first: Size) -> Int {
 }
 
 // Follows a movement's green from the stages that it begins with to the last that it has.
-spec fn last_of_green(stages: [Stage], id: MovementId, begun: Run) -> Size {
+internal spec fn last_of_green(stages: [Stage], id: MovementId, begun: Run) -> Size {
   require begun.first < stages.size and begun.last < stages.size
   require not stages[previous(begun.first, stages.size)].members.has(id)
   require every at in 0..stages.size { not begun.has(at) or stages[at].members.has(id) }

@@ -1,6 +1,5 @@
-part of draft
-
 // These show that a limit on load is just a set of minimums, if no movement has two greens.
+part of planning
 
 proof fn raising_keeps_minimums(
   draft: Draft,

@@ -1,10 +1,10 @@
 // Green is handed out a second at a time, and this file chooses the stage that gets each one. No
 // safety rule depends on that choice.
-import ./extra_green { ExtraGreen }
-import ./green_time { green_seconds }
-import ./junction { Junction, Stage }
+import ../extra_green { ExtraGreen }
+import ../green_time { green_seconds }
+import ../junction { Junction, Stage }
 import ./minimums { Minimum }
-import ./timeline { Run, Timeline }
+import ../timeline { Run, Timeline }
 
 // A pressure is a small fraction. Scaled by this it's a whole number that keeps nine decimals,
 // where whole percents would make ties of loads that differ.

@@ -1,4 +1,4 @@
-import ./helpers { car, junction_of }
+import ../helpers { car, junction_of }
 
 test "a stage has to cover what its changeovers leave of a clearing time that passes over it" {
   junction = junction_of([[1], [2], [3]], [(1, 3, 20), (3, 1, 6), (1, 2, 3), (2, 1, 30)])

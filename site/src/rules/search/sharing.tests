@@ -1,4 +1,4 @@
-import ./helpers { car, junction_of }
+import ../helpers { car, junction_of }
 
 const all_three = Run { first: 0, last: 2 }
 

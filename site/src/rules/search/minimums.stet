@@ -1,13 +1,13 @@
 // A changeover covers only the clearing times between neighboring stages. This file works out how
 // long stages have to last to cover the others, to leave room for head starts, and to give each
 // movement its minimum green.
-import ./changeovers {
+import ../changeovers {
   changeover_after, due_changeover, is_whole_green, next, previous, seconds_between,
 }
-import ./extra_green { ExtraGreen }
-import ./junction { Junction, Stage }
-import ./movement { MovementId, shortest_green }
-import ./timeline { Run }
+import ../extra_green { ExtraGreen }
+import ../junction { Junction, Stage }
+import ../movement { MovementId, shortest_green }
+import ../timeline { Run }
 
 pub data Minimum { run: Run, seconds: Size }
 

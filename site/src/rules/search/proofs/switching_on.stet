@@ -1,5 +1,5 @@
 // These show that a split that was found with the switch off is no worse with it on.
-part of draft
+part of planning
 
 // Stretches only add green, so a timeline that keeps the rules without them keeps them with them.
 proof fn stretches_keep_the_rules(plain: Draft, junction: Junction, extra: ExtraGreen) {

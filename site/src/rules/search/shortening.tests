@@ -1,8 +1,8 @@
-import ./changeovers { changeovers }
-import ./draft { tightest }
-import ./extra_green { extra_green_of }
+import ../changeovers { changeovers }
+import ../extra_green { extra_green_of }
 import ./minimums { minimums }
-import ./random_junctions { ShrinkableJunction }
+import ../random_junctions { ShrinkableJunction }
+import ./planning { tightest }
 
 fn at_least(first: Size, last: Size, seconds: Int) -> Minimum {
   Minimum { run: Run { first, last }, seconds }
