@@ -46,7 +46,7 @@ spec fn is_green_round(draft: Draft, id: MovementId, second: Int) -> Bool {
   draft.is_green(id, second.floor_mod(draft.timeline.length))
 }
 
-// Counts the green seconds in a stretch of time, which may reach past either end of the cycle.
+// Counts the green seconds in a period, which may reach past either end of the cycle.
 fn greens_in(draft: Draft, movement: Movement, start: Int, seconds: Int) -> Int {
   require seconds >= 0
   claim (result > 0)
@@ -67,7 +67,7 @@ fn greens_in(draft: Draft, movement: Movement, start: Int, seconds: Int) -> Int 
   count
 }
 
-// A band is a stretch of one aspect, up to but not including `end`.
+// A band is a period with one aspect, up to but not including `end`.
 pub data Band { aspect: Aspect, key start: Int, end: Int }
 
 pub fn bands(draft: Draft, movement: Movement) -> List<Band> {

@@ -31,7 +31,7 @@ pub type Draft {
   claim honors_clearing_times(@junction, @extra, @timeline)
   claim holds_head_starts(@junction, @extra, @timeline)
   claim honors_minimum_greens(@junction, @extra, @timeline)
-  claim has_plain_slots(@junction, @timeline)
+  claim honors_slot_lengths(@junction, @timeline)
 
 internal spec fn keeps_the_rules(
   junction: Junction,
@@ -42,7 +42,7 @@ internal spec fn keeps_the_rules(
     and honors_clearing_times(junction, extra, timeline)
     and holds_head_starts(junction, extra, timeline)
     and honors_minimum_greens(junction, extra, timeline)
-    and has_plain_slots(junction, timeline)
+    and honors_slot_lengths(junction, timeline)
 }
 
 // This covers any two stages, whether or not they're neighbors, and wraps round the cycle's end.
@@ -96,7 +96,7 @@ spec fn honors_minimum_greens(junction: Junction, extra: ExtraGreen, timeline: T
 }
 
 // No stage is too short to flash, and no changeover is longer than its two stages need.
-internal spec fn has_plain_slots(junction: Junction, timeline: Timeline) -> Bool {
+internal spec fn honors_slot_lengths(junction: Junction, timeline: Timeline) -> Bool {
   stages = junction.stages
   timeline.slots.size == stages.size and every at, slot in timeline.slots {
     slot.green >= shortest_green

@@ -1,6 +1,6 @@
 import random
 import ./random_junctions { ShrinkableJunction, random_with_all_modes, random_with_head_starts }
-import ./search/planning { add_second, tightest }
+import ./search/planning { add_second, shortest_draft }
 
 fn expect_rules_kept(draft: Draft) {
   cycle = Int(draft.timeline.length)
@@ -33,7 +33,7 @@ test "stretched greens keep every rule, and keep strangers and turning traffic b
     else => random_with_head_starts(edit chance).unstretched()
   }
 
-  var draft = tightest(junction) else panic("it has no faults")
+  var draft = shortest_draft(junction) else panic("it has no faults")
   for _ in 0..chance.below(2) * chance.below(30) { add_second(edit draft) }
   expect_rules_kept(draft)
   (stages, cycle) = (junction.stages, Int(draft.timeline.length))

@@ -11,7 +11,7 @@ import ./draft { Draft }
 import ./helpers { car, junction_of, stretched, with_shared_crossing }
 import ./junction { ClearingTime, CycleTime, Junction }
 import ./movement { Arm, Demand, Heading, MinimumGreen, Mode, Movement, Span }
-import ./search/planning { add_second, tightest }
+import ./search/planning { add_second, shortest_draft }
 
 pub type FewIds = Int where 1 <= it <= 6
 
@@ -45,7 +45,7 @@ pub fn ShrinkableJunction.junction(self) -> Junction {
 }
 
 pub fn ShrinkableJunction.draft(self) -> Draft {
-  var draft = tightest(@junction()) else panic("it has no faults")
+  var draft = shortest_draft(@junction()) else panic("it has no faults")
   for _ in 0..@spare_seconds { add_second(edit draft) }
   draft
 }
@@ -127,7 +127,7 @@ pub fn random_with_overlapping_greens(
     junction.put_movement(Movement { ..movement, mode: :walking, head_start: chance.below(11) })
   }
 
-  shortest = tightest(junction)?.timeline.length else panic("it has no faults")
+  shortest = shortest_draft(junction)?.timeline.length else panic("it has no faults")
   junction.cycle = CycleTime.of(shortest + chance.below(12))
     else return random_with_overlapping_greens(
       edit chance,

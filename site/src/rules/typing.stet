@@ -31,12 +31,12 @@ pub fn cycle_time(typed: Str) -> CycleTime {
 
 // Returns what can be seen of an entry. Copied text often brings spaces and invisible marks along.
 fn tidied(typed: Str) -> Text {
-  claim if is_plain(typed) { result == typed }
+  claim if is_visible_ascii(typed) { result == typed }
   claim if has_decimals(typed) { has_decimals(result) }
 
   var seen = ""
   for char in typed.chars {
-    invariant if is_plain(typed) { seen + _rest == typed }
+    invariant if is_visible_ascii(typed) { seen + _rest == typed }
     invariant if has_decimals(typed) { has_decimals(seen) or has_decimals(_rest) }
 
     if not unicode.is_default_ignorable(char) { seen.push_char(char) }
@@ -47,28 +47,28 @@ fn tidied(typed: Str) -> Text {
 
 // Reads a whole number, in any keyboard's digits. Nothing is rounded, so even 14,0 isn't one.
 fn whole_number(entry: Str) -> Int? {
-  claim if is_plain(entry) { result == entry.to_int() }
+  claim if is_visible_ascii(entry) { result == entry.to_int() }
   claim if has_decimals(entry) { result is none }
 
-  var plain = ""
+  var respelled = ""
   for char in entry.chars {
-    invariant if is_plain(entry) { plain + _rest == entry }
-    invariant if has_decimals(entry) { has_decimals(plain) or has_decimals(_rest) }
+    invariant if is_visible_ascii(entry) { respelled + _rest == entry }
+    invariant if has_decimals(entry) { has_decimals(respelled) or has_decimals(_rest) }
 
     if char == '−' {
-      plain.push('-')
+      respelled.push('-')
     } else if unicode.digit_value(char) is some(digit) {
-      plain.add("{digit}")
+      respelled.add("{digit}")
     } else {
-      plain.push_char(char)
+      respelled.push_char(char)
     }
   }
 
-  plain.to_int()
+  respelled.to_int()
 }
 
 // Whether an entry has only the letters, digits and signs of ASCII.
-spec fn is_plain(entry: [u8]) -> Bool {
+spec fn is_visible_ascii(entry: [u8]) -> Bool {
   every byte in entry { '!' <= byte <= '~' }
 }
 

@@ -60,7 +60,7 @@ proof fn extra_green_leaves_time_to_clear(
 }
 
 proof fn gaps_only_grow(junction: Junction, timeline: Timeline, from: Size, to: Size) {
-  require has_plain_slots(junction, timeline) and max(from, to) < junction.stages.size
+  require honors_slot_lengths(junction, timeline) and max(from, to) < junction.stages.size
   claim timeline.gap(from, to) >= bare_gap(junction, from, to)
 
   // A gap that goes round the cycle's end has a part on each side of it.
@@ -73,7 +73,7 @@ proof fn gaps_only_grow(junction: Junction, timeline: Timeline, from: Size, to: 
 }
 
 proof fn slots_only_grow(junction: Junction, timeline: Timeline, first: Size, last: Size) {
-  require has_plain_slots(junction, timeline) and first <= last < junction.stages.size
+  require honors_slot_lengths(junction, timeline) and first <= last < junction.stages.size
   claim timeline.slots[last].end() - timeline.slots[first].green_end()
     >= bare_start(junction, last + 1) - (bare_start(junction, first) + 5)
 

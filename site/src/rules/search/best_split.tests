@@ -6,7 +6,7 @@ import ../draft { Draft }
 import ../extra_green { ExtraGreen, extra_green_of }
 import ../junction { Junction }
 import ../random_junctions { random_with_overlapping_greens }
-import ./planning { add_second, peaks, plan, tightest }
+import ./planning { add_second, peaks, plan, shortest_draft }
 
 // Returns the lowest highest load of any split that begins with these greens and keeps the rules.
 // `clearing` has the longest time from each stage to each other, with any head start added.
@@ -87,7 +87,7 @@ fn longest_times(junction: Junction) -> List<List<Int>> {
 fn checked_draft(junction: Junction) -> Draft {
   :ready(draft) = plan(junction) else panic("its cycle is long enough")
   expect peaks(junction).first_where(it => it.cycle == junction.cycle)?.load == highest_load(draft)
-  var handed_out = tightest(junction) else panic("it has no faults")
+  var handed_out = shortest_draft(junction) else panic("it has no faults")
   while handed_out.timeline.length < junction.cycle { add_second(edit handed_out) }
   expect draft == handed_out or highest_load(draft) < highest_load(handed_out)
   draft

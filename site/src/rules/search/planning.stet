@@ -1,16 +1,16 @@
 // This is the search for a split of the cycle into stages. It has four steps:
 //
-// 1. tightest gives the stages only what their minimums call for.
+// 1. shortest_draft gives the stages only what their minimums call for.
 // 2. add_second hands out the rest of the cycle, a second at a time.
-// 3. balanced moves seconds between stages, for as long as the highest load falls.
+// 3. resplit_while_load_falls moves seconds between stages, for as long as the highest load falls.
 // 4. With the switch on, no_worse_than also tries the split that's found with it off.
 //
 // No safety rule rests on the search, since a Draft can't be made without a proof of those rules.
 import ../capacity { Peak, carries, highest_load }
 import ../changeovers { due_changeover, is_whole_green, next, previous, starts_with_stage }
 import ../draft {
-  Draft, extra_green_fits, extra_green_is_known, greens_add_up, has_plain_slots, has_time_to_clear,
-  keeps_the_rules, last_of_green,
+  Draft, extra_green_fits, extra_green_is_known, greens_add_up, has_time_to_clear,
+  honors_slot_lengths, keeps_the_rules, last_of_green,
 }
 import ../extra_green { ExtraGreen, extra_green_of, is_extra_green }
 import ../faults { can_be_timed, is_faultless }
@@ -50,22 +50,23 @@ pub fn plan(junction: Junction) -> Outcome {
 
   // These two are what stretching_is_never_worse rests on.
   claim junction.is_stretched or identical(result, split(junction))
-  claim if junction.is_stretched and split(junction.unstretched()) is :ready(plain) {
-    result is :ready(draft) and is_no_worse(draft, plain)
+  claim if junction.is_stretched and split(junction.unstretched()) is :ready(unstretched) {
+    result is :ready(draft) and is_no_worse(draft, unstretched)
   }
 
   outcome = split(junction)
   if not junction.is_stretched { return outcome }
-  :ready(plain) = split(junction.unstretched()) else return outcome
-  proof stretches_keep_the_rules(plain, junction, extra_green_of(junction))
-  if outcome is :ready(draft) { :ready(no_worse_than(plain, draft)) } else { outcome }
+  :ready(unstretched) = split(junction.unstretched()) else return outcome
+  proof stretches_keep_the_rules(unstretched, junction, extra_green_of(junction))
+  if outcome is :ready(draft) { :ready(no_worse_than(unstretched, draft)) } else { outcome }
 }
 
 // Switching the stretches on never raises the highest load, or loses the chart.
 pub proof fn stretching_is_never_worse(junction: Junction) {
   require junction.is_stretched
-  claim if plan(junction.unstretched()) returns :ready(plain) and plan(junction) returns outcome {
-    outcome is :ready(draft) and is_no_worse(draft, plain)
+  claim if plan(junction.unstretched()) returns :ready(unstretched)
+      and plan(junction) returns outcome {
+    outcome is :ready(draft) and is_no_worse(draft, unstretched)
   }
 }
 
@@ -82,10 +83,10 @@ fn split(junction: Junction) -> Outcome {
 
   claim if result is :ready(draft) and has_single_greens(junction.stages) { is_best_split(draft) }
 
-  var draft = tightest(junction) else return :faulty
+  var draft = shortest_draft(junction) else return :faulty
   if draft.timeline.length > junction.cycle { return :too_short(draft.timeline.length) }
   while draft.timeline.length < junction.cycle { add_second(edit draft) }
-  :ready(balanced(draft, minimums(junction, draft.extra)))
+  :ready(resplit_while_load_falls(draft, minimums(junction, draft.extra)))
 }
 
 // Lists the highest load for each cycle length that has a draft. Calling `plan` for each would be
@@ -108,11 +109,11 @@ pub fn peaks(junction: Junction) -> List<Peak> {
 fn split_each_cycle(junction: Junction) -> List<Draft> {
   claim every draft in result { identical(draft.junction, junction) }
 
-  var draft = tightest(junction) else return []
+  var draft = shortest_draft(junction) else return []
   least = minimums(junction, draft.extra)
   var found = List<Draft>()
   while draft.timeline.length <= max_cycle {
-    if draft.timeline.length >= min_cycle { found.push(balanced(draft, least)) }
+    if draft.timeline.length >= min_cycle { found.push(resplit_while_load_falls(draft, least)) }
     add_second(edit draft)
   }
 
@@ -120,7 +121,7 @@ fn split_each_cycle(junction: Junction) -> List<Draft> {
 }
 
 // Times a junction with only as much green as its minimums call for.
-pub fn tightest(junction: Junction) -> Draft? {
+pub fn shortest_draft(junction: Junction) -> Draft? {
   claim (result is none) == not is_faultless(junction)
   claim if result is some(draft) {
     identical(draft.junction, junction) and identical(draft.extra, extra_green_of(junction))
@@ -155,13 +156,18 @@ fn shortest_timeline(junction: Junction, extra: ExtraGreen) -> Timeline {
   wanted = minimums(junction, extra)
   proof minimums_cover_each_stage(junction, extra, wanted)
   bare = bare_timeline(junction)
-  timeline = refitted(junction, extra, bare, wanted)
+  timeline = fitted_to_minimums(junction, extra, bare, wanted)
   proof replacing_meets_minimums(junction, extra, wanted, bare, timeline)
   timeline
 }
 
 // Returns the shortest timeline that has the same changeovers as `start`, and meets the minimums.
-fn refitted(junction: Junction, extra: ExtraGreen, start: Timeline, wanted: [Minimum]) -> Timeline {
+fn fitted_to_minimums(
+  junction: Junction,
+  extra: ExtraGreen,
+  start: Timeline,
+  wanted: [Minimum],
+) -> Timeline {
   proved require covers_each_stage(wanted, start.slots.size)
   claim can_replace(result, start, wanted)
   claim every other: Timeline {
@@ -197,14 +203,14 @@ pub fn add_second(edit draft: Draft) {
 // A second that was handed out early may be needed more elsewhere, so this splits a draft's cycle
 // afresh for as long as that lowers the highest load. `least` is the junction's minimums, which are
 // too slow to work out for each point of the plot.
-fn balanced(draft: Draft, least: [Minimum]) -> Draft {
+fn resplit_while_load_falls(draft: Draft, least: [Minimum]) -> Draft {
   proved require are_minimums(least, draft.junction, draft.extra)
   claim is_split_of(result, draft)
   claim identical(result, draft) or highest_load(result) < highest_load(draft)
   claim if has_single_greens(draft.junction.stages) { is_best_split(result) }
 
   var best = draft
-  while eased(best, least) is some(better) {
+  while resplit_for_lower_load(best, least) is some(better) {
     decreases highest_load(best)
 
     best = better
@@ -215,7 +221,7 @@ fn balanced(draft: Draft, least: [Minimum]) -> Draft {
 
 // Looks for a split of the same cycle with a lower highest load. A limit on load is a minimum for
 // each green, so there's one if the shortest timeline that meets those fits the cycle.
-fn eased(draft: Draft, least: [Minimum]) -> Draft? {
+fn resplit_for_lower_load(draft: Draft, least: [Minimum]) -> Draft? {
   proved require are_minimums(least, draft.junction, draft.extra)
   claim if result is some(better) {
     is_split_of(better, draft) and highest_load(better) < highest_load(draft)
@@ -230,7 +236,7 @@ fn eased(draft: Draft, least: [Minimum]) -> Draft? {
   wanted = raised_for_load(least, draft, limit)
   proof lower_loads_meet_minimums(draft, least, wanted, limit)
   proof raising_keeps_minimums(draft, least, wanted, limit, draft.timeline)
-  timeline = refitted(draft.junction, draft.extra, draft.timeline, wanted)
+  timeline = fitted_to_minimums(draft.junction, draft.extra, draft.timeline, wanted)
   if timeline.length > draft.timeline.length { return none }
 
   proof raising_keeps_minimums(draft, least, wanted, limit, timeline)
@@ -248,22 +254,22 @@ fn eased(draft: Draft, least: [Minimum]) -> Draft? {
 
 // Where a movement has two greens, a split isn't always the best. So the one that was found without
 // stretches may be better even with them, and this returns that if so.
-fn no_worse_than(plain: Draft, draft: Draft) -> Draft {
-  proved require identical(plain.junction, draft.junction.unstretched())
-  proved require plain.timeline.length == draft.timeline.length
-  claim is_split_of(result, draft) and is_no_worse(result, plain)
+fn no_worse_than(unstretched: Draft, draft: Draft) -> Draft {
+  proved require identical(unstretched.junction, draft.junction.unstretched())
+  proved require unstretched.timeline.length == draft.timeline.length
+  claim is_split_of(result, draft) and is_no_worse(result, unstretched)
   claim identical(result, draft) or not is_best_split(draft)
 
-  proof stretches_keep_the_rules(plain, draft.junction, draft.extra)
-  kept = Draft(draft.junction, draft.extra, plain.timeline)
+  proof stretches_keep_the_rules(unstretched, draft.junction, draft.extra)
+  kept = Draft(draft.junction, draft.extra, unstretched.timeline)
   (kept_load, own_load) = (highest_load(kept), highest_load(draft))
   proof looser_limits_hold(kept, kept_load, own_load - 1)
   prove every limit: Int {
-    if limit >= 0 and is_within(plain, limit) {
+    if limit >= 0 and is_within(unstretched, limit) {
       is_within(kept, limit) and (kept_load < own_load or is_within(draft, limit))
     }
   } by {
-    stretches_raise_no_load(plain, kept, limit)
+    stretches_raise_no_load(unstretched, kept, limit)
   }
 
   if kept_load < own_load { kept } else { draft }
@@ -281,7 +287,7 @@ spec fn is_shortest_cycle(junction: Junction, extra: ExtraGreen, length: Size) -
 
 spec fn meets_minimums(junction: Junction, extra: ExtraGreen, timeline: Timeline) -> Bool {
   stages = junction.stages
-  has_plain_slots(junction, timeline) and every run: Run {
+  honors_slot_lengths(junction, timeline) and every run: Run {
     if run.first < stages.size and run.last < stages.size {
       timeline.duration(run) >= least_duration(junction, extra, run)
     }

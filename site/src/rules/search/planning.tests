@@ -55,7 +55,7 @@ test "a cycle that's a second too short is refused" {
 test "minimum greens that overlap in a ring share their seconds" {
   var junction = junction_of([[1, 2], [2, 3], [3, 1]], [])
   for id in 1..=3 { junction.put_movement(car(id, minimum_green: 30)) }
-  expect tightest(junction)?.timeline.length == 45
+  expect shortest_draft(junction)?.timeline.length == 45
 }
 
 // K4 and K5 share the fifth stage, and K1 and K2 the second. So K3's 5 s, K4's 30 and K1's 20 are
@@ -87,7 +87,8 @@ fn loads_of(junction: Junction) -> List<Int> {
 test "stretches lower the example's highest load and its shortest cycle" {
   junction = stretched(example())
   expect slots_of(junction).map(it => it.1) == [7, 8, 6, 12] and loads_of(junction) == [68, 77]
-  expect tightest(junction)?.timeline.length == 62 and tightest(example())?.timeline.length == 66
+  expect shortest_draft(junction)?.timeline.length == 62
+    and shortest_draft(example())?.timeline.length == 66
 }
 
 test "the split counts stretched seconds" {
@@ -179,11 +180,11 @@ test "a stage is held for a head start too, if the crossing's clearing time pass
   junction.is_stretched = each(true, false)
 
   // B to C takes no time, so there's no room for the head start until K4 makes some.
-  expect tightest(junction)?.timeline.slots.map(it => it.green) == [5, 20, 5]
+  expect shortest_draft(junction)?.timeline.slots.map(it => it.green) == [5, 20, 5]
   junction.put_movement(car(4))
   junction.place(4, 2)
   for (ending, starting) in [(2, 4), (4, 2)] { junction.set_clearing(ending, starting, 6) }
-  draft = tightest(junction) else panic("it has no faults")
+  draft = shortest_draft(junction) else panic("it has no faults")
   expect draft.timeline.slots.map(it => it.green) == [5, 17, 5]
   expect draft.is_green(3, 25) and not draft.is_green(3, 24)
 }
@@ -191,7 +192,7 @@ test "a stage is held for a head start too, if the crossing's clearing time pass
 test "a head start begins in the stage before if nothing there is in its way, for each green" {
   var junction = with_head_start(junction_of([[1, 2], [1], [1, 2], [1]], []), "K2", 8)
   junction.is_stretched = each(true, false)
-  draft = tightest(junction) else panic("it has no faults")
+  draft = shortest_draft(junction) else panic("it has no faults")
   expect draft.timeline.slots.map(it => it.green) == [5, 9, 5, 9]
   expect List.filled_by(28, at => at).filter(at => not draft.is_green(2, at)) == [5, 19]
 }
@@ -220,5 +221,5 @@ test "four stages with overlapping greens get the shortest cycle there is" (
     best = min(best, a + b + c + d)
   }
 
-  expect Int(tightest(junction)?.timeline.length else 0) == best
+  expect Int(shortest_draft(junction)?.timeline.length else 0) == best
 }

@@ -3,8 +3,8 @@
 import ../extra_green { ExtraGreen }
 import ../green_time { green_seconds }
 import ../junction { Junction, Stage }
-import ./minimums { Minimum }
 import ../timeline { Run, Timeline }
+import ./minimums { Minimum }
 
 // A pressure is a small fraction. Scaled by this it's a whole number that keeps nine decimals,
 // where whole percents would make ties of loads that differ.

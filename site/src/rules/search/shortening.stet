@@ -1,7 +1,7 @@
 // This takes a second out of a cycle, if any split of the greens can do without it.
 import ../changeovers { next }
-import ./minimums { Minimum }
 import ../timeline { Run, Timeline }
+import ./minimums { Minimum }
 
 // Returns a timeline that's a second shorter and meets the minimums, or none if there isn't one.
 // Each run that's too short pushes back the stage after it, until they all fit.

@@ -1,8 +1,8 @@
 import ../changeovers { changeovers }
 import ../extra_green { extra_green_of }
-import ./minimums { minimums }
 import ../random_junctions { ShrinkableJunction }
-import ./planning { tightest }
+import ./minimums { minimums }
+import ./planning { shortest_draft }
 
 fn at_least(first: Size, last: Size, seconds: Int) -> Minimum {
   Minimum { run: Run { first, last }, seconds }
@@ -21,10 +21,10 @@ test "a second comes out of the stage that can spare it" {
 }
 
 // Few drafts need shortening, so this starts from greens that are far too long.
-test "a long cycle shortens to that of the tightest draft" (generated: ShrinkableJunction) {
+test "a long cycle shortens to that of the shortest draft" (generated: ShrinkableJunction) {
   junction = generated.junction()
   wanted = minimums(junction, extra_green_of(junction))
   var timeline = Timeline(changeovers(junction), 60)
   while shortened(timeline, wanted) is some(shorter) { timeline = shorter }
-  expect timeline.length == tightest(junction)?.timeline.length
+  expect timeline.length == shortest_draft(junction)?.timeline.length
 }

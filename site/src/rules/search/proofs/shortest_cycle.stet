@@ -92,7 +92,7 @@ proof fn replacing_meets_minimums(
   timeline: Timeline,
   other: Timeline,
 ) {
-  require are_minimums(wanted, junction, extra) and has_plain_slots(junction, timeline)
+  require are_minimums(wanted, junction, extra) and honors_slot_lengths(junction, timeline)
   claim can_replace(other, timeline, wanted) == meets_minimums(junction, extra, other)
 
   if can_replace(other, timeline, wanted) {
