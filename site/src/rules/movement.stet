@@ -7,9 +7,18 @@ pub const max_movements = 32
 pub type MovementId = Int where 1 <= it <= max_movements
 pub type Label = Text where not it.is_blank() and it.char_count() <= 6, "Use 1 to 6 characters."
 
-// Demand is counted per hour, and flow per hour of green.
-pub type Demand = Int where 0 <= it <= 20_000, "Enter a whole number from 0 to 20000."
-pub type Flow = Int where 1 <= it <= 20_000, "Enter a whole number from 1 to 20000."
+// The form words its messages from these limits. A type's own message, which a refused file gets,
+// can't have a hole, so it has to be changed with them.
+
+// Demand is counted per hour.
+pub const min_demand = 0
+pub const max_demand = 20_000
+pub type Demand = Int where min_demand <= it <= max_demand, "Enter a whole number from 0 to 20000."
+
+// Flow is counted per hour of green.
+pub const min_flow = 1
+pub const max_flow = 20_000
+pub type Flow = Int where min_flow <= it <= max_flow, "Enter a whole number from 1 to 20000."
 
 // In Austria a green ends by flashing. Vehicles get amber after it, and red with amber before it.
 pub const flashing_seconds = 4
@@ -18,10 +27,17 @@ pub const red_amber_seconds = 2
 
 // A green has at least one steady second before it flashes.
 pub const shortest_green = flashing_seconds + 1
-pub type MinimumGreen = Int where shortest_green <= it <= 60, "Enter 5 to 60 whole seconds."
+pub const longest_minimum_green = 60
+
+pub type MinimumGreen = Int
+  where shortest_green <= it <= longest_minimum_green, "Enter 5 to 60 whole seconds."
 
 // A crossing turns green this long before its stage, so that drivers can see the people on it.
-pub type HeadStart = Int where 0 <= it <= 10, "Enter 0 to 10 whole seconds."
+pub const min_head_start = 0
+pub const max_head_start = 10
+
+pub type HeadStart = Int
+  where min_head_start <= it <= max_head_start, "Enter 0 to 10 whole seconds."
 
 // The prefixes are from the German: Kraftfahrzeug, Tram, Rad and Fußgänger.
 pub table Mode | title: Str | prefix: Str | usual_flow: Flow | usual_green: MinimumGreen {

@@ -2,10 +2,14 @@
 import unicode
 import widgets/dialog
 import ../rules/movement {
-  Arm, Demand, Flow, HeadStart, Heading, Label, MinimumGreen, Mode, Movement, MovementId, Span,
+  Arm, Demand, Flow, HeadStart, Heading, Label, MinimumGreen, Mode, Movement, Span,
+  longest_minimum_green, max_demand, max_flow, max_head_start, min_demand, min_flow, min_head_start,
+  shortest_green,
 }
 import ../workspace
 import ./map { JunctionMap, Paint }
+
+data Numbers { demand: Demand, flow: Flow, minimum_green: MinimumGreen, head_start: HeadStart }
 
 pub view MovementForm(existing: Movement?, on.close) {
   // `existing` follows the junction, and this stays as the fields were filled from it.
@@ -34,14 +38,9 @@ pub view MovementForm(existing: Movement?, on.close) {
     @mode = chosen
   }
 
-  fn entered(id: MovementId) -> Movement? {
-    Movement {
-      id,
-      label: try Label.of(unicode.trim(@label)),
-      mode: @mode,
-      arm: @arm,
-      heading: @heading,
-      span: @span,
+  // A number's var is none unless its field has a whole number that's in range.
+  fn entered_numbers() -> Numbers? {
+    Numbers {
       demand: try @demand,
       flow: try @flow,
       minimum_green: try @minimum_green,
@@ -49,29 +48,35 @@ pub view MovementForm(existing: Movement?, on.close) {
     }
   }
 
-  // A number's var is none unless its field has a whole number that's in range.
-  fn check_numbers() {
+  fn name_bad_numbers() {
     @problems.clear()
     if @demand is none {
-      @problems.push("A demand is a whole number from 0 to 20000.")
+      @problems.push("A demand is a whole number from {min_demand} to {max_demand}.")
     }
 
-    if @flow is none { @problems.push("A flow is a whole number from 1 to 20000.") }
-    if @minimum_green is none { @problems.push("A minimum green is 5 to 60 whole seconds.") }
+    if @flow is none {
+      @problems.push("A flow is a whole number from {min_flow} to {max_flow}.")
+    }
+
+    if @minimum_green is none {
+      @problems.push(
+        "A minimum green is {shortest_green} to {longest_minimum_green} whole seconds."
+      )
+    }
+
     if @mode == :walking and @head_start is none {
-      @problems.push("A head start is 0 to 10 whole seconds.")
+      @problems.push("A head start is {min_head_start} to {max_head_start} whole seconds.")
     }
   }
 
   // The browser stops the form for most bad numbers, but not for a field that has only spaces.
   fn send() {
-    check_numbers()
-    if not @problems.is_empty() { return }
-    if save() is some(reason) { @problems.push(reason) } else { on.close() }
+    numbers = entered_numbers() else return name_bad_numbers()
+    if save(numbers) is some(reason) { @problems = [reason] } else { on.close() }
   }
 
-  // Returns the reason if the movement can't be saved. Its numbers have been checked.
-  fn save() -> Text? {
+  // Returns the reason if the movement can't be saved.
+  fn save(numbers: Numbers) -> Text? {
     id = existing?.id
       else workspace.junction.free_movement_id()
       else return "The junction has no room for another movement."
@@ -79,9 +84,22 @@ pub view MovementForm(existing: Movement?, on.close) {
       return "Another tab has changed this movement. Cancel, and open it again."
     }
 
-    movement = entered(id) else return "Give it a label of 1 to 6 characters."
-    if workspace.junction.labeled(movement.label) is some(other) and other != id {
+    trimmed = Label.of(unicode.trim(@label)) else return "Give it a label of 1 to 6 characters."
+    if workspace.junction.labeled(trimmed) is some(other) and other != id {
       return "There's already a movement called {workspace.junction.label(other)}."
+    }
+
+    movement = Movement {
+      id,
+      label: trimmed,
+      mode: @mode,
+      arm: @arm,
+      heading: @heading,
+      span: @span,
+      demand: numbers.demand,
+      flow: numbers.flow,
+      minimum_green: numbers.minimum_green,
+      head_start: numbers.head_start,
     }
 
     workspace.change(it => it.put_movement(movement))
@@ -125,33 +143,23 @@ pub view MovementForm(existing: Movement?, on.close) {
         </div>
       </div>
       <div class="numbers">
-        <label>
-          "Demand per hour"
-          <input required inputmode="numeric" value={edit @demand} on.invalid={check_numbers()}/>
-        </label>
-        <label>
-          "Flow per hour of green"
-          <input required inputmode="numeric" value={edit @flow} on.invalid={check_numbers()}/>
-        </label>
-        <label>
-          "Minimum green, s"
-          <input
-            required
-            inputmode="numeric"
-            value={edit @minimum_green}
-            on.invalid={check_numbers()}
-          />
-        </label>
+        <NumberInput label="Demand per hour" value={edit @demand} on.invalid={name_bad_numbers()}/>
+        <NumberInput
+          label="Flow per hour of green"
+          value={edit @flow}
+          on.invalid={name_bad_numbers()}
+        />
+        <NumberInput
+          label="Minimum green, s"
+          value={edit @minimum_green}
+          on.invalid={name_bad_numbers()}
+        />
         if @mode == :walking {
-          <label>
-            "Head start, s"
-            <input
-              required
-              inputmode="numeric"
-              value={edit @head_start}
-              on.invalid={check_numbers()}
-            />
-          </label>
+          <NumberInput
+            label="Head start, s"
+            value={edit @head_start}
+            on.invalid={name_bad_numbers()}
+          />
         }
       </div>
       <small class="muted">
@@ -164,6 +172,10 @@ pub view MovementForm(existing: Movement?, on.close) {
       </footer>
     </form>
   </dialog.AlertDialog>
+}
+
+view NumberInput(label: Str, ...input) {
+  <label>{label} <input required inputmode="numeric" .../></label>
 }
 
 view Preview(mode: Mode, arm: Arm, heading: Heading, span: Span) {
