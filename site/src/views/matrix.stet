@@ -94,8 +94,10 @@ fn time_refusal(entry: Str, ending: Movement, starting: Movement) -> Text {
 }
 
 fn move_on(from: Cell, press: KeyEvent) {
-  move = cells.move_for(if press.key == "Enter" { "ArrowDown" } else { press.key }, false, false)
-    else return
+  key = if press.key == "Enter" { "ArrowDown" } else { press.key }
+
+  // Ctrl doesn't make a key jump to the matrix's edge, and the page always reads from the left.
+  move = cells.move_for(key, is_jump: false, is_right_to_left: false) else return
   count = workspace.movements.size
   last = Cell { line: count - 1, column: count - 1 }
   to = from.after(move, last, count)

@@ -18,6 +18,10 @@ import ./tag { Tag }
 data Chip { stage: StageId?, movement: Movement }
 type ChipId = (StageId?, MovementId)
 
+// The board's first list is the tray, and the stages' lists follow it in order.
+const tray_list = 0
+const first_stage_list = 1
+
 live chip_lists = [chips_in(none)] + workspace.junction.stages.map(stage => chips_in(stage))
 
 live board = sortable.board(
@@ -36,7 +40,9 @@ fn chips_in(stage: read Stage?) -> List<Chip> {
 
 fn drop_chip(move: sortable.Move<ChipId>) {
   (from, movement) = move.id
-  to = workspace.junction.stages.get(Int(move.to.list) - 1)?.id
+
+  // The tray comes before the first stage, so a chip that's dropped there gets none.
+  to = workspace.junction.stages.get(Int(move.to.list) - first_stage_list)?.id
   workspace.change(it => {
     if from is some(stage) { it.take_out(movement, stage) }
     if to is some(stage) { it.place(movement, stage) }
@@ -68,7 +74,12 @@ pub view Stages() {
         <button on.click={navigation.go_to(:movements)}>"Enter the movements"</button>
       </div>
     }
-    <sortable.Column board={@board} index={0} label="All movements" class="chips tray screen-only">
+    <sortable.Column
+      board={@board}
+      index={tray_list}
+      label="All movements"
+      class="chips tray screen-only"
+    >
       view row(chip) {
         <span class.unserved={@unserved.has(chip.movement)}><Tag movement={chip.movement}/></span>
       }
@@ -133,7 +144,7 @@ view StageCard(stage: Stage, position: Size) {
     />
     <sortable.Column
       board={@board}
-      index={position + 1}
+      index={first_stage_list + position}
       label="Movements in stage {stage.letter()}"
       class="chips"
     >
