@@ -38,6 +38,28 @@ html, body { background: light-dark(#eef1f2, #0e1113); }
 .compact tr:not(:hover) { --row-background: var(--card); }
 .compact :is(td, th) { height: 2rem; padding-block: 0.15rem; }
 
+/* data_table keeps each column's width, and scrolls sideways if they don't fit. In three places a
+   table has to fit its box instead, so the same two rules undo those widths. They're repeated
+   because media queries can't share a rule, and !important puts them over data_table's own. */
+
+/* A phone shows all of a movement's figures on one line. */
+@media screen and (width < 48rem) {
+  .reserves table { width: 100% !important; min-width: 0 !important; table-layout: auto !important; }
+  .reserves th { width: auto !important; }
+}
+
+/* These rows aren't cards yet, and the buttons would be out of sight. Their column keeps its width. */
+@media screen and (48rem < width < 56rem) {
+  .movements table { width: 100% !important; min-width: 0 !important; table-layout: auto !important; }
+  .movements th:not(:last-child) { width: auto !important; }
+}
+
+/* Paper can't scroll. The labels' column keeps its width, and the others share the rest evenly. */
+@media print {
+  .matrix table { width: 100% !important; min-width: 0 !important; table-layout: fixed !important; }
+  .matrix th:not(:first-child) { width: auto !important; }
+}
+
 /* Refusals stay until they're dismissed, so a long run of them has to scroll. */
 .toasts:has(.toast[data-kind=error]) { max-height: 40vh !important; overflow: hidden auto; overflow-wrap: anywhere; }
 

@@ -12,10 +12,8 @@
 
 /* A phone has a line for each movement too, with each load's bar under its figure. */
 @media screen and (width < 48rem) {
-  .reserves :global(table) { width: 100% !important; min-width: 0 !important; table-layout: auto; }
-  .reserves :global(:is(col, th)) { width: auto !important; }
-  .reserves :global(:is(td, th):nth-child(n)) { padding-inline: 0.15rem; font-size: 0.8rem; }
-  .reserves :global(th:nth-child(n)) { font-size: 0.68rem; }
+  .reserves :global(:is(td, th)) { padding-inline: 0.15rem; font-size: 0.8rem; }
+  .reserves :global(th) { font-size: 0.68rem; }
   .reserves :global(th:not([aria-sort]) .table-icon) { display: none; }
   .load { flex-direction: column-reverse; align-items: stretch; gap: 0; min-width: 0; padding: 0; }
   .bar { flex: none; height: 0.2rem; }

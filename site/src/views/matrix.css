@@ -1,4 +1,4 @@
-.matrix :global(:is(td, th):nth-child(n)) { padding: 0; border-right: 1px solid var(--border); text-align: center; }
+.matrix :global(:is(td, th)) { padding: 0; border-right: 1px solid var(--border); text-align: center; }
 
 input, .diagonal { display: block; width: 100%; height: 2rem; min-height: 0; }
 input { padding: 0; border: 0; border-radius: 0; background: none; box-shadow: none; font-weight: 600; text-align: center; scroll-margin: 3rem 6rem; }
@@ -18,10 +18,8 @@ input::placeholder { color: var(--foreground); }
   .matrix { max-height: 80vh; }
 }
 
-/* Paper can't scroll, so the columns share its width, and their labels run down them. */
+/* On paper the columns are narrow, so their labels run down them. */
 @media print {
-  .matrix :global(table) { width: 100% !important; min-width: 0 !important; table-layout: fixed; }
-  .matrix :global(:is(col, th):not(:first-child)) { width: auto !important; }
   .matrix :global(th:not(:first-child) > span) { writing-mode: vertical-rl; }
   .matrix :global(th), input { font-size: 0.6rem; }
 }

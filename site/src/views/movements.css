@@ -7,10 +7,9 @@
   .row-buttons { margin-block: -0.375rem; }
 }
 
-/* Here the rows aren't cards yet, and the columns' own widths would push the buttons out of sight. */
+/* Here style.css fits the table to its box, and the cells have to be narrow for that. */
 @media screen and (48rem < width < 56rem) {
-  .movements :global(table) { width: 100% !important; min-width: 0 !important; table-layout: auto; }
-  .movements :global(:is(td, th):not(:last-child)) { width: auto !important; min-width: 0 !important; padding-inline: 0 0.5rem; }
+  .movements :global(:is(td, th):not(:last-child)) { min-width: 0 !important; padding-inline: 0 0.5rem; }
 }
 
 /* This table is the widest that has a map beside it, so the map gives way, and moves below it sooner. */
