@@ -2,7 +2,8 @@ import random
 import ./changeovers { changeovers }
 import ./example { example }
 import ./helpers { stretched, three_stages, turning_traffic, two_stages, with_head_start }
-import ./movement { Movement }
+import ./junction { max_stages }
+import ./movement { Movement, max_movements }
 import ./paths { turns_over }
 import ./random_junctions { random_with_all_modes, random_with_head_starts }
 
@@ -76,12 +77,23 @@ fn Painted.early(self, position: Size, id: MovementId) -> Int {
   Int(@head_starts.get((position, id)) else 0) + (@earlier.get((position, id)) else 0)
 }
 
+fn counts_of(seconds: Seconds) -> Counts {
+  var counts: Counts = Map()
+  for at in 0..max_stages {
+    for id in 1..=max_movements {
+      if seconds.at(at, id) > 0 { counts[(at, id)] = seconds.at(at, id) }
+    }
+  }
+
+  counts
+}
+
 fn worked_out(junction: Junction) -> Painted {
   found = extra_green_of(junction)
   Painted {
-    head_starts: found.head_starts.nonzero,
-    later: found.stretches.later.nonzero,
-    earlier: found.stretches.earlier.nonzero,
+    head_starts: counts_of(found.head_starts),
+    later: counts_of(found.stretches.later),
+    earlier: counts_of(found.stretches.earlier),
   }
 }
 

@@ -1,15 +1,16 @@
 // Head starts and stretches are each kept in a table of seconds.
 import ./junction { Junction }
-import ./movement { MovementId }
+import ./movement { MovementId, max_movements }
 
-// This has some seconds of each changeover for each movement. A changeover goes by the position of
-// the stage before it.
-pub type Seconds { pub readonly nonzero: Map<(Size, MovementId), Size> }
+// This has some seconds of each changeover for each movement. It's read for every second that the
+// search hands out, so it has a row for each changeover and a column for each id, and isn't a Map.
+pub type Seconds { rows: List<List<Size>> }
 
-pub fn Seconds.new() -> Seconds { Seconds { nonzero: Map() } }
+// Returns a table that has 0 everywhere.
+pub fn Seconds.new() -> Seconds { Seconds { rows: [] } }
 
 pub fn Seconds.at(self, position: Size, id: MovementId) -> Size {
-  @nonzero.get((position, id)) else 0
+  @rows.get(position)?.get(id - 1) else 0
 }
 
 // Fills in a table for each of a junction's changeovers and movements.
@@ -20,28 +21,9 @@ pub fn tabulated(junction: Junction, seconds_for: fn(Size, MovementId) -> Size) 
     }
   }
 
-  var table = Seconds()
-  for at in 0..junction.stages.size {
-    invariant every row: Size {
-      every column: MovementId {
-        is_done = junction.movements.has(column) and row < at
-        table.at(row, column) == (if is_done { seconds_for(row, column) } else { 0 })
-      }
-    }
+  rows = List.filled_by(junction.stages.size, at => List.filled_by(max_movements, column => {
+    if junction.movements.has(column + 1) { seconds_for(at, column + 1) } else { 0 }
+  }))
 
-    for id, _ in junction.movements {
-      invariant every row: Size {
-        every column: MovementId {
-          is_done =
-            junction.movements.has(column) and (row < at or (row == at and not _rest.has(column)))
-          table.at(row, column) == (if is_done { seconds_for(row, column) } else { 0 })
-        }
-      }
-
-      seconds = seconds_for(at, id)
-      if seconds > 0 { table.nonzero[(at, id)] = seconds }
-    }
-  }
-
-  table
+  Seconds { rows }
 }
