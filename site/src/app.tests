@@ -2,9 +2,11 @@ import json
 import test_tabs { css, open_blank_tab, open_tab }
 import ./pages { flagged, largest, members, open_with, saved, small, toggle }
 import ./rules/example { example }
+import ./views/capacity { rows }
 
 with test_tabs
 
+// This is the worked example in README.md.
 test "a pedestrian crossing is designed from nothing" {
   tab = open_tab("/")
   tab.click("New")
@@ -27,6 +29,10 @@ test "a pedestrian crossing is designed from nothing" {
   }
 
   expect tab.texts(css(".slots > *")) == ["A 60", "5", "B 15", "10"]
+  expect tab.texts(css(".signal .times")) == ["0–60", "65–80"]
+  expect rows(tab) == ["K1 60 900 1200 300 75%", "F1 15 500 666 166 75%"]
+  expect flagged(tab) == ["No clashes, and every movement has a stage."]
+  expect tab.texts(css(".curve button")) == ["Use 61 s"]
 }
 
 test "work is kept after a reload" {

@@ -6,7 +6,7 @@ import ../rules/movement { Movement }
 
 with test_tabs
 
-fn rows(tab: BrowserTab) -> List<Text> {
+pub fn rows(tab: BrowserTab) -> List<Text> {
   tab.texts(css(".reserves td:has(span)")).chunks(6).map(cells => cells.join(" "))
 }
 
