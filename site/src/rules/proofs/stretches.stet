@@ -53,8 +53,6 @@ proof fn rooms_are_stretches(
   } by {
     prove every other, crossing in junction.movements {
       crossing.mode != :walking or earlier.at(at, other) == room.at(at, other)
-    } by {
-      prove is_held_back(junction, head_starts, room, at, other, earlier.at(at, other))
     }
 
     prove is_held_back(junction, head_starts, room, at, id, earlier.at(at, id))
