@@ -113,7 +113,7 @@ pub fn starts_in_changeover(stages: [Stage], position: Size, id: MovementId) -> 
 
 // This is for claims. It goes by the green's own first stage, and not by the changeover before
 // that.
-pub spec fn starts_with_stage(stages: [Stage], id: MovementId, position: Size) -> Bool {
+pub spec fn starts_with_stage(stages: [Stage], position: Size, id: MovementId) -> Bool {
   require position < stages.size
 
   stages[position].members.has(id) and not stages[previous(position, stages.size)].members.has(id)

@@ -327,7 +327,7 @@ spec fn has_single_greens(stages: [Stage]) -> Bool {
   every id: MovementId {
     every one in 0..stages.size {
       every other in 0..one {
-        not (starts_with_stage(stages, id, one) and starts_with_stage(stages, id, other))
+        not (starts_with_stage(stages, one, id) and starts_with_stage(stages, other, id))
       }
     }
   }

@@ -156,11 +156,11 @@ spec fn first_green(stages: [Stage], id: MovementId, from: Size) -> Run? {
   claim if result is some(run) {
     max(run.first, run.last) < stages.size and is_whole_green(stages, id, run)
   } else {
-    every at in from..stages.size { not starts_with_stage(stages, id, at) }
+    every at in from..stages.size { not starts_with_stage(stages, at, id) }
   }
 
   if from >= stages.size { return none }
-  if not starts_with_stage(stages, id, from) { return first_green(stages, id, from + 1) }
+  if not starts_with_stage(stages, from, id) { return first_green(stages, id, from + 1) }
   Run { first: from, last: last_of_green(stages, id, Run { first: from, last: from }) }
 }
 
@@ -217,7 +217,7 @@ proof fn steady_signals_stay(draft: Draft, other: Draft, id: MovementId) {
   spec stages = draft.junction.stages
 
   require is_split_of(other, draft)
-  require every at in 0..stages.size { not starts_with_stage(stages, id, at) }
+  require every at in 0..stages.size { not starts_with_stage(stages, at, id) }
 
   claim other.count_green(id, 0, draft.timeline.length)
     == draft.count_green(id, 0, draft.timeline.length)
@@ -234,7 +234,7 @@ proof fn steady_signals_stay(draft: Draft, other: Draft, id: MovementId) {
 
 proof fn green_reaches_back(stages: [Stage], id: MovementId, earlier: Size, later: Size) {
   require earlier <= later < stages.size
-  require every at in 0..stages.size { not starts_with_stage(stages, id, at) }
+  require every at in 0..stages.size { not starts_with_stage(stages, at, id) }
   claim stages[earlier].members.has(id) or not stages[later].members.has(id)
 
   if earlier < later { green_reaches_back(stages, id, earlier, later - 1) }
