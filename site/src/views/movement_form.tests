@@ -204,22 +204,20 @@ test "a bad field gets its own message until it's typed in again, and nothing is
 
 test "the form names each number that it refuses, and no other" {
   set_time_limit(240s)
-  label = each("K1", "F3")
+  (label, kind) = (each("K1", "F3"), each(0..5))
   fields = fields_of(label)
   tab = open_movements()
   tab.click("Edit {label}")
   for mix in 1..2.pow(fields.size) {
     bad = fields.filter(it => (mix & (1 << Int(it))) != 0)
-    for kind in 0..5 {
-      for field in fields {
-        wrong: List<Text> = ["{field.least - 1}", "{field.most + 1}", "7.500", "ten", ""]
-        good = if kind % 2 == 0 { field.least } else { field.most }
-        tab.type(field.label, if bad.has(field) { wrong[kind] } else { "{good}" })
-      }
-
-      for _ in 0..2 { tab.press("enter") }
-      expect problems(tab) == bad.map(it => Text(it.rule))
+    for field in fields {
+      wrong: List<Text> = ["{field.least - 1}", "{field.most + 1}", "7.500", "ten", ""]
+      good = if kind % 2 == 0 { field.least } else { field.most }
+      tab.type(field.label, if bad.has(field) { wrong[kind] } else { "{good}" })
     }
+
+    for _ in 0..2 { tab.press("enter") }
+    expect problems(tab) == bad.map(it => Text(it.rule))
   }
 
   expect saved(tab) == small()
